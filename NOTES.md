@@ -1,0 +1,47 @@
+# Notes
+
+## Open questions
+The brief leaves these open. Each says what the app does today.
+
+- **Does a fallback's own fallback count?** No. If Konkani falls back on Marathi, and Marathi on Hindi, a Konkani shopper sees Konkani, Marathi or English, and never Hindi.
+- **Is it a switch when a journey opens in the wrong language?** No. A switch is between two screens in a row. So a journey that's all in English has no switches, and still isn't complete.
+- **May a product manager mark screens ready?** Only for a language that they lead. They can appoint themselves, and the language's history shows that they did.
+- **Can someone lead two languages, or a language have two leads?** Yes to both.
+- **Who may see the board?** Everyone who has been invited, and nobody else, since launch plans are the company's own business.
+
+## Rules that always hold
+
+### Who may do what
+| Person | May |
+|-|-|
+| A visitor | Sign in, or ask for a new password. They see nothing of the board, and can't join uninvited |
+| A team member | See the whole board, and try out what a translation would change |
+| A language's lead | Also mark screens ready or not ready in that language, and name its fallback |
+| A product manager | See the board, change its screens, journeys and languages, appoint leads, and invite or disable team members |
+| An admin | Do all that a product manager does, give out roles, and clear the board |
+
+- Only a language's leads can change what's ready in it, or its fallback. No role gets round that.
+- Only product managers and admins can change the screens, the journeys, the languages or who leads them.
+- Only product managers and admins see people's email addresses.
+- Nobody's save silently undoes a change that they hadn't seen.
+- Nobody can rewrite a language's history, or add to it in someone else's name.
+
+### What a shopper sees
+- A screen is in the shopper's language if it's ready in that. Otherwise it's in the fallback if it's ready in that, and otherwise in English.
+- A journey is complete only when every one of its screens is ready in the shopper's language. No fallback ever completes one.
+- Each time that a screen is in a different language from the one before it, that's one switch.
+- The ranking has every screen that isn't ready, and those that would complete the most journeys come first. A screen would complete a journey if it's the only one that the journey lacks, however often the journey visits it.
+
+### The board hangs together
+- Every step of a journey is a screen on the board, so a screen can't be deleted while a journey visits it.
+- A fallback is another language on the board, so a language can't be deleted while another falls back on it.
+- No two screens, journeys or languages share a name, whatever their capitals.
+
+## Other rules
+- English is always ready, and can't be added as a language. It's the fallback until a lead names another.
+- A journey has 1 to 40 steps, and may visit a screen more than once.
+- Among screens that would complete as many journeys, the one that's in more journeys ranks first, and then they go by name.
+- Renaming a screen keeps its readiness. Deleting a screen or a language deletes its readiness too.
+- Someone who is disabled, or whose invitation is withdrawn, stops leading their languages. What they marked stays.
+- A launch date is optional, and may be in the past.
+- The sample can only be loaded onto an empty board. Whoever loads it becomes the lead of the languages that it has work for.
