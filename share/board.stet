@@ -1,0 +1,16 @@
+// The board as the page gets it. What the server saves is in src/state.stet.
+import unicode
+
+pub type ScreenId = distinct Text
+
+// A form shows the message that follows each `where`.
+pub type Name = Text
+  where not unicode.trim(it).is_empty() and it.char_count() <= 60,
+    "Enter a name of up to 60 characters."
+
+// The part of the app that a screen is in, such as Checkout. It may be blank.
+pub type Area = Text where it.char_count() <= 30, "Keep the area to 30 characters."
+
+pub data Screen { key id: ScreenId, name: Name, area: Area }
+
+pub data Board { screens: List<Screen> = [] }

@@ -1,0 +1,14 @@
+// The one query that the board's screens draw from. The page works out the journeys' languages and
+// the rankings itself, with the code in share/, so that it can also show what a change would do.
+import server/backend { User }
+import ../share/board { Board, Screen }
+import ./state { State }
+
+// Each list is in the order that its rows were added.
+export query get(_user: User, db: State) -> Board {
+  Board { screens: db.screens.all().map(row => shown_screen(row.key(), row.value())) }
+}
+
+pub fn shown_screen(id: board.ScreenId, saved: state.Screen) -> Screen {
+  Screen { id, name: saved.name, area: saved.area }
+}
