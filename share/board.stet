@@ -14,3 +14,5 @@ pub type Area = Text where it.char_count() <= 30, "Keep the area to 30 character
 pub data Screen { key id: ScreenId, name: Name, area: Area }
 
 pub data Board { screens: List<Screen> = [] }
+
+pub fn Board.screen(self, id: ScreenId) -> Screen? { @screens.first_where(it => it.id == id) }

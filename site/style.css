@@ -5,6 +5,8 @@
 
 .me { display: flex; align-items: center; gap: 0.5rem; color: inherit; text-decoration: none }
 
+.row-buttons { display: flex; justify-content: end }
+
 /* Forms */
 .short-form { max-width: 28rem }
 .inline-form { display: flex; flex-flow: row wrap; align-items: start; gap: 0.75rem }

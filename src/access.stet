@@ -2,7 +2,9 @@
 // ask here before they change it, and the page is sent the same answers.
 import calls
 import server/backend { Tx }
+import ../share/board { ScreenId }
 import ./roles { Role }
+import ./state { Screen, State }
 
 // Whether someone of this rank may change the plan, which is the screens, the journeys, the
 // languages and who leads them.
@@ -12,4 +14,10 @@ pub fn check_may_plan(tx: Tx) {
   if not may_plan(tx.role) {
     fail calls.forbidden("Only a product manager can change that.")
   }
+}
+
+// ## Rows that someone else may have just deleted
+
+pub fn screen(db: State, id: ScreenId) -> Screen {
+  db.screens.get(id) else fail calls.not_found("That screen has been deleted.")
 }

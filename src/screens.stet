@@ -1,9 +1,10 @@
 // The shopping app's screens, which product managers list.
-import calls
+import calls { Edit, Seen }
 import unicode
 import server/backend { Tx }
-import ../share/board { Area, Name, ScreenId }
+import ../share/board { Area, Name, Screen, ScreenId }
 import ./access
+import ./overview
 import ./state { State }
 
 pub data ScreenDetails { name: Name, area: Area = "" }
@@ -11,11 +12,31 @@ pub data ScreenDetails { name: Name, area: Area = "" }
 export mutation add(edit db: State, edit tx: Tx, details: ScreenDetails) -> ScreenId {
   access.check_may_plan(tx)
   id = ScreenId(tx.new_id())
-  save(edit db, id, details)
+  _ = save(edit db, id, details)
   id
 }
 
-fn save(edit db: State, id: ScreenId, details: ScreenDetails) {
+export mutation update(
+  edit db: State,
+  edit tx: Tx,
+  id: ScreenId,
+  change: Edit<ScreenDetails>,
+) -> ScreenDetails {
+  access.check_may_plan(tx)
+  saved = access.screen(db, id)
+  save(edit db, id, change.over(ScreenDetails { name: saved.name, area: saved.area }))
+}
+
+export mutation delete(edit db: State, edit tx: Tx, seen: Seen<Screen>) {
+  access.check_may_plan(tx)
+  id = seen.value.id
+  saved = db.screens.get(id) else return
+  seen.check_unchanged(overview.shown_screen(id, saved))
+  db.screens.remove(id)
+}
+
+// Returns the details as they were saved.
+fn save(edit db: State, id: ScreenId, details: ScreenDetails) -> ScreenDetails {
   namesake = db.screens.find(it => it.name, unicode.name_key(details.name))
   if namesake is some((other_id, other)) and other_id != id {
     fail calls.invalid("There's already a screen called “{other.name}”.", field: "name")
@@ -23,4 +44,5 @@ fn save(edit db: State, id: ScreenId, details: ScreenDetails) {
 
   area = Area.of(unicode.trim(details.area)) else panic("trimming only makes it shorter")
   db.screens.put(id, state.Screen { name: details.name, area })
+  ScreenDetails { ..details, area }
 }

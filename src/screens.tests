@@ -18,7 +18,7 @@ test "a manager lists screens, but not two with the same name" with test_tabs {
     tab.type("New screen", "Cart")
     tab.type("Its area (optional)", "Checkout")
     tab.click("Add screen")
-    expect tab.texts(css("tbody td")) == ["Cart", "Checkout"] and tab.value("New screen") == ""
+    expect tab.texts(css("tbody td")) == ["Cart", "Checkout", ""] and tab.value("New screen") == ""
 
     tab.type("New screen", " CART ")
     tab.click("Add screen")
@@ -37,5 +37,46 @@ test "a team member sees the screens but can't add one, and a visitor sees nothi
     expect tab.is_visible("Cart") and not tab.is_visible("Add screen")
     expect add_screen(bo, "Pay") fails e and e.message == "Only a product manager can change that."
     expect anonymous().send(Server.overview.get()) fails e and e.kind is :signed_out
+  })
+}
+
+pub fn screen_named(person: TestClient, name: Str) -> Screen {
+  listed = person.send(Server.overview.get()).screens
+  listed.first_where(screen => screen.name == name) else panic("no screen has that name")
+}
+
+test "a manager renames a screen, and deletes it once they've confirmed that" with test_tabs {
+  play(() => {
+    admin = signed_in("admin")
+    _ = add_screen(admin, "Cart")
+    tab = admin.open_tab("/")
+    tab.click("Edit Cart")
+    tab.type("Name", "Bag")
+    tab.click("Save")
+    tab.click("Delete Bag")
+    tab.click("Cancel")
+    expect tab.is_visible("Bag") and not tab.is_visible("Cart")
+    tab.click("Delete Bag")
+    tab.click("Delete")
+    expect tab.is_visible("No screens have been listed yet.")
+  })
+}
+
+test "a screen isn't edited or deleted by a team member, or from a page that's behind" {
+  play(() => {
+    (admin, (bo, _)) = (signed_in("admin"), invited("bo"))
+    id = add_screen(admin, "Cart")
+    deleting = Server.screens.delete(Seen.of(screen_named(admin, "Cart")))
+    (cart, bag) = (ScreenDetails { name: "Cart" }, ScreenDetails { name: "Bag" })
+    expect bo.send(deleting) fails e and e.kind is :forbidden
+    expect bo.send(Server.screens.update(id, Edit.of(cart, bag))) fails e and e.kind is :forbidden
+
+    _ = admin.send(Server.screens.update(id, Edit.of(cart, bag)))
+    late_edit = Server.screens.update(id, Edit.of(cart, ScreenDetails { name: "Basket" }))
+    expect admin.send(late_edit) fails e and e.code == "changed_elsewhere"
+    expect admin.send(deleting) fails e and e.code == "changed_elsewhere"
+
+    admin.send(Server.screens.delete(Seen.of(screen_named(admin, "Bag"))))
+    expect admin.send(late_edit) fails e and e.message == "That screen has been deleted."
   })
 }

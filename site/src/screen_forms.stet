@@ -1,5 +1,10 @@
 // A product manager's forms for screens.
-import ../../src/screens
+import calls
+import editing { Draft }
+import icons { Icon }
+import widgets/dialog
+import ../../share/board { Screen }
+import ../../src/screens { ScreenDetails }
 import ./layout { Field }
 
 pub view NewScreenForm() {
@@ -13,7 +18,66 @@ pub view NewScreenForm() {
     }
   >
     <Field label="New screen" id="new-screen" name="name" placeholder="Order summary" required/>
-    <Field label="Its area (optional)" name="area" placeholder="Checkout"/>
+    <Field label="Its area (optional)" name="area" list="areas" placeholder="Checkout"/>
     <button class="primary">"Add screen"</button>
   </form>
+}
+
+// The areas that are in use, which both forms suggest.
+pub view AreaSuggestions(listed: [Screen]) {
+  <datalist id="areas">
+    for area in Set.of(listed.map(screen => screen.area)) if not area.is_empty() {
+      <option value={area}></option>
+    }
+  </datalist>
+}
+
+pub view ScreenEditor(screen: Screen, on.close) {
+  var draft = Draft.of(ScreenDetails { name: screen.name, area: screen.area })
+
+  <dialog.Dialog aria-label="Edit a screen" on.close={on.close()}>
+    <form
+      edits={edit @draft}
+      key={screen.id}
+      on.submit={
+        await Server.screens.update(screen.id, form)
+        on.close()
+      }
+    >
+      <h2>"Edit a screen"</h2>
+      <Field label="Name" value={edit @draft.name} required autofocus/>
+      <Field label="Area" value={edit @draft.area} list="areas"/>
+      <footer>
+        <button type="button" on.click={on.close()}>"Cancel"</button>
+        <button class="primary">"Save"</button>
+      </footer>
+    </form>
+  </dialog.Dialog>
+}
+
+pub view ScreenButtons(screen: Screen, on.edit) {
+  live decision = calls.deciding_on(screen)
+
+  <div class="row-buttons">
+    <button class="ghost icon small" aria-label="Edit {screen.name}" on.click={on.edit()}>
+      <Icon name={icons.pencil}/>
+    </button>
+    <button
+      class="ghost icon small"
+      aria-label="Delete {screen.name}"
+      on.click={
+        detail = "It's taken off every language's list, whether it's ready or not."
+        if await dialog.confirm(
+          "Delete “{screen.name}”?",
+          detail: detail,
+          accept: "Delete",
+          is_destructive: true,
+        ) {
+          await Server.screens.delete(@decision.seen)
+        }
+      }
+    >
+      <Icon name={icons.trash_2}/>
+    </button>
+  </div>
 }
