@@ -2,6 +2,7 @@
 import unicode
 
 pub type ScreenId = distinct Text
+pub type JourneyId = distinct Text
 
 // A form shows the message that follows each `where`.
 pub type Name = Text
@@ -13,6 +14,12 @@ pub type Area = Text where it.char_count() <= 30, "Keep the area to 30 character
 
 pub data Screen { key id: ScreenId, name: Name, area: Area }
 
-pub data Board { screens: List<Screen> = [] }
+// The screens that a shopper passes through, in order. One may come more than once.
+pub type Steps = List<ScreenId> where 1 <= it.size <= 40, "Give the journey from 1 to 40 steps."
+
+pub data Journey { key id: JourneyId, name: Name, steps: Steps }
+
+pub data Board { screens: List<Screen> = [], journeys: List<Journey> = [] }
 
 pub fn Board.screen(self, id: ScreenId) -> Screen? { @screens.first_where(it => it.id == id) }
+pub fn Board.journey(self, id: JourneyId) -> Journey? { @journeys.first_where(it => it.id == id) }

@@ -2,9 +2,9 @@
 // ask here before they change it, and the page is sent the same answers.
 import calls
 import server/backend { Tx }
-import ../share/board { ScreenId }
+import ../share/board { JourneyId, ScreenId }
 import ./roles { Role }
-import ./state { Screen, State }
+import ./state { Journey, Screen, State }
 
 // Whether someone of this rank may change the plan, which is the screens, the journeys, the
 // languages and who leads them.
@@ -20,4 +20,8 @@ pub fn check_may_plan(tx: Tx) {
 
 pub fn screen(db: State, id: ScreenId) -> Screen {
   db.screens.get(id) else fail calls.not_found("That screen has been deleted.")
+}
+
+pub fn journey(db: State, id: JourneyId) -> Journey {
+  db.journeys.get(id) else fail calls.not_found("That journey has been deleted.")
 }

@@ -1,14 +1,21 @@
 // The one query that the board's screens draw from. The page works out the journeys' languages and
 // the rankings itself, with the code in share/, so that it can also show what a change would do.
 import server/backend { User }
-import ../share/board { Board, Screen }
+import ../share/board { Board, Journey, JourneyId, Screen, ScreenId }
 import ./state { State }
 
 // Each list is in the order that its rows were added.
 export query get(_user: User, db: State) -> Board {
-  Board { screens: db.screens.all().map(row => shown_screen(row.key(), row.value())) }
+  Board {
+    screens: db.screens.all().map(row => shown_screen(row.key(), row.value())),
+    journeys: db.journeys.all().map(row => shown_journey(row.key(), row.value())),
+  }
 }
 
-pub fn shown_screen(id: board.ScreenId, saved: state.Screen) -> Screen {
+pub fn shown_screen(id: ScreenId, saved: state.Screen) -> Screen {
   Screen { id, name: saved.name, area: saved.area }
+}
+
+pub fn shown_journey(id: JourneyId, saved: state.Journey) -> Journey {
+  Journey { id, name: saved.name, steps: saved.steps }
 }

@@ -32,6 +32,12 @@ export mutation delete(edit db: State, edit tx: Tx, seen: Seen<Screen>) {
   id = seen.value.id
   saved = db.screens.get(id) else return
   seen.check_unchanged(overview.shown_screen(id, saved))
+  if db.journeys_through(id).first() is some(journey) {
+    fail calls.invalid(
+      "“{saved.name}” is a step of “{journey.name}”. Take it out of that journey first."
+    )
+  }
+
   db.screens.remove(id)
 }
 

@@ -4,7 +4,7 @@ import unicode
 import server/members
 import server/saved_state
 import server/store
-import ../share/board { Area, Name, ScreenId }
+import ../share/board { Area, JourneyId, Name, ScreenId, Steps }
 import ./roles { Role }
 
 pub type UserName = Text
@@ -19,10 +19,20 @@ pub ScreenIndexes is store.Indexes<ScreenId, Screen> {
   }
 }
 
+pub data Journey { name: Name, steps: Steps }
+pub data JourneyIndexes { name: store.Index<Text> }
+
+pub JourneyIndexes is store.Indexes<JourneyId, Journey> {
+  fn add_keys(edit self, _id: JourneyId, journey: Journey) {
+    @name.add_unique(unicode.name_key(journey.name))
+  }
+}
+
 // Everyone who is signed in may see all of these rows. Email addresses aren't among them.
 pub type State {
   pub names: store.Table<Text, UserName> = store.Table(),  // by user id
   pub screens: store.Table<ScreenId, Screen, store.InMemory, ScreenIndexes> = store.Table(),
+  pub journeys: store.Table<JourneyId, Journey, store.InMemory, JourneyIndexes> = store.Table(),
 }
 
 pub State is store.Tables
@@ -47,14 +57,35 @@ pub State is saved_state.Stored {
   // has `stet prove` show that no mutation breaks that rule, including any that's added later.
   fn rules(before: State, after: State, edit tx: saved_state.Tx) {
     // A new table won't compile until it's listed here.
-    State { names, screens } = after
+    State { names, screens, journeys } = after
     is_manager = tx.role >= Role.manager.rank()
 
     only_own_name = names.all_changes(before.names, (user_id, _, _) => user_id == tx.user_id)
     tx.guard_rule("only a manager can set someone else's name", only_own_name or is_manager)
 
     same_plan = screens.all_changes(before.screens, (_, _, _) => false)
+      and journeys.all_changes(before.journeys, (_, _, _) => false)
     kept_plan = tx.keeps_rule("only a manager can change the plan", is_manager or same_plan)
     proved require kept_plan
   }
+
+  // These run after every change too, and on all the rows when a new release starts.
+  fn invariants(before: State, after: State, edit checks: saved_state.Checks) {
+    State { screens, journeys, .. } = after
+
+    steps_exist = journeys.all_new_values(
+      before.journeys,
+      journey => journey.steps,
+      steps => steps.all(id => screens.has(id)),
+    )
+      and screens.all_changes(before.screens, (id, _, _) => {
+        screens.has(id) or after.journeys_through(id).is_empty()
+      })
+
+    checks.guard_rule("every step of a journey is a screen", steps_exist)
+  }
+}
+
+pub fn State.journeys_through(self, screen_id: ScreenId) -> List<Journey> {
+  @journeys.all().values().filter(journey => journey.steps.has(screen_id))
 }

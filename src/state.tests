@@ -2,10 +2,12 @@
 // rule were weakened or removed.
 
 const cart = ScreenId("cart")
+const buy = JourneyId("buy")
 
 fn small_board() -> State {
   var db = State {}
   db.screens.insert(cart, Screen { name: "Cart", area: "" })
+  db.journeys.insert(buy, Journey { name: "Buy", steps: [cart] })
   db
 }
 
@@ -30,4 +32,17 @@ test "only a manager can change the screens" {
   expect broken_rule("ann", :manager, db => db.screens.put(id, screen)) == ""
   expect broken_rule("ann", :member, db => db.screens.put(id, screen))
     == "only a manager can change the plan"
+}
+
+test "only a manager can change the journeys" {
+  expect broken_rule("ann", :manager, db => db.journeys.remove(buy)) == ""
+  expect broken_rule("ann", :member, db => db.journeys.remove(buy))
+    == "only a manager can change the plan"
+}
+
+test "every step of a journey is a screen" {
+  rule = "every step of a journey is a screen"
+  astray = Journey { name: "Buy", steps: [cart, ScreenId("nowhere")] }
+  expect broken_rule("ann", :admin, db => db.journeys.put(buy, astray)) == rule
+  expect broken_rule("ann", :admin, db => db.screens.remove(cart)) == rule
 }

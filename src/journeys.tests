@@ -1,0 +1,81 @@
+import tasks
+import server/scenarios { TestClient }
+import ../share/board { ScreenId }
+import ./account { signed_in }
+import ./main { play }
+import ./people { invited }
+import ./screens { add_screen, screen_named }
+
+with scenarios
+
+pub fn add_journey(manager: TestClient, name: Name, steps: Steps) -> JourneyId {
+  manager.send(Server.journeys.add(JourneyDetails { name, steps }))
+}
+
+fn journeys_of(person: TestClient) -> List<Journey> { person.send(Server.overview.get()).journeys }
+
+test "a journey keeps its steps in order, and needs a name of its own and real screens" {
+  play(() => {
+    admin = signed_in("admin")
+    (cart, pay) = (add_screen(admin, "Cart"), add_screen(admin, "Pay"))
+    _ = add_journey(admin, "Buy", [pay, cart, pay])
+    expect journeys_of(admin)[0].steps == [pay, cart, pay]
+    expect add_journey(admin, "buy", [cart]) fails e
+      and e.message == "There's already a journey called “Buy”."
+    expect add_journey(admin, "Stray", [cart, ScreenId("nowhere")]) fails e
+      and e.message.starts_with("One of those screens has been deleted.")
+  })
+}
+
+test "a screen can't be deleted until no journey visits it" {
+  play(() => {
+    admin = signed_in("admin")
+    _ = add_journey(admin, "Buy", [add_screen(admin, "Cart")])
+    deleting = Server.screens.delete(Seen.of(screen_named(admin, "Cart")))
+    expect admin.send(deleting) fails e
+      and e.message == "“Cart” is a step of “Buy”. Take it out of that journey first."
+    admin.send(Server.journeys.delete(Seen.of(journeys_of(admin)[0])))
+    admin.send(deleting)
+    expect admin.send(Server.overview.get()).screens.is_empty()
+  })
+}
+
+test "of deleting a screen and adding a journey through it at once, exactly one works" {
+  play(() => {
+    simulate(only: [], () => {
+      (admin, (priya, _)) = (signed_in("admin"), invited("priya", :manager))
+      details = JourneyDetails { name: "Buy", steps: [add_screen(admin, "Cart")] }
+      deleting = Server.screens.delete(Seen.of(screen_named(admin, "Cart")))
+      replies = tasks.map_index(2, i => {
+        if i == 0 {
+          admin.post_call(deleting)
+        } else {
+          priya.post_call(Server.journeys.add(details))
+        }
+      })
+
+      expect replies.count(reply => reply.status() == 200) == 1
+      after = admin.send(Server.overview.get())
+      expect after.screens.size == after.journeys.size
+    })
+  })
+}
+
+test "a journey isn't changed by a team member, or from a page that's behind" {
+  play(() => {
+    (admin, (bo, _)) = (signed_in("admin"), invited("bo"))
+    (cart, pay) = (add_screen(admin, "Cart"), add_screen(admin, "Pay"))
+    id = add_journey(admin, "Buy", [cart])
+    was = JourneyDetails { name: "Buy", steps: [cart] }
+    editing = Server.journeys.update(id, Edit.of(was, JourneyDetails { ..was, steps: [cart, pay] }))
+    deleting = Server.journeys.delete(Seen.of(journeys_of(admin)[0]))
+    expect add_journey(bo, "Mine", [cart]) fails e and e.kind is :forbidden
+    expect bo.send(editing) fails e and e.kind is :forbidden
+    expect bo.send(deleting) fails e and e.kind is :forbidden
+
+    _ = admin.send(Server.journeys.update(id, Edit.of(was, JourneyDetails { ..was, steps: [pay] })))
+    expect admin.send(editing) fails e and e.code == "changed_elsewhere"
+    expect admin.send(deleting) fails e and e.code == "changed_elsewhere"
+    expect journeys_of(bo)[0].steps == [pay]
+  })
+}
