@@ -23,3 +23,6 @@ pub data Board { screens: List<Screen> = [], journeys: List<Journey> = [] }
 
 pub fn Board.screen(self, id: ScreenId) -> Screen? { @screens.first_where(it => it.id == id) }
 pub fn Board.journey(self, id: JourneyId) -> Journey? { @journeys.first_where(it => it.id == id) }
+
+// A saved journey's screens always exist, but one in a form may have been deleted meanwhile.
+pub fn Board.screen_name(self, id: ScreenId) -> Text { @screen(id)?.name else "A deleted screen" }

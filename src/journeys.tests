@@ -1,4 +1,5 @@
 import tasks
+import test_tabs { BrowserTab, css }
 import server/scenarios { TestClient }
 import ../share/board { ScreenId }
 import ./account { signed_in }
@@ -77,5 +78,40 @@ test "a journey isn't changed by a team member, or from a page that's behind" {
     expect admin.send(editing) fails e and e.code == "changed_elsewhere"
     expect admin.send(deleting) fails e and e.code == "changed_elsewhere"
     expect journeys_of(bo)[0].steps == [pay]
+  })
+}
+
+// ## Through the page
+
+fn add_step(tab: BrowserTab, typed: Str) {
+  tab.type("Add a step", typed)
+  tab.press("enter")
+}
+
+test "a manager builds a journey step by step, reorders it and deletes it" with test_tabs {
+  play(() => {
+    admin = signed_in("admin")
+    for name in ["Search", "Product", "Pay"] { _ = add_screen(admin, name) }
+    tab = admin.open_tab("/journeys")
+    tab.click("Add a journey")
+    tab.type("Name", "Buy")
+    tab.click("Save journey")
+    expect tab.is_visible("Give the journey from 1 to 40 steps.")
+
+    for typed in ["sea", "prod", "sea", "pay"] { add_step(tab, typed) }
+    tab.click("Save journey")
+    expect tab.is_visible("Search → Product → Search → Pay")
+
+    tab.click("Buy")
+    tab.click("Remove step 1")
+    tab.focus(css("form li:first-child button:first-child"))
+    for key in ["space", "down", "space"] { tab.press(key) }
+    tab.click("Save journey")
+    expect tab.is_visible("Search → Product → Pay")
+
+    tab.click("Buy")
+    tab.click("Delete journey")
+    tab.click("Delete")
+    expect tab.is_visible("No journeys have been listed yet.")
   })
 }

@@ -2,8 +2,10 @@
 // import that file here.
 import calls { CallError }
 import site
-import ./layout { Lobby }
 import ./account_screen
+import ./journey_editor
+import ./journeys_page
+import ./layout { Lobby }
 import ./people_screen
 import ./reset_screens
 import ./screens_page

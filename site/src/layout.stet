@@ -43,6 +43,9 @@ pub view Shell(children: view()) in Layout {
       </a>
       <nav>
         <a href="/" aria-current={current_if("")}><Icon name={icons.smartphone}/>"Screens"</a>
+        <a href="/journeys" aria-current={current_if("journeys")}>
+          <Icon name={icons.route}/>"Journeys"
+        </a>
         if @me.may_plan {
           <a href="/people" aria-current={current_if("people")}>
             <Icon name={icons.users}/>
@@ -70,3 +73,12 @@ fn current_if(section: Str) -> Literal? {
 // An input and its label. If what's typed is refused, Stet puts the reason after the label, inside
 // the div.
 pub view Field(label: Str, ...input) {<div><label>{label} <input .../></label></div>}
+
+// Takes the place of a page whose language or journey isn't on the board.
+pub view Missing(what: Str) {
+  <div class="empty">
+    <h1>"That {what} isn't on the board"</h1>
+    <p>"It may have been deleted."</p>
+    <a href="/">"Go to the board"</a>
+  </div>
+}

@@ -1,0 +1,91 @@
+// A product manager's pages for adding a journey and for changing one.
+import calls
+import editing { Draft }
+import router
+import widgets/dialog
+import ../../share/board { Board, Journey, JourneyId, ScreenId }
+import ../../src/journeys { JourneyDetails }
+import ../../src/overview
+import ./layout { Field, Missing, Shell }
+import ./step_picker { StepPicker }
+
+view NewJourneyPage() at "/new-journey" in Shell {
+  live board = await Server.overview.get()
+  var draft = Draft<JourneyDetails>.blank()
+
+  <title>"Add a journey"</title>
+  <h1>"Add a journey"</h1>
+  <form
+    edits={edit @draft}
+    key={1}
+    on.submit={
+      _ = await Server.journeys.add(form)
+      router.push("/journeys")
+    }
+  >
+    <JourneyFields board={@board} draft={edit @draft}/>
+    <footer>
+      <button type="button" on.click={router.push("/journeys")}>"Cancel"</button>
+      <button class="primary">"Save journey"</button>
+    </footer>
+  </form>
+}
+
+view EditJourneyPage(id: Text) at "/journeys/{id}/edit" in Shell {
+  live board = await Server.overview.get()
+
+  <title>"Edit a journey"</title>
+  if @board.journey(JourneyId(id)) is some(journey) {
+    <header>
+      <h1>"Edit a journey"</h1>
+      <DeleteButton journey={journey}/>
+    </header>
+    <JourneyEditor board={@board} journey={journey}/>
+  } else {
+    <Missing what="journey"/>
+  }
+}
+
+view JourneyEditor(board: Board, journey: Journey) {
+  var draft = Draft.of(JourneyDetails { name: journey.name, steps: journey.steps })
+
+  <form
+    edits={edit @draft}
+    key={journey.id}
+    on.submit={
+      await Server.journeys.update(journey.id, form)
+      router.push("/journeys")
+    }
+  >
+    <JourneyFields board={board} draft={edit @draft}/>
+    <footer>
+      <button type="button" on.click={router.push("/journeys")}>"Cancel"</button>
+      <button class="primary">"Save journey"</button>
+    </footer>
+  </form>
+}
+
+view JourneyFields(board: Board, edit draft: Draft<JourneyDetails>) {
+  <div class="short-form">
+    <Field label="Name" value={edit @draft.name} placeholder="Search and pay by UPI" required/>
+  </div>
+  <StepPicker board={board} steps={edit @draft.steps}/>
+}
+
+view DeleteButton(journey: Journey) {
+  live decision = calls.deciding_on(journey)
+
+  <button
+    class="ghost danger"
+    on.click={
+      question = "Delete “{journey.name}”?"
+      detail = "Its screens stay on the board."
+      if await dialog.confirm(question, detail: detail, accept: "Delete", is_destructive: true) {
+        await Server.journeys.delete(@decision.seen)
+        router.push("/journeys")
+      }
+    }
+  >
+    "Delete journey"
+  </button>
+}
