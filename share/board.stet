@@ -1,8 +1,10 @@
 // The board as the page gets it. What the server saves is in src/state.stet.
+import time
 import unicode
 
 pub type ScreenId = distinct Text
 pub type JourneyId = distinct Text
+pub type LanguageId = distinct Text
 
 // A form shows the message that follows each `where`.
 pub type Name = Text
@@ -19,10 +21,27 @@ pub type Steps = List<ScreenId> where 1 <= it.size <= 40, "Give the journey from
 
 pub data Journey { key id: JourneyId, name: Name, steps: Steps }
 
-pub data Board { screens: List<Screen> = [], journeys: List<Journey> = [] }
+pub data Teammate { key id: Text, name: Text }
+
+pub data Language {
+  key id: LanguageId,
+  name: Name,
+  launch: time.Date? = none,
+  leads: List<Teammate> = [],
+}
+
+pub data Board {
+  screens: List<Screen> = [],
+  journeys: List<Journey> = [],
+  languages: List<Language> = [],
+}
 
 pub fn Board.screen(self, id: ScreenId) -> Screen? { @screens.first_where(it => it.id == id) }
 pub fn Board.journey(self, id: JourneyId) -> Journey? { @journeys.first_where(it => it.id == id) }
+
+pub fn Board.language(self, id: LanguageId) -> Language? {
+  @languages.first_where(it => it.id == id)
+}
 
 // A saved journey's screens always exist, but one in a form may have been deleted meanwhile.
 pub fn Board.screen_name(self, id: ScreenId) -> Text { @screen(id)?.name else "A deleted screen" }

@@ -2,9 +2,9 @@
 // ask here before they change it, and the page is sent the same answers.
 import calls
 import server/backend { Tx }
-import ../share/board { JourneyId, ScreenId }
+import ../share/board { JourneyId, LanguageId, ScreenId }
 import ./roles { Role }
-import ./state { Journey, Screen, State }
+import ./state { Journey, Language, Screen, State }
 
 // Whether someone of this rank may change the plan, which is the screens, the journeys, the
 // languages and who leads them.
@@ -24,4 +24,8 @@ pub fn screen(db: State, id: ScreenId) -> Screen {
 
 pub fn journey(db: State, id: JourneyId) -> Journey {
   db.journeys.get(id) else fail calls.not_found("That journey has been deleted.")
+}
+
+pub fn language(db: State, id: LanguageId) -> Language {
+  db.languages.get(id) else fail calls.not_found("That language has been deleted.")
 }

@@ -32,6 +32,9 @@ test "only staff can tell what a member's email address is" with scenarios {
   })
 }
 
+const only_for_managers =
+  "/_calls/people/* /_calls/screens/* /_calls/journeys/* /_calls/languages/* /_calls/leads/*"
+
 // List what a lower role may use after `except`, so that a route that's added later is refused too.
 const only_for_admins = """
   /_calls/people/* except /_calls/people/list /_calls/people/invite /_calls/people/withdraw
@@ -48,7 +51,7 @@ fn set_up_users(name: Str) -> Customer {
   Customer {
     people: [user],
     staff: [copy admin, copy clerk],  // They may see every user's data.
-    staff_only: ["/_calls/people/* /_calls/screens/* /_calls/journeys/*"],
+    staff_only: [only_for_managers],
     refused: [(signed_out, "/_calls/account/me"), (clerk, only_for_admins)],
     leavers: [(leaver, admin.new_call(Server.people.set_disabled(leaver_id, true)))],
   }

@@ -4,6 +4,8 @@ import server/http
 import ./account
 import ./account_mail
 import ./journeys
+import ./languages
+import ./leads
 import ./overview
 import ./people
 import ./reset
@@ -21,6 +23,8 @@ pub fn config() -> http.Config {
 pub fn add(edit router: backend.Router) {
   account.add_routes(edit router)
   journeys.add_routes(edit router)
+  languages.add_routes(edit router)
+  leads.add_routes(edit router)
   overview.add_routes(edit router)
   people.add_routes(edit router)
   reset.add_routes(edit router)

@@ -3,11 +3,16 @@
 
 const cart = ScreenId("cart")
 const buy = JourneyId("buy")
+const tamil = LanguageId("tamil")
+const hindi = LanguageId("hindi")
 
 fn small_board() -> State {
   var db = State {}
   db.screens.insert(cart, Screen { name: "Cart", area: "" })
   db.journeys.insert(buy, Journey { name: "Buy", steps: [cart] })
+  db.languages.insert(tamil, Language { name: "Tamil" })
+  db.languages.insert(hindi, Language { name: "Hindi" })
+  db.leads.insert((tamil, "meena"), ())
   db
 }
 
@@ -45,4 +50,18 @@ test "every step of a journey is a screen" {
   astray = Journey { name: "Buy", steps: [cart, ScreenId("nowhere")] }
   expect broken_rule("ann", :admin, db => db.journeys.put(buy, astray)) == rule
   expect broken_rule("ann", :admin, db => db.screens.remove(cart)) == rule
+}
+
+test "only a manager can change the languages, or who leads them" {
+  rule = "only a manager can change the plan"
+  expect broken_rule("ann", :manager, db => db.leads.put((hindi, "meena"), ())) == ""
+  expect broken_rule("meena", :member, db => db.leads.put((hindi, "meena"), ())) == rule
+  expect broken_rule("meena", :member, db => db.languages.put(tamil, Language { name: "Odia" }))
+    == rule
+}
+
+test "a lead's language is on the board" {
+  rule = "a lead's language is on the board"
+  expect broken_rule("ann", :admin, db => db.leads.put((LanguageId("odia"), "bo"), ())) == rule
+  expect broken_rule("ann", :admin, db => db.languages.remove(tamil)) == rule
 }

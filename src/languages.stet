@@ -1,0 +1,53 @@
+// The languages that the app is to launch in, which product managers list.
+import calls { Edit, Seen }
+import time
+import unicode
+import server/backend { Tx }
+import ../share/board { Language, LanguageId, Name }
+import ./access
+import ./overview
+import ./state { State }
+
+pub data LanguageDetails { name: Name, launch: time.Date? = none }
+
+export mutation add(edit db: State, edit tx: Tx, details: LanguageDetails) -> LanguageId {
+  access.check_may_plan(tx)
+  id = LanguageId(tx.new_id())
+  save(edit db, id, details)
+  id
+}
+
+export mutation update(
+  edit db: State,
+  edit tx: Tx,
+  id: LanguageId,
+  change: Edit<LanguageDetails>,
+) -> LanguageDetails {
+  access.check_may_plan(tx)
+  saved = access.language(db, id)
+  details = change.over(LanguageDetails { name: saved.name, launch: saved.launch })
+  save(edit db, id, details)
+  details
+}
+
+export mutation delete(edit db: State, edit tx: Tx, seen: Seen<Language>) {
+  access.check_may_plan(tx)
+  id = seen.value.id
+  saved = db.languages.get(id) else return
+  seen.check_unchanged(overview.shown_language(db, id, saved))
+  _ = db.leads.remove_range(:under(id))
+  db.languages.remove(id)
+}
+
+fn save(edit db: State, id: LanguageId, details: LanguageDetails) {
+  name_key = unicode.name_key(details.name)
+  if name_key == "english" {
+    fail calls.invalid("Every screen is already in English, so it needs no launch.", field: "name")
+  }
+
+  if db.languages.find(it => it.name, name_key) is some((other_id, other)) and other_id != id {
+    fail calls.invalid("{other.name} is already on the board.", field: "name")
+  }
+
+  db.languages.put(id, state.Language { name: details.name, launch: details.launch })
+}

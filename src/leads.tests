@@ -1,0 +1,48 @@
+import server/scenarios { TestClient }
+import ./account { signed_in }
+import ./languages { add_language, language_of }
+import ./main { play }
+import ./people { id_of, invited }
+
+with scenarios
+
+// Invites someone to lead a language.
+pub fn new_lead(name: Str, language_id: LanguageId) -> TestClient {
+  (lead, user_id) = invited(name)
+  signed_in("admin").send(Server.leads.appoint(language_id, user_id))
+  lead
+}
+
+fn lead_names(person: TestClient, id: LanguageId) -> List<Text> {
+  language_of(person, id).leads.map(lead => lead.name)
+}
+
+test "only a manager appoints and releases leads" {
+  play(() => {
+    admin = signed_in("admin")
+    (tamil, hindi) = (add_language(admin, "Tamil"), add_language(admin, "Hindi"))
+    (meena, _) = (new_lead("meena", tamil), new_lead("arun", tamil))
+    expect lead_names(admin, tamil) == ["meena", "arun"] and lead_names(admin, hindi).is_empty()
+
+    expect meena.send(Server.leads.appoint(hindi, id_of(admin, "meena"))) fails e
+      and e.kind is :forbidden
+    releasing = Server.leads.release(tamil, id_of(admin, "arun"))
+    expect meena.send(releasing) fails e and e.kind is :forbidden
+    admin.send(releasing)
+    expect lead_names(admin, tamil) == ["meena"]
+  })
+}
+
+test "someone who has left leads nothing, and can't be appointed" {
+  play(() => {
+    admin = signed_in("admin")
+    tamil = add_language(admin, "Tamil")
+    admin.send(Server.people.invite("meena", "meena@example.com", :member))
+    meena_id = id_of(admin, "meena")
+    admin.send(Server.leads.appoint(tamil, meena_id))
+    admin.send(each(Server.people.set_disabled(meena_id, true), Server.people.withdraw(meena_id)))
+    expect lead_names(admin, tamil).is_empty()
+    expect admin.send(Server.leads.appoint(tamil, meena_id)) fails e
+      and e.message == "That person is no longer on the team."
+  })
+}
