@@ -28,6 +28,8 @@ pub data Language {
   name: Name,
   launch: time.Date? = none,
   leads: List<Teammate> = [],
+  ready: Set<ScreenId> = Set(),
+  fallback: LanguageId? = none,  // None means English.
 }
 
 pub data Board {

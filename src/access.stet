@@ -16,6 +16,19 @@ pub fn check_may_plan(tx: Tx) {
   }
 }
 
+// Whether this person may say what's ready in a language, and name its fallback. Rank plays no
+// part.
+pub fn may_lead(db: State, user_id: Str, language_id: LanguageId) -> Bool {
+  db.leads.has((language_id, user_id))
+}
+
+pub fn check_may_lead(db: State, tx: Tx, language_id: LanguageId) {
+  name = language(db, language_id).name
+  if not may_lead(db, tx.user_id, language_id) {
+    fail calls.forbidden("Only a lead for {name} can change that.")
+  }
+}
+
 // ## Rows that someone else may have just deleted
 
 pub fn screen(db: State, id: ScreenId) -> Screen {

@@ -1,9 +1,15 @@
+import calls { Edit, Seen }
 import server/access_test { Customer }
 import server/scenarios { anonymous }
 import server/two_worlds
 import ./account { joined, signed_in }
+import ./journeys { JourneyDetails, add_journey }
+import ./languages { add_language }
 import ./main { play }
-import ./people { invited }
+import ./people { id_of, invited }
+import ./screens { add_screen }
+import ./leads
+import ./readiness
 
 // This fails if a user can see or change what's another's, or use what's only for staff. It finds
 // each export by itself. What everyone is meant to share is listed here.
@@ -13,13 +19,17 @@ test "each route keeps users apart" with scenarios {
     :shared("/_calls/account/join"),
     :shared("/_calls/reset/*"),
     :shared("/_calls/overview/get"),
+    // A refusal names the language, which is on the board for all to see.
+    :shared_reply("/_calls/readiness/*"),
+    // Every lead works on the same screens, and may fall back on any other language.
+    :shared_input("POST /_calls/readiness/set_ready", "screen_ids"),
+    :shared_input("POST /_calls/readiness/set_fallback", "fallback"),
   ])
 }
 
 // The test above lets a `:shared` route send anything. This one plays a scene twice, changing only
-// a secret, and fails if any route then sends an outsider something different. Copy it for each
-// thing that your app hides, such as a private title or a bid.
-test "only staff can tell what a member's email address is" with scenarios {
+// a secret, and fails if any route then sends an outsider something different.
+test "only a manager can tell what a member's email address is" with scenarios {
   set_time_limit(5m)
   two_worlds.run(play, worlds => {
     (admin, (bo, _)) = (signed_in("admin"), invited("bo"))
@@ -29,6 +39,11 @@ test "only staff can tell what a member's email address is" with scenarios {
       () => admin.post_call(Server.people.invite("Ann", "ann@example.com", :member)),
       () => admin.post_call(Server.people.invite("Ann", "amy@example.com", :member)),
     )
+
+    // The test can't make up an Edit of a journey by itself.
+    details = JourneyDetails { name: "Buy", steps: [add_screen(admin, "Cart")] }
+    journey = add_journey(admin, details.name, details.steps)
+    _ = bo.post_call(Server.journeys.update(journey, Edit.of(details, details)))
   })
 }
 
@@ -48,6 +63,18 @@ fn set_up_users(name: Str) -> Customer {
   expect signed_out.post("/_calls/sign_out", "").status() == 204
   ((clerk, _), (leaver, leaver_id)) =
     (invited("clerk-{name}", :manager), invited("left-{name}", :manager))
+
+  // Each of the two users leads a language, so the test also tries each on the other's.
+  (language, screen) =
+    (add_language(admin, "Language of {name}"), add_screen(admin, "Screen of {name}"))
+  _ = add_journey(admin, "Journey of {name}", [screen])
+  for lead_id in [id_of(admin, name), leaver_id] {
+    admin.send(Server.leads.appoint(language, lead_id))
+  }
+
+  user.send(Server.readiness.set_ready(language, [screen], true))
+  user.send(Server.readiness.set_fallback(language, Seen<LanguageId?>.of(none), none))
+
   Customer {
     people: [user],
     staff: [copy admin, copy clerk],  // They may see every user's data.

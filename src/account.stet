@@ -1,6 +1,7 @@
 // Joining, signing in, and a user's own account.
 import calls
 import server/backend { Password, Session, User }
+import ../share/board { LanguageId }
 import ../share/joining { anyone_may_join }
 import ./access
 import ./account_mail
@@ -12,7 +13,7 @@ pub type UserName = state.UserName
 pub fn name_of(db: State, user_id: Str) -> Text { db.names.get(user_id) else "" }
 
 // Who is signed in, and which buttons the page should offer them.
-pub data Me { id: Text, name: Text, may_plan: Bool, is_admin: Bool }
+pub data Me { id: Text, name: Text, may_plan: Bool, is_admin: Bool, leads: List<LanguageId> }
 
 export query me(user: User, db: State) -> Me {
   Me {
@@ -20,6 +21,7 @@ export query me(user: User, db: State) -> Me {
     name: name_of(db, user.id),
     may_plan: access.may_plan(user.role),
     is_admin: user.role >= Role.admin.rank(),
+    leads: db.languages.all().keys().filter(id => access.may_lead(db, user.id, id)),
   }
 }
 

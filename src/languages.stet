@@ -35,7 +35,16 @@ export mutation delete(edit db: State, edit tx: Tx, seen: Seen<Language>) {
   id = seen.value.id
   saved = db.languages.get(id) else return
   seen.check_unchanged(overview.shown_language(db, id, saved))
+  if db.languages_falling_back_on(id).first() is some(other_id) {
+    other = access.language(db, other_id)
+    fail calls.invalid(
+      "{other.name} falls back on {saved.name}. Its lead has to name another fallback first."
+    )
+  }
+
   _ = db.leads.remove_range(:under(id))
+  _ = db.ready.remove_range(:under(id))
+  db.fallbacks.remove(id)
   db.languages.remove(id)
 }
 

@@ -31,5 +31,7 @@ pub fn shown_language(db: State, id: LanguageId, saved: state.Language) -> Langu
     name: saved.name,
     launch: saved.launch,
     leads: lead_ids.map(user_id => Teammate { id: user_id, name: account.name_of(db, user_id) }),
+    ready: Set.of(db.ready.all().under(id).keys().map(key => key.1)),
+    fallback: db.fallbacks.get(id),
   }
 }

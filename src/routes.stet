@@ -8,6 +8,7 @@ import ./languages
 import ./leads
 import ./overview
 import ./people
+import ./readiness
 import ./reset
 import ./screens
 import ./state { database }
@@ -27,6 +28,7 @@ pub fn add(edit router: backend.Router) {
   leads.add_routes(edit router)
   overview.add_routes(edit router)
   people.add_routes(edit router)
+  readiness.add_routes(edit router)
   reset.add_routes(edit router)
   screens.add_routes(edit router)
   backend.add_sign_out(edit router, database)

@@ -38,6 +38,7 @@ export mutation delete(edit db: State, edit tx: Tx, seen: Seen<Screen>) {
     )
   }
 
+  for language_id in db.languages.all().keys() { db.ready.remove((language_id, id)) }
   db.screens.remove(id)
 }
 

@@ -2,6 +2,7 @@
 // rule were weakened or removed.
 
 const cart = ScreenId("cart")
+const help = ScreenId("help")
 const buy = JourneyId("buy")
 const tamil = LanguageId("tamil")
 const hindi = LanguageId("hindi")
@@ -13,6 +14,9 @@ fn small_board() -> State {
   db.languages.insert(tamil, Language { name: "Tamil" })
   db.languages.insert(hindi, Language { name: "Hindi" })
   db.leads.insert((tamil, "meena"), ())
+  db.screens.insert(help, Screen { name: "Help", area: "" })
+  db.ready.insert((hindi, help), ())
+  db.fallbacks.insert(tamil, hindi)
   db
 }
 
@@ -60,8 +64,35 @@ test "only a manager can change the languages, or who leads them" {
     == rule
 }
 
-test "a lead's language is on the board" {
-  rule = "a lead's language is on the board"
+test "only its leads can change what's ready in a language, whatever their role" {
+  (rule, role) = ("only its leads can change what's ready in a language", each(Role.all))
+  expect broken_rule("meena", role, db => db.ready.put((tamil, cart), ())) == ""
+  expect broken_rule("ann", role, db => db.ready.put((tamil, cart), ())) == rule
+  expect broken_rule("meena", role, db => db.ready.put((hindi, cart), ())) == rule
+  expect broken_rule("meena", role, db => db.ready.remove((hindi, help))) == rule
+}
+
+test "only its leads can change a language's fallback, whatever their role" {
+  (rule, role) = ("only its leads can change a language's fallback", each(Role.all))
+  expect broken_rule("meena", role, db => db.fallbacks.remove(tamil)) == ""
+  expect broken_rule("ann", role, db => db.fallbacks.remove(tamil)) == rule
+  expect broken_rule("meena", role, db => db.fallbacks.put(hindi, tamil)) == rule
+}
+
+test "a fallback is another language on the board" {
+  rule = "a fallback is another language on the board"
+  fallback = each(tamil, LanguageId("odia"))
+  expect broken_rule("meena", :member, db => db.fallbacks.put(tamil, fallback)) == rule
+  expect broken_rule("ann", :admin, db => db.languages.remove(hindi)) == rule
+}
+
+test "nothing is left behind by a deleted language or screen" {
+  rule = "nothing is left behind by a deleted language or screen"
   expect broken_rule("ann", :admin, db => db.leads.put((LanguageId("odia"), "bo"), ())) == rule
-  expect broken_rule("ann", :admin, db => db.languages.remove(tamil)) == rule
+  expect broken_rule("meena", :member, db => db.ready.put((tamil, ScreenId("gone")), ())) == rule
+  expect broken_rule("ann", :admin, db => db.screens.remove(help)) == rule
+  expect broken_rule("ann", :admin, db => {
+    db.fallbacks.remove(tamil)
+    db.languages.remove(tamil)
+  }) == rule
 }

@@ -1,0 +1,117 @@
+import calls { ExportCall }
+import tasks
+import server/scenarios { anonymous, kill, start }
+import ../share/board { LanguageId, ScreenId }
+import ./account { signed_in }
+import ./languages { add_language, language_of }
+import ./leads { new_lead }
+import ./main { play }
+import ./people { id_of, invited }
+import ./screens { add_screen, screen_named }
+
+with scenarios
+
+pub fn first_fallback(language_id: LanguageId, fallback: LanguageId) -> ExportCall<()> {
+  Server.readiness.set_fallback(language_id, Seen<LanguageId?>.of(none), fallback)
+}
+
+test "nobody but a language's lead changes its readiness or its fallback" {
+  play(() => {
+    admin = signed_in("admin")
+    (tamil, hindi) = (add_language(admin, "Tamil"), add_language(admin, "Hindi"))
+    (meena, cart) = (new_lead("meena", tamil), add_screen(admin, "Cart"))
+    changes = [Server.readiness.set_ready(tamil, [cart], true), first_fallback(tamil, hindi)]
+    for other in [
+      new_lead("ravi", hindi),
+      invited("bo").0,
+      invited("priya", :manager).0,
+      copy admin,
+    ] {
+      for change in changes {
+        expect other.send(change) fails e and e.message == "Only a lead for Tamil can change that."
+      }
+    }
+
+    for change in changes {
+      expect anonymous().send(change) fails e and e.kind is :signed_out
+      meena.send(change)
+    }
+
+    expect language_of(admin, tamil).ready.has(cart) and language_of(admin, tamil).fallback == hindi
+    expect language_of(admin, hindi).ready.is_empty()
+
+    admin.send(Server.leads.release(tamil, id_of(admin, "meena")))
+    expect meena.send(Server.readiness.set_ready(tamil, [cart], false)) fails e
+      and e.kind is :forbidden
+    expect language_of(admin, tamil).ready.has(cart)
+  })
+}
+
+test "a fallback is another language, which then can't be deleted" {
+  play(() => {
+    admin = signed_in("admin")
+    (tamil, hindi) = (add_language(admin, "Tamil"), add_language(admin, "Hindi"))
+    meena = new_lead("meena", tamil)
+    expect meena.send(first_fallback(tamil, tamil)) fails e
+      and e.message == "A language can't fall back on itself."
+    expect meena.send(first_fallback(tamil, LanguageId("gone"))) fails e
+      and e.message == "That language has been deleted."
+
+    meena.send(first_fallback(tamil, hindi))
+    deleting = Server.languages.delete(Seen.of(language_of(admin, hindi)))
+    expect admin.send(deleting) fails e and e.message.starts_with("Tamil falls back on Hindi.")
+    meena.send(Server.readiness.set_fallback(tamil, Seen.of(some(hindi)), none))
+    admin.send(deleting)
+  })
+}
+
+test "of two leads who name different fallbacks at once, the second is told" {
+  play(() => {
+    simulate(only: [], () => {
+      admin = signed_in("admin")
+      tamil = add_language(admin, "Tamil")
+      choices = [add_language(admin, "Hindi"), add_language(admin, "Telugu")]
+      leads = [new_lead("meena", tamil), new_lead("arun", tamil)]
+      replies = tasks.map_index(2, i => leads[i].post_call(first_fallback(tamil, choices[i])))
+      winner = replies.find_where(reply => reply.status() == 200) else panic("neither was saved")
+      expect replies[1 - winner].contains("changed since you saw it")
+      expect language_of(admin, tamil).fallback == choices[winner]
+    })
+  })
+}
+
+test "readiness goes with its screen or its language, and a deleted screen can't be marked" {
+  play(() => {
+    admin = signed_in("admin")
+    (tamil, hindi) = (add_language(admin, "Tamil"), add_language(admin, "Hindi"))
+    (meena, cart, pay) =
+      (new_lead("meena", tamil), add_screen(admin, "Cart"), add_screen(admin, "Pay"))
+    meena.send(Server.readiness.set_ready(tamil, [cart], true))
+    admin.send(Server.screens.delete(Seen.of(screen_named(admin, "Cart"))))
+    expect meena.send(Server.readiness.set_ready(tamil, [pay, cart], true)) fails e
+      and e.message == "That screen has been deleted."
+    expect language_of(admin, tamil).ready.is_empty()
+
+    meena.send(Server.readiness.set_ready(tamil, [pay], true))
+    meena.send(first_fallback(tamil, hindi))
+    admin.send(Server.languages.delete(Seen.of(language_of(admin, tamil))))
+    expect meena.send(Server.account.me()).leads.is_empty()
+  })
+}
+
+test "a mark outlasts a crash, and sending it again doesn't undo a later change" {
+  play(() => {
+    admin = signed_in("admin")
+    (tamil, cart) = (add_language(admin, "Tamil"), add_screen(admin, "Cart"))
+    meena = new_lead("meena", tamil)
+    (same_call, marking) =
+      (meena.with_header("idempotency-key", "k1"), Server.readiness.set_ready(tamil, [cart], true))
+    same_call.send(marking)
+    kill()
+    start([])
+    expect language_of(admin, tamil).ready.has(cart)
+    meena.send(Server.readiness.set_ready(tamil, [cart], false))
+    same_call.send(marking)
+    expect language_of(admin, tamil).ready.is_empty()
+  })
+}
