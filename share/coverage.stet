@@ -1,0 +1,109 @@
+// Which language a shopper meets on each screen, and what that does to their journeys.
+import ./board { Board, Journey, Language, ScreenId }
+
+// Where a screen's words come from. A language can't be its own fallback, or be English, so two
+// screens are in different languages exactly when their sources differ.
+pub type Source = chosen | fallback | english
+
+// The screens that are ready in a shopper's language, and those that are ready in its fallback.
+pub data Coverage { ready: Set<ScreenId>, ready_in_fallback: Set<ScreenId> = Set() }
+
+// The fallback's own fallback plays no part.
+pub fn Coverage.of(board: Board, language: Language) -> Coverage {
+  claim identical(result.ready, language.ready)
+  claim if language.fallback is some(id) and board.language(id) is some(fallback) {
+    identical(result.ready_in_fallback, fallback.ready)
+  } else {
+    result.ready_in_fallback.is_empty()
+  }
+
+  if language.fallback is some(id) and board.language(id) is some(fallback) {
+    Coverage { ready: language.ready, ready_in_fallback: fallback.ready }
+  } else {
+    Coverage { ready: language.ready }
+  }
+}
+
+// How things would stand if this screen were ready too.
+pub fn Coverage.with_ready(self, screen: ScreenId) -> Coverage {
+  claim every other: ScreenId {
+    result.ready.has(other) == (other == screen or @ready.has(other))
+  }
+
+  claim identical(result.ready_in_fallback, @ready_in_fallback)
+
+  var improved = copy self
+  _ = improved.ready.add(screen)
+  improved
+}
+
+pub fn Coverage.source(self, screen: ScreenId) -> Source {
+  claim (result == :chosen) == @ready.has(screen)
+  claim (result == :english) == (not @ready.has(screen) and not @ready_in_fallback.has(screen))
+
+  if @ready.has(screen) {
+    :chosen
+  } else if @ready_in_fallback.has(screen) {
+    :fallback
+  } else {
+    :english
+  }
+}
+
+// The source of each step.
+pub fn Coverage.path(self, journey: Journey) -> List<Source> {
+  claim result.size == journey.steps.size
+  claim every i, step in journey.steps { result[i] == @source(step) }
+
+  journey.steps.map(step => @source(step))
+}
+
+// Whether the shopper arrives at this step from a screen in another language.
+pub fn switches_at(path: [Source], step: Int) -> Bool {
+  claim result == (1 <= step < path.size and path[step] != path[step - 1])
+
+  0 < step < path.size and path[step - 1] != path[step]
+}
+
+pub fn Coverage.switches(self, journey: Journey) -> Int {
+  spec steps = journey.steps
+  claim result == range_list(1, steps.size).count(i => @source(steps[i]) != @source(steps[i - 1]))
+
+  path = @path(journey)
+  var count = 0
+  for step in 1..path.size {
+    if switches_at(path, step) { count += 1 }
+  }
+
+  count
+}
+
+pub fn Coverage.completes(self, journey: Journey) -> Bool {
+  claim result == (every step in journey.steps { @source(step) == :chosen })
+
+  journey.steps.all(step => @ready.has(step))
+}
+
+pub fn Coverage.complete_count(self, journeys: [Journey]) -> Int {
+  journeys.count(journey => @completes(journey))
+}
+
+pub fn Coverage.switch_count(self, journeys: [Journey]) -> Int {
+  journeys.sum(journey => @switches(journey))
+}
+
+// ## What must never happen
+
+// Nobody is told that a journey is complete while a shopper would meet another language on it.
+pub proof fn complete_means_no_surprises(coverage: Coverage, journey: Journey) {
+  claim if coverage.completes(journey) {
+    coverage.switches(journey) == 0 and every source in coverage.path(journey) { source == :chosen }
+  }
+}
+
+// A fallback never makes a journey look complete, however much of it is ready.
+pub proof fn fallback_completes_nothing(coverage: Coverage, other: Coverage, journey: Journey) {
+  claim if identical(coverage.ready, other.ready) {
+    coverage.completes(journey) == other.completes(journey)
+  }
+}
