@@ -1,0 +1,59 @@
+// Which untranslated screen to do next.
+import ./board { Journey, Screen, ScreenId }
+import ./coverage { Coverage }
+
+pub data Candidate {
+  screen: Screen,
+  completes: Int,  // how many more journeys would be complete if it alone became ready
+  visits: Int,     // how many journeys pass through it
+}
+
+// Whether this screen is all that keeps the journey from being complete.
+pub fn is_last_gap(coverage: Coverage, journey: Journey, screen: ScreenId) -> Bool {
+  claim result
+    == (coverage.with_ready(screen).completes(journey) and not coverage.completes(journey))
+
+  not coverage.ready.has(screen)
+    and journey.steps.has(screen)
+    and journey.steps.all(step => step == screen or coverage.ready.has(step))
+}
+
+fn assess(coverage: Coverage, journeys: [Journey], screen: Screen) -> Candidate {
+  claim result.screen == screen
+  claim result.completes == gain(coverage, journeys, screen.id)
+
+  Candidate {
+    screen,
+    completes: journeys.count(journey => is_last_gap(coverage, journey, screen.id)),
+    visits: journeys.count(journey => journey.steps.has(screen.id)),
+  }
+}
+
+// How far the count of complete journeys would really rise.
+spec fn gain(coverage: Coverage, journeys: [Journey], screen: ScreenId) -> Int {
+  coverage.with_ready(screen).complete_count(journeys) - coverage.complete_count(journeys)
+}
+
+pub fn rank(coverage: Coverage, screens: [Screen], journeys: [Journey]) -> List<Candidate> {
+  // It lists each screen that isn't ready, once, and no other.
+  claim result.size == screens.count(screen => not coverage.ready.has(screen.id))
+  claim every screen in screens {
+    coverage.ready.has(screen.id) or any candidate in result { candidate.screen == screen }
+  }
+
+  claim every candidate in result { not coverage.ready.has(candidate.screen.id) }
+
+  // Translating a screen completes just as many journeys as the ranking promised.
+  claim every candidate in result {
+    candidate.completes == gain(coverage, journeys, candidate.screen.id)
+  }
+
+  // No screen ranks above one that would complete more.
+  claim every i in 1..result.size { result[i - 1].completes >= result[i].completes }
+
+  var candidates = screens
+    .filter(screen => not coverage.ready.has(screen.id))
+    .map(screen => assess(coverage, journeys, screen))
+  candidates.sort_by(it => (-it.completes, -it.visits, it.screen.name.lower_ascii()))
+  candidates
+}
