@@ -38,6 +38,8 @@ pub data Board {
   languages: List<Language> = [],
 }
 
+pub fn Board.is_empty(self) -> Bool { @screens.is_empty() and @languages.is_empty() }
+
 pub fn Board.screen(self, id: ScreenId) -> Screen? { @screens.first_where(it => it.id == id) }
 pub fn Board.journey(self, id: JourneyId) -> Journey? { @journeys.first_where(it => it.id == id) }
 

@@ -16,6 +16,12 @@ pub fn check_may_plan(tx: Tx) {
   }
 }
 
+pub fn is_admin(rank: Int) -> Bool { rank >= Role.admin.rank() }
+
+pub fn check_may_clear(tx: Tx) {
+  if not is_admin(tx.role) { fail calls.forbidden("Only an admin can clear the board.") }
+}
+
 // Whether this person may say what's ready in a language, and name its fallback. Rank plays no
 // part.
 pub fn may_lead(db: State, user_id: Str, language_id: LanguageId) -> Bool {

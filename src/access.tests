@@ -47,12 +47,14 @@ test "only a manager can tell what a member's email address is" with scenarios {
   })
 }
 
-const only_for_managers =
-  "/_calls/people/* /_calls/screens/* /_calls/journeys/* /_calls/languages/* /_calls/leads/*"
+const only_for_managers = """
+  /_calls/people/* /_calls/screens/* /_calls/journeys/* /_calls/languages/* /_calls/leads/*
+  /_calls/setup/*
+  """
 
 // List what a lower role may use after `except`, so that a route that's added later is refused too.
 const only_for_admins = """
-  /_calls/people/* except /_calls/people/list /_calls/people/invite /_calls/people/withdraw
+  /_calls/setup/clear /_calls/people/* except /_calls/people/list /_calls/people/invite /_calls/people/withdraw
   /_calls/people/set_disabled
   """
 

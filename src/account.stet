@@ -5,7 +5,6 @@ import ../share/board { LanguageId }
 import ../share/joining { anyone_may_join }
 import ./access
 import ./account_mail
-import ./roles { Role }
 import ./state { database, State }
 
 pub type UserName = state.UserName
@@ -20,7 +19,7 @@ export query me(user: User, db: State) -> Me {
     id: user.id,
     name: name_of(db, user.id),
     may_plan: access.may_plan(user.role),
-    is_admin: user.role >= Role.admin.rank(),
+    is_admin: access.is_admin(user.role),
     leads: db.languages.all().keys().filter(id => access.may_lead(db, user.id, id)),
   }
 }

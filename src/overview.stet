@@ -7,8 +7,10 @@ import ../share/board {
 import ./account
 import ./state { State }
 
+export query get(_user: User, db: State) -> Board { whole_board(db) }
+
 // Each list is in the order that its rows were added.
-export query get(_user: User, db: State) -> Board {
+pub fn whole_board(db: State) -> Board {
   Board {
     screens: db.screens.all().map(row => shown_screen(row.key(), row.value())),
     journeys: db.journeys.all().map(row => shown_journey(row.key(), row.value())),

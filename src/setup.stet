@@ -1,0 +1,83 @@
+// Filling an empty board with the sample, and emptying it again for real work.
+import calls { Seen }
+import time
+import server/backend { Tx }
+import ../share/board { Board, LanguageId, ScreenId, Steps }
+import ./access
+import ./journeys { JourneyDetails }
+import ./languages { LanguageDetails }
+import ./leads
+import ./overview
+import ./readiness
+import ./sample { SampleLanguage }
+import ./screens { ScreenDetails }
+import ./state { State }
+
+// This goes through the same mutations as people do, so the sample follows every rule.
+export mutation load_sample(edit db: State, edit tx: Tx) {
+  access.check_may_plan(tx)
+  if not overview.whole_board(db).is_empty() {
+    fail calls.invalid("The sample can only be loaded onto an empty board.")
+  }
+
+  var screen_ids = List<ScreenId>()
+  for screen in sample.SampleScreen.all {
+    screen_ids.push(screens.add(edit db, edit tx, ScreenDetails {
+      name: screen.title,
+      area: screen.area,
+    }))
+  }
+
+  for (name, visited) in sample.journeys {
+    steps = Steps.of(visited.map(screen => screen_ids[Int(screen)]))
+      else panic("the sample's journeys are short")
+    _ = journeys.add(edit db, edit tx, JourneyDetails { name, steps })
+  }
+
+  var language_ids = Map<Text, LanguageId>()
+  for language in sample.languages {
+    fallback = language.fallback.map(name => language_ids[name])
+    language_ids[language.name] = add_language(edit db, edit tx, language, screen_ids, fallback)
+  }
+}
+
+fn add_language(
+  edit db: State,
+  edit tx: Tx,
+  language: SampleLanguage,
+  screen_ids: [ScreenId],
+  fallback: LanguageId?,
+) -> LanguageId {
+  launch = if language.days_to_launch is some(days) {
+    time.date(tx.now).plus_days(days)
+  } else {
+    none
+  }
+
+  id = languages.add(edit db, edit tx, LanguageDetails { name: language.name, launch })
+  if language.ready.is_empty() { return id }
+
+  // Only a lead can mark screens ready, so whoever loads the sample becomes one.
+  leads.appoint(edit db, edit tx, id, copy tx.user_id)
+  readiness.set_ready(
+    edit db,
+    edit tx,
+    id,
+    language.ready.map(screen => screen_ids[Int(screen)]),
+    true,
+  )
+  readiness.set_fallback(edit db, edit tx, id, Seen<LanguageId?>.of(none), fallback)
+  id
+}
+
+// The people and their roles stay.
+export mutation clear(edit db: State, edit tx: Tx, seen: Seen<Board>) {
+  access.check_may_clear(tx)
+  seen.check_unchanged(overview.whole_board(db))
+  _ = db.screens.remove_range(:all)
+  _ = db.journeys.remove_range(:all)
+  _ = db.languages.remove_range(:all)
+  _ = db.leads.remove_range(:all)
+  _ = db.ready.remove_range(:all)
+  _ = db.fallbacks.remove_range(:all)
+}

@@ -1,0 +1,46 @@
+import server/scenarios { TestClient }
+import ./account { signed_in }
+import ./main { play }
+import ./people { invited }
+
+with scenarios
+
+// Loads the sample, and returns the admin, who then leads every language but Odia.
+pub fn with_sample() -> TestClient {
+  admin = signed_in("admin")
+  admin.send(Server.setup.load_sample())
+  admin
+}
+
+pub fn language_named(person: TestClient, name: Str) -> LanguageId {
+  listed = person.send(Server.overview.get()).languages
+  listed.first_where(language => language.name == name)?.id else panic("no language has that name")
+}
+
+test "a manager loads the sample, once, and leads the languages that it has work for" {
+  play(() => {
+    ((priya, _), (bo, _)) = (invited("priya", :manager), invited("bo"))
+    expect bo.send(Server.setup.load_sample()) fails e and e.kind is :forbidden
+    priya.send(Server.setup.load_sample())
+    loaded = bo.send(Server.overview.get())
+    expect loaded.screens.size == 18 and loaded.journeys.size == 8
+    expect loaded.languages.map(it => it.ready.size) == [18, 13, 15, 10, 8, 0]
+    expect loaded.languages.map(it => it.leads.size) == [1, 1, 1, 1, 1, 0]
+    expect priya.send(Server.setup.load_sample()) fails e
+      and e.message == "The sample can only be loaded onto an empty board."
+  })
+}
+
+test "only an admin clears the board, and only as they saw it" {
+  play(() => {
+    (admin, (priya, _)) = (with_sample(), invited("priya", :manager))
+    seen = admin.send(Server.overview.get())
+    clearing = Server.setup.clear(Seen.of(seen))
+    expect priya.send(clearing) fails e and e.message == "Only an admin can clear the board."
+
+    admin.send(Server.readiness.set_ready(seen.languages[0].id, [seen.screens[0].id], false))
+    expect admin.send(clearing) fails e and e.code == "changed_elsewhere"
+    admin.send(Server.setup.clear(Seen.of(admin.send(Server.overview.get()))))
+    expect priya.send(Server.overview.get()) == Board {}
+  })
+}
