@@ -3,6 +3,14 @@
 /* The build works out the page's colors from this one. */
 @palette { color: #4338ca; gray: warm }
 
+/* Every drawing uses these for the shopper's language, its fallback, English, and a switch. */
+:root {
+  --chosen: light-dark(#15803d, #4ade80);
+  --fallback: light-dark(#c97a06, #fbbf24);
+  --english: light-dark(#64748b, #94a3b8);
+  --switch: light-dark(#e11d48, #fb7185);
+}
+
 .me { display: flex; align-items: center; gap: 0.5rem; color: inherit; text-decoration: none }
 
 .row-buttons { display: flex; justify-content: end }

@@ -13,7 +13,7 @@ pub fn add_screen(manager: TestClient, name: Name, area: Area = "") -> ScreenId 
 
 test "a manager lists screens, but not two with the same name" with test_tabs {
   play(() => {
-    tab = invited("priya", :manager).0.open_tab("/")
+    tab = invited("priya", :manager).0.open_tab("/screens")
     expect tab.is_visible("No screens have been listed yet.")
     tab.type("New screen", "Cart")
     tab.type("Its area (optional)", "Checkout")
@@ -33,7 +33,7 @@ test "a team member sees the screens but can't add one, and a visitor sees nothi
   play(() => {
     _ = add_screen(signed_in("admin"), "Cart")
     (bo, _) = invited("bo")
-    tab = bo.open_tab("/")
+    tab = bo.open_tab("/screens")
     expect tab.is_visible("Cart") and not tab.is_visible("Add screen")
     expect add_screen(bo, "Pay") fails e and e.message == "Only a product manager can change that."
     expect anonymous().send(Server.overview.get()) fails e and e.kind is :signed_out
@@ -49,7 +49,7 @@ test "a manager renames a screen, and deletes it once they've confirmed that" wi
   play(() => {
     admin = signed_in("admin")
     _ = add_screen(admin, "Cart")
-    tab = admin.open_tab("/")
+    tab = admin.open_tab("/screens")
     tab.click("Edit Cart")
     tab.type("Name", "Bag")
     tab.click("Save")

@@ -3,6 +3,7 @@
 import calls { CallError }
 import site
 import ./account_screen
+import ./board_page
 import ./journey_editor
 import ./journeys_page
 import ./layout { Lobby }

@@ -42,9 +42,12 @@ pub view Shell(children: view()) in Layout {
         <span class="wide-only">{app_name}</span>
       </a>
       <nav>
-        <a href="/" aria-current={current_if("")}><Icon name={icons.smartphone}/>"Screens"</a>
+        <a href="/" aria-current={current_if("")}><Icon name={icons.rocket}/>"Board"</a>
         <a href="/journeys" aria-current={current_if("journeys")}>
           <Icon name={icons.route}/>"Journeys"
+        </a>
+        <a href="/screens" aria-current={current_if("screens")}>
+          <Icon name={icons.smartphone}/>"Screens"
         </a>
         if @me.may_plan {
           <a href="/people" aria-current={current_if("people")}>

@@ -20,7 +20,7 @@ fn columns_for(may_plan: Bool) -> List<Column> {
   columns
 }
 
-view ScreensPage() at "/" in Shell {
+view ScreensPage() at "/screens" in Shell {
   live me = await Server.account.me()
   live board = await Server.overview.get()
   live rows = @board.screens.map(it => ScreenRow { id: Text(it.id), name: it.name, area: it.area })

@@ -1,0 +1,71 @@
+// The launch board. Each figure here was worked out by hand from src/sample.stet.
+import test_tabs { css }
+import server/scenarios { becomes_true }
+import ./account { signed_in }
+import ./main { play }
+import ./people { invited }
+import ./screens { screen_named }
+import ./setup { language_named, with_sample }
+import ./readiness
+
+with scenarios
+
+test "each language's card has its figures, and the screen to translate next" with test_tabs {
+  play(() => {
+    tab = signed_in("admin").open_tab("/")
+    expect tab.is_visible("Set up your board")
+    tab.click("Load a sample app")
+    expect tab.texts(css(".language-card h2"))
+      == ["Hindi", "Marathi", "Tamil", "Bengali", "Konkani", "Odia"]
+    expect tab.texts(css(".score")) == [8, 2, 4, 0, 1, 0].map(n => "{n} of 8 journeys complete")
+    expect tab.count(css(".meter .filled")) == 15
+    expect tab.texts(css(".counts")) == [
+      "0 switches · 18 of 18 screens ready",
+      "10 switches · 13 of 18 screens ready",
+      "7 switches · 15 of 18 screens ready",
+      "17 switches · 10 of 18 screens ready",
+      "23 switches · 8 of 18 screens ready",
+      "0 switches · 0 of 18 screens ready",
+    ]
+    expect tab.texts(css(".next")) == [
+      "Every screen is ready.",
+      "Next: Payment options completes 3 journeys",
+      "Next: UPI payment completes 2 journeys",
+      "Next: Delivery address completes 1 journey",
+      "Next: Track order completes 1 journey",
+      "Next: Home",
+    ]
+    expect tab.texts(css(".language-card footer small"))
+      == List<Text>.filled(5, "Led by Admin") + ["No lead yet"]
+  })
+}
+
+test "a team member's board follows a lead's work, and has no buttons for planning" with test_tabs {
+  play(() => {
+    tab = invited("bo").0.open_tab("/")
+    expect not tab.is_visible("Load a sample app") and not tab.is_visible("Add a language")
+    admin = with_sample()
+    payment = screen_named(admin, "Payment options").id
+    admin.send(Server.readiness.set_ready(language_named(admin, "Marathi"), [payment], true))
+    expect becomes_true(15s, () => tab.is_visible("5 of 8 journeys complete"))
+    expect not tab.is_visible("Yours")
+  })
+}
+
+test "a language's launch is counted down to, and flagged once it has passed" with test_tabs {
+  play(() => {
+    tab = signed_in("admin").open_tab("/")
+    for (name, day) in [
+      ("Urdu", "2027-02-26"), ("Bodo", "2027-03-01"), ("Dogri", "2027-03-31"), ("Odia", ""),
+    ] {
+      tab.click("Add a language")
+      tab.type("Language", name)
+      tab.type("Launch date (optional)", day)
+      tab.click("Add language")
+    }
+
+    expect tab.texts(css(".language-card .badge"))
+      == ["3 days past launch", "Launch is today", "Launch in 30 days"]
+    expect tab.texts(css(".badge.danger")) == ["3 days past launch"]
+  })
+}
