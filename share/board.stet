@@ -44,8 +44,16 @@ pub fn Board.screen(self, id: ScreenId) -> Screen? { @screens.first_where(it => 
 pub fn Board.journey(self, id: JourneyId) -> Journey? { @journeys.first_where(it => it.id == id) }
 
 pub fn Board.language(self, id: LanguageId) -> Language? {
+  claim if result is some(found) {
+    found.id == id
+  } else {
+    every other in @languages { other.id != id }
+  }
+
   @languages.first_where(it => it.id == id)
 }
+
+pub fn Board.fallback_of(self, language: Language) -> Language? { @language(try language.fallback) }
 
 // A saved journey's screens always exist, but one in a form may have been deleted meanwhile.
 pub fn Board.screen_name(self, id: ScreenId) -> Text { @screen(id)?.name else "A deleted screen" }

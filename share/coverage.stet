@@ -17,7 +17,7 @@ pub fn Coverage.of(board: Board, language: Language) -> Coverage {
     result.ready_in_fallback.is_empty()
   }
 
-  if language.fallback is some(id) and board.language(id) is some(fallback) {
+  if board.fallback_of(language) is some(fallback) {
     Coverage { ready: language.ready, ready_in_fallback: fallback.ready }
   } else {
     Coverage { ready: language.ready }
@@ -86,6 +86,11 @@ pub fn Coverage.completes(self, journey: Journey) -> Bool {
 
 pub fn Coverage.complete_count(self, journeys: [Journey]) -> Int {
   journeys.count(journey => @completes(journey))
+}
+
+// With no journeys to go by, a language isn't called ready.
+pub fn Coverage.completes_all(self, journeys: [Journey]) -> Bool {
+  not journeys.is_empty() and journeys.all(journey => @completes(journey))
 }
 
 pub fn Coverage.switch_count(self, journeys: [Journey]) -> Int {

@@ -6,10 +6,19 @@
 /* Every drawing uses these for the shopper's language, its fallback, English, and a switch. */
 :root {
   --chosen: light-dark(#15803d, #4ade80);
-  --fallback: light-dark(#c97a06, #fbbf24);
+  --fallback: light-dark(#e39400, #fbbf24);
   --english: light-dark(#64748b, #94a3b8);
   --switch: light-dark(#e11d48, #fb7185);
 }
+
+.from-chosen { --source: var(--chosen) }
+.from-fallback { --source: var(--fallback) }
+.from-english { --source: var(--english) }
+
+.routes { display: grid; grid-template-columns: minmax(0, 1fr); gap: 0.75rem; align-content: start }
+.routes h2 { margin: 0; font-size: 1rem }
+.routes h2 a { color: inherit; text-decoration: none }
+.routes h2 a:hover { text-decoration: underline }
 
 .me { display: flex; align-items: center; gap: 0.5rem; color: inherit; text-decoration: none }
 

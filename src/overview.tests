@@ -1,11 +1,11 @@
-// The launch board. Each figure here was worked out by hand from src/sample.stet.
+// What the pages show. Each figure here was worked out by hand from src/sample.stet.
 import test_tabs { css }
 import server/scenarios { becomes_true }
 import ./account { signed_in }
 import ./main { play }
 import ./people { invited }
 import ./screens { screen_named }
-import ./setup { language_named, with_sample }
+import ./setup { language_named, open_language, with_sample }
 import ./readiness
 
 with scenarios
@@ -62,10 +62,60 @@ test "a language's launch is counted down to, and flagged once it has passed" wi
       tab.type("Language", name)
       tab.type("Launch date (optional)", day)
       tab.click("Add language")
+      expect tab.texts(css("h1")) == [name]
+      tab.click("Board")
     }
 
     expect tab.texts(css(".language-card .badge"))
       == ["3 days past launch", "Launch is today", "Launch in 30 days"]
     expect tab.texts(css(".badge.danger")) == ["3 days past launch"]
+  })
+}
+
+// ## A language's page
+
+test "each journey is drawn in the languages that a shopper would see" with test_tabs {
+  play(() => {
+    tab = open_language(with_sample(), "Konkani")
+    expect tab.is_visible("Led by Admin · Falls back on Marathi, then English")
+    expect tab.texts(css(".stats dd")) == ["1 of 8", "23", "8 of 18"]
+    expect tab.texts(css(".verdict .badge")) == [
+      "6 switches", "3 switches", "5 switches", "5 switches", "Complete", "1 switch", "1 switch",
+      "2 switches",
+    ]
+    expect tab.count(css(".link.switch")) == 23
+
+    // Reviews is ready in Hindi, which is Marathi's fallback but not Konkani's.
+    expect tab.texts(css(".route:nth-child(4) .lanes span")) == ["Konkani", "Marathi", "English"]
+    expect tab.texts(css(".route:nth-child(4) .stop")) == [
+      "Search in Konkani",
+      "Search results in Marathi",
+      "Product page in Konkani",
+      "Reviews in English",
+      "Search results in Marathi",
+      "Product page in Konkani",
+      "Cart in Konkani",
+    ]
+    expect tab.texts(css(".route:nth-child(4) .verdict small")) == ["2 screens to go"]
+  })
+}
+
+test "each stop is drawn in its language's lane" with test_tabs {
+  play(() => {
+    // In Konkani the last journey goes through every lane. Tamil has no lane for a fallback.
+    (name, route, expected) = each(("Konkani", 8, [0, 1, 2]), ("Tamil", 5, [0, 1, 0]))
+    tab = open_language(with_sample(), name)
+    lanes = tab.bounding_boxes(css(".route:nth-child({route}) .lanes span"))
+    for step, dot in tab.bounding_boxes(css(".route:nth-child({route}) .dot")) {
+      expect lanes.find_where(lane => lane.y < dot.y < lane.y + lane.height) == expected[step]
+    }
+  })
+}
+
+test "an address of a language that's gone says so" with test_tabs {
+  play(() => {
+    expect signed_in("admin")
+      .open_tab("/languages/gone")
+      .is_visible("That language isn't on the board")
   })
 }

@@ -1,3 +1,4 @@
+import test_tabs { BrowserTab }
 import server/scenarios { TestClient }
 import ./account { signed_in }
 import ./main { play }
@@ -15,6 +16,10 @@ pub fn with_sample() -> TestClient {
 pub fn language_named(person: TestClient, name: Str) -> LanguageId {
   listed = person.send(Server.overview.get()).languages
   listed.first_where(language => language.name == name)?.id else panic("no language has that name")
+}
+
+pub fn open_language(person: TestClient, name: Str) -> BrowserTab {
+  person.open_tab("/languages/{language_named(person, name)}")
 }
 
 test "a manager loads the sample, once, and leads the languages that it has work for" {

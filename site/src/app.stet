@@ -6,6 +6,7 @@ import ./account_screen
 import ./board_page
 import ./journey_editor
 import ./journeys_page
+import ./language_page
 import ./layout { Lobby }
 import ./people_screen
 import ./reset_screens

@@ -14,7 +14,7 @@ pub view LanguageCard(board: Board, language: Language, is_mine: Bool) {
   <li class="card language-card">
     <header>
       <h2><a href="/languages/{language.id}">{language.name}</a></h2>
-      <LaunchBadge launch={language.launch} is_ready={@total > 0 and @complete == @total}/>
+      <LaunchBadge launch={language.launch} is_ready={@coverage.completes_all(board.journeys)}/>
     </header>
     <p class="score"><strong>"{@complete}"</strong>" of {wording.journeys(@total)} complete"</p>
     <div class="meter" aria-hidden="true">

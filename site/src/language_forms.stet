@@ -1,4 +1,5 @@
 // A product manager's forms for languages.
+import router
 import widgets/dialog
 import ../../src/languages
 import ./layout { Field }
@@ -15,8 +16,8 @@ pub view NewLanguageDialog(on.close) {
     <form
       key={1}
       on.submit={
-        _ = await Server.languages.add(form)
-        await on.close()
+        id = await Server.languages.add(form)
+        router.push("/languages/{id}")
       }
     >
       <h2>"Add a language"</h2>

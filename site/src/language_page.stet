@@ -1,0 +1,55 @@
+// One language: what its shoppers would see, and what to do about it.
+import ../../share/board { Board, Language, LanguageId }
+import ../../share/coverage { Coverage }
+import ../../src/overview
+import ./launch { LaunchBadge }
+import ./layout { Missing, Shell }
+import ./route_map { RouteMap }
+import ./wording
+
+view LanguagePage(id: Text) at "/languages/{id}" in Shell {
+  live board = await Server.overview.get()
+
+  if @board.language(LanguageId(id)) is some(language) {
+    <LanguageDetail board={@board} language={language}/>
+  } else {
+    <Missing what="language"/>
+  }
+}
+
+view LanguageDetail(board: Board, language: Language) {
+  live coverage = Coverage.of(board, language)
+
+  <title>{language.name}</title>
+  <header>
+    <hgroup>
+      <div class="row">
+        <h1>{language.name}</h1>
+        <LaunchBadge launch={language.launch} is_ready={@coverage.completes_all(board.journeys)}/>
+      </div>
+      <p>"{wording.leads(language)} · {wording.fallback(board, language)}"</p>
+    </hgroup>
+  </header>
+  <Figures board={board} coverage={@coverage}/>
+  <div class="routes">
+    if board.journeys.is_empty() { <p class="empty">"No journeys have been listed yet."</p> }
+    for journey in board.journeys {
+      <RouteMap board={board} language={language} coverage={@coverage} journey={journey}>
+        view heading() {
+          <h2><a href="/journeys/{journey.id}">{journey.name}</a></h2>
+        }
+      </RouteMap>
+    }
+  </div>
+}
+
+view Figures(board: Board, coverage: Coverage) {
+  <dl class="stats">
+    <div>
+      <dt>"Journeys complete"</dt>
+      <dd>"{coverage.complete_count(board.journeys)} of {board.journeys.size}"</dd>
+    </div>
+    <div><dt>"Language switches"</dt><dd>"{coverage.switch_count(board.journeys)}"</dd></div>
+    <div><dt>"Screens ready"</dt><dd>"{coverage.ready.size} of {board.screens.size}"</dd></div>
+  </dl>
+}

@@ -1,0 +1,36 @@
+.route { --lane-height: 1.6rem; display: grid; gap: 0.5rem; padding-block: 0.9rem 0.6rem }
+.route > header { display: flex; flex-wrap: wrap; align-items: center; justify-content: space-between; gap: 0.25rem 1rem; margin: 0 }
+.verdict { display: flex; align-items: center; gap: 0.5rem; margin: 0 }
+
+.map { position: relative; display: flex; overflow-x: auto }
+.lanes { position: sticky; left: 0; z-index: 2; flex: none; width: 4.25rem; background: var(--card) }
+.lanes span {
+  display: block; overflow: hidden; text-overflow: ellipsis; white-space: nowrap;
+  color: color-mix(in oklab, var(--source) 65%, var(--foreground)); font-size: 0.75rem; font-weight: 600; line-height: var(--lane-height);
+}
+
+ol { flex: 1; display: grid; grid-auto-flow: column; grid-auto-columns: minmax(4.6rem, 1fr); margin: 0; padding: 0; list-style: none }
+.stop { margin: 0; text-align: center }
+
+/* A hairline runs along the middle of each lane. */
+.track {
+  position: relative; height: calc(var(--lane-count) * var(--lane-height));
+  background: linear-gradient(transparent calc(50% - 1px), var(--border) 0 50%, transparent 0) 0 0 / 100% var(--lane-height);
+}
+
+.link { position: absolute; top: 0; left: -50%; width: 100%; height: 100%; max-width: none }
+.link path { fill: none; stroke: var(--source); stroke-width: 4; vector-effect: non-scaling-stroke }
+.switch path { stroke: var(--switch); stroke-width: 2.5; stroke-dasharray: 5 3 }
+
+.dot {
+  position: absolute; z-index: 1; left: 50%; top: calc((var(--lane) + 0.5) * var(--lane-height));
+  width: 1rem; height: 1rem; translate: -50% -50%;
+  border: 3px solid var(--source); border-radius: 50%; background: var(--source);
+  transition: top 0.25s;
+}
+.from-chosen .dot { background: var(--card) }
+
+.name { display: block; padding: 0.2rem 0.15rem; font-size: 0.75rem; line-height: 1.2; font-weight: 600; overflow-wrap: anywhere }
+.from-chosen .name { color: var(--muted-foreground); font-weight: 400 }
+
+@media (prefers-reduced-motion: reduce) { .dot { transition: none } }

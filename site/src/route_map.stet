@@ -1,0 +1,91 @@
+// Draws a journey like a metro line. Each language that the shopper may meet has a lane, each step
+// is a stop in the lane of its language, and each switch is a jump between lanes.
+import icons { Icon }
+import ../../share/board { Board, Journey, Language }
+import ../../share/coverage { Coverage, Source, switches_at }
+import ./wording
+
+// `heading` says what the drawing is of, which is the journey or the language.
+pub view RouteMap(
+  board: Board,
+  language: Language,
+  coverage: Coverage,
+  journey: Journey,
+  heading: view(),
+) {
+  live lanes = lanes_of(language)
+  live path = coverage.path(journey)
+
+  <article class="card route">
+    <header>
+      heading()
+      <Verdict coverage={coverage} journey={journey}/>
+    </header>
+    <div class="map" tabindex="0" role="group" aria-label="{journey.name} in {language.name}">
+      <div class="lanes" aria-hidden="true">
+        for lane in @lanes {
+          <span class="from-{lane.name}">{wording.source(board, language, lane)}</span>
+        }
+      </div>
+      <ol style.--lane-count="{@lanes.size}">
+        for step, source in @path key step {
+          screen_name = board.screen_name(journey.steps[step])
+          shown_in = wording.source(board, language, source)
+          <li class="stop from-{source.name}" title="{screen_name}, in {shown_in}">
+            <div class="track">
+              if step > 0 {
+                <Link
+                  lanes={@lanes}
+                  from={@path[step - 1]}
+                  to={source}
+                  is_switch={switches_at(@path, step)}
+                />
+              }
+              <span class="dot" style.--lane="{lane_number(@lanes, source)}"></span>
+            </div>
+            <span class="name">{screen_name}</span>
+            <span class="sr-only">" in {shown_in}"</span>
+          </li>
+        }
+      </ol>
+    </div>
+  </article>
+}
+
+fn lanes_of(language: Language) -> List<Source> {
+  Source.all.filter(source => source != :fallback or language.fallback is not none)
+}
+
+fn lane_number(lanes: [Source], source: Source) -> Int {
+  lanes.count(lane => Int(lane) < Int(source))
+}
+
+// The line from the stop before. It's stretched to fit, and each lane is 2 units high.
+view Link(lanes: [Source], from: Source, to: Source, is_switch: Bool) {
+  start = 2 * lane_number(lanes, from) + 1
+  end = 2 * lane_number(lanes, to) + 1
+
+  <svg
+    class="link"
+    class.switch={is_switch}
+    viewBox="0 0 10 {2 * lanes.size}"
+    preserveAspectRatio="none"
+    aria-hidden="true"
+  >
+    <path d="M0 {start} C6 {start} 4 {end} 10 {end}"/>
+  </svg>
+}
+
+view Verdict(coverage: Coverage, journey: Journey) {
+  switches = coverage.switches(journey)
+  missing = Set.of(journey.steps.filter(step => not coverage.ready.has(step))).size
+
+  <p class="verdict">
+    if coverage.completes(journey) {
+      <span class="badge success"><Icon name={icons.check}/>"Complete"</span>
+    } else {
+      <small class="muted">"{wording.screens(missing)} to go "</small>
+      <span class="badge" class.danger={switches > 0}>{wording.switches(switches)}</span>
+    }
+  </p>
+}
