@@ -37,6 +37,12 @@ pub fn Coverage.with_ready(self, screen: ScreenId) -> Coverage {
   improved
 }
 
+pub fn Coverage.with_all_ready(self, screens: [ScreenId]) -> Coverage {
+  var improved = copy self
+  for screen in screens { _ = improved.ready.add(screen) }
+  improved
+}
+
 pub fn Coverage.source(self, screen: ScreenId) -> Source {
   claim (result == :chosen) == @ready.has(screen)
   claim (result == :english) == (not @ready.has(screen) and not @ready_in_fallback.has(screen))

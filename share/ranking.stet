@@ -57,3 +57,9 @@ pub fn rank(coverage: Coverage, screens: [Screen], journeys: [Journey]) -> List<
   candidates.sort_by(it => (-it.completes, -it.visits, it.screen.name.lower_ascii()))
   candidates
 }
+
+// How many more switches there would be if this screen were ready. That's usually below zero, but
+// one screen that's translated among English ones makes two new switches.
+pub fn switch_change(coverage: Coverage, journeys: [Journey], screen: ScreenId) -> Int {
+  coverage.with_ready(screen).switch_count(journeys) - coverage.switch_count(journeys)
+}

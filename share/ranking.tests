@@ -23,3 +23,8 @@ test "with no journeys the screens go by name, and with nothing left the ranking
   expect ranked(covering(""), "cBa", []) == ["a 0/0", "B 0/0", "c 0/0"]
   expect ranked(covering("ab"), "ab", [journey("ab")]).is_empty()
 }
+
+test "translating a screen can remove switches, or add them" {
+  expect switch_change(covering("ac"), [journey("abc"), journey("ab")], ScreenId("b")) == -3
+  expect switch_change(covering(""), [journey("abc")], ScreenId("b")) == 2
+}

@@ -119,3 +119,65 @@ test "an address of a language that's gone says so" with test_tabs {
       .is_visible("That language isn't on the board")
   })
 }
+
+test "the ranking lists each untranslated screen, and what it would do" with test_tabs {
+  play(() => {
+    tab = open_language(with_sample(), "Marathi")
+    expect tab.texts(css(".ranking h3"))
+      == ["Payment options", "Help chat", "Reviews", "Refund status", "Return request"]
+    expect tab.texts(css(".gain")) == [
+      "Completes 3 journeys",
+      "Completes 1 journey",
+      "Completes 1 journey",
+      "Completes none by itself",
+      "Completes none by itself",
+    ]
+    expect tab.texts(css(".reach")) == [
+      "In 3 journeys · removes 6 switches",
+      "In 1 journey · removes 1 switch",
+      "In 1 journey · removes 2 switches",
+      "In 1 journey · adds 1 switch",
+      "In 1 journey",
+    ]
+  })
+}
+
+test "a team member previews screens, which saves nothing" with test_tabs {
+  play(() => {
+    _ = with_sample()
+    tab = open_language(invited("bo").0, "Bengali")
+    expect tab.count(css(".ranking li")) == 5
+    tab.click("Show all 8")
+    expect tab.count(css(".ranking li")) == 8
+
+    // With the address done, UPI payment is all that the first journey lacks.
+    tab.click("Preview Delivery address")
+    tab.click("Preview UPI payment")
+    expect tab.texts(css(".preview dd")) == ["0 → 2", "17 → 9"]
+    expect tab.texts(css(".ranking h3"))[..2] == ["Track order", "Festival offers"]
+    expect tab.count(css(".previewed")) == 4 and not tab.screen().contains("Mark")
+    expect tab.texts(css(".stats dd")) == ["0 of 8", "17", "10 of 18"]
+
+    tab.click("Stop previewing Delivery address")
+    expect tab.texts(css(".preview dd")) == ["0 → 0", "17 → 13"]
+    tab.click("End preview")
+    expect tab.count(css(".link.switch")) == 17
+  })
+}
+
+test "a lead marks what they previewed as ready, and undoes a slip" with test_tabs {
+  play(() => {
+    tab = open_language(with_sample(), "Marathi")
+    tab.click("Preview Return request")
+    tab.click("Preview Refund status")
+    tab.click("Mark 2 screens ready")
+    expect tab.texts(css(".stats dd")) == ["3 of 8", "9", "15 of 18"]
+      and not tab.is_visible("End preview")
+
+    // The next screen moves up into its place, and mustn't get the second click.
+    tab.double_click("Mark ready: Payment options")
+    expect tab.texts(css(".stats dd")) == ["6 of 8", "3", "16 of 18"]
+    tab.click("Undo")
+    expect tab.texts(css(".stats dd")) == ["3 of 8", "9", "15 of 18"]
+  })
+}

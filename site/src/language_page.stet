@@ -1,23 +1,25 @@
 // One language: what its shoppers would see, and what to do about it.
 import ../../share/board { Board, Language, LanguageId }
 import ../../share/coverage { Coverage }
+import ../../src/account { Me }
 import ../../src/overview
+import ./journeys_tab { JourneysTab }
 import ./launch { LaunchBadge }
 import ./layout { Missing, Shell }
-import ./route_map { RouteMap }
 import ./wording
 
 view LanguagePage(id: Text) at "/languages/{id}" in Shell {
+  live me = await Server.account.me()
   live board = await Server.overview.get()
 
   if @board.language(LanguageId(id)) is some(language) {
-    <LanguageDetail board={@board} language={language}/>
+    <LanguageDetail board={@board} language={language} me={@me}/>
   } else {
     <Missing what="language"/>
   }
 }
 
-view LanguageDetail(board: Board, language: Language) {
+view LanguageDetail(board: Board, language: Language, me: Me) {
   live coverage = Coverage.of(board, language)
 
   <title>{language.name}</title>
@@ -31,16 +33,7 @@ view LanguageDetail(board: Board, language: Language) {
     </hgroup>
   </header>
   <Figures board={board} coverage={@coverage}/>
-  <div class="routes">
-    if board.journeys.is_empty() { <p class="empty">"No journeys have been listed yet."</p> }
-    for journey in board.journeys {
-      <RouteMap board={board} language={language} coverage={@coverage} journey={journey}>
-        view heading() {
-          <h2><a href="/journeys/{journey.id}">{journey.name}</a></h2>
-        }
-      </RouteMap>
-    }
-  </div>
+  <div><JourneysTab board={board} language={language} may_lead={me.leads.has(language.id)}/></div>
 }
 
 view Figures(board: Board, coverage: Coverage) {

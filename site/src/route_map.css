@@ -29,8 +29,10 @@ ol { flex: 1; display: grid; grid-auto-flow: column; grid-auto-columns: minmax(4
   transition: top 0.25s;
 }
 .from-chosen .dot { background: var(--card) }
+.previewed .dot { border-color: var(--primary); background: var(--primary); box-shadow: 0 0 0 4px color-mix(in oklab, var(--primary) 25%, transparent) }
 
-.name { display: block; padding: 0.2rem 0.15rem; font-size: 0.75rem; line-height: 1.2; font-weight: 600; overflow-wrap: anywhere }
+.name { display: block; padding: 0.2rem 0.3rem; font-size: 0.75rem; line-height: 1.2; font-weight: 600; overflow-wrap: anywhere }
 .from-chosen .name { color: var(--muted-foreground); font-weight: 400 }
+.previewed .name { color: var(--primary-text); font-weight: 600 }
 
 @media (prefers-reduced-motion: reduce) { .dot { transition: none } }

@@ -31,7 +31,11 @@ pub view RouteMap(
         for step, source in @path key step {
           screen_name = board.screen_name(journey.steps[step])
           shown_in = wording.source(board, language, source)
-          <li class="stop from-{source.name}" title="{screen_name}, in {shown_in}">
+          <li
+            class="stop from-{source.name}"
+            class.previewed={source == :chosen and not language.ready.has(journey.steps[step])}
+            title="{screen_name}, in {shown_in}"
+          >
             <div class="track">
               if step > 0 {
                 <Link
