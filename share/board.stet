@@ -40,6 +40,9 @@ pub data Board {
 
 pub fn Board.is_empty(self) -> Bool { @screens.is_empty() and @languages.is_empty() }
 
+// The areas that are in use, in the order that their first screens were added.
+pub fn Board.areas(self) -> Set<Area> { Set.of(@screens.map(screen => screen.area)) }
+
 pub fn Board.screen(self, id: ScreenId) -> Screen? { @screens.first_where(it => it.id == id) }
 pub fn Board.journey(self, id: JourneyId) -> Journey? { @journeys.first_where(it => it.id == id) }
 

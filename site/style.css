@@ -15,6 +15,13 @@
 .from-fallback { --source: var(--fallback) }
 .from-english { --source: var(--english) }
 
+/* Names the language that a screen is shown in. */
+.source-tag {
+  padding: 0.1rem 0.5rem; border-radius: 1rem; font-size: 0.75rem; font-weight: 500; white-space: nowrap;
+  background: color-mix(in oklab, var(--source) 16%, transparent);
+  color: color-mix(in oklab, var(--source) 55%, var(--foreground));
+}
+
 .routes { display: grid; grid-template-columns: minmax(0, 1fr); gap: 0.75rem; align-content: start }
 .routes h2 { margin: 0; font-size: 1rem }
 .routes h2 a { color: inherit; text-decoration: none }

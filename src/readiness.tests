@@ -1,6 +1,7 @@
 import calls { ExportCall }
 import tasks
-import server/scenarios { anonymous, kill, start }
+import test_tabs { css }
+import server/scenarios { anonymous, becomes_true, kill, start, wait }
 import ../share/board { LanguageId, ScreenId }
 import ./account { signed_in }
 import ./languages { add_language, language_of }
@@ -8,6 +9,7 @@ import ./leads { new_lead }
 import ./main { play }
 import ./people { id_of, invited }
 import ./screens { add_screen, screen_named }
+import ./setup { language_named, open_language, with_sample }
 
 with scenarios
 
@@ -113,5 +115,77 @@ test "a mark outlasts a crash, and sending it again doesn't undo a later change"
     meena.send(Server.readiness.set_ready(tamil, [cart], false))
     same_call.send(marking)
     expect language_of(admin, tamil).ready.is_empty()
+  })
+}
+
+// ## Through the page
+
+test "a lead ticks screens in their own language, and only looks at another's" with test_tabs {
+  play(() => {
+    meena = new_lead("meena", language_named(with_sample(), "Tamil"))
+    tab = open_language(meena, "Tamil")
+    tab.click("Checklist")
+    expect tab.texts(css(".areas h2 small")) == ["1 of 2", "6 of 6", "4 of 5", "4 of 5"]
+    tab.click("UPI payment is ready")
+    expect tab.texts(css(".stats dd")) == ["6 of 8", "3", "16 of 18"]
+    tab.click("Home is ready")
+    expect tab.texts(css(".stats dd")) == ["2 of 8", "7", "15 of 18"]
+
+    other = open_language(meena, "Konkani")
+    expect not other.screen().contains("Mark ready")
+    other.click("Checklist")
+    expect other.is_disabled("Home is ready") and other.is_checked("Home is ready")
+    expect other.texts(css(".source-tag"))[..5]
+      == ["Marathi", "English", "Marathi", "Marathi", "English"]
+  })
+}
+
+test "a tick shows at once, and goes back if it can't be saved" with test_tabs {
+  play(() => {
+    tab = open_language(with_sample(), "Tamil")
+    tab.click("Checklist")
+    tab.set_network(:offline)
+    tab.click("UPI payment is ready")
+    expect tab.is_checked("UPI payment is ready") and not tab.is_checked("OTP check is ready")
+    wait(1m)
+    expect not tab.is_checked("UPI payment is ready")
+    expect tab.has_text(css("body"), "The server can't be reached")
+  })
+}
+
+test "a lead who is released while their tick is on its way is told why it's refused"
+    with test_tabs {
+  play(() => {
+    admin = with_sample()
+    tamil = language_named(admin, "Tamil")
+    tab = open_language(new_lead("meena", tamil), "Tamil")
+    tab.click("Checklist")
+    tab.set_network(:late_request(2s))
+    tab.click("UPI payment is ready")
+    admin.send(Server.leads.release(tamil, id_of(admin, "meena")))
+    expect becomes_true(10s, () => tab.screen().contains("Only a lead for Tamil can change that."))
+    expect becomes_true(10s, () => not tab.is_checked("UPI payment is ready"))
+  })
+}
+
+test "a lead compares fallbacks and picks one, and a team member only compares" with test_tabs {
+  play(() => {
+    tab = open_language(with_sample(), "Konkani")
+    tab.click("Fallback")
+    expect tab.texts(css("tbody td"))[..15] == [
+      "English", "0", "10", "17", "Use English",
+      "Hindi", "10", "0", "17", "Use Hindi",
+      "Marathi", "5", "5", "23", "Current fallback",
+    ]
+    expect not tab.is_visible("Use Konkani")
+    tab.click("Use Hindi")
+    expect tab.is_visible("Led by Admin · Falls back on Hindi, then English")
+    expect tab.texts(css(".stats dd")) == ["1 of 8", "17", "8 of 18"]
+    tab.click("Use English")
+    expect tab.is_visible("Led by Admin · Falls back on English")
+
+    onlooker = open_language(invited("bo").0, "Konkani")
+    onlooker.click("Fallback")
+    expect onlooker.is_visible("Current fallback") and not onlooker.is_visible("Use Hindi")
   })
 }

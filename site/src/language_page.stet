@@ -1,25 +1,35 @@
 // One language: what its shoppers would see, and what to do about it.
+import widgets/tabs
 import ../../share/board { Board, Language, LanguageId }
 import ../../share/coverage { Coverage }
 import ../../src/account { Me }
 import ../../src/overview
+import ./checklist_tab { ChecklistTab }
+import ./fallback_tab { FallbackTab }
 import ./journeys_tab { JourneysTab }
 import ./launch { LaunchBadge }
 import ./layout { Missing, Shell }
 import ./wording
 
-view LanguagePage(id: Text) at "/languages/{id}" in Shell {
+table Tab   | label: Str {
+  journeys  | "Journeys"
+  checklist | "Checklist"
+  fallback  | "Fallback"
+}
+
+view LanguagePage(id: Text, edit tab: Tab = :journeys) at "/languages/{id}" in Shell {
   live me = await Server.account.me()
   live board = await Server.overview.get()
 
   if @board.language(LanguageId(id)) is some(language) {
-    <LanguageDetail board={@board} language={language} me={@me}/>
+    <LanguageDetail board={@board} language={language} me={@me} tab={edit @tab}/>
   } else {
     <Missing what="language"/>
   }
 }
 
-view LanguageDetail(board: Board, language: Language, me: Me) {
+view LanguageDetail(board: Board, language: Language, me: Me, edit tab: Tab) {
+  live may_lead = me.leads.has(language.id)
   live coverage = Coverage.of(board, language)
 
   <title>{language.name}</title>
@@ -33,7 +43,22 @@ view LanguageDetail(board: Board, language: Language, me: Me) {
     </hgroup>
   </header>
   <Figures board={board} coverage={@coverage}/>
-  <div><JourneysTab board={board} language={language} may_lead={me.leads.has(language.id)}/></div>
+  <tabs.Tabs
+    id="language"
+    aria-label="Views"
+    items={Tab.all}
+    selected={@tab}
+    on.select={@tab = value}
+  >
+    view label(item) { {item.label} }
+  </tabs.Tabs>
+  <tabs.Panel id="language">
+    match @tab {
+      :journeys => <JourneysTab board={board} language={language} may_lead={@may_lead}/>
+      :checklist => <ChecklistTab board={board} language={language} may_lead={@may_lead}/>
+      :fallback => <FallbackTab board={board} language={language} may_lead={@may_lead}/>
+    }
+  </tabs.Panel>
 }
 
 view Figures(board: Board, coverage: Coverage) {

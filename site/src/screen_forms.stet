@@ -3,7 +3,7 @@ import calls
 import editing { Draft }
 import icons { Icon }
 import widgets/dialog
-import ../../share/board { Screen }
+import ../../share/board { Board, Screen }
 import ../../src/screens { ScreenDetails }
 import ./layout { Field }
 
@@ -24,9 +24,9 @@ pub view NewScreenForm() {
 }
 
 // The areas that are in use, which both forms suggest.
-pub view AreaSuggestions(listed: [Screen]) {
+pub view AreaSuggestions(board: Board) {
   <datalist id="areas">
-    for area in Set.of(listed.map(screen => screen.area)) if not area.is_empty() {
+    for area in board.areas() if not area.is_empty() {
       <option value={area}></option>
     }
   </datalist>

@@ -45,7 +45,7 @@ view ScreensPage() at "/screens" in Shell {
       }
     }
   </data_table.DataTable>
-  <AreaSuggestions listed={@board.screens}/>
+  <AreaSuggestions board={@board}/>
   if @editing is some(id) and @board.screen(id) is some(screen) {
     <ScreenEditor screen={screen} on.close={@editing = none}/>
   }
