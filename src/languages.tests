@@ -1,3 +1,4 @@
+import test_tabs
 import server/scenarios { TestClient }
 import ./account { signed_in }
 import ./main { play }
@@ -41,5 +42,19 @@ test "a language isn't changed by a team member, or from a page that's behind" {
 
     admin.send(Server.languages.delete(Seen.of(language_of(admin, id))))
     expect admin.send(editing) fails e and e.message == "That language has been deleted."
+  })
+}
+
+test "a manager moves a launch date, and then deletes the language" with test_tabs {
+  play(() => {
+    admin = signed_in("admin")
+    tab = admin.open_tab("/languages/{add_language(admin, "Tamil")}")
+    tab.click("Leads and launch")
+    tab.type("Launch date (optional)", "2027-03-02")
+    tab.click("Save")
+    expect tab.is_visible("Launch in 1 day")
+    tab.click("Delete language")
+    tab.click("Delete")
+    expect tab.address() == "/" and not tab.is_visible("Tamil")
   })
 }

@@ -1,4 +1,5 @@
-import server/scenarios { TestClient }
+import test_tabs { css, role }
+import server/scenarios { TestClient, becomes_true }
 import ./account { signed_in }
 import ./languages { add_language, language_of }
 import ./main { play }
@@ -44,5 +45,22 @@ test "someone who has left leads nothing, and can't be appointed" {
     expect lead_names(admin, tamil).is_empty()
     expect admin.send(Server.leads.appoint(tamil, meena_id)) fails e
       and e.message == "That person is no longer on the team."
+  })
+}
+
+test "a manager appoints and releases a lead on the page, whose own page follows" with test_tabs {
+  play(() => {
+    admin = signed_in("admin")
+    address: Text = "/languages/{add_language(admin, "Tamil")}?tab=settings"
+    (desk, office) = (invited("meena").0.open_tab(address), admin.open_tab(address))
+    expect not desk.is_visible("Leads and launch") and not desk.is_visible("Delete language")
+    desk.click("Board")
+
+    office.type(role(:field, "Leads"), "mee")
+    office.click(role(:option))
+    expect office.is_visible("Led by meena · Falls back on English")
+    expect becomes_true(15s, () => desk.is_visible("Yours"))
+    office.click(css(".chip-remove"))
+    expect becomes_true(15s, () => desk.is_visible("No lead yet") and not desk.is_visible("Yours"))
   })
 }

@@ -36,6 +36,18 @@ test "a manager loads the sample, once, and leads the languages that it has work
   })
 }
 
+test "an admin is asked before the board is cleared, and a manager isn't offered that"
+    with test_tabs {
+  play(() => {
+    tab = with_sample().open_tab("/")
+    expect not invited("priya", :manager).0.open_tab("/").is_visible("Clear the board")
+    tab.click("Clear the board")
+    expect tab.screen().contains("This deletes 18 screens, 8 journeys and every language")
+    tab.click("Clear it")
+    expect tab.is_visible("Load a sample app")
+  })
+}
+
 test "only an admin clears the board, and only as they saw it" {
   play(() => {
     (admin, (priya, _)) = (with_sample(), invited("priya", :manager))

@@ -1,5 +1,7 @@
 // The first page: how close each language is to launch.
+import calls
 import icons { Icon }
+import widgets/dialog
 import ../../share/board { Board }
 import ../../src/account
 import ../../src/overview
@@ -7,6 +9,7 @@ import ../../src/setup
 import ./language_card { LanguageCard }
 import ./language_forms { NewLanguageDialog }
 import ./layout { Shell }
+import ./wording
 
 view BoardPage() at "/" in Shell {
   live me = await Server.account.me()
@@ -33,6 +36,7 @@ view BoardPage() at "/" in Shell {
       <LanguageCard board={@board} language={language} is_mine={@me.leads.has(language.id)}/>
     }
   </ul>
+  if @me.is_admin and not @board.is_empty() { <ClearButton board={@board}/> }
   if @is_adding { <NewLanguageDialog on.close={@is_adding = false}/> }
 }
 
@@ -76,4 +80,27 @@ view SetupStep(is_done: Bool, children: view()) {
     }
     <div>children()</div>
   </li>
+}
+
+view ClearButton(board: Board) {
+  live decision = calls.deciding_on(board)
+
+  <footer class="row">
+    <button
+      class="ghost small end muted"
+      on.click={
+        detail = "This deletes {wording.screens(board.screens.size)}, {wording.journeys(board.journeys.size)} and every language, and can't be undone. People keep their accounts."
+        if await dialog.confirm(
+          "Clear the whole board?",
+          detail: detail,
+          accept: "Clear it",
+          is_destructive: true,
+        ) {
+          await Server.setup.clear(@decision.seen)
+        }
+      }
+    >
+      "Clear the board"
+    </button>
+  </footer>
 }

@@ -1,4 +1,4 @@
-// A product manager's forms for languages.
+// A product manager's form for adding a language, which leads on to appointing its leads.
 import router
 import widgets/dialog
 import ../../src/languages
@@ -17,7 +17,7 @@ pub view NewLanguageDialog(on.close) {
       key={1}
       on.submit={
         id = await Server.languages.add(form)
-        router.push("/languages/{id}")
+        router.push("/languages/{id}?tab=settings")
       }
     >
       <h2>"Add a language"</h2>

@@ -9,12 +9,14 @@ import ./fallback_tab { FallbackTab }
 import ./journeys_tab { JourneysTab }
 import ./launch { LaunchBadge }
 import ./layout { Missing, Shell }
+import ./settings_tab { SettingsTab }
 import ./wording
 
 table Tab   | label: Str {
   journeys  | "Journeys"
   checklist | "Checklist"
   fallback  | "Fallback"
+  settings  | "Leads and launch"
 }
 
 view LanguagePage(id: Text, edit tab: Tab = :journeys) at "/languages/{id}" in Shell {
@@ -29,6 +31,8 @@ view LanguagePage(id: Text, edit tab: Tab = :journeys) at "/languages/{id}" in S
 }
 
 view LanguageDetail(board: Board, language: Language, me: Me, edit tab: Tab) {
+  live offered = Tab.all.filter(it => it != :settings or me.may_plan)
+  live open_tab = if @offered.has(@tab) { @tab } else { Tab.journeys }
   live may_lead = me.leads.has(language.id)
   live coverage = Coverage.of(board, language)
 
@@ -46,17 +50,18 @@ view LanguageDetail(board: Board, language: Language, me: Me, edit tab: Tab) {
   <tabs.Tabs
     id="language"
     aria-label="Views"
-    items={Tab.all}
-    selected={@tab}
+    items={@offered}
+    selected={@open_tab}
     on.select={@tab = value}
   >
     view label(item) { {item.label} }
   </tabs.Tabs>
   <tabs.Panel id="language">
-    match @tab {
+    match @open_tab {
       :journeys => <JourneysTab board={board} language={language} may_lead={@may_lead}/>
       :checklist => <ChecklistTab board={board} language={language} may_lead={@may_lead}/>
       :fallback => <FallbackTab board={board} language={language} may_lead={@may_lead}/>
+      :settings => <SettingsTab language={language}/>
     }
   </tabs.Panel>
 }
