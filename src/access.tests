@@ -19,6 +19,7 @@ test "each route keeps users apart" with scenarios {
     :shared("/_calls/account/join"),
     :shared("/_calls/reset/*"),
     :shared("/_calls/overview/get"),
+    :shared("/_calls/history/page"),
     // A refusal names the language, which is on the board for all to see.
     :shared_reply("/_calls/readiness/*"),
     // Every lead works on the same screens, and may fall back on any other language.

@@ -3,7 +3,8 @@ import calls { Seen }
 import server/backend { Tx }
 import ../share/board { LanguageId, ScreenId }
 import ./access
-import ./state { State }
+import ./history
+import ./state { Happening, State }
 
 // This takes the new value and doesn't toggle, so two leads who tick the same box agree.
 export mutation set_ready(
@@ -14,11 +15,18 @@ export mutation set_ready(
   is_ready: Bool,
 ) {
   access.check_may_lead(db, tx, language_id)
+  var changed = List<Text>()
   for screen_id in screen_ids {
-    _ = access.screen(db, screen_id)
+    screen = access.screen(db, screen_id)
     key = (language_id, screen_id)
+    if db.ready.has(key) == is_ready { continue }
     if is_ready { db.ready.put(key, ()) } else { db.ready.remove(key) }
+    changed.push(screen.name)
   }
+
+  if changed.is_empty() { return }
+  what: Happening = if is_ready { :marked_ready(changed) } else { :marked_not_ready(changed) }
+  history.record(edit db, edit tx, language_id, what)
 }
 
 // A fallback of none is English. `seen` is the one that the lead meant to replace.
@@ -31,12 +39,15 @@ export mutation set_fallback(
 ) {
   access.check_may_lead(db, tx, language_id)
   seen.check_unchanged(db.fallbacks.get(language_id))
-  match fallback {
-    some(other_id) => {
-      if other_id == language_id { fail calls.invalid("A language can't fall back on itself.") }
-      _ = access.language(db, other_id)
-      db.fallbacks.put(language_id, other_id)
-    }
-    none => db.fallbacks.remove(language_id)
+  if fallback == language_id { fail calls.invalid("A language can't fall back on itself.") }
+  if fallback == db.fallbacks.get(language_id) { return }
+
+  if fallback is some(other_id) {
+    other = access.language(db, other_id)
+    db.fallbacks.put(language_id, other_id)
+    history.record(edit db, edit tx, language_id, :chose_fallback(other.name))
+  } else {
+    db.fallbacks.remove(language_id)
+    history.record(edit db, edit tx, language_id, :chose_fallback("English"))
   }
 }

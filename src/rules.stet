@@ -11,7 +11,7 @@ pub State is saved_state.Stored {
   // Who may change what.
   fn rules(before: State, after: State, edit tx: saved_state.Tx) {
     // A new table won't compile until it's listed here.
-    State { names, screens, journeys, languages, leads, ready, fallbacks } = after
+    State { names, screens, journeys, languages, leads, ready, fallbacks, history } = after
     is_manager = tx.role >= Role.manager.rank()
 
     only_own_name = names.all_changes(before.names, (user_id, _, _) => user_id == tx.user_id)
@@ -40,6 +40,17 @@ pub State is saved_state.Stored {
 
     kept_choices = tx.keeps_rule("only its leads can change a language's fallback", leads_choose)
     proved require kept_choices
+
+    is_honest = history.all_changes(before.history, (key, old_event, new_event) => {
+      match new_event {
+        some(event) => old_event is none and event.user_id == tx.user_id
+        none => not languages.has(key.0)
+      }
+    })
+
+    kept_history =
+      tx.keeps_rule("nobody can rewrite history, or add to it as someone else", is_honest)
+    proved require kept_history
   }
 
   // How the rows agree with one another. A new release also tests these on all the rows.
@@ -79,19 +90,23 @@ fn fallbacks_are_languages(before: State, after: State) -> Bool {
 }
 
 fn new_rows_belong(before: State, after: State) -> Bool {
-  State { screens, languages, leads, ready, fallbacks, .. } = after
+  State { screens, languages, leads, ready, fallbacks, history, .. } = after
   leads.all_changes(before.leads, (key, _, row) => row is none or languages.has(key.0))
     and fallbacks.all_changes(before.fallbacks, (id, _, row) => row is none or languages.has(id))
+    and history.all_changes(before.history, (key, _, row) => row is none or languages.has(key.0))
     and ready.all_changes(before.ready, (key, _, row) => {
       row is none or (languages.has(key.0) and screens.has(key.1))
     })
 }
 
 fn deletions_are_whole(before: State, after: State) -> Bool {
-  State { screens, languages, leads, ready, fallbacks, .. } = after
+  State { screens, languages, leads, ready, fallbacks, history, .. } = after
   languages.all_changes(before.languages, (id, _, _) => {
     languages.has(id)
-      or (leads.count_under(id) == 0 and ready.count_under(id) == 0 and not fallbacks.has(id))
+      or (leads.count_under(id) == 0
+        and ready.count_under(id) == 0
+        and history.count_under(id) == 0
+        and not fallbacks.has(id))
   })
     and screens.all_changes(before.screens, (id, _, _) => {
       screens.has(id) or languages.all().keys().all(language_id => not ready.has((language_id, id)))

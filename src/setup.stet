@@ -80,4 +80,5 @@ export mutation clear(edit db: State, edit tx: Tx, seen: Seen<Board>) {
   _ = db.leads.remove_range(:all)
   _ = db.ready.remove_range(:all)
   _ = db.fallbacks.remove_range(:all)
+  _ = db.history.remove_range(:all)
 }

@@ -40,6 +40,16 @@ pub LanguageIndexes is store.Indexes<LanguageId, Language> {
   }
 }
 
+// These hold names as they were at the time, so that they still read well after a deletion.
+pub type Happening =
+  | marked_ready(screens: List<Text>)
+  | marked_not_ready(screens: List<Text>)
+  | chose_fallback(language: Text)
+  | appointed(person: Text)
+  | released(person: Text)
+
+pub data Event { user_id: Text, at: Moment, what: Happening }
+
 // Everyone who is signed in may see all of these rows. Email addresses aren't among them.
 pub type State {
   pub names: store.Table<Text, UserName> = store.Table(),  // by user id
@@ -51,6 +61,8 @@ pub type State {
   // A language's leads change these two. One that has no fallback here falls back on English.
   pub ready: store.Table<(LanguageId, ScreenId), ()> = store.Table(),
   pub fallbacks: store.Table<LanguageId, LanguageId> = store.Table(),
+
+  pub history: store.Table<(LanguageId, Text), Event> = store.Table(),  // by language, oldest first
 }
 
 pub State is store.Tables

@@ -17,7 +17,12 @@ fn small_board() -> State {
   db.screens.insert(help, Screen { name: "Help", area: "" })
   db.ready.insert((hindi, help), ())
   db.fallbacks.insert(tamil, hindi)
+  db.history.insert((tamil, "1"), event_by("meena"))
   db
+}
+
+fn event_by(user_id: Str) -> Event {
+  Event { user_id, at: Moment.epoch(), what: :chose_fallback("Hindi") }
 }
 
 // Returns the name of the rule that this edit of `small_board` breaks, or "" if it's allowed.
@@ -95,4 +100,12 @@ test "nothing is left behind by a deleted language or screen" {
     db.fallbacks.remove(tamil)
     db.languages.remove(tamil)
   }) == rule
+}
+
+test "nobody can rewrite history, or add to it as someone else" {
+  rule = "nobody can rewrite history, or add to it as someone else"
+  expect broken_rule("ann", :admin, db => db.history.put((tamil, "2"), event_by("ann"))) == ""
+  expect broken_rule("ann", :admin, db => db.history.put((tamil, "2"), event_by("meena"))) == rule
+  expect broken_rule("ann", :admin, db => db.history.put((tamil, "1"), event_by("ann"))) == rule
+  expect broken_rule("ann", :admin, db => db.history.remove((tamil, "1"))) == rule
 }

@@ -11,7 +11,7 @@ data Choice { id: Text?, name: Text, in_fallback: Int, in_english: Int, switches
 
 Choice is fields.Fields
 
-fn choice(board: Board, language: Language, fallback: Language?) -> Choice {
+fn choice(board: Board, language: Language, fallback: read Language?) -> Choice {
   coverage = Coverage.of(board, Language { ..language, fallback: fallback?.id })
   Choice {
     id: fallback.map(it => Text(it.id)),

@@ -6,6 +6,7 @@ import ../../src/account { Me }
 import ../../src/overview
 import ./checklist_tab { ChecklistTab }
 import ./fallback_tab { FallbackTab }
+import ./history_tab { HistoryTab }
 import ./journeys_tab { JourneysTab }
 import ./launch { LaunchBadge }
 import ./layout { Missing, Shell }
@@ -16,6 +17,7 @@ table Tab   | label: Str {
   journeys  | "Journeys"
   checklist | "Checklist"
   fallback  | "Fallback"
+  history   | "History"
   settings  | "Leads and launch"
 }
 
@@ -61,6 +63,7 @@ view LanguageDetail(board: Board, language: Language, me: Me, edit tab: Tab) {
       :journeys => <JourneysTab board={board} language={language} may_lead={@may_lead}/>
       :checklist => <ChecklistTab board={board} language={language} may_lead={@may_lead}/>
       :fallback => <FallbackTab board={board} language={language} may_lead={@may_lead}/>
+      :history => <HistoryTab language_id={language.id}/>
       :settings => <SettingsTab language={language}/>
     }
   </tabs.Panel>

@@ -1,0 +1,75 @@
+import test_tabs { css }
+import server/scenarios { anonymous, wait }
+import ./account { signed_in }
+import ./languages { add_language }
+import ./leads { new_lead }
+import ./main { play }
+import ./people { id_of }
+import ./readiness { first_fallback }
+import ./screens { add_screen }
+import ./setup { open_language }
+
+with scenarios
+
+test "the history says who changed what, and leaves out what changed nothing" with test_tabs {
+  play(() => {
+    admin = signed_in("admin")
+    (tamil, hindi) = (add_language(admin, "Tamil"), add_language(admin, "Hindi"))
+    (cart, pay) = (add_screen(admin, "Cart"), add_screen(admin, "Pay"))
+    (meena, _) = (new_lead("meena", tamil), new_lead("ravi", hindi))
+    admin.send(Server.leads.appoint(tamil, id_of(admin, "meena")))
+    for _ in 0..2 {
+      meena.send(Server.readiness.set_ready(tamil, [cart, pay, cart], true))
+    }
+
+    meena.send(Server.readiness.set_ready(tamil, [pay], false))
+    meena.send(first_fallback(tamil, hindi))
+    for name in ["meena", "ravi"] {
+      admin.send(Server.people.set_disabled(id_of(admin, name), true))
+    }
+
+    tab = open_language(admin, "Tamil")
+    tab.click("History")
+    expect tab.texts(css(".history p")) == [
+      "Admin removed meena as a lead",
+      "meena made Hindi the fallback",
+      "meena marked Pay not ready",
+      "meena marked Cart and Pay ready",
+      "Admin appointed meena as a lead",
+    ]
+    expect anonymous().send(Server.history.page(tamil, "")) fails e and e.kind is :signed_out
+  })
+}
+
+test "older entries start where the newer ones end" with test_tabs {
+  play(() => {
+    admin = signed_in("admin")
+    (tamil, cart) = (add_language(admin, "Tamil"), add_screen(admin, "Cart"))
+    meena = new_lead("meena", tamil)
+    for i in 0..31 {
+      meena.send(Server.readiness.set_ready(tamil, [cart], i % 2 == 0))
+    }
+
+    tab = open_language(meena, "Tamil")
+    tab.click("History")
+    expect tab.count(css(".history li")) == 30
+    tab.click("Older")
+    expect tab.texts(css(".history p"))
+      == ["meena marked Cart ready", "Admin appointed meena as a lead"]
+  })
+}
+
+test "a tick is saved once, whatever the network does" with test_tabs {
+  play(() => {
+    admin = signed_in("admin")
+    (tamil, _) = (add_language(admin, "Tamil"), add_screen(admin, "Cart"))
+    tab = open_language(new_lead("meena", tamil), "Tamil")
+    tab.click("Checklist")
+    tab.set_network(each(:lost_request(1), :lost_reply(1), :repeat(5s)))
+    tab.click("Cart is ready")
+    wait(45s)
+    expect tab.is_checked("Cart is ready")
+    expect admin.send(Server.history.page(tamil, "")).entries.map(it => it.what)
+      == [:marked_ready(["Cart"]), :appointed("meena")]
+  })
+}
