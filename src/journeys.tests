@@ -102,14 +102,14 @@ test "a manager builds a journey step by step, reorders it and deletes it" with 
     tab.click("Save journey")
     expect tab.is_visible("Search → Product → Search → Pay")
 
-    tab.click("Buy")
+    tab.click("Edit journey")
     tab.click("Remove step 1")
     tab.focus(css("form li:first-child button:first-child"))
     for key in ["space", "down", "space"] { tab.press(key) }
     tab.click("Save journey")
     expect tab.is_visible("Search → Product → Pay")
 
-    tab.click("Buy")
+    tab.click("Edit journey")
     tab.click("Delete journey")
     tab.click("Delete")
     expect tab.is_visible("No journeys have been listed yet.")

@@ -1,5 +1,5 @@
 // What the pages show. Each figure here was worked out by hand from src/sample.stet.
-import test_tabs { css }
+import test_tabs { css, role }
 import server/scenarios { becomes_true }
 import ./account { signed_in }
 import ./main { play }
@@ -179,5 +179,43 @@ test "a lead marks what they previewed as ready, and undoes a slip" with test_ta
     expect tab.texts(css(".stats dd")) == ["6 of 8", "3", "16 of 18"]
     tab.click("Undo")
     expect tab.texts(css(".stats dd")) == ["3 of 8", "9", "15 of 18"]
+  })
+}
+
+// ## A journey in every language
+
+test "the board has every journey in every language" with test_tabs {
+  play(() => {
+    tab = with_sample().open_tab("/")
+    cells = tab.texts(css(".miniature"))
+    expect cells.size == 48 and cells.count(text => text == "Complete") == 15
+    expect cells[..6]
+      == ["Complete", "2 switches", "2 switches", "4 switches", "6 switches", "0 switches"]
+    expect tab.count(role(:img, "Konkani, Marathi, English")) == 1
+
+    // Marathi uses Hindi at 3 payment steps and 4 others, and Konkani uses Marathi at 10 steps.
+    expect tab.count(css(".miniature .from-fallback")) == 17
+  })
+}
+
+test "a journey's page draws it in each language, and only a manager can edit it" with test_tabs {
+  play(() => {
+    _ = with_sample()
+    tab = invited("bo").0.open_tab("/journeys")
+    expect tab.texts(css(".complete-in"))[3..6] == [
+      "Complete in Hindi and Tamil",
+      "Complete in Hindi, Marathi, and Konkani",
+      "Complete in Hindi, Marathi, and Tamil",
+    ]
+    expect not tab.is_visible("Add a journey")
+
+    tab.click("Ask about a late order")
+    expect tab.texts(css(".stop:last-child"))
+      == ["Hindi", "Hindi", "Tamil", "English", "English", "English"].map(
+        name => "Help chat in {name}"
+      )
+    expect tab.texts(css(".verdict .badge"))
+      == ["Complete", "1 switch", "Complete", "1 switch", "2 switches", "0 switches"]
+    expect not tab.is_visible("Edit journey")
   })
 }

@@ -5,6 +5,7 @@ import site
 import ./account_screen
 import ./board_page
 import ./journey_editor
+import ./journey_page
 import ./journeys_page
 import ./language_page
 import ./layout { Lobby }

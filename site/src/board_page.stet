@@ -6,6 +6,7 @@ import ../../share/board { Board }
 import ../../src/account
 import ../../src/overview
 import ../../src/setup
+import ./journey_grid { JourneyGrid }
 import ./language_card { LanguageCard }
 import ./language_forms { NewLanguageDialog }
 import ./layout { Shell }
@@ -14,6 +15,7 @@ import ./wording
 view BoardPage() at "/" in Shell {
   live me = await Server.account.me()
   live board = await Server.overview.get()
+  live is_set_up = not @board.journeys.is_empty() and not @board.languages.is_empty()
   var is_adding = false
 
   <title>"Launch board"</title>
@@ -28,7 +30,7 @@ view BoardPage() at "/" in Shell {
       </button>
     }
   </header>
-  if @board.journeys.is_empty() or @board.languages.is_empty() {
+  if not @is_set_up {
     <GettingStarted board={@board} may_plan={@me.may_plan}/>
   }
   <ul class="language-cards">
@@ -36,6 +38,7 @@ view BoardPage() at "/" in Shell {
       <LanguageCard board={@board} language={language} is_mine={@me.leads.has(language.id)}/>
     }
   </ul>
+  if @is_set_up { <JourneyGrid board={@board}/> }
   if @me.is_admin and not @board.is_empty() { <ClearButton board={@board}/> }
   if @is_adding { <NewLanguageDialog on.close={@is_adding = false}/> }
 }

@@ -19,8 +19,8 @@ view NewJourneyPage() at "/new-journey" in Shell {
     edits={edit @draft}
     key={1}
     on.submit={
-      _ = await Server.journeys.add(form)
-      router.push("/journeys")
+      id = await Server.journeys.add(form)
+      router.push("/journeys/{id}")
     }
   >
     <JourneyFields board={@board} draft={edit @draft}/>
@@ -54,12 +54,12 @@ view JourneyEditor(board: Board, journey: Journey) {
     key={journey.id}
     on.submit={
       await Server.journeys.update(journey.id, form)
-      router.push("/journeys")
+      router.push("/journeys/{journey.id}")
     }
   >
     <JourneyFields board={board} draft={edit @draft}/>
     <footer>
-      <button type="button" on.click={router.push("/journeys")}>"Cancel"</button>
+      <button type="button" on.click={router.push("/journeys/{journey.id}")}>"Cancel"</button>
       <button class="primary">"Save journey"</button>
     </footer>
   </form>

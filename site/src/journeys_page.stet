@@ -4,6 +4,7 @@ import ../../share/board { Board, Journey }
 import ../../src/account
 import ../../src/overview
 import ./layout { Shell }
+import ./wording
 
 view JourneysPage() at "/journeys" in Shell {
   live me = await Server.account.me()
@@ -28,8 +29,9 @@ view JourneysPage() at "/journeys" in Shell {
 view JourneyRow(board: Board, journey: Journey) {
   <li>
     <div>
-      <a href="/journeys/{journey.id}/edit">{journey.name}</a>
-      <small>{journey.steps.map(step => board.screen_name(step)).join(" → ")}</small>
+      <a href="/journeys/{journey.id}"><b>{journey.name}</b></a>
+      <small>{wording.steps(board, journey)}</small>
     </div>
+    <p class="complete-in">{wording.complete_in(board, journey)}</p>
   </li>
 }

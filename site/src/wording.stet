@@ -1,7 +1,7 @@
 // Phrases that several pages use.
 import locale
-import ../../share/board { Board, Language }
-import ../../share/coverage { Source }
+import ../../share/board { Board, Journey, Language }
+import ../../share/coverage { Coverage, Source }
 
 pub fn journeys(count: Int) -> Text { count.with_noun("journey", "journeys") }
 pub fn screens(count: Int) -> Text { count.with_noun("screen", "screens") }
@@ -24,4 +24,14 @@ pub fn source(board: Board, language: Language, from: Source) -> Text {
 pub fn fallback(board: Board, language: Language) -> Text {
   other = board.fallback_of(language) else return "Falls back on English"
   "Falls back on {other.name}, then English"
+}
+
+pub fn steps(board: Board, journey: Journey) -> Text {
+  journey.steps.map(step => board.screen_name(step)).join(" → ")
+}
+
+pub fn complete_in(board: Board, journey: Journey) -> Text {
+  done = board.languages.filter(language => Coverage.of(board, language).completes(journey))
+  if done.is_empty() { return "Not yet complete in any language" }
+  "Complete in {locale.list(done.map(language => language.name))}"
 }
