@@ -1,6 +1,6 @@
 // What the pages show. Each figure here was worked out by hand from src/sample.stet.
 import test_tabs { css, role }
-import server/scenarios { becomes_true }
+import server/scenarios { becomes_true, wait }
 import ./account { signed_in }
 import ./main { play }
 import ./people { invited }
@@ -217,5 +217,22 @@ test "a journey's page draws it in each language, and only a manager can edit it
     expect tab.texts(css(".verdict .badge"))
       == ["Complete", "1 switch", "Complete", "1 switch", "2 switches", "0 switches"]
     expect not tab.is_visible("Edit journey")
+  })
+}
+
+test "the list of screens counts each one's journeys, and says what each language shows"
+    with test_tabs {
+  play(() => {
+    _ = with_sample()
+    tab = invited("bo").0.open_tab("/screens")
+    tab.type(css("input[type=search]"), "reviews")
+    wait(1s)
+    expect tab.texts(css("tbody td"))
+      == ["Reviews", "Discovery", "1", "Ready", "Hindi", "Ready", "English", "English", "English"]
+
+    // One journey visits this screen twice.
+    tab.type(css("input[type=search]"), "product")
+    wait(1s)
+    expect tab.texts(css("tbody td"))[..3] == ["Product page", "Discovery", "4"]
   })
 }

@@ -18,7 +18,8 @@ test "a manager lists screens, but not two with the same name" with test_tabs {
     tab.type("New screen", "Cart")
     tab.type("Its area (optional)", "Checkout")
     tab.click("Add screen")
-    expect tab.texts(css("tbody td")) == ["Cart", "Checkout", ""] and tab.value("New screen") == ""
+    expect tab.texts(css("tbody td")) == ["Cart", "Checkout", "0", ""]
+      and tab.value("New screen") == ""
 
     tab.type("New screen", " CART ")
     tab.click("Add screen")
