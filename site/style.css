@@ -27,7 +27,7 @@
 .routes h2 a { color: inherit; text-decoration: none }
 .routes h2 a:hover { text-decoration: underline }
 
-.me { display: flex; align-items: center; gap: 0.5rem; color: inherit; text-decoration: none }
+.person { display: flex; align-items: center; gap: 0.5rem; color: inherit; text-decoration: none }
 
 .row-buttons { display: flex; justify-content: end }
 

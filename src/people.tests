@@ -1,6 +1,8 @@
-import test_tabs { open_tab }
+import test_tabs { css, open_tab }
 import server/scenarios { TestClient, anonymous, checkpoint }
 import ./account { mailed_code, signed_in }
+import ./languages { add_language }
+import ./leads { new_lead }
 import ./main { play }
 import ./people
 import ./reset
@@ -32,9 +34,12 @@ test "an admin invites someone as a manager, demotes them, and disables them"
 
     ann = signed_in("ann")
     expect ann.send(Server.people.list()).size == 2
-    office.click("Make ann@example.com member")
+    office.click("Change ann@example.com")
+    office.click("Make team member")
     expect ann.send(Server.people.list()) fails e and e.kind is :forbidden
-    office.click("Disable ann@example.com")
+    office.click("Change ann@example.com")
+    office.click("Disable")
+    office.click("Disable them")
     expect ann.send(Server.people.list()) fails e and e.kind is :signed_out
   })
 }
@@ -56,5 +61,18 @@ test "an admin can disable another, even the first, but not themselves" with sce
     ann.send(Server.people.set_disabled(id_of(ann, "admin"), true))
     expect first.send(Server.people.list()) fails e and e.kind is :signed_out
     expect ann.send(Server.people.set_disabled(ann_id, true)) fails e and e.kind is :forbidden
+  })
+}
+
+test "the list says which languages each person leads, and a team member can't open it"
+    with scenarios, test_tabs {
+  play(() => {
+    admin = signed_in("admin")
+    (tamil, _) = (add_language(admin, "Tamil"), add_language(admin, "Hindi"))
+    meena = new_lead("meena", tamil)
+    tab = admin.open_tab("/people")
+    expect tab.texts(css("tbody td:nth-child(3)")) == ["Admin", "Team member"]
+    expect tab.texts(css("tbody td:nth-child(4)")) == ["", "Tamil"]
+    expect meena.open_tab("/people").texts(css("h1")) == ["You don't have permission to do that."]
   })
 }

@@ -1,23 +1,22 @@
-// The page. Each screen is a view with an address. To add one, write it in a file of its own and
-// import that file here.
+// The site. Each of its pages is a view with an address, in one of the files that's imported here.
+// In this code a "screen" is always one of the shopping app's.
 import calls { CallError }
 import site
-import ./account_screen
+import ./account_page
 import ./board_page
 import ./journey_editor
 import ./journey_page
 import ./journeys_page
 import ./language_page
 import ./layout { Lobby }
-import ./people_screen
-import ./reset_screens
+import ./people_page
+import ./reset_pages
 import ./screens_page
 import ./sign_in { SignInForm }
 
-// The page's settings, which an ordinary app leaves as they are.
 const config = site.Config {}
 
-// This takes a screen's place if there's no such address, or if a query that the screen awaits is
+// This takes a page's place if there's no such address, or if a query that the page awaits is
 // refused.
 view ErrorPage(error: CallError) at else in Lobby {
   // If a session has just ended, the layout is already offering a sign-in.

@@ -57,7 +57,7 @@ pub view Shell(children: view()) in Layout {
         }
       </nav>
       <div class="row">
-        <a class="me" href="/account" aria-label="Your account">
+        <a class="person" href="/account" aria-label="Your account">
           <Avatar name={@me.name}/>
           {@me.name}
         </a>

@@ -2,7 +2,7 @@
 import ../../src/account
 import ./layout { Field, Shell }
 
-view AccountScreen() at "/account" in Shell {
+view AccountPage() at "/account" in Shell {
   var is_changed = false
 
   <title>"Your account"</title>
