@@ -12,7 +12,7 @@ import ./layout { Lobby }
 import ./people_page
 import ./reset_pages
 import ./screens_page
-import ./sign_in { SignInForm }
+import ./welcome { Welcome }
 
 const config = site.Config {}
 
@@ -21,9 +21,11 @@ const config = site.Config {}
 view ErrorPage(error: CallError) at else in Lobby {
   // If a session has just ended, the layout is already offering a sign-in.
   if error.kind is :signed_out and not Server.session_ended {
-    <SignInForm/>
+    <Welcome/>
   } else {
-    <h1>{error.message}</h1>
-    <a href="/">"Go to the board"</a>
+    <div class="empty">
+      <h1>{error.message}</h1>
+      <a href="/">"Go to the board"</a>
+    </div>
   }
 }

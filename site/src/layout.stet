@@ -25,7 +25,7 @@ view Layout(children: view()) {
 
 // Goes around the pages that a visitor may see.
 pub view Lobby(children: view()) in Layout {
-  <main class="flow narrow">children()</main>
+  <main class="flow">children()</main>
 }
 
 // Goes around the pages that need an account.

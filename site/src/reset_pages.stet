@@ -3,7 +3,9 @@ import router
 import ../../src/reset
 import ./layout { Field, Lobby }
 
-view ForgotPassword() at "/forgot-password" in Lobby {
+view Narrow(children: view()) in Lobby {<div class="stack sign-in">children()</div>}
+
+view ForgotPassword() at "/forgot-password" in Narrow {
   var is_sent = false
 
   <title>"Forgot your password?"</title>
@@ -28,7 +30,7 @@ view ForgotPassword() at "/forgot-password" in Lobby {
 }
 
 // The mailed link is /reset#CODE. Opening a second one in the same tab changes only the code.
-view ChoosePassword() at "/reset" in Lobby {
+view ChoosePassword() at "/reset" in Narrow {
   var is_set = false
 
   <title>"Choose a password"</title>
