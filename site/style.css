@@ -24,8 +24,14 @@
 
 .routes { display: grid; grid-template-columns: minmax(0, 1fr); gap: 0.75rem; align-content: start }
 .routes h2 { margin: 0; font-size: 1rem }
-.routes h2 a { color: inherit; text-decoration: none }
-.routes h2 a:hover { text-decoration: underline }
+.routes h2 a, a.quiet { color: inherit; text-decoration: none }
+.routes h2 a:hover, a.quiet:hover { color: var(--primary-text); text-decoration: underline }
+
+.stats { grid-template-columns: repeat(3, 1fr) }
+@media (max-width: 30rem) {
+  .stats dt { font-size: 0.75rem }
+  .stats dd { font-size: 1.375rem }
+}
 
 .person { display: flex; align-items: center; gap: 0.5rem; color: inherit; text-decoration: none }
 
@@ -33,9 +39,9 @@
 
 /* Forms */
 .short-form { max-width: 28rem }
-.inline-form { display: flex; flex-flow: row wrap; align-items: start; gap: 0.75rem }
+.inline-form { display: flex; flex-flow: row wrap; align-items: start; gap: 0.75rem; max-width: none; padding: 1rem }
 .inline-form > div { flex: 1 1 12rem }
-.inline-form > button { margin-top: 1.6rem }
+@media (min-width: 40rem) { .inline-form > button { margin-top: 1.6rem } }
 
 /* Signing in */
 .sign-in { width: 100%; max-width: 24rem; margin-inline: auto }

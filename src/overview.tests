@@ -190,7 +190,7 @@ test "the board has every journey in every language" with test_tabs {
     cells = tab.texts(css(".miniature"))
     expect cells.size == 48 and cells.count(text => text == "Complete") == 15
     expect cells[..6]
-      == ["Complete", "2 switches", "2 switches", "4 switches", "6 switches", "0 switches"]
+      == ["Complete", "2 switches", "2 switches", "4 switches", "6 switches", "All in English"]
     expect tab.count(role(:img, "Konkani, Marathi, English")) == 1
 
     // Marathi uses Hindi at 3 payment steps and 4 others, and Konkani uses Marathi at 10 steps.
@@ -207,6 +207,7 @@ test "a journey's page draws it in each language, and only a manager can edit it
       "Complete in Hindi, Marathi, and Konkani",
       "Complete in Hindi, Marathi, and Tamil",
     ]
+    expect tab.texts(css(".journey:last-child li")) == ["My orders", "Track order", "Help chat"]
     expect not tab.is_visible("Add a journey")
 
     tab.click("Ask about a late order")
@@ -215,7 +216,7 @@ test "a journey's page draws it in each language, and only a manager can edit it
         name => "Help chat in {name}"
       )
     expect tab.texts(css(".verdict .badge"))
-      == ["Complete", "1 switch", "Complete", "1 switch", "2 switches", "0 switches"]
+      == ["Complete", "1 switch", "Complete", "1 switch", "2 switches", "All in English"]
     expect not tab.is_visible("Edit journey")
   })
 }

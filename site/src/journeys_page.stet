@@ -21,17 +21,21 @@ view JourneysPage() at "/journeys" in Shell {
     }
   </header>
   if @board.journeys.is_empty() { <p class="empty">"No journeys have been listed yet."</p> }
-  <ul class="list">
+  <div class="routes">
     for journey in @board.journeys { <JourneyRow board={@board} journey={journey}/> }
-  </ul>
+  </div>
 }
 
 view JourneyRow(board: Board, journey: Journey) {
-  <li>
-    <div>
-      <a href="/journeys/{journey.id}"><b>{journey.name}</b></a>
-      <small>{wording.steps(board, journey)}</small>
-    </div>
-    <p class="complete-in">{wording.complete_in(board, journey)}</p>
-  </li>
+  <article class="card journey">
+    <header>
+      <h2><a href="/journeys/{journey.id}">{journey.name}</a></h2>
+      <p class="complete-in muted">{wording.complete_in(board, journey)}</p>
+    </header>
+    <ol>
+      for position, step in journey.steps key position {
+        <li><span>{board.screen_name(step)}</span></li>
+      }
+    </ol>
+  </article>
 }

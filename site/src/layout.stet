@@ -37,20 +37,22 @@ pub view Shell(children: view()) in Layout {
 
   <div class="shell">
     <header>
-      <a class="brand" href="/">
+      <a class="brand" href="/" aria-label={app_name}>
         <Icon name={icons.languages}/>
         <span class="wide-only">{app_name}</span>
       </a>
       <nav>
-        <a href="/" aria-current={current_if("")}><Icon name={icons.rocket}/>"Board"</a>
-        <a href="/journeys" aria-current={current_if("journeys")}>
+        <a href="/" aria-current={current_if(["", "languages"])}>
+          <Icon name={icons.rocket}/>"Board"
+        </a>
+        <a href="/journeys" aria-current={current_if(["journeys", "new-journey"])}>
           <Icon name={icons.route}/>"Journeys"
         </a>
-        <a href="/screens" aria-current={current_if("screens")}>
+        <a href="/screens" aria-current={current_if(["screens"])}>
           <Icon name={icons.smartphone}/>"Screens"
         </a>
         if @me.may_plan {
-          <a href="/people" aria-current={current_if("people")}>
+          <a href="/people" aria-current={current_if(["people"])}>
             <Icon name={icons.users}/>
             "People"
           </a>
@@ -69,8 +71,8 @@ pub view Shell(children: view()) in Layout {
   </div>
 }
 
-fn current_if(section: Str) -> Literal? {
-  if (router.segments().first() else "") == section { "page" } else { none }
+fn current_if(sections: [Str]) -> Literal? {
+  if sections.has(router.segments().first() else "") { "page" } else { none }
 }
 
 // An input and its label. If what's typed is refused, Stet puts the reason after the label, inside

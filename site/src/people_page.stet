@@ -47,7 +47,7 @@ view PeoplePage() at "/people" in Shell {
   <header>
     <hgroup>
       <h1>"People"</h1>
-      <p>"Everyone here can see the board. To appoint a lead, open their language and choose “Leads and launch”."</p>
+      <p>"Everyone here can see the board. Leads are appointed on each language's page."</p>
     </hgroup>
   </header>
   <InviteForm is_admin={@me.is_admin}/>
@@ -131,7 +131,12 @@ action disable(person: Person) {
   overlap if running
 
   detail = "They'll be signed out, and will stop leading any language."
-  if await dialog.confirm("Disable {person.name}?", detail: detail, accept: "Disable them", is_destructive: true) {
+  if await dialog.confirm(
+    "Disable {person.name}?",
+    detail: detail,
+    accept: "Disable them",
+    is_destructive: true,
+  ) {
     await Server.people.set_disabled(person.id, true)
   }
 }

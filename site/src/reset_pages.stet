@@ -3,7 +3,7 @@ import router
 import ../../src/reset
 import ./layout { Field, Lobby }
 
-view Narrow(children: view()) in Lobby {<div class="stack sign-in">children()</div>}
+view Narrow(children: view()) in Lobby { <div class="stack sign-in">children()</div> }
 
 view ForgotPassword() at "/forgot-password" in Narrow {
   var is_sent = false

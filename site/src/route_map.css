@@ -36,3 +36,10 @@ ol { flex: 1; display: grid; grid-auto-flow: column; grid-auto-columns: minmax(4
 .previewed .name { color: var(--primary-text); font-weight: 600 }
 
 @media (prefers-reduced-motion: reduce) { .dot { transition: none } }
+
+/* On a phone the names run downward, so that a whole journey fits without scrolling. */
+@media (max-width: 40rem) {
+  ol { grid-auto-columns: minmax(1.6rem, 1fr) }
+  .lanes { width: 3.5rem }
+  .name { display: inline-block; max-height: 7.5rem; padding: 0.25rem 0 0; writing-mode: vertical-rl; text-align: start }
+}

@@ -19,7 +19,11 @@ pub view RouteMap(
   <article class="card route">
     <header>
       heading()
-      <Verdict coverage={coverage} journey={journey}/>
+      <Verdict
+        coverage={coverage}
+        journey={journey}
+        words={wording.verdict(board, language, coverage, journey)}
+      />
     </header>
     <div class="map" tabindex="0" role="group" aria-label="{journey.name} in {language.name}">
       <div class="lanes" aria-hidden="true">
@@ -80,16 +84,15 @@ view Link(lanes: [Source], from: Source, to: Source, is_switch: Bool) {
   </svg>
 }
 
-view Verdict(coverage: Coverage, journey: Journey) {
-  switches = coverage.switches(journey)
+view Verdict(coverage: Coverage, journey: Journey, words: Str) {
   missing = Set.of(journey.steps.filter(step => not coverage.ready.has(step))).size
 
   <p class="verdict">
     if coverage.completes(journey) {
-      <span class="badge success"><Icon name={icons.check}/>"Complete"</span>
+      <span class="badge success"><Icon name={icons.check}/>{words}</span>
     } else {
       <small class="muted">"{wording.screens(missing)} to go "</small>
-      <span class="badge" class.danger={switches > 0}>{wording.switches(switches)}</span>
+      <span class="badge danger">{words}</span>
     }
   </p>
 }

@@ -22,11 +22,11 @@ fn row_for(board: Board, screen: Screen) -> ScreenRow {
 
 fn columns_for(board: Board, may_plan: Bool) -> List<Column> {
   var columns: List<Column> = [
-    data_table.column("name", "Screen"),
+    data_table.column("name", "Screen", cell_class: "wrap"),
     data_table.column("area", "Area", filter: true),
-    data_table.column("visits", "Journeys"),
+    data_table.column("visits", "Journeys", width: 100),
   ]
-  columns.append(language_columns(board))
+  columns.append(language_columns(board, 100))
   if may_plan { columns.push(data_table.actions_column("Change", width: 88)) }
   columns
 }
@@ -47,7 +47,13 @@ view ScreensPage() at "/screens" in Shell {
     </hgroup>
   </header>
   if @me.may_plan { <NewScreenForm/> }
-  <data_table.DataTable table={@table} label="Screens" empty="No screens have been listed yet." cards={false} class="pin-first">
+  <data_table.DataTable
+    table={@table}
+    label="Screens"
+    empty="No screens have been listed yet."
+    cards={false}
+    class="pin-first"
+  >
     view cell(row, field) {
       screen = @board.screen(ScreenId(row.id)) else return
       if @board.language(LanguageId(field)) is some(language) {

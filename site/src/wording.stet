@@ -26,6 +26,14 @@ pub fn fallback(board: Board, language: Language) -> Text {
   "Falls back on {other.name}, then English"
 }
 
+// A journey that's wholly in the wrong language has no switches, which mustn't read as good news.
+pub fn verdict(board: Board, language: Language, coverage: Coverage, journey: Journey) -> Text {
+  if coverage.completes(journey) { return "Complete" }
+  count = coverage.switches(journey)
+  if count > 0 { return switches(count) }
+  "All in {source(board, language, coverage.source(journey.steps[0]))}"
+}
+
 pub fn steps(board: Board, journey: Journey) -> Text {
   journey.steps.map(step => board.screen_name(step)).join(" → ")
 }

@@ -8,5 +8,3 @@
 .steps span { flex: 0 1 0.72rem; height: 6px; border-radius: 2px; background: var(--source) }
 .steps .from-fallback { margin-top: 6px }
 .steps .from-english { margin-top: 12px }
-a { color: inherit; font-weight: 500; text-decoration: none }
-a:hover { text-decoration: underline }
