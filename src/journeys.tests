@@ -1,11 +1,12 @@
 import tasks
 import test_tabs { BrowserTab, css }
-import server/scenarios { TestClient }
+import server/scenarios { TestClient, becomes_true }
 import ../share/board { ScreenId }
 import ./account { signed_in }
 import ./main { play }
 import ./people { invited }
 import ./screens { add_screen, screen_named }
+import ./setup { with_sample }
 
 with scenarios
 
@@ -113,5 +114,34 @@ test "a manager builds a journey step by step, reorders it and deletes it" with 
     tab.click("Delete journey")
     tab.click("Delete")
     expect tab.is_visible("No journeys have been listed yet.")
+  })
+}
+
+test "a journey is drawn in each language before it's saved, and a team member gets no form"
+    with test_tabs {
+  play(() => {
+    tab = with_sample().open_tab("/new-journey")
+    for typed in ["cart", "payment options", "upi"] { add_step(tab, typed) }
+    expect tab.texts(css(".miniature"))
+      == ["Complete", "2 switches", "1 switch", "1 switch", "2 switches", "All in English"]
+    expect invited("bo").0.open_tab("/new-journey").texts(css("h1"))
+      == ["Only a product manager can change that."]
+  })
+}
+
+test "of two managers who edit the same steps, the second sees the first's and chooses"
+    with test_tabs {
+  play(() => {
+    (admin, (priya, _)) = (signed_in("admin"), invited("priya", :manager))
+    id = add_journey(admin, "Buy", ["Search", "Cart", "Pay"].map(name => add_screen(admin, name)))
+    (first, second) = (admin.open_tab("/journeys/{id}/edit"), priya.open_tab("/journeys/{id}/edit"))
+    first.click("Remove step 1")
+    second.click("Remove step 3")
+    first.click("Save journey")
+    second.click("Save journey")
+    expect becomes_true(15s, () => second.is_visible("Saved now: Cart → Pay"))
+    second.click("Keep mine")
+    second.click("Save journey")
+    expect second.is_visible("Search → Cart")
   })
 }

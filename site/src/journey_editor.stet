@@ -3,13 +3,15 @@ import calls
 import editing { Draft }
 import router
 import widgets/dialog
-import ../../share/board { Board, Journey, JourneyId, ScreenId }
+import ../../share/board { Board, Journey, JourneyId, Steps }
 import ../../src/journeys { JourneyDetails }
 import ../../src/overview
-import ./layout { Field, Missing, Shell }
+import ./layout { Field, Missing, PlannersOnly }
+import ./miniature { Legend, Miniature }
 import ./step_picker { StepPicker }
+import ./wording
 
-view NewJourneyPage() at "/new-journey" in Shell {
+view NewJourneyPage() at "/new-journey" in PlannersOnly {
   live board = await Server.overview.get()
   var draft = Draft<JourneyDetails>.blank()
 
@@ -31,7 +33,7 @@ view NewJourneyPage() at "/new-journey" in Shell {
   </form>
 }
 
-view EditJourneyPage(id: Text) at "/journeys/{id}/edit" in Shell {
+view EditJourneyPage(id: Text) at "/journeys/{id}/edit" in PlannersOnly {
   live board = await Server.overview.get()
 
   <title>"Edit a journey"</title>
@@ -58,6 +60,11 @@ view JourneyEditor(board: Board, journey: Journey) {
     }
   >
     <JourneyFields board={board} draft={edit @draft}/>
+
+    // If another manager saves first, the form asks whose steps to keep, and this shows theirs.
+    if @draft.steps.value() != journey.steps {
+      <p class="muted">"Saved now: {wording.steps(board, journey)}"</p>
+    }
     <footer>
       <button type="button" on.click={router.push("/journeys/{journey.id}")}>"Cancel"</button>
       <button class="primary">"Save journey"</button>
@@ -66,10 +73,31 @@ view JourneyEditor(board: Board, journey: Journey) {
 }
 
 view JourneyFields(board: Board, edit draft: Draft<JourneyDetails>) {
-  <div class="short-form">
-    <Field label="Name" value={edit @draft.name} placeholder="Search and pay by UPI" required/>
+  <div class="columns">
+    <div class="stack">
+      <Field label="Name" value={edit @draft.name} placeholder="Search and pay by UPI" required/>
+      <StepPicker board={board} steps={edit @draft.steps}/>
+    </div>
+    <Outlook board={board} steps={@draft.steps.value()}/>
   </div>
-  <StepPicker board={board} steps={edit @draft.steps}/>
+}
+
+// How the journey would go in each language, as it stands in the form.
+view Outlook(board: Board, steps: Steps?) {
+  <aside class="card stack outlook">
+    <h2>"What shoppers would see"</h2>
+    if steps is some(chosen) and not board.languages.is_empty() {
+      journey = Journey { id: JourneyId("unsaved"), name: "Unsaved", steps: chosen }
+      <Legend/>
+      <ul>
+        for language in board.languages {
+          <li><b>{language.name}</b><Miniature board={board} language={language} journey={journey}/></li>
+        }
+      </ul>
+    } else {
+      <p class="muted">"The journey is drawn here in each language as you add its steps."</p>
+    }
+  </aside>
 }
 
 view DeleteButton(journey: Journey) {

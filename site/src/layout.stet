@@ -71,6 +71,17 @@ pub view Shell(children: view()) in Layout {
   </div>
 }
 
+// Goes around a page that's only for changing the plan, in case someone else is sent its address.
+pub view PlannersOnly(children: view()) in Shell {
+  live me = await Server.account.me()
+
+  if @me.may_plan {
+    children()
+  } else {
+    <div class="empty"><h1>"Only a product manager can change that."</h1></div>
+  }
+}
+
 fn current_if(sections: [Str]) -> Literal? {
   if sections.has(router.segments().first() else "") { "page" } else { none }
 }
