@@ -1,0 +1,66 @@
+#!/usr/bin/env node
+// Fills the built server with a board far larger than a real one, reads it back, and clears it.
+// Clearing sends the whole board as it was seen, which makes it the app's largest request.
+import assert from "node:assert/strict";
+import { spawn } from "node:child_process";
+import { once } from "node:events";
+
+const [screenCount, journeyCount, languageCount, stepCount] = [500, 100, 22, 40];
+const admin = { email: "admin@example.com", password: "a-password" };
+let cookie = "";
+
+async function call(name, args = {}) {
+  const reply = await fetch(`${process.env.URL}/_calls/${name}`, {
+    method: "POST",
+    headers: { "content-type": "application/json", cookie },
+    body: JSON.stringify(args),
+  });
+  const body = await reply.text();
+  assert.equal(reply.status, 200, `${name}: ${body}`);
+  cookie ||= reply.headers.getSetCookie().map((line) => line.split(";")[0]).join("; ");
+  return JSON.parse(body);
+}
+
+async function waitForServer() {
+  for (let tries = 0; tries < 300; tries++) {
+    if (await fetch(`${process.env.URL}/healthz`).then((reply) => reply.ok, () => false)) return;
+    await new Promise((resolve) => setTimeout(resolve, 100));
+  }
+  throw new Error("the server didn't start");
+}
+
+async function fillBoard() {
+  const screens = [];
+  for (let i = 0; i < screenCount; i++) {
+    screens.push(await call("screens/add", { details: { name: `Screen ${i}`, area: "" } }));
+  }
+  for (let i = 0; i < journeyCount; i++) {
+    const steps = screens.slice(i, i + stepCount);
+    await call("journeys/add", { details: { name: `Journey ${i}`, steps } });
+  }
+  const me = await call("account/me");
+  for (let i = 0; i < languageCount; i++) {
+    const language_id = await call("languages/add", { details: { name: `Language ${i}` } });
+    await call("leads/appoint", { language_id, user_id: me.id });
+    await call("readiness/set_ready", { language_id, screen_ids: screens, is_ready: true });
+  }
+}
+
+const settings = { ADMIN_EMAIL: admin.email, ADMIN_PASSWORD: admin.password };
+const server = spawn(process.env.PROGRAM, { env: { ...process.env, ...settings }, stdio: "ignore" });
+try {
+  await waitForServer();
+  await call("account/sign_in", admin);
+  await fillBoard();
+
+  const board = await call("overview/get");
+  assert.equal(board.screens.length, screenCount);
+  assert.equal(board.journeys.length, journeyCount);
+  assert.deepEqual(board.languages.map((it) => it.ready.length), Array(languageCount).fill(screenCount));
+
+  await call("setup/clear", { seen: board });
+  assert.deepEqual(await call("overview/get"), { screens: [], journeys: [], languages: [] });
+} finally {
+  server.kill();
+  await once(server, "exit");
+}
