@@ -2,6 +2,7 @@
 import test_tabs { css, role }
 import server/scenarios { becomes_true, wait }
 import ./account { signed_in }
+import ./leads { new_lead }
 import ./main { play }
 import ./people { invited }
 import ./screens { screen_named }
@@ -49,6 +50,14 @@ test "a team member's board follows a lead's work, and has no buttons for planni
     admin.send(Server.readiness.set_ready(language_named(admin, "Marathi"), [payment], true))
     expect becomes_true(15s, () => tab.is_visible("5 of 8 journeys complete"))
     expect not tab.is_visible("Yours")
+  })
+}
+
+test "a lead's own language comes first" with test_tabs {
+  play(() => {
+    tab = new_lead("meena", language_named(with_sample(), "Tamil")).open_tab("/")
+    expect tab.texts(css(".language-card h2"))[..3] == ["Tamil", "Hindi", "Marathi"]
+    expect tab.texts(css(".language-card footer .badge")) == ["Yours"]
   })
 }
 
@@ -229,11 +238,11 @@ test "the list of screens counts each one's journeys, and says what each languag
     tab.type(css("input[type=search]"), "reviews")
     wait(1s)
     expect tab.texts(css("tbody td"))
-      == ["Reviews", "Discovery", "1", "Ready", "Hindi", "Ready", "English", "English", "English"]
+      == ["Reviews", "Discovery", "Ready", "Hindi", "Ready", "English", "English", "English", "1"]
 
     // One journey visits this screen twice.
     tab.type(css("input[type=search]"), "product")
     wait(1s)
-    expect tab.texts(css("tbody td"))[..3] == ["Product page", "Discovery", "4"]
+    expect tab.texts(css("tbody td:last-child")) == ["4"]
   })
 }

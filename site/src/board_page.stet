@@ -34,7 +34,8 @@ view BoardPage() at "/" in Shell {
     <GettingStarted board={@board} may_plan={@me.may_plan}/>
   }
   <ul class="language-cards">
-    for language in @board.languages {
+    // A lead's own languages come first.
+    for language in @board.languages.sorted_by(it => not @me.leads.has(it.id)) {
       <LanguageCard board={@board} language={language} is_mine={@me.leads.has(language.id)}/>
     }
   </ul>

@@ -3,7 +3,7 @@
 .verdict { display: flex; align-items: center; gap: 0.5rem; margin: 0 }
 
 .map { position: relative; display: flex; overflow-x: auto }
-.lanes { position: sticky; left: 0; z-index: 2; flex: none; width: 4.25rem; background: var(--card) }
+.lanes { position: sticky; left: 0; z-index: 2; flex: none; width: 4.4rem; background: var(--card) }
 .lanes span {
   display: block; overflow: hidden; text-overflow: ellipsis; white-space: nowrap;
   color: color-mix(in oklab, var(--source) 65%, var(--foreground)); font-size: 0.75rem; font-weight: 600; line-height: var(--lane-height);
@@ -39,7 +39,6 @@ ol { flex: 1; display: grid; grid-auto-flow: column; grid-auto-columns: minmax(4
 
 /* On a phone the names run downward, so that a whole journey fits without scrolling. */
 @media (max-width: 40rem) {
-  ol { grid-auto-columns: minmax(1.6rem, 1fr) }
-  .lanes { width: 3.5rem }
+  ol { grid-auto-columns: minmax(1.5rem, 1fr) }
   .name { display: inline-block; max-height: 7.5rem; padding: 0.25rem 0 0; writing-mode: vertical-rl; text-align: start }
 }

@@ -24,9 +24,9 @@ fn columns_for(board: Board, may_plan: Bool) -> List<Column> {
   var columns: List<Column> = [
     data_table.column("name", "Screen", cell_class: "wrap"),
     data_table.column("area", "Area", filter: true),
-    data_table.column("visits", "Journeys", width: 100),
   ]
   columns.append(language_columns(board, 100))
+  columns.push(data_table.column("visits", "Journeys", width: 100))
   if may_plan { columns.push(data_table.actions_column("Change", width: 88)) }
   columns
 }
