@@ -14,3 +14,14 @@ pub fn play(scene: fn()) {
 
   scenarios.run(main, settings: settings, scene)
 }
+
+test "the first admin has the name that the settings give" with scenarios {
+  settings: [Str] = [
+    "ADMIN_NAME=Priya Nair",
+    "ADMIN_EMAIL=priya@example.com",
+    "ADMIN_PASSWORD=a-password",
+  ]
+  scenarios.run(main, settings: settings, () => {
+    expect account.signed_in("priya").send(Server.account.me()).name == "Priya Nair"
+  })
+}
