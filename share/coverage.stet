@@ -38,6 +38,12 @@ pub fn Coverage.with_ready(self, screen: ScreenId) -> Coverage {
 }
 
 pub fn Coverage.with_all_ready(self, screens: [ScreenId]) -> Coverage {
+  claim every other: ScreenId {
+    result.ready.has(other) == (screens.has(other) or @ready.has(other))
+  }
+
+  claim identical(result.ready_in_fallback, @ready_in_fallback)
+
   var improved = copy self
   for screen in screens { _ = improved.ready.add(screen) }
   improved
@@ -91,11 +97,16 @@ pub fn Coverage.completes(self, journey: Journey) -> Bool {
 }
 
 pub fn Coverage.complete_count(self, journeys: [Journey]) -> Int {
+  // The ranking's claims rest on this count, so it has one of its own.
+  claim result == journeys.count(journey => journey.steps.all(step => @ready.has(step)))
+
   journeys.count(journey => @completes(journey))
 }
 
 // With no journeys to go by, a language isn't called ready.
 pub fn Coverage.completes_all(self, journeys: [Journey]) -> Bool {
+  claim result == (0 < @complete_count(journeys) == journeys.size)
+
   not journeys.is_empty() and journeys.all(journey => @completes(journey))
 }
 

@@ -1,15 +1,16 @@
-import calls { Edit, Seen }
+import calls { Edit }
 import server/access_test { Customer }
 import server/scenarios { anonymous }
 import server/two_worlds
 import ./account { joined, signed_in }
 import ./journeys { JourneyDetails, add_journey }
 import ./languages { add_language }
+import ./leads
 import ./main { play }
 import ./people { id_of, invited }
+import ./readiness { first_fallback }
 import ./screens { add_screen }
-import ./leads
-import ./readiness
+import ./setup
 
 // This fails if a user can see or change what's another's, or use what's only for staff. It finds
 // each export by itself. What everyone is meant to share is listed here.
@@ -41,7 +42,8 @@ test "only a manager can tell what a member's email address is" with scenarios {
       () => admin.post_call(Server.people.invite("Ann", "amy@example.com", :member)),
     )
 
-    // The test can't make up an Edit of a journey by itself.
+    // The test can't find a way to make these two calls by itself.
+    _ = bo.post_call(Server.setup.load_sample())
     details = JourneyDetails { name: "Buy", steps: [add_screen(admin, "Cart")] }
     journey = add_journey(admin, details.name, details.steps)
     _ = bo.post_call(Server.journeys.update(journey, Edit.of(details, details)))
@@ -55,8 +57,8 @@ const only_for_managers = """
 
 // List what a lower role may use after `except`, so that a route that's added later is refused too.
 const only_for_admins = """
-  /_calls/setup/clear /_calls/people/* except /_calls/people/list /_calls/people/invite /_calls/people/withdraw
-  /_calls/people/set_disabled
+  /_calls/setup/clear /_calls/people/* except /_calls/people/list /_calls/people/invite
+  /_calls/people/withdraw /_calls/people/set_disabled
   """
 
 // This is called for each of two users, on one server. If the test can't make an export work, it
@@ -76,7 +78,7 @@ fn set_up_users(name: Str) -> Customer {
   }
 
   user.send(Server.readiness.set_ready(language, [screen], true))
-  user.send(Server.readiness.set_fallback(language, Seen<LanguageId?>.of(none), none))
+  user.send(first_fallback(language, add_language(admin, "Fallback of {name}")))
 
   Customer {
     people: [user],

@@ -118,6 +118,21 @@ test "a mark outlasts a crash, and sending it again doesn't undo a later change"
   })
 }
 
+test "two screens are marked together and once, even if the server crashes or its disk fails" {
+  play(() => {
+    admin = signed_in("admin")
+    tamil = add_language(admin, "Tamil")
+    marking =
+      Server.readiness.set_ready(tamil, [add_screen(admin, "Cart"), add_screen(admin, "Pay")], true)
+    same_call = new_lead("meena", tamil).with_header("idempotency-key", "k1")
+    _ = simulate(() => same_call.post_call(marking))
+    expect language_of(admin, tamil).ready.size is 0 | 2
+    same_call.send(marking)
+    expect admin.send(Server.history.page(tamil, "")).entries.map(it => it.what)
+      == [:marked_ready(["Cart", "Pay"]), :appointed("meena")]
+  })
+}
+
 // ## Through the page
 
 test "a lead ticks screens in their own language, and only looks at another's" with test_tabs {

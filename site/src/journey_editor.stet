@@ -91,7 +91,9 @@ view Outlook(board: Board, steps: Steps?) {
       <Legend/>
       <ul>
         for language in board.languages {
-          <li><b>{language.name}</b><Miniature board={board} language={language} journey={journey}/></li>
+          <li>
+            <b>{language.name}</b><Miniature board={board} language={language} journey={journey}/>
+          </li>
         }
       </ul>
     } else {
