@@ -10,7 +10,7 @@ pub view Miniature(board: Board, language: Language, journey: Journey) {
   shown_in = path.map(source => wording.source(board, language, source)).join(", ")
 
   <div class="miniature">
-    <div class="steps" role="img" aria-label={shown_in} title={shown_in}>
+    <div class="steps" role="img" aria-label={shown_in} data-tip={shown_in}>
       for step, source in path key step { <span class="from-{source.name}"></span> }
     </div>
     <small class={if coverage.completes(journey) { "success" } else { "muted" }}>

@@ -38,7 +38,7 @@ pub view RouteMap(
           <li
             class="stop from-{source.name}"
             class.previewed={source == :chosen and not language.ready.has(journey.steps[step])}
-            title="{screen_name}, in {shown_in}"
+            data-tip="{screen_name}, in {shown_in}"
           >
             <div class="track">
               if step > 0 {
