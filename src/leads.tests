@@ -64,3 +64,14 @@ test "a manager appoints and releases a lead on the page, whose own page follows
     expect becomes_true(15s, () => desk.is_visible("No lead yet") and not desk.is_visible("Yours"))
   })
 }
+
+test "someone who is disabled isn't offered as a lead" with test_tabs {
+  play(() => {
+    admin = signed_in("admin")
+    admin.send(Server.people.set_disabled(invited("meena").1, true))
+    _ = invited("meera")
+    tab = admin.open_tab("/languages/{add_language(admin, "Tamil")}?tab=settings")
+    tab.type(role(:field, "Leads"), "mee")
+    expect tab.texts(role(:option)) == ["meera meera@example.com"]
+  })
+}

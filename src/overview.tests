@@ -5,9 +5,9 @@ import ./account { signed_in }
 import ./leads { new_lead }
 import ./main { play }
 import ./people { invited }
+import ./readiness { first_fallback }
 import ./screens { screen_named }
 import ./setup { language_named, open_language, with_sample }
-import ./readiness
 
 with scenarios
 
@@ -20,6 +20,13 @@ test "each language's card has its figures, and the screen to translate next" wi
       == ["Hindi", "Marathi", "Tamil", "Bengali", "Konkani", "Odia"]
     expect tab.texts(css(".score")) == [8, 2, 4, 0, 1, 0].map(n => "{n} of 8 journeys complete")
     expect tab.count(css(".meter .filled")) == 15
+    expect tab.texts(css(".language-card header .badge")) == [
+      "Every journey complete",
+      "Launch in 12 days",
+      "Launch in 26 days",
+      "Launch in 54 days",
+      "Launch in 96 days",
+    ]
     expect tab.texts(css(".counts")) == [
       "0 switches · 18 of 18 screens ready",
       "10 switches · 13 of 18 screens ready",
@@ -78,6 +85,7 @@ test "a language's launch is counted down to, and flagged once it has passed" wi
     expect tab.texts(css(".language-card .badge"))
       == ["3 days past launch", "Launch is today", "Launch in 30 days"]
     expect tab.texts(css(".badge.danger")) == ["3 days past launch"]
+    expect tab.texts(css(".badge.warning")) == ["Launch is today"]
   })
 }
 
@@ -118,6 +126,35 @@ test "each stop is drawn in its language's lane" with test_tabs {
     for step, dot in tab.bounding_boxes(css(".route:nth-child({route}) .dot")) {
       expect lanes.find_where(lane => lane.y < dot.y < lane.y + lane.height) == expected[step]
     }
+  })
+}
+
+test "the line runs from each stop to the next" with test_tabs {
+  play(() => {
+    (name, route) = each(("Konkani", 1), ("Tamil", 5))
+    tab = open_language(with_sample(), name)
+    dots = tab.bounding_boxes(css(".route:nth-child({route}) .dot"))
+    lines = tab.bounding_boxes(css(".route:nth-child({route}) .link path"))
+    expect lines.size == dots.size - 1
+    for step, line in lines {
+      (from, to) = (dots[step], dots[step + 1])
+
+      // A line's box leaves out some of its thickness, so this allows half a dot either way.
+      top = min(from.y, to.y) + from.height / 2.0
+      expect (line.y - top).abs() < from.height / 2.0
+      expect (line.height - (to.y - from.y).abs()).abs() < from.height / 2.0
+    }
+  })
+}
+
+test "a journey that's wholly in the fallback says so, and isn't complete" with test_tabs {
+  play(() => {
+    admin = with_sample()
+    odia = language_named(admin, "Odia")
+    new_lead("bijay", odia).send(first_fallback(odia, language_named(admin, "Hindi")))
+    tab = open_language(admin, "Odia")
+    expect tab.texts(css(".verdict .badge")) == List<Text>.filled(8, "All in Hindi")
+    expect tab.texts(css(".stats dd")) == ["0 of 8", "0", "0 of 18"]
   })
 }
 
@@ -178,6 +215,9 @@ test "a lead marks what they previewed as ready, and undoes a slip" with test_ta
   play(() => {
     tab = open_language(with_sample(), "Marathi")
     tab.click("Preview Return request")
+
+    // The rest are now ranked as if that were ready, so none can be marked by itself.
+    expect not tab.is_visible("Mark ready: Refund status")
     tab.click("Preview Refund status")
     tab.click("Mark 2 screens ready")
     expect tab.texts(css(".stats dd")) == ["3 of 8", "9", "15 of 18"]

@@ -204,3 +204,19 @@ test "a lead compares fallbacks and picks one, and a team member only compares" 
     expect onlooker.is_visible("Current fallback") and not onlooker.is_visible("Use Hindi")
   })
 }
+
+test "a tick that's on its way doesn't show in another language" with test_tabs {
+  play(() => {
+    tab = open_language(with_sample(), "Tamil")
+    tab.click("Checklist")
+    tab.set_network(:late_request(10s))
+    tab.click("UPI payment is ready")
+    tab.set_network(:ok)
+    for target in ["Board", "Bengali", "Checklist"] { tab.click(target) }
+    expect not tab.is_checked("UPI payment is ready")
+
+    wait(15s)
+    tab.click("Board")
+    expect tab.texts(css(".score strong"))[2..4] == ["6", "0"]
+  })
+}

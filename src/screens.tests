@@ -81,3 +81,12 @@ test "a screen isn't edited or deleted by a team member, or from a page that's b
     expect admin.send(late_edit) fails e and e.message == "That screen has been deleted."
   })
 }
+
+test "a stray space doesn't make a second area" {
+  play(() => {
+    admin = signed_in("admin")
+    _ = add_screen(admin, "Cart", area: "Checkout")
+    _ = add_screen(admin, "Pay", area: " Checkout ")
+    expect admin.send(Server.overview.get()).areas().size == 1
+  })
+}
