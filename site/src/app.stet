@@ -8,7 +8,7 @@ import ./journey_editor
 import ./journey_page
 import ./journeys_page
 import ./language_page
-import ./layout { Lobby }
+import ./layout { Layout }
 import ./people_page
 import ./reset_pages
 import ./screens_page
@@ -18,7 +18,7 @@ const config = site.Config {}
 
 // This takes a page's place if there's no such address, or if a query that the page awaits is
 // refused.
-view ErrorPage(error: CallError) at else in Lobby {
+view ErrorPage(error: CallError) at else in Layout {
   // If a session has just ended, the layout is already offering a sign-in.
   if error.kind is :signed_out and not Server.session_ended {
     <Welcome/>

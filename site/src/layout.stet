@@ -11,7 +11,7 @@ import ./sign_in { SignInAgain }
 pub const app_name = "One Language to Checkout"
 
 // Goes around every page.
-view Layout(children: view()) {
+pub view Layout(children: view()) {
   <title>{app_name}</title>
   if Server.session_ended { <SignInAgain/> }
 
@@ -23,11 +23,6 @@ view Layout(children: view()) {
 
   // The last title wins, and the page's may be private.
   if Server.session_ended { <title>"Sign in again"</title> }
-}
-
-// Goes around the pages that a visitor may see.
-pub view Lobby(children: view()) in Layout {
-  <main class="flow">children()</main>
 }
 
 // Goes around the pages that need an account.

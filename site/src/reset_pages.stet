@@ -1,9 +1,9 @@
 // A form that asks for a link by email, and the form that a reset link or an invitation opens.
 import router
 import ../../src/reset
-import ./layout { Field, Lobby }
+import ./layout { Field, Layout }
 
-view Narrow(children: view()) in Lobby { <div class="stack sign-in">children()</div> }
+view Narrow(children: view()) in Layout { <main class="flow narrow">children()</main> }
 
 view ForgotPassword() at "/forgot-password" in Narrow {
   var is_sent = false

@@ -7,7 +7,7 @@ import ./route_map { RouteMap }
 import ./sign_in { SignInForm }
 
 pub view Welcome() {
-  <div class="welcome">
+  <main class="welcome">
     <div class="pitch">
       <Icon name={icons.languages} class="mark"/>
       <h1>{app_name}</h1>
@@ -17,7 +17,7 @@ pub view Welcome() {
     </div>
     <div class="form"><SignInForm/></div>
     <div class="routes"><Example/></div>
-  </div>
+  </main>
 }
 
 // This is made up, since a visitor sees nothing of the real board.
