@@ -205,7 +205,8 @@ test "a lead compares fallbacks and picks one, and a team member only compares" 
   })
 }
 
-test "a tick that's on its way doesn't show in another language" with test_tabs {
+test "a late tick is saved in its own language, though the lead has moved on to another"
+    with test_tabs {
   play(() => {
     tab = open_language(with_sample(), "Tamil")
     tab.click("Checklist")

@@ -22,10 +22,8 @@ export mutation load_sample(edit db: State, edit tx: Tx) {
 
   var screen_ids = List<ScreenId>()
   for screen in sample.SampleScreen.all {
-    screen_ids.push(screens.add(edit db, edit tx, ScreenDetails {
-      name: screen.title,
-      area: screen.area,
-    }))
+    details = ScreenDetails { name: screen.title, area: screen.area }
+    screen_ids.push(screens.add(edit db, edit tx, details))
   }
 
   for (name, visited) in sample.journeys {
@@ -59,13 +57,8 @@ fn add_language(
 
   // Only a lead can mark screens ready, so whoever loads the sample becomes one.
   leads.appoint(edit db, edit tx, id, copy tx.user_id)
-  readiness.set_ready(
-    edit db,
-    edit tx,
-    id,
-    language.ready.map(screen => screen_ids[Int(screen)]),
-    true,
-  )
+  ready_ids = language.ready.map(screen => screen_ids[Int(screen)])
+  readiness.set_ready(edit db, edit tx, id, ready_ids, true)
   readiness.set_fallback(edit db, edit tx, id, Seen<LanguageId?>.of(none), fallback)
   id
 }

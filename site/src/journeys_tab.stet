@@ -2,7 +2,7 @@
 // redraws the journeys and ranks the rest again, and saves nothing.
 import icons { Icon }
 import widgets/toasts
-import ../../share/board { Board, Language, LanguageId, ScreenId }
+import ../../share/board { Board, Journey, Language, LanguageId, ScreenId }
 import ../../share/coverage { Coverage }
 import ../../src/readiness
 import ./ranking_panel { RankingPanel }
@@ -31,16 +31,7 @@ pub view JourneysTab(board: Board, language: Language, may_lead: Bool) {
           on.drop={@picked.retain(id => id != value)}
         />
       </div>
-      <Change
-        label="Complete"
-        from={@actual.complete_count(board.journeys)}
-        to={@shown.complete_count(board.journeys)}
-      />
-      <Change
-        label="Switches"
-        from={@actual.switch_count(board.journeys)}
-        to={@shown.switch_count(board.journeys)}
-      />
+      <Changes journeys={board.journeys} from={@actual} to={@shown}/>
       <div class="row">
         if may_lead {
           <button
@@ -96,6 +87,9 @@ view PreviewChips(board: Board, previewed: [ScreenId], on.drop: ScreenId) {
   </div>
 }
 
-view Change(label: Str, from: Int, to: Int) {
-  <dl><dt>{label}</dt><dd>"{from} → {to}"</dd></dl>
+view Changes(journeys: [Journey], from: Coverage, to: Coverage) {
+  <dl>
+    <dt>"Complete"</dt><dd>"{from.complete_count(journeys)} → {to.complete_count(journeys)}"</dd>
+  </dl>
+  <dl><dt>"Switches"</dt><dd>"{from.switch_count(journeys)} → {to.switch_count(journeys)}"</dd></dl>
 }
