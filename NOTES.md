@@ -23,8 +23,8 @@ The brief leaves these open. Each says what the app does today.
 - Only a language's leads can change what's ready in it, or its fallback. No role gets round that.
 - Only product managers and admins can change the screens, the journeys, the languages or who leads them.
 - Only product managers and admins see people's email addresses.
-- Nobody's save silently undoes a change that they hadn't seen.
-- Nobody can rewrite a language's history, or add to it in someone else's name.
+- An edit, a deletion or a new fallback is refused if someone else has changed the same thing since the person saw it.
+- Nobody can rewrite a language's history, or add to it in someone else's name. It goes only when the language is deleted.
 
 ### What a shopper sees
 - A screen is in the shopper's language if it's ready in that. Otherwise it's in the fallback if it's ready in that, and otherwise in English.
@@ -41,7 +41,12 @@ The brief leaves these open. Each says what the app does today.
 - English is always ready, and can't be added as a language. It's the fallback until a lead names another.
 - A journey has 1 to 40 steps, and may visit a screen more than once.
 - Among screens that would complete as many journeys, the one that's in more journeys ranks first, and then they go by name.
+- A journey that's wholly in one wrong language says so, as in "All in English", in place of "0 switches".
+- If two leads tick and untick the same screen, the later one stands, and the history has both.
+- The history has each change to a language's readiness, fallback and leads, apart from readiness that went with a deleted screen.
+- A preview is only on the page of whoever makes it. While it's on, the ranking treats its screens as ready.
 - Renaming a screen keeps its readiness. Deleting a screen or a language deletes its readiness too.
 - Someone who is disabled, or whose invitation is withdrawn, stops leading their languages. What they marked stays.
-- A launch date is optional, and may be in the past.
+- A launch date is optional, and may be in the past. It's counted down to by the reader's calendar until every journey is complete.
+- Clearing the board deletes every screen, journey and language, and keeps the people.
 - The sample can only be loaded onto an empty board. Whoever loads it becomes the lead of the languages that it has work for.
