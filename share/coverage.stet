@@ -77,9 +77,13 @@ pub fn switches_at(path: [Source], step: Int) -> Bool {
   0 < step < path.size and path[step - 1] != path[step]
 }
 
+// What every figure of switches is claimed to count.
+pub spec fn switches_on(coverage: Coverage, steps: [ScreenId]) -> Int {
+  range_list(1, steps.size).count(i => coverage.source(steps[i]) != coverage.source(steps[i - 1]))
+}
+
 pub fn Coverage.switches(self, journey: Journey) -> Int {
-  spec steps = journey.steps
-  claim result == range_list(1, steps.size).count(i => @source(steps[i]) != @source(steps[i - 1]))
+  claim result == switches_on(self, journey.steps)
 
   path = @path(journey)
   var count = 0
@@ -111,6 +115,8 @@ pub fn Coverage.completes_all(self, journeys: [Journey]) -> Bool {
 }
 
 pub fn Coverage.switch_count(self, journeys: [Journey]) -> Int {
+  claim result == journeys.sum(journey => switches_on(self, journey.steps))
+
   journeys.sum(journey => @switches(journey))
 }
 

@@ -10,6 +10,11 @@ test "a screen that completes journeys ranks above one that's only in more of th
   expect ranked(covering("a"), "edcbaz", journeys) == ["c 2/2", "b 1/1", "d 0/3", "e 0/3", "z 0/0"]
 }
 
+test "a tie goes to the screen that's in more journeys, and then by name" {
+  journeys = ["b", "c", "D", "cz", "e"].map(letters => journey(letters))
+  expect ranked(covering(""), "eDzcb", journeys) == ["c 1/2", "b 1/1", "D 1/1", "e 1/1", "z 0/1"]
+}
+
 test "a journey that visits a screen twice counts once" {
   expect ranked(covering("a"), "ab", [journey("bab")]) == ["b 1/1"]
 }

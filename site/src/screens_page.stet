@@ -4,6 +4,7 @@ import icons { Icon }
 import extra/data_table { Column }
 import ../../share/board { Board, Language, LanguageId, Screen, ScreenId }
 import ../../share/coverage { Coverage }
+import ../../share/ranking
 import ../../src/account
 import ../../src/overview
 import ./journey_grid { language_columns }
@@ -16,7 +17,7 @@ data ScreenRow { id: Text, name: Text, area: Text, visits: Int }
 ScreenRow is fields.Fields
 
 fn row_for(board: Board, screen: Screen) -> ScreenRow {
-  visits = board.journeys.count(journey => journey.steps.has(screen.id))
+  visits = ranking.visits(board.journeys, screen.id)
   ScreenRow { id: Text(screen.id), name: screen.name, area: screen.area, visits }
 }
 
