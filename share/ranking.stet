@@ -1,4 +1,5 @@
 // Which untranslated screen to do next.
+import unicode
 import ./board { Journey, Screen, ScreenId }
 import ./coverage { Coverage, switches_on }
 
@@ -45,7 +46,7 @@ spec fn gain(coverage: Coverage, journeys: [Journey], screen: ScreenId) -> Int {
 spec fn breaks_tie_rightly(above: Candidate, below: Candidate) -> Bool {
   if above.completes != below.completes { return true }
   if above.visits != below.visits { return above.visits > below.visits }
-  above.screen.name.lower_ascii() <= below.screen.name.lower_ascii()
+  unicode.trim(above.screen.name).lower_ascii() <= unicode.trim(below.screen.name).lower_ascii()
 }
 
 pub fn rank(coverage: Coverage, screens: [Screen], journeys: [Journey]) -> List<Candidate> {
@@ -72,7 +73,7 @@ pub fn rank(coverage: Coverage, screens: [Screen], journeys: [Journey]) -> List<
   var candidates = screens
     .filter(screen => not coverage.ready.has(screen.id))
     .map(screen => assess(coverage, journeys, screen))
-  candidates.sort_by(it => (-it.completes, -it.visits, it.screen.name.lower_ascii()))
+  candidates.sort_by(it => (-it.completes, -it.visits, unicode.trim(it.screen.name).lower_ascii()))
   candidates
 }
 

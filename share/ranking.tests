@@ -15,6 +15,11 @@ test "a tie goes to the screen that's in more journeys, and then by name" {
   expect ranked(covering(""), "eDzcb", journeys) == ["c 1/2", "b 1/1", "D 1/1", "e 1/1", "z 0/1"]
 }
 
+test "a stray space doesn't put a screen ahead in a tie" {
+  listed = ["Cart", " Search"].map(name => Screen { id: ScreenId(name), name, area: "" })
+  expect rank(covering(""), listed, []).map(it => it.screen.name) == ["Cart", " Search"]
+}
+
 test "a journey that visits a screen twice counts once" {
   expect ranked(covering("a"), "ab", [journey("bab")]) == ["b 1/1"]
 }
