@@ -3,6 +3,7 @@
 import icons { Icon }
 import ../../share/board { Board, Journey, Language }
 import ../../share/coverage { Coverage, Source, switches_at }
+import ../../share/verdict { screens_to_go }
 import ./wording
 
 // `heading` says what the drawing is of, which is the journey or the language.
@@ -85,7 +86,7 @@ view Link(lanes: [Source], from: Source, to: Source, is_switch: Bool) {
 }
 
 view Verdict(coverage: Coverage, journey: Journey, words: Str) {
-  missing = Set.of(journey.steps.filter(step => not coverage.ready.has(step))).size
+  missing = screens_to_go(coverage, journey).size
 
   <p class="verdict">
     if coverage.completes(journey) {

@@ -2,6 +2,7 @@
 import locale
 import ../../share/board { Board, Journey, Language }
 import ../../share/coverage { Coverage, Source }
+import ../../share/verdict { Verdict }
 
 pub fn journeys(count: Int) -> Text { count.with_noun("journey", "journeys") }
 pub fn screens(count: Int) -> Text { count.with_noun("screen", "screens") }
@@ -26,12 +27,14 @@ pub fn fallback(board: Board, language: Language) -> Text {
   "Falls back on {other.name}, then English"
 }
 
-// A journey that's wholly in the wrong language has no switches, which mustn't read as good news.
 pub fn verdict(board: Board, language: Language, coverage: Coverage, journey: Journey) -> Text {
-  if coverage.completes(journey) { return "Complete" }
-  count = coverage.switches(journey)
-  if count > 0 { return switches(count) }
-  "All in {source(board, language, coverage.source(journey.steps[0]))}"
+  claim (result == "Complete") == coverage.completes(journey)
+
+  match Verdict.of(coverage, journey) {
+    :complete => "Complete"
+    :switches(count) => switches(count)
+    :all_in(from) => "All in {source(board, language, from)}"
+  }
 }
 
 pub fn steps(board: Board, journey: Journey) -> Text {
