@@ -36,7 +36,7 @@ test "a journey that's all in the fallback, or all in English, has no switches a
   expect tamil.complete_count([trip, journey("aa")]) == 1
 }
 
-fn language(name: Str, ready: Str, fallback: Str) -> Language {
+pub fn language(name: Str, ready: Str, fallback: Str) -> Language {
   Language {
     id: LanguageId(name),
     name,

@@ -1,35 +1,13 @@
 // Compares the fallbacks that a language could have, and lets its leads choose one.
 import calls
-import fields
 import extra/data_table
-import ../../share/board { Board, Language, LanguageId }
-import ../../share/coverage { Coverage }
+import ../../share/board { Board, Language }
+import ../../share/fallbacks
 import ../../src/readiness
-
-// The figures are what they would be with this fallback. English has no id.
-data Choice { id: Text?, name: Text, in_fallback: Int, in_english: Int, switches: Int }
-
-Choice is fields.Fields
-
-fn choice(board: Board, language: Language, fallback: read Language?) -> Choice {
-  coverage = Coverage.of(board, Language { ..language, fallback: fallback?.id })
-  Choice {
-    id: fallback.map(it => Text(it.id)),
-    name: fallback?.name else "English",
-    in_fallback: board.screens.count(screen => coverage.source(screen.id) == :fallback),
-    in_english: board.screens.count(screen => coverage.source(screen.id) == :english),
-    switches: coverage.switch_count(board.journeys),
-  }
-}
-
-fn choices(board: Board, language: Language) -> List<Choice> {
-  others = board.languages.filter(other => other.id != language.id)
-  [choice(board, language, none)] + others.map(other => choice(board, language, other))
-}
 
 pub view FallbackTab(board: Board, language: Language, may_lead: Bool) {
   live decision = calls.deciding_on(language.fallback)
-  live rows = choices(board, language)
+  live rows = fallbacks.compare(board, language)
   live columns = [
     data_table.column("name", "Fallback"),
     data_table.column("in_fallback", "Screens it fills in"),
@@ -46,7 +24,7 @@ pub view FallbackTab(board: Board, language: Language, may_lead: Bool) {
     </p>
     <data_table.Table table={@table} label="Possible fallbacks">
       view cell(row, field) {
-        fallback = row.id.map(id => LanguageId(id))
+        fallback = row.fallback()
         if field != "actions" {
           "{@table.cell_text(row, field)}"
         } else if fallback == language.fallback {
