@@ -15,6 +15,10 @@ pub fn name_of(db: State, user_id: Str) -> Text { db.names.get(user_id) else "" 
 pub data Me { id: Text, name: Text, may_plan: Bool, is_admin: Bool, leads: List<LanguageId> }
 
 export query me(user: User, db: State) -> Me {
+  claim succeeds and every id: LanguageId {
+    result.leads.has(id) == (db.languages.has(id) and db.leads.has((id, user.id)))
+  }
+
   Me {
     id: user.id,
     name: name_of(db, user.id),

@@ -7,14 +7,45 @@ import ../share/board {
 import ./account
 import ./state { State }
 
-export query get(_user: User, db: State) -> Board { whole_board(db) }
+export query get(_user: User, db: State) -> Board {
+  claim succeeds and is_as_saved(db, result)
+
+  whole_board(db)
+}
+
+// Whether the board has each saved screen, journey and language once, as it's saved, and no other.
+pub spec fn is_as_saved(db: State, board: Board) -> Bool {
+  (screens, journeys, languages) =
+    (db.screens.entries(), db.journeys.entries(), db.languages.entries())
+  board.screens == screens.map(((id, it)) => Screen { id, name: it.name, area: it.area })
+    and board.journeys == journeys.map(((id, it)) => Journey { id, name: it.name, steps: it.steps })
+    and board.languages.size == languages.size
+    and every i, language in board.languages {
+      language.id == languages[i].0 and is_language_as_saved(db, language, languages[i].1)
+    }
+}
+
+// Whether a language has its own details, readiness, fallback and leads, and not another's.
+spec fn is_language_as_saved(db: State, language: Language, saved: state.Language) -> Bool {
+  id = language.id
+  language.name == saved.name
+    and language.launch == saved.launch
+    and language.fallback == db.fallbacks.row(id)
+    and (every screen: ScreenId { language.ready.has(screen) == db.ready.has((id, screen)) })
+    and (every user_id: Text {
+      db.leads.has((id, user_id)) == language.leads.any(lead => lead.id == user_id)
+    })
+    and every lead in language.leads { lead.name == (db.names.row(lead.id) else "") }
+}
 
 // Each list is in the order that its rows were added.
 pub fn whole_board(db: State) -> Board {
+  claim is_as_saved(db, result)
+
   Board {
-    screens: db.screens.all().map(row => shown_screen(row.key(), row.value())),
-    journeys: db.journeys.all().map(row => shown_journey(row.key(), row.value())),
-    languages: db.languages.all().map(row => shown_language(db, row.key(), row.value())),
+    screens: db.screens.all().to_list().map(((id, saved)) => shown_screen(id, saved)),
+    journeys: db.journeys.all().to_list().map(((id, saved)) => shown_journey(id, saved)),
+    languages: db.languages.all().to_list().map(((id, saved)) => shown_language(db, id, saved)),
   }
 }
 
@@ -27,6 +58,8 @@ pub fn shown_journey(id: JourneyId, saved: state.Journey) -> Journey {
 }
 
 pub fn shown_language(db: State, id: LanguageId, saved: state.Language) -> Language {
+  claim result.id == id and is_language_as_saved(db, result, saved)
+
   lead_ids = db.leads.all().under(id).keys().map(key => key.1)
   Language {
     id,
