@@ -50,12 +50,12 @@ export mutation delete(edit db: State, edit tx: Tx, seen: Seen<Language>) {
 }
 
 fn save(edit db: State, id: LanguageId, details: LanguageDetails) {
-  name_key = unicode.name_key(details.name)
-  if name_key == "english" {
+  if state.is_english(details.name) {
     fail calls.invalid("Every screen is already in English, so it needs no launch.", field: "name")
   }
 
-  if db.languages.find(it => it.name, name_key) is some((other_id, other)) and other_id != id {
+  namesake = db.languages.find(it => it.name, unicode.name_key(details.name))
+  if namesake is some((other_id, other)) and other_id != id {
     fail calls.invalid("{other.name} is already on the board.", field: "name")
   }
 

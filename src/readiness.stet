@@ -14,6 +14,8 @@ export mutation set_ready(
   screen_ids: List<ScreenId>,
   is_ready: Bool,
 ) {
+  claim if (old db).has_no_strays() { db.has_no_strays() }
+
   access.check_may_lead(db, tx, language_id)
   var changed = List<Text>()
   for screen_id in screen_ids {

@@ -51,6 +51,15 @@ pub State is saved_state.Stored {
     kept_history =
       tx.keeps_rule("nobody can rewrite history, or add to it as someone else", is_honest)
     proved require kept_history
+
+    // These are the parts of `is_valid`. They're proved without the help of the guards below, so no
+    // mutation even tries to break one.
+    if not tx.skips_proof {
+      proved require if before.has_real_steps() { after.has_real_steps() }
+      proved require if before.is_valid() { after.has_real_fallbacks() }
+      proved require if before.is_valid() { after.has_distinct_languages() }
+      proved require if before.is_valid() { after.has_no_strays() }
+    }
   }
 
   // How the rows agree with one another. A new release also tests these on all the rows.
@@ -64,51 +73,10 @@ pub State is saved_state.Stored {
       "nothing is left behind by a deleted language or screen",
       new_rows_belong(before, after) and deletions_are_whole(before, after),
     )
+
+    none_is_english =
+      after.languages.all_new_values(before.languages, it => it.name, name => not is_english(name))
+    kept_english = checks.keeps_rule("English isn't one of the languages", none_is_english)
+    proved require kept_english
   }
-}
-
-fn steps_are_screens(before: State, after: State) -> Bool {
-  State { screens, journeys, .. } = after
-  journeys.all_new_values(
-    before.journeys,
-    it => it.steps,
-    steps => steps.all(id => screens.has(id)),
-  )
-    and screens.all_changes(before.screens, (id, _, _) => {
-      screens.has(id) or after.journeys_through(id).is_empty()
-    })
-}
-
-fn fallbacks_are_languages(before: State, after: State) -> Bool {
-  State { languages, fallbacks, .. } = after
-  fallbacks.all_changes(before.fallbacks, (id, _, fallback) => {
-    if fallback is some(other) { other != id and languages.has(other) } else { true }
-  })
-    and languages.all_changes(before.languages, (id, _, _) => {
-      languages.has(id) or after.languages_falling_back_on(id).is_empty()
-    })
-}
-
-fn new_rows_belong(before: State, after: State) -> Bool {
-  State { screens, languages, leads, ready, fallbacks, history, .. } = after
-  leads.all_changes(before.leads, (key, _, row) => row is none or languages.has(key.0))
-    and fallbacks.all_changes(before.fallbacks, (id, _, row) => row is none or languages.has(id))
-    and history.all_changes(before.history, (key, _, row) => row is none or languages.has(key.0))
-    and ready.all_changes(before.ready, (key, _, row) => {
-      row is none or (languages.has(key.0) and screens.has(key.1))
-    })
-}
-
-fn deletions_are_whole(before: State, after: State) -> Bool {
-  State { screens, languages, leads, ready, fallbacks, history, .. } = after
-  languages.all_changes(before.languages, (id, _, _) => {
-    languages.has(id)
-      or (leads.count_under(id) == 0
-        and ready.count_under(id) == 0
-        and history.count_under(id) == 0
-        and not fallbacks.has(id))
-  })
-    and screens.all_changes(before.screens, (id, _, _) => {
-      screens.has(id) or languages.all().keys().all(language_id => not ready.has((language_id, id)))
-    })
 }

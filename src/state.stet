@@ -1,6 +1,7 @@
 // What the server saves. Rows are held in memory, and each change is synced to a log on disk before
 // the reply is sent. rules.stet has the rules that every change follows.
 part rules
+part validity
 
 import time
 import unicode
@@ -30,6 +31,8 @@ pub JourneyIndexes is store.Indexes<JourneyId, Journey> {
     @name.add_unique(unicode.name_key(journey.name))
   }
 }
+
+pub fn is_english(name: Str) -> Bool { unicode.name_key(name) == unicode.name_key("English") }
 
 pub data Language { name: Name, launch: time.Date? = none }
 pub data LanguageIndexes { name: store.Index<Text> }
@@ -79,9 +82,15 @@ pub const store_options: saved_state.Options = saved_state.Options {
 }
 
 pub fn State.journeys_through(self, screen_id: ScreenId) -> List<Journey> {
+  claim result.is_empty() == every id: JourneyId {
+    if @journeys.row(id) is some(it) { not it.steps.has(screen_id) }
+  }
+
   @journeys.all().values().filter(journey => journey.steps.has(screen_id))
 }
 
 pub fn State.languages_falling_back_on(self, id: LanguageId) -> List<LanguageId> {
+  claim every other: LanguageId { result.has(other) == (@fallbacks.row(other) == id) }
+
   @fallbacks.all().keys().filter(other => @fallbacks.get(other) == id)
 }

@@ -91,6 +91,13 @@ test "a fallback is another language on the board" {
   expect broken_rule("ann", :admin, db => db.languages.remove(hindi)) == rule
 }
 
+test "English isn't one of the languages, however it's typed" {
+  (id, english) = (each(tamil, LanguageId("new")), Language { name: each("English", " ENGLISH") })
+  expect broken_rule("ann", :admin, db => db.languages.put(id, english))
+    == "English isn't one of the languages"
+  expect broken_rule("ann", :admin, db => db.languages.put(id, Language { name: "Hinglish" })) == ""
+}
+
 test "nothing is left behind by a deleted language or screen" {
   rule = "nothing is left behind by a deleted language or screen"
   expect broken_rule("ann", :admin, db => db.leads.put((LanguageId("odia"), "bo"), ())) == rule
