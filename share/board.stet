@@ -38,6 +38,26 @@ pub data Board {
   languages: List<Language> = [],
 }
 
+// What the server is proved to send: every step is a screen, every fallback is another language,
+// only listed screens are ready, and no two languages go by one name, English included.
+pub spec fn Board.hangs_together(self) -> Bool {
+  (every journey in @journeys {
+    every step in journey.steps { @lists(step) }
+  })
+    and every language in @languages {
+      language.name != "English"
+        and (every other in @languages { other.id == language.id or other.name != language.name })
+        and (every screen in language.ready { @lists(screen) })
+        and if language.fallback is some(id) {
+          id != language.id and any other in @languages { other.id == id }
+        }
+    }
+}
+
+spec fn Board.lists(self, id: ScreenId) -> Bool {
+  any screen in @screens { screen.id == id }
+}
+
 pub fn Board.is_empty(self) -> Bool { @screens.is_empty() and @languages.is_empty() }
 
 // The areas that are in use, in the order that their first screens were added.

@@ -1,9 +1,26 @@
 // Which language a shopper meets on each screen, and what that does to their journeys.
 import ./board { Board, Journey, Language, ScreenId }
 
-// Where a screen's words come from. A language can't be its own fallback, or be English, so two
-// screens are in different languages exactly when their sources differ.
+// Where a screen's words come from. Two screens are in different languages exactly when their
+// sources differ, as `switches_are_real` proves.
 pub type Source = chosen | fallback | english
+
+// The name of the language that a screen from this source is shown in.
+pub fn Source.shown_in(self, board: Board, language: Language) -> Text {
+  claim if self is :chosen { result == language.name }
+  claim if self is :english { result == "English" }
+  claim if self is :fallback
+      and language.fallback is some(id)
+      and board.language(id) is some(other) {
+    result == other.name
+  }
+
+  match self {
+    :chosen => language.name
+    :fallback => board.fallback_of(language)?.name else "English"
+    :english => "English"
+  }
+}
 
 // The screens that are ready in a shopper's language, and those that are ready in its fallback.
 pub data Coverage { ready: Set<ScreenId>, ready_in_fallback: Set<ScreenId> = Set() }
@@ -127,6 +144,16 @@ pub proof fn complete_means_no_surprises(coverage: Coverage, journey: Journey) {
   claim if coverage.completes(journey) {
     coverage.switches(journey) == 0 and every source in coverage.path(journey) { source == :chosen }
   }
+}
+
+// A switch is never counted where the shopper stays in one language, or missed where they don't.
+pub proof fn switches_are_real(board: Board, position: Int, first: ScreenId, second: ScreenId) {
+  require board.hangs_together() and 0 <= position < board.languages.size
+
+  spec language = board.languages[position]
+  spec coverage = Coverage.of(board, language)
+  spec (from, to) = (coverage.source(first), coverage.source(second))
+  claim (from == to) == (from.shown_in(board, language) == to.shown_in(board, language))
 }
 
 // A fallback never makes a journey look complete, however much of it is ready.

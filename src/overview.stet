@@ -9,6 +9,7 @@ import ./state { State }
 
 export query get(_user: User, db: State) -> Board {
   claim succeeds and is_as_saved(db, result)
+  claim if succeeds and db.is_valid() { result.hangs_together() }
 
   whole_board(db)
 }

@@ -33,7 +33,7 @@ pub view ChecklistTab(board: Board, language: Language, may_lead: Bool) {
               <span class="name">{screen.name}</span>
               if source != :chosen {
                 <span class="source-tag from-{source.name}">
-                  {wording.source(board, language, source)}
+                  {source.shown_in(board, language)}
                 </span>
               }
             </label>

@@ -7,7 +7,7 @@ import ./wording
 pub view Miniature(board: Board, language: Language, journey: Journey) {
   coverage = Coverage.of(board, language)
   path = coverage.path(journey)
-  shown_in = path.map(source => wording.source(board, language, source)).join(", ")
+  shown_in = path.map(source => source.shown_in(board, language)).join(", ")
 
   <div class="miniature">
     <div class="steps" role="img" aria-label={shown_in} data-tip={shown_in}>

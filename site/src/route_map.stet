@@ -29,13 +29,13 @@ pub view RouteMap(
     <div class="map" tabindex="0" role="group" aria-label="{journey.name} in {language.name}">
       <div class="lanes" aria-hidden="true">
         for lane in @lanes {
-          <span class="from-{lane.name}">{wording.source(board, language, lane)}</span>
+          <span class="from-{lane.name}">{lane.shown_in(board, language)}</span>
         }
       </div>
       <ol style.--lane-count="{@lanes.size}">
         for step, source in @path key step {
           screen_name = board.screen_name(journey.steps[step])
-          shown_in = wording.source(board, language, source)
+          shown_in = source.shown_in(board, language)
           <li
             class="stop from-{source.name}"
             class.previewed={source == :chosen and not language.ready.has(journey.steps[step])}

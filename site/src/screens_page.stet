@@ -79,6 +79,6 @@ view ShownIn(board: Board, language: Language, screen: Screen) {
     <Icon name={icons.check} class="success"/>
     <span class="sr-only">"Ready"</span>
   } else {
-    <span class="source-tag from-{source.name}">{wording.source(board, language, source)}</span>
+    <span class="source-tag from-{source.name}">{source.shown_in(board, language)}</span>
   }
 }

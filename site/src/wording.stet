@@ -1,7 +1,7 @@
 // Phrases that several pages use.
 import locale
 import ../../share/board { Board, Journey, Language }
-import ../../share/coverage { Coverage, Source }
+import ../../share/coverage { Coverage }
 import ../../share/verdict { Verdict }
 
 pub fn journeys(count: Int) -> Text { count.with_noun("journey", "journeys") }
@@ -11,15 +11,6 @@ pub fn switches(count: Int) -> Text { count.with_noun("switch", "switches") }
 pub fn leads(language: Language) -> Text {
   if language.leads.is_empty() { return "No lead yet" }
   "Led by {locale.list(language.leads.map(lead => lead.name))}"
-}
-
-// The name of the language that a screen from this source is shown in.
-pub fn source(board: Board, language: Language, from: Source) -> Text {
-  match from {
-    :chosen => language.name
-    :fallback => board.fallback_of(language)?.name else "English"
-    :english => "English"
-  }
 }
 
 pub fn fallback(board: Board, language: Language) -> Text {
@@ -33,7 +24,7 @@ pub fn verdict(board: Board, language: Language, coverage: Coverage, journey: Jo
   match Verdict.of(coverage, journey) {
     :complete => "Complete"
     :switches(count) => switches(count)
-    :all_in(from) => "All in {source(board, language, from)}"
+    :all_in(from) => "All in {from.shown_in(board, language)}"
   }
 }
 
