@@ -27,7 +27,7 @@ pub State is saved_state.Stored {
     // A lead's work also goes when a manager deletes its language or its screen.
     leads_mark = ready.all_changes(before.ready, (key, _, mark) => {
       (language_id, screen_id) = key
-      leads.has((language_id, tx.user_id))
+      leads_throughout(before, after, language_id, tx.user_id)
         or (mark is none and not (languages.has(language_id) and screens.has(screen_id)))
     })
 
@@ -35,7 +35,8 @@ pub State is saved_state.Stored {
     proved require kept_marks
 
     leads_choose = fallbacks.all_changes(before.fallbacks, (language_id, _, fallback) => {
-      leads.has((language_id, tx.user_id)) or (fallback is none and not languages.has(language_id))
+      leads_throughout(before, after, language_id, tx.user_id)
+        or (fallback is none and not languages.has(language_id))
     })
 
     kept_choices = tx.keeps_rule("only its leads can change a language's fallback", leads_choose)
@@ -79,4 +80,11 @@ pub State is saved_state.Stored {
     kept_english = checks.keeps_rule("English isn't one of the languages", none_is_english)
     proved require kept_english
   }
+}
+
+// A lead has to have been appointed by an earlier change. The exception is for the sample, which
+// fills a board that has no languages, and so no lead's work to overrule.
+fn leads_throughout(before: State, after: State, language_id: LanguageId, user_id: Str) -> Bool {
+  key = (language_id, Text(user_id))
+  after.leads.has(key) and (before.leads.has(key) or before.languages.size() == 0)
 }

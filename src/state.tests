@@ -27,7 +27,10 @@ fn event_by(user_id: Str) -> Event {
 
 // Returns the name of the rule that this edit of `small_board` breaks, or "" if it's allowed.
 fn broken_rule(user_id: Str, role: Role, make_edit: fn(edit State)) -> Text {
-  before = small_board()
+  rule_broken_from(small_board(), user_id, role, make_edit)
+}
+
+fn rule_broken_from(before: State, user_id: Str, role: Role, make_edit: fn(edit State)) -> Text {
   var after = copy before, tx = saved_state.fake_tx(user_id, Moment.epoch(), role.rank())
   make_edit(edit after)
   saved_state.run_rules(before, after, edit tx)
@@ -82,6 +85,31 @@ test "only its leads can change a language's fallback, whatever their role" {
   expect broken_rule("meena", role, db => db.fallbacks.remove(tamil)) == ""
   expect broken_rule("ann", role, db => db.fallbacks.remove(tamil)) == rule
   expect broken_rule("meena", role, db => db.fallbacks.put(hindi, tamil)) == rule
+}
+
+test "a manager can't appoint themselves and do a lead's work in one change" {
+  expect broken_rule("ann", :admin, db => {
+    db.leads.put((tamil, "ann"), ())
+    db.ready.put((tamil, cart), ())
+  }) == "only its leads can change what's ready in a language"
+
+  expect broken_rule("ann", :admin, db => {
+    db.leads.put((tamil, "ann"), ())
+    db.fallbacks.remove(tamil)
+  }) == "only its leads can change a language's fallback"
+}
+
+test "nor can they do that in a language that they add, unless the board had none" {
+  (odia, before) = (LanguageId("odia"), each(small_board(), State {}))
+  broken = rule_broken_from(before, "ann", :admin, db => {
+    db.screens.put(cart, Screen { name: "Cart", area: "" })
+    db.languages.put(odia, Language { name: "Odia" })
+    db.leads.put((odia, "ann"), ())
+    db.ready.put((odia, cart), ())
+  })
+
+  rule = "only its leads can change what's ready in a language"
+  expect broken == if before.languages.size() == 0 { "" } else { rule }
 }
 
 test "a fallback is another language on the board" {
