@@ -5,7 +5,7 @@ import ../share/board { LanguageId }
 import ./access
 import ./account
 import ./history
-import ./state { State }
+import ./state { Event, State }
 
 // Someone can be appointed as soon as they've been invited.
 export mutation appoint(edit db: State, edit tx: Tx, language_id: LanguageId, user_id: Text) {
@@ -29,5 +29,35 @@ export mutation release(edit db: State, edit tx: Tx, language_id: LanguageId, us
 
 // For someone who has left, so that the board doesn't show their languages as looked after.
 pub fn release_from_all(edit db: State, edit tx: Tx, user_id: Str) {
-  for language_id in db.languages.all().keys() { release(edit db, edit tx, language_id, user_id) }
+  spec entry = Event {
+    user_id: tx.user_id,
+    at: tx.now,
+    what: :released(db.names.row(user_id) else ""),
+  }
+
+  for language_id in db.languages.all().keys() {
+    invariant losses_are_recorded(old db, db, user_id, entry)
+
+    // Without this, the rules' proofs can't tell which rows are this change's.
+    invariant db.leads.has_same_origin((old db).leads)
+      and db.history.has_same_origin((old db).history)
+
+    release(edit db, edit tx, language_id, user_id)
+  }
+}
+
+// Whether the languages that have gained this entry are just those that have lost this lead.
+spec fn losses_are_recorded(was: State, now: State, user_id: Str, entry: Event) -> Bool {
+  every key: (LanguageId, Text) {
+    lead = (key.0, Text(user_id))
+    has_entry = any id: Text {
+      not was.history.has((key.0, id)) and now.history.row((key.0, id)) == entry
+    }
+
+    is_new_entry = not was.history.has(key) and now.history.row(key) == entry
+    (now.leads.has(key) == was.leads.has(key)
+        or (key == lead and not now.leads.has(key) and has_entry))
+      and (identical(now.history.row(key), was.history.row(key))
+        or (is_new_entry and was.leads.has(lead) and not now.leads.has(lead)))
+  }
 }

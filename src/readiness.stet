@@ -14,11 +14,27 @@ export mutation set_ready(
   screen_ids: List<ScreenId>,
   is_ready: Bool,
 ) {
-  claim if (old db).has_no_strays() { db.has_no_strays() }
-
   access.check_may_lead(db, tx, language_id)
   var changed = List<Text>()
   for screen_id in screen_ids {
+    // `changed` has the names of just those screens whose readiness has changed so far.
+    invariant every key: (LanguageId, ScreenId) {
+      if db.ready.has(key) != (old db).ready.has(key) {
+        key.0 == language_id
+          and db.ready.has(key) == is_ready
+          and db.screens.row(key.1) is some(it)
+          and changed.has(it.name)
+      }
+    }
+
+    invariant every name in changed {
+      any id: ScreenId {
+        db.screens.row(id)?.name == name
+          and db.ready.has((language_id, id)) == is_ready
+          and (old db).ready.has((language_id, id)) != is_ready
+      }
+    }
+
     screen = access.screen(db, screen_id)
     key = (language_id, screen_id)
     if db.ready.has(key) == is_ready { continue }

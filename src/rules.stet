@@ -53,6 +53,18 @@ pub State is saved_state.Stored {
       tx.keeps_rule("nobody can rewrite history, or add to it as someone else", is_honest)
     proved require kept_history
 
+    kept_complete =
+      tx.keeps_rule("the history has every change", history_is_complete(before, after))
+    proved require kept_complete
+
+    is_true = history.all_changes(before.history, (key, _, row) => {
+      event = row else return true
+      event.at == tx.now and has_happened(before, after, key.0, event.what)
+    })
+
+    kept_true = tx.keeps_rule("the history only has what happened", is_true)
+    proved require kept_true
+
     // These are the parts of `is_valid`. They're proved without the help of the guards below, so no
     // mutation even tries to break one.
     if not tx.skips_proof {

@@ -2,7 +2,7 @@
 import calls { Edit, Seen }
 import unicode
 import server/backend { Tx }
-import ../share/board { Area, Name, Screen, ScreenId }
+import ../share/board { Area, LanguageId, Name, Screen, ScreenId }
 import ./access
 import ./overview
 import ./state { State }
@@ -38,8 +38,14 @@ export mutation delete(edit db: State, edit tx: Tx, seen: Seen<Screen>) {
     )
   }
 
-  for language_id in db.languages.all().keys() { db.ready.remove((language_id, id)) }
   db.screens.remove(id)
+  for language_id in db.languages.all().keys() {
+    invariant every key: (LanguageId, ScreenId) {
+      key.1 == id or db.ready.row(key) == (old db).ready.row(key)
+    }
+
+    db.ready.remove((language_id, id))
+  }
 }
 
 // Returns the details as they were saved.

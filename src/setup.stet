@@ -9,17 +9,25 @@ import ./languages { LanguageDetails }
 import ./leads
 import ./overview
 import ./readiness
+import ./roles { Role }
 import ./sample { SampleLanguage }
 import ./screens { ScreenDetails }
 import ./state { State }
 
 // This goes through the same mutations as people do, so the sample follows every rule.
 export mutation load_sample(edit db: State, edit tx: Tx) {
+  claim if succeeds { (old tx).role >= Role.manager.rank() }
+  claim if succeeds {
+    (old db).screens.size() == 0 and (old db).languages.size() == 0
+  }
+
   access.check_may_plan(tx)
   if not overview.whole_board(db).is_empty() {
     fail calls.invalid("The sample can only be loaded onto an empty board.")
   }
 
+  // From here on the data is fixed, and the rules check it as it's saved.
+  tx.skip_proof()
   var screen_ids = List<ScreenId>()
   for screen in sample.SampleScreen.all {
     details = ScreenDetails { name: screen.title, area: screen.area }

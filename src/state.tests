@@ -13,6 +13,7 @@ fn small_board() -> State {
   db.journeys.insert(buy, Journey { name: "Buy", steps: [cart] })
   db.languages.insert(tamil, Language { name: "Tamil" })
   db.languages.insert(hindi, Language { name: "Hindi" })
+  db.names.insert("meena", "Meena")
   db.leads.insert((tamil, "meena"), ())
   db.screens.insert(help, Screen { name: "Help", area: "" })
   db.ready.insert((hindi, help), ())
@@ -23,6 +24,26 @@ fn small_board() -> State {
 
 fn event_by(user_id: Str) -> Event {
   Event { user_id, at: Moment.epoch(), what: :chose_fallback("Hindi") }
+}
+
+fn note(edit db: State, id: LanguageId, user_id: Str, what: Happening) {
+  db.history.insert((id, "new {db.history.size()}"), Event { user_id, at: Moment.epoch(), what })
+}
+
+// These three make a change along with its entry.
+fn mark_cart(edit db: State, id: LanguageId, user_id: Str) {
+  db.ready.put((id, cart), ())
+  note(edit db, id, user_id, :marked_ready(["Cart"]))
+}
+
+fn drop_fallback(edit db: State, user_id: Str) {
+  db.fallbacks.remove(tamil)
+  note(edit db, tamil, user_id, :chose_fallback("English"))
+}
+
+fn appoint_meena(edit db: State, id: LanguageId, user_id: Str) {
+  db.leads.put((id, "meena"), ())
+  note(edit db, id, user_id, :appointed("Meena"))
 }
 
 // Returns the name of the rule that this edit of `small_board` breaks, or "" if it's allowed.
@@ -66,7 +87,7 @@ test "every step of a journey is a screen" {
 
 test "only a manager can change the languages, or who leads them" {
   rule = "only a manager can change the plan"
-  expect broken_rule("ann", :manager, db => db.leads.put((hindi, "meena"), ())) == ""
+  expect broken_rule("ann", :manager, db => appoint_meena(edit db, hindi, "ann")) == ""
   expect broken_rule("meena", :member, db => db.leads.put((hindi, "meena"), ())) == rule
   expect broken_rule("meena", :member, db => db.languages.put(tamil, Language { name: "Odia" }))
     == rule
@@ -74,7 +95,7 @@ test "only a manager can change the languages, or who leads them" {
 
 test "only its leads can change what's ready in a language, whatever their role" {
   (rule, role) = ("only its leads can change what's ready in a language", each(Role.all))
-  expect broken_rule("meena", role, db => db.ready.put((tamil, cart), ())) == ""
+  expect broken_rule("meena", role, db => mark_cart(edit db, tamil, "meena")) == ""
   expect broken_rule("ann", role, db => db.ready.put((tamil, cart), ())) == rule
   expect broken_rule("meena", role, db => db.ready.put((hindi, cart), ())) == rule
   expect broken_rule("meena", role, db => db.ready.remove((hindi, help))) == rule
@@ -82,7 +103,7 @@ test "only its leads can change what's ready in a language, whatever their role"
 
 test "only its leads can change a language's fallback, whatever their role" {
   (rule, role) = ("only its leads can change a language's fallback", each(Role.all))
-  expect broken_rule("meena", role, db => db.fallbacks.remove(tamil)) == ""
+  expect broken_rule("meena", role, db => drop_fallback(edit db, "meena")) == ""
   expect broken_rule("ann", role, db => db.fallbacks.remove(tamil)) == rule
   expect broken_rule("meena", role, db => db.fallbacks.put(hindi, tamil)) == rule
 }
@@ -101,11 +122,12 @@ test "a manager can't appoint themselves and do a lead's work in one change" {
 
 test "nor can they do that in a language that they add, unless the board had none" {
   (odia, before) = (LanguageId("odia"), each(small_board(), State {}))
-  broken = rule_broken_from(before, "ann", :admin, db => {
+  broken = rule_broken_from(before, "meena", :admin, db => {
+    db.names.put("meena", "Meena")
     db.screens.put(cart, Screen { name: "Cart", area: "" })
     db.languages.put(odia, Language { name: "Odia" })
-    db.leads.put((odia, "ann"), ())
-    db.ready.put((odia, cart), ())
+    appoint_meena(edit db, odia, "meena")
+    mark_cart(edit db, odia, "meena")
   })
 
   rule = "only its leads can change what's ready in a language"
@@ -114,8 +136,16 @@ test "nor can they do that in a language that they add, unless the board had non
 
 test "a fallback is another language on the board" {
   rule = "a fallback is another language on the board"
-  fallback = each(tamil, LanguageId("odia"))
-  expect broken_rule("meena", :member, db => db.fallbacks.put(tamil, fallback)) == rule
+  expect broken_rule("meena", :member, db => {
+    db.fallbacks.put(tamil, tamil)
+    note(edit db, tamil, "meena", :chose_fallback("Tamil"))
+  }) == rule
+
+  // No entry can name a language that isn't there, so the history's rule refuses this one first.
+  before = small_board()
+  var after = copy before
+  after.fallbacks.put(tamil, LanguageId("odia"))
+  expect not fallbacks_are_languages(before, after)
   expect broken_rule("ann", :admin, db => db.languages.remove(hindi)) == rule
 }
 
@@ -139,8 +169,126 @@ test "nothing is left behind by a deleted language or screen" {
 
 test "nobody can rewrite history, or add to it as someone else" {
   rule = "nobody can rewrite history, or add to it as someone else"
-  expect broken_rule("ann", :admin, db => db.history.put((tamil, "2"), event_by("ann"))) == ""
+  expect broken_rule("ann", :admin, db => appoint_meena(edit db, hindi, "ann")) == ""
   expect broken_rule("ann", :admin, db => db.history.put((tamil, "2"), event_by("meena"))) == rule
   expect broken_rule("ann", :admin, db => db.history.put((tamil, "1"), event_by("ann"))) == rule
   expect broken_rule("ann", :admin, db => db.history.remove((tamil, "1"))) == rule
+}
+
+// ## The history's entries
+
+type Deed = mark | unmark | fall_back | drop_fallback | appoint | release
+
+// Makes one change for Meena, who is an admin and leads Tamil, and returns its true entry.
+fn carry_out(edit db: State, deed: Deed) -> Happening {
+  match deed {
+    :mark => {
+      db.ready.put((tamil, cart), ())
+      :marked_ready(["Cart"])
+    }
+    :unmark => {
+      db.ready.remove((tamil, help))
+      :marked_not_ready(["Help"])
+    }
+    :fall_back => {
+      db.fallbacks.put(tamil, urdu)
+      :chose_fallback("Urdu")
+    }
+    :drop_fallback => {
+      db.fallbacks.remove(tamil)
+      :chose_fallback("English")
+    }
+    :appoint => {
+      db.leads.put((tamil, "ravi"), ())
+      :appointed("Ravi")
+    }
+    :release => {
+      db.leads.remove((tamil, "arun"))
+      :released("Arun")
+    }
+  }
+}
+
+const urdu = LanguageId("urdu")
+
+fn busy_board() -> State {
+  var db = small_board()
+  db.languages.insert(urdu, Language { name: "Urdu" })
+  db.screens.insert(ScreenId("pay"), Screen { name: "Pay", area: "" })
+  db.ready.insert((tamil, help), ())
+  db.names.insert("ravi", "Ravi")
+  db.names.insert("arun", "Arun")
+  db.leads.insert((tamil, "arun"), ())
+  db
+}
+
+// No deed does any of these.
+const tall_tales: List<Happening> = [
+  :marked_ready(["Pay"]),
+  :marked_ready(["Help"]),
+  :marked_ready(["CART"]),
+  :marked_ready(["Bag"]),
+  :marked_ready([]),
+  :marked_not_ready(["Cart"]),
+  :marked_not_ready(["Pay"]),
+  :chose_fallback("Hindi"),
+  :appointed("Meena"),
+  :appointed("Arun"),
+  :released("Meena"),
+  :released("Ravi"),
+]
+
+test "a change needs an entry that says just what it was, in its own language's history" {
+  (rule, deed) = ("the history has every change", each(Deed.all))
+  expect rule_broken_from(busy_board(), "meena", :admin, db => {
+    what = carry_out(edit db, deed)
+    note(edit db, tamil, "meena", what)
+  }) == ""
+
+  expect rule_broken_from(busy_board(), "meena", :admin, db => { _ = carry_out(edit db, deed) })
+    == rule
+  expect rule_broken_from(busy_board(), "meena", :admin, db => {
+    what = carry_out(edit db, deed)
+    note(edit db, hindi, "meena", what)
+  }) == rule
+
+  for tale in tall_tales {
+    expect rule_broken_from(busy_board(), "meena", :admin, db => {
+      _ = carry_out(edit db, deed)
+      note(edit db, tamil, "meena", tale)
+    }) == rule
+  }
+}
+
+test "an entry can't tell of something that didn't happen, even beside one that's true" {
+  (rule, deed) = ("the history only has what happened", each(Deed.all))
+  for tale in tall_tales {
+    expect rule_broken_from(busy_board(), "meena", :admin, db => {
+      what = carry_out(edit db, deed)
+      note(edit db, tamil, "meena", what)
+      note(edit db, tamil, "meena", tale)
+    }) == rule
+  }
+
+  expect rule_broken_from(busy_board(), "meena", :admin, db => {
+    what = carry_out(edit db, deed)
+    for id in [tamil, urdu] { note(edit db, id, "meena", what) }
+  }) == rule
+}
+
+test "an entry can't leave out a screen, add one, or be given another time" {
+  (pay, an_hour_on) = (ScreenId("pay"), Moment.epoch() + 1h)
+  expect rule_broken_from(busy_board(), "meena", :member, db => {
+    mark_cart(edit db, tamil, "meena")
+    db.ready.put((tamil, pay), ())
+  }) == "the history has every change"
+
+  event = each(
+    Event { user_id: "meena", at: Moment.epoch(), what: :marked_ready(["Cart", "Pay"]) },
+    Event { user_id: "meena", at: an_hour_on, what: :marked_ready(["Cart"]) },
+  )
+  expect rule_broken_from(busy_board(), "meena", :member, db => {
+    db.ready.put((tamil, cart), ())
+    db.history.insert((tamil, "2"), event)
+  }) == "the history only has what happened"
 }

@@ -38,7 +38,7 @@ spec fn State.has_distinct_languages(self) -> Bool {
 }
 
 // Nothing belongs to a language or a screen that isn't there.
-pub spec fn State.has_no_strays(self) -> Bool {
+spec fn State.has_no_strays(self) -> Bool {
   (every id: LanguageId {
     if @fallbacks.has(id) { @languages.has(id) }
   })

@@ -1,0 +1,76 @@
+// The tests behind the rules that a language's history tells the whole truth, and nothing else.
+part of state
+
+// Whether each change to a language's readiness, fallback or leads comes with an entry that says
+// so. What goes with a deleted language or screen needs none.
+fn history_is_complete(before: State, after: State) -> Bool {
+  State { screens, languages, leads, ready, fallbacks, .. } = after
+  has_marks = ready.all_changes(before.ready, (key, _, mark) => {
+    screen = screens.get(key.1) else return true
+    not languages.has(key.0) or adds_entry(before, after, key.0, what => match what {
+      :marked_ready(names) => mark is not none and names.has(screen.name)
+      :marked_not_ready(names) => mark is none and names.has(screen.name)
+      else => false
+    })
+  })
+
+  has_fallbacks = fallbacks.all_changes(before.fallbacks, (id, _, _) => {
+    not languages.has(id)
+      or adds_entry(
+        before,
+        after,
+        id,
+        what => what is :chose_fallback(name) and after.falls_back_on(id, name),
+      )
+  })
+
+  has_leads = leads.all_changes(before.leads, (key, _, lead) => {
+    not languages.has(key.0) or adds_entry(before, after, key.0, what => match what {
+      :appointed(name) => lead is not none and after.is_called(key.1, name)
+      :released(name) => lead is none and before.is_called(key.1, name)
+      else => false
+    })
+  })
+
+  has_marks and has_fallbacks and has_leads
+}
+
+// `all_changes` is the only way to reach a change's new rows, so "one fits" is "not all fail to".
+fn adds_entry(before: State, after: State, id: LanguageId, fits: fn(Happening) -> Bool) -> Bool {
+  not after.history.all_changes(before.history, (key, _, event) => {
+    not (key.0 == id and event is some(it) and fits(it.what))
+  })
+}
+
+// Whether this change really did all that an entry says.
+fn has_happened(before: State, after: State, id: LanguageId, what: Happening) -> Bool {
+  match what {
+    :marked_ready(names) => were_marked(before, after, id, names, true)
+    :marked_not_ready(names) => were_marked(before, after, id, names, false)
+    :chose_fallback(name) =>
+      after.falls_back_on(id, name) and after.fallbacks.get(id) != before.fallbacks.get(id)
+    :appointed(name) => not after.leads.all_changes(before.leads, (key, _, lead) => {
+      not (key.0 == id and lead is not none and after.is_called(key.1, name))
+    })
+    :released(name) => not after.leads.all_changes(before.leads, (key, _, lead) => {
+      not (key.0 == id and lead is none and before.is_called(key.1, name))
+    })
+  }
+}
+
+fn were_marked(before: State, after: State, id: LanguageId, names: [Text], is_ready: Bool) -> Bool {
+  not names.is_empty() and names.all(name => {
+    (screen_id, screen) =
+      after.screens.find(it => it.name, unicode.name_key(name)) else return false
+    screen.name == name
+      and after.ready.has((id, screen_id)) == is_ready
+      and before.ready.has((id, screen_id)) != is_ready
+  })
+}
+
+fn State.falls_back_on(self, id: LanguageId, name: Str) -> Bool {
+  other = @fallbacks.get(id) else return name == "English"
+  @languages.get(other)?.name == name
+}
+
+fn State.is_called(self, user_id: Str, name: Str) -> Bool { (@names.get(user_id) else "") == name }
