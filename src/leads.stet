@@ -29,13 +29,17 @@ export mutation release(edit db: State, edit tx: Tx, language_id: LanguageId, us
 
 // For someone who has left, so that the board doesn't show their languages as looked after.
 pub fn release_from_all(edit db: State, edit tx: Tx, user_id: Str) {
+  claim if succeeds { leads_nothing(db, user_id) }
+
   spec entry = Event {
     user_id: tx.user_id,
     at: tx.now,
     what: :released(db.names.row(user_id) else ""),
   }
 
-  for language_id in db.languages.all().keys() {
+  language_ids = db.languages.all().keys()
+  for done, language_id in language_ids {
+    invariant every id in language_ids[..done] { not db.leads.has((id, Text(user_id))) }
     invariant losses_are_recorded(old db, db, user_id, entry)
 
     // Without this, the rules' proofs can't tell which rows are this change's.
@@ -43,6 +47,12 @@ pub fn release_from_all(edit db: State, edit tx: Tx, user_id: Str) {
       and db.history.has_same_origin((old db).history)
 
     release(edit db, edit tx, language_id, user_id)
+  }
+}
+
+pub spec fn leads_nothing(db: State, user_id: Str) -> Bool {
+  every id: LanguageId {
+    if db.languages.has(id) { not db.leads.has((id, Text(user_id))) }
   }
 }
 

@@ -76,6 +76,8 @@ Invitation is backend.Change {
 
 // Removes someone who hasn't accepted, which ends their link and frees their address.
 export mutation withdraw(staff: Staff, edit db: State, edit tx: Tx, id: Text) {
+  claim if succeeds { leads.leads_nothing(db, id) }
+
   members.withdraw_invitation(edit tx, id, members.as_staff(staff), database)
   leads.release_from_all(edit db, edit tx, id)
   db.names.remove(id)
@@ -94,6 +96,8 @@ export mutation set_disabled(
   id: Text,
   is_disabled: Bool,
 ) {
+  claim if succeeds and is_disabled { leads.leads_nothing(db, id) }
+
   if is_disabled {
     members.disable(edit tx, id, members.as_staff(staff), database)
     leads.release_from_all(edit db, edit tx, id)

@@ -14,6 +14,20 @@ export mutation set_ready(
   screen_ids: List<ScreenId>,
   is_ready: Bool,
 ) {
+  // A lead is never refused, unless one of the screens or the language has gone.
+  claim succeeds
+    == ((old db).leads.has((language_id, (old tx).user_id))
+      and (old db).languages.has(language_id)
+      and every id in screen_ids { (old db).screens.has(id) })
+
+  // Just the screens that were asked for change, and only in this language.
+  claim if succeeds {
+    every key: (LanguageId, ScreenId) {
+      is_asked = key.0 == language_id and screen_ids.has(key.1)
+      db.ready.has(key) == if is_asked { is_ready } else { (old db).ready.has(key) }
+    }
+  }
+
   access.check_may_lead(db, tx, language_id)
   var changed = List<Text>()
   for screen_id in screen_ids {
@@ -55,6 +69,14 @@ export mutation set_fallback(
   seen: Seen<LanguageId?>,
   fallback: LanguageId?,
 ) {
+  claim if succeeds { db.fallbacks.row(language_id) == fallback }
+  claim every id: LanguageId {
+    id == language_id or db.fallbacks.row(id) == (old db).fallbacks.row(id)
+  }
+
+  // Nobody replaces a fallback that they haven't seen.
+  claim if succeeds { seen.value == (old db).fallbacks.row(language_id) }
+
   access.check_may_lead(db, tx, language_id)
   seen.check_unchanged(db.fallbacks.get(language_id))
   if fallback == language_id { fail calls.invalid("A language can't fall back on itself.") }

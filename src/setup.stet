@@ -73,6 +73,9 @@ fn add_language(
 
 // The people and their roles stay.
 export mutation clear(edit db: State, edit tx: Tx, seen: Seen<Board>) {
+  claim if succeeds { (old tx).role >= Role.admin.rank() }
+  claim identical(db.names, (old db).names)
+
   access.check_may_clear(tx)
   seen.check_unchanged(overview.whole_board(db))
   _ = db.screens.remove_range(:all)
