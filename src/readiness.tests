@@ -221,3 +221,28 @@ test "a late tick is saved in its own language, though the lead has moved on to 
     expect tab.texts(css(".score strong"))[2..4] == ["6", "0"]
   })
 }
+
+// The page follows no link while a save is unanswered, but an Undo outlasts the page that offered
+// it.
+test "a change that's still being saved doesn't show in another language's checklist"
+    with test_tabs {
+  play(() => {
+    admin = with_sample()
+    marathi = language_named(admin, "Marathi")
+    payment = screen_named(admin, "Payment options").id
+    tab = open_language(admin, "Marathi")
+    tab.click("Mark ready: Payment options")
+    opened = each("Marathi", "Hindi")
+    for target in ["Board", opened, "Checklist"] { tab.click(target) }
+    expect tab.texts(css("h1")) == [opened] and tab.is_checked("Payment options is ready")
+
+    tab.set_network(:late_request(10s))
+    tab.click("Undo")
+    expect language_of(admin, marathi).ready.has(payment)
+    expect tab.is_checked("Payment options is ready") == (opened == "Hindi")
+
+    wait(15s)
+    expect not language_of(admin, marathi).ready.has(payment)
+    expect tab.is_checked("Payment options is ready") == (opened == "Hindi")
+  })
+}
