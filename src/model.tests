@@ -2,7 +2,6 @@
 import calls { Seen }
 import server/scenarios { Reply, TestClient, kill, start }
 import ../share/board { Board, Journey, JourneyId, Language, LanguageId, Screen, ScreenId, Steps }
-import ./account { signed_in }
 import ./history { Happening }
 import ./journeys { JourneyDetails }
 import ./languages { LanguageDetails }
