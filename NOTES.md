@@ -5,7 +5,7 @@ The brief leaves these open. Each says what the app does today.
 
 - **Does a fallback's own fallback count?** No. If Konkani falls back on Marathi, and Marathi on Hindi, a Konkani shopper sees Konkani, Marathi or English, and never Hindi.
 - **Is it a switch when a journey opens in the wrong language?** No. A switch is between two screens in a row. So a journey that's all in English has no switches, and still isn't complete.
-- **May a product manager mark screens ready?** Only for a language that they lead. They can appoint themselves, and the language's history shows that they did.
+- **May a product manager mark screens ready?** Only for a language that they lead. They can appoint themselves first, and the language's history shows that they did.
 - **Can someone lead two languages, or a language have two leads?** Yes to both.
 - **Who may see the board?** Everyone who has been invited, and nobody else, since launch plans are the company's own business.
 
@@ -20,10 +20,11 @@ The brief leaves these open. Each says what the app does today.
 | A product manager | See the board, change its screens, journeys and languages, appoint leads, and invite or disable team members |
 | An admin | Do all that a product manager does, give out roles, and clear the board |
 
-- Only a language's leads can change what's ready in it, or its fallback. No role gets round that.
+- Only a language's leads can change what's ready in it, or its fallback. No role gets round that, and nobody is appointed and acts as a lead in one change, except in loading the sample.
 - Only product managers and admins can change the screens, the journeys, the languages or who leads them.
 - Only product managers and admins see people's email addresses.
 - An edit, a deletion or a new fallback is refused if someone else has changed the same thing since the person saw it.
+- The history has each change to a language's readiness, fallback and leads, apart from readiness that went with a deleted screen. It has nothing that didn't happen.
 - Nobody can rewrite a language's history, or add to it in someone else's name. It goes only when the language is deleted.
 
 ### What a shopper sees
@@ -36,14 +37,14 @@ The brief leaves these open. Each says what the app does today.
 - Every step of a journey is a screen on the board, so a screen can't be deleted while a journey visits it.
 - A fallback is another language on the board, so a language can't be deleted while another falls back on it.
 - No two screens, journeys or languages share a name, whatever their capitals.
+- English isn't one of the board's languages, however it's typed.
 
 ## Other rules
-- English is always ready, and can't be added as a language. It's the fallback until a lead names another.
+- English is always ready. It's the fallback until a lead names another.
 - A journey has 1 to 40 steps, and may visit a screen more than once.
-- Among screens that would complete as many journeys, the one that's in more journeys ranks first, and then they go by name.
+- Among screens that would complete as many journeys, the one that's in more journeys ranks first, and then they go by name. That ignores the capitals A to Z, and spaces at either end.
 - A journey that's wholly in one wrong language says so, as in "All in English", in place of "0 switches".
 - If two leads tick and untick the same screen, the later one stands, and the history has both.
-- The history has each change to a language's readiness, fallback and leads, apart from readiness that went with a deleted screen.
 - A preview is only on the page of whoever makes it. While it's on, the ranking treats its screens as ready.
 - Renaming a screen keeps its readiness. Deleting a screen or a language deletes its readiness too.
 - Someone who is disabled, or whose invitation is withdrawn, stops leading their languages. What they marked stays.

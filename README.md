@@ -9,28 +9,47 @@ Open http://127.0.0.1:8081, sign in, and press "Load a sample app". Invite other
 NOTES.md has the rules, and the questions that the brief left open.
 
 ## What's proved
-`stet prove` shows these for every mutation (src/rules.stet):
-- Only someone who leads a language can change what's ready in it, or its fallback, whatever their role. The one exception is that those go when their language or screen is deleted.
+**For every mutation,** including any that's added later (src/rules.stet):
+- Only someone who already led a language, and still does, can change what's ready in it or its fallback, whatever their role. There are two exceptions. Those go when their language or screen is deleted, and a change to a board with no languages may appoint its caller too, as the sample does.
 - Only product managers and admins can change the screens, the journeys, the languages or who leads them.
-- An entry in a language's history is in the name of whoever made the change, is never edited, and only goes when its language does. That each change gets an entry is only tested.
+- Each change to a language's readiness, fallback or leads has an entry in its history that says so, unless it went with a deleted screen or language. Each entry tells of something that its change really did, with that change's time and author. It's never edited, and only goes when its language does. An entry has names, so it doesn't tell apart two people who share one.
+- The board hangs together. Every step is a screen, every fallback is another language on the board, no language is called English or has just the same name as another, and nothing is left behind by a deleted language or screen.
 
-It shows these for any board (share/coverage.stet and share/ranking.stet):
+These leave out loading the sample, whose data is fixed. That's proved to need a manager and a board with no screens or languages, and no other change may skip its proof. They also say nothing of rows that another release saved.
+
+**For particular requests:**
+- A lead's marks are accepted unless the language or one of the screens has gone, and change just those screens, in that language. A new fallback is saved only for its own language, and only in place of the one that the lead saw.
+- Someone who is disabled, or whose invitation is withdrawn, is left leading nothing. Only an admin can clear the board.
+- The board that a page is sent has each saved screen, journey and language, and no other. Each language has its own readiness, fallback and leads. If the saved rows hang together, so does that board.
+
+**For any board** (share/):
 - A screen is in the shopper's language if it's ready, or else in the fallback if it's ready there, or else in English.
-- A journey's count of switches is the number of steps that differ in that from the step before.
+- A journey's count of switches is the number of steps that differ in that from the step before, and a language's total is the sum for its journeys. On a board that hangs together, two steps differ in that exactly when they're shown in different languages.
 - A journey is complete exactly when every step is in the shopper's language. It then has no switches, and the fallback makes no difference to it.
-- The ranking has the screens that aren't ready and no others. Making one ready would complete just as many more journeys as it says, and none ranks above one that would complete more. The order of ties is only tested.
+- A journey reads "Complete" exactly when it is. Otherwise its verdict is its number of switches, or if there are none, the one wrong language that all its steps are in. Its screens to go are those of its screens that aren't ready, each once.
+- The ranking has the screens that aren't ready and no others. Making one ready would complete just as many more journeys as it says, and add or remove just as many switches. It's in as many journeys as it says. None ranks above one that would complete more, and ties go by journeys and then by name.
+- The comparison of fallbacks has English and each other language, and each one's figures are those that the board would have if it were chosen.
+
+These proofs end at the values. They take Stet's word for its store, for who is signed in and for carrying a reply to the page, and they don't cover what a page does with the values.
+
+## What's checked as it runs
+Nothing is saved if one of these is false.
+- The rules for every mutation are also checked on each change, including loading the sample. A new release checks that the rows hang together before it starts.
+- No two screens, journeys or languages share a name, whatever their capitals.
+- Only a manager can set someone else's name.
 
 ## What's only tested
 `stet test` needs Node 22.15 or later, and Chromium.
-- That the server sends the board as it's saved, and that the pages draw it and add it up rightly. Tests compare them with answers for the sample that were worked out by hand.
-- That the right people's changes are accepted, that visitors see nothing, that only managers see email addresses, and that only an admin clears the board.
-- That every step is a screen, every fallback is another language, and no two names clash. The server also checks these on every change.
-- What happens with a page that's behind, two people at once, a lost reply, a crash or a failing disk.
+- That the pages draw those values in the right places, and put them into words. Tests compare the pages with a plain version on generated boards (src/figures.tests), and with answers for the sample that were worked out by hand.
+- That the right people's other changes are accepted and do what was asked, and that the history is sent as it's saved. src/model.tests compares the server with a plain model, on generated requests and crashes.
+- That visitors see nothing, that only managers see email addresses, and that English is refused however it's typed.
+- That an edit or a deletion from a page that's behind is refused, and that a change that's still being saved only shows in its own language.
+- What happens with two people at once, a lost reply, a crash or a failing disk. The two races are only tried in about ten orders each.
 - A board of 500 screens, 100 journeys and 22 languages, on the built server (`stet test --scripts`). Each page fetches the whole board after every change, so it isn't meant for much more than that.
 
 ## The code
-- share/ has the board's types, and the rules for languages, switches and the ranking, which the page runs.
-- src/ is the server. Start with state.stet, rules.stet and access.stet. No table is private, since everyone who is invited may see the whole board. The tests of the pages are here too.
+- share/ has the board's types, and the rules for languages, switches, verdicts, fallbacks and the ranking, which the page runs.
+- src/ is the server. Start with state.stet, rules.stet and access.stet. history_rules.stet and validity.stet have the longer rules. No table is private, since everyone who is invited may see the whole board. The tests of the pages are here too.
 - site/src/ has a file for each page, and route_map.stet draws a journey.
 
 The pages use Stet's tables, sortable lists, tabs, dialogs, menus, toasts, tooltips and comboboxes. They leave out extra/zoomable, since a journey is one row of text that only needs to scroll sideways, and extra/panes, since the ranking has no need to be resized. An area or a language's name is suggested by the browser's own `<datalist>` and not a combobox, since those are plain text fields in which anything may be typed.
