@@ -15,7 +15,7 @@ NOTES.md has the rules, and the questions that the brief left open.
 - Each change to a language's readiness, fallback or leads has an entry in its history that says so, unless it went with a deleted screen or language. Each entry tells of something that its change really did, with that change's time and author. It's never edited, and only goes when its language does. An entry has names, so it doesn't tell apart two people who share one.
 - The board hangs together. Every step is a screen, every fallback is another language on the board, no language is called English or has just the same name as another, and nothing is left behind by a deleted language or screen.
 
-These leave out loading the sample, whose data is fixed. That's proved to need a manager and a board with no screens or languages, and no other change may skip its proof. They also say nothing of rows that another release saved.
+These leave out loading the sample, whose data is fixed, and which calls `skip_proof`. That's proved to need a manager and a board with no screens or languages, and no other change may skip its proof. They also say nothing of rows that another release saved.
 
 **For particular requests:**
 - A lead's marks are accepted unless the language or one of the screens has gone, and change just those screens, in that language. A new fallback is saved only for its own language, and only in place of the one that the lead saw.

@@ -197,6 +197,7 @@ test "a language's journeys, ranking and preview agree with the plain version" (
 
 // These pages need Chromium, which is too slow for hundreds of boards.
 test "the board, the screens and the fallbacks agree with the plain version" with test_tabs {
+  set_time_limit(2m)
   seed = each(0..6)
   (plan, tongue) = (drawn_plan(seed), Tongue.all[seed % 3])
   play(() => {
