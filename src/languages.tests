@@ -23,6 +23,19 @@ test "a language is listed once, and English never" {
   })
 }
 
+// Text that's copied from a web page or a chat often brings such characters with it.
+test "a character that can't be seen doesn't make a new language" {
+  play(() => {
+    admin = signed_in("admin")
+    _ = add_language(admin, "Tamil")
+    expect add_language(admin, "English\u{200E}") fails e
+      and e.message.contains("already in English")
+    expect add_language(admin, "Tamil\u{200B}") fails e
+      and e.message == "Tamil is already on the board."
+    expect add_language(admin, "\u{200D}") fails e and e.message == "Enter a name that can be seen."
+  })
+}
+
 test "a language isn't changed by a team member, or from a page that's behind" {
   play(() => {
     (admin, (bo, _)) = (signed_in("admin"), invited("bo"))
