@@ -24,6 +24,21 @@ pub State is saved_state.Stored {
     kept_plan = tx.keeps_rule("only a manager can change the plan", is_manager or same_plan)
     proved require kept_plan
 
+    // These two aren't invariants, since an earlier release may have saved names that break them.
+    are_clear = new_names_are_clear(before.screens, screens, it => it.name)
+      and new_names_are_clear(before.journeys, journeys, it => it.name)
+      and new_names_are_clear(before.languages, languages, it => it.name)
+    kept_names = tx.keeps_rule("a new name can be read, and not mistaken for another", are_clear)
+    proved require kept_names
+
+    none_reads_english = languages.all_new_values(
+      before.languages,
+      it => it.name,
+      name => reading(name) != reading("English"),
+    )
+    kept_foreign = tx.keeps_rule("English isn't one of the languages", none_reads_english)
+    proved require kept_foreign
+
     // A lead's work also goes when a manager deletes its language or its screen.
     leads_mark = ready.all_changes(before.ready, (key, _, mark) => {
       (language_id, screen_id) = key
@@ -99,4 +114,20 @@ pub State is saved_state.Stored {
 fn leads_throughout(before: State, after: State, language_id: LanguageId, user_id: Str) -> Bool {
   key = (language_id, Text(user_id))
   after.leads.has(key) and (before.leads.has(key) or before.languages.size() == 0)
+}
+
+fn new_names_are_clear<K: store.SavedKey + Equal, V: Equal + Copy + Owned, By: store.Indexes<K, V>>(
+  before: store.Table<K, V, store.InMemory, By>,
+  after: store.Table<K, V, store.InMemory, By>,
+  name_of: fn(V) -> Text,
+) -> Bool {
+  after.all_changes(before, (id, old_row, new_row) => {
+    row = new_row else return true
+    if old_row is some(was) and name_of(was) == name_of(row) { return true }
+    read_as = reading(name_of(row))
+    read_as != ""
+      and after.all()
+        .to_list()
+        .all(((other_id, other)) => other_id == id or reading(name_of(other)) != read_as)
+  })
 }

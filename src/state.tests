@@ -150,10 +150,28 @@ test "a fallback is another language on the board" {
 }
 
 test "English isn't one of the languages, however it's typed" {
-  (id, english) = (each(tamil, LanguageId("new")), Language { name: each("English", " ENGLISH") })
+  (id, english) = (
+    each(tamil, LanguageId("new")),
+    Language { name: each("English", " ENGLISH", "English\u{200E}") },
+  )
   expect broken_rule("ann", :admin, db => db.languages.put(id, english))
     == "English isn't one of the languages"
   expect broken_rule("ann", :admin, db => db.languages.put(id, Language { name: "Hinglish" })) == ""
+}
+
+test "a new name can be read, and not mistaken for another" {
+  rule = "a new name can be read, and not mistaken for another"
+  for name in ["\u{200D}", "cart\u{200E}"] {
+    id = each(help, ScreenId("new"))
+    expect broken_rule("ann", :admin, db => db.screens.put(id, Screen { name, area: "" })) == rule
+  }
+
+  twin = Journey { name: "B\u{AD}uy", steps: [cart] }
+  expect broken_rule("ann", :admin, db => db.journeys.put(JourneyId("new"), twin)) == rule
+  expect broken_rule("ann", :admin, db => db.journeys.put(buy, twin)) == ""
+  for name in ["\u{200B}", "Hindi\u{200B}"] {
+    expect broken_rule("ann", :admin, db => db.languages.put(tamil, Language { name })) == rule
+  }
 }
 
 test "nothing is left behind by a deleted language or screen" {

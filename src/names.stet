@@ -1,0 +1,25 @@
+// When two names read the same. Names are saved as they were typed, since the joiners that can't be
+// seen by themselves do shape the letters in scripts such as Devanagari and Malayalam.
+import unicode
+
+// What a reader makes of a name, whatever its capitals, its spacing and the characters in it that
+// can't be seen. It's empty if there's nothing to read.
+pub fn reading(name: Str) -> Text {
+  var seen = ""
+  for char in name.chars {
+    if char.is_space() or not is_invisible(char) { seen.push_char(char) }
+  }
+
+  unicode.name_key(unicode.words(seen).join(" "))
+}
+
+fn is_invisible(char: Char) -> Bool {
+  unicode.is_default_ignorable(char) or unicode.category(char) is :control
+}
+
+expect reading(" Order \u{A0}\tPLACED\u{200E} ") == "order placed"
+expect reading("\u{200B} \u{AD}\u{1}") == ""
+
+// A vowel sign, a nukta or a space between words can be seen.
+expect reading("कल") != reading("काल") and reading("जरा") != reading("ज़रा")
+expect reading("Check out") != reading("Checkout")

@@ -1,0 +1,78 @@
+import calls { CallError }
+import server/scenarios { TestClient }
+import ../share/board { Name, ScreenId }
+import ./account { signed_in }
+import ./journeys { add_journey }
+import ./languages { add_language }
+import ./main { play }
+import ./screens { add_screen }
+
+with scenarios
+
+type Kind = screen | journey | language
+
+table Unseen  | text: Str {
+  zero_width  | "\u{200B}"
+  non_joiner  | "\u{200C}"
+  joiner      | "\u{200D}"
+  left_mark   | "\u{200E}"
+  embedding   | "\u{202A}"
+  soft_hyphen | "\u{AD}"
+  selector    | "\u{FE0F}"
+  control     | "\u{1}"
+}
+
+table Gap  | text: Str {
+  space    | " "
+  no_break | "\u{A0}"
+  double   | "  "
+}
+
+// Each letter may be a capital, and may be followed by something that can't be seen.
+data Disguise { letters: [(Bool, Unseen?); 8], gap: Gap }
+
+fn Disguise.of(self, name: Str) -> Name {
+  var typed = ""
+  for char in name.chars {
+    (is_capital, unseen) = @letters[typed.size % 8]
+    letter = if is_capital { unicode.upper_char(char) } else { char }
+    if char == ' ' { typed.add(@gap.text) } else { typed.push_char(letter) }
+    typed.add(unseen?.text else "")
+  }
+
+  Name.of(typed) else panic("it's short")
+}
+
+// Returns "" if it's accepted.
+fn refusal_of(manager: TestClient, kind: Kind, name: Name, step: ScreenId) -> Text {
+  {
+    match kind {
+      :screen => _ = add_screen(manager, name)
+      :journey => _ = add_journey(manager, name, [step])
+      :language => _ = add_language(manager, name)
+    }
+  } catch CallError(e) {
+    return e.message
+  }
+
+  ""
+}
+
+test "a name is saved as it's typed, and another that reads the same is refused" (
+  kind: Kind,
+  first: Disguise,
+  second: Disguise,
+  unseen: Unseen,
+) {
+  play(() => {
+    admin = signed_in("admin")
+    (step, name) = (add_screen(admin, "Cart"), first.of("Old मराठी"))
+    expect refusal_of(admin, kind, name, step) == ""
+    expect refusal_of(admin, kind, second.of("Old मराठी"), step).contains(name)
+    expect refusal_of(admin, kind, second.of("Old मरठी"), step) == ""
+
+    blank = Name.of("{unseen.text}{first.gap.text}") else panic("it's short")
+    expect refusal_of(admin, kind, blank, step) == "Enter a name that can be seen."
+    expect refusal_of(admin, :language, first.of("English"), step).contains("already in English")
+  })
+}
