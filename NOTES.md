@@ -36,11 +36,12 @@ The brief leaves these open. Each says what the app does today.
 ### The board hangs together
 - Every step of a journey is a screen on the board, so a screen can't be deleted while a journey visits it.
 - A fallback is another language on the board, so a language can't be deleted while another falls back on it.
-- No two screens, journeys or languages share a name, whatever their capitals.
+- No two screens, journeys or languages share a name, whatever their capitals, their spacing or any characters that can't be seen. Every name has something that can be seen.
 - English isn't one of the board's languages, however it's typed.
 
 ## Other rules
 - English is always ready. It's the fallback until a lead names another.
+- A name is saved as it was typed. If an earlier release saved two that read the same, neither can be edited until one is renamed or deleted.
 - A journey has 1 to 40 steps, and may visit a screen more than once.
 - Among screens that would complete as many journeys, the one that's in more journeys ranks first, and then they go by name. That ignores the capitals A to Z, and spaces at either end.
 - A journey that's wholly in one wrong language says so, as in "All in English", in place of "0 switches".

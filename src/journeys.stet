@@ -1,9 +1,9 @@
 // The common paths through the app, which product managers list.
 import calls { Edit, Seen }
-import unicode
 import server/backend { Tx }
 import ../share/board { Journey, JourneyId, Name, Steps }
 import ./access
+import ./names
 import ./overview
 import ./state { State }
 
@@ -38,8 +38,10 @@ export mutation delete(edit db: State, edit tx: Tx, seen: Seen<Journey>) {
 }
 
 fn save(edit db: State, id: JourneyId, details: JourneyDetails) {
-  namesake = db.journeys.find(it => it.name, unicode.name_key(details.name))
-  if namesake is some((other_id, other)) and other_id != id {
+  names.check_readable(details.name)
+  read_as = names.reading(details.name)
+  others = db.journeys.all().to_list().filter(((other_id, _)) => other_id != id)
+  if others.first_where(((_, it)) => names.reading(it.name) == read_as) is some((_, other)) {
     fail calls.invalid("There's already a journey called “{other.name}”.", field: "name")
   }
 

@@ -1,10 +1,10 @@
 // The languages that the app is to launch in, which product managers list.
 import calls { Edit, Seen }
 import time
-import unicode
 import server/backend { Tx }
 import ../share/board { Language, LanguageId, Name }
 import ./access
+import ./names
 import ./overview
 import ./state { State }
 
@@ -50,12 +50,14 @@ export mutation delete(edit db: State, edit tx: Tx, seen: Seen<Language>) {
 }
 
 fn save(edit db: State, id: LanguageId, details: LanguageDetails) {
-  if state.is_english(details.name) {
+  if names.is_english(details.name) {
     fail calls.invalid("Every screen is already in English, so it needs no launch.", field: "name")
   }
 
-  namesake = db.languages.find(it => it.name, unicode.name_key(details.name))
-  if namesake is some((other_id, other)) and other_id != id {
+  names.check_readable(details.name)
+  read_as = names.reading(details.name)
+  others = db.languages.all().to_list().filter(((other_id, _)) => other_id != id)
+  if others.first_where(((_, it)) => names.reading(it.name) == read_as) is some((_, other)) {
     fail calls.invalid("{other.name} is already on the board.", field: "name")
   }
 

@@ -1,5 +1,6 @@
 // When two names read the same. Names are saved as they were typed, since the joiners that can't be
 // seen by themselves do shape the letters in scripts such as Devanagari and Malayalam.
+import calls
 import unicode
 
 // What a reader makes of a name, whatever its capitals, its spacing and the characters in it that
@@ -12,6 +13,14 @@ pub fn reading(name: Str) -> Text {
 
   unicode.name_key(unicode.words(seen).join(" "))
 }
+
+pub fn check_readable(name: Str) {
+  if reading(name) == "" {
+    fail calls.invalid("Enter a name that can be seen.", field: "name")
+  }
+}
+
+pub fn is_english(name: Str) -> Bool { reading(name) == reading("English") }
 
 fn is_invisible(char: Char) -> Bool {
   unicode.is_default_ignorable(char) or unicode.category(char) is :control

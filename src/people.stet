@@ -13,6 +13,7 @@ import ./account
 import ./account { UserName }
 import ./account_mail
 import ./leads
+import ./names
 import ./roles
 import ./roles { Role }
 import ./state { database, State }
@@ -67,6 +68,7 @@ data Invitation { name: UserName, email: Text, role: Role }
 
 Invitation is backend.Change {
   fn save(self, staff: Staff, edit db: State, edit tx: Tx) {
+    names.check_readable(@name)
     if @role is not :member { roles.check_at_least(staff.role, :admin) }
     member = password_reset.invite(edit tx, @email, members.as_staff(staff), database)
     members.set_role(edit tx, member.id, @role.rank(), members.as_staff(staff), database)

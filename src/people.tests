@@ -55,6 +55,14 @@ test "a manager can't give a role, or change their equals or an admin" with scen
   })
 }
 
+test "nobody is invited under a name that can't be seen" with scenarios {
+  play(() => {
+    inviting = Server.people.invite("\u{200E}", "cy@example.com", :member)
+    expect signed_in("admin").send(inviting) fails e
+      and e.message == "Enter a name that can be seen."
+  })
+}
+
 test "an admin can disable another, even the first, but not themselves" with scenarios {
   play(() => {
     ((ann, ann_id), first) = (invited("ann", :admin), signed_in("admin"))

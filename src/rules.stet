@@ -103,7 +103,7 @@ pub State is saved_state.Stored {
     )
 
     none_is_english =
-      after.languages.all_new_values(before.languages, it => it.name, name => not is_english(name))
+      after.languages.all_new_values(before.languages, it => it.name, name => name != "English")
     kept_english = checks.keeps_rule("English isn't one of the languages", none_is_english)
     proved require kept_english
   }

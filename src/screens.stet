@@ -4,6 +4,7 @@ import unicode
 import server/backend { Tx }
 import ../share/board { Area, LanguageId, Name, Screen, ScreenId }
 import ./access
+import ./names
 import ./overview
 import ./state { State }
 
@@ -50,8 +51,10 @@ export mutation delete(edit db: State, edit tx: Tx, seen: Seen<Screen>) {
 
 // Returns the details as they were saved.
 fn save(edit db: State, id: ScreenId, details: ScreenDetails) -> ScreenDetails {
-  namesake = db.screens.find(it => it.name, unicode.name_key(details.name))
-  if namesake is some((other_id, other)) and other_id != id {
+  names.check_readable(details.name)
+  read_as = names.reading(details.name)
+  others = db.screens.all().to_list().filter(((other_id, _)) => other_id != id)
+  if others.first_where(((_, it)) => names.reading(it.name) == read_as) is some((_, other)) {
     fail calls.invalid("There's already a screen called “{other.name}”.", field: "name")
   }
 

@@ -34,8 +34,6 @@ pub JourneyIndexes is store.Indexes<JourneyId, Journey> {
   }
 }
 
-pub fn is_english(name: Str) -> Bool { unicode.name_key(name) == unicode.name_key("English") }
-
 pub data Language { name: Name, launch: time.Date? = none }
 pub data LanguageIndexes { name: store.Index<Text> }
 
