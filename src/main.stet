@@ -13,11 +13,10 @@ import server/http
 import server/saved_state
 import ./people
 import ./routes
-import ./setup
 import ./state { database }
 
-// Every other change has to be proved to keep the rules in rules.stet.
-claim never uses saved_state.Tx.skip_proof except [setup.load_sample]
+// Every change has to be proved to keep the rules in rules.stet.
+claim never uses saved_state.Tx.skip_proof
 
 fn main() {
   system.private_file_modes()  // so that this machine's other users can't read what it saves
