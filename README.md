@@ -13,13 +13,14 @@ NOTES.md has the rules, and the questions that the brief left open.
 - Only someone who already led a language, and still does, can change what's ready in it or its fallback, whatever their role. There are two exceptions. Those go when their language or screen is deleted, and a change to a board with no languages may appoint its caller too, as the sample does.
 - Only product managers and admins can change the screens, the journeys, the languages or who leads them.
 - Each change to a language's readiness, fallback or leads has an entry in its history that says so, unless it went with a deleted screen or language. Each entry tells of something that its change really did, with that change's time and author. It's never edited, and only goes when its language does. An entry has names, so it doesn't tell apart two people who share one.
+- A screen, journey or language is never given a name that's blank or that reads the same as another's, and no language is given one that reads as English. Working out how a name reads (src/names.stet) is only tested.
 - The board hangs together. Every step is a screen, every fallback is another language on the board, no language is called English or has just the same name as another, and nothing is left behind by a deleted language or screen.
 
-These leave out loading the sample, whose data is fixed, and which calls `skip_proof`. That's proved to need a manager and a board with no screens or languages, and no other change may skip its proof. They also say nothing of rows that another release saved.
+No change may skip these proofs. Loading the sample keeps the rules on names and on the history by testing its own work, so for it those are checked on every call. The proofs say nothing of rows that another release saved.
 
 **For particular requests:**
 - A lead's marks are accepted unless the language or one of the screens has gone, and change just those screens, in that language. A new fallback is saved only for its own language, and only in place of the one that the lead saw.
-- Someone who is disabled, or whose invitation is withdrawn, is left leading nothing. Only an admin can clear the board.
+- Someone who is disabled, or whose invitation is withdrawn, is left leading nothing. Only an admin can clear the board, and the sample needs a manager and a board with no screens or languages.
 - The board that a page is sent has each saved screen, journey and language, and no other. Each language has its own readiness, fallback and leads. If the saved rows hang together, so does that board.
 
 **For any board** (share/):
@@ -34,15 +35,15 @@ These proofs end at the values. They take Stet's word for its store, for who is 
 
 ## What's checked as it runs
 Nothing is saved if one of these is false.
-- The rules for every mutation are also checked on each change, including loading the sample. A new release checks that the rows hang together before it starts.
-- No two screens, journeys or languages share a name, whatever their capitals.
+- The rules for every mutation are also checked on each change. A new release checks that the rows hang together before it starts.
 - Only a manager can set someone else's name.
 
 ## What's only tested
 `stet test` needs Node 22.15 or later, and Chromium.
 - That the pages draw those values in the right places, and put them into words. Tests compare the pages with a plain version on generated boards (src/figures.tests), and with answers for the sample that were worked out by hand.
 - That the right people's other changes are accepted and do what was asked, and that the history is sent as it's saved. src/model.tests compares the server with a plain model, on generated requests and crashes.
-- That visitors see nothing, that only managers see email addresses, and that English is refused however it's typed.
+- That visitors see nothing, and that only managers see email addresses.
+- That names read the same whatever their capitals, spacing and invisible characters. Letters that look alike in different scripts still count as different.
 - That an edit or a deletion from a page that's behind is refused, and that a change that's still being saved only shows in its own language.
 - What happens with two people at once, a lost reply, a crash or a failing disk. The two races are only tried in about ten orders each.
 - A board of 500 screens, 100 journeys and 22 languages, on the built server (`stet test --scripts`). Each page fetches the whole board after every change, so it isn't meant for much more than that.

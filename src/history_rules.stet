@@ -1,9 +1,19 @@
 // The tests behind the rules that a language's history tells the whole truth, and nothing else.
 part of state
 
+// Whether each entry is left as it was until its language goes, and each new one is this user's.
+pub fn history_is_honest(before: State, after: State, user_id: Str) -> Bool {
+  after.history.all_changes(before.history, (key, old_event, new_event) => {
+    match new_event {
+      some(event) => old_event is none and event.user_id == user_id
+      none => not after.languages.has(key.0)
+    }
+  })
+}
+
 // Whether each change to a language's readiness, fallback or leads comes with an entry that says
 // so. What goes with a deleted language or screen needs none.
-fn history_is_complete(before: State, after: State) -> Bool {
+pub fn history_is_complete(before: State, after: State) -> Bool {
   State { screens, languages, leads, ready, fallbacks, .. } = after
   has_marks = ready.all_changes(before.ready, (key, _, mark) => {
     screen = screens.get(key.1) else return true
@@ -39,6 +49,14 @@ fn history_is_complete(before: State, after: State) -> Bool {
 fn adds_entry(before: State, after: State, id: LanguageId, fits: fn(Happening) -> Bool) -> Bool {
   not after.history.all_changes(before.history, (key, _, event) => {
     not (key.0 == id and event is some(it) and fits(it.what))
+  })
+}
+
+// Whether each new entry has this change's time, and tells of something that it did.
+pub fn history_is_true(before: State, after: State, now: Moment) -> Bool {
+  after.history.all_changes(before.history, (key, _, row) => {
+    event = row else return true
+    event.at == now and has_happened(before, after, key.0, event.what)
   })
 }
 

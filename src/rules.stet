@@ -11,7 +11,7 @@ pub State is saved_state.Stored {
   // Who may change what.
   fn rules(before: State, after: State, edit tx: saved_state.Tx) {
     // A new table won't compile until it's listed here.
-    State { names, screens, journeys, languages, leads, ready, fallbacks, history } = after
+    State { names, screens, journeys, languages, leads, ready, fallbacks, history: _ } = after
     is_manager = tx.role >= Role.manager.rank()
 
     only_own_name = names.all_changes(before.names, (user_id, _, _) => user_id == tx.user_id)
@@ -25,9 +25,7 @@ pub State is saved_state.Stored {
     proved require kept_plan
 
     // These two aren't invariants, since an earlier release may have saved names that break them.
-    are_clear = new_names_are_clear(before.screens, screens, it => it.name)
-      and new_names_are_clear(before.journeys, journeys, it => it.name)
-      and new_names_are_clear(before.languages, languages, it => it.name)
+    are_clear = names_are_clear(before, after)
     kept_names = tx.keeps_rule("a new name can be read, and not mistaken for another", are_clear)
     proved require kept_names
 
@@ -57,13 +55,7 @@ pub State is saved_state.Stored {
     kept_choices = tx.keeps_rule("only its leads can change a language's fallback", leads_choose)
     proved require kept_choices
 
-    is_honest = history.all_changes(before.history, (key, old_event, new_event) => {
-      match new_event {
-        some(event) => old_event is none and event.user_id == tx.user_id
-        none => not languages.has(key.0)
-      }
-    })
-
+    is_honest = history_is_honest(before, after, tx.user_id)
     kept_history =
       tx.keeps_rule("nobody can rewrite history, or add to it as someone else", is_honest)
     proved require kept_history
@@ -72,11 +64,7 @@ pub State is saved_state.Stored {
       tx.keeps_rule("the history has every change", history_is_complete(before, after))
     proved require kept_complete
 
-    is_true = history.all_changes(before.history, (key, _, row) => {
-      event = row else return true
-      event.at == tx.now and has_happened(before, after, key.0, event.what)
-    })
-
+    is_true = history_is_true(before, after, tx.now)
     kept_true = tx.keeps_rule("the history only has what happened", is_true)
     proved require kept_true
 
@@ -114,6 +102,12 @@ pub State is saved_state.Stored {
 fn leads_throughout(before: State, after: State, language_id: LanguageId, user_id: Str) -> Bool {
   key = (language_id, Text(user_id))
   after.leads.has(key) and (before.leads.has(key) or before.languages.size() == 0)
+}
+
+pub fn names_are_clear(before: State, after: State) -> Bool {
+  new_names_are_clear(before.screens, after.screens, it => it.name)
+    and new_names_are_clear(before.journeys, after.journeys, it => it.name)
+    and new_names_are_clear(before.languages, after.languages, it => it.name)
 }
 
 fn new_names_are_clear<K: store.SavedKey + Equal, V: Equal + Copy + Owned, By: store.Indexes<K, V>>(

@@ -7,6 +7,7 @@ import ./access
 import ./journeys { JourneyDetails }
 import ./languages { LanguageDetails }
 import ./leads
+import ./names
 import ./overview
 import ./readiness
 import ./roles { Role }
@@ -26,8 +27,7 @@ export mutation load_sample(edit db: State, edit tx: Tx) {
     fail calls.invalid("The sample can only be loaded onto an empty board.")
   }
 
-  // From here on the data is fixed, and the rules check it as it's saved.
-  tx.skip_proof()
+  before = copy db
   var screen_ids = List<ScreenId>()
   for screen in sample.SampleScreen.all {
     details = ScreenDetails { name: screen.title, area: screen.area }
@@ -42,9 +42,31 @@ export mutation load_sample(edit db: State, edit tx: Tx) {
 
   var language_ids = Map<Text, LanguageId>()
   for language in sample.languages {
+    invariant is_work_of(before, db, tx.user_id)
+    invariant every id: LanguageId {
+      if db.languages.row(id) is some(it) { not names.is_english(it.name) }
+    }
+
     fallback = language.fallback.map(name => language_ids[name])
     language_ids[language.name] = add_language(edit db, edit tx, language, screen_ids, fallback)
   }
+
+  // The proofs of these rules can't follow the loops above, so here they rest on a test.
+  keeps_rules = state.names_are_clear(before, db)
+    and state.history_is_honest(before, db, tx.user_id)
+    and state.history_is_complete(before, db)
+    and state.history_is_true(before, db, tx.now)
+  if not keeps_rules { panic("each of those mutations keeps the rules") }
+}
+
+// Whether this person leads each language whose readiness or fallback has changed.
+spec fn is_work_of(before: State, after: State, user_id: Str) -> Bool {
+  (every key: (LanguageId, ScreenId) {
+    after.ready.row(key) == before.ready.row(key) or after.leads.has((key.0, Text(user_id)))
+  })
+    and every id: LanguageId {
+      after.fallbacks.row(id) == before.fallbacks.row(id) or after.leads.has((id, Text(user_id)))
+    }
 }
 
 fn add_language(
