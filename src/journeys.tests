@@ -117,6 +117,27 @@ test "a manager builds a journey step by step, reorders it and deletes it" with 
   })
 }
 
+test "a manager who goes off to add a missing screen still has their steps" with test_tabs {
+  play(() => {
+    tab = with_sample().open_tab("/new-journey")
+    tab.type("Name", "Pay later")
+    for typed in ["cart", "payment options"] { add_step(tab, typed) }
+    tab.type("Add a step", "emi")
+    expect tab.is_visible("No screen has that name. Add it on the Screens page first.")
+    tab.click("Screens")
+    tab.type("New screen", "EMI plans")
+    tab.click("Add screen")
+    tab.click(css("nav a", text: "Journeys"))
+    tab.click("Add a journey")
+    expect tab.texts(css(".step-name")) == ["Cart", "Payment options"]
+
+    add_step(tab, "emi")
+    tab.click("Save journey")
+    expect tab.texts(css("h1")) == ["Pay later"]
+    expect tab.texts(css(".route:first-child .name")) == ["Cart", "Payment options", "EMI plans"]
+  })
+}
+
 test "a journey is drawn in each language before it's saved, and a team member gets no form"
     with test_tabs {
   play(() => {
