@@ -84,7 +84,7 @@ test "a journey isn't changed by a team member, or from a page that's behind" {
 
 // ## Through the page
 
-fn add_step(tab: BrowserTab, typed: Str) {
+pub fn add_step(tab: BrowserTab, typed: Str) {
   tab.type("Add a step", typed)
   tab.press("enter")
 }

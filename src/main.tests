@@ -1,6 +1,10 @@
 // Scenes run the real main on a simulated network, disk and clock.
-import server/scenarios
+import test_tabs { BrowserTab, css }
+import server/scenarios { TestClient, wait }
 import ./account { joined }  // so that stet eval has it
+import ./journeys { add_step }
+import ./overview
+import ./setup { with_sample }
 
 // Starts the server and runs a scene. Put any settings that the server needs here, as in "LIMIT=5".
 pub fn play(scene: fn()) {
@@ -23,5 +27,76 @@ test "the first admin has the name that the settings give" with scenarios {
   ]
   scenarios.run(main, settings: settings, () => {
     expect account.signed_in("priya").send(Server.account.me()).name == "Priya Nair"
+  })
+}
+
+// ## Work that hasn't been saved
+
+// The forms that sit on a page. Those in a dialog are short, and block the way to any other page.
+type Form = new_screen | new_journey | journey | language
+type Detour = reload | link_and_back | link_and_address | closed_tab
+
+// Opens the form, and enters something in each of its parts.
+fn begin(manager: TestClient, form: Form) -> BrowserTab {
+  board = manager.send(Server.overview.get())
+  tab = manager.open_tab(match form {
+    :new_screen => "/screens"
+    :new_journey => "/new-journey"
+    :journey => "/journeys/{board.journeys[0].id}/edit"
+    :language => "/languages/{board.languages[0].id}?tab=settings"
+  })
+
+  tab.type(css("form input[required]"), "Half done")
+  match form {
+    :new_screen => tab.type("Its area (optional)", "Offers")
+    :language => tab.type("Launch date (optional)", "2027-08-15")
+    :new_journey | :journey => {
+      for typed in ["help", "reviews", "cart"] { add_step(tab, typed) }
+      tab.click("Remove step 2")
+    }
+  }
+
+  tab
+}
+
+fn entries(tab: BrowserTab, form: Form) -> List<Text> {
+  [tab.value(css("form input[required]"))] + match form {
+    :new_screen => [tab.value("Its area (optional)")]
+    :language => [tab.value("Launch date (optional)")]
+    :new_journey | :journey => tab.texts(css(".step-name"))
+  }
+}
+
+test "what's in a form isn't lost, however its page is left" with scenarios, test_tabs {
+  set_time_limit(3m)
+  (form, detour) = (each(Form.all), each(Detour.all))
+  play(() => {
+    admin = with_sample()
+    var tab = begin(admin, form)
+    (address, entered) = (tab.address(), entries(tab, form))
+    wait(2s)
+    match detour {
+      :reload => tab.reload()
+      :link_and_back => {
+        tab.click("Your account")
+        tab.back()
+      }
+      :link_and_address => {
+        tab.click("Your account")
+        tab.visit(address)
+      }
+      :closed_tab => {
+        tab.close()
+        tab = admin.open_tab(address)
+      }
+    }
+
+    wait(2s)
+    if form is :language and detour is :link_and_address {
+      // Here Stet quotes the text, and doesn't put it back over a saved value.
+      expect tab.screen().contains("You had typed: “Half done”")
+    } else {
+      expect entries(tab, form) == entered
+    }
   })
 }
