@@ -1,6 +1,6 @@
 import tasks
 import test_tabs { BrowserTab, css }
-import server/scenarios { TestClient, becomes_true }
+import server/scenarios { TestClient, becomes_true, wait }
 import ../share/board { ScreenId }
 import ./account { signed_in }
 import ./main { play }
@@ -135,6 +135,37 @@ test "a manager who goes off to add a missing screen still has their steps" with
     tab.click("Save journey")
     expect tab.texts(css("h1")) == ["Pay later"]
     expect tab.texts(css(".route:first-child .name")) == ["Cart", "Payment options", "EMI plans"]
+  })
+}
+
+test "a form starts afresh once it's been saved or canceled" with test_tabs {
+  play(() => {
+    admin = signed_in("admin")
+    id = add_journey(admin, "Buy", ["Search", "Cart"].map(name => add_screen(admin, name)))
+    (is_new, button) = (each(true, false), each("Save journey", "Cancel"))
+    address: Text = if is_new { "/new-journey" } else { "/journeys/{id}/edit" }
+    tab = admin.open_tab(address)
+    tab.type("Name", "Browse")
+    add_step(tab, "cart")
+    tab.click(button)
+    tab.visit(address)
+    wait(2s)
+    expect tab.count(css(".step-name"))
+      == if is_new { 0 } else if button == "Cancel" { 2 } else { 3 }
+    expect (tab.value("Name") == "Browse") == (not is_new and button != "Cancel")
+  })
+}
+
+test "a manager can still read what they typed for a journey that's just been deleted"
+    with test_tabs {
+  play(() => {
+    admin = signed_in("admin")
+    id = add_journey(admin, "Buy", [add_screen(admin, "Cart")])
+    tab = admin.open_tab("/journeys/{id}/edit")
+    tab.type("Name", "Buy it again")
+    admin.send(Server.journeys.delete(Seen.of(journeys_of(admin)[0])))
+    expect becomes_true(15s, () => tab.is_visible("That journey isn't on the board"))
+    expect becomes_true(5s, () => tab.screen().contains("Buy it again"))
   })
 }
 

@@ -94,7 +94,7 @@ test "what's in a form isn't lost, however its page is left" with scenarios, tes
     wait(2s)
     if form is :language and detour is :link_and_address {
       // Here Stet quotes the text, and doesn't put it back over a saved value.
-      expect tab.screen().contains("You had typed: “Half done”")
+      expect tab.screen().contains("You had typed: “Half done 2027-08-15”")
     } else {
       expect entries(tab, form) == entered
     }

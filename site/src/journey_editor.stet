@@ -1,5 +1,6 @@
 // A product manager's pages for adding a journey and for changing one.
 import calls
+import drafts
 import editing { Draft }
 import router
 import widgets/dialog
@@ -26,8 +27,17 @@ view NewJourneyPage() at "/new-journey" in PlannersOnly {
     }
   >
     <JourneyFields board={@board} draft={edit @draft}/>
+    <drafts.Autosave name="new journey"/>
     <footer>
-      <button type="button" on.click={router.push("/journeys")}>"Cancel"</button>
+      <button
+        type="button"
+        on.click={
+          form.reset()
+          router.push("/journeys")
+        }
+      >
+        "Cancel"
+      </button>
       <button class="primary">"Save journey"</button>
     </footer>
   </form>
@@ -65,8 +75,17 @@ view JourneyEditor(board: Board, journey: Journey) {
     if @draft.steps.value() != journey.steps {
       <p class="muted">"Saved now: {wording.steps(board, journey)}"</p>
     }
+    <drafts.Autosave name="journey"/>
     <footer>
-      <button type="button" on.click={router.push("/journeys/{journey.id}")}>"Cancel"</button>
+      <button
+        type="button"
+        on.click={
+          form.reset()
+          router.push("/journeys/{journey.id}")
+        }
+      >
+        "Cancel"
+      </button>
       <button class="primary">"Save journey"</button>
     </footer>
   </form>
