@@ -91,6 +91,16 @@ test "a language's launch is counted down to, and flagged once it has passed" wi
 
 // ## A language's page
 
+test "a lead finds out the launch date with only a keyboard" with test_tabs {
+  play(() => {
+    tab = open_language(new_lead("meena", language_named(with_sample(), "Tamil")), "Tamil")
+    tab.focus("Sign out")
+    tab.press("tab")
+    wait(1s)
+    expect tab.texts(role(:tooltip)) == ["Mar 27, 2027"]
+  })
+}
+
 test "each journey is drawn in the languages that a shopper would see" with test_tabs {
   play(() => {
     tab = open_language(with_sample(), "Konkani")
