@@ -1,6 +1,6 @@
 // What the pages show. Each figure here was worked out by hand from src/sample.stet.
 import test_tabs { css, role }
-import server/scenarios { becomes_true, wait }
+import server/scenarios { TestClient, becomes_true, wait }
 import ./account { signed_in }
 import ./leads { new_lead }
 import ./main { play }
@@ -294,5 +294,30 @@ test "the list of screens counts each one's journeys, and says what each languag
     tab.type(css("input[type=search]"), "product")
     wait(1s)
     expect tab.texts(css("tbody td:last-child")) == ["4"]
+  })
+}
+
+// ## Every page
+
+// The address of each page that draws the board, for its second language and its first journey.
+fn every_page(person: TestClient) -> List<Text> {
+  board = person.send(Server.overview.get())
+  (language, journey) = (board.languages[1].id, board.journeys[0].id)
+  tabs = ["journeys", "checklist", "fallback", "history", "settings"]
+  tabs.map(tab => "/languages/{language}?tab={tab}")
+    + ["/", "/screens", "/people", "/journeys", "/journeys/{journey}", "/journeys/{journey}/edit"]
+}
+
+test "nothing is only in a tooltip that the keyboard can't reach" with test_tabs {
+  set_time_limit(2m)
+  play(() => {
+    admin = with_sample()
+    tab = admin.open_tab("/")
+    for address in every_page(admin) {
+      tab.visit(address)
+
+      // What a stop's or a miniature's tooltip says is drawn in full on the journey's page.
+      expect tab.texts(css("[data-tip]:not(a, button, [tabindex], .stop, .miniature *)")) == []
+    }
   })
 }
