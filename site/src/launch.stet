@@ -22,6 +22,7 @@ pub view LaunchBadge(launch: time.Date?, is_ready: Bool) {
       class="badge"
       class.danger={days_left < 0}
       class.warning={0 <= days_left <= 14}
+      tabindex="0"
       data-tip={locale.date(day)}
     >
       {countdown(days_left)}
