@@ -157,6 +157,17 @@ test "the line runs from each stop to the next" with test_tabs {
   })
 }
 
+test "a journey's drawing has nothing to scroll down to" with test_tabs {
+  play(() => {
+    tab = open_language(with_sample(), "Konkani")
+    (map, dot) = (css(".route:first-child .map"), css(".route:first-child .stop:first-child .dot"))
+    depth = tab.bounding_box(dot).y - tab.bounding_box(map).y
+    tab.scroll_by(map, 0.0, 100.0)
+    wait(1s)
+    expect tab.bounding_box(dot).y - tab.bounding_box(map).y == depth
+  })
+}
+
 test "a journey that's wholly in the fallback says so, and isn't complete" with test_tabs {
   play(() => {
     admin = with_sample()
