@@ -1,12 +1,15 @@
 // What the pages show. Each figure here was worked out by hand from src/sample.stet.
 import test_tabs { css, role }
 import server/scenarios { TestClient, becomes_true, wait }
+import ../share/board { Area, Name }
 import ./account { signed_in }
+import ./journeys { add_journey }
+import ./languages { add_language }
 import ./leads { new_lead }
 import ./main { play }
-import ./people { invited }
+import ./people { id_of, invited }
 import ./readiness { first_fallback }
-import ./screens { screen_named }
+import ./screens { add_screen, screen_named }
 import ./setup { language_named, open_language, with_sample }
 
 with scenarios
@@ -329,6 +332,34 @@ test "nothing is only in a tooltip that the keyboard can't reach" with test_tabs
 
       // What a stop's or a miniature's tooltip says is drawn in full on the journey's page.
       expect tab.texts(css("[data-tip]:not(a, button, [tabindex], .stop, .miniature *)")) == []
+    }
+  })
+}
+
+test "nothing spills out of a page or a drawing, even with the longest names" with test_tabs {
+  set_time_limit(2m)
+  width = each(390, 1280)
+  play(() => {
+    admin = signed_in("admin")
+    long = ["A", "B"].map(start => Name.of(start.pad_end(60, 'w')) else panic("60 fit"))
+    languages = long.map(name => add_language(admin, name))
+    screens =
+      long.map(name => add_screen(admin, name, area: Area.of(name[..30]) else panic("30 fit")))
+    _ = add_journey(admin, long[0], [screens[0], screens[1]])
+    for id in languages { admin.send(Server.leads.appoint(id, id_of(admin, "admin"))) }
+    admin.send(Server.readiness.set_ready(languages[0], screens, true))
+    admin.send(first_fallback(languages[1], languages[0]))
+
+    tab = admin.open_tab("/")
+    tab.resize(width, 800)
+    for address in every_page(admin) {
+      tab.visit(address)
+      expect (address, tab.overflows_horizontally(css("html"))) == (address, false)
+      if not tab.is_visible(css(".map")) { continue }
+      map = tab.bounding_box(css(".route:first-child .map"))
+      for part in tab.bounding_boxes(css(".route:first-child .map *")) {
+        expect part.y + part.height <= map.y + map.height
+      }
     }
   })
 }
