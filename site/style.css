@@ -15,6 +15,9 @@
 .from-fallback { --source: var(--fallback) }
 .from-english { --source: var(--english) }
 
+/* A name may be 60 characters with no space in it. */
+main :is(h1, h2, p, li) { overflow-wrap: anywhere }
+
 /* Names the language that a screen is shown in. */
 .source-tag {
   padding: 0.1rem 0.5rem; border-radius: 1rem; font-size: 0.75rem; font-weight: 500; white-space: nowrap;

@@ -4,3 +4,4 @@ h2 { display: flex; justify-content: space-between; gap: 1rem; margin: 0 0 0.5re
 h2 small { font-weight: 400; white-space: nowrap }
 label { display: flex; align-items: center; gap: 0.6rem; min-height: 2.5rem; margin: 0; border-top: 1px solid var(--border); opacity: 1 }
 .name { flex: 1; overflow-wrap: anywhere }
+.source-tag { max-width: 50%; overflow: hidden; text-overflow: ellipsis }

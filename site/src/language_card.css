@@ -2,7 +2,7 @@
 .language-card:hover { border-color: var(--primary) }
 .language-card > * { margin: 0 }
 header, footer { display: flex; flex-wrap: wrap; align-items: center; justify-content: space-between; gap: 0.5rem }
-h2 { font-size: 1.25rem; overflow-wrap: anywhere }
+h2 { font-size: 1.25rem }
 
 /* The name's link covers the whole card. */
 h2 a { color: inherit; text-decoration: none }

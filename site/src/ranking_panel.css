@@ -4,7 +4,7 @@ h2 { font-size: 1.0625rem }
 hgroup p, .gain, .reach { font-size: 0.8125rem }
 ol { margin: 0; padding: 0; list-style: none }
 li { display: flex; gap: 0.65rem; margin: 0; padding-block: 0.7rem; border-top: 1px solid var(--border) }
-h3 { font-size: 0.9375rem; overflow-wrap: anywhere }
+h3 { font-size: 0.9375rem }
 .gain.success { font-weight: 600 }
 li .row { margin-top: 0.4rem }
 

@@ -1,6 +1,8 @@
 .route { --lane-height: 1.6rem; display: grid; gap: 0.5rem; padding-block: 0.9rem 0.6rem }
 .route > header { display: flex; flex-wrap: wrap; align-items: center; justify-content: space-between; gap: 0.25rem 1rem; margin: 0 }
 .verdict { display: flex; align-items: center; gap: 0.5rem; margin: 0 }
+.verdict small { flex: none }
+.verdict .badge { flex: initial; white-space: normal }
 
 .map { position: relative; display: flex; overflow-x: auto }
 .lanes { position: sticky; left: 0; z-index: 2; flex: none; width: 4.4rem; background: var(--card) }
@@ -11,6 +13,7 @@
 
 ol { flex: 1; display: grid; grid-auto-flow: column; grid-auto-columns: minmax(4.6rem, 1fr); margin: 0; padding: 0; list-style: none }
 .stop { margin: 0; text-align: center }
+.stop .sr-only { top: 0 }  /* Below the name, it would give the map a scrollbar. */
 
 /* A hairline runs along the middle of each lane. */
 .track {
@@ -31,7 +34,7 @@ ol { flex: 1; display: grid; grid-auto-flow: column; grid-auto-columns: minmax(4
 .from-chosen .dot { background: var(--card) }
 .previewed .dot { border-color: var(--primary); background: var(--primary); box-shadow: 0 0 0 4px color-mix(in oklab, var(--primary) 25%, transparent) }
 
-.name { display: block; padding: 0.2rem 0.3rem; font-size: 0.75rem; line-height: 1.2; font-weight: 600; overflow-wrap: anywhere }
+.name { display: block; padding: 0.2rem 0.3rem; font-size: 0.75rem; line-height: 1.2; font-weight: 600 }
 .from-chosen .name { color: var(--muted-foreground); font-weight: 400 }
 .previewed .name { color: var(--primary-text); font-weight: 600 }
 
