@@ -1,3 +1,4 @@
+import tasks
 import test_tabs { css, open_tab }
 import server/scenarios { TestClient, anonymous, checkpoint }
 import ./account { mailed_code, signed_in }
@@ -69,6 +70,28 @@ test "an admin can disable another, even the first, but not themselves" with sce
     ann.send(Server.people.set_disabled(id_of(ann, "admin"), true))
     expect first.send(Server.people.list()) fails e and e.kind is :signed_out
     expect ann.send(Server.people.set_disabled(ann_id, true)) fails e and e.kind is :forbidden
+  })
+}
+
+test "of two admins who demote or disable each other at once, one is left" with scenarios {
+  play(() => {
+    first = signed_in("admin")
+    admins = [(copy first, id_of(first, "admin")), invited("ann", :admin)]
+    is_demotion = each(true, false)
+    replies = simulate(only: [], () => tasks.map_index(2, i => {
+      other_id = admins[1 - i].1
+      admins[i].0.post_call(
+        if is_demotion {
+          Server.people.set_role(other_id, :manager)
+        } else {
+          Server.people.set_disabled(other_id, true)
+        }
+      )
+    }))
+
+    expect replies.count(reply => reply.status() == 200) == 1
+    winner = replies.find_where(reply => reply.status() == 200) else panic("neither was saved")
+    expect admins[winner].0.send(Server.account.me()).is_admin
   })
 }
 
