@@ -20,7 +20,7 @@ No change may skip these proofs. Loading the sample keeps the rules on names and
 
 **For particular requests:**
 - A lead's marks are accepted unless the language or one of the screens has gone, and change just those screens, in that language. A new fallback is saved only for its own language, and only in place of the one that the lead saw.
-- Someone who is disabled, or whose invitation is withdrawn, is left leading nothing. Only an admin can clear the board, and the sample needs a manager and a board with no screens or languages.
+- Someone who is disabled, or whose invitation is withdrawn, is left leading nothing, and a request to appoint them is refused. Only an admin can clear the board, and the sample needs a manager and a board with no screens or languages.
 - The board that a page is sent has each saved screen, journey and language, and no other. Each language has its own readiness, fallback and leads. If the saved rows hang together, so does that board.
 
 **For any board** (share/):

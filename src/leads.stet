@@ -9,6 +9,9 @@ import ./state { Event, State }
 
 // Someone can be appointed as soon as they've been invited.
 export mutation appoint(edit db: State, edit tx: Tx, language_id: LanguageId, user_id: Text) {
+  // Nobody who has left is made a lead again.
+  claim if succeeds { (old tx).members.get(user_id)?.disabled == false }
+
   access.check_may_plan(tx)
   _ = access.language(db, language_id)
   if tx.members.get(user_id)?.disabled != false {
