@@ -3,6 +3,10 @@
 ## Open questions
 The brief leaves these open. Each says what the app does today.
 
+- **May a language be renamed once its leads have begun?** Yes, by any product manager, and the history doesn't show it. So renaming Hindi to Telugu makes Telugu read as ready, and Marathi fall back on it, with no lead's say. Renaming a screen keeps its readiness in the same way. We could record renames, or refuse them once something is ready.
+- **May a product manager delete a lead's work?** Yes. Deleting a language takes its readiness and history, and deleting a screen leaves no entry. So a manager can empty the board piece by piece, though only an admin can clear it at once. We could keep that for admins, or archive and not delete.
+- **May two people share a name?** Yes, and the history and the list of leads then can't tell them apart. So a manager can invite a second "Meena", whose marks read as the first one's. We could refuse a name that's taken.
+- **Is there a limit on a history?** No, and it's held in memory. A lead's script that marked and unmarked 500 long names used 110 MB in 1,000 requests. We could limit each person's requests, or drop old entries.
 - **Does a fallback's own fallback count?** No. If Konkani falls back on Marathi, and Marathi on Hindi, a Konkani shopper sees Konkani, Marathi or English, and never Hindi.
 - **Is it a switch when a journey opens in the wrong language?** No. A switch is between two screens in a row. So a journey that's all in English has no switches, and still isn't complete.
 - **May a product manager mark screens ready?** Only for a language that they lead. They can appoint themselves first, and the language's history shows that they did.
@@ -25,7 +29,7 @@ The brief leaves these open. Each says what the app does today.
 - Only product managers and admins see people's email addresses.
 - An edit, a deletion or a new fallback is refused if someone else has changed the same thing since the person saw it.
 - The history has each change to a language's readiness, fallback and leads, apart from readiness that went with a deleted screen. It has nothing that didn't happen.
-- Nobody can rewrite a language's history, or add to it in someone else's name. It goes only when the language is deleted.
+- Nobody can rewrite a language's history, or add to it from someone else's account. It goes only when the language is deleted.
 
 ### What a shopper sees
 - A screen is in the shopper's language if it's ready in that. Otherwise it's in the fallback if it's ready in that, and otherwise in English.
@@ -47,7 +51,8 @@ The brief leaves these open. Each says what the app does today.
 - Among screens that would complete as many journeys, the one that's in more journeys ranks first, and then they go by name. That ignores the capitals A to Z, and spaces at either end.
 - A journey that's wholly in one wrong language says so, as in "All in English", in place of "0 switches".
 - If two leads tick and untick the same screen, the later one stands, and the history has both.
-- A preview is only on the page of whoever makes it. While it's on, the ranking treats its screens as ready.
+- A preview is only on the page of whoever makes it, and ends when they leave that language's Journeys tab. While it's on, the ranking treats its screens as ready.
+- Areas whose capitals differ are different areas.
 - Renaming a screen keeps its readiness. Deleting a screen or a language deletes its readiness too.
 - Someone who is disabled, or whose invitation is withdrawn, stops leading their languages. What they marked stays.
 - A launch date is optional, and may be in the past. It's counted down to by the reader's calendar until every journey is complete.

@@ -10,9 +10,9 @@ NOTES.md has the rules, and the questions that the brief left open.
 
 ## What's proved
 **For every mutation,** including any that's added later (src/rules.stet):
-- Only someone who already led a language, and still does, can change what's ready in it or its fallback, whatever their role. There are two exceptions. Those go when their language or screen is deleted, and a change to a board with no languages may appoint its caller too, as the sample does.
+- Only someone who already led a language, and still does, can change what's ready in it or its fallback, whatever their role. There are two exceptions. Those go when their language or screen is deleted, and a change to a board with no languages may appoint its caller too, as the sample does. This goes by a language or a screen itself and not by its name, which a manager can change.
 - Only product managers and admins can change the screens, the journeys, the languages or who leads them.
-- Each change to a language's readiness, fallback or leads has an entry in its history that says so, unless it went with a deleted screen or language. Each entry tells of something that its change really did, with that change's time and author. It's never edited, and only goes when its language does. An entry has names, so it doesn't tell apart two people who share one.
+- Each change to a language's readiness, fallback or leads has an entry in its history that says so, unless it went with a deleted screen or language. Each entry tells of something that its change really did, with that change's time and author. It's never edited, and only goes when its language does. An entry has names, so it doesn't tell apart two people who share one. Its author is shown under the name that they have now, which a later mutation could change. None does today.
 - A screen, journey or language is never given a name that's blank or that reads the same as another's, and no language is given one that reads as English. Working out how a name reads (src/names.stet) is only tested.
 - The board hangs together. Every step is a screen, every fallback is another language on the board, no language is called English or has just the same name as another, and nothing is left behind by a deleted language or screen.
 
@@ -45,12 +45,13 @@ Nothing is saved if one of these is false.
 - That visitors see nothing, and that only managers see email addresses.
 - That names read the same whatever their capitals, spacing and invisible characters. Letters that look alike in different scripts still count as different.
 - That an edit or a deletion from a page that's behind is refused, and that a change that's still being saved only shows in its own language.
-- What happens with two people at once, a lost reply, a crash or a failing disk. The two races are only tried in about ten orders each.
+- That a journey's form keeps its unsaved steps, that the keyboard reaches a launch date, and that long names fit.
+- What happens with two people at once, a lost reply, a crash or a failing disk. The gate tries some races in only about ten orders, and `stet test FILE --for 2m` tries thousands.
 - A board of 500 screens, 100 journeys and 22 languages, on the built server (`stet test --scripts`). Each page fetches the whole board after every change, so it isn't meant for much more than that.
 
 ## The code
 - share/ has the board's types, and the rules for languages, switches, verdicts, fallbacks and the ranking, which the page runs.
-- src/ is the server. Start with state.stet, rules.stet and access.stet. history_rules.stet and validity.stet have the longer rules. No table is private, since everyone who is invited may see the whole board. The tests of the pages are here too.
+- src/ is the server. Start with state.stet, rules.stet and access.stet. history_rules.stet and validity.stet have the longer rules, and names.stet says when two names read the same. No table is private, since everyone who is invited may see the whole board. The tests of the pages are here too.
 - site/src/ has a file for each page, and route_map.stet draws a journey.
 
 The pages use Stet's tables, sortable lists, tabs, dialogs, menus, toasts, tooltips and comboboxes. They leave out extra/zoomable, since a journey is one row of text that only needs to scroll sideways, and extra/panes, since the ranking has no need to be resized. An area or a language's name is suggested by the browser's own `<datalist>` and not a combobox, since those are plain text fields in which anything may be typed.
