@@ -1,5 +1,5 @@
 import test_tabs { css }
-import server/scenarios { anonymous, wait }
+import server/scenarios { TestClient, anonymous, wait }
 import ./account { signed_in }
 import ./languages { add_language }
 import ./leads { new_lead }
@@ -10,6 +10,11 @@ import ./screens { add_screen }
 import ./setup { open_language }
 
 with scenarios
+
+// The newest entries, as their page puts them.
+pub fn history_of(person: TestClient, id: LanguageId) -> List<Text> {
+  person.open_tab("/languages/{id}?tab=history").texts(css(".history p"))
+}
 
 test "the history says who changed what, and leaves out what changed nothing" with test_tabs {
   play(() => {

@@ -1,8 +1,12 @@
-import test_tabs
+import test_tabs { css }
 import server/scenarios { TestClient }
 import ./account { signed_in }
+import ./history { history_of }
+import ./leads
 import ./main { play }
-import ./people { invited }
+import ./people { id_of, invited }
+import ./readiness { first_fallback }
+import ./setup { Team, language_named, open_language, team_with_sample }
 
 with scenarios
 
@@ -69,5 +73,90 @@ test "a manager moves a launch date, and then deletes the language" with test_ta
     tab.click("Delete language")
     tab.click("Delete")
     expect tab.address() == "/" and not tab.is_visible("Tamil")
+  })
+}
+
+// ## Renaming
+
+fn change_details(person: TestClient, id: LanguageId, name: Name, launch: time.Date?) {
+  saved = language_of(person, id)
+  was = LanguageDetails { name: saved.name, launch: saved.launch }
+  _ = person.send(Server.languages.update(id, Edit.of(was, LanguageDetails { name, launch })))
+}
+
+fn rename(person: TestClient, id: LanguageId, name: Name) {
+  change_details(person, id, name, language_of(person, id).launch)
+}
+
+test "a manager who doesn't lead Hindi can move its launch, but can't rename it" with test_tabs {
+  play(() => {
+    Team { priya, kiran, .. } = team_with_sample()
+    (hindi, day) = (language_named(priya, "Hindi"), time.Date.of(2027, 8, 15))
+    (saved, entries) = (language_of(priya, hindi), history_of(priya, hindi))
+    expect change_details(kiran, hindi, "Telugu", day) fails e and e.kind is :forbidden
+    expect rename(kiran, hindi, "HINDI") fails e and e.kind is :forbidden
+    expect language_of(priya, hindi) == saved
+
+    change_details(kiran, hindi, "Hindi", day)
+    expect language_of(priya, hindi) == Language { ..saved, launch: day }
+    expect history_of(priya, hindi) == entries
+
+    kiran.send(Server.leads.release(hindi, id_of(kiran, "Priya")))
+    expect rename(priya, hindi, "Telugu") fails e and e.kind is :forbidden
+  })
+}
+
+test "any manager renames a language until another falls back on it" with test_tabs {
+  play(() => {
+    Team { priya, kiran, .. } = team_with_sample()
+    odia = language_named(priya, "Odia")
+    rename(kiran, odia, "Oriya")
+    expect history_of(priya, odia) == ["Kiran renamed Odia to Oriya"]
+
+    priya.send(first_fallback(language_named(priya, "Bengali"), odia))
+    expect rename(kiran, odia, "Odia") fails e
+      and e.message.starts_with("Bengali falls back on Oriya, so only")
+    kiran.send(Server.leads.appoint(odia, id_of(kiran, "Kiran")))
+    rename(kiran, odia, "Odia")
+    expect history_of(priya, odia) == [
+      "Kiran renamed Oriya to Odia",
+      "Kiran appointed Kiran as a lead",
+      "Kiran renamed Odia to Oriya",
+    ]
+  })
+}
+
+test "a lead has to be a manager to rename their language, which keeps its work" with test_tabs {
+  play(() => {
+    Team { priya, meena, .. } = team_with_sample()
+    bengali = language_named(priya, "Bengali")
+    priya.send(Server.leads.appoint(bengali, id_of(priya, "Meena")))
+    expect rename(meena, bengali, "Bangla") fails e and e.kind is :forbidden
+
+    earlier = history_of(priya, bengali)
+    rename(priya, bengali, "Bangla")
+    expect open_language(meena, "Bangla").texts(css(".stats dd")) == ["0 of 8", "17", "10 of 18"]
+    rename(priya, bengali, "BANGLA")
+    expect history_of(priya, bengali)
+      == ["Priya renamed Bangla to BANGLA", "Priya renamed Bengali to Bangla"] + earlier
+  })
+}
+
+test "a manager whose rename is refused is told why, and what to do" with test_tabs {
+  play(() => {
+    Team { priya, kiran, meena } = team_with_sample()
+    odia = language_named(priya, "Odia")
+    priya.send(Server.leads.appoint(odia, id_of(priya, "Meena")))
+    meena.send(first_fallback(odia, language_named(priya, "Hindi")))
+
+    (name, why) = each(("Tamil", "Tamil has screens ready"), ("Odia", "Odia falls back on Hindi"))
+    tab = open_language(kiran, name)
+    tab.click("Leads and launch")
+    tab.type("Name", "Telugu")
+    tab.click("Save")
+    expect tab.is_visible(
+      "{why}, so only a product manager or admin who leads {name} can rename it. Ask one, or appoint yourself as a lead first."
+    )
+    expect tab.texts(css("h1")) == [name]
   })
 }

@@ -13,6 +13,16 @@ pub fn with_sample() -> TestClient {
   admin
 }
 
+// Priya is an admin, and has loaded the sample. Kiran is a manager, and Meena is a team member.
+// Neither of them leads anything.
+pub data Team { priya: TestClient, kiran: TestClient, meena: TestClient }
+
+pub fn team_with_sample() -> Team {
+  (priya, _) = invited("Priya", :admin)
+  priya.send(Server.setup.load_sample())
+  Team { priya, kiran: invited("Kiran", :manager).0, meena: invited("Meena").0 }
+}
+
 pub fn language_named(person: TestClient, name: Str) -> LanguageId {
   listed = person.send(Server.overview.get()).languages
   listed.first_where(language => language.name == name)?.id else panic("no language has that name")
