@@ -1,4 +1,4 @@
-// Who changed a language's readiness, fallback or leads, and when.
+// Who changed a language's name, readiness, fallback or leads, and when.
 import server/backend { Tx, User }
 import ../share/board { LanguageId }
 import ./account

@@ -11,8 +11,8 @@ pub fn history_is_honest(before: State, after: State, user_id: Str) -> Bool {
   })
 }
 
-// Whether each change to a language's readiness, fallback or leads comes with an entry that says
-// so. What goes with a deleted language or screen needs none.
+// Whether each change to a language's name, readiness, fallback or leads comes with an entry that
+// says so. What goes with a deleted language or screen needs none.
 pub fn history_is_complete(before: State, after: State) -> Bool {
   State { screens, languages, leads, ready, fallbacks, .. } = after
   has_marks = ready.all_changes(before.ready, (key, _, mark) => {
@@ -42,7 +42,13 @@ pub fn history_is_complete(before: State, after: State) -> Bool {
     })
   })
 
-  has_marks and has_fallbacks and has_leads
+  has_renames = languages.all_changes(before.languages, (id, _, _) => {
+    not is_renamed(before, after, id) or adds_entry(before, after, id, what => {
+      what is :renamed(from, to) and was_renamed(before, after, id, from, to)
+    })
+  })
+
+  has_marks and has_fallbacks and has_leads and has_renames
 }
 
 // `all_changes` is the only way to reach a change's new rows, so "one fits" is "not all fail to".
@@ -73,7 +79,12 @@ fn has_happened(before: State, after: State, id: LanguageId, what: Happening) ->
     :released(name) => not after.leads.all_changes(before.leads, (key, _, lead) => {
       not (key.0 == id and lead is none and before.is_called(key.1, name))
     })
+    :renamed(from, to) => was_renamed(before, after, id, from, to)
   }
+}
+
+fn was_renamed(before: State, after: State, id: LanguageId, from: Str, to: Str) -> Bool {
+  from != to and before.languages.get(id)?.name == from and after.languages.get(id)?.name == to
 }
 
 fn were_marked(before: State, after: State, id: LanguageId, names: [Text], is_ready: Bool) -> Bool {

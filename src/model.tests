@@ -1,5 +1,5 @@
 // The server against a plain model of NOTES.md, on generated requests from people of each kind.
-import calls { Seen }
+import calls { Edit, Seen }
 import server/scenarios { Reply, TestClient, kill, start }
 import ../share/board { Board, Journey, JourneyId, Language, LanguageId, Screen, ScreenId, Steps }
 import ./history { Happening }
@@ -17,7 +17,7 @@ with scenarios
 // With so few of each, two requests often name the same one.
 type Person = priya | meena | ravi  // Priya is a product manager.
 type Spot = home | cart | pay
-type Tongue = hindi | tamil | odia
+type Tongue = hindi | tamil | odia | urdu
 type Spots = [Spot; 2]
 
 type Request =
@@ -30,6 +30,7 @@ type Request =
   | add_journey(Spots)
   | delete_journey
   | add_language(Tongue)
+  | rename_language(Tongue, Tongue)
   | delete_language(Tongue)
 
 data Turn { by: Person, request: Request, then_crashes: Bool }
@@ -132,11 +133,29 @@ fn Model.plan(edit self, request: Request) -> Bool {
       if @find(tongue.name) is not none { return false }
       @languages.push(ModelLanguage { name: tongue.name })
     }
+    :rename_language(from, to) => return @rename(from.name, to.name)
     :delete_language(tongue) => {
       if @languages.any(it => it.fallback == tongue.name) { return false }
       @languages.retain(it => it.name != tongue.name)
     }
     :mark(..) | :fall_back(..) => panic("that's a lead's request")
+  }
+
+  true
+}
+
+fn Model.rename(edit self, from: Str, to: Str) -> Bool {
+  at = @find(from) else return false
+  if from == to { return true }
+  is_free = @languages[at].ready.is_empty()
+    and @languages[at].fallback is none
+    and @languages.all(it => it.fallback != from)
+  if @find(to) is not none or not (is_free or @languages[at].leads.has("priya")) { return false }
+
+  @languages[at].name = to
+  @languages[at].history.push(("priya", :renamed(from, to)))
+  for edit language in @languages {
+    if language.fallback == from { language.fallback = Text(to) }
   }
 
   true
@@ -201,6 +220,11 @@ fn send(client: TestClient, user_ids: [Text], request: Request) -> Reply {
     }
     :add_language(tongue) =>
       client.post_call(Server.languages.add(LanguageDetails { name: tongue.name }))
+    :rename_language(from, to) => {
+      language = language_for(board, from)
+      change = Edit.of(LanguageDetails { name: language.name }, LanguageDetails { name: to.name })
+      client.post_call(Server.languages.update(language.id, change))
+    }
     :delete_language(tongue) =>
       client.post_call(Server.languages.delete(Seen.of(language_for(board, tongue))))
   }

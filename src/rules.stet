@@ -55,6 +55,14 @@ pub State is saved_state.Stored {
     kept_choices = tx.keeps_rule("only its leads can change a language's fallback", leads_choose)
     proved require kept_choices
 
+    leads_rename = languages.all_changes(before.languages, (id, _, _) => {
+      not (is_renamed(before, after, id) and before.has_work_under(id))
+        or leads_throughout(before, after, id, tx.user_id)
+    })
+
+    kept_work = tx.keeps_rule("only its leads can rename a language that's in use", leads_rename)
+    proved require kept_work
+
     is_honest = history_is_honest(before, after, tx.user_id)
     kept_history =
       tx.keeps_rule("nobody can rewrite history, or add to it as someone else", is_honest)
@@ -102,6 +110,17 @@ pub State is saved_state.Stored {
 fn leads_throughout(before: State, after: State, language_id: LanguageId, user_id: Str) -> Bool {
   key = (language_id, Text(user_id))
   after.leads.has(key) and (before.leads.has(key) or before.languages.size() == 0)
+}
+
+fn is_renamed(before: State, after: State, id: LanguageId) -> Bool {
+  before.languages.get(id) is some(was)
+    and after.languages.get(id) is some(now)
+    and was.name != now.name
+}
+
+// Whether some lead's marks or choice of fallback are shown under this language's name.
+fn State.has_work_under(self, id: LanguageId) -> Bool {
+  @ready.count_under(id) > 0 or @fallbacks.has(id) or not @languages_falling_back_on(id).is_empty()
 }
 
 pub fn names_are_clear(before: State, after: State) -> Bool {

@@ -50,6 +50,7 @@ pub type Happening =
   | chose_fallback(language: Text)
   | appointed(person: Text)
   | released(person: Text)
+  | renamed(from: Text, to: Text)
 
 pub data Event { user_id: Text, at: Moment, what: Happening }
 

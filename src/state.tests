@@ -30,7 +30,7 @@ fn note(edit db: State, id: LanguageId, user_id: Str, what: Happening) {
   db.history.insert((id, "new {db.history.size()}"), Event { user_id, at: Moment.epoch(), what })
 }
 
-// These three make a change along with its entry.
+// These four make a change along with its entry.
 fn mark_cart(edit db: State, id: LanguageId, user_id: Str) {
   db.ready.put((id, cart), ())
   note(edit db, id, user_id, :marked_ready(["Cart"]))
@@ -44,6 +44,12 @@ fn drop_fallback(edit db: State, user_id: Str) {
 fn appoint_meena(edit db: State, id: LanguageId, user_id: Str) {
   db.leads.put((id, "meena"), ())
   note(edit db, id, user_id, :appointed("Meena"))
+}
+
+fn rename(edit db: State, id: LanguageId, user_id: Str, name: Name) {
+  was = db.languages.get(id) else panic("it's on the board")
+  db.languages.put(id, Language { name })
+  note(edit db, id, user_id, :renamed(was.name, name))
 }
 
 // Returns the name of the rule that this edit of `small_board` breaks, or "" if it's allowed.
@@ -134,6 +140,33 @@ test "nor can they do that in a language that they add, unless the board had non
   expect broken == if before.languages.size() == 0 { "" } else { rule }
 }
 
+type Use = unused | has_ready_screen | has_fallback | is_fallback
+
+test "only its leads can rename a language that's in use, even by its capitals" {
+  (use, role) = (each(Use.all), each(Role.manager, Role.admin))
+  var before = small_board()
+  before.languages.insert(urdu, Language { name: "Urdu" })
+  before.leads.insert((urdu, "ravi"), ())
+  match use {
+    :unused => {}
+    :has_ready_screen => before.ready.put((urdu, cart), ())
+    :has_fallback => before.fallbacks.put(urdu, hindi)
+    :is_fallback => before.fallbacks.put(hindi, urdu)
+  }
+
+  rule = if use is :unused { "" } else { "only its leads can rename a language that's in use" }
+  expect rule_broken_from(before, "ravi", role, db => rename(edit db, urdu, "ravi", "Odia")) == ""
+  expect rule_broken_from(before, "meena", role, db => rename(edit db, urdu, "meena", "URDU"))
+    == rule
+  expect rule_broken_from(before, "meena", role, db => {
+    appoint_meena(edit db, urdu, "meena")
+    rename(edit db, urdu, "meena", "Odia")
+  }) == rule
+
+  launched = Language { name: "Urdu", launch: time.Date.of(2027, 8, 15) }
+  expect rule_broken_from(before, "meena", role, db => db.languages.put(urdu, launched)) == ""
+}
+
 test "a fallback is another language on the board" {
   rule = "a fallback is another language on the board"
   expect broken_rule("meena", :member, db => {
@@ -156,7 +189,11 @@ test "English isn't one of the languages, however it's typed" {
   )
   expect broken_rule("ann", :admin, db => db.languages.put(id, english))
     == "English isn't one of the languages"
-  expect broken_rule("ann", :admin, db => db.languages.put(id, Language { name: "Hinglish" })) == ""
+  expect broken_rule("meena", :admin, db => if id == tamil {
+    rename(edit db, id, "meena", "Hinglish")
+  } else {
+    db.languages.put(id, Language { name: "Hinglish" })
+  }) == ""
 }
 
 test "a new name can be read, and not mistaken for another" {
@@ -195,7 +232,7 @@ test "nobody can rewrite history, or add to it as someone else" {
 
 // ## The history's entries
 
-type Deed = mark | unmark | fall_back | drop_fallback | appoint | release
+type Deed = mark | unmark | fall_back | drop_fallback | appoint | release | rename
 
 // Makes one change for Meena, who is an admin and leads Tamil, and returns its true entry.
 fn carry_out(edit db: State, deed: Deed) -> Happening {
@@ -223,6 +260,10 @@ fn carry_out(edit db: State, deed: Deed) -> Happening {
     :release => {
       db.leads.remove((tamil, "arun"))
       :released("Arun")
+    }
+    :rename => {
+      db.languages.put(tamil, Language { name: "Tamizh" })
+      :renamed("Tamil", "Tamizh")
     }
   }
 }
@@ -254,6 +295,10 @@ const tall_tales: List<Happening> = [
   :appointed("Arun"),
   :released("Meena"),
   :released("Ravi"),
+  :renamed("Tamil", "Tamil"),
+  :renamed("Tamil", "Telugu"),
+  :renamed("Hindi", "Tamizh"),
+  :renamed("Tamizh", "Tamil"),
 ]
 
 test "a change needs an entry that says just what it was, in its own language's history" {

@@ -38,5 +38,6 @@ fn describe(what: Happening) -> Text {
     :chose_fallback(language) => "made {language} the fallback"
     :appointed(person) => "appointed {person} as a lead"
     :released(person) => "removed {person} as a lead"
+    :renamed(from, to) => "renamed {from} to {to}"
   }
 }
