@@ -3,7 +3,6 @@
 ## Open questions
 The brief leaves these open. Each says what the app does today.
 
-- **May a language be renamed once its leads have begun?** Yes, by any product manager, and the history doesn't show it. So renaming Hindi to Telugu makes Telugu read as ready, and Marathi fall back on it, with no lead's say. Renaming a screen keeps its readiness in the same way. We could record renames, or refuse them once something is ready.
 - **May a product manager delete a lead's work?** Yes. Deleting a language takes its readiness and history, and deleting a screen leaves no entry. So a manager can empty the board piece by piece, though only an admin can clear it at once. We could keep that for admins, or archive and not delete.
 - **May two people share a name?** Yes, and the history and the list of leads then can't tell them apart. So a manager can invite a second "Meena", whose marks read as the first one's. We could refuse a name that's taken.
 - **Is there a limit on a history?** No, and it's held in memory. A lead's script that marked and unmarked 500 long names used 110 MB in 1,000 requests. We could limit each person's requests, or drop old entries.
@@ -26,9 +25,10 @@ The brief leaves these open. Each says what the app does today.
 
 - Only a language's leads can change what's ready in it, or its fallback. No role gets round that, and nobody is appointed and acts as a lead in one change, except in loading the sample.
 - Only product managers and admins can change the screens, the journeys, the languages or who leads them.
+- Ready screens never come under another language's name unless one of that language's leads renames it, and its history says so. While a language has a screen ready, has a fallback other than English, or is another's fallback, only a manager or admin who already leads it may change its name. Any manager may rename the others, and change any launch date.
 - Only product managers and admins see people's email addresses.
 - An edit, a deletion or a new fallback is refused if someone else has changed the same thing since the person saw it.
-- The history has each change to a language's readiness, fallback and leads, apart from readiness that went with a deleted screen. It has nothing that didn't happen.
+- The history has each change to a language's name, readiness, fallback and leads, apart from readiness that went with a deleted screen. A rename is there with both names, even if only its capitals changed. It has nothing that didn't happen.
 - Nobody can rewrite a language's history, or add to it from someone else's account. It goes only when the language is deleted.
 
 ### What a shopper sees
@@ -45,7 +45,7 @@ The brief leaves these open. Each says what the app does today.
 
 ## Other rules
 - English is always ready. It's the fallback until a lead names another.
-- A name is saved as it was typed. If an earlier release saved two that read the same, neither can be edited until one is renamed or deleted.
+- A name is saved as it was typed. If an earlier release saved two screens or journeys that read the same, neither can be edited until one is renamed or deleted. A language's name is only checked when it changes.
 - A journey has 1 to 40 steps, and may visit a screen more than once.
 - A journey that's being added or edited is kept on that device until it's saved or canceled, even through a sign-out. Only the same account sees it.
 - Among screens that would complete as many journeys, the one that's in more journeys ranks first, and then they go by name. That ignores the capitals A to Z, and spaces at either end.

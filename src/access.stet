@@ -35,6 +35,25 @@ pub fn check_may_lead(db: State, tx: Tx, language_id: LanguageId) {
   }
 }
 
+// A new name would pass a lead's work off as another language's, so a manager has to lead it too.
+pub fn check_may_rename(db: State, tx: Tx, id: LanguageId) {
+  if may_lead(db, tx.user_id, id) { return }
+  name = language(db, id).name
+  why: Text = if db.ready.count_under(id) > 0 {
+    "{name} has screens ready"
+  } else if db.fallbacks.get(id) is some(other_id) {
+    "{name} falls back on {language(db, other_id).name}"
+  } else if db.languages_falling_back_on(id).first() is some(other_id) {
+    "{language(db, other_id).name} falls back on {name}"
+  } else {
+    return
+  }
+
+  fail calls.forbidden(
+    "{why}, so only a product manager or admin who leads {name} can rename it. Ask one, or appoint yourself as a lead first."
+  )
+}
+
 // ## Rows that someone else may have just deleted
 
 pub fn screen(db: State, id: ScreenId) -> Screen {

@@ -4,6 +4,7 @@ import time
 import server/backend { Tx }
 import ../share/board { Language, LanguageId, Name }
 import ./access
+import ./history
 import ./names
 import ./overview
 import ./state { State }
@@ -13,7 +14,8 @@ pub data LanguageDetails { name: Name, launch: time.Date? = none }
 export mutation add(edit db: State, edit tx: Tx, details: LanguageDetails) -> LanguageId {
   access.check_may_plan(tx)
   id = LanguageId(tx.new_id())
-  save(edit db, id, details)
+  check_name(db, id, details.name)
+  db.languages.insert(id, state.Language { name: details.name, launch: details.launch })
   id
 }
 
@@ -26,7 +28,13 @@ export mutation update(
   access.check_may_plan(tx)
   saved = access.language(db, id)
   details = change.over(LanguageDetails { name: saved.name, launch: saved.launch })
-  save(edit db, id, details)
+  if details.name != saved.name {
+    access.check_may_rename(db, tx, id)
+    check_name(db, id, details.name)
+    history.record(edit db, edit tx, id, :renamed(saved.name, details.name))
+  }
+
+  db.languages.put(id, state.Language { name: details.name, launch: details.launch })
   details
 }
 
@@ -49,17 +57,15 @@ export mutation delete(edit db: State, edit tx: Tx, seen: Seen<Language>) {
   db.languages.remove(id)
 }
 
-fn save(edit db: State, id: LanguageId, details: LanguageDetails) {
-  if names.is_english(details.name) {
+fn check_name(db: State, id: LanguageId, name: Str) {
+  if names.is_english(name) {
     fail calls.invalid("Every screen is already in English, so it needs no launch.", field: "name")
   }
 
-  names.check_readable(details.name)
-  read_as = names.reading(details.name)
+  names.check_readable(name)
+  read_as = names.reading(name)
   others = db.languages.all().to_list().filter(((other_id, _)) => other_id != id)
   if others.first_where(((_, it)) => names.reading(it.name) == read_as) is some((_, other)) {
     fail calls.invalid("{other.name} is already on the board.", field: "name")
   }
-
-  db.languages.put(id, state.Language { name: details.name, launch: details.launch })
 }

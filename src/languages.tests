@@ -1,11 +1,15 @@
+import tasks
 import test_tabs { css }
+import server/saved_state
 import server/scenarios { TestClient }
 import ./account { signed_in }
 import ./history { history_of }
-import ./leads
+import ./leads { new_lead }
 import ./main { play }
 import ./people { id_of, invited }
 import ./readiness { first_fallback }
+import ./roles { Role }
+import ./screens { add_screen }
 import ./setup { Team, language_named, open_language, team_with_sample }
 
 with scenarios
@@ -159,4 +163,40 @@ test "a manager whose rename is refused is told why, and what to do" with test_t
     )
     expect tab.texts(css("h1")) == [name]
   })
+}
+
+test "a rename that races with a lead's first mark is refused, unless it comes first" {
+  play(() => {
+    (kiran, _) = invited("kiran", :manager)
+    (odia, cart) = (add_language(kiran, "Odia"), add_screen(kiran, "Cart"))
+    meena = new_lead("meena", odia)
+    change = Edit.of(LanguageDetails { name: "Odia" }, LanguageDetails { name: "Telugu" })
+    statuses = simulate(only: [], () => tasks.map_index(2, i => if i == 0 {
+      kiran.post_call(Server.languages.update(odia, change)).status()
+    } else {
+      meena.post_call(Server.readiness.set_ready(odia, [cart], true)).status()
+    }))
+
+    newest_first = kiran.send(Server.history.page(odia, "")).entries.map(it => it.what)
+    expect (statuses, newest_first)
+      == if language_of(kiran, odia).name == "Odia" {
+        ([403, 200], [:marked_ready(["Cart"]), :appointed("meena")])
+      } else {
+        ([200, 200], [:marked_ready(["Cart"]), :renamed("Odia", "Telugu"), :appointed("meena")])
+      }
+  })
+}
+
+// A manager may not be allowed to rename it, so its name mustn't stand in the way.
+test "a launch date can be changed under a name that only an earlier release would save" {
+  (id, name) = (LanguageId("old"), each(Name("English\u{200E}"), Name("Tamil\u{200B}")))
+  var before = State {}
+  before.languages.insert(LanguageId("tamil"), state.Language { name: "Tamil" })
+  before.languages.insert(id, state.Language { name })
+
+  var db = copy before, tx = saved_state.fake_tx("kiran", Moment.epoch(), Role.manager.rank())
+  launched = LanguageDetails { name, launch: time.Date.of(2027, 8, 15) }
+  _ = update(edit db, edit tx, id, Edit.of(LanguageDetails { name }, launched))
+  saved_state.run_rules(before, db, edit tx)
+  expect tx.broken_rule is none and db.languages.get(id)?.launch == launched.launch
 }
