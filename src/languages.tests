@@ -200,3 +200,43 @@ test "a launch date can be changed under a name that only an earlier release wou
   saved_state.run_rules(before, db, edit tx)
   expect tx.broken_rule is none and db.languages.get(id)?.launch == launched.launch
 }
+
+// ## Deleting
+
+fn delete_named(person: TestClient, name: Str) {
+  person.send(Server.languages.delete(Seen.of(language_of(person, language_named(person, name)))))
+}
+
+test "only an admin deletes a language in which a screen has ever been ready" {
+  play(() => {
+    Team { priya, kiran, .. } = team_with_sample()
+    kiran.send(Server.leads.appoint(language_named(kiran, "Odia"), id_of(kiran, "Meena")))
+    delete_named(kiran, "Odia")
+    expect delete_named(kiran, "Tamil") fails e and e.kind is :forbidden
+
+    tamil = language_named(kiran, "Tamil")
+    kiran.send(Server.leads.appoint(tamil, id_of(kiran, "Kiran")))
+    kiran.send(Server.readiness.set_ready(tamil, language_of(kiran, tamil).ready.keys(), false))
+    expect language_of(kiran, tamil).ready.is_empty()
+    expect delete_named(kiran, "Tamil") fails e and e.kind is :forbidden
+
+    delete_named(priya, "Tamil")
+    expect delete_named(priya, "Hindi") fails e
+      and e.message.starts_with("Marathi falls back on Hindi.")
+    expect priya.send(Server.overview.get()).languages.map(it => it.name)
+      == ["Hindi", "Marathi", "Bengali", "Konkani"]
+  })
+}
+
+test "a manager whose deletion is refused is told why, and what to do" with test_tabs {
+  play(() => {
+    tab = open_language(team_with_sample().kiran, "Tamil")
+    tab.click("Leads and launch")
+    tab.click("Delete language")
+    tab.click("Delete")
+    expect tab.is_visible(
+      "Screens have been marked ready in Tamil, and its history would go with it, so only an admin can delete it. Ask an admin."
+    )
+    expect tab.texts(css("h1")) == ["Tamil"]
+  })
+}
