@@ -15,7 +15,7 @@ import ./leads
 with scenarios
 
 // With so few of each, two requests often name the same one.
-type Person = priya | meena | ravi  // Priya is a product manager.
+type Person = priya | meena | ravi | asha  // Priya is a product manager, and Asha is an admin.
 type Spot = home | cart | pay
 type Tongue = hindi | tamil | odia | urdu
 type Spots = [Spot; 2]
@@ -60,7 +60,7 @@ fn Model.apply(edit self, by: Person, request: Request) -> Bool {
   match request {
     :mark(tongue, spots, is_ready) => @mark(by, tongue, spots.map(it => Text(it.name)), is_ready)
     :fall_back(tongue, other) => @fall_back(by, tongue, other.map(it => Text(it.name)))
-    else => by is :priya and @plan(request)
+    else => (by is :priya | :asha) and @plan(by, request)
   }
 }
 
@@ -101,19 +101,19 @@ fn Model.fall_back(edit self, by: Person, tongue: Tongue, other: Text?) -> Bool 
   true
 }
 
-fn Model.plan(edit self, request: Request) -> Bool {
+fn Model.plan(edit self, by: Person, request: Request) -> Bool {
   match request {
     :appoint(tongue, lead) => {
       edit language = @languages[@find(tongue.name) else return false]
       if language.leads.has(lead.name) { return true }
       language.leads.push(lead.name)
       language.leads.sort()
-      language.history.push(("priya", :appointed(lead.name)))
+      language.history.push((by.name, :appointed(lead.name)))
     }
     :release(tongue, lead) => {
       edit language = @languages[@find(tongue.name) else return true]
       language.leads.remove(language.leads.find(lead.name) else return true)
-      language.history.push(("priya", :released(lead.name)))
+      language.history.push((by.name, :released(lead.name)))
     }
     :add_screen(spot) => {
       if @screens.has(spot.name) { return false }
@@ -133,10 +133,13 @@ fn Model.plan(edit self, request: Request) -> Bool {
       if @find(tongue.name) is not none { return false }
       @languages.push(ModelLanguage { name: tongue.name })
     }
-    :rename_language(from, to) => return @rename(from.name, to.name)
+    :rename_language(from, to) => return @rename(by, from.name, to.name)
     :delete_language(tongue) => {
       if @languages.any(it => it.fallback == tongue.name) { return false }
-      @languages.retain(it => it.name != tongue.name)
+      at = @find(tongue.name) else return true
+      was_ever_ready = @languages[at].history.any(entry => entry.1 is :marked_ready(_))
+      if was_ever_ready and by is not :asha { return false }
+      @languages.remove(at)
     }
     :mark(..) | :fall_back(..) => panic("that's a lead's request")
   }
@@ -144,16 +147,16 @@ fn Model.plan(edit self, request: Request) -> Bool {
   true
 }
 
-fn Model.rename(edit self, from: Str, to: Str) -> Bool {
+fn Model.rename(edit self, by: Person, from: Str, to: Str) -> Bool {
   at = @find(from) else return false
   if from == to { return true }
   is_free = @languages[at].ready.is_empty()
     and @languages[at].fallback is none
     and @languages.all(it => it.fallback != from)
-  if @find(to) is not none or not (is_free or @languages[at].leads.has("priya")) { return false }
+  if @find(to) is not none or not (is_free or @languages[at].leads.has(by.name)) { return false }
 
   @languages[at].name = to
-  @languages[at].history.push(("priya", :renamed(from, to)))
+  @languages[at].history.push((by.name, :renamed(from, to)))
   for edit language in @languages {
     if language.fallback == from { language.fallback = Text(to) }
   }
@@ -244,12 +247,13 @@ const setting_up: List<(Person, Request)> = [
   (:priya, :add_journey([:home, :cart])),
   (:ravi, :mark(:hindi, [:home, :pay], true)),
   (:meena, :fall_back(:odia, :hindi)),
+  (:meena, :mark(:odia, [:cart, :cart], true)),
 ]
 
 test "the server accepts, refuses, saves and records just what a plain model does" (turns: Turns) {
   set_time_limit(2m)
   play(() => {
-    team = [invited("priya", :manager), invited("meena"), invited("ravi")]
+    team = [invited("priya", :manager), invited("meena"), invited("ravi"), invited("asha", :admin)]
     user_ids = team.map(it => it.1)
     var model = Model {}
     for (by, request) in setting_up {
@@ -259,8 +263,8 @@ test "the server accepts, refuses, saves and records just what a plain model doe
     for turn in turns {
       // Everyone tries it, starting with its own person, so that most requests find someone who
       // may.
-      for offset in 0..3 {
-        by = Person.all[(Int(turn.by) + offset) % 3]
+      for offset in 0..4 {
+        by = Person.all[(Int(turn.by) + offset) % 4]
         status = send(team[Int(by)].0, user_ids, turn.request).status()
         is_accepted = model.apply(by, turn.request)
         expect if is_accepted { status == 200 } else { 400 <= status < 500 }

@@ -11,7 +11,7 @@ pub State is saved_state.Stored {
   // Who may change what.
   fn rules(before: State, after: State, edit tx: saved_state.Tx) {
     // A new table won't compile until it's listed here.
-    State { names, screens, journeys, languages, leads, ready, fallbacks, history: _ } = after
+    State { names, screens, journeys, languages, leads, ready, fallbacks, history } = after
     is_manager = tx.role >= Role.manager.rank()
 
     only_own_name = names.all_changes(before.names, (user_id, _, _) => user_id == tx.user_id)
@@ -67,6 +67,13 @@ pub State is saved_state.Stored {
     kept_history =
       tx.keeps_rule("nobody can rewrite history, or add to it as someone else", is_honest)
     proved require kept_history
+
+    spares_marks = history.all_old_rows(before.history, event => event.what is not :marked_ready(_))
+    kept_record = tx.keeps_rule(
+      "only an admin can delete the record of a screen marked ready",
+      tx.role >= Role.admin.rank() or spares_marks,
+    )
+    proved require kept_record
 
     kept_complete =
       tx.keeps_rule("the history has every change", history_is_complete(before, after))

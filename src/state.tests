@@ -339,6 +339,23 @@ test "an entry can't tell of something that didn't happen, even beside one that'
   }) == rule
 }
 
+test "only an admin can delete the record of a screen marked ready, even as its lead" {
+  (deed, role) = (each(Deed.all), each(Role.manager, Role.admin))
+  var before = busy_board()
+  what = carry_out(edit before, deed)
+  note(edit before, tamil, "meena", what)
+  broken = rule_broken_from(before, "meena", role, db => {
+    _ = db.leads.remove_range(:under(tamil))
+    _ = db.ready.remove_range(:under(tamil))
+    _ = db.history.remove_range(:under(tamil))
+    db.fallbacks.remove(tamil)
+    db.languages.remove(tamil)
+  })
+
+  rule = "only an admin can delete the record of a screen marked ready"
+  expect broken == if deed is :mark and role is :manager { rule } else { "" }
+}
+
 test "an entry can't leave out a screen, add one, or be given another time" {
   (pay, an_hour_on) = (ScreenId("pay"), Moment.epoch() + 1h)
   expect rule_broken_from(busy_board(), "meena", :member, db => {
