@@ -3,7 +3,6 @@
 ## Open questions
 The brief leaves these open. Each says what the app does today.
 
-- **May a product manager delete a lead's work?** Yes. Deleting a language takes its readiness and history, and deleting a screen leaves no entry. So a manager can empty the board piece by piece, though only an admin can clear it at once. We could keep that for admins, or archive and not delete.
 - **May two people share a name?** Yes, and the history and the list of leads then can't tell them apart. So a manager can invite a second "Meena", whose marks read as the first one's. We could refuse a name that's taken.
 - **Is there a limit on a history?** No, and it's held in memory. A lead's script that marked and unmarked 500 long names used 110 MB in 1,000 requests. We could limit each person's requests, or drop old entries.
 - **Does a fallback's own fallback count?** No. If Konkani falls back on Marathi, and Marathi on Hindi, a Konkani shopper sees Konkani, Marathi or English, and never Hindi.
@@ -21,7 +20,7 @@ The brief leaves these open. Each says what the app does today.
 | A team member | See the whole board, and try out what a translation would change |
 | A language's lead | Also mark screens ready or not ready in that language, and name its fallback |
 | A product manager | See the board, change its screens, journeys and languages, appoint leads, and invite or disable team members |
-| An admin | Do all that a product manager does, give out roles, and clear the board |
+| An admin | Do all that a product manager does, give out roles, delete a language in which a screen has ever been ready, and clear the board |
 
 - Only a language's leads can change what's ready in it, or its fallback. No role gets round that, and nobody is appointed and acts as a lead in one change, except in loading the sample.
 - Only product managers and admins can change the screens, the journeys, the languages or who leads them.
@@ -30,6 +29,7 @@ The brief leaves these open. Each says what the app does today.
 - An edit, a deletion or a new fallback is refused if someone else has changed the same thing since the person saw it.
 - The history has each change to a language's name, readiness, fallback and leads, apart from readiness that went with a deleted screen. A rename is there with both names, even if only its capitals changed. It has nothing that didn't happen.
 - Nobody can rewrite a language's history, or add to it from someone else's account. It goes only when the language is deleted.
+- Only an admin can delete a history that records a screen marked ready. So once a screen has ever been marked ready in a language, only an admin may delete that language.
 
 ### What a shopper sees
 - A screen is in the shopper's language if it's ready in that. Otherwise it's in the fallback if it's ready in that, and otherwise in English.

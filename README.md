@@ -14,6 +14,7 @@ NOTES.md has the rules, and the questions that the brief left open.
 - While a language has a screen ready, has a fallback other than English or is another's fallback, only someone who already led it, and still does, can rename it.
 - Only product managers and admins can change the screens, the journeys, the languages or who leads them.
 - Each change to a language's name, readiness, fallback or leads has an entry in its history that says so, unless it went with a deleted screen or language. Each entry tells of something that its change really did, with that change's time and author. It's never edited, and only goes when its language does. An entry has names, so it doesn't tell apart two people who share one. Its author is shown under the name that they have now, which a later mutation could change. None does today.
+- Only an admin can delete a history that records a screen marked ready, and so the language that it belongs to.
 - A screen, journey or language is never given a name that's blank or that reads the same as another's, and no language is given one that reads as English. Working out how a name reads (src/names.stet) is only tested.
 - The board hangs together. Every step is a screen, every fallback is another language on the board, no language is called English or has just the same name as another, and nothing is left behind by a deleted language or screen.
 

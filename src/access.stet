@@ -54,6 +54,16 @@ pub fn check_may_rename(db: State, tx: Tx, id: LanguageId) {
   )
 }
 
+// This goes by the history, so marking every screen not ready doesn't get round it.
+pub fn check_may_delete(db: State, tx: Tx, id: LanguageId) {
+  if is_admin(tx.role) { return }
+  if db.history.all().under(id).values().any(event => event.what is :marked_ready(_)) {
+    fail calls.forbidden(
+      "Screens have been marked ready in {language(db, id).name}, and its history would go with it, so only an admin can delete it. Ask an admin."
+    )
+  }
+}
+
 // ## Rows that someone else may have just deleted
 
 pub fn screen(db: State, id: ScreenId) -> Screen {
