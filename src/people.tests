@@ -1,6 +1,6 @@
 import tasks
 import test_tabs { css, open_tab }
-import server/scenarios { TestClient, anonymous, checkpoint }
+import server/scenarios { TestClient, anonymous, checkpoint, start, wait }
 import ./account { mailed_code, signed_in }
 import ./languages { add_language }
 import ./leads { new_lead }
@@ -8,6 +8,7 @@ import ./main { play }
 import ./people
 import ./reset
 import ./roles { Role }
+import ./setup { team_with_sample }
 
 // Returns someone whom the admin has invited, and their account's id.
 pub fn invited(name: Str, role: Role = :member) -> (TestClient, Text) {
@@ -63,6 +64,60 @@ test "nobody is invited under a name that can't be seen" with scenarios {
     inviting = Server.people.invite("\u{200E}", "cy@example.com", :member)
     expect signed_in("admin").send(inviting) fails e
       and e.message == "Enter a name that can be seen."
+  })
+}
+
+fn invite_as(staff: TestClient, name: UserName, mailbox: Str) {
+  staff.send(Server.people.invite(name, address_of(mailbox), :member))
+}
+
+test "nobody is invited under the name of someone who is active or disabled" with scenarios {
+  (name, is_disabled) = (each(UserName(" meena"), UserName("Meena\u{200B}")), each(false, true))
+  play(() => {
+    kiran = team_with_sample().kiran
+    kiran.send(Server.people.set_disabled(id_of(kiran, "Meena"), is_disabled))
+    (everyone, since) = (kiran.send(Server.people.list()), checkpoint())
+    expect invite_as(kiran, name, "new") fails e
+      and e.message
+        == "Someone is already called “Meena”. Add a surname or an initial to tell them apart."
+    wait(1m)
+    expect since.outgoing_calls("MAIL").is_empty() and kiran.send(Server.people.list()) == everyone
+  })
+}
+
+test "an invitation holds its name until it's withdrawn" with scenarios {
+  play(() => {
+    kiran = team_with_sample().kiran
+    invite_as(kiran, "Meena R", "first")
+    expect invite_as(kiran, "Meena R", "second") fails e and e.message.contains("“Meena R”")
+
+    since = checkpoint()
+    invite_as(kiran, "Meena R", "first")
+    _ = mailed_code("first", since)
+    expect invite_as(kiran, "Priya", "first") fails e and e.message.contains("“Priya”")
+
+    kiran.send(Server.people.withdraw(id_of(kiran, "first")))
+    invite_as(kiran, "Meena R", "second")
+    expect kiran.send(Server.people.list()).map(it => it.name)
+      == ["Admin", "Priya", "Kiran", "Meena", "Meena R"]
+  })
+}
+
+test "an admin who is added at startup may share a name, and both keep working" with scenarios {
+  play(() => {
+    invite_as(signed_in("admin"), "Meena", "meena")
+    start(["ADMIN_NAME=Meena", "ADMIN_EMAIL=boss@example.com"])
+    boss = signed_in("boss")
+    expect boss.send(Server.people.list()).map(it => it.name) == ["Admin", "Meena", "Meena"]
+    expect invite_as(boss, "Meena", "third") fails e and e.message.contains("“Meena”")
+
+    // She may have lost her link.
+    since = checkpoint()
+    invite_as(boss, "Meena", "meena")
+    anonymous().send(Server.reset.set_password(mailed_code("meena", since), "a-password"))
+    tamil = add_language(boss, "Tamil")
+    boss.send(Server.leads.appoint(tamil, id_of(boss, "meena")))
+    expect signed_in("meena").send(Server.account.me()).leads == [tamil]
   })
 }
 
