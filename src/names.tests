@@ -1,15 +1,16 @@
 import calls { CallError }
 import server/scenarios { TestClient }
 import ../share/board { Name, ScreenId }
-import ./account { signed_in }
+import ./account { UserName, signed_in }
 import ./journeys { add_journey }
 import ./languages { add_language }
 import ./main { play }
+import ./people
 import ./screens { add_screen }
 
 with scenarios
 
-type Kind = screen | journey | language
+type Kind = screen | journey | language | person
 
 table Unseen  | text: Str {
   zero_width  | "\u{200B}"
@@ -50,6 +51,10 @@ fn refusal_of(manager: TestClient, kind: Kind, name: Name, step: ScreenId) -> Te
       :screen => _ = add_screen(manager, name)
       :journey => _ = add_journey(manager, name, [step])
       :language => _ = add_language(manager, name)
+      :person => {
+        address: Text = "person{manager.send(Server.people.list()).size}@example.com"
+        manager.send(Server.people.invite(UserName(Text(name)), address, :member))
+      }
     }
   } catch CallError(e) {
     return e.message

@@ -13,9 +13,21 @@ pub State is saved_state.Stored {
     // A new table won't compile until it's listed here.
     State { names, screens, journeys, languages, leads, ready, fallbacks, history } = after
     is_manager = tx.role >= Role.manager.rank()
+    is_admin = tx.role >= Role.admin.rank()
 
     only_own_name = names.all_changes(before.names, (user_id, _, _) => user_id == tx.user_id)
     tx.guard_rule("only a manager can set someone else's name", only_own_name or is_manager)
+
+    // An admin who is added at startup names themselves, and may be the only way back in.
+    no_new_namesake = names.all_changes(before.names, (user_id, old_name, new_name) => {
+      name = new_name else return true
+      (is_admin and user_id == tx.user_id and old_name is none)
+        or (old_name is some(was) and reading(was) == reading(name))
+        or names.all().to_list().all(((id, it)) => id == user_id or reading(it) != reading(name))
+    })
+
+    kept_apart = tx.keeps_rule("nobody is given someone else's name", no_new_namesake)
+    proved require kept_apart
 
     same_plan = screens.all_changes(before.screens, (_, _, _) => false)
       and journeys.all_changes(before.journeys, (_, _, _) => false)
@@ -71,7 +83,7 @@ pub State is saved_state.Stored {
     spares_marks = history.all_old_rows(before.history, event => event.what is not :marked_ready(_))
     kept_record = tx.keeps_rule(
       "only an admin can delete the record of a screen marked ready",
-      tx.role >= Role.admin.rank() or spares_marks,
+      is_admin or spares_marks,
     )
     proved require kept_record
 

@@ -71,6 +71,19 @@ test "only a manager can set someone else's name" {
     == "only a manager can set someone else's name"
 }
 
+test "nobody is given someone else's name, apart from an admin who is added at startup" {
+  (rule, name) = ("nobody is given someone else's name", each(UserName("Meena"), " MEE\u{AD}NA"))
+  expect broken_rule("ann", :admin, db => db.names.put("bo", name)) == rule
+  expect broken_rule("ann", :manager, db => db.names.put("ann", name)) == rule
+  expect rule_broken_from(busy_board(), "ravi", :admin, db => db.names.put("ravi", name)) == rule
+  expect broken_rule("ann", :admin, db => db.names.put("ann", name)) == ""
+  expect broken_rule("ann", :admin, db => db.names.put("bo", "Meena R")) == ""
+
+  var with_namesakes = small_board()
+  with_namesakes.names.insert("bo", "meena")
+  expect rule_broken_from(with_namesakes, "ann", :admin, db => db.names.put("bo", name)) == ""
+}
+
 test "only a manager can change the screens" {
   (id, screen) = (each(cart, ScreenId("new")), Screen { name: "Bag", area: "" })
   expect broken_rule("ann", :manager, db => db.screens.put(id, screen)) == ""
