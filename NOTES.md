@@ -3,7 +3,6 @@
 ## Open questions
 The brief leaves these open. Each says what the app does today.
 
-- **May two people share a name?** Yes, and the history and the list of leads then can't tell them apart. So a manager can invite a second "Meena", whose marks read as the first one's. We could refuse a name that's taken.
 - **Is there a limit on a history?** No, and it's held in memory. A lead's script that marked and unmarked 500 long names used 110 MB in 1,000 requests. We could limit each person's requests, or drop old entries.
 - **Does a fallback's own fallback count?** No. If Konkani falls back on Marathi, and Marathi on Hindi, a Konkani shopper sees Konkani, Marathi or English, and never Hindi.
 - **Is it a switch when a journey opens in the wrong language?** No. A switch is between two screens in a row. So a journey that's all in English has no switches, and still isn't complete.
@@ -26,6 +25,7 @@ The brief leaves these open. Each says what the app does today.
 - Only product managers and admins can change the screens, the journeys, the languages or who leads them.
 - Ready screens never come under another language's name unless one of that language's leads renames it, and its history says so. While a language has a screen ready, has a fallback other than English, or is another's fallback, only a manager or admin who already leads it may change its name. Any manager may rename the others, and change any launch date.
 - Only product managers and admins see people's email addresses.
+- Nobody is invited under a name that reads the same as someone else's, whether they're active, invited or disabled. Names are compared as for screens. An admin who is added at startup is never refused for their name.
 - An edit, a deletion or a new fallback is refused if someone else has changed the same thing since the person saw it.
 - The history has each change to a language's name, readiness, fallback and leads, apart from readiness that went with a deleted screen. A rename is there with both names, even if only its capitals changed. It has nothing that didn't happen.
 - Nobody can rewrite a language's history, or add to it from someone else's account. It goes only when the language is deleted.
@@ -54,6 +54,7 @@ The brief leaves these open. Each says what the app does today.
 - A preview is only on the page of whoever makes it, and ends when they leave that language's Journeys tab. While it's on, the ranking treats its screens as ready.
 - Areas whose capitals differ are different areas.
 - Renaming a screen keeps its readiness. Deleting a screen or a language deletes its readiness too.
+- Withdrawing an invitation frees its name. Namesakes who were already saved keep working, and one who hasn't yet accepted can be invited again under that name.
 - Someone who is disabled, or whose invitation is withdrawn, stops leading their languages. What they marked stays.
 - A launch date is optional, and may be in the past. It's counted down to by the reader's calendar until every journey is complete.
 - Clearing the board deletes every screen, journey and language, and keeps the people.

@@ -13,9 +13,10 @@ NOTES.md has the rules, and the questions that the brief left open.
 - Only someone who already led a language, and still does, can change what's ready in it or its fallback, whatever their role. There are two exceptions. Those go when their language or screen is deleted, and a change to a board with no languages may appoint its caller too, as the sample does. This goes by a screen itself and not by its name, which a manager can change.
 - While a language has a screen ready, has a fallback other than English or is another's fallback, only someone who already led it, and still does, can rename it.
 - Only product managers and admins can change the screens, the journeys, the languages or who leads them.
-- Each change to a language's name, readiness, fallback or leads has an entry in its history that says so, unless it went with a deleted screen or language. Each entry tells of something that its change really did, with that change's time and author. It's never edited, and only goes when its language does. An entry has names, so it doesn't tell apart two people who share one. Its author is shown under the name that they have now, which a later mutation could change. None does today.
+- Each change to a language's name, readiness, fallback or leads has an entry in its history that says so, unless it went with a deleted screen or language. Each entry tells of something that its change really did, with that change's time and author. It's never edited, and only goes when its language does. Its author is shown under the name that they have now, which a later mutation could change. None does today.
 - Only an admin can delete a history that records a screen marked ready, and so the language that it belongs to.
 - A screen, journey or language is never given a name that's blank or that reads the same as another's, and no language is given one that reads as English. Working out how a name reads (src/names.stet) is only tested.
+- Nobody is given a name that reads the same as someone else's, unless theirs already did. The exception is an admin who has no name yet and names themselves, as one who is added at startup does. The history can't tell such namesakes apart.
 - The board hangs together. Every step is a screen, every fallback is another language on the board, no language is called English or has just the same name as another, and nothing is left behind by a deleted language or screen.
 
 No change may skip these proofs. Loading the sample keeps the rules on names and on the history by testing its own work, so for it those are checked on every call. The proofs say nothing of rows that another release saved.

@@ -1,15 +1,29 @@
 // Joining, signing in, and a user's own account.
 import calls
+import error
 import server/backend { Password, Session, User }
 import ../share/board { LanguageId }
 import ../share/joining { anyone_may_join }
 import ./access
 import ./account_mail
+import ./names
 import ./state { database, State }
 
 pub type UserName = state.UserName
 
 pub fn name_of(db: State, user_id: Str) -> Text { db.names.get(user_id) else "" }
+
+// Someone who already has a namesake may keep their name, as when they're invited again.
+pub fn check_name_is_free(db: State, user_id: Str, name: Str) {
+  read_as = names.reading(name)
+  if db.names.get(user_id) is some(own) and names.reading(own) == read_as { return }
+  if db.names.all().values().first_where(it => names.reading(it) == read_as) is some(taken) {
+    fail calls.invalid(
+      "Someone is already called “{taken}”. Add a surname or an initial to tell them apart.",
+      field: "name",
+    )
+  }
+}
 
 // Who is signed in, and which buttons the page should offer them.
 pub data Me { id: Text, name: Text, may_plan: Bool, is_admin: Bool, leads: List<LanguageId> }
@@ -44,6 +58,10 @@ export mutation join(
   if not anyone_may_join { fail calls.forbidden("You need an invitation to join.") }
   account_mail.check_can_send()
   backend.sign_up_with_code(edit session, email, password, code, database, (draft, user) => {
+    check_name_is_free(draft.state, user.id, name) catch _ {
+      fail error.conflict("Someone already has that name. Add a surname or an initial.")
+    }
+
     draft.state.names.insert(user.id, name)
   })
 }

@@ -76,8 +76,10 @@ test "a name is saved as it's typed, and another that reads the same is refused"
     expect refusal_of(admin, kind, second.of("Old मराठी"), step).contains(name)
     expect refusal_of(admin, kind, second.of("Old मरठी"), step) == ""
 
+    // A person's name has a type of its own, which already refuses some of these.
     blank = Name.of("{unseen.text}{first.gap.text}") else panic("it's short")
-    expect refusal_of(admin, kind, blank, step) == "Enter a name that can be seen."
+    expect (kind is :person and UserName.of(blank) is none)
+      or refusal_of(admin, kind, blank, step) == "Enter a name that can be seen."
     expect refusal_of(admin, :language, first.of("English"), step).contains("already in English")
   })
 }

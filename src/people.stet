@@ -9,6 +9,7 @@ import server/backend { After, Staff, Tx }
 import server/config
 import server/members
 import server/password_reset
+import ./access
 import ./account
 import ./account { UserName }
 import ./account_mail
@@ -29,7 +30,12 @@ pub fn add_first_admin() {
     "ADMIN_PASSWORD",
     database,
     Role.admin.rank(),
-    (draft, admin) => { draft.state.names.insert(admin.id, name) },
+    (draft, admin) => {
+      // This admin alone may take a name that's in use, and the rules go by who makes the change.
+      is_own_change = draft.tx.user_id == admin.id and access.is_admin(draft.tx.role)
+      if not is_own_change { panic("the library adds an admin in a change of their own") }
+      draft.state.names.insert(admin.id, name)
+    },
   )
 }
 
@@ -72,6 +78,7 @@ Invitation is backend.Change {
     if @role is not :member { roles.check_at_least(staff.role, :admin) }
     member = password_reset.invite(edit tx, @email, members.as_staff(staff), database)
     members.set_role(edit tx, member.id, @role.rank(), members.as_staff(staff), database)
+    account.check_name_is_free(db, member.id, @name)
     db.names.put(member.id, @name)
   }
 }

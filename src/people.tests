@@ -103,6 +103,19 @@ test "an invitation holds its name until it's withdrawn" with scenarios {
   })
 }
 
+test "of two managers who invite the same name at once, the second is told" with scenarios {
+  play(() => {
+    managers = [signed_in("admin"), invited("kiran", :manager).0]
+    replies = simulate(only: [], () => tasks.map_index(2, i => {
+      managers[i].post_call(Server.people.invite("Meena", "meena{i}@example.com", :member))
+    }))
+
+    winner = replies.find_where(reply => reply.status() == 200) else panic("neither was saved")
+    expect replies[1 - winner].contains("Someone is already called")
+    expect managers[0].send(Server.people.list()).count(it => it.name == "Meena") == 1
+  })
+}
+
 test "an admin who is added at startup may share a name, and both keep working" with scenarios {
   play(() => {
     invite_as(signed_in("admin"), "Meena", "meena")
