@@ -243,6 +243,22 @@ test "nobody can rewrite history, or add to it as someone else" {
   expect broken_rule("ann", :admin, db => db.history.remove((tamil, "1"))) == rule
 }
 
+test "an entry's author keeps their name, whoever tries to change it" {
+  (rule, user_id) = ("an entry's author keeps their name", each("meena", "ann"))
+  expect broken_rule(user_id, :admin, db => db.names.put("meena", "Kavya")) == rule
+  expect broken_rule(user_id, :admin, db => db.names.put("meena", "MEENA")) == rule
+  expect broken_rule(user_id, :admin, db => db.names.remove("meena")) == rule
+  expect broken_rule("meena", :member, db => db.names.put("meena", "Kavya")) == rule
+
+  var nameless = small_board()
+  nameless.names.remove("meena")
+  expect rule_broken_from(nameless, user_id, :admin, db => db.names.put("meena", "Kavya")) == rule
+
+  // Ravi hasn't written anything.
+  expect rule_broken_from(busy_board(), user_id, :admin, db => db.names.put("ravi", "Kavya")) == ""
+  expect rule_broken_from(busy_board(), user_id, :admin, db => db.names.remove("ravi")) == ""
+}
+
 // ## The history's entries
 
 type Deed = mark | unmark | fall_back | drop_fallback | appoint | release | rename
