@@ -15,6 +15,16 @@ const page_size = 30
 
 // The newest entries come first, and the first cursor is "".
 export query page(_user: User, db: State, language_id: LanguageId, cursor: Text) -> HistoryPage {
+  // Each entry is shown as it's saved, under its author's name.
+  claim if succeeds {
+    every entry in result.entries {
+      db.history.row((language_id, entry.id)) is some(event)
+        and entry.who == (db.names.row(event.user_id) else "")
+        and entry.at == event.at
+        and entry.what == event.what
+    }
+  }
+
   newest_first = db.history.all().under(language_id).reversed()
   found = newest_first.page(cursor, page_size, (key, event) => {
     Entry { id: key.1, who: account.name_of(db, event.user_id), at: event.at, what: event.what }

@@ -80,6 +80,11 @@ pub State is saved_state.Stored {
       tx.keeps_rule("nobody can rewrite history, or add to it as someone else", is_honest)
     proved require kept_history
 
+    // An entry only has its author's id, and is shown under the name that's saved for that.
+    spares_authors = names.all_changes(before.names, (id, _, _) => not before.has_entries_by(id))
+    kept_authors = tx.keeps_rule("an entry's author keeps their name", spares_authors)
+    proved require kept_authors
+
     spares_marks = history.all_old_rows(before.history, event => event.what is not :marked_ready(_))
     kept_record = tx.keeps_rule(
       "only an admin can delete the record of a screen marked ready",

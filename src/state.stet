@@ -90,6 +90,16 @@ pub fn State.journeys_through(self, screen_id: ScreenId) -> List<Journey> {
   @journeys.all().values().filter(journey => journey.steps.has(screen_id))
 }
 
+pub fn State.has_entries_by(self, user_id: Str) -> Bool {
+  claim result == any key: (LanguageId, Text) { @history.row(key)?.user_id == user_id }
+
+  for row in @history.all() {
+    if row.value().user_id == user_id { return true }
+  }
+
+  false
+}
+
 pub fn State.languages_falling_back_on(self, id: LanguageId) -> List<LanguageId> {
   claim every other: LanguageId { result.has(other) == (@fallbacks.row(other) == id) }
 
