@@ -29,6 +29,7 @@ The brief leaves these open. Each says what the app does today.
 - An edit, a deletion or a new fallback is refused if someone else has changed the same thing since the person saw it.
 - The history has each change to a language's name, readiness, fallback and leads, apart from readiness that went with a deleted screen. A rename is there with both names, even if only its capitals changed. It has nothing that didn't happen.
 - Nobody can rewrite a language's history, or add to it from someone else's account. It goes only when the language is deleted.
+- A history's entry always shows the author's name that it first showed, so someone's name can't be changed once they've written one.
 - Only an admin can delete a history that records a screen marked ready. So once a screen has ever been marked ready in a language, only an admin may delete that language.
 
 ### What a shopper sees

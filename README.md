@@ -13,7 +13,7 @@ NOTES.md has the rules, and the questions that the brief left open.
 - Only someone who already led a language, and still does, can change what's ready in it or its fallback, whatever their role. There are two exceptions. Those go when their language or screen is deleted, and a change to a board with no languages may appoint its caller too, as the sample does. This goes by a screen itself and not by its name, which a manager can change.
 - While a language has a screen ready, has a fallback other than English or is another's fallback, only someone who already led it, and still does, can rename it.
 - Only product managers and admins can change the screens, the journeys, the languages or who leads them.
-- Each change to a language's name, readiness, fallback or leads has an entry in its history that says so, unless it went with a deleted screen or language. Each entry tells of something that its change really did, with that change's time and author. It's never edited, and only goes when its language does. Its author is shown under the name that they have now, which a later mutation could change. None does today.
+- Each change to a language's name, readiness, fallback or leads has an entry in its history that says so, unless it went with a deleted screen or language. Each entry tells of something that its change really did, with that change's time and author. It's never edited, and only goes when its language does. Its author's name is never changed or removed. Today's code that sets a name keeps that rule by a check on every call.
 - Only an admin can delete a history that records a screen marked ready, and so the language that it belongs to.
 - A screen, journey or language is never given a name that's blank or that reads the same as another's, and no language is given one that reads as English. Working out how a name reads (src/names.stet) is only tested.
 - Nobody is given a name that reads the same as someone else's, unless theirs already did. The exception is an admin who has no name yet and names themselves, as one who is added at startup does. The history can't tell such namesakes apart.
@@ -24,6 +24,7 @@ No change may skip these proofs. Loading the sample keeps the rules on names and
 **For particular requests:**
 - A lead's marks are accepted unless the language or one of the screens has gone, and change just those screens, in that language. A new fallback is saved only for its own language, and only in place of the one that the lead saw.
 - Someone who is disabled, or whose invitation is withdrawn, is left leading nothing, and a request to appoint them is refused. Only an admin can clear the board, and the sample needs a manager and a board with no screens or languages.
+- Each entry that a page is sent is one of that language's, as it's saved, under its author's name.
 - The board that a page is sent has each saved screen, journey and language, and no other. Each language has its own readiness, fallback and leads. If the saved rows hang together, so does that board.
 
 **For any board** (share/):
@@ -44,7 +45,7 @@ Nothing is saved if one of these is false.
 ## What's only tested
 `stet test` needs Node 22.15 or later, and Chromium.
 - That the pages draw those values in the right places, and put them into words. Tests compare the pages with a plain version on generated boards (src/figures.tests), and with answers for the sample that were worked out by hand.
-- That the right people's other changes are accepted and do what was asked, and that the history is sent as it's saved. src/model.tests compares the server with a plain model, on generated requests and crashes.
+- That the right people's other changes are accepted and do what was asked, and that the history is sent whole and in order. src/model.tests compares the server with a plain model, on generated requests and crashes.
 - That visitors see nothing, and that only managers see email addresses.
 - That names read the same whatever their capitals, spacing and invisible characters. Letters that look alike in different scripts still count as different.
 - That an edit or a deletion from a page that's behind is refused, and that a change that's still being saved only shows in its own language.

@@ -13,6 +13,14 @@ pub type UserName = state.UserName
 
 pub fn name_of(db: State, user_id: Str) -> Text { db.names.get(user_id) else "" }
 
+// None removes the name. This is only for someone who has never signed in, and so has written
+// nothing, since the history shows an entry under its author's name.
+pub fn set_name(edit db: State, user_id: Str, name: UserName?) {
+  require not db.has_entries_by(user_id)
+
+  if name is some(it) { db.names.put(user_id, it) } else { db.names.remove(user_id) }
+}
+
 // Someone who already has a namesake may keep their name, as when they're invited again.
 pub fn check_name_is_free(db: State, user_id: Str, name: Str) {
   read_as = names.reading(name)
@@ -62,7 +70,7 @@ export mutation join(
       fail error.conflict("Someone already has that name. Add a surname or an initial.")
     }
 
-    draft.state.names.insert(user.id, name)
+    set_name(edit draft.state, user.id, name)
   })
 }
 

@@ -6,8 +6,8 @@ import ./leads { new_lead }
 import ./main { play }
 import ./people { id_of }
 import ./readiness { first_fallback }
-import ./screens { add_screen }
-import ./setup { open_language }
+import ./screens { add_screen, screen_named }
+import ./setup { Team, language_named, open_language, team_with_sample }
 
 with scenarios
 
@@ -43,6 +43,21 @@ test "the history says who changed what, and leaves out what changed nothing" wi
       "Admin appointed meena as a lead",
     ]
     expect anonymous().send(Server.history.page(tamil, "")) fails e and e.kind is :signed_out
+  })
+}
+
+test "an entry keeps its author's name, whatever a manager does to their account" with test_tabs {
+  play(() => {
+    Team { kiran, meena, .. } = team_with_sample()
+    (tamil, meena_id) = (language_named(kiran, "Tamil"), id_of(kiran, "Meena"))
+    kiran.send(Server.leads.appoint(tamil, meena_id))
+    meena.send(Server.readiness.set_ready(tamil, [screen_named(meena, "UPI payment").id], true))
+    kiran.send(Server.people.set_disabled(meena_id, each(false, true)))
+
+    renaming = Server.people.invite("Kavya", "meena@example.com", :member)
+    expect kiran.post_call(renaming).status() == 409
+    expect kiran.post_call(Server.people.withdraw(meena_id)).status() == 409
+    expect history_of(kiran, tamil).has("Meena marked UPI payment ready")
   })
 }
 

@@ -32,9 +32,11 @@ pub fn add_first_admin() {
     Role.admin.rank(),
     (draft, admin) => {
       // This admin alone may take a name that's in use, and the rules go by who makes the change.
-      is_own_change = draft.tx.user_id == admin.id and access.is_admin(draft.tx.role)
-      if not is_own_change { panic("the library adds an admin in a change of their own") }
-      draft.state.names.insert(admin.id, name)
+      is_new_admin = draft.tx.user_id == admin.id
+        and access.is_admin(draft.tx.role)
+        and not draft.state.names.has(admin.id)
+      if not is_new_admin { panic("the library adds an admin in a change of their own") }
+      account.set_name(edit draft.state, admin.id, name)
     },
   )
 }
@@ -79,7 +81,7 @@ Invitation is backend.Change {
     member = password_reset.invite(edit tx, @email, members.as_staff(staff), database)
     members.set_role(edit tx, member.id, @role.rank(), members.as_staff(staff), database)
     account.check_name_is_free(db, member.id, @name)
-    db.names.put(member.id, @name)
+    account.set_name(edit db, member.id, @name)
   }
 }
 
@@ -89,7 +91,7 @@ export mutation withdraw(staff: Staff, edit db: State, edit tx: Tx, id: Text) {
 
   members.withdraw_invitation(edit tx, id, members.as_staff(staff), database)
   leads.release_from_all(edit db, edit tx, id)
-  db.names.remove(id)
+  account.set_name(edit db, id, none)
 }
 
 export mutation set_role(staff: Staff, edit _db: State, edit tx: Tx, id: Text, role: Role) {
