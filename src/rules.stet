@@ -122,9 +122,8 @@ pub State is saved_state.Stored {
       new_rows_belong(before, after) and deletions_are_whole(before, after),
     )
 
-    none_is_english =
-      after.languages.all_new_values(before.languages, it => it.name, name => name != "English")
-    kept_english = checks.keeps_rule("English isn't one of the languages", none_is_english)
+    kept_english =
+      checks.keeps_rule("English isn't one of the languages", none_is_english(before, after))
     proved require kept_english
   }
 }

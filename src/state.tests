@@ -209,6 +209,21 @@ test "English isn't one of the languages, however it's typed" {
   }) == ""
 }
 
+// A start runs the invariants alone, as if every saved row had just been added.
+test "a release doesn't start on a language called English, whatever its capitals" {
+  (name, starts) = each(
+    (Name("English"), false),
+    (Name(" ENGLISH"), false),
+    (Name("english\u{A0}"), false),
+    (Name("English\u{200E}"), true),  // An earlier release could save this.
+    (Name("Hinglish"), true),
+  )
+
+  var saved = small_board()
+  saved.languages.insert(LanguageId("old"), Language { name })
+  expect none_is_english(State {}, saved) == starts
+}
+
 test "a new name can be read, and not mistaken for another" {
   rule = "a new name can be read, and not mistaken for another"
   for name in ["\u{200D}", "cart\u{200E}"] {

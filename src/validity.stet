@@ -74,6 +74,10 @@ fn fallbacks_are_languages(before: State, after: State) -> Bool {
     })
 }
 
+fn none_is_english(before: State, after: State) -> Bool {
+  after.languages.all_new_values(before.languages, it => it.name, name => name != "English")
+}
+
 fn new_rows_belong(before: State, after: State) -> Bool {
   State { screens, languages, leads, ready, fallbacks, history, .. } = after
   leads.all_changes(before.leads, (key, _, row) => row is none or languages.has(key.0))
