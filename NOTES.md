@@ -42,7 +42,7 @@ The brief leaves these open. Each says what the app does today.
 - Every step of a journey is a screen on the board, so a screen can't be deleted while a journey visits it.
 - A fallback is another language on the board, so a language can't be deleted while another falls back on it.
 - No two screens, journeys or languages share a name, whatever their capitals, their spacing or any characters that can't be seen. Every name has something that can be seen.
-- English isn't one of the board's languages, however it's typed.
+- English isn't one of the board's languages, however it's typed. A new release doesn't start on one that's called that in any capitals, or with spaces around it. It does start on one that an earlier release saved with a mark that can't be seen, such as U+200E.
 
 ## Other rules
 - English is always ready. It's the fallback until a lead names another.

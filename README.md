@@ -39,7 +39,7 @@ These proofs end at the values. They take Stet's word for its store, for who is 
 
 ## What's checked as it runs
 Nothing is saved if one of these is false.
-- The rules for every mutation are also checked on each change. A new release checks that the rows hang together before it starts.
+- The rules for every mutation are also checked on each change. Before it starts, a new release checks that the rows hang together, and that no language is called English in any capitals or with spaces around it.
 - Only a manager can set someone else's name.
 
 ## What's only tested

@@ -20,7 +20,15 @@ pub fn check_readable(name: Str) {
   }
 }
 
-pub fn is_english(name: Str) -> Bool { reading(name) == reading("English") }
+// The second test covers the first, but a proof can't tell that.
+pub fn is_english(name: Str) -> Bool {
+  is_plainly_english(name) or reading(name) == reading("English")
+}
+
+// What a start refuses. An earlier release could save English with a mark that can't be seen.
+pub fn is_plainly_english(name: Str) -> Bool {
+  unicode.name_key(name) == unicode.name_key("English")
+}
 
 fn is_invisible(char: Char) -> Bool {
   unicode.is_default_ignorable(char) or unicode.category(char) is :control

@@ -10,7 +10,7 @@ import server/members
 import server/saved_state
 import server/store
 import ../share/board { Area, JourneyId, LanguageId, Name, ScreenId, Steps }
-import ./names { reading }
+import ./names { is_plainly_english, reading }
 import ./roles { Role }
 
 pub type UserName = Text

@@ -75,7 +75,11 @@ fn fallbacks_are_languages(before: State, after: State) -> Bool {
 }
 
 fn none_is_english(before: State, after: State) -> Bool {
-  after.languages.all_new_values(before.languages, it => it.name, name => name != "English")
+  after.languages.all_new_values(
+    before.languages,
+    it => it.name,
+    name => not is_plainly_english(name),
+  )
 }
 
 fn new_rows_belong(before: State, after: State) -> Bool {
