@@ -16,8 +16,7 @@ pub fn name_of(db: State, user_id: Str) -> Text { db.names.get(user_id) else "" 
 // None removes the name. This is only for someone who has never signed in, and so has written
 // nothing, since the history shows an entry under its author's name.
 pub fn set_name(edit db: State, user_id: Str, name: UserName?) {
-  require not db.has_entries_by(user_id)
-
+  if db.has_entries_by(user_id) { panic("someone who has never signed in has no entries") }
   if name is some(it) { db.names.put(user_id, it) } else { db.names.remove(user_id) }
 }
 
