@@ -19,7 +19,7 @@ NOTES.md has the rules, and the questions that the brief left open.
 - Nobody is given a name that reads the same as someone else's, unless theirs already did. The exception is an admin who has no name yet and names themselves, as one who is added at startup does. The history can't tell such namesakes apart.
 - The board hangs together. Every step is a screen, every fallback is another language on the board, no language is called English or has just the same name as another, and nothing is left behind by a deleted language or screen.
 
-No change may skip these proofs. Loading the sample keeps the rules on names and on the history by testing its own work, so for it those are checked on every call. The proofs say nothing of rows that another release saved.
+No change may skip these proofs. Loading the sample tests its own work for three of them, so for it these are checked on every call: that its names can be read and told apart, that each change has an entry, and that each entry tells of what really happened, with its time. That its entries are its caller's, and that it edits no others, is proved. The proofs say nothing of rows that another release saved.
 
 **For particular requests:**
 - A lead's marks are accepted unless the language or one of the screens has gone, and change just those screens, in that language. A new fallback is saved only for its own language, and only in place of the one that the lead saw.

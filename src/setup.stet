@@ -43,6 +43,7 @@ export mutation load_sample(edit db: State, edit tx: Tx) {
   var language_ids = Map<Text, LanguageId>()
   for language in sample.languages {
     invariant is_work_of(before, db, tx.user_id)
+    invariant only_adds_entries_by(before, db, tx.user_id)
     invariant every id: LanguageId {
       if db.languages.row(id) is some(it) { not names.is_english(it.name) }
     }
@@ -53,7 +54,6 @@ export mutation load_sample(edit db: State, edit tx: Tx) {
 
   // The proofs of these rules can't follow the loops above, so here they rest on a test.
   keeps_rules = state.names_are_clear(before, db)
-    and state.history_is_honest(before, db, tx.user_id)
     and state.history_is_complete(before, db)
     and state.history_is_true(before, db, tx.now)
   if not keeps_rules { panic("each of those mutations keeps the rules") }
@@ -69,6 +69,14 @@ spec fn is_work_of(before: State, after: State, user_id: Str) -> Bool {
     }
 }
 
+// Whether the history is as it was, apart from new entries by this person.
+spec fn only_adds_entries_by(before: State, after: State, user_id: Str) -> Bool {
+  every key: (LanguageId, Text) {
+    identical(after.history.row(key), before.history.row(key))
+      or (not before.history.has(key) and after.history.row(key)?.user_id == user_id)
+  }
+}
+
 fn add_language(
   edit db: State,
   edit tx: Tx,
@@ -76,6 +84,8 @@ fn add_language(
   screen_ids: [ScreenId],
   fallback: LanguageId?,
 ) -> LanguageId {
+  claim if succeeds { only_adds_entries_by(old db, db, (old tx).user_id) }
+
   launch = if language.days_to_launch is some(days) {
     time.date(tx.now).plus_days(days)
   } else {
