@@ -36,7 +36,7 @@ test "each language's card has its figures, and the screen to translate next" wi
       "7 switches · 15 of 18 screens ready",
       "17 switches · 10 of 18 screens ready",
       "23 switches · 8 of 18 screens ready",
-      "0 switches · 0 of 18 screens ready",
+      "0 of 18 screens ready",
     ]
     expect tab.texts(css(".next")) == [
       "Every screen is ready.",
