@@ -117,6 +117,13 @@ fn Plan.verdict(self, tongue: Tongue, trip: Trip) -> Text {
   if count == 0 { "All in {@shown_in(tongue, trip.first)}" } else { switches_text(count) }
 }
 
+// The line of figures on a language's card.
+fn Plan.counts(self, tongue: Tongue) -> Text {
+  ready: Text = "{@ready(tongue).size} of 4 screens ready"
+  if @all_switches(tongue) == 0 and @trips.any(trip => @to_go(tongue, trip) > 0) { return ready }
+  "{switches_text(@all_switches(tongue))} · {ready}"
+}
+
 fn Plan.translated(self, tongue: Tongue, spot: Spot) -> Plan {
   var plan = copy self
   plan.launches[Int(tongue)].is_ready[Int(spot)] = true
@@ -203,9 +210,7 @@ test "the board, the screens and the fallbacks agree with the plain version" wit
   play(() => {
     tab = plan.save().open_tab("/")
     expect tab.texts(css(".score strong")) == Tongue.all.map(it => "{plan.complete(it)}")
-    expect tab.texts(css(".counts")) == Tongue.all.map(
-      it => "{switches_text(plan.all_switches(it))} · {plan.ready(it).size} of 4 screens ready"
-    )
+    expect tab.texts(css(".counts")) == Tongue.all.map(it => plan.counts(it))
     expect tab.texts(css(".next b")) == Tongue.all.filter_map(it => plan.ranking(it).first()?.title)
     expect tab.texts(css(".miniature"))
       == plan.trips.flat_map(trip => Tongue.all.map(it => plan.verdict(it, trip)))
@@ -226,5 +231,23 @@ test "the board, the screens and the fallbacks agree with the plain version" wit
 
       [Text(spot.title), ""] + shown + ["{plan.visits(spot)}"]
     })
+  })
+}
+
+// Few drawn boards have no switches. With a journey for each screen, these never have any.
+test "a card only reads \"0 switches\" when every journey is complete" with test_tabs {
+  set_time_limit(2m)
+  (ready_count, fallback) = (each(0, 3, 4), each(Tongue.tamil, Tongue.hindi))
+  var plan = drawn_plan(0)
+  for i, spot in Spot.all {
+    plan.trips[i] = Trip { first: spot, rest: [none; 3] }
+    plan.launches[0].is_ready[i] = i < ready_count
+  }
+
+  plan.launches[0].fallback = fallback
+  play(() => {
+    counts = plan.save().open_tab("/").texts(css(".counts"))
+    expect counts == Tongue.all.map(it => plan.counts(it))
+    expect counts[0].contains("switch") == (ready_count == 4)
   })
 }
