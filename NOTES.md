@@ -51,6 +51,7 @@ The brief leaves these open. Each says what the app does today.
 - A journey that's being added or edited is kept on that device until it's saved or canceled, even through a sign-out. Only the same account sees it.
 - Among screens that would complete as many journeys, the one that's in more journeys ranks first, and then they go by name. That ignores the capitals A to Z, and spaces at either end.
 - A journey that's wholly in one wrong language says so, as in "All in English", in place of "0 switches".
+- A language's card leaves off its count of switches when that's zero and some journey is incomplete.
 - If two leads tick and untick the same screen, the later one stands, and the history has both.
 - A preview is only on the page of whoever makes it, and ends when they leave that language's Journeys tab. While it's on, the ranking treats its screens as ready.
 - Areas whose capitals differ are different areas.
