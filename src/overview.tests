@@ -1,7 +1,7 @@
 // What the pages show. Each figure here was worked out by hand from src/sample.stet.
 import test_tabs { css, role }
 import server/scenarios { TestClient, becomes_true, wait }
-import ../share/board { Area, Name }
+import ../share/board { Area, Name, Steps }
 import ./account { signed_in }
 import ./journeys { add_journey }
 import ./languages { add_language }
@@ -168,6 +168,36 @@ test "a journey's drawing has nothing to scroll down to" with test_tabs {
     tab.scroll_by(map, 0.0, 100.0)
     wait(1s)
     expect tab.bounding_box(dot).y - tab.bounding_box(map).y == depth
+  })
+}
+
+test "a long journey's switches can be seen without scrolling sideways" with test_tabs {
+  set_time_limit(2m)
+  width = each(1280, 390)
+  play(() => {
+    admin = with_sample()
+    ids = ["Home", "Search", "UPI payment"].map(name => screen_named(admin, name).id)
+    steps = Steps.of(List.filled_by(38, i => ids[i % 2]) + [ids[2], ids[0]]) else panic("40 fit")
+    (journey, bengali) = (add_journey(admin, "Browse", steps), language_named(admin, "Bengali"))
+    tab = admin.open_tab("/")
+    tab.resize(width, 800)
+    for address in ["/languages/{bengali}", "/journeys/{journey}"] {
+      tab.visit(address)
+      map: Text = ".map[aria-label='Browse in Bengali']"
+      expect tab.texts(css("{map} .from-english .name")) == ["UPI payment"]
+      (frame, name, dot) = (
+        tab.bounding_box(css(map)),
+        tab.bounding_box(css("{map} .from-english .name")),
+        tab.bounding_box(css("{map} .from-english .dot")),
+      )
+
+      switches = tab.bounding_boxes(css("{map} .switch"))
+      expect switches.size == 2 and switches.all(it => it.overlaps(dot))
+      expect frame.x + frame.width <= F64(width)
+      for part in switches + [name] {
+        expect frame.x <= part.x and part.x + part.width <= frame.x + frame.width
+      }
+    }
   })
 }
 
