@@ -201,6 +201,47 @@ test "a long journey's switches can be seen without scrolling sideways" with tes
   })
 }
 
+test "every stop and switch is in sight and in its lane, at any length and width" with test_tabs {
+  set_time_limit(3m)
+  width = each(320, 390, 700, 960, 1280)
+  play(() => {
+    admin = signed_in("admin")
+    (tamil, longest) = (add_language(admin, "Tamil"), Name.of("Pay now ".repeat(8)[..60]))
+    screens = [add_screen(admin, "Cart"), add_screen(admin, longest else panic("60 fit"))]
+    new_lead("meena", tamil).send(Server.readiness.set_ready(tamil, [screens[0]], true))
+
+    // Each step but the first is a switch.
+    lengths = [2, 7, 9, 10, 11, 21, 39, 40]
+    for length in lengths {
+      steps = Steps.of(List.filled_by(length, i => screens[i % 2])) else panic("40 fit")
+      _ = add_journey(admin, Name.of("{length} steps") else panic("it's short"), steps)
+    }
+
+    tab = open_language(admin, "Tamil")
+    tab.resize(width, 800)
+    expect not tab.overflows_horizontally(css("html"))
+    for length in lengths {
+      map: Text = ".map[aria-label='{length} steps in Tamil']"
+      (frame, labels) = (tab.bounding_box(css(map)), tab.bounding_boxes(css("{map} .lanes span")))
+      [dots, switches, names] = [".dot", ".switch", ".name"].map(
+        part => tab.bounding_boxes(css("{map} {part}"))
+      ) else panic("there are three")
+      expect (dots.size, switches.size) == (length, length - 1)
+      for part in dots + switches + names {
+        expect part.x >= labels[0].x + labels[0].width - 0.5
+        expect part.x + part.width <= frame.x + frame.width + 0.5
+      }
+
+      for step, dot in dots {
+        beside = labels.find_where(it => it.y < dot.y < it.y + it.height) else panic("no label")
+        expect beside % 2 == step % 2
+        expect step == 0
+          or (switches[step - 1].overlaps(dot) and not names[step - 1].overlaps(names[step]))
+      }
+    }
+  })
+}
+
 test "a journey that's wholly in the fallback says so, and isn't complete" with test_tabs {
   play(() => {
     admin = with_sample()
