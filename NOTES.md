@@ -48,6 +48,7 @@ The brief leaves these open. Each says what the app does today.
 - English is always ready. It's the fallback until a lead names another.
 - A name is saved as it was typed. If an earlier release saved two screens or journeys that read the same, neither can be edited until one is renamed or deleted. A language's name is only checked when it changes.
 - A journey has 1 to 40 steps, and may visit a screen more than once.
+- A journey's drawing never scrolls sideways, so every switch is in sight. One of more than 10 steps goes on in further rows.
 - A journey that's being added or edited is kept on that device until it's saved or canceled, even through a sign-out. Only the same account sees it.
 - Among screens that would complete as many journeys, the one that's in more journeys ranks first, and then they go by name. That ignores the capitals A to Z, and spaces at either end.
 - A journey that's wholly in one wrong language says so, as in "All in English", in place of "0 switches".

@@ -49,7 +49,7 @@ Nothing is saved if one of these is false.
 - That visitors see nothing, and that only managers see email addresses.
 - That names read the same whatever their capitals, spacing and invisible characters. Letters that look alike in different scripts still count as different.
 - That an edit or a deletion from a page that's behind is refused, and that a change that's still being saved only shows in its own language.
-- That a journey's form keeps its unsaved steps, that the keyboard reaches a launch date, and that long names fit.
+- That a journey's form keeps its unsaved steps, that the keyboard reaches a launch date, that long names fit, and that every switch is in sight at widths from 320 to 1280 pixels.
 - What happens with two people at once, a lost reply, a crash or a failing disk. The gate tries some races in only about ten orders, and `stet test FILE --for 2m` tries thousands.
 - A board of 500 screens, 100 journeys and 22 languages, on the built server (`stet test --scripts`). Each page fetches the whole board after every change, so it isn't meant for much more than that.
 
@@ -58,7 +58,7 @@ Nothing is saved if one of these is false.
 - src/ is the server. Start with state.stet, rules.stet and access.stet. history_rules.stet and validity.stet have the longer rules, and names.stet says when two names read the same. No table is private, since everyone who is invited may see the whole board. The tests of the pages are here too.
 - site/src/ has a file for each page, and route_map.stet draws a journey.
 
-The pages use Stet's tables, sortable lists, tabs, dialogs, menus, toasts, tooltips and comboboxes. They leave out extra/zoomable, since a journey is one row of text that only needs to scroll sideways, and extra/panes, since the ranking has no need to be resized. An area or a language's name is suggested by the browser's own `<datalist>` and not a combobox, since those are plain text fields in which anything may be typed.
+The pages use Stet's tables, sortable lists, tabs, dialogs, menus, toasts, tooltips and comboboxes. They leave out extra/zoomable, since a journey's drawing wraps to fit its page, and extra/panes, since the ranking has no need to be resized. An area or a language's name is suggested by the browser's own `<datalist>` and not a combobox, since those are plain text fields in which anything may be typed.
 
 ## Putting it online
 For a hosting service, run `stet release --verify --target x86_64-linux-gnu` and then `stet deploy docker`, which adds a Dockerfile and out/backup. Ship everything in out/, and give it these settings. `stet doc DEPLOY BACKUPS` has the rest.

@@ -4,16 +4,15 @@
 .verdict small { flex: none }
 .verdict .badge { flex: initial; white-space: normal }
 
-.map { position: relative; display: flex; overflow-x: auto }
-.lanes { position: sticky; left: 0; z-index: 2; flex: none; width: 4.4rem; background: var(--card) }
+.map { container-type: inline-size; display: grid; grid-template-columns: 4.4rem minmax(0, 1fr); row-gap: 0.75rem }
 .lanes span {
   display: block; overflow: hidden; text-overflow: ellipsis; white-space: nowrap;
   color: color-mix(in oklab, var(--source) 65%, var(--foreground)); font-size: 0.75rem; font-weight: 600; line-height: var(--lane-height);
 }
 
-ol { flex: 1; display: grid; grid-auto-flow: column; grid-auto-columns: minmax(4.6rem, 1fr); margin: 0; padding: 0; list-style: none }
-.stop { margin: 0; text-align: center }
-.stop .sr-only { top: 0 }  /* Below the name, it would give the map a scrollbar. */
+ol { display: grid; grid-template-columns: repeat(var(--columns), minmax(0, 1fr)); margin: 0; padding: 0; list-style: none }
+.stop { position: relative; margin: 0; text-align: center }
+.stop .sr-only { top: 0 }  /* Below the name, it would stick out of the map. */
 
 /* A hairline runs along the middle of each lane. */
 .track {
@@ -22,6 +21,7 @@ ol { flex: 1; display: grid; grid-auto-flow: column; grid-auto-columns: minmax(4
 }
 
 .link { position: absolute; top: 0; left: -50%; width: 100%; height: 100%; max-width: none }
+.stop:first-child .link { left: 0; width: 50% }  /* It comes from the end of the row above. */
 .link path { fill: none; stroke: var(--source); stroke-width: 4; vector-effect: non-scaling-stroke }
 .switch path { stroke: var(--switch); stroke-width: 2.5; stroke-dasharray: 5 3 }
 
@@ -40,8 +40,10 @@ ol { flex: 1; display: grid; grid-auto-flow: column; grid-auto-columns: minmax(4
 
 @media (prefers-reduced-motion: reduce) { .dot { transition: none } }
 
-/* On a phone the names run downward, so that a whole journey fits without scrolling. */
+/* Where the stops are close together, the names run downward. */
 @media (max-width: 40rem) {
-  ol { grid-auto-columns: minmax(1.5rem, 1fr) }
-  .name { display: inline-block; max-height: 7.5rem; padding: 0.25rem 0 0; writing-mode: vertical-rl; text-align: start }
+  .name { display: inline-block; padding: 0.25rem 0 0; writing-mode: vertical-rl; text-align: start }
+}
+@container (max-width: 46rem) {
+  .crowded .name { display: inline-block; padding: 0.25rem 0 0; writing-mode: vertical-rl; text-align: start }
 }

@@ -1,5 +1,6 @@
 // Draws a journey like a metro line. Each language that the shopper may meet has a lane, each step
-// is a stop in the lane of its language, and each switch is a jump between lanes.
+// is a stop in the lane of its language, and each switch is a jump between lanes. A long journey goes
+// on in further rows, so that no switch is out of sight.
 import icons { Icon }
 import ../../share/board { Board, Journey, Language }
 import ../../share/coverage { Coverage, Source, switches_at }
@@ -16,6 +17,7 @@ pub view RouteMap(
 ) {
   live lanes = lanes_of(language)
   live path = coverage.path(journey)
+  live columns = stops_per_row(@path.size)
 
   <article class="card route">
     <header>
@@ -26,40 +28,53 @@ pub view RouteMap(
         words={wording.verdict(board, language, coverage, journey)}
       />
     </header>
-    <div class="map" tabindex="0" role="group" aria-label="{journey.name} in {language.name}">
-      <div class="lanes" aria-hidden="true">
-        for lane in @lanes {
-          <span class="from-{lane.name}">{lane.shown_in(board, language)}</span>
-        }
-      </div>
-      <ol style.--lane-count="{@lanes.size}">
-        for step, source in @path key step {
-          screen_name = board.screen_name(journey.steps[step])
-          shown_in = source.shown_in(board, language)
-          <li
-            class="stop from-{source.name}"
-            class.previewed={source == :chosen and not language.ready.has(journey.steps[step])}
-            data-tip="{screen_name}, in {shown_in}"
-          >
-            <div class="track">
-              if step > 0 {
-                <Link
-                  lanes={@lanes}
-                  from={@path[step - 1]}
-                  to={source}
-                  is_switch={switches_at(@path, step)}
-                />
-              }
-              <span class="dot" style.--lane="{lane_number(@lanes, source)}"></span>
-            </div>
-            <span class="name">{screen_name}</span>
-            <span class="sr-only">" in {shown_in}"</span>
-          </li>
-        }
-      </ol>
+    <div
+      class="map"
+      class.crowded={@columns > 7}
+      style.--columns="{@columns}"
+      style.--lane-count="{@lanes.size}"
+      role="group"
+      aria-label="{journey.name} in {language.name}"
+    >
+      for first in 0..@path.size by @columns key first {
+        <div class="lanes" aria-hidden="true">
+          for lane in @lanes {
+            <span class="from-{lane.name}">{lane.shown_in(board, language)}</span>
+          }
+        </div>
+        <ol start="{first + 1}">
+          for step in first..min(first + @columns, @path.size) key step {
+            source = @path[step]
+            screen_name = board.screen_name(journey.steps[step])
+            shown_in = source.shown_in(board, language)
+            <li
+              class="stop from-{source.name}"
+              class.previewed={source == :chosen and not language.ready.has(journey.steps[step])}
+              data-tip="{screen_name}, in {shown_in}"
+            >
+              <div class="track">
+                if step > 0 {
+                  <Link
+                    lanes={@lanes}
+                    from={@path[step - 1]}
+                    to={source}
+                    is_switch={switches_at(@path, step)}
+                  />
+                }
+                <span class="dot" style.--lane="{lane_number(@lanes, source)}"></span>
+              </div>
+              <span class="name">{screen_name}</span>
+              <span class="sr-only">" in {shown_in}"</span>
+            </li>
+          }
+        </ol>
+      }
     </div>
   </article>
 }
+
+// Ten stops fit across a phone, and the rows share the steps evenly.
+fn stops_per_row(step_count: Int) -> Int { step_count.ceil_div(step_count.ceil_div(10)) }
 
 fn lanes_of(language: Language) -> List<Source> {
   Source.all.filter(source => source != :fallback or language.fallback is not none)
