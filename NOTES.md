@@ -1,14 +1,7 @@
 # Notes
 
 ## Open questions
-The brief leaves these open. Each says what the app does today.
-
-- **Is there a limit on a history?** No, and it's held in memory. A lead's script that marked and unmarked 500 long names used 110 MB in 1,000 requests. We could limit each person's requests, or drop old entries.
-- **Does a fallback's own fallback count?** No. If Konkani falls back on Marathi, and Marathi on Hindi, a Konkani shopper sees Konkani, Marathi or English, and never Hindi.
-- **Is it a switch when a journey opens in the wrong language?** No. A switch is between two screens in a row. So a journey that's all in English has no switches, and still isn't complete.
-- **May a product manager mark screens ready?** Only for a language that they lead. They can appoint themselves first, and the language's history shows that they did.
-- **Can someone lead two languages, or a language have two leads?** Yes to both.
-- **Who may see the board?** Everyone who has been invited, and nobody else, since launch plans are the company's own business.
+- **Should a lead's mark be refused if their language has just been renamed?** Today it's accepted. Any manager may rename a language that isn't in use, so if Odia becomes Telugu while its lead's first mark is on its way, that mark lands under Telugu. The history shows the rename and then the mark. The same goes for choosing it as a fallback. We could send the name that the lead saw, and refuse the request if it has changed.
 
 ## Rules that always hold
 
@@ -21,7 +14,8 @@ The brief leaves these open. Each says what the app does today.
 | A product manager | See the board, change its screens, journeys and languages, appoint leads, and invite or disable team members |
 | An admin | Do all that a product manager does, give out roles, delete a language in which a screen has ever been ready, and clear the board |
 
-- Only a language's leads can change what's ready in it, or its fallback. No role gets round that, and nobody is appointed and acts as a lead in one change, except in loading the sample.
+- Only those who have been invited see the board.
+- Only a language's leads can change what's ready in it, or its fallback. No role gets round that, so a manager marks screens only as an appointed lead. They may appoint themselves, which the history shows, but nobody is appointed and acts as a lead in one change, except in loading the sample.
 - Only product managers and admins can change the screens, the journeys, the languages or who leads them.
 - Ready screens never come under another language's name unless one of that language's leads renames it, and its history says so. While a language has a screen ready, has a fallback other than English, or is another's fallback, only a manager or admin who already leads it may change its name. Any manager may rename the others, and change any launch date.
 - Only product managers and admins see people's email addresses.
@@ -33,9 +27,9 @@ The brief leaves these open. Each says what the app does today.
 - Only an admin can delete a history that records a screen marked ready. So once a screen has ever been marked ready in a language, only an admin may delete that language.
 
 ### What a shopper sees
-- A screen is in the shopper's language if it's ready in that. Otherwise it's in the fallback if it's ready in that, and otherwise in English.
+- A screen is in the shopper's language if it's ready in that. Otherwise it's in the fallback if it's ready in that, and otherwise in English. A fallback's own fallback isn't followed.
 - A journey is complete only when every one of its screens is ready in the shopper's language. No fallback ever completes one.
-- Each time that a screen is in a different language from the one before it, that's one switch.
+- Each time that a screen is in a different language from the one before it, that's one switch. Opening in the wrong language isn't a switch.
 - The ranking has every screen that isn't ready, and those that would complete the most journeys come first. A screen would complete a journey if it's the only one that the journey lacks, however often the journey visits it.
 
 ### The board hangs together
@@ -56,7 +50,9 @@ The brief leaves these open. Each says what the app does today.
 - If two leads tick and untick the same screen, the later one stands, and the history has both.
 - A preview is only on the page of whoever makes it, and ends when they leave that language's Journeys tab. While it's on, the ranking treats its screens as ready.
 - Areas whose capitals differ are different areas.
-- Renaming a screen keeps its readiness. Deleting a screen or a language deletes its readiness too.
+- Any manager may rename a screen, or delete one that no journey visits, whichever languages it's ready in. Neither adds to a history. Renaming it keeps its readiness. Deleting a screen or a language deletes its readiness too.
+- Someone may lead several languages, and a language may have several leads.
+- A history has no limit.
 - Withdrawing an invitation frees its name. Namesakes who were already saved keep working, and one who hasn't yet accepted can be invited again under that name.
 - Someone who is disabled, or whose invitation is withdrawn, stops leading their languages. What they marked stays.
 - A launch date is optional, and may be in the past. It's counted down to by the reader's calendar until every journey is complete.

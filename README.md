@@ -6,7 +6,7 @@ A launch board for a shopping app's languages. Product managers list the app's s
 
 Open http://127.0.0.1:8081, sign in, and press "Load a sample app". Invite others at People, and appoint leads on each language's page. `stet run` prints each invitation in place of mailing it. The server starts with no settings too, but nobody can sign in until it's been given an admin. Admins can demote or disable each other.
 
-NOTES.md has the rules, and the questions that the brief left open.
+NOTES.md has the rules, and one open question.
 
 ## What's proved
 **For every mutation,** including any that's added later (src/rules.stet):
@@ -45,7 +45,7 @@ Nothing is saved if one of these is false.
 ## What's only tested
 `stet test` needs Node 22.15 or later, and Chromium.
 - That the pages draw those values in the right places, and put them into words. Tests compare the pages with a plain version on generated boards (src/figures.tests), and with answers for the sample that were worked out by hand.
-- That the right people's other changes are accepted and do what was asked, and that the history is sent whole and in order. src/model.tests compares the server with a plain model, on generated requests and crashes.
+- That the right people's other changes are accepted and do what was asked, that each refusal gives its reason, and that the history is sent whole and in order. src/model.tests compares the server with a plain model, on generated requests and crashes.
 - That visitors see nothing, and that only managers see email addresses.
 - That names read the same whatever their capitals, spacing and invisible characters. Letters that look alike in different scripts still count as different.
 - That an edit or a deletion from a page that's behind is refused, and that a change that's still being saved only shows in its own language.
@@ -64,6 +64,8 @@ The pages use Stet's tables, sortable lists, tabs, dialogs, menus, toasts, toolt
 For a hosting service, run `stet release --verify --target x86_64-linux-gnu` and then `stet deploy docker`, which adds a Dockerfile and out/backup. Ship everything in out/, and give it these settings. `stet doc DEPLOY BACKUPS` has the rest.
 - HOST=0.0.0.0 serves other machines, and PORT is 8080 by default. HOSTS lists the names that people call it by, separated by commas, such as notes.example.com or a router's nas.lan or nas.fritz.box. The server refuses any other, apart from an address or a local name such as localhost.
 - STET_BEHIND_PROXY=https says that a proxy in front of it handles TLS. With no proxy, as on a local network, set it to `none`. Passwords and cookies then travel unencrypted.
+- Each language's history is held in memory, and grows without limit. 11,000 single marks took about 8 MB.
+- Once a language has been renamed, a release from before renames were recorded won't start on the data.
 - DATA is the folder that it saves in, which has to be on a disk that lasts. After the first start, set DATA_THERE=1, so that it won't start empty if that disk is missing. Back it up with `out/backup --from FOLDER --to NEW_FOLDER`, and never with cp.
 - ADMIN_EMAIL and ADMIN_PASSWORD add an admin, and ADMIN_NAME says what to call them. Use an address that's yours, since its mail can reset the password. If no admin can sign in, a new address adds another.
 - SMTP is the mail relay's HOST:PORT, and SMTP_LOGIN is user:password@HOST if it needs a login. MAIL_FROM is the sender's address, and SITE_URL is where a mail's links lead. Nobody can be invited without these.
