@@ -44,6 +44,7 @@ export mutation load_sample(edit db: State, edit tx: Tx) {
   for language in sample.languages {
     invariant is_work_of(before, db, tx.user_id)
     invariant only_adds_entries_by(before, db, tx.user_id)
+    invariant db.has_distinct_languages()
     invariant every id: LanguageId {
       if db.languages.row(id) is some(it) { not names.is_english(it.name) }
     }
@@ -85,6 +86,7 @@ fn add_language(
   fallback: LanguageId?,
 ) -> LanguageId {
   claim if succeeds { only_adds_entries_by(old db, db, (old tx).user_id) }
+  claim if succeeds and (old db).has_distinct_languages() { db.has_distinct_languages() }
 
   launch = if language.days_to_launch is some(days) {
     time.date(tx.now).plus_days(days)

@@ -28,7 +28,7 @@ spec fn State.has_real_fallbacks(self) -> Bool {
 }
 
 // No two languages go by the same name, and that includes English.
-spec fn State.has_distinct_languages(self) -> Bool {
+pub spec fn State.has_distinct_languages(self) -> Bool {
   every id: LanguageId {
     if @languages.row(id) is some(language) {
       language.name != "English"
