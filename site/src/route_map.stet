@@ -1,6 +1,6 @@
 // Draws a journey like a metro line. Each language that the shopper may meet has a lane, each step
-// is a stop in the lane of its language, and each switch is a jump between lanes. A long journey goes
-// on in further rows, so that no switch is out of sight.
+// is a stop in the lane of its language, and each switch is a jump between lanes. A long journey
+// goes on in further rows, so that no switch is out of sight.
 import icons { Icon }
 import ../../share/board { Board, Journey, Language }
 import ../../share/coverage { Coverage, Source, switches_at }
