@@ -1,7 +1,7 @@
 # Notes
 
 ## Open questions
-- **Should a lead's mark be refused if their language has just been renamed?** Today it's accepted. Any manager may rename a language that isn't in use, so if Odia becomes Telugu while its lead's first mark is on its way, that mark lands under Telugu. The history shows the rename and then the mark. The same goes for choosing it as a fallback. We could send the name that the lead saw, and refuse the request if it has changed.
+None.
 
 ## Rules that always hold
 
@@ -9,28 +9,47 @@
 | Person | May |
 |-|-|
 | A visitor | Sign in, or ask for a new password. They see nothing of the board, and can't join uninvited |
-| A team member | See the whole board, and try out what a translation would change |
-| A language's lead | Also mark screens ready or not ready in that language, and name its fallback |
-| A product manager | See the board, change its screens, journeys and languages, appoint leads, and invite or disable team members |
-| An admin | Do all that a product manager does, give out roles, delete a language in which a screen has ever been ready, and clear the board |
+| A team member | See the whole board, try out what a translation would change, and see a forecast of what shipping would |
+| A language's lead | Also mark screens and their new wording ready or not ready in that language, and name its fallback |
+| A product manager | See the board, change its screens, journeys and languages, appoint leads, announce, ship or call off new wording, and invite or disable team members |
+| An admin | Do all that a product manager does, give out roles, delete a language in which a screen has ever been ready or prepared, and clear the board |
 
 - Only those who have been invited see the board.
-- Only a language's leads can change what's ready in it, or its fallback. No role gets round that, so a manager marks screens only as an appointed lead. They may appoint themselves, which the history shows, but nobody is appointed and acts as a lead in one change, except in loading the sample.
+- Only a language's leads can change what's ready or prepared in it, or its fallback, apart from what shipping or calling off a change does. No role gets round that, so a manager marks screens only as an appointed lead. They may appoint themselves, which the history shows, but nobody is appointed and acts as a lead in one change, except in loading the sample.
 - Only product managers and admins can change the screens, the journeys, the languages or who leads them.
-- Ready screens never come under another language's name unless one of that language's leads renames it, and its history says so. While a language has a screen ready, has a fallback other than English, or is another's fallback, only a manager or admin who already leads it may change its name. Any manager may rename the others, and change any launch date.
+- Only product managers and admins announce, ship or call off a change.
+- Ready screens never come under another language's name unless one of that language's leads renames it, and its history says so. While a language has a screen ready or prepared, has a fallback other than English, or is another's fallback, only a manager or admin who already leads it may change its name. Any manager may rename the others, and change any launch date.
 - Only product managers and admins see people's email addresses.
 - Nobody is invited under a name that reads the same as someone else's, whether they're active, invited or disabled. Names are compared as for screens. An admin who is added at startup is never refused for their name.
 - An edit, a deletion or a new fallback is refused if someone else has changed the same thing since the person saw it.
-- The history has each change to a language's name, readiness, fallback and leads, apart from readiness that went with a deleted screen. A rename is there with both names, even if only its capitals changed. It has nothing that didn't happen.
+- The history has each change to a language's name, readiness, fallback and leads, apart from marks that went with a deleted screen. A mark of new wording is told apart from an ordinary one. A rename is there with both names, even if only its capitals changed. It has nothing that didn't happen.
+- Shipping adds one entry, by whoever shipped, to each language where one of its screens was ready or prepared. It says which of those are now ready and which out of date. Calling off adds one wherever that change was prepared, and announcing adds none.
 - Nobody can rewrite a language's history, or add to it from someone else's account. It goes only when the language is deleted.
 - A history's entry always shows the author's name that it first showed, so someone's name can't be changed once they've written one.
-- Only an admin can delete a history that records a screen marked ready. So once a screen has ever been marked ready in a language, only an admin may delete that language.
+- Only an admin can delete a history that records a screen marked ready, in its current wording or a new one. So once that has ever happened in a language, only an admin may delete that language.
 
 ### What a shopper sees
 - A screen is in the shopper's language if it's ready in that. Otherwise it's in the fallback if it's ready in that, and otherwise in English. A fallback's own fallback isn't followed.
 - A journey is complete only when every one of its screens is ready in the shopper's language. No fallback ever completes one.
 - Each time that a screen is in a different language from the one before it, that's one switch. Opening in the wrong language isn't a switch.
 - The ranking has every screen that isn't ready, and those that would complete the most journeys come first. A screen would complete a journey if it's the only one that the journey lacks, however often the journey visits it.
+
+### New wording
+A *change* is new wording for one screen. It *waits* from when it's announced until it's shipped or called off. A language has *prepared* it once a lead has marked it ready there.
+
+- A screen is ready in a language only if one of its leads marked that very wording ready.
+- Nothing that shoppers see changes until new wording ships. If nothing else has changed, the board then shows exactly what was forecast.
+- A screen has one waiting change at most. Its note has up to 200 characters, and something that can be seen.
+- New wording is marked independently of the current wording. Calling a change off discards its marks, and one that's announced again is a different change.
+- A screen is *at risk* in a language while it's ready there and its waiting wording isn't.
+- The picked changes ship together, all or none, even if some languages aren't prepared. Each screen is then ready in exactly the languages that prepared it.
+- Where a screen stops being ready by shipping, it's *out of date* until it's next ready there. That counts as not ready everywhere, for fallbacks and the ranking too.
+
+### When a page is behind
+Each of these is refused whole, with its reason.
+- Marking a wording ready or not ready once it has been replaced or called off, or marking new wording that has since shipped.
+- Shipping or calling off a change that's no longer waiting, or whose screen's marks, for either wording, differ from what the manager saw.
+- A mark or a choice of fallback, if a language that it names has been renamed since the lead saw it, even if it has been renamed back.
 
 ### The board hangs together
 - Every step of a journey is a screen on the board, so a screen can't be deleted while a journey visits it.
@@ -46,11 +65,14 @@
 - A journey that's being added or edited is kept on that device until it's saved or canceled, even through a sign-out. Only the same account sees it.
 - Among screens that would complete as many journeys, the one that's in more journeys ranks first, and then they go by name. That ignores the capitals A to Z, and spaces at either end.
 - A journey that's wholly in one wrong language says so, as in "All in English", in place of "0 switches".
-- A language's card leaves off its count of switches when that's zero and some journey is incomplete.
+- A language's card leaves off its count of switches when that's zero and some journey is incomplete. Its page then shows a dash.
+- A language's card and page count its screens at risk and out of date, leaving off a zero.
+- The checklist and the ranking label a screen that's out of date, with the note of its latest shipped change.
+- The Changes page lists the waiting changes, oldest first. A forecast gives each language's complete journeys and switches, now and afterwards, and names each journey that would stop being complete.
 - If two leads tick and untick the same screen, the later one stands, and the history has both.
 - A preview is only on the page of whoever makes it, and ends when they leave that language's Journeys tab. While it's on, the ranking treats its screens as ready.
 - Areas whose capitals differ are different areas.
-- Any manager may rename a screen, or delete one that no journey visits, whichever languages it's ready in. Neither adds to a history. Renaming it keeps its readiness. Deleting a screen or a language deletes its readiness too.
+- Any manager may rename a screen, or delete one that no journey visits, whichever languages it's ready in. Neither adds to a history. Renaming it keeps its readiness, its change and its labels. Deleting a screen or a language, or clearing the board, leaves none of their marks, changes or labels behind.
 - Someone may lead several languages, and a language may have several leads.
 - A history has no limit.
 - Withdrawing an invitation frees its name. Namesakes who were already saved keep working, and one who hasn't yet accepted can be invited again under that name.

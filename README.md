@@ -6,7 +6,7 @@ A launch board for a shopping app's languages. Product managers list the app's s
 
 Open http://127.0.0.1:8081, sign in, and press "Load a sample app". Invite others at People, and appoint leads on each language's page. `stet run` prints each invitation in place of mailing it. The server starts with no settings too, but nobody can sign in until it's been given an admin. Admins can demote or disable each other.
 
-NOTES.md has the rules, and one open question.
+NOTES.md has the rules.
 
 ## What's proved
 **For every mutation,** including any that's added later (src/rules.stet):
