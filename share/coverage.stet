@@ -137,6 +137,17 @@ pub fn Coverage.switch_count(self, journeys: [Journey]) -> Int {
   journeys.sum(journey => @switches(journey))
 }
 
+// None is for a count that would mislead. A journey that's wholly in the wrong language has no
+// switches, which isn't good news.
+pub fn Coverage.switches_to_show(self, journeys: [Journey]) -> Int? {
+  claim result is none or result == @switch_count(journeys)
+  claim (result is none)
+    == (@switch_count(journeys) == 0 and @complete_count(journeys) < journeys.size)
+
+  count = @switch_count(journeys)
+  if count > 0 or @complete_count(journeys) == journeys.size { count } else { none }
+}
+
 // ## What must never happen
 
 // Nobody is told that a journey is complete while a shopper would meet another language on it.

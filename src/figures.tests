@@ -117,10 +117,14 @@ fn Plan.verdict(self, tongue: Tongue, trip: Trip) -> Text {
   if count == 0 { "All in {@shown_in(tongue, trip.first)}" } else { switches_text(count) }
 }
 
+fn Plan.hides_switches(self, tongue: Tongue) -> Bool {
+  @all_switches(tongue) == 0 and @trips.any(trip => @to_go(tongue, trip) > 0)
+}
+
 // The line of figures on a language's card.
 fn Plan.counts(self, tongue: Tongue) -> Text {
   ready: Text = "{@ready(tongue).size} of 4 screens ready"
-  if @all_switches(tongue) == 0 and @trips.any(trip => @to_go(tongue, trip) > 0) { return ready }
+  if @hides_switches(tongue) { return ready }
   "{switches_text(@all_switches(tongue))} · {ready}"
 }
 
@@ -172,8 +176,9 @@ test "a language's journeys, ranking and preview agree with the plain version" (
   play(() => {
     tab = open_language(plan.save(), tongue.title)
     (complete, switches) = (plan.complete(tongue), plan.all_switches(tongue))
+    shown_switches: Text = if plan.hides_switches(tongue) { "—" } else { "{switches}" }
     expect tab.texts(css(".stats dd"))
-      == ["{complete} of 4", "{switches}", "{plan.ready(tongue).size} of 4"]
+      == ["{complete} of 4", shown_switches, "{plan.ready(tongue).size} of 4"]
     expect tab.is_visible("Every journey complete") == (complete == 4)
     expect tab.texts(css(".stop")) == plan.trips.flat_map(
       trip => trip.steps().map(spot => "{spot.title} in {plan.shown_in(tongue, spot)}")
@@ -235,7 +240,7 @@ test "the board, the screens and the fallbacks agree with the plain version" wit
 }
 
 // Few drawn boards have no switches. With a journey for each screen, these never have any.
-test "a card only reads \"0 switches\" when every journey is complete" with test_tabs {
+test "a card or a page only has 0 switches when every journey is complete" with test_tabs {
   set_time_limit(2m)
   (ready_count, fallback) = (each(0, 3, 4), each(Tongue.tamil, Tongue.hindi))
   var plan = drawn_plan(0)
@@ -246,8 +251,11 @@ test "a card only reads \"0 switches\" when every journey is complete" with test
 
   plan.launches[0].fallback = fallback
   play(() => {
-    counts = plan.save().open_tab("/").texts(css(".counts"))
+    tab = plan.save().open_tab("/")
+    counts = tab.texts(css(".counts"))
     expect counts == Tongue.all.map(it => plan.counts(it))
     expect counts[0].contains("switch") == (ready_count == 4)
+    tab.click(css(".language-card h2 a", text: "Tamil"))
+    expect tab.texts(css(".stats dd"))[1] == if ready_count == 4 { "0" } else { "—" }
   })
 }

@@ -249,7 +249,7 @@ test "a journey that's wholly in the fallback says so, and isn't complete" with 
     new_lead("bijay", odia).send(first_fallback(odia, language_named(admin, "Hindi")))
     tab = open_language(admin, "Odia")
     expect tab.texts(css(".verdict .badge")) == List<Text>.filled(8, "All in Hindi")
-    expect tab.texts(css(".stats dd")) == ["0 of 8", "0", "0 of 18"]
+    expect tab.texts(css(".stats dd")) == ["0 of 8", "—", "0 of 18"]
   })
 }
 

@@ -9,7 +9,7 @@ pub view LanguageCard(board: Board, language: Language, is_mine: Bool) {
   live coverage = Coverage.of(board, language)
   live complete = @coverage.complete_count(board.journeys)
   live total = board.journeys.size
-  live switches = @coverage.switch_count(board.journeys)
+  live switches = @coverage.switches_to_show(board.journeys)
   live next = ranking.rank(@coverage, board.screens, board.journeys).first()
 
   <li class="card language-card">
@@ -22,8 +22,7 @@ pub view LanguageCard(board: Board, language: Language, is_mine: Bool) {
       for i in 0..@total { <span class.filled={i < @complete}></span> }
     </div>
     <p class="counts muted">
-      // A journey that's wholly in the wrong language has no switches, which isn't good news.
-      if @switches > 0 or @complete == @total { "{wording.switches(@switches)} · " }
+      if @switches is some(count) { "{wording.switches(count)} · " }
       "{language.ready.size} of {wording.screens(board.screens.size)} ready"
     </p>
     <p class="next">

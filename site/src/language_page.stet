@@ -75,7 +75,12 @@ view Figures(board: Board, coverage: Coverage) {
       <dt>"Journeys complete"</dt>
       <dd>"{coverage.complete_count(board.journeys)} of {board.journeys.size}"</dd>
     </div>
-    <div><dt>"Language switches"</dt><dd>"{coverage.switch_count(board.journeys)}"</dd></div>
+    <div>
+      <dt>"Language switches"</dt>
+      <dd>
+        if coverage.switches_to_show(board.journeys) is some(count) { "{count}" } else { "—" }
+      </dd>
+    </div>
     <div><dt>"Screens ready"</dt><dd>"{coverage.ready.size} of {board.screens.size}"</dd></div>
   </dl>
 }
