@@ -26,10 +26,18 @@ pub data Teammate { key id: Text, name: Text }
 pub data Language {
   key id: LanguageId,
   name: Name,
+  renames: Int = 0,
   launch: time.Date? = none,
   leads: List<Teammate> = [],
   ready: Set<ScreenId> = Set(),
   fallback: LanguageId? = none,  // None means English.
+}
+
+// A language as a lead saw it. The count tells when it has been renamed, and then renamed back.
+pub data NamedLanguage { id: LanguageId, name: Name, renames: Int }
+
+pub fn Language.named(self) -> NamedLanguage {
+  NamedLanguage { id: @id, name: @name, renames: @renames }
 }
 
 pub data Board {

@@ -8,7 +8,7 @@ import ./languages { add_language }
 import ./leads
 import ./main { play }
 import ./people { id_of, invited }
-import ./readiness { first_fallback }
+import ./readiness { fall_back, mark }
 import ./screens { add_screen }
 import ./setup
 
@@ -69,6 +69,9 @@ fn set_up_users(name: Str) -> Customer {
   ((clerk, _), (leaver, leaver_id)) =
     (invited("clerk-{name}", :manager), invited("left-{name}", :manager))
 
+  // The test needs a screen that's in no journey, to try deleting.
+  _ = add_screen(admin, "Spare of {name}")
+
   // Each of the two users leads a language, so the test also tries each on the other's.
   (language, screen) =
     (add_language(admin, "Language of {name}"), add_screen(admin, "Screen of {name}"))
@@ -77,8 +80,8 @@ fn set_up_users(name: Str) -> Customer {
     admin.send(Server.leads.appoint(language, lead_id))
   }
 
-  user.send(Server.readiness.set_ready(language, [screen], true))
-  user.send(first_fallback(language, add_language(admin, "Fallback of {name}")))
+  mark(user, language, [screen], true)
+  fall_back(user, language, add_language(admin, "Fallback of {name}"))
 
   Customer {
     people: [user],

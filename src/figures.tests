@@ -10,7 +10,7 @@ import ./languages { add_language }
 import ./leads
 import ./main { play }
 import ./people { id_of }
-import ./readiness { first_fallback }
+import ./readiness { fall_back, mark }
 import ./screens { add_screen }
 import ./setup { open_language }
 
@@ -70,10 +70,8 @@ fn Plan.save(self) -> TestClient {
   for at, id in language_ids {
     (launch, ready) = (@launches[at], @ready(Tongue.all[at]).map(spot => screen_ids[Int(spot)]))
     admin.send(Server.leads.appoint(id, id_of(admin, "admin")))
-    admin.send(Server.readiness.set_ready(id, ready, true))
-    if Int(launch.fallback) != at {
-      admin.send(first_fallback(id, language_ids[Int(launch.fallback)]))
-    }
+    mark(admin, id, ready, true)
+    if Int(launch.fallback) != at { fall_back(admin, id, language_ids[Int(launch.fallback)]) }
   }
 
   admin

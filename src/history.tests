@@ -5,7 +5,7 @@ import ./languages { add_language }
 import ./leads { new_lead }
 import ./main { play }
 import ./people { id_of }
-import ./readiness { first_fallback }
+import ./readiness { fall_back, mark }
 import ./screens { add_screen, screen_named }
 import ./setup { Team, language_named, open_language, team_with_sample }
 
@@ -23,12 +23,10 @@ test "the history says who changed what, and leaves out what changed nothing" wi
     (cart, pay) = (add_screen(admin, "Cart"), add_screen(admin, "Pay"))
     (meena, _) = (new_lead("meena", tamil), new_lead("ravi", hindi))
     admin.send(Server.leads.appoint(tamil, id_of(admin, "meena")))
-    for _ in 0..2 {
-      meena.send(Server.readiness.set_ready(tamil, [cart, pay, cart], true))
-    }
+    for _ in 0..2 { mark(meena, tamil, [cart, pay, cart], true) }
 
-    meena.send(Server.readiness.set_ready(tamil, [pay], false))
-    meena.send(first_fallback(tamil, hindi))
+    mark(meena, tamil, [pay], false)
+    fall_back(meena, tamil, hindi)
     for name in ["meena", "ravi"] {
       admin.send(Server.people.set_disabled(id_of(admin, name), true))
     }
@@ -51,7 +49,7 @@ test "an entry keeps its author's name, whatever a manager does to their account
     Team { kiran, meena, .. } = team_with_sample()
     (tamil, meena_id) = (language_named(kiran, "Tamil"), id_of(kiran, "Meena"))
     kiran.send(Server.leads.appoint(tamil, meena_id))
-    meena.send(Server.readiness.set_ready(tamil, [screen_named(meena, "UPI payment").id], true))
+    mark(meena, tamil, [screen_named(meena, "UPI payment").id], true)
     kiran.send(Server.people.set_disabled(meena_id, each(false, true)))
 
     renaming = Server.people.invite("Kavya", "meena@example.com", :member)
@@ -66,9 +64,7 @@ test "older entries start where the newer ones end" with test_tabs {
     admin = signed_in("admin")
     (tamil, cart) = (add_language(admin, "Tamil"), add_screen(admin, "Cart"))
     meena = new_lead("meena", tamil)
-    for i in 0..31 {
-      meena.send(Server.readiness.set_ready(tamil, [cart], i % 2 == 0))
-    }
+    for i in 0..31 { mark(meena, tamil, [cart], i % 2 == 0) }
 
     tab = open_language(meena, "Tamil")
     tab.click("History")

@@ -28,13 +28,15 @@ export mutation update(
   access.check_may_plan(tx)
   saved = access.language(db, id)
   details = change.over(LanguageDetails { name: saved.name, launch: saved.launch })
+  var renames = saved.renames
   if details.name != saved.name {
     access.check_may_rename(db, tx, id)
     check_name(db, id, details.name)
     history.record(edit db, edit tx, id, :renamed(saved.name, details.name))
+    renames += 1
   }
 
-  db.languages.put(id, state.Language { name: details.name, launch: details.launch })
+  db.languages.put(id, state.Language { name: details.name, launch: details.launch, renames })
   details
 }
 

@@ -7,10 +7,10 @@ import ./history { history_of }
 import ./leads { new_lead }
 import ./main { play }
 import ./people { id_of, invited }
-import ./readiness { first_fallback }
+import ./readiness { fall_back, mark, marking }
 import ./roles { Role }
 import ./screens { add_screen }
-import ./setup { Team, language_named, open_language, team_with_sample }
+import ./setup { Team, board_of, language_named, open_language, team_with_sample }
 
 with scenarios
 
@@ -88,7 +88,7 @@ fn change_details(person: TestClient, id: LanguageId, name: Name, launch: time.D
   _ = person.send(Server.languages.update(id, Edit.of(was, LanguageDetails { name, launch })))
 }
 
-fn rename(person: TestClient, id: LanguageId, name: Name) {
+pub fn rename(person: TestClient, id: LanguageId, name: Name) {
   change_details(person, id, name, language_of(person, id).launch)
 }
 
@@ -117,7 +117,7 @@ test "any manager renames a language until another falls back on it" with test_t
     rename(kiran, odia, "Oriya")
     expect history_of(priya, odia) == ["Kiran renamed Odia to Oriya"]
 
-    priya.send(first_fallback(language_named(priya, "Bengali"), odia))
+    fall_back(priya, language_named(priya, "Bengali"), odia)
     expect rename(kiran, odia, "Odia") fails e
       and e.message.starts_with("Bengali falls back on Oriya, so only")
     kiran.send(Server.leads.appoint(odia, id_of(kiran, "Kiran")))
@@ -151,7 +151,7 @@ test "a manager whose rename is refused is told why, and what to do" with test_t
     Team { priya, kiran, meena } = team_with_sample()
     odia = language_named(priya, "Odia")
     priya.send(Server.leads.appoint(odia, id_of(priya, "Meena")))
-    meena.send(first_fallback(odia, language_named(priya, "Hindi")))
+    fall_back(meena, odia, language_named(priya, "Hindi"))
 
     (name, why) = each(("Tamil", "Tamil has screens ready"), ("Odia", "Odia falls back on Hindi"))
     tab = open_language(kiran, name)
@@ -165,16 +165,17 @@ test "a manager whose rename is refused is told why, and what to do" with test_t
   })
 }
 
-test "a rename that races with a lead's first mark is refused, unless it comes first" {
+test "of a rename and a lead's first mark that race, the second is refused" {
   play(() => {
     (kiran, _) = invited("kiran", :manager)
     (odia, cart) = (add_language(kiran, "Odia"), add_screen(kiran, "Cart"))
     meena = new_lead("meena", odia)
     change = Edit.of(LanguageDetails { name: "Odia" }, LanguageDetails { name: "Telugu" })
+    first_mark = marking(board_of(meena), odia, [cart], true)
     statuses = simulate(only: [], () => tasks.map_index(2, i => if i == 0 {
       kiran.post_call(Server.languages.update(odia, change)).status()
     } else {
-      meena.post_call(Server.readiness.set_ready(odia, [cart], true)).status()
+      meena.post_call(first_mark).status()
     }))
 
     newest_first = kiran.send(Server.history.page(odia, "")).entries.map(it => it.what)
@@ -182,7 +183,7 @@ test "a rename that races with a lead's first mark is refused, unless it comes f
       == if language_of(kiran, odia).name == "Odia" {
         ([403, 200], [:marked_ready(["Cart"]), :appointed("meena")])
       } else {
-        ([200, 200], [:marked_ready(["Cart"]), :renamed("Odia", "Telugu"), :appointed("meena")])
+        ([200, 400], [:renamed("Odia", "Telugu"), :appointed("meena")])
       }
   })
 }
@@ -216,7 +217,7 @@ test "only an admin deletes a language in which a screen has ever been ready" {
 
     tamil = language_named(kiran, "Tamil")
     kiran.send(Server.leads.appoint(tamil, id_of(kiran, "Kiran")))
-    kiran.send(Server.readiness.set_ready(tamil, language_of(kiran, tamil).ready.keys(), false))
+    mark(kiran, tamil, language_of(kiran, tamil).ready.keys(), false)
     expect language_of(kiran, tamil).ready.is_empty()
     expect delete_named(kiran, "Tamil") fails e and e.kind is :forbidden
 

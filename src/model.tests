@@ -200,11 +200,16 @@ fn send(client: TestClient, user_ids: [Text], request: Request) -> Reply {
   match request {
     :mark(tongue, spots, is_ready) => {
       ids = spots.map(spot => screen_for(board, spot).id)
-      client.post_call(Server.readiness.set_ready(language_for(board, tongue).id, ids, is_ready))
+      client.post_call(
+        Server.readiness.set_ready(language_for(board, tongue).named(), ids, is_ready)
+      )
     }
     :fall_back(tongue, other) => {
-      (language, id) = (language_for(board, tongue), other.map(it => language_for(board, it).id))
-      client.post_call(Server.readiness.set_fallback(language.id, Seen.of(language.fallback), id))
+      (language, to) =
+        (language_for(board, tongue), other.map(it => language_for(board, it).named()))
+      client.post_call(
+        Server.readiness.set_fallback(language.named(), Seen.of(language.fallback), to)
+      )
     }
     :appoint(tongue, lead) =>
       client.post_call(Server.leads.appoint(language_for(board, tongue).id, user_ids[Int(lead)]))

@@ -30,6 +30,7 @@ pub spec fn is_as_saved(db: State, board: Board) -> Bool {
 spec fn is_language_as_saved(db: State, language: Language, saved: state.Language) -> Bool {
   id = language.id
   language.name == saved.name
+    and language.renames == saved.renames
     and language.launch == saved.launch
     and language.fallback == db.fallbacks.row(id)
     and (every screen: ScreenId { language.ready.has(screen) == db.ready.has((id, screen)) })
@@ -65,6 +66,7 @@ pub fn shown_language(db: State, id: LanguageId, saved: state.Language) -> Langu
   Language {
     id,
     name: saved.name,
+    renames: saved.renames,
     launch: saved.launch,
     leads: lead_ids.map(user_id => Teammate { id: user_id, name: account.name_of(db, user_id) }),
     ready: Set.of(db.ready.all().under(id).keys().map(key => key.1)),

@@ -8,7 +8,7 @@ import ./languages { add_language }
 import ./leads { new_lead }
 import ./main { play }
 import ./people { id_of, invited }
-import ./readiness { first_fallback }
+import ./readiness { fall_back, mark }
 import ./screens { add_screen, screen_named }
 import ./setup { language_named, open_language, with_sample }
 
@@ -57,7 +57,7 @@ test "a team member's board follows a lead's work, and has no buttons for planni
     expect not tab.is_visible("Load a sample app") and not tab.is_visible("Add a language")
     admin = with_sample()
     payment = screen_named(admin, "Payment options").id
-    admin.send(Server.readiness.set_ready(language_named(admin, "Marathi"), [payment], true))
+    mark(admin, language_named(admin, "Marathi"), [payment], true)
     expect becomes_true(15s, () => tab.is_visible("5 of 8 journeys complete"))
     expect not tab.is_visible("Yours")
   })
@@ -208,7 +208,7 @@ test "every stop and switch is in sight and in its lane, at any length and width
     admin = signed_in("admin")
     (tamil, longest) = (add_language(admin, "Tamil"), Name.of("Pay now ".repeat(8)[..60]))
     screens = [add_screen(admin, "Cart"), add_screen(admin, longest else panic("60 fit"))]
-    new_lead("meena", tamil).send(Server.readiness.set_ready(tamil, [screens[0]], true))
+    mark(new_lead("meena", tamil), tamil, [screens[0]], true)
 
     // Each step but the first is a switch.
     lengths = [2, 7, 9, 10, 11, 21, 39, 40]
@@ -246,7 +246,7 @@ test "a journey that's wholly in the fallback says so, and isn't complete" with 
   play(() => {
     admin = with_sample()
     odia = language_named(admin, "Odia")
-    new_lead("bijay", odia).send(first_fallback(odia, language_named(admin, "Hindi")))
+    fall_back(new_lead("bijay", odia), odia, language_named(admin, "Hindi"))
     tab = open_language(admin, "Odia")
     expect tab.texts(css(".verdict .badge")) == List<Text>.filled(8, "All in Hindi")
     expect tab.texts(css(".stats dd")) == ["0 of 8", "—", "0 of 18"]
@@ -418,8 +418,8 @@ test "nothing spills out of a page or a drawing, even with the longest names" wi
       long.map(name => add_screen(admin, name, area: Area.of(name[..30]) else panic("30 fit")))
     _ = add_journey(admin, long[0], [screens[0], screens[1]])
     for id in languages { admin.send(Server.leads.appoint(id, id_of(admin, "admin"))) }
-    admin.send(Server.readiness.set_ready(languages[0], screens, true))
-    admin.send(first_fallback(languages[1], languages[0]))
+    mark(admin, languages[0], screens, true)
+    fall_back(admin, languages[1], languages[0])
 
     tab = admin.open_tab("/")
     tab.resize(width, 800)

@@ -1,20 +1,43 @@
 import calls { ExportCall }
 import tasks
 import test_tabs { css }
-import server/scenarios { anonymous, becomes_true, kill, start, wait }
-import ../share/board { LanguageId, ScreenId }
+import server/scenarios { TestClient, anonymous, becomes_true, kill, start, wait }
+import ../share/board { Board, LanguageId, Name, ScreenId }
 import ./account { signed_in }
-import ./languages { add_language, language_of }
+import ./languages { add_language, language_of, rename }
 import ./leads { new_lead }
 import ./main { play }
 import ./people { id_of, invited }
 import ./screens { add_screen, screen_named }
-import ./setup { language_named, open_language, with_sample }
+import ./setup { Team, board_of, language_named, open_language, team_with_sample, with_sample }
 
 with scenarios
 
-pub fn first_fallback(language_id: LanguageId, fallback: LanguageId) -> ExportCall<()> {
-  Server.readiness.set_fallback(language_id, Seen<LanguageId?>.of(none), fallback)
+pub fn named(page: Board, id: LanguageId) -> NamedLanguage {
+  page.language(id)?.named() else NamedLanguage { id, name: "Gone", renames: 0 }
+}
+
+// These two are requests from a page that has this board.
+pub fn marking(
+  page: Board,
+  id: LanguageId,
+  screen_ids: [ScreenId],
+  is_ready: Bool,
+) -> ExportCall<()> {
+  Server.readiness.set_ready(named(page, id), screen_ids, is_ready)
+}
+
+fn first_fallback(page: Board, id: LanguageId, fallback: LanguageId) -> ExportCall<()> {
+  Server.readiness.set_fallback(named(page, id), Seen<LanguageId?>.of(none), named(page, fallback))
+}
+
+// These two send them from a fresh page.
+pub fn mark(lead: TestClient, id: LanguageId, screen_ids: [ScreenId], is_ready: Bool) {
+  lead.send(marking(board_of(lead), id, screen_ids, is_ready))
+}
+
+pub fn fall_back(lead: TestClient, id: LanguageId, fallback: LanguageId) {
+  lead.send(first_fallback(board_of(lead), id, fallback))
 }
 
 test "nobody but a language's lead changes its readiness or its fallback" {
@@ -22,7 +45,8 @@ test "nobody but a language's lead changes its readiness or its fallback" {
     admin = signed_in("admin")
     (tamil, hindi) = (add_language(admin, "Tamil"), add_language(admin, "Hindi"))
     (meena, cart) = (new_lead("meena", tamil), add_screen(admin, "Cart"))
-    changes = [Server.readiness.set_ready(tamil, [cart], true), first_fallback(tamil, hindi)]
+    page = board_of(meena)
+    changes = [marking(page, tamil, [cart], true), first_fallback(page, tamil, hindi)]
     for other in [
       new_lead("ravi", hindi),
       invited("bo").0,
@@ -43,8 +67,7 @@ test "nobody but a language's lead changes its readiness or its fallback" {
     expect language_of(admin, hindi).ready.is_empty()
 
     admin.send(Server.leads.release(tamil, id_of(admin, "meena")))
-    expect meena.send(Server.readiness.set_ready(tamil, [cart], false)) fails e
-      and e.kind is :forbidden
+    expect mark(meena, tamil, [cart], false) fails e and e.kind is :forbidden
     expect language_of(admin, tamil).ready.has(cart)
   })
 }
@@ -54,15 +77,17 @@ test "a fallback is another language, which then can't be deleted" {
     admin = signed_in("admin")
     (tamil, hindi) = (add_language(admin, "Tamil"), add_language(admin, "Hindi"))
     meena = new_lead("meena", tamil)
-    expect meena.send(first_fallback(tamil, tamil)) fails e
+    expect fall_back(meena, tamil, tamil) fails e
       and e.message == "A language can't fall back on itself."
-    expect meena.send(first_fallback(tamil, LanguageId("gone"))) fails e
+    expect fall_back(meena, tamil, LanguageId("gone")) fails e
       and e.message == "That language has been deleted."
 
-    meena.send(first_fallback(tamil, hindi))
+    fall_back(meena, tamil, hindi)
     deleting = Server.languages.delete(Seen.of(language_of(admin, hindi)))
     expect admin.send(deleting) fails e and e.message.starts_with("Tamil falls back on Hindi.")
-    meena.send(Server.readiness.set_fallback(tamil, Seen.of(some(hindi)), none))
+    meena.send(
+      Server.readiness.set_fallback(named(board_of(meena), tamil), Seen.of(some(hindi)), none)
+    )
     admin.send(deleting)
   })
 }
@@ -74,7 +99,8 @@ test "of two leads who name different fallbacks at once, the second is told" {
       tamil = add_language(admin, "Tamil")
       choices = [add_language(admin, "Hindi"), add_language(admin, "Telugu")]
       leads = [new_lead("meena", tamil), new_lead("arun", tamil)]
-      replies = tasks.map_index(2, i => leads[i].post_call(first_fallback(tamil, choices[i])))
+      page = board_of(admin)
+      replies = tasks.map_index(2, i => leads[i].post_call(first_fallback(page, tamil, choices[i])))
       winner = replies.find_where(reply => reply.status() == 200) else panic("neither was saved")
       expect replies[1 - winner].contains("changed since you saw it")
       expect language_of(admin, tamil).fallback == choices[winner]
@@ -88,14 +114,14 @@ test "readiness goes with its screen or its language, and a deleted screen can't
     (tamil, hindi) = (add_language(admin, "Tamil"), add_language(admin, "Hindi"))
     (meena, cart, pay) =
       (new_lead("meena", tamil), add_screen(admin, "Cart"), add_screen(admin, "Pay"))
-    meena.send(Server.readiness.set_ready(tamil, [cart], true))
+    mark(meena, tamil, [cart], true)
     admin.send(Server.screens.delete(Seen.of(screen_named(admin, "Cart"))))
-    expect meena.send(Server.readiness.set_ready(tamil, [pay, cart], true)) fails e
+    expect mark(meena, tamil, [pay, cart], true) fails e
       and e.message == "That screen has been deleted."
     expect language_of(admin, tamil).ready.is_empty()
 
-    meena.send(Server.readiness.set_ready(tamil, [pay], true))
-    meena.send(first_fallback(tamil, hindi))
+    mark(meena, tamil, [pay], true)
+    fall_back(meena, tamil, hindi)
     admin.send(Server.languages.delete(Seen.of(language_of(admin, tamil))))
     expect meena.send(Server.account.me()).leads.is_empty()
   })
@@ -106,14 +132,14 @@ test "a mark outlasts a crash, and sending it again doesn't undo a later change"
     admin = signed_in("admin")
     (tamil, cart) = (add_language(admin, "Tamil"), add_screen(admin, "Cart"))
     meena = new_lead("meena", tamil)
-    (same_call, marking) =
-      (meena.with_header("idempotency-key", "k1"), Server.readiness.set_ready(tamil, [cart], true))
-    same_call.send(marking)
+    (same_call, request) =
+      (meena.with_header("idempotency-key", "k1"), marking(board_of(meena), tamil, [cart], true))
+    same_call.send(request)
     kill()
     start([])
     expect language_of(admin, tamil).ready.has(cart)
-    meena.send(Server.readiness.set_ready(tamil, [cart], false))
-    same_call.send(marking)
+    mark(meena, tamil, [cart], false)
+    same_call.send(request)
     expect language_of(admin, tamil).ready.is_empty()
   })
 }
@@ -122,18 +148,74 @@ test "two screens are marked together and once, even if the server crashes or it
   play(() => {
     admin = signed_in("admin")
     tamil = add_language(admin, "Tamil")
-    marking =
-      Server.readiness.set_ready(tamil, [add_screen(admin, "Cart"), add_screen(admin, "Pay")], true)
+    screen_ids = [add_screen(admin, "Cart"), add_screen(admin, "Pay")]
+    request = marking(board_of(admin), tamil, screen_ids, true)
     same_call = new_lead("meena", tamil).with_header("idempotency-key", "k1")
-    _ = simulate(() => same_call.post_call(marking))
+    _ = simulate(() => same_call.post_call(request))
     expect language_of(admin, tamil).ready.size is 0 | 2
-    same_call.send(marking)
+    same_call.send(request)
     expect admin.send(Server.history.page(tamil, "")).entries.map(it => it.what)
       == [:marked_ready(["Cart", "Pay"]), :appointed("meena")]
   })
 }
 
+test "a mark or a fallback is refused if a language that it names has been renamed since" {
+  play(() => {
+    Team { kiran, meena, .. } = team_with_sample()
+    (tamil, odia) = (language_named(kiran, "Tamil"), language_named(kiran, "Odia"))
+    for id in [tamil, odia] { kiran.send(Server.leads.appoint(id, id_of(kiran, "Meena"))) }
+    (page, home) = (board_of(meena), screen_named(meena, "Home").id)
+    rename(kiran, odia, "Oriya")
+    name = each(Name("Oriya"), Name("Odia"))
+    rename(kiran, odia, name)
+
+    renamed = board_of(meena)
+    for request in [
+      marking(page, odia, [home], true),
+      marking(page, odia, [home], false),
+      first_fallback(page, tamil, odia),
+      first_fallback(page, odia, tamil),
+    ] {
+      expect meena.send(request) fails e
+        and e.message
+          == "Odia has been renamed since you saw it, and is now called {name}. Nothing was saved."
+    }
+
+    expect board_of(meena) == renamed
+
+    // These don't name Odia.
+    meena.send(marking(page, tamil, [home], false))
+    meena.send(first_fallback(page, tamil, language_named(kiran, "Hindi")))
+    mark(meena, odia, [home], true)
+  })
+}
+
 // ## Through the page
+
+test "a lead whose page has just followed a rename is told of it, and can then go on"
+    with test_tabs {
+  set_time_limit(2m)
+  (tab_name, control, entry) = each(
+    ("checklist", "Home is ready", Happening.marked_ready(["Home"])),
+    ("journeys", "Mark ready: Home", Happening.marked_ready(["Home"])),
+    ("fallback", "Use Hindi", Happening.chose_fallback("Hindi")),
+  )
+  play(() => {
+    admin = with_sample()
+    odia = language_named(admin, "Odia")
+    tab = new_lead("meena", odia).open_tab("/languages/{odia}?tab={tab_name}")
+    rename(admin, odia, "Oriya")
+    expect becomes_true(15s, () => tab.texts(css("h1")) == ["Oriya"])
+    tab.click(control)
+    expect becomes_true(5s, () => tab.screen().contains("Odia has been renamed since you saw it"))
+    expect admin.send(Server.history.page(odia, "")).entries[0].what == :renamed("Odia", "Oriya")
+
+    wait(2s)
+    tab.click(control)
+    wait(2s)
+    expect admin.send(Server.history.page(odia, "")).entries[0].what == entry
+  })
+}
 
 test "a lead ticks screens in their own language, and only looks at another's" with test_tabs {
   play(() => {

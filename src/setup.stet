@@ -2,7 +2,7 @@
 import calls { Seen }
 import time
 import server/backend { Tx }
-import ../share/board { Board, LanguageId, ScreenId, Steps }
+import ../share/board { Board, LanguageId, NamedLanguage, ScreenId, Steps }
 import ./access
 import ./journeys { JourneyDetails }
 import ./languages { LanguageDetails }
@@ -40,7 +40,7 @@ export mutation load_sample(edit db: State, edit tx: Tx) {
     _ = journeys.add(edit db, edit tx, JourneyDetails { name, steps })
   }
 
-  var language_ids = Map<Text, LanguageId>()
+  var added = Map<Text, NamedLanguage>()
   for language in sample.languages {
     invariant is_work_of(before, db, tx.user_id)
     invariant only_adds_entries_by(before, db, tx.user_id)
@@ -49,8 +49,8 @@ export mutation load_sample(edit db: State, edit tx: Tx) {
       if db.languages.row(id) is some(it) { not names.is_english(it.name) }
     }
 
-    fallback = language.fallback.map(name => language_ids[name])
-    language_ids[language.name] = add_language(edit db, edit tx, language, screen_ids, fallback)
+    fallback = language.fallback.map(name => added[name])
+    added[language.name] = add_language(edit db, edit tx, language, screen_ids, fallback)
   }
 
   // The proofs of these rules can't follow the loops above, so here they rest on a test.
@@ -83,8 +83,8 @@ fn add_language(
   edit tx: Tx,
   language: SampleLanguage,
   screen_ids: [ScreenId],
-  fallback: LanguageId?,
-) -> LanguageId {
+  fallback: NamedLanguage?,
+) -> NamedLanguage {
   claim if succeeds { only_adds_entries_by(old db, db, (old tx).user_id) }
   claim if succeeds and (old db).has_distinct_languages() { db.has_distinct_languages() }
 
@@ -95,14 +95,15 @@ fn add_language(
   }
 
   id = languages.add(edit db, edit tx, LanguageDetails { name: language.name, launch })
-  if language.ready.is_empty() { return id }
+  added = NamedLanguage { id, name: language.name, renames: 0 }
+  if language.ready.is_empty() { return added }
 
   // Only a lead can mark screens ready, so whoever loads the sample becomes one.
   leads.appoint(edit db, edit tx, id, copy tx.user_id)
   ready_ids = language.ready.map(screen => screen_ids[Int(screen)])
-  readiness.set_ready(edit db, edit tx, id, ready_ids, true)
-  readiness.set_fallback(edit db, edit tx, id, Seen<LanguageId?>.of(none), fallback)
-  id
+  readiness.set_ready(edit db, edit tx, added, ready_ids, true)
+  readiness.set_fallback(edit db, edit tx, added, Seen<LanguageId?>.of(none), fallback)
+  added
 }
 
 // The people and their roles stay.

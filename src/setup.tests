@@ -3,6 +3,7 @@ import server/scenarios { TestClient }
 import ./account { signed_in }
 import ./main { play }
 import ./people { invited }
+import ./readiness { mark }
 
 with scenarios
 
@@ -22,6 +23,9 @@ pub fn team_with_sample() -> Team {
   priya.send(Server.setup.load_sample())
   Team { priya, kiran: invited("Kiran", :manager).0, meena: invited("Meena").0 }
 }
+
+// What a page that this person loads now would have.
+pub fn board_of(person: TestClient) -> Board { person.send(Server.overview.get()) }
 
 pub fn language_named(person: TestClient, name: Str) -> LanguageId {
   listed = person.send(Server.overview.get()).languages
@@ -65,7 +69,7 @@ test "only an admin clears the board, and only as they saw it" {
     clearing = Server.setup.clear(Seen.of(seen))
     expect priya.send(clearing) fails e and e.message == "Only an admin can clear the board."
 
-    admin.send(Server.readiness.set_ready(seen.languages[0].id, [seen.screens[0].id], false))
+    mark(admin, seen.languages[0].id, [seen.screens[0].id], false)
     expect admin.send(clearing) fails e and e.code == "changed_elsewhere"
     admin.send(Server.setup.clear(Seen.of(admin.send(Server.overview.get()))))
     expect priya.send(Server.overview.get()) == Board {}

@@ -34,7 +34,7 @@ pub JourneyIndexes is store.Indexes<JourneyId, Journey> {
   }
 }
 
-pub data Language { name: Name, launch: time.Date? = none }
+pub data Language { name: Name, launch: time.Date? = none, renames: Int = 0 }
 pub data LanguageIndexes { name: store.Index<Text> }
 
 pub LanguageIndexes is store.Indexes<LanguageId, Language> {

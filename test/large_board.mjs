@@ -40,9 +40,11 @@ async function fillBoard() {
   }
   const me = await call("account/me");
   for (let i = 0; i < languageCount; i++) {
-    const language_id = await call("languages/add", { details: { name: `Language ${i}` } });
+    const name = `Language ${i}`;
+    const language_id = await call("languages/add", { details: { name } });
     await call("leads/appoint", { language_id, user_id: me.id });
-    await call("readiness/set_ready", { language_id, screen_ids: screens, is_ready: true });
+    const language = { id: language_id, name, renames: 0 };
+    await call("readiness/set_ready", { language, screen_ids: screens, is_ready: true });
   }
 }
 

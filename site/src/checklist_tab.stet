@@ -2,10 +2,12 @@
 import ../../share/board { Board, Language, Screen }
 import ../../share/coverage { Coverage }
 import ../../src/readiness
+import ./last_seen { last_seen }
 import ./wording
 
 pub view ChecklistTab(board: Board, language: Language, may_lead: Bool) {
   live coverage = Coverage.of(board, language)
+  live seen = last_seen(language)
 
   <div class="stack">
     <p class="muted">
@@ -29,7 +31,7 @@ pub view ChecklistTab(board: Board, language: Language, may_lead: Bool) {
           for screen in screens {
             source = @coverage.source(screen.id)
             <label>
-              <ReadyBox language={language} screen={screen} disabled={not may_lead}/>
+              <ReadyBox language={language} screen={screen} seen={@seen} disabled={not may_lead}/>
               <span class="name">{screen.name}</span>
               if source != :chosen {
                 <span class="source-tag from-{source.name}">
@@ -45,16 +47,16 @@ pub view ChecklistTab(board: Board, language: Language, may_lead: Bool) {
 }
 
 // The box shows what's being saved until the server replies. If that's refused, it goes back.
-view ReadyBox(language: Language, screen: Screen, ...input) {
+view ReadyBox(language: Language, screen: Screen, seen: last_seen, ...input) {
   live saving = Server.readiness.set_ready.pending.last_where(call => {
-    call.args.language_id == language.id and call.args.screen_ids.has(screen.id)
+    call.args.language.id == language.id and call.args.screen_ids.has(screen.id)
   })
 
   <input
     type="checkbox"
     aria-label="{screen.name} is ready"
     checked={@saving?.args.is_ready else language.ready.has(screen.id)}
-    on.change={Server.readiness.set_ready(language.id, [screen.id], checked)}
+    on.change={Server.readiness.set_ready(seen.take_language(), [screen.id], checked)}
     ...
   />
 }

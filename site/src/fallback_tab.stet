@@ -4,9 +4,11 @@ import extra/data_table
 import ../../share/board { Board, Language }
 import ../../share/fallbacks
 import ../../src/readiness
+import ./last_seen { last_seen }
 
 pub view FallbackTab(board: Board, language: Language, may_lead: Bool) {
   live decision = calls.deciding_on(language.fallback)
+  live seen = last_seen(language)
   live rows = fallbacks.compare(board, language)
   live columns = [
     data_table.column("name", "Fallback"),
@@ -32,7 +34,10 @@ pub view FallbackTab(board: Board, language: Language, may_lead: Bool) {
         } else if may_lead {
           <button
             class="small"
-            on.click={await Server.readiness.set_fallback(language.id, @decision.seen, fallback)}
+            on.click={
+              chosen = if fallback is some(id) { board.language(id)?.named() } else { none }
+              await Server.readiness.set_fallback(@seen.take_language(), @decision.seen, chosen)
+            }
           >
             "Use {row.name}"
           </button>

@@ -2,9 +2,10 @@
 // redraws the journeys and ranks the rest again, and saves nothing.
 import icons { Icon }
 import widgets/toasts
-import ../../share/board { Board, Journey, Language, LanguageId, ScreenId }
+import ../../share/board { Board, Journey, Language, NamedLanguage, ScreenId }
 import ../../share/coverage { Coverage }
 import ../../src/readiness
+import ./last_seen { last_seen }
 import ./ranking_panel { RankingPanel }
 import ./route_map { RouteMap }
 import ./wording
@@ -14,11 +15,13 @@ pub view JourneysTab(board: Board, language: Language, may_lead: Bool) {
   live previewed = @picked.filter(id => board.screen(id) is not none and not language.ready.has(id))
   live actual = Coverage.of(board, language)
   live shown = @actual.with_all_ready(@previewed)
+  live seen = last_seen(language)
 
   fn mark_ready(screen_ids: List<ScreenId>, described: Text) {
-    await Server.readiness.set_ready(language.id, screen_ids, true)
+    named = @seen.take_language()
+    await Server.readiness.set_ready(named, screen_ids, true)
     @picked.retain(id => not screen_ids.has(id))
-    offer_undo(language.id, screen_ids, "Marked {described} ready in {language.name}.")
+    offer_undo(named, screen_ids, "Marked {described} ready in {language.name}.")
   }
 
   if not @previewed.is_empty() {
@@ -67,11 +70,11 @@ pub view JourneysTab(board: Board, language: Language, may_lead: Bool) {
 }
 
 // A screen leaves the ranking once it's ready, so a slip is easiest to put right from here.
-action offer_undo(language_id: LanguageId, screen_ids: List<ScreenId>, message: Text) {
+action offer_undo(language: NamedLanguage, screen_ids: List<ScreenId>, message: Text) {
   restart if running
 
   if await toasts.show_with_button(message, "Undo", kind: :success) {
-    Server.readiness.set_ready(language_id, screen_ids, false)
+    Server.readiness.set_ready(language, screen_ids, false)
   }
 }
 
