@@ -5,6 +5,7 @@ import unicode
 pub type ScreenId = distinct Text
 pub type JourneyId = distinct Text
 pub type LanguageId = distinct Text
+pub type ChangeId = distinct Text
 
 // A form shows the message that follows each `where`.
 pub type Name = Text
@@ -20,6 +21,12 @@ pub data Screen { key id: ScreenId, name: Name, area: Area }
 pub type Steps = List<ScreenId> where 1 <= it.size <= 40, "Give the journey from 1 to 40 steps."
 
 pub data Journey { key id: JourneyId, name: Name, steps: Steps }
+
+// Says what's different about a screen's new wording.
+pub type Note = Text where it.char_count() <= 200, "Keep the note to 200 characters."
+
+// New wording for one screen.
+pub data Change { key id: ChangeId, screen_id: ScreenId, note: Note }
 
 pub data Teammate { key id: Text, name: Text }
 
@@ -44,6 +51,7 @@ pub data Board {
   screens: List<Screen> = [],
   journeys: List<Journey> = [],
   languages: List<Language> = [],
+  waiting: List<Change> = [],  // oldest first
 }
 
 // What the server is proved to send: every step is a screen, every fallback is another language,
@@ -82,6 +90,10 @@ pub fn Board.language(self, id: LanguageId) -> Language? {
   }
 
   @languages.first_where(it => it.id == id)
+}
+
+pub fn Board.waiting_change(self, id: ScreenId) -> Change? {
+  @waiting.first_where(change => change.screen_id == id)
 }
 
 pub fn Board.fallback_of(self, language: Language) -> Language? { @language(try language.fallback) }

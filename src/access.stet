@@ -6,8 +6,8 @@ import ../share/board { JourneyId, LanguageId, ScreenId }
 import ./roles { Role }
 import ./state { Journey, Language, Screen, State }
 
-// Whether someone of this rank may change the plan, which is the screens, the journeys, the
-// languages and who leads them.
+// Whether someone of this rank may change the plan, which is the screens, their wording, the
+// journeys, the languages and who leads them.
 pub fn may_plan(rank: Int) -> Bool { rank >= Role.manager.rank() }
 
 pub fn check_may_plan(tx: Tx) {

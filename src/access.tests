@@ -52,7 +52,7 @@ test "only a manager can tell what a member's email address is" with scenarios {
 
 const only_for_managers = """
   /_calls/people/* /_calls/screens/* /_calls/journeys/* /_calls/languages/* /_calls/leads/*
-  /_calls/setup/*
+  /_calls/setup/* /_calls/changes/*
   """
 
 // List what a lower role may use after `except`, so that a route that's added later is refused too.

@@ -1,8 +1,9 @@
 // The one query that the board's screens draw from. The page works out the journeys' languages and
 // the rankings itself, with the code in share/, so that it can also show what a change would do.
 import server/backend { User }
+import server/store
 import ../share/board {
-  Board, Journey, JourneyId, Language, LanguageId, Screen, ScreenId, Teammate,
+  Board, Change, Journey, JourneyId, Language, LanguageId, Screen, ScreenId, Teammate,
 }
 import ./account
 import ./state { State }
@@ -14,16 +15,27 @@ export query get(_user: User, db: State) -> Board {
   whole_board(db)
 }
 
-// Whether the board has each saved screen, journey and language once, as it's saved, and no other.
+// Whether the board has each saved screen, journey, language and change once, as it's saved, and
+// no other.
 pub spec fn is_as_saved(db: State, board: Board) -> Bool {
   (screens, journeys, languages) =
     (db.screens.entries(), db.journeys.entries(), db.languages.entries())
   board.screens == screens.map(((id, it)) => Screen { id, name: it.name, area: it.area })
     and board.journeys == journeys.map(((id, it)) => Journey { id, name: it.name, steps: it.steps })
+    and lists_changes(board.waiting, db.waiting)
     and board.languages.size == languages.size
     and every i, language in board.languages {
       language.id == languages[i].0 and is_language_as_saved(db, language, languages[i].1)
     }
+}
+
+// Whether these are just the saved changes, oldest first.
+spec fn lists_changes(listed: [Change], saved: store.Table<ScreenId, state.Change>) -> Bool {
+  is_permutation(
+    listed,
+    saved.entries().map(((screen_id, it)) => Change { id: it.id, screen_id, note: it.note }),
+  )
+    and every i in 1..listed.size { Text(listed[i - 1].id) <= Text(listed[i].id) }
 }
 
 // Whether a language has its own details, readiness, fallback and leads, and not another's.
@@ -48,7 +60,17 @@ pub fn whole_board(db: State) -> Board {
     screens: db.screens.all().to_list().map(((id, saved)) => shown_screen(id, saved)),
     journeys: db.journeys.all().to_list().map(((id, saved)) => shown_journey(id, saved)),
     languages: db.languages.all().to_list().map(((id, saved)) => shown_language(db, id, saved)),
+    waiting: shown_changes(db.waiting),
   }
+}
+
+fn shown_changes(saved: store.Table<ScreenId, state.Change>) -> List<Change> {
+  claim lists_changes(result, saved)
+
+  saved.all()
+    .to_list()
+    .map(((screen_id, it)) => Change { id: it.id, screen_id, note: it.note })
+    .sorted_by(change => Text(change.id))
 }
 
 pub fn shown_screen(id: ScreenId, saved: state.Screen) -> Screen {

@@ -390,7 +390,8 @@ fn every_page(person: TestClient) -> List<Text> {
   (language, journey) = (board.languages[1].id, board.journeys[0].id)
   tabs = ["journeys", "checklist", "fallback", "history", "settings"]
   tabs.map(tab => "/languages/{language}?tab={tab}")
-    + ["/", "/screens", "/people", "/journeys", "/journeys/{journey}", "/journeys/{journey}/edit"]
+    + ["/", "/screens", "/changes", "/people"]
+    + ["/journeys", "/journeys/{journey}", "/journeys/{journey}/edit"]
 }
 
 test "nothing is only in a tooltip that the keyboard can't reach" with test_tabs {

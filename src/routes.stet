@@ -3,6 +3,7 @@ import server/backend
 import server/http
 import ./account
 import ./account_mail
+import ./changes
 import ./history
 import ./journeys
 import ./languages
@@ -25,6 +26,7 @@ pub fn config() -> http.Config {
 // A file's add_routes serves its queries and mutations.
 pub fn add(edit router: backend.Router) {
   account.add_routes(edit router)
+  changes.add_routes(edit router)
   history.add_routes(edit router)
   journeys.add_routes(edit router)
   languages.add_routes(edit router)

@@ -11,7 +11,7 @@ pub State is saved_state.Stored {
   // Who may change what.
   fn rules(before: State, after: State, edit tx: saved_state.Tx) {
     // A new table won't compile until it's listed here.
-    State { names, screens, journeys, languages, leads, ready, fallbacks, history } = after
+    State { names, screens, journeys, languages, leads, waiting, ready, fallbacks, history } = after
     is_manager = tx.role >= Role.manager.rank()
     is_admin = tx.role >= Role.admin.rank()
 
@@ -35,6 +35,13 @@ pub State is saved_state.Stored {
       and leads.all_changes(before.leads, (_, _, _) => false)
     kept_plan = tx.keeps_rule("only a manager can change the plan", is_manager or same_plan)
     proved require kept_plan
+
+    same_changes = waiting.all_changes(before.waiting, (_, _, _) => false)
+    kept_changes = tx.keeps_rule(
+      "only a manager can announce, ship or call off a change",
+      is_manager or same_changes,
+    )
+    proved require kept_changes
 
     // These two aren't invariants, since an earlier release may have saved names that break them.
     are_clear = names_are_clear(before, after)

@@ -40,6 +40,7 @@ export mutation delete(edit db: State, edit tx: Tx, seen: Seen<Screen>) {
   }
 
   db.screens.remove(id)
+  db.waiting.remove(id)
   for language_id in db.languages.all().keys() {
     invariant every key: (LanguageId, ScreenId) {
       key.1 == id or db.ready.row(key) == (old db).ready.row(key)

@@ -9,7 +9,7 @@ import unicode
 import server/members
 import server/saved_state
 import server/store
-import ../share/board { Area, JourneyId, LanguageId, Name, ScreenId, Steps }
+import ../share/board { Area, ChangeId, JourneyId, LanguageId, Name, Note, ScreenId, Steps }
 import ./names { is_plainly_english, reading }
 import ./roles { Role }
 
@@ -43,6 +43,9 @@ pub LanguageIndexes is store.Indexes<LanguageId, Language> {
   }
 }
 
+// New wording for a screen. A later change has a later id.
+pub data Change { id: ChangeId, note: Note }
+
 // These hold names as they were at the time, so that they still read well after a deletion.
 pub type Happening =
   | marked_ready(screens: List<Text>)
@@ -61,6 +64,8 @@ pub type State {
   pub journeys: store.Table<JourneyId, Journey, store.InMemory, JourneyIndexes> = store.Table(),
   pub languages: store.Table<LanguageId, Language, store.InMemory, LanguageIndexes> = store.Table(),
   pub leads: store.Table<(LanguageId, Text), ()> = store.Table(),  // by language and user id
+
+  pub waiting: store.Table<ScreenId, Change> = store.Table(),
 
   // A language's leads change these two. One that has no fallback here falls back on English.
   pub ready: store.Table<(LanguageId, ScreenId), ()> = store.Table(),

@@ -416,3 +416,27 @@ test "an entry can't leave out a screen, add one, or be given another time" {
     db.history.insert((tamil, "2"), event)
   }) == "the history only has what happened"
 }
+
+// ## New wording
+
+const coupon = Change { id: ChangeId("1"), note: "Adds a coupon box" }
+
+test "only a manager can announce, ship or call off a change" {
+  rule = "only a manager can announce, ship or call off a change"
+  expect broken_rule("ann", :manager, db => db.waiting.put(cart, coupon)) == ""
+  expect broken_rule("meena", :member, db => db.waiting.put(cart, coupon)) == rule
+
+  var before = small_board()
+  before.waiting.put(cart, coupon)
+  expect rule_broken_from(before, "ann", :manager, db => db.waiting.remove(cart)) == ""
+  expect rule_broken_from(before, "meena", :member, db => db.waiting.remove(cart)) == rule
+}
+
+test "no change is left behind by a deleted screen" {
+  rule = "nothing is left behind by a deleted language or screen"
+  expect broken_rule("ann", :admin, db => db.waiting.put(ScreenId("gone"), coupon)) == rule
+
+  var before = busy_board()
+  before.waiting.put(ScreenId("pay"), coupon)
+  expect rule_broken_from(before, "ann", :admin, db => db.screens.remove(ScreenId("pay"))) == rule
+}

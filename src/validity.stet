@@ -45,6 +45,9 @@ spec fn State.has_no_strays(self) -> Bool {
     and (every key: (LanguageId, Text) {
       if @leads.has(key) or @history.has(key) { @languages.has(key.0) }
     })
+    and (every id: ScreenId {
+      if @waiting.has(id) { @screens.has(id) }
+    })
     and every key: (LanguageId, ScreenId) {
       if @ready.has(key) { @languages.has(key.0) and @screens.has(key.1) }
     }
@@ -83,10 +86,11 @@ fn none_is_english(before: State, after: State) -> Bool {
 }
 
 fn new_rows_belong(before: State, after: State) -> Bool {
-  State { screens, languages, leads, ready, fallbacks, history, .. } = after
+  State { screens, languages, leads, waiting, ready, fallbacks, history, .. } = after
   leads.all_changes(before.leads, (key, _, row) => row is none or languages.has(key.0))
     and fallbacks.all_changes(before.fallbacks, (id, _, row) => row is none or languages.has(id))
     and history.all_changes(before.history, (key, _, row) => row is none or languages.has(key.0))
+    and waiting.all_changes(before.waiting, (id, _, row) => row is none or screens.has(id))
     and ready.all_changes(before.ready, (key, _, row) => {
       row is none or (languages.has(key.0) and screens.has(key.1))
     })
@@ -102,6 +106,8 @@ fn deletions_are_whole(before: State, after: State) -> Bool {
         and not fallbacks.has(id))
   })
     and screens.all_changes(before.screens, (id, _, _) => {
-      screens.has(id) or languages.all().keys().all(language_id => not ready.has((language_id, id)))
+      screens.has(id)
+        or (not after.waiting.has(id)
+          and languages.all().keys().all(language_id => not ready.has((language_id, id))))
     })
 }

@@ -61,7 +61,7 @@ try {
   assert.deepEqual(board.languages.map((it) => it.ready.length), Array(languageCount).fill(screenCount));
 
   await call("setup/clear", { seen: board });
-  assert.deepEqual(await call("overview/get"), { screens: [], journeys: [], languages: [] });
+  assert.deepEqual(await call("overview/get"), { screens: [], journeys: [], languages: [], waiting: [] });
 } finally {
   server.kill();
   await once(server, "exit");

@@ -4,6 +4,7 @@ import calls { CallError }
 import site
 import ./account_page
 import ./board_page
+import ./changes_page
 import ./journey_editor
 import ./journey_page
 import ./journeys_page

@@ -49,6 +49,9 @@ pub view Shell(children: view()) in Layout {
         <a href="/screens" aria-current={current_if(["screens"])}>
           <Icon name={icons.smartphone}/>"Screens"
         </a>
+        <a href="/changes" aria-current={current_if(["changes"])}>
+          <Icon name={icons.file_pen}/>"Changes"
+        </a>
         if @me.may_plan {
           <a href="/people" aria-current={current_if(["people"])}>
             <Icon name={icons.users}/>

@@ -1,0 +1,5 @@
+.changes { display: grid; grid-template-columns: repeat(auto-fill, minmax(min(19rem, 100%), 1fr)); gap: 1rem; padding: 0; list-style: none }
+.change { display: flex; flex-direction: column; gap: 0.5rem; margin: 0; padding: 1rem }
+.change h2 { margin: 0; font-size: 1.0625rem }
+.change p { margin: 0 }
+select { width: 100% }

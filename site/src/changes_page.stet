@@ -1,0 +1,59 @@
+// The new wording that's waiting to ship.
+import ../../share/board { Board, Change }
+import ../../src/account
+import ../../src/changes
+import ../../src/overview
+import ./layout { Field, Shell }
+
+view ChangesPage() at "/changes" in Shell {
+  live me = await Server.account.me()
+  live board = await Server.overview.get()
+
+  <title>"Changes"</title>
+  <header>
+    <hgroup>
+      <h1>"Changes"</h1>
+      <p>"New wording that leads can prepare before it ships. Shoppers don't see it until then."</p>
+    </hgroup>
+  </header>
+  if @me.may_plan { <AnnounceForm board={@board}/> }
+  if @board.waiting.is_empty() {
+    <p class="empty">"No changes are waiting."</p>
+  } else {
+    <ol class="changes" aria-label="Waiting changes">
+      for change in @board.waiting { <ChangeCard board={@board} change={change}/> }
+    </ol>
+  }
+}
+
+// It offers the screens that have a change too, so that nobody's choice vanishes as they type.
+view AnnounceForm(board: Board) {
+  <form
+    class="card inline-form"
+    key={1}
+    on.submit={
+      await Server.changes.announce(form)
+      form.reset()
+      Window.focus("reworded-screen")
+    }
+  >
+    <div>
+      <label>
+        "Screen"
+        <select id="reworded-screen" name="screen_id" required>
+          <option value="">"Choose a screen"</option>
+          for screen in board.screens { <option value="{screen.id}">{screen.name}</option> }
+        </select>
+      </label>
+    </div>
+    <Field label="What's changing" name="note" placeholder="Adds a coupon box" required/>
+    <button class="primary">"Announce"</button>
+  </form>
+}
+
+view ChangeCard(board: Board, change: Change) {
+  <li class="card change">
+    <h2>{board.screen_name(change.screen_id)}</h2>
+    <p class="note">{change.note}</p>
+  </li>
+}
