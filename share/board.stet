@@ -37,6 +37,7 @@ pub data Language {
   launch: time.Date? = none,
   leads: List<Teammate> = [],
   ready: Set<ScreenId> = Set(),
+  prepared: Set<ScreenId> = Set(),  // the screens whose waiting wording is ready
   fallback: LanguageId? = none,  // None means English.
 }
 

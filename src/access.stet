@@ -2,7 +2,7 @@
 // ask here before they change it, and the page is sent the same answers.
 import calls
 import server/backend { Tx }
-import ../share/board { JourneyId, LanguageId, ScreenId }
+import ../share/board { ChangeId, JourneyId, LanguageId, ScreenId }
 import ./roles { Role }
 import ./state { Journey, Language, Screen, State }
 
@@ -22,8 +22,8 @@ pub fn check_may_clear(tx: Tx) {
   if not is_admin(tx.role) { fail calls.forbidden("Only an admin can clear the board.") }
 }
 
-// Whether this person may say what's ready in a language, and name its fallback. Rank plays no
-// part.
+// Whether this person may say what's ready or prepared in a language, and name its fallback. Rank
+// plays no part.
 pub fn may_lead(db: State, user_id: Str, language_id: LanguageId) -> Bool {
   db.leads.has((language_id, user_id))
 }
@@ -41,6 +41,8 @@ pub fn check_may_rename(db: State, tx: Tx, id: LanguageId) {
   name = language(db, id).name
   why: Text = if db.ready.count_under(id) > 0 {
     "{name} has screens ready"
+  } else if db.prepared.count_under(id) > 0 {
+    "{name} has new wording prepared"
   } else if db.fallbacks.get(id) is some(other_id) {
     "{name} falls back on {language(db, other_id).name}"
   } else if db.languages_falling_back_on(id).first() is some(other_id) {
@@ -57,7 +59,7 @@ pub fn check_may_rename(db: State, tx: Tx, id: LanguageId) {
 // This goes by the history, so marking every screen not ready doesn't get round it.
 pub fn check_may_delete(db: State, tx: Tx, id: LanguageId) {
   if is_admin(tx.role) { return }
-  if db.history.all().under(id).values().any(event => event.what is :marked_ready(_)) {
+  if db.history.all().under(id).values().any(event => event.what.marks_ready()) {
     fail calls.forbidden(
       "Screens have been marked ready in {language(db, id).name}, and its history would go with it, so only an admin can delete it. Ask an admin."
     )
@@ -76,4 +78,10 @@ pub fn journey(db: State, id: JourneyId) -> Journey {
 
 pub fn language(db: State, id: LanguageId) -> Language {
   db.languages.get(id) else fail calls.not_found("That language has been deleted.")
+}
+
+pub fn check_waiting(db: State, screen_id: ScreenId, change_id: ChangeId) {
+  name = screen(db, screen_id).name
+  if db.waiting.get(screen_id)?.id == change_id { return }
+  fail calls.invalid("That change to “{name}” is no longer waiting. Nothing was saved.")
 }

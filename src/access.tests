@@ -3,6 +3,7 @@ import server/access_test { Customer }
 import server/scenarios { anonymous }
 import server/two_worlds
 import ./account { joined, signed_in }
+import ./changes { announce_for, prepare }
 import ./journeys { JourneyDetails, add_journey }
 import ./languages { add_language }
 import ./leads
@@ -25,6 +26,8 @@ test "each route keeps users apart" with scenarios {
     :shared_reply("/_calls/readiness/*"),
     // Every lead works on the same screens, and may fall back on any other language.
     :shared_input("POST /_calls/readiness/set_ready", "screen_ids"),
+    :shared_input("POST /_calls/readiness/set_prepared", "screen_id"),
+    :shared_input("POST /_calls/readiness/set_prepared", "change_id"),
     :shared_input("POST /_calls/readiness/set_fallback", "fallback"),
   ])
 }
@@ -81,6 +84,8 @@ fn set_up_users(name: Str) -> Customer {
   }
 
   mark(user, language, [screen], true)
+  announce_for(admin, "Screen of {name}")
+  prepare(user, "Language of {name}", "Screen of {name}")
   fall_back(user, language, add_language(admin, "Fallback of {name}"))
 
   Customer {

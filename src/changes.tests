@@ -1,14 +1,17 @@
 // Each figure here was worked out by hand from src/sample.stet.
+import calls { ExportCall, Seen }
 import json
 import test_tabs { css }
-import server/scenarios { TestClient, anonymous }
-import ../share/board { Board }
+import server/scenarios { TestClient, anonymous, stored_rows }
+import ../share/board { Board, Change, Language }
 import ./leads
 import ./main { play }
 import ./people { id_of }
-import ./screens { screen_named }
+import ./readiness { mark }
+import ./screens { add_screen, screen_named }
 import ./setup { Team, board_of, language_named, team_with_sample }
-import ./history
+import ./history { history_of }
+import ./languages { delete_named, language_of, rename }
 
 with scenarios
 
@@ -22,6 +25,24 @@ pub fn team() -> Team {
 
 pub fn announce_for(manager: TestClient, screen: Str, note: Note = "Reworded") {
   manager.send(Server.changes.announce(screen_named(manager, screen).id, note))
+}
+
+fn change_for(page: Board, screen: Str) -> Change {
+  page.waiting.first_where(it => page.screen_name(it.screen_id) == screen)
+    else panic("that screen has no change")
+}
+
+fn language_on(page: Board, name: Str) -> Language {
+  page.languages.first_where(it => it.name == name) else panic("no language has that name")
+}
+
+fn preparing(page: Board, language: Str, screen: Str, is_ready: Bool) -> ExportCall<()> {
+  (named, change) = (language_on(page, language).named(), change_for(page, screen))
+  Server.readiness.set_prepared(named, change.screen_id, change.id, is_ready)
+}
+
+pub fn prepare(lead: TestClient, language: Str, screen: Str, is_ready: Bool = true) {
+  lead.send(preparing(board_of(lead), language, screen, is_ready))
 }
 
 // The size of each language's history.
@@ -93,5 +114,86 @@ test "a manager announces changes, which the whole team sees oldest first" with 
 
     visitor = anonymous().open_tab("/changes")
     expect visitor.is_visible("Sign in") and not visitor.received_text().contains("New banner")
+  })
+}
+
+// ## Preparing
+
+test "only a language's leads prepare wording there, apart from its current wording"
+    with test_tabs {
+  play(() => {
+    Team { priya, kiran, meena } = team()
+    announce_for(kiran, "Cart")
+    (before, tamil) = (board_of(kiran), language_named(kiran, "Tamil"))
+    for (person, language) in before.languages.map(it => (copy kiran, it.name))
+        + [(copy meena, "Hindi")] {
+      expect prepare(person, language, "Cart") fails e
+        and e.message == "Only a lead for {language} can change that."
+    }
+
+    for _ in 0..2 { prepare(meena, "Tamil", "Cart") }
+    prepare(priya, "Hindi", "Cart")
+    after = board_of(kiran)
+    expect after.languages.map(it => it.prepared.size) == [1, 0, 1, 0, 0, 0]
+    expect after.languages.map(it => Language { ..it, prepared: Set() }) == before.languages
+
+    mark(meena, tamil, [screen_named(meena, "Cart").id], false)
+    expect language_of(kiran, tamil).prepared.size == 1
+    prepare(meena, "Tamil", "Cart", is_ready: false)
+    expect history_of(kiran, tamil)[..4] == [
+      "Meena marked the new wording of Cart not ready",
+      "Meena marked Cart not ready",
+      "Meena marked the new wording of Cart ready",
+      "Kiran appointed Meena as a lead",
+    ]
+  })
+}
+
+test "prepared wording counts as a ready screen, in who may rename or delete a language"
+    with test_tabs {
+  play(() => {
+    Team { priya, kiran, meena } = team()
+    odia = language_named(kiran, "Odia")
+    kiran.send(Server.leads.appoint(odia, id_of(kiran, "Meena")))
+    announce_for(kiran, "Home")
+    page = board_of(meena)
+    rename(kiran, odia, "Oriya")
+    expect meena.send(preparing(page, "Odia", "Home", true)) fails e
+      and e.message.starts_with("Odia has been renamed since you saw it")
+
+    prepare(meena, "Oriya", "Home")
+    expect meena.open_tab("/languages/{odia}").texts(css(".stats dd")) == ["0 of 8", "—", "0 of 18"]
+    expect rename(kiran, odia, "Odia") fails e
+      and e.message.starts_with("Oriya has new wording prepared, so only")
+    expect delete_named(kiran, "Oriya") fails e and e.kind is :forbidden
+
+    prepare(meena, "Oriya", "Home", is_ready: false)
+    rename(kiran, odia, "Odia")
+    expect delete_named(kiran, "Odia") fails e and e.kind is :forbidden
+    delete_named(priya, "Odia")
+  })
+}
+
+test "a deleted screen, a deleted language and a cleared board leave no change or mark behind" {
+  play(() => {
+    Team { priya, kiran, meena } = team()
+    before = board_of(kiran)
+    _ = add_screen(kiran, "Wallet")
+    announce_for(kiran, "Wallet")
+    prepare(meena, "Tamil", "Wallet")
+    (page, sizes) = (board_of(meena), history_sizes(kiran))
+    kiran.send(Server.screens.delete(Seen.of(screen_named(kiran, "Wallet"))))
+    _ = add_screen(kiran, "Wallet")
+    expect meena.send(preparing(page, "Tamil", "Wallet", true)) fails e
+      and e.message == "That screen has been deleted."
+    expect Board { ..board_of(kiran), screens: before.screens } == before
+    expect history_sizes(kiran) == sizes
+
+    announce_for(kiran, "Wallet")
+    for language in ["Hindi", "Tamil"] { prepare(priya, language, "Wallet") }
+    delete_named(priya, "Tamil")
+    expect stored_rows("prepared").size == 1
+    priya.send(Server.setup.clear(Seen.of(board_of(priya))))
+    expect stored_rows("prepared").is_empty() and stored_rows("waiting").is_empty()
   })
 }

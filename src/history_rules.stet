@@ -14,12 +14,21 @@ pub fn history_is_honest(before: State, after: State, user_id: Str) -> Bool {
 // Whether each change to a language's name, readiness, fallback or leads comes with an entry that
 // says so. What goes with a deleted language or screen needs none.
 pub fn history_is_complete(before: State, after: State) -> Bool {
-  State { screens, languages, leads, ready, fallbacks, .. } = after
+  State { screens, languages, leads, ready, prepared, fallbacks, .. } = after
   has_marks = ready.all_changes(before.ready, (key, _, mark) => {
     screen = screens.get(key.1) else return true
     not languages.has(key.0) or adds_entry(before, after, key.0, what => match what {
       :marked_ready(names) => mark is not none and names.has(screen.name)
       :marked_not_ready(names) => mark is none and names.has(screen.name)
+      else => false
+    })
+  })
+
+  has_prepared = prepared.all_changes(before.prepared, (key, _, mark) => {
+    screen = screens.get(key.1) else return true
+    not languages.has(key.0) or adds_entry(before, after, key.0, what => match what {
+      :prepared(name) => mark is not none and name == screen.name
+      :unprepared(name) => mark is none and name == screen.name
       else => false
     })
   })
@@ -48,7 +57,7 @@ pub fn history_is_complete(before: State, after: State) -> Bool {
     })
   })
 
-  has_marks and has_fallbacks and has_leads and has_renames
+  has_marks and has_prepared and has_fallbacks and has_leads and has_renames
 }
 
 // `all_changes` is the only way to reach a change's new rows, so "one fits" is "not all fail to".
@@ -80,6 +89,12 @@ fn has_happened(before: State, after: State, id: LanguageId, what: Happening) ->
       not (key.0 == id and lead is none and before.is_called(key.1, name))
     })
     :renamed(from, to) => was_renamed(before, after, id, from, to)
+    :prepared(name) => not after.prepared.all_changes(before.prepared, (key, _, mark) => {
+      not (key.0 == id and mark is not none and after.screens.get(key.1)?.name == name)
+    })
+    :unprepared(name) => not after.prepared.all_changes(before.prepared, (key, _, mark) => {
+      not (key.0 == id and mark is none and after.screens.get(key.1)?.name == name)
+    })
   }
 }
 

@@ -55,6 +55,7 @@ export mutation delete(edit db: State, edit tx: Tx, seen: Seen<Language>) {
   access.check_may_delete(db, tx, id)
   _ = db.leads.remove_range(:under(id))
   _ = db.ready.remove_range(:under(id))
+  _ = db.prepared.remove_range(:under(id))
   _ = db.history.remove_range(:under(id))
   db.fallbacks.remove(id)
   db.languages.remove(id)

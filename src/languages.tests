@@ -204,7 +204,7 @@ test "a launch date can be changed under a name that only an earlier release wou
 
 // ## Deleting
 
-fn delete_named(person: TestClient, name: Str) {
+pub fn delete_named(person: TestClient, name: Str) {
   person.send(Server.languages.delete(Seen.of(language_of(person, language_named(person, name)))))
 }
 

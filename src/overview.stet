@@ -46,6 +46,7 @@ spec fn is_language_as_saved(db: State, language: Language, saved: state.Languag
     and language.launch == saved.launch
     and language.fallback == db.fallbacks.row(id)
     and (every screen: ScreenId { language.ready.has(screen) == db.ready.has((id, screen)) })
+    and (every screen: ScreenId { language.prepared.has(screen) == db.prepared.has((id, screen)) })
     and (every user_id: Text {
       db.leads.has((id, user_id)) == language.leads.any(lead => lead.id == user_id)
     })
@@ -92,6 +93,7 @@ pub fn shown_language(db: State, id: LanguageId, saved: state.Language) -> Langu
     launch: saved.launch,
     leads: lead_ids.map(user_id => Teammate { id: user_id, name: account.name_of(db, user_id) }),
     ready: Set.of(db.ready.all().under(id).keys().map(key => key.1)),
+    prepared: Set.of(db.prepared.all().under(id).keys().map(key => key.1)),
     fallback: db.fallbacks.get(id),
   }
 }

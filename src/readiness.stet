@@ -1,7 +1,8 @@
-// What a lead says about their own language: which screens are ready, and what to show otherwise.
+// What a lead says about their own language: which screens are ready, which new wording is, and
+// what to show otherwise.
 import calls { Seen }
 import server/backend { Tx }
-import ../share/board { LanguageId, NamedLanguage, ScreenId }
+import ../share/board { ChangeId, LanguageId, NamedLanguage, ScreenId }
 import ./access
 import ./history
 import ./state { Happening, State }
@@ -60,6 +61,42 @@ export mutation set_ready(
   if changed.is_empty() { return }
   what: Happening = if is_ready { :marked_ready(changed) } else { :marked_not_ready(changed) }
   history.record(edit db, edit tx, language.id, what)
+}
+
+// Marks a screen's waiting wording. `change_id` is the change that the lead saw.
+export mutation set_prepared(
+  edit db: State,
+  edit tx: Tx,
+  language: NamedLanguage,
+  screen_id: ScreenId,
+  change_id: ChangeId,
+  is_ready: Bool,
+) {
+  claim succeeds
+    == ((old db).leads.has((language.id, (old tx).user_id))
+      and is_still_named(old db, language)
+      and (old db).screens.has(screen_id)
+      and (old db).waiting.row(screen_id)?.id == change_id)
+  claim if succeeds { db.prepared.has((language.id, screen_id)) == is_ready }
+
+  // No other mark changes, and nor does anything that shoppers see.
+  claim db.prepared.differs_only_at((old db).prepared, (language.id, screen_id))
+  claim identical(db, State { ..old db, prepared: db.prepared, history: db.history })
+
+  access.check_may_lead(db, tx, language.id)
+  check_still_named(db, language)
+  screen = access.screen(db, screen_id)
+  access.check_waiting(db, screen_id, change_id)
+  key = (language.id, screen_id)
+  if db.prepared.has(key) == is_ready { return }
+
+  if is_ready {
+    db.prepared.put(key, ())
+    history.record(edit db, edit tx, language.id, :prepared(screen.name))
+  } else {
+    db.prepared.remove(key)
+    history.record(edit db, edit tx, language.id, :unprepared(screen.name))
+  }
 }
 
 // A fallback of none is English. `seen` is the one that the lead meant to replace.

@@ -11,7 +11,19 @@ pub State is saved_state.Stored {
   // Who may change what.
   fn rules(before: State, after: State, edit tx: saved_state.Tx) {
     // A new table won't compile until it's listed here.
-    State { names, screens, journeys, languages, leads, waiting, ready, fallbacks, history } = after
+    State {
+      names,
+      screens,
+      journeys,
+      languages,
+      leads,
+      waiting,
+      ready,
+      prepared,
+      fallbacks,
+      history,
+    } = after
+
     is_manager = tx.role >= Role.manager.rank()
     is_admin = tx.role >= Role.admin.rank()
 
@@ -66,6 +78,23 @@ pub State is saved_state.Stored {
     kept_marks = tx.keeps_rule("only its leads can change what's ready in a language", leads_mark)
     proved require kept_marks
 
+    leads_prepare = prepared.all_changes(before.prepared, (key, _, mark) => {
+      (language_id, screen_id) = key
+      leads_throughout(before, after, language_id, tx.user_id)
+        or (mark is none and not (languages.has(language_id) and screens.has(screen_id)))
+    })
+
+    kept_prepared = tx.keeps_rule("only its leads can prepare wording in a language", leads_prepare)
+    proved require kept_prepared
+
+    // Otherwise they'd pass for marks of the screen's next change.
+    takes_marks = waiting.all_changes(before.waiting, (id, was, _) => {
+      was is none or languages.all().keys().all(language_id => not prepared.has((language_id, id)))
+    })
+
+    kept_fresh = tx.keeps_rule("a change's marks go when it stops waiting", takes_marks)
+    proved require kept_fresh
+
     leads_choose = fallbacks.all_changes(before.fallbacks, (language_id, _, fallback) => {
       leads_throughout(before, after, language_id, tx.user_id)
         or (fallback is none and not languages.has(language_id))
@@ -92,7 +121,7 @@ pub State is saved_state.Stored {
     kept_authors = tx.keeps_rule("an entry's author keeps their name", spares_authors)
     proved require kept_authors
 
-    spares_marks = history.all_old_rows(before.history, event => event.what is not :marked_ready(_))
+    spares_marks = history.all_old_rows(before.history, event => not event.what.marks_ready())
     kept_record = tx.keeps_rule(
       "only an admin can delete the record of a screen marked ready",
       is_admin or spares_marks,
@@ -150,7 +179,10 @@ fn is_renamed(before: State, after: State, id: LanguageId) -> Bool {
 
 // Whether some lead's marks or choice of fallback are shown under this language's name.
 fn State.has_work_under(self, id: LanguageId) -> Bool {
-  @ready.count_under(id) > 0 or @fallbacks.has(id) or not @languages_falling_back_on(id).is_empty()
+  @ready.count_under(id) > 0
+    or @prepared.count_under(id) > 0
+    or @fallbacks.has(id)
+    or not @languages_falling_back_on(id).is_empty()
 }
 
 pub fn names_are_clear(before: State, after: State) -> Bool {

@@ -43,10 +43,13 @@ export mutation delete(edit db: State, edit tx: Tx, seen: Seen<Screen>) {
   db.waiting.remove(id)
   for language_id in db.languages.all().keys() {
     invariant every key: (LanguageId, ScreenId) {
-      key.1 == id or db.ready.row(key) == (old db).ready.row(key)
+      key.1 == id
+        or (db.ready.row(key) == (old db).ready.row(key)
+          and db.prepared.row(key) == (old db).prepared.row(key))
     }
 
     db.ready.remove((language_id, id))
+    db.prepared.remove((language_id, id))
   }
 }
 

@@ -54,6 +54,11 @@ pub type Happening =
   | appointed(person: Text)
   | released(person: Text)
   | renamed(from: Text, to: Text)
+  | prepared(screen: Text)
+  | unprepared(screen: Text)
+
+// Whether this records a screen marked ready, in its current wording or a new one.
+pub fn Happening.marks_ready(self) -> Bool { self is :marked_ready(_) | :prepared(_) }
 
 pub data Event { user_id: Text, at: Moment, what: Happening }
 
@@ -67,8 +72,9 @@ pub type State {
 
   pub waiting: store.Table<ScreenId, Change> = store.Table(),
 
-  // A language's leads change these two. One that has no fallback here falls back on English.
+  // A language's leads change these three. One that has no fallback here falls back on English.
   pub ready: store.Table<(LanguageId, ScreenId), ()> = store.Table(),
+  pub prepared: store.Table<(LanguageId, ScreenId), ()> = store.Table(),  // for the waiting wording
   pub fallbacks: store.Table<LanguageId, LanguageId> = store.Table(),
 
   pub history: store.Table<(LanguageId, Text), Event> = store.Table(),  // by language, oldest first

@@ -153,7 +153,7 @@ test "nor can they do that in a language that they add, unless the board had non
   expect broken == if before.languages.size() == 0 { "" } else { rule }
 }
 
-type Use = unused | has_ready_screen | has_fallback | is_fallback
+type Use = unused | has_ready_screen | has_prepared_wording | has_fallback | is_fallback
 
 test "only its leads can rename a language that's in use, even by its capitals" {
   (use, role) = (each(Use.all), each(Role.manager, Role.admin))
@@ -163,6 +163,10 @@ test "only its leads can rename a language that's in use, even by its capitals" 
   match use {
     :unused => {}
     :has_ready_screen => before.ready.put((urdu, cart), ())
+    :has_prepared_wording => {
+      before.waiting.put(cart, coupon)
+      before.prepared.put((urdu, cart), ())
+    }
     :has_fallback => before.fallbacks.put(urdu, hindi)
     :is_fallback => before.fallbacks.put(hindi, urdu)
   }
@@ -276,7 +280,16 @@ test "an entry's author keeps their name, whoever tries to change it" {
 
 // ## The history's entries
 
-type Deed = mark | unmark | fall_back | drop_fallback | appoint | release | rename
+type Deed =
+  | mark
+  | unmark
+  | fall_back
+  | drop_fallback
+  | appoint
+  | release
+  | rename
+  | prepare
+  | unprepare
 
 // Makes one change for Meena, who is an admin and leads Tamil, and returns its true entry.
 fn carry_out(edit db: State, deed: Deed) -> Happening {
@@ -309,6 +322,14 @@ fn carry_out(edit db: State, deed: Deed) -> Happening {
       db.languages.put(tamil, Language { name: "Tamizh" })
       :renamed("Tamil", "Tamizh")
     }
+    :prepare => {
+      db.prepared.put((tamil, cart), ())
+      :prepared("Cart")
+    }
+    :unprepare => {
+      db.prepared.remove((tamil, help))
+      :unprepared("Help")
+    }
   }
 }
 
@@ -322,6 +343,9 @@ fn busy_board() -> State {
   db.names.insert("ravi", "Ravi")
   db.names.insert("arun", "Arun")
   db.leads.insert((tamil, "arun"), ())
+  db.waiting.insert(cart, coupon)
+  db.waiting.insert(help, new_hours)
+  db.prepared.insert((tamil, help), ())
   db
 }
 
@@ -343,6 +367,9 @@ const tall_tales: List<Happening> = [
   :renamed("Tamil", "Telugu"),
   :renamed("Hindi", "Tamizh"),
   :renamed("Tamizh", "Tamil"),
+  :prepared("Help"),
+  :prepared("Pay"),
+  :unprepared("Cart"),
 ]
 
 test "a change needs an entry that says just what it was, in its own language's history" {
@@ -391,13 +418,14 @@ test "only an admin can delete the record of a screen marked ready, even as its 
   broken = rule_broken_from(before, "meena", role, db => {
     _ = db.leads.remove_range(:under(tamil))
     _ = db.ready.remove_range(:under(tamil))
+    _ = db.prepared.remove_range(:under(tamil))
     _ = db.history.remove_range(:under(tamil))
     db.fallbacks.remove(tamil)
     db.languages.remove(tamil)
   })
 
   rule = "only an admin can delete the record of a screen marked ready"
-  expect broken == if deed is :mark and role is :manager { rule } else { "" }
+  expect broken == if (deed is :mark | :prepare) and role is :manager { rule } else { "" }
 }
 
 test "an entry can't leave out a screen, add one, or be given another time" {
@@ -420,6 +448,7 @@ test "an entry can't leave out a screen, add one, or be given another time" {
 // ## New wording
 
 const coupon = Change { id: ChangeId("1"), note: "Adds a coupon box" }
+const new_hours = Change { id: ChangeId("2"), note: "Gives the new hours" }
 
 test "only a manager can announce, ship or call off a change" {
   rule = "only a manager can announce, ship or call off a change"
@@ -439,4 +468,27 @@ test "no change is left behind by a deleted screen" {
   var before = busy_board()
   before.waiting.put(ScreenId("pay"), coupon)
   expect rule_broken_from(before, "ann", :admin, db => db.screens.remove(ScreenId("pay"))) == rule
+}
+
+test "only its leads can prepare wording in a language, whatever their role" {
+  (rule, role) = ("only its leads can prepare wording in a language", each(Role.all))
+  before = busy_board()
+  expect rule_broken_from(before, "ravi", role, db => db.prepared.put((tamil, cart), ())) == rule
+  expect rule_broken_from(before, "ravi", role, db => db.prepared.remove((tamil, help))) == rule
+  expect rule_broken_from(before, "meena", role, db => db.prepared.put((hindi, cart), ())) == rule
+}
+
+test "a mark of new wording is only ever for the change that's waiting" {
+  rule = "a change's marks go when it stops waiting"
+  expect rule_broken_from(busy_board(), "meena", :admin, db => db.waiting.remove(help)) == rule
+  expect rule_broken_from(busy_board(), "meena", :admin, db => db.waiting.put(help, coupon)) == rule
+  expect broken_rule("meena", :member, db => {
+    db.prepared.put((tamil, cart), ())
+    note(edit db, tamil, "meena", :prepared("Cart"))
+  }) == "nothing is left behind by a deleted language or screen"
+
+  var before = busy_board()
+  before.prepared.put((urdu, cart), ())
+  expect rule_broken_from(before, "ann", :admin, db => db.languages.remove(urdu))
+    == "nothing is left behind by a deleted language or screen"
 }

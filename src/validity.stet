@@ -37,7 +37,7 @@ pub spec fn State.has_distinct_languages(self) -> Bool {
   }
 }
 
-// Nothing belongs to a language or a screen that isn't there.
+// Nothing belongs to a language, a screen or a change that isn't there.
 spec fn State.has_no_strays(self) -> Bool {
   (every id: LanguageId {
     if @fallbacks.has(id) { @languages.has(id) }
@@ -47,6 +47,9 @@ spec fn State.has_no_strays(self) -> Bool {
     })
     and (every id: ScreenId {
       if @waiting.has(id) { @screens.has(id) }
+    })
+    and (every key: (LanguageId, ScreenId) {
+      if @prepared.has(key) { @languages.has(key.0) and @waiting.has(key.1) }
     })
     and every key: (LanguageId, ScreenId) {
       if @ready.has(key) { @languages.has(key.0) and @screens.has(key.1) }
@@ -86,11 +89,14 @@ fn none_is_english(before: State, after: State) -> Bool {
 }
 
 fn new_rows_belong(before: State, after: State) -> Bool {
-  State { screens, languages, leads, waiting, ready, fallbacks, history, .. } = after
+  State { screens, languages, leads, waiting, ready, prepared, fallbacks, history, .. } = after
   leads.all_changes(before.leads, (key, _, row) => row is none or languages.has(key.0))
     and fallbacks.all_changes(before.fallbacks, (id, _, row) => row is none or languages.has(id))
     and history.all_changes(before.history, (key, _, row) => row is none or languages.has(key.0))
     and waiting.all_changes(before.waiting, (id, _, row) => row is none or screens.has(id))
+    and prepared.all_changes(before.prepared, (key, _, row) => {
+      row is none or (languages.has(key.0) and waiting.has(key.1))
+    })
     and ready.all_changes(before.ready, (key, _, row) => {
       row is none or (languages.has(key.0) and screens.has(key.1))
     })
@@ -102,6 +108,7 @@ fn deletions_are_whole(before: State, after: State) -> Bool {
     languages.has(id)
       or (leads.count_under(id) == 0
         and ready.count_under(id) == 0
+        and after.prepared.count_under(id) == 0
         and history.count_under(id) == 0
         and not fallbacks.has(id))
   })

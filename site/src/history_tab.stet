@@ -39,5 +39,7 @@ fn describe(what: Happening) -> Text {
     :appointed(person) => "appointed {person} as a lead"
     :released(person) => "removed {person} as a lead"
     :renamed(from, to) => "renamed {from} to {to}"
+    :prepared(screen) => "marked the new wording of {screen} ready"
+    :unprepared(screen) => "marked the new wording of {screen} not ready"
   }
 }
