@@ -1,8 +1,8 @@
 // Each figure here was worked out by hand from src/sample.stet.
 import calls { ExportCall, Seen }
 import json
-import test_tabs { css }
-import server/scenarios { TestClient, anonymous, stored_rows }
+import test_tabs { BrowserTab, css }
+import server/scenarios { TestClient, anonymous, stored_rows, wait }
 import ../share/board { Board, Change, Language }
 import ./leads
 import ./main { play }
@@ -43,6 +43,28 @@ fn preparing(page: Board, language: Str, screen: Str, is_ready: Bool) -> ExportC
 
 pub fn prepare(lead: TestClient, language: Str, screen: Str, is_ready: Bool = true) {
   lead.send(preparing(board_of(lead), language, screen, is_ready))
+}
+
+// Each language's counts of screens at risk and out of date, which its card and its page both have.
+fn warnings(person: TestClient) -> List<Text> {
+  tab = person.open_tab("/")
+  languages = board_of(person).languages
+  on_cards = languages.map(it => {
+    tab.texts(css(".language-card:has([href='/languages/{it.id}']) .warning-counts .badge"))
+      .join(", ")
+  })
+
+  expect on_cards == languages.map(it => {
+    tab.visit("/languages/{it.id}")
+    tab.texts(css(".warning-counts .badge")).join(", ")
+  })
+
+  tab.close()
+  on_cards
+}
+
+fn open_checklist(person: TestClient, language: Str) -> BrowserTab {
+  person.open_tab("/languages/{language_named(person, language)}?tab=checklist")
 }
 
 // The size of each language's history.
@@ -146,6 +168,50 @@ test "only a language's leads prepare wording there, apart from its current word
       "Meena marked the new wording of Cart ready",
       "Kiran appointed Meena as a lead",
     ]
+  })
+}
+
+test "a screen is at risk while it's ready and its waiting wording isn't" with test_tabs {
+  set_time_limit(2m)
+  play(() => {
+    Team { priya, kiran, meena } = team()
+    announce_for(kiran, "Cart")
+    expect warnings(kiran) == List<Text>.filled(5, "1 at risk") + [""]
+
+    // UPI payment is only ready in Hindi and Marathi.
+    announce_for(kiran, "UPI payment")
+    prepare(meena, "Tamil", "Cart")
+    for screen in ["Cart", "UPI payment"] { prepare(priya, "Bengali", screen) }
+    expect warnings(meena) == ["2 at risk", "2 at risk", "", "", "1 at risk", ""]
+
+    tab = meena.open_tab("/changes")
+    expect tab.texts(css(".prepared")) == ["Prepared in Tamil and Bengali", "Prepared in Bengali"]
+    expect tab.texts(css(".at-risk"))
+      == ["At risk in Hindi, Marathi, and Konkani", "At risk in Hindi and Marathi"]
+  })
+}
+
+test "the checklist offers a lead both marks, with the note" with test_tabs {
+  play(() => {
+    Team { kiran, meena, .. } = team()
+    announce_for(kiran, "Cart", note: "Adds a coupon box")
+    announce_for(kiran, "UPI payment")
+    (tab, box) = (open_checklist(meena, "Tamil"), "New wording of Cart is ready: Adds a coupon box")
+    expect tab.texts(css(".new-wording small")) == ["Adds a coupon box", "Reworded"]
+    expect tab.count(css(".new-wording .badge")) == 1 and not tab.is_checked(box)
+
+    tab.set_network(:late_request(5s))
+    tab.click(box)
+    expect tab.is_checked(box)
+      and not tab.is_checked("New wording of UPI payment is ready: Reworded")
+    tab.set_network(:ok)
+    wait(10s)
+    expect not tab.is_visible("At risk") and tab.is_checked("Cart is ready")
+    tab.click("Cart is ready")
+    expect tab.is_checked(box) and not tab.is_checked("Cart is ready")
+
+    onlooker = open_checklist(kiran, "Tamil")
+    expect onlooker.is_checked(box) and onlooker.is_disabled(box)
   })
 }
 

@@ -3,3 +3,4 @@
 .change h2 { margin: 0; font-size: 1.0625rem }
 .change p { margin: 0 }
 select { width: 100% }
+.prepared, .at-risk { font-size: 0.875rem }

@@ -1,5 +1,7 @@
 // The new wording that's waiting to ship.
-import ../../share/board { Board, Change }
+import locale
+import ../../share/board { Board, Change, Language }
+import ../../share/shipping
 import ../../src/account
 import ../../src/changes
 import ../../src/overview
@@ -52,8 +54,19 @@ view AnnounceForm(board: Board) {
 }
 
 view ChangeCard(board: Board, change: Change) {
+  live prepared = board.languages.filter(language => language.prepared.has(change.screen_id))
+  live at_risk = board.languages.filter(language => shipping.is_at_risk(language, change))
+
   <li class="card change">
     <h2>{board.screen_name(change.screen_id)}</h2>
     <p class="note">{change.note}</p>
+    <p class="prepared" class.muted={@prepared.is_empty()}>"Prepared in {listed(@prepared)}"</p>
+    <p class="at-risk" class.warning={not @at_risk.is_empty()} class.muted={@at_risk.is_empty()}>
+      "At risk in {listed(@at_risk)}"
+    </p>
   </li>
+}
+
+fn listed(languages: [Language]) -> Text {
+  if languages.is_empty() { "no language" } else { locale.list(languages.map(it => it.name)) }
 }

@@ -1,6 +1,8 @@
-// Every screen, by area, with a box that a language's leads tick when it's ready.
-import ../../share/board { Board, Language, Screen }
+// Every screen, by area, with a box that a language's leads tick when it's ready, and a second for
+// any new wording that's waiting.
+import ../../share/board { Board, Change, Language, Screen }
 import ../../share/coverage { Coverage }
+import ../../share/shipping
 import ../../src/readiness
 import ./last_seen { last_seen }
 import ./wording
@@ -39,6 +41,13 @@ pub view ChecklistTab(board: Board, language: Language, may_lead: Bool) {
                 </span>
               }
             </label>
+            if board.waiting_change(screen.id) is some(change) {
+              <label class="new-wording">
+                <PreparedBox language={language} screen={screen} change={change} seen={@seen} disabled={not may_lead}/>
+                <span class="name">"New wording " <small class="muted">{change.note}</small></span>
+                if shipping.is_at_risk(language, change) { <span class="badge warning">"At risk"</span> }
+              </label>
+            }
           }
         </div>
       }
@@ -57,6 +66,20 @@ view ReadyBox(language: Language, screen: Screen, seen: last_seen, ...input) {
     aria-label="{screen.name} is ready"
     checked={@saving?.args.is_ready else language.ready.has(screen.id)}
     on.change={Server.readiness.set_ready(seen.take_language(), [screen.id], checked)}
+    ...
+  />
+}
+
+view PreparedBox(language: Language, screen: Screen, change: Change, seen: last_seen, ...input) {
+  live saving = Server.readiness.set_prepared.pending.last_where(call => {
+    call.args.language.id == language.id and call.args.change_id == change.id
+  })
+
+  <input
+    type="checkbox"
+    aria-label="New wording of {screen.name} is ready: {change.note}"
+    checked={@saving?.args.is_ready else language.prepared.has(screen.id)}
+    on.change={Server.readiness.set_prepared(seen.take_language(), screen.id, change.id, checked)}
     ...
   />
 }

@@ -3,6 +3,7 @@ import ../../share/board { Board, Language }
 import ../../share/coverage { Coverage }
 import ../../share/ranking
 import ./launch { LaunchBadge }
+import ./warnings { WarningCounts }
 import ./wording
 
 pub view LanguageCard(board: Board, language: Language, is_mine: Bool) {
@@ -25,6 +26,7 @@ pub view LanguageCard(board: Board, language: Language, is_mine: Bool) {
       if @switches is some(count) { "{wording.switches(count)} · " }
       "{language.ready.size} of {wording.screens(board.screens.size)} ready"
     </p>
+    <WarningCounts board={board} language={language}/>
     <p class="next">
       if @next is some(candidate) {
         "Next: "

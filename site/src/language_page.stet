@@ -11,6 +11,7 @@ import ./journeys_tab { JourneysTab }
 import ./launch { LaunchBadge }
 import ./layout { Missing, Shell }
 import ./settings_tab { SettingsTab }
+import ./warnings { WarningCounts }
 import ./wording
 
 table Tab   | label: Str {
@@ -47,6 +48,7 @@ view LanguageDetail(board: Board, language: Language, me: Me, edit tab: Tab) {
       </div>
       <p>"{wording.leads(language)} · {wording.fallback(board, language)}"</p>
     </hgroup>
+    <WarningCounts board={board} language={language}/>
   </header>
   <Figures board={board} coverage={@coverage}/>
   <tabs.Tabs
