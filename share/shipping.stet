@@ -1,5 +1,5 @@
 // What shipping new wording would do to each language.
-import ./board { Board, Change, Language }
+import ./board { Board, Change, ChangeId, Language, LanguageId, ScreenId }
 
 // Whether shipping this change would take a ready screen away from this language.
 pub fn is_at_risk(language: Language, change: Change) -> Bool {
@@ -8,4 +8,21 @@ pub fn is_at_risk(language: Language, change: Change) -> Bool {
 
 pub fn at_risk_count(board: Board, language: Language) -> Int {
   board.waiting.count(change => is_at_risk(language, change))
+}
+
+// What a manager goes by in shipping a change or calling it off.
+pub data Marks {
+  change_id: ChangeId,
+  screen_id: ScreenId,
+  ready_in: List<LanguageId>,
+  prepared_in: List<LanguageId>,
+}
+
+pub fn Marks.of(board: Board, change: Change) -> Marks {
+  Marks {
+    change_id: change.id,
+    screen_id: change.screen_id,
+    ready_in: board.languages.filter(it => it.ready.has(change.screen_id)).map(it => it.id),
+    prepared_in: board.languages.filter(it => it.prepared.has(change.screen_id)).map(it => it.id),
+  }
 }

@@ -3,7 +3,7 @@ import server/access_test { Customer }
 import server/scenarios { anonymous }
 import server/two_worlds
 import ./account { joined, signed_in }
-import ./changes { announce_for, prepare }
+import ./changes { announce_for, calling_off, prepare }
 import ./journeys { JourneyDetails, add_journey }
 import ./languages { add_language }
 import ./leads
@@ -11,7 +11,7 @@ import ./main { play }
 import ./people { id_of, invited }
 import ./readiness { fall_back, mark }
 import ./screens { add_screen }
-import ./setup
+import ./setup { board_of }
 
 // This fails if a user can see or change what's another's, or use what's only for staff. It finds
 // each export by itself. What everyone is meant to share is listed here.
@@ -45,11 +45,13 @@ test "only a manager can tell what a member's email address is" with scenarios {
       () => admin.post_call(Server.people.invite("Ann", "amy@example.com", :member)),
     )
 
-    // The test can't find a way to make these two calls by itself.
+    // The test can't find a way to make these calls by itself.
     _ = bo.post_call(Server.setup.load_sample())
     details = JourneyDetails { name: "Buy", steps: [add_screen(admin, "Cart")] }
     journey = add_journey(admin, details.name, details.steps)
     _ = bo.post_call(Server.journeys.update(journey, Edit.of(details, details)))
+    announce_for(admin, "Cart")
+    _ = bo.post_call(calling_off(board_of(bo), "Cart"))
   })
 }
 
@@ -87,6 +89,10 @@ fn set_up_users(name: Str) -> Customer {
   announce_for(admin, "Screen of {name}")
   prepare(user, "Language of {name}", "Screen of {name}")
   fall_back(user, language, add_language(admin, "Fallback of {name}"))
+
+  // This only works once, so it has to come last.
+  announce_for(admin, "Spare of {name}")
+  admin.send(calling_off(board_of(admin), "Spare of {name}"))
 
   Customer {
     people: [user],

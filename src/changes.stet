@@ -1,8 +1,10 @@
 // New wording for a screen, which a product manager announces, and later ships or calls off.
-import calls
+import calls { Seen }
 import server/backend { Tx }
-import ../share/board { ChangeId, Note, ScreenId }
+import ../share/board { ChangeId, LanguageId, Note, ScreenId }
+import ../share/shipping { Marks }
 import ./access
+import ./history
 import ./names
 import ./roles { Role }
 import ./state { State }
@@ -33,4 +35,59 @@ export mutation announce(edit db: State, edit tx: Tx, screen_id: ScreenId, note:
   }
 
   db.waiting.insert(screen_id, state.Change { id: ChangeId(tx.new_id()), note })
+}
+
+export mutation call_off(edit db: State, edit tx: Tx, seen: Seen<Marks>) {
+  claim if succeeds {
+    is_as_seen(old db, seen.value) and not db.waiting.has(seen.value.screen_id)
+  }
+
+  // Other changes keep their marks, and shoppers see what they did.
+  claim db.waiting.differs_only_at((old db).waiting, seen.value.screen_id)
+  claim every key: (LanguageId, ScreenId) {
+    key.1 == seen.value.screen_id or db.prepared.has(key) == (old db).prepared.has(key)
+  }
+
+  claim identical(db, State {
+    ..old db,
+    waiting: db.waiting,
+    prepared: db.prepared,
+    history: db.history,
+  })
+
+  access.check_may_plan(tx)
+  check_as_seen(db, seen.value)
+  screen_id = seen.value.screen_id
+  name = access.screen(db, screen_id).name
+  for language_id in db.languages.all().keys() {
+    if not db.prepared.has((language_id, screen_id)) { continue }
+    db.prepared.remove((language_id, screen_id))
+    history.record(edit db, edit tx, language_id, :called_off(name))
+  }
+
+  db.waiting.remove(screen_id)
+}
+
+// ## What the manager saw
+
+// Whether that very change is waiting, and each language has just the marks that were seen.
+spec fn is_as_seen(db: State, seen: Marks) -> Bool {
+  db.waiting.row(seen.screen_id)?.id == seen.change_id and every id: LanguageId {
+    seen.ready_in.has(id) == (db.languages.has(id) and db.ready.has((id, seen.screen_id)))
+      and seen.prepared_in.has(id)
+        == (db.languages.has(id) and db.prepared.has((id, seen.screen_id)))
+  }
+}
+
+fn check_as_seen(db: State, seen: Marks) {
+  claim if succeeds { db.screens.has(seen.screen_id) and is_as_seen(db, seen) }
+
+  access.check_waiting(db, seen.screen_id, seen.change_id)
+  language_ids = db.languages.all().keys()
+  ready_in = language_ids.filter(id => db.ready.has((id, seen.screen_id)))
+  prepared_in = language_ids.filter(id => db.prepared.has((id, seen.screen_id)))
+  if seen.ready_in == ready_in and seen.prepared_in == prepared_in { return }
+  fail calls.invalid(
+    "The marks for “{access.screen(db, seen.screen_id).name}” have changed since you saw them. Nothing was saved."
+  )
 }

@@ -2,12 +2,12 @@
 import calls { ExportCall, Seen }
 import json
 import test_tabs { BrowserTab, css }
-import server/scenarios { TestClient, anonymous, stored_rows, wait }
+import server/scenarios { TestClient, anonymous, becomes_true, stored_rows, wait }
 import ../share/board { Board, Change, Language }
 import ./leads
 import ./main { play }
 import ./people { id_of }
-import ./readiness { mark }
+import ./readiness { mark, marking }
 import ./screens { add_screen, screen_named }
 import ./setup { Team, board_of, language_named, team_with_sample }
 import ./history { history_of }
@@ -45,6 +45,10 @@ pub fn prepare(lead: TestClient, language: Str, screen: Str, is_ready: Bool = tr
   lead.send(preparing(board_of(lead), language, screen, is_ready))
 }
 
+pub fn calling_off(page: Board, screen: Str) -> ExportCall<()> {
+  Server.changes.call_off(Seen.of(Marks.of(page, change_for(page, screen))))
+}
+
 // Each language's counts of screens at risk and out of date, which its card and its page both have.
 fn warnings(person: TestClient) -> List<Text> {
   tab = person.open_tab("/")
@@ -70,6 +74,11 @@ fn open_checklist(person: TestClient, language: Str) -> BrowserTab {
 // The size of each language's history.
 fn history_sizes(person: TestClient) -> List<Int> {
   board_of(person).languages.map(it => person.send(Server.history.page(it.id, "")).entries.size)
+}
+
+fn entries_since(person: TestClient, sizes: [Int]) -> List<Int> {
+  now = history_sizes(person)
+  List.filled_by(now.size, i => now[i] - sizes[i])
 }
 
 // ## Announcing
@@ -261,5 +270,69 @@ test "a deleted screen, a deleted language and a cleared board leave no change o
     expect stored_rows("prepared").size == 1
     priya.send(Server.setup.clear(Seen.of(board_of(priya))))
     expect stored_rows("prepared").is_empty() and stored_rows("waiting").is_empty()
+  })
+}
+
+// ## Calling off
+
+test "calling off discards a change's marks, and one that's announced again is another"
+    with test_tabs {
+  set_time_limit(2m)
+  play(() => {
+    Team { kiran, meena, .. } = team()
+    (before, tamil) = (board_of(meena), language_named(kiran, "Tamil"))
+    announce_for(kiran, "Cart")
+    prepare(meena, "Tamil", "Cart")
+    (first, sizes) = (board_of(meena), history_sizes(kiran))
+    expect meena.send(calling_off(first, "Cart")) fails e and e.kind is :forbidden
+    expect not meena.open_tab("/changes").is_visible("Call off the change to Cart")
+
+    tab = kiran.open_tab("/changes")
+    tab.click("Call off the change to Cart")
+    tab.click("Call it off")
+    expect tab.is_visible("No changes are waiting.") and board_of(kiran) == before
+    expect entries_since(kiran, sizes) == [0, 0, 1, 0, 0, 0]
+    expect history_of(kiran, tamil)[0] == "Kiran called off the new wording of Cart"
+
+    announce_for(kiran, "Cart")
+    expect warnings(kiran)[2] == "1 at risk"
+    prepare(meena, "Tamil", "Cart")
+    second = board_of(kiran)
+    for (person, request) in [
+      (copy meena, preparing(first, "Tamil", "Cart", true)),
+      (copy meena, preparing(first, "Tamil", "Cart", false)),
+      (copy kiran, calling_off(first, "Cart")),
+    ] {
+      expect person.send(request) fails e
+        and e.message == "That change to “Cart” is no longer waiting. Nothing was saved."
+    }
+
+    expect board_of(kiran) == second
+    meena.send(marking(before, tamil, [screen_named(meena, "Cart").id], false))
+    expect language_of(kiran, tamil).ready.size == 14
+  })
+}
+
+test "a change isn't called off if its screen's marks differ from what the manager saw"
+    with test_tabs {
+  play(() => {
+    Team { kiran, meena, .. } = team()
+    announce_for(kiran, "Cart")
+    (page, tab) = (board_of(kiran), kiran.open_tab("/changes"))
+    if each(false, true) {
+      prepare(meena, "Tamil", "Cart")
+    } else {
+      mark(meena, language_named(meena, "Tamil"), [screen_named(meena, "Cart").id], false)
+    }
+
+    expect kiran.send(calling_off(page, "Cart")) fails e
+      and e.message == "The marks for “Cart” have changed since you saw them. Nothing was saved."
+
+    // The page has followed that, but the manager may not have noticed.
+    expect becomes_true(15s, () => not tab.texts(css(".at-risk"))[0].contains("Tamil"))
+    tab.click("Call off the change to Cart")
+    tab.click("Call it off")
+    expect tab.screen().contains("changed since you opened it")
+      and board_of(kiran).waiting.size == 1
   })
 }

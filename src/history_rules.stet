@@ -28,7 +28,8 @@ pub fn history_is_complete(before: State, after: State) -> Bool {
     screen = screens.get(key.1) else return true
     not languages.has(key.0) or adds_entry(before, after, key.0, what => match what {
       :prepared(name) => mark is not none and name == screen.name
-      :unprepared(name) => mark is none and name == screen.name
+      :unprepared(name) => mark is none and name == screen.name and after.waiting.has(key.1)
+      :called_off(name) => mark is none and name == screen.name and not after.waiting.has(key.1)
       else => false
     })
   })
@@ -92,10 +93,22 @@ fn has_happened(before: State, after: State, id: LanguageId, what: Happening) ->
     :prepared(name) => not after.prepared.all_changes(before.prepared, (key, _, mark) => {
       not (key.0 == id and mark is not none and after.screens.get(key.1)?.name == name)
     })
-    :unprepared(name) => not after.prepared.all_changes(before.prepared, (key, _, mark) => {
-      not (key.0 == id and mark is none and after.screens.get(key.1)?.name == name)
-    })
+    :unprepared(name) => lost_prepared(before, after, id, name, it => after.waiting.has(it))
+    :called_off(name) => lost_prepared(before, after, id, name, it => not after.waiting.has(it))
   }
+}
+
+// Whether the screen of this name, which has to fit, lost its mark of new wording in this language.
+fn lost_prepared(
+  before: State,
+  after: State,
+  id: LanguageId,
+  name: Str,
+  fits: fn(ScreenId) -> Bool,
+) -> Bool {
+  not after.prepared.all_changes(before.prepared, (key, _, mark) => {
+    not (key.0 == id and mark is none and after.screens.get(key.1)?.name == name and fits(key.1))
+  })
 }
 
 fn was_renamed(before: State, after: State, id: LanguageId, from: Str, to: Str) -> Bool {

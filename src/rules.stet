@@ -81,7 +81,7 @@ pub State is saved_state.Stored {
     leads_prepare = prepared.all_changes(before.prepared, (key, _, mark) => {
       (language_id, screen_id) = key
       leads_throughout(before, after, language_id, tx.user_id)
-        or (mark is none and not (languages.has(language_id) and screens.has(screen_id)))
+        or (mark is none and not (languages.has(language_id) and waiting.has(screen_id)))
     })
 
     kept_prepared = tx.keeps_rule("only its leads can prepare wording in a language", leads_prepare)

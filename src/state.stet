@@ -56,6 +56,7 @@ pub type Happening =
   | renamed(from: Text, to: Text)
   | prepared(screen: Text)
   | unprepared(screen: Text)
+  | called_off(screen: Text)
 
 // Whether this records a screen marked ready, in its current wording or a new one.
 pub fn Happening.marks_ready(self) -> Bool { self is :marked_ready(_) | :prepared(_) }

@@ -290,6 +290,7 @@ type Deed =
   | rename
   | prepare
   | unprepare
+  | call_off
 
 // Makes one change for Meena, who is an admin and leads Tamil, and returns its true entry.
 fn carry_out(edit db: State, deed: Deed) -> Happening {
@@ -329,6 +330,11 @@ fn carry_out(edit db: State, deed: Deed) -> Happening {
     :unprepare => {
       db.prepared.remove((tamil, help))
       :unprepared("Help")
+    }
+    :call_off => {
+      db.waiting.remove(help)
+      db.prepared.remove((tamil, help))
+      :called_off("Help")
     }
   }
 }
@@ -370,6 +376,7 @@ const tall_tales: List<Happening> = [
   :prepared("Help"),
   :prepared("Pay"),
   :unprepared("Cart"),
+  :called_off("Cart"),
 ]
 
 test "a change needs an entry that says just what it was, in its own language's history" {
@@ -491,4 +498,20 @@ test "a mark of new wording is only ever for the change that's waiting" {
   before.prepared.put((urdu, cart), ())
   expect rule_broken_from(before, "ann", :admin, db => db.languages.remove(urdu))
     == "nothing is left behind by a deleted language or screen"
+}
+
+test "the history doesn't pass off a call-off as a lead's mark, or the other way round" {
+  (deed, tale) = each(
+    (Deed.call_off, Happening.unprepared("Help")),
+    (Deed.unprepare, Happening.called_off("Help")),
+  )
+  expect rule_broken_from(busy_board(), "meena", :admin, db => {
+    _ = carry_out(edit db, deed)
+    note(edit db, tamil, "meena", tale)
+  }) == "the history has every change"
+
+  expect rule_broken_from(busy_board(), "meena", :admin, db => {
+    what = carry_out(edit db, deed)
+    for entry in [what, tale] { note(edit db, tamil, "meena", entry) }
+  }) == "the history only has what happened"
 }

@@ -1,5 +1,7 @@
 .changes { display: grid; grid-template-columns: repeat(auto-fill, minmax(min(19rem, 100%), 1fr)); gap: 1rem; padding: 0; list-style: none }
 .change { display: flex; flex-direction: column; gap: 0.5rem; margin: 0; padding: 1rem }
+.change header { display: flex; align-items: center; justify-content: space-between; gap: 0.5rem; margin: 0 }
+.change button { flex: none }
 .change h2 { margin: 0; font-size: 1.0625rem }
 .change p { margin: 0 }
 select { width: 100% }

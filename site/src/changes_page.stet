@@ -1,7 +1,9 @@
 // The new wording that's waiting to ship.
+import calls
 import locale
+import widgets/dialog
 import ../../share/board { Board, Change, Language }
-import ../../share/shipping
+import ../../share/shipping { Marks }
 import ../../src/account
 import ../../src/changes
 import ../../src/overview
@@ -23,7 +25,7 @@ view ChangesPage() at "/changes" in Shell {
     <p class="empty">"No changes are waiting."</p>
   } else {
     <ol class="changes" aria-label="Waiting changes">
-      for change in @board.waiting { <ChangeCard board={@board} change={change}/> }
+      for change in @board.waiting { <ChangeCard board={@board} change={change} may_plan={@me.may_plan}/> }
     </ol>
   }
 }
@@ -53,18 +55,43 @@ view AnnounceForm(board: Board) {
   </form>
 }
 
-view ChangeCard(board: Board, change: Change) {
+view ChangeCard(board: Board, change: Change, may_plan: Bool) {
   live prepared = board.languages.filter(language => language.prepared.has(change.screen_id))
   live at_risk = board.languages.filter(language => shipping.is_at_risk(language, change))
 
   <li class="card change">
-    <h2>{board.screen_name(change.screen_id)}</h2>
+    <header>
+      <h2>{board.screen_name(change.screen_id)}</h2>
+      if may_plan { <CallOffButton board={board} change={change}/> }
+    </header>
     <p class="note">{change.note}</p>
     <p class="prepared" class.muted={@prepared.is_empty()}>"Prepared in {listed(@prepared)}"</p>
     <p class="at-risk" class.warning={not @at_risk.is_empty()} class.muted={@at_risk.is_empty()}>
       "At risk in {listed(@at_risk)}"
     </p>
   </li>
+}
+
+view CallOffButton(board: Board, change: Change) {
+  live decision = calls.deciding_on(Marks.of(board, change))
+  live name = board.screen_name(change.screen_id)
+
+  <button
+    class="ghost small"
+    aria-label="Call off the change to {@name}"
+    on.click={
+      if await dialog.confirm(
+        "Call off the change to “{@name}”?",
+        detail: "The marks that leads have made for its new wording are discarded.",
+        accept: "Call it off",
+        is_destructive: true,
+      ) {
+        await Server.changes.call_off(@decision.seen)
+      }
+    }
+  >
+    "Call off"
+  </button>
 }
 
 fn listed(languages: [Language]) -> Text {

@@ -41,5 +41,6 @@ fn describe(what: Happening) -> Text {
     :renamed(from, to) => "renamed {from} to {to}"
     :prepared(screen) => "marked the new wording of {screen} ready"
     :unprepared(screen) => "marked the new wording of {screen} not ready"
+    :called_off(screen) => "called off the new wording of {screen}"
   }
 }
