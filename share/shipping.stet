@@ -1,4 +1,4 @@
-// What shipping new wording would do to each language.
+// Where each language stands with new wording that's waiting to ship.
 import ./board { Board, Change, ChangeId, Language, LanguageId, ScreenId }
 
 // Whether shipping this change would take a ready screen away from this language.

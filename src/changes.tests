@@ -9,7 +9,7 @@ import ./main { play }
 import ./people { id_of }
 import ./readiness { mark, marking }
 import ./screens { add_screen, screen_named }
-import ./setup { Team, board_of, language_named, team_with_sample }
+import ./setup { Team, board_of, language_named, open_language, team_with_sample }
 import ./history { history_of }
 import ./languages { delete_named, language_of, rename }
 
@@ -65,6 +65,12 @@ fn warnings(person: TestClient) -> List<Text> {
 
   tab.close()
   on_cards
+}
+
+// The language that the drawing of a journey has this screen in.
+fn shown_in(person: TestClient, language: Str, screen: Str) -> Text {
+  stops = open_language(person, language).texts(css(".stop"))
+  stops.filter_map(stop => stop.strip_prefix("{screen} in ").map(it => Text(it))).first() else ""
 }
 
 fn open_checklist(person: TestClient, language: Str) -> BrowserTab {
@@ -334,5 +340,58 @@ test "a change isn't called off if its screen's marks differ from what the manag
     tab.click("Call it off")
     expect tab.screen().contains("changed since you opened it")
       and board_of(kiran).waiting.size == 1
+  })
+}
+
+// ## The forecast
+
+fn open_forecast(person: TestClient, screens: [Str]) -> BrowserTab {
+  tab = person.open_tab("/changes")
+  for screen in screens { tab.click("Pick {screen}") }
+  tab
+}
+
+fn forecast_rows(tab: BrowserTab) -> List<Text> {
+  tab.texts(css(".forecast tbody td")).chunks(4).map(cells => cells.join(" | "))
+}
+
+// The changes and marks that the ticket's fourth case begins with.
+fn three_changes() -> Team {
+  people = team()
+  for screen in ["UPI payment", "Track order", "Help chat"] { announce_for(people.kiran, screen) }
+  prepare(people.meena, "Tamil", "UPI payment")
+  prepare(people.priya, "Marathi", "Track order")
+  people
+}
+
+test "a team member picks a change with the keyboard, and sees its forecast" with test_tabs {
+  play(() => {
+    Team { kiran, meena, .. } = team()
+    for screen in ["Home", "Cart"] { announce_for(kiran, screen) }
+    tab = meena.open_tab("/changes")
+    expect tab.is_visible("Pick one or more changes to see what shipping them would do.")
+    tab.focus("Pick Home")
+    for key in ["tab", "space"] { tab.press(key) }
+    expect forecast_rows(tab)[0]
+      == "Hindi | 8 → 4 | 0 → 7 | Search and pay by UPI, Buy with cash on delivery, Use a festival offer, Compare before buying"
+    tab.press("space")
+    expect forecast_rows(tab).is_empty()
+  })
+}
+
+test "the forecast is for the picked changes together, and no other" with test_tabs {
+  set_time_limit(2m)
+  play(() => {
+    Team { meena, .. } = three_changes()
+    expect shown_in(meena, "Tamil", "UPI payment") == "English"
+    expect warnings(meena)[..3] == ["3 at risk", "1 at risk", "2 at risk"]
+    expect forecast_rows(open_forecast(meena, ["UPI payment", "Track order"])) == [
+      "Hindi | 8 → 4 | 0 → 7 | Search and pay by UPI, Use a festival offer, Track an order, Ask about a late order",
+      "Marathi | 2 → 2 | 10 → 12 | ",
+      "Tamil | 4 → 4 | 7 → 6 | Track an order, Ask about a late order",
+      "Bengali | 0 → 0 | 17 → 17 | ",
+      "Konkani | 1 → 1 | 23 → 21 | ",
+      "Odia | 0 → 0 | 0 → 0 | ",
+    ]
   })
 }

@@ -2,7 +2,9 @@
 .change { display: flex; flex-direction: column; gap: 0.5rem; margin: 0; padding: 1rem }
 .change header { display: flex; align-items: center; justify-content: space-between; gap: 0.5rem; margin: 0 }
 .change button { flex: none }
-.change h2 { margin: 0; font-size: 1.0625rem }
+.change.picked { border-color: var(--primary) }
+.change h2 { flex: 1; margin: 0; font-size: 1.0625rem }
+.change label { display: flex; align-items: center; gap: 0.6rem; min-height: 2.5rem; margin: 0; font: inherit }
 .change p { margin: 0 }
 select { width: 100% }
 .prepared, .at-risk { font-size: 0.875rem }

@@ -1,17 +1,20 @@
-// The new wording that's waiting to ship.
+// The new wording that's waiting to ship, from which anyone can pick some to see a forecast.
 import calls
 import locale
 import widgets/dialog
-import ../../share/board { Board, Change, Language }
+import ../../share/board { Board, Change, ChangeId, Language }
 import ../../share/shipping { Marks }
 import ../../src/account
 import ../../src/changes
 import ../../src/overview
+import ./forecast_panel { ForecastPanel }
 import ./layout { Field, Shell }
 
 view ChangesPage() at "/changes" in Shell {
   live me = await Server.account.me()
   live board = await Server.overview.get()
+  var picked_ids: List<ChangeId> = []
+  live picked = @board.waiting.filter(change => @picked_ids.has(change.id))
 
   <title>"Changes"</title>
   <header>
@@ -25,8 +28,9 @@ view ChangesPage() at "/changes" in Shell {
     <p class="empty">"No changes are waiting."</p>
   } else {
     <ol class="changes" aria-label="Waiting changes">
-      for change in @board.waiting { <ChangeCard board={@board} change={change} may_plan={@me.may_plan}/> }
+      for change in @board.waiting { <ChangeCard board={@board} change={change} may_plan={@me.may_plan} is_picked={@picked_ids.has(change.id)} on.pick={if value { @picked_ids.push(change.id) } else { @picked_ids.retain(id => id != change.id) }}/> }
     </ol>
+    <ForecastPanel board={@board} picked={@picked}/>
   }
 }
 
@@ -55,13 +59,19 @@ view AnnounceForm(board: Board) {
   </form>
 }
 
-view ChangeCard(board: Board, change: Change, may_plan: Bool) {
+view ChangeCard(board: Board, change: Change, may_plan: Bool, is_picked: Bool, on.pick: Bool) {
+  live name = board.screen_name(change.screen_id)
   live prepared = board.languages.filter(language => language.prepared.has(change.screen_id))
   live at_risk = board.languages.filter(language => shipping.is_at_risk(language, change))
 
-  <li class="card change">
+  <li class="card change" class.picked={is_picked}>
     <header>
-      <h2>{board.screen_name(change.screen_id)}</h2>
+      <h2>
+        <label>
+          <input type="checkbox" aria-label="Pick {@name}" checked={is_picked} on.change={on.pick(checked)}/>
+          {@name}
+        </label>
+      </h2>
       if may_plan { <CallOffButton board={board} change={change}/> }
     </header>
     <p class="note">{change.note}</p>

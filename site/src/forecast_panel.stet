@@ -1,0 +1,48 @@
+// What shipping the picked changes would do to each language.
+import fields
+import extra/data_table
+import ../../share/board { Board, Change }
+import ../../share/forecast { Outlook }
+
+data OutlookRow { id: Text, name: Text, complete: Text, switches: Text, broken: Text }
+
+OutlookRow is fields.Fields
+
+fn row_for(outlook: Outlook) -> OutlookRow {
+  OutlookRow {
+    id: Text(outlook.id),
+    name: outlook.name,
+    complete: "{outlook.complete_now} → {outlook.complete_after}",
+    switches: "{outlook.switches_now} → {outlook.switches_after}",
+    broken: outlook.broken.map(journey => journey.name).join(", "),
+  }
+}
+
+pub view ForecastPanel(board: Board, picked: List<Change>) {
+  live rows = forecast.forecast(board, picked.map(it => it.screen_id)).map(it => row_for(it))
+  live columns = [
+    data_table.column("name", "Language", sortable: false, width: 160, cell_class: "wrap"),
+    data_table.column("complete", "Complete", sortable: false, width: 120),
+    data_table.column("switches", "Switches", sortable: false, width: 140),
+    data_table.column("broken", "Would stop being complete", sortable: false, cell_class: "wrap"),
+  ]
+  live table = data_table.table(@rows, row => row.id, @columns, is_paged: false)
+
+  <section class="forecast">
+    <header>
+      <hgroup>
+        <h2>"Forecast"</h2>
+        <p role="status">
+          if picked.is_empty() {
+            "Pick one or more changes to see what shipping them would do."
+          } else {
+            "Now, and after shipping {picked.size.with_noun("change", "changes")}."
+          }
+        </p>
+      </hgroup>
+    </header>
+    if not picked.is_empty() {
+      <data_table.Table table={@table} label="Forecast" empty="There are no languages yet."/>
+    }
+  </section>
+}
