@@ -7,7 +7,7 @@ import ./access
 import ./history
 import ./names
 import ./roles { Role }
-import ./state { State }
+import ./state { State, Wording }
 
 export mutation announce(edit db: State, edit tx: Tx, screen_id: ScreenId, note: Note) {
   claim succeeds
@@ -66,6 +66,49 @@ export mutation call_off(edit db: State, edit tx: Tx, seen: Seen<Marks>) {
   }
 
   db.waiting.remove(screen_id)
+}
+
+export mutation ship(edit db: State, edit tx: Tx, seen: Seen<List<Marks>>) {
+  access.check_may_plan(tx)
+  if seen.value.is_empty() { fail calls.invalid("Pick a change to ship.") }
+  for marks in seen.value { check_as_seen(db, marks) }
+
+  screen_ids = Set.of(seen.value.map(marks => marks.screen_id)).keys()
+  for language_id in db.languages.all().keys() {
+    ship_in(edit db, edit tx, language_id, screen_ids)
+  }
+
+  for id in screen_ids {
+    change = db.waiting.get(id) else panic("each was seen to be waiting")
+    db.wordings.put(id, Wording { version: db.version_of(id) + 1, note: change.note })
+    db.waiting.remove(id)
+  }
+}
+
+// Puts one language's marks of the new wording in place of its marks of the old.
+fn ship_in(edit db: State, edit tx: Tx, language_id: LanguageId, screen_ids: [ScreenId]) {
+  prepared = screen_ids.filter(id => db.prepared.has((language_id, id)))
+  at_risk = screen_ids.filter(
+    id => db.ready.has((language_id, id)) and not db.prepared.has((language_id, id))
+  )
+  if prepared.is_empty() and at_risk.is_empty() { return }
+
+  for id in prepared {
+    db.prepared.remove((language_id, id))
+    db.ready.put((language_id, id), ())
+  }
+
+  for id in at_risk { db.ready.remove((language_id, id)) }
+  history.record(
+    edit db,
+    edit tx,
+    language_id,
+    :shipped(names_of(db, prepared), names_of(db, at_risk)),
+  )
+}
+
+fn names_of(db: State, screen_ids: [ScreenId]) -> List<Text> {
+  screen_ids.map(id => Text(access.screen(db, id).name))
 }
 
 // ## What the manager saw

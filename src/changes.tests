@@ -49,6 +49,14 @@ pub fn calling_off(page: Board, screen: Str) -> ExportCall<()> {
   Server.changes.call_off(Seen.of(Marks.of(page, change_for(page, screen))))
 }
 
+pub fn shipping_of(page: Board, screens: [Str]) -> ExportCall<()> {
+  Server.changes.ship(Seen.of(screens.map(screen => Marks.of(page, change_for(page, screen)))))
+}
+
+pub fn ship_now(manager: TestClient, screens: [Str]) {
+  manager.send(shipping_of(board_of(manager), screens))
+}
+
 // Each language's counts of screens at risk and out of date, which its card and its page both have.
 fn warnings(person: TestClient) -> List<Text> {
   tab = person.open_tab("/")
@@ -308,6 +316,7 @@ test "calling off discards a change's marks, and one that's announced again is a
       (copy meena, preparing(first, "Tamil", "Cart", true)),
       (copy meena, preparing(first, "Tamil", "Cart", false)),
       (copy kiran, calling_off(first, "Cart")),
+      (copy kiran, shipping_of(first, ["Cart"])),
     ] {
       expect person.send(request) fails e
         and e.message == "That change to “Cart” is no longer waiting. Nothing was saved."
@@ -393,5 +402,120 @@ test "the forecast is for the picked changes together, and no other" with test_t
       "Konkani | 1 → 1 | 23 → 21 | ",
       "Odia | 0 → 0 | 0 → 0 | ",
     ]
+  })
+}
+
+// ## Shipping
+
+// The complete journeys, and then the other figures, on each language's card.
+fn figures(person: TestClient) -> List<Text> {
+  tab = person.open_tab("/")
+  (complete, counts) = (tab.texts(css(".score strong")), tab.texts(css(".counts")))
+  List.filled_by(counts.size, i => "{complete[i]} · {counts[i]}")
+}
+
+test "a manager ships a change that some have prepared, and the board is as it was forecast"
+    with test_tabs {
+  set_time_limit(2m)
+  play(() => {
+    Team { priya, kiran, meena } = team()
+    announce_for(kiran, "Cart", note: "Adds a coupon box")
+    prepare(meena, "Tamil", "Cart")
+    prepare(priya, "Hindi", "Cart")
+    expect ship_now(meena, ["Cart"]) fails e and e.kind is :forbidden
+    expect not open_forecast(meena, ["Cart"]).is_visible("Ship 1 change")
+
+    (tab, sizes) = (open_forecast(kiran, ["Cart"]), history_sizes(kiran))
+    expect forecast_rows(tab) == [
+      "Hindi | 8 → 8 | 0 → 0 | ",
+      "Marathi | 2 → 2 | 10 → 15 | ",
+      "Tamil | 4 → 4 | 7 → 7 | ",
+      "Bengali | 0 → 0 | 17 → 20 | ",
+      "Konkani | 1 → 1 | 23 → 26 | ",
+      "Odia | 0 → 0 | 0 → 0 | ",
+    ]
+    tab.click("Ship 1 change")
+    tab.click("Ship")
+    expect tab.is_visible("Shipped 1 change.") and tab.is_visible("No changes are waiting.")
+    expect figures(kiran) == [
+      "8 · 0 switches · 18 of 18 screens ready",
+      "2 · 15 switches · 12 of 18 screens ready",
+      "4 · 7 switches · 15 of 18 screens ready",
+      "0 · 20 switches · 9 of 18 screens ready",
+      "1 · 26 switches · 7 of 18 screens ready",
+      "0 · 0 of 18 screens ready",
+    ]
+    expect ["Marathi", "Konkani"].map(it => shown_in(kiran, it, "Cart")) == ["Hindi", "English"]
+    expect entries_since(kiran, sizes) == [1, 1, 1, 1, 1, 0]
+    expect ["Hindi", "Marathi"].map(it => history_of(kiran, language_named(kiran, it))[0]) == [
+      "Kiran shipped new wording. Cart is now ready",
+      "Kiran shipped new wording. Cart is out of date",
+    ]
+  })
+}
+
+test "changes ship together, with one entry wherever one was ready or prepared" with test_tabs {
+  set_time_limit(2m)
+  play(() => {
+    Team { kiran, .. } = three_changes()
+    sizes = history_sizes(kiran)
+
+    // One that's named twice ships once.
+    ship_now(kiran, ["UPI payment", "Track order", "UPI payment"])
+    expect figures(kiran) == [
+      "4 · 7 switches · 16 of 18 screens ready",
+      "2 · 12 switches · 12 of 18 screens ready",
+      "4 · 6 switches · 15 of 18 screens ready",
+      "0 · 17 switches · 10 of 18 screens ready",
+      "1 · 21 switches · 8 of 18 screens ready",
+      "0 · 0 of 18 screens ready",
+    ]
+    expect entries_since(kiran, sizes) == [1, 1, 1, 0, 0, 0]
+    expect ["Hindi", "Tamil"].map(it => history_of(kiran, language_named(kiran, it))[0]) == [
+      "Kiran shipped new wording. UPI payment and Track order are out of date",
+      "Kiran shipped new wording. UPI payment is now ready. Track order is out of date",
+    ]
+    tab = kiran.open_tab("/changes")
+    expect tab.texts(css(".change h2, .at-risk")) == ["Help chat", "At risk in Hindi and Tamil"]
+  })
+}
+
+test "nothing ships from a forecast that's behind" with test_tabs {
+  set_time_limit(2m)
+  play(() => {
+    Team { kiran, meena, .. } = team()
+    for screen in ["Home", "Cart"] { announce_for(kiran, screen) }
+    prepare(meena, "Tamil", "Cart")
+    (page, tab) = (board_of(kiran), open_forecast(kiran, ["Home", "Cart"]))
+    prepare(meena, "Tamil", "Cart", is_ready: false)
+    now = board_of(kiran)
+    expect kiran.send(shipping_of(page, ["Home", "Cart"])) fails e
+      and e.message == "The marks for “Cart” have changed since you saw them. Nothing was saved."
+    expect kiran.send(shipping_of(page, [])) fails e and e.message == "Pick a change to ship."
+
+    // The page has followed that, but the manager may not have noticed.
+    expect becomes_true(15s, () => not tab.screen().contains("Prepared in Tamil"))
+    for button in ["Ship 2 changes", "Ship"] { tab.click(button) }
+    expect tab.screen().contains("changed since you opened it") and board_of(kiran) == now
+    wait(2s)
+    for button in ["Ship 2 changes", "Ship"] { tab.click(button) }
+    expect board_of(kiran).waiting.is_empty()
+    expect meena.send(preparing(page, "Tamil", "Cart", true)) fails e
+      and e.message == "That change to “Cart” is no longer waiting. Nothing was saved."
+  })
+}
+
+test "changes ship all or none, and once, even if the server crashes or its disk fails" {
+  set_time_limit(3m)
+  play(() => {
+    Team { kiran, .. } = three_changes()
+    (before, sizes) = (board_of(kiran), history_sizes(kiran))
+    request = shipping_of(before, ["UPI payment", "Track order"])
+    same_call = kiran.with_header("idempotency-key", "k1")
+    _ = simulate(() => same_call.post_call(request))
+    meanwhile = board_of(kiran)
+    same_call.send(request)
+    expect meanwhile == before or meanwhile == board_of(kiran)
+    expect board_of(kiran).waiting.size == 1 and entries_since(kiran, sizes) == [1, 1, 1, 0, 0, 0]
   })
 }

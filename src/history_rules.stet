@@ -16,6 +16,7 @@ pub fn history_is_honest(before: State, after: State, user_id: Str) -> Bool {
 pub fn history_is_complete(before: State, after: State) -> Bool {
   State { screens, languages, leads, ready, prepared, fallbacks, .. } = after
   has_marks = ready.all_changes(before.ready, (key, _, mark) => {
+    if is_shipped(before, after, key.1) { return true }
     screen = screens.get(key.1) else return true
     not languages.has(key.0) or adds_entry(before, after, key.0, what => match what {
       :marked_ready(names) => mark is not none and names.has(screen.name)
@@ -25,6 +26,7 @@ pub fn history_is_complete(before: State, after: State) -> Bool {
   })
 
   has_prepared = prepared.all_changes(before.prepared, (key, _, mark) => {
+    if is_shipped(before, after, key.1) { return true }
     screen = screens.get(key.1) else return true
     not languages.has(key.0) or adds_entry(before, after, key.0, what => match what {
       :prepared(name) => mark is not none and name == screen.name
@@ -32,6 +34,17 @@ pub fn history_is_complete(before: State, after: State) -> Bool {
       :called_off(name) => mark is none and name == screen.name and not after.waiting.has(key.1)
       else => false
     })
+  })
+
+  // One entry covers all that shipped. `history_is_true` sees that it leaves no screen out.
+  has_shipping = languages.all().keys().all(id => {
+    has_no_marks = after.wordings.all_changes(before.wordings, (screen_id, _, _) => {
+      key = (id, screen_id)
+      not (is_shipped(before, after, screen_id)
+        and (before.ready.has(key) or before.prepared.has(key)))
+    })
+
+    has_no_marks or adds_entry(before, after, id, what => what is :shipped(..))
   })
 
   has_fallbacks = fallbacks.all_changes(before.fallbacks, (id, _, _) => {
@@ -58,7 +71,7 @@ pub fn history_is_complete(before: State, after: State) -> Bool {
     })
   })
 
-  has_marks and has_prepared and has_fallbacks and has_leads and has_renames
+  has_marks and has_prepared and has_shipping and has_fallbacks and has_leads and has_renames
 }
 
 // `all_changes` is the only way to reach a change's new rows, so "one fits" is "not all fail to".
@@ -94,7 +107,12 @@ fn has_happened(before: State, after: State, id: LanguageId, what: Happening) ->
       not (key.0 == id and mark is not none and after.screens.get(key.1)?.name == name)
     })
     :unprepared(name) => lost_prepared(before, after, id, name, it => after.waiting.has(it))
-    :called_off(name) => lost_prepared(before, after, id, name, it => not after.waiting.has(it))
+    :called_off(name) => lost_prepared(before, after, id, name, it => {
+      not after.waiting.has(it) and not is_shipped(before, after, it)
+    })
+    :shipped(ready, out_of_date) => not (ready.is_empty() and out_of_date.is_empty())
+      and were_shipped(before, after, ready, it => before.prepared.has((id, it)))
+      and were_shipped(before, after, out_of_date, it => before.is_at_risk(id, it))
   }
 }
 
@@ -109,6 +127,23 @@ fn lost_prepared(
   not after.prepared.all_changes(before.prepared, (key, _, mark) => {
     not (key.0 == id and mark is none and after.screens.get(key.1)?.name == name and fits(key.1))
   })
+}
+
+// Whether these are the names of just those screens that fit, among the ones that shipped.
+fn were_shipped(before: State, after: State, names: [Text], fits: fn(ScreenId) -> Bool) -> Bool {
+  are_true = names.all(name => {
+    (id, screen) = after.screens.find(it => it.name, unicode.name_key(name)) else return false
+    screen.name == name and is_shipped(before, after, id) and fits(id)
+  })
+
+  are_true and after.wordings.all_changes(before.wordings, (id, _, _) => {
+    screen = after.screens.get(id) else return true
+    not (is_shipped(before, after, id) and fits(id)) or names.has(screen.name)
+  })
+}
+
+fn State.is_at_risk(self, language_id: LanguageId, screen_id: ScreenId) -> Bool {
+  @ready.has((language_id, screen_id)) and not @prepared.has((language_id, screen_id))
 }
 
 fn was_renamed(before: State, after: State, id: LanguageId, from: Str, to: Str) -> Bool {

@@ -18,6 +18,7 @@ pub State is saved_state.Stored {
       languages,
       leads,
       waiting,
+      wordings,
       ready,
       prepared,
       fallbacks,
@@ -49,6 +50,7 @@ pub State is saved_state.Stored {
     proved require kept_plan
 
     same_changes = waiting.all_changes(before.waiting, (_, _, _) => false)
+      and wordings.all_changes(before.wordings, (_, _, _) => false)
     kept_changes = tx.keeps_rule(
       "only a manager can announce, ship or call off a change",
       is_manager or same_changes,
@@ -68,11 +70,13 @@ pub State is saved_state.Stored {
     kept_foreign = tx.keeps_rule("English isn't one of the languages", none_reads_english)
     proved require kept_foreign
 
-    // A lead's work also goes when a manager deletes its language or its screen.
+    // A lead's work also goes when a manager deletes its language or its screen. Shipping only
+    // puts their mark of the new wording in place of their mark of the old.
     leads_mark = ready.all_changes(before.ready, (key, _, mark) => {
       (language_id, screen_id) = key
       leads_throughout(before, after, language_id, tx.user_id)
         or (mark is none and not (languages.has(language_id) and screens.has(screen_id)))
+        or (is_shipped(before, after, screen_id) and (mark is not none) == before.prepared.has(key))
     })
 
     kept_marks = tx.keeps_rule("only its leads can change what's ready in a language", leads_mark)
@@ -94,6 +98,19 @@ pub State is saved_state.Stored {
 
     kept_fresh = tx.keeps_rule("a change's marks go when it stops waiting", takes_marks)
     proved require kept_fresh
+
+    // So no tick outlasts the wording that it was for.
+    ships_as_prepared = wordings.all_changes(before.wordings, (id, _, row) => {
+      wording = row else return not screens.has(id)
+      before.waiting.get(id)?.note == wording.note
+        and not waiting.has(id)
+        and wording.version > before.version_of(id)
+        and languages.all().keys().all(it => ready.has((it, id)) == before.prepared.has((it, id)))
+    })
+
+    kept_wording =
+      tx.keeps_rule("new wording is ready just where it was prepared", ships_as_prepared)
+    proved require kept_wording
 
     leads_choose = fallbacks.all_changes(before.fallbacks, (language_id, _, fallback) => {
       leads_throughout(before, after, language_id, tx.user_id)
@@ -169,6 +186,10 @@ pub State is saved_state.Stored {
 fn leads_throughout(before: State, after: State, language_id: LanguageId, user_id: Str) -> Bool {
   key = (language_id, Text(user_id))
   after.leads.has(key) and (before.leads.has(key) or before.languages.size() == 0)
+}
+
+fn is_shipped(before: State, after: State, id: ScreenId) -> Bool {
+  after.wordings.has(id) and after.version_of(id) != before.version_of(id)
 }
 
 fn is_renamed(before: State, after: State, id: LanguageId) -> Bool {

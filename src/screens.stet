@@ -41,6 +41,7 @@ export mutation delete(edit db: State, edit tx: Tx, seen: Seen<Screen>) {
 
   db.screens.remove(id)
   db.waiting.remove(id)
+  db.wordings.remove(id)
   for language_id in db.languages.all().keys() {
     invariant every key: (LanguageId, ScreenId) {
       key.1 == id

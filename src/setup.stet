@@ -118,6 +118,7 @@ export mutation clear(edit db: State, edit tx: Tx, seen: Seen<Board>) {
   _ = db.languages.remove_range(:all)
   _ = db.leads.remove_range(:all)
   _ = db.waiting.remove_range(:all)
+  _ = db.wordings.remove_range(:all)
   _ = db.ready.remove_range(:all)
   _ = db.prepared.remove_range(:all)
   _ = db.fallbacks.remove_range(:all)

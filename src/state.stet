@@ -46,6 +46,9 @@ pub LanguageIndexes is store.Indexes<LanguageId, Language> {
 // New wording for a screen. A later change has a later id.
 pub data Change { id: ChangeId, note: Note }
 
+// A screen's current wording, once a change to it has shipped. Until then its version is 0.
+pub data Wording { version: Int, note: Note }
+
 // These hold names as they were at the time, so that they still read well after a deletion.
 pub type Happening =
   | marked_ready(screens: List<Text>)
@@ -57,6 +60,7 @@ pub type Happening =
   | prepared(screen: Text)
   | unprepared(screen: Text)
   | called_off(screen: Text)
+  | shipped(ready: List<Text>, out_of_date: List<Text>)
 
 // Whether this records a screen marked ready, in its current wording or a new one.
 pub fn Happening.marks_ready(self) -> Bool { self is :marked_ready(_) | :prepared(_) }
@@ -72,8 +76,10 @@ pub type State {
   pub leads: store.Table<(LanguageId, Text), ()> = store.Table(),  // by language and user id
 
   pub waiting: store.Table<ScreenId, Change> = store.Table(),
+  pub wordings: store.Table<ScreenId, Wording> = store.Table(),
 
-  // A language's leads change these three. One that has no fallback here falls back on English.
+  // A language's leads change these three, apart from what shipping or calling off a change does.
+  // One that has no fallback here falls back on English.
   pub ready: store.Table<(LanguageId, ScreenId), ()> = store.Table(),
   pub prepared: store.Table<(LanguageId, ScreenId), ()> = store.Table(),  // for the waiting wording
   pub fallbacks: store.Table<LanguageId, LanguageId> = store.Table(),
@@ -101,6 +107,8 @@ pub fn State.journeys_through(self, screen_id: ScreenId) -> List<Journey> {
 
   @journeys.all().values().filter(journey => journey.steps.has(screen_id))
 }
+
+pub fn State.version_of(self, id: ScreenId) -> Int { @wordings.get(id)?.version else 0 }
 
 pub fn State.has_entries_by(self, user_id: Str) -> Bool {
   claim result == any key: (LanguageId, Text) { @history.row(key)?.user_id == user_id }

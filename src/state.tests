@@ -377,6 +377,9 @@ const tall_tales: List<Happening> = [
   :prepared("Pay"),
   :unprepared("Cart"),
   :called_off("Cart"),
+  :shipped([], []),
+  :shipped(["Help"], []),
+  :shipped([], ["Help"]),
 ]
 
 test "a change needs an entry that says just what it was, in its own language's history" {
@@ -514,4 +517,86 @@ test "the history doesn't pass off a call-off as a lead's mark, or the other way
     what = carry_out(edit db, deed)
     for entry in [what, tale] { note(edit db, tamil, "meena", entry) }
   }) == "the history only has what happened"
+}
+
+// In `busy_board`, Help is ready in Hindi and Tamil, and only Tamil has prepared its change.
+fn ship_help(edit db: State) {
+  db.waiting.remove(help)
+  db.wordings.put(help, Wording { version: 1, note: new_hours.note })
+  db.prepared.remove((tamil, help))
+  db.ready.remove((hindi, help))
+}
+
+// Returns the rule that's broken by shipping Help with its true entries, and then this edit.
+fn rule_broken_in_shipping(role: Role, make_edit: fn(edit State)) -> Text {
+  rule_broken_from(busy_board(), "ann", role, db => {
+    ship_help(edit db)
+    note(edit db, tamil, "ann", :shipped(["Help"], []))
+    note(edit db, hindi, "ann", :shipped([], ["Help"]))
+    make_edit(edit db)
+  })
+}
+
+test "a manager ships without leading, but only makes a screen ready where it was prepared" {
+  expect rule_broken_in_shipping(:manager, _ => {}) == ""
+  expect rule_broken_in_shipping(:member, _ => {})
+    == "only a manager can announce, ship or call off a change"
+
+  rule = "only its leads can change what's ready in a language"
+  expect rule_broken_in_shipping(:admin, db => db.ready.put((urdu, help), ())) == rule
+  expect rule_broken_in_shipping(:admin, db => db.ready.remove((tamil, help))) == rule
+  expect rule_broken_in_shipping(:admin, db => db.ready.put((tamil, cart), ())) == rule
+}
+
+test "no tick outlasts its wording, and only the change that's waiting can ship" {
+  rule = "new wording is ready just where it was prepared"
+  expect rule_broken_in_shipping(:admin, db => db.ready.put((hindi, help), ())) == rule
+  for (id, wording) in [
+    (help, Wording { version: 1, note: "Another note" }),
+    (cart, Wording { version: 1, note: coupon.note }),
+    (ScreenId("pay"), Wording { version: 1, note: coupon.note }),
+  ] {
+    expect rule_broken_in_shipping(:admin, db => db.wordings.put(id, wording)) == rule
+  }
+
+  // Either of these would let in a mark for an older wording.
+  var before = busy_board()
+  before.wordings.put(cart, Wording { version: 2, note: "An earlier change" })
+  expect rule_broken_from(before, "ann", :admin, db => db.wordings.remove(cart)) == rule
+  expect rule_broken_from(before, "ann", :admin, db => {
+    db.waiting.remove(cart)
+    db.wordings.put(cart, Wording { version: 1, note: coupon.note })
+  }) == rule
+}
+
+test "shipping needs an entry in each language that had a mark, which says just what it did" {
+  expect rule_broken_from(busy_board(), "ann", :manager, db => {
+    ship_help(edit db)
+    (id, what) =
+      each((tamil, Happening.shipped(["Help"], [])), (hindi, Happening.shipped([], ["Help"])))
+    note(edit db, id, "ann", what)
+  }) == "the history has every change"
+
+  rule = "the history only has what happened"
+  for (id, tale) in [
+    (hindi, Happening.shipped(["Help"], [])),
+    (tamil, Happening.shipped([], ["Help"])),
+    (tamil, Happening.shipped(["Help", "Cart"], [])),
+    (tamil, Happening.called_off("Help")),
+    (urdu, Happening.shipped([], ["Help"])),
+  ] {
+    expect rule_broken_in_shipping(:admin, db => note(edit db, id, "ann", tale)) == rule
+  }
+
+  var before = busy_board()
+  before.prepared.put((tamil, cart), ())
+  expect rule_broken_from(before, "ann", :manager, db => {
+    ship_help(edit db)
+    db.waiting.remove(cart)
+    db.wordings.put(cart, Wording { version: 1, note: coupon.note })
+    db.prepared.remove((tamil, cart))
+    db.ready.put((tamil, cart), ())
+    note(edit db, tamil, "ann", :shipped(["Help"], []))
+    note(edit db, hindi, "ann", :shipped([], ["Help"]))
+  }) == rule
 }

@@ -46,7 +46,7 @@ spec fn State.has_no_strays(self) -> Bool {
       if @leads.has(key) or @history.has(key) { @languages.has(key.0) }
     })
     and (every id: ScreenId {
-      if @waiting.has(id) { @screens.has(id) }
+      if @waiting.has(id) or @wordings.has(id) { @screens.has(id) }
     })
     and (every key: (LanguageId, ScreenId) {
       if @prepared.has(key) { @languages.has(key.0) and @waiting.has(key.1) }
@@ -94,6 +94,7 @@ fn new_rows_belong(before: State, after: State) -> Bool {
     and fallbacks.all_changes(before.fallbacks, (id, _, row) => row is none or languages.has(id))
     and history.all_changes(before.history, (key, _, row) => row is none or languages.has(key.0))
     and waiting.all_changes(before.waiting, (id, _, row) => row is none or screens.has(id))
+    and after.wordings.all_changes(before.wordings, (id, _, row) => row is none or screens.has(id))
     and prepared.all_changes(before.prepared, (key, _, row) => {
       row is none or (languages.has(key.0) and waiting.has(key.1))
     })
@@ -115,6 +116,7 @@ fn deletions_are_whole(before: State, after: State) -> Bool {
     and screens.all_changes(before.screens, (id, _, _) => {
       screens.has(id)
         or (not after.waiting.has(id)
+          and not after.wordings.has(id)
           and languages.all().keys().all(language_id => not ready.has((language_id, id))))
     })
 }

@@ -30,7 +30,7 @@ view ChangesPage() at "/changes" in Shell {
     <ol class="changes" aria-label="Waiting changes">
       for change in @board.waiting { <ChangeCard board={@board} change={change} may_plan={@me.may_plan} is_picked={@picked_ids.has(change.id)} on.pick={if value { @picked_ids.push(change.id) } else { @picked_ids.retain(id => id != change.id) }}/> }
     </ol>
-    <ForecastPanel board={@board} picked={@picked}/>
+    <ForecastPanel board={@board} picked={@picked} may_plan={@me.may_plan}/>
   }
 }
 
@@ -55,7 +55,7 @@ view AnnounceForm(board: Board) {
       </label>
     </div>
     <Field label="What's changing" name="note" placeholder="Adds a coupon box" required/>
-    <button class="primary">"Announce"</button>
+    <button>"Announce"</button>
   </form>
 }
 

@@ -1,8 +1,14 @@
-// What shipping the picked changes would do to each language.
+// What shipping the picked changes would do to each language, and a manager's button to do it.
+import calls
 import fields
 import extra/data_table
+import widgets/dialog
+import widgets/toasts
 import ../../share/board { Board, Change }
 import ../../share/forecast { Outlook }
+import ../../share/shipping { Marks }
+import ../../src/changes
+import ./wording
 
 data OutlookRow { id: Text, name: Text, complete: Text, switches: Text, broken: Text }
 
@@ -18,7 +24,8 @@ fn row_for(outlook: Outlook) -> OutlookRow {
   }
 }
 
-pub view ForecastPanel(board: Board, picked: List<Change>) {
+pub view ForecastPanel(board: Board, picked: List<Change>, may_plan: Bool) {
+  live decision = calls.deciding_on(picked.map(change => Marks.of(board, change)))
   live rows = forecast.forecast(board, picked.map(it => it.screen_id)).map(it => row_for(it))
   live columns = [
     data_table.column("name", "Language", sortable: false, width: 160, cell_class: "wrap"),
@@ -28,6 +35,15 @@ pub view ForecastPanel(board: Board, picked: List<Change>) {
   ]
   live table = data_table.table(@rows, row => row.id, @columns, is_paged: false)
 
+  fn ship() {
+    described = wording.changes(picked.size)
+    detail = "Each screen will be ready in just the languages that have prepared it. This can't be undone."
+    if await dialog.confirm("Ship {described}?", detail: detail, accept: "Ship") {
+      await Server.changes.ship(@decision.seen)
+      toasts.show("Shipped {described}.", kind: :success)
+    }
+  }
+
   <section class="forecast">
     <header>
       <hgroup>
@@ -36,10 +52,13 @@ pub view ForecastPanel(board: Board, picked: List<Change>) {
           if picked.is_empty() {
             "Pick one or more changes to see what shipping them would do."
           } else {
-            "Now, and after shipping {picked.size.with_noun("change", "changes")}."
+            "Now, and after shipping {wording.changes(picked.size)}."
           }
         </p>
       </hgroup>
+      if may_plan and not picked.is_empty() {
+        <button class="primary" on.click={await ship()}>"Ship {wording.changes(picked.size)}"</button>
+      }
     </header>
     if not picked.is_empty() {
       <data_table.Table table={@table} label="Forecast" empty="There are no languages yet."/>

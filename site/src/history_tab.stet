@@ -42,5 +42,14 @@ fn describe(what: Happening) -> Text {
     :prepared(screen) => "marked the new wording of {screen} ready"
     :unprepared(screen) => "marked the new wording of {screen} not ready"
     :called_off(screen) => "called off the new wording of {screen}"
+    :shipped(ready, out_of_date) => {
+      outcomes = [outcome(ready, "now ready"), outcome(out_of_date, "out of date")]
+      "shipped new wording. {outcomes.filter_map(it => it).join(". ")}"
+    }
   }
+}
+
+fn outcome(screens: [Text], standing: Str) -> Text? {
+  if screens.is_empty() { return none }
+  "{locale.list(screens)} {if screens.size == 1 { "is" } else { "are" }} {standing}"
 }

@@ -4,6 +4,7 @@ import ../../share/board { Board, Journey, Language }
 import ../../share/coverage { Coverage }
 import ../../share/verdict { Verdict }
 
+pub fn changes(count: Int) -> Text { count.with_noun("change", "changes") }
 pub fn journeys(count: Int) -> Text { count.with_noun("journey", "journeys") }
 pub fn screens(count: Int) -> Text { count.with_noun("screen", "screens") }
 pub fn switches(count: Int) -> Text { count.with_noun("switch", "switches") }
