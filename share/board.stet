@@ -28,6 +28,12 @@ pub type Note = Text where it.char_count() <= 200, "Keep the note to 200 charact
 // New wording for one screen.
 pub data Change { key id: ChangeId, screen_id: ScreenId, note: Note }
 
+// A screen's current wording, once a change to it has shipped. The note is that change's.
+pub data Wording { screen_id: ScreenId, version: Int, note: Note }
+
+// A screen as a lead saw it. Its first wording is version 0.
+pub data ScreenVersion { screen_id: ScreenId, version: Int }
+
 pub data Teammate { key id: Text, name: Text }
 
 pub data Language {
@@ -38,7 +44,7 @@ pub data Language {
   leads: List<Teammate> = [],
   ready: Set<ScreenId> = Set(),
   prepared: Set<ScreenId> = Set(),  // the screens whose waiting wording is ready
-  fallback: LanguageId? = none,  // None means English.
+  fallback: LanguageId? = none,     // None means English.
 }
 
 // A language as a lead saw it. The count tells when it has been renamed, and then renamed back.
@@ -53,6 +59,7 @@ pub data Board {
   journeys: List<Journey> = [],
   languages: List<Language> = [],
   waiting: List<Change> = [],  // oldest first
+  wordings: List<Wording> = [],
 }
 
 // What the server is proved to send: every step is a screen, every fallback is another language,
@@ -95,6 +102,14 @@ pub fn Board.language(self, id: LanguageId) -> Language? {
 
 pub fn Board.waiting_change(self, id: ScreenId) -> Change? {
   @waiting.first_where(change => change.screen_id == id)
+}
+
+pub fn Board.wording(self, id: ScreenId) -> Wording? {
+  @wordings.first_where(wording => wording.screen_id == id)
+}
+
+pub fn Board.version_of(self, id: ScreenId) -> ScreenVersion {
+  ScreenVersion { screen_id: id, version: @wording(id)?.version else 0 }
 }
 
 pub fn Board.fallback_of(self, language: Language) -> Language? { @language(try language.fallback) }

@@ -83,5 +83,7 @@ pub fn language(db: State, id: LanguageId) -> Language {
 pub fn check_waiting(db: State, screen_id: ScreenId, change_id: ChangeId) {
   name = screen(db, screen_id).name
   if db.waiting.get(screen_id)?.id == change_id { return }
-  fail calls.invalid("That change to “{name}” is no longer waiting. Nothing was saved.")
+  fail calls.invalid(
+    "That change to “{name}” has since been shipped or called off. Nothing was saved."
+  )
 }

@@ -25,7 +25,7 @@ test "each route keeps users apart" with scenarios {
     // A refusal names the language, which is on the board for all to see.
     :shared_reply("/_calls/readiness/*"),
     // Every lead works on the same screens, and may fall back on any other language.
-    :shared_input("POST /_calls/readiness/set_ready", "screen_ids"),
+    :shared_input("POST /_calls/readiness/set_ready", "screen_id"),
     :shared_input("POST /_calls/readiness/set_prepared", "screen_id"),
     :shared_input("POST /_calls/readiness/set_prepared", "change_id"),
     :shared_input("POST /_calls/readiness/set_fallback", "fallback"),

@@ -1,17 +1,18 @@
 // Each figure here was worked out by hand from src/sample.stet.
 import calls { ExportCall, Seen }
 import json
+import tasks
 import test_tabs { BrowserTab, css }
 import server/scenarios { TestClient, anonymous, becomes_true, stored_rows, wait }
 import ../share/board { Board, Change, Language }
-import ./leads
+import ./leads { new_lead }
 import ./main { play }
-import ./people { id_of }
+import ./people { id_of, invited }
 import ./readiness { mark, marking }
 import ./screens { add_screen, screen_named }
 import ./setup { Team, board_of, language_named, open_language, team_with_sample }
 import ./history { history_of }
-import ./languages { delete_named, language_of, rename }
+import ./languages { add_language, delete_named, language_of, rename }
 
 with scenarios
 
@@ -319,7 +320,8 @@ test "calling off discards a change's marks, and one that's announced again is a
       (copy kiran, shipping_of(first, ["Cart"])),
     ] {
       expect person.send(request) fails e
-        and e.message == "That change to “Cart” is no longer waiting. Nothing was saved."
+        and e.message
+          == "That change to “Cart” has since been shipped or called off. Nothing was saved."
     }
 
     expect board_of(kiran) == second
@@ -501,7 +503,8 @@ test "nothing ships from a forecast that's behind" with test_tabs {
     for button in ["Ship 2 changes", "Ship"] { tab.click(button) }
     expect board_of(kiran).waiting.is_empty()
     expect meena.send(preparing(page, "Tamil", "Cart", true)) fails e
-      and e.message == "That change to “Cart” is no longer waiting. Nothing was saved."
+      and e.message
+        == "That change to “Cart” has since been shipped or called off. Nothing was saved."
   })
 }
 
@@ -517,5 +520,90 @@ test "changes ship all or none, and once, even if the server crashes or its disk
     same_call.send(request)
     expect meanwhile == before or meanwhile == board_of(kiran)
     expect board_of(kiran).waiting.size == 1 and entries_since(kiran, sizes) == [1, 1, 1, 0, 0, 0]
+  })
+}
+
+// ## Marks for a wording that has been replaced
+
+fn reword(manager: TestClient, screen: Str, note: Note = "Reworded") {
+  announce_for(manager, screen, note: note)
+  ship_now(manager, [screen])
+}
+
+test "marks are refused whole if one of their screens has been reworded since" {
+  play(() => {
+    Team { kiran, meena, .. } = team()
+    tamil = language_named(kiran, "Tamil")
+    screen_ids = ["Refund status", "OTP check"].map(name => screen_named(kiran, name).id)
+
+    // The second time, the wording that she saw isn't the first.
+    for _ in 0..2 {
+      page = board_of(meena)
+      reword(kiran, "OTP check")
+      for is_ready in [true, false] {
+        expect meena.send(marking(page, tamil, screen_ids, is_ready)) fails e
+          and e.message == "“OTP check” has been reworded since you saw it. Nothing was saved."
+      }
+
+      expect language_of(kiran, tamil).ready.size == 15
+    }
+
+    mark(meena, tamil, screen_ids, true)
+    expect language_of(kiran, tamil).ready.size == 17
+  })
+}
+
+test "a lead whose page has just followed new wording is told of it, and can then go on"
+    with test_tabs {
+  set_time_limit(2m)
+  (button, marked) = each(("OTP check is ready", 1), ("Mark 2 screens ready", 2))
+  play(() => {
+    Team { kiran, meena, .. } = team()
+    (tab, tamil) = (open_language(meena, "Tamil"), language_named(kiran, "Tamil"))
+    for screen in ["OTP check", "Refund status"] { tab.click("Preview {screen}") }
+    if marked == 1 { tab.click("Checklist") }
+    reword(kiran, "OTP check")
+    wait(15s)
+    tab.click(button)
+    expect becomes_true(5s, () => tab.screen().contains("“OTP check” has been reworded since"))
+    expect language_of(kiran, tamil).ready.size == 15
+
+    wait(2s)
+    tab.click(button)
+    expect becomes_true(5s, () => language_of(kiran, tamil).ready.size == 15 + marked)
+  })
+}
+
+test "an Undo doesn't take away a mark of newer wording" with test_tabs {
+  play(() => {
+    Team { kiran, meena, .. } = team()
+    announce_for(kiran, "OTP check")
+    prepare(meena, "Tamil", "OTP check")
+    tab = open_language(meena, "Tamil")
+    tab.click("Mark ready: OTP check")
+    ship_now(kiran, ["OTP check"])
+    wait(1s)
+    tab.click("Undo")
+    expect becomes_true(5s, () => tab.screen().contains("“OTP check” has been reworded since"))
+    expect language_of(kiran, language_named(kiran, "Tamil")).ready.size == 16
+  })
+}
+
+test "of a shipping, a tick of the old wording and a mark of the new that race, no mark is misread" {
+  play(() => {
+    (kiran, _) = invited("Kiran", :manager)
+    (tamil, cart) = (add_language(kiran, "Tamil"), add_screen(kiran, "Cart"))
+    (meena, arun) = (new_lead("meena", tamil), new_lead("arun", tamil))
+    announce_for(kiran, "Cart")
+    page = board_of(kiran)
+    requests = [
+      kiran.new_call(shipping_of(page, ["Cart"])),
+      meena.new_call(marking(page, tamil, [cart], true)),
+      arun.new_call(preparing(page, "Tamil", "Cart", true)),
+    ]
+    statuses = simulate(only: [], () => tasks.map_index(3, i => requests[i].send().status()))
+    (now, language) = (board_of(kiran), language_of(kiran, tamil))
+    expect (statuses, language.ready.size, language.prepared.size)
+      == if now.waiting.is_empty() { ([200, 400, 400], 0, 0) } else { ([400, 200, 200], 1, 1) }
   })
 }

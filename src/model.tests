@@ -199,9 +199,9 @@ fn send(client: TestClient, user_ids: [Text], request: Request) -> Reply {
   board = client.send(Server.overview.get())
   match request {
     :mark(tongue, spots, is_ready) => {
-      ids = spots.map(spot => screen_for(board, spot).id)
+      seen = spots.map(spot => board.version_of(screen_for(board, spot).id))
       client.post_call(
-        Server.readiness.set_ready(language_for(board, tongue).named(), ids, is_ready)
+        Server.readiness.set_ready(language_for(board, tongue).named(), seen, is_ready)
       )
     }
     :fall_back(tongue, other) => {

@@ -1,9 +1,8 @@
 // The one query that the board's screens draw from. The page works out the journeys' languages and
 // the rankings itself, with the code in share/, so that it can also show what a change would do.
 import server/backend { User }
-import server/store
 import ../share/board {
-  Board, Change, Journey, JourneyId, Language, LanguageId, Screen, ScreenId, Teammate,
+  Board, Change, Journey, JourneyId, Language, LanguageId, Screen, ScreenId, Teammate, Wording,
 }
 import ./account
 import ./state { State }
@@ -22,19 +21,19 @@ pub spec fn is_as_saved(db: State, board: Board) -> Bool {
     (db.screens.entries(), db.journeys.entries(), db.languages.entries())
   board.screens == screens.map(((id, it)) => Screen { id, name: it.name, area: it.area })
     and board.journeys == journeys.map(((id, it)) => Journey { id, name: it.name, steps: it.steps })
-    and lists_changes(board.waiting, db.waiting)
+    and lists_waiting(db, board.waiting)
+    and board.wordings == db.wordings.entries()
+      .map(((screen_id, it)) => Wording { screen_id, version: it.version, note: it.note })
     and board.languages.size == languages.size
     and every i, language in board.languages {
       language.id == languages[i].0 and is_language_as_saved(db, language, languages[i].1)
     }
 }
 
-// Whether these are just the saved changes, oldest first.
-spec fn lists_changes(listed: [Change], saved: store.Table<ScreenId, state.Change>) -> Bool {
-  is_permutation(
-    listed,
-    saved.entries().map(((screen_id, it)) => Change { id: it.id, screen_id, note: it.note }),
-  )
+// Whether these are just the waiting changes, oldest first.
+spec fn lists_waiting(db: State, listed: [Change]) -> Bool {
+  is_permutation(listed, db.waiting.entries()
+      .map(((screen_id, it)) => Change { id: it.id, screen_id, note: it.note }))
     and every i in 1..listed.size { Text(listed[i - 1].id) <= Text(listed[i].id) }
 }
 
@@ -46,7 +45,9 @@ spec fn is_language_as_saved(db: State, language: Language, saved: state.Languag
     and language.launch == saved.launch
     and language.fallback == db.fallbacks.row(id)
     and (every screen: ScreenId { language.ready.has(screen) == db.ready.has((id, screen)) })
-    and (every screen: ScreenId { language.prepared.has(screen) == db.prepared.has((id, screen)) })
+    and (every screen: ScreenId {
+      language.prepared.has(screen) == db.prepared.has((id, screen))
+    })
     and (every user_id: Text {
       db.leads.has((id, user_id)) == language.leads.any(lead => lead.id == user_id)
     })
@@ -61,14 +62,19 @@ pub fn whole_board(db: State) -> Board {
     screens: db.screens.all().to_list().map(((id, saved)) => shown_screen(id, saved)),
     journeys: db.journeys.all().to_list().map(((id, saved)) => shown_journey(id, saved)),
     languages: db.languages.all().to_list().map(((id, saved)) => shown_language(db, id, saved)),
-    waiting: shown_changes(db.waiting),
+    waiting: shown_changes(db),
+    wordings: db.wordings.all().to_list().map(((id, saved)) => shown_wording(id, saved)),
   }
 }
 
-fn shown_changes(saved: store.Table<ScreenId, state.Change>) -> List<Change> {
-  claim lists_changes(result, saved)
+fn shown_wording(screen_id: ScreenId, saved: state.Wording) -> Wording {
+  Wording { screen_id, version: saved.version, note: saved.note }
+}
 
-  saved.all()
+fn shown_changes(db: State) -> List<Change> {
+  claim lists_waiting(db, result)
+
+  db.waiting.all()
     .to_list()
     .map(((screen_id, it)) => Change { id: it.id, screen_id, note: it.note })
     .sorted_by(change => Text(change.id))

@@ -2,7 +2,7 @@
 // what to show otherwise.
 import calls { Seen }
 import server/backend { Tx }
-import ../share/board { ChangeId, LanguageId, NamedLanguage, ScreenId }
+import ../share/board { ChangeId, LanguageId, NamedLanguage, ScreenId, ScreenVersion }
 import ./access
 import ./history
 import ./state { Happening, State }
@@ -12,19 +12,22 @@ export mutation set_ready(
   edit db: State,
   edit tx: Tx,
   language: NamedLanguage,
-  screen_ids: List<ScreenId>,
+  screens: List<ScreenVersion>,
   is_ready: Bool,
 ) {
-  // A lead is never refused, unless a screen or the language has gone, or that has been renamed.
+  // A lead is never refused, unless the language has gone or been renamed, or one of the screens
+  // has gone or been reworded.
   claim succeeds
     == ((old db).leads.has((language.id, (old tx).user_id))
       and is_still_named(old db, language)
-      and every id in screen_ids { (old db).screens.has(id) })
+      and every it in screens {
+        (old db).screens.has(it.screen_id) and (old db).version_of(it.screen_id) == it.version
+      })
 
   // Just the screens that were asked for change, and only in this language.
   claim if succeeds {
     every key: (LanguageId, ScreenId) {
-      is_asked = key.0 == language.id and screen_ids.has(key.1)
+      is_asked = key.0 == language.id and screens.any(it => it.screen_id == key.1)
       db.ready.has(key) == if is_asked { is_ready } else { (old db).ready.has(key) }
     }
   }
@@ -32,7 +35,7 @@ export mutation set_ready(
   access.check_may_lead(db, tx, language.id)
   check_still_named(db, language)
   var changed = List<Text>()
-  for screen_id in screen_ids {
+  for seen in screens {
     // `changed` has the names of just those screens whose readiness has changed so far.
     invariant every key: (LanguageId, ScreenId) {
       if db.ready.has(key) != (old db).ready.has(key) {
@@ -51,8 +54,12 @@ export mutation set_ready(
       }
     }
 
-    screen = access.screen(db, screen_id)
-    key = (language.id, screen_id)
+    screen = access.screen(db, seen.screen_id)
+    if db.version_of(seen.screen_id) != seen.version {
+      fail calls.invalid("“{screen.name}” has been reworded since you saw it. Nothing was saved.")
+    }
+
+    key = (language.id, seen.screen_id)
     if db.ready.has(key) == is_ready { continue }
     if is_ready { db.ready.put(key, ()) } else { db.ready.remove(key) }
     changed.push(screen.name)

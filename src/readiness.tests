@@ -24,7 +24,7 @@ pub fn marking(
   screen_ids: [ScreenId],
   is_ready: Bool,
 ) -> ExportCall<()> {
-  Server.readiness.set_ready(named(page, id), screen_ids, is_ready)
+  Server.readiness.set_ready(named(page, id), screen_ids.map(it => page.version_of(it)), is_ready)
 }
 
 fn first_fallback(page: Board, id: LanguageId, fallback: LanguageId) -> ExportCall<()> {

@@ -2,7 +2,7 @@
 import calls { Seen }
 import time
 import server/backend { Tx }
-import ../share/board { Board, LanguageId, NamedLanguage, ScreenId, Steps }
+import ../share/board { Board, LanguageId, NamedLanguage, ScreenId, ScreenVersion, Steps }
 import ./access
 import ./journeys { JourneyDetails }
 import ./languages { LanguageDetails }
@@ -100,8 +100,9 @@ fn add_language(
 
   // Only a lead can mark screens ready, so whoever loads the sample becomes one.
   leads.appoint(edit db, edit tx, id, copy tx.user_id)
-  ready_ids = language.ready.map(screen => screen_ids[Int(screen)])
-  readiness.set_ready(edit db, edit tx, added, ready_ids, true)
+  ready =
+    language.ready.map(screen => ScreenVersion { screen_id: screen_ids[Int(screen)], version: 0 })
+  readiness.set_ready(edit db, edit tx, added, ready, true)
   readiness.set_fallback(edit db, edit tx, added, Seen<LanguageId?>.of(none), fallback)
   added
 }

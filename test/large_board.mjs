@@ -38,13 +38,14 @@ async function fillBoard() {
     const steps = screens.slice(i, i + stepCount);
     await call("journeys/add", { details: { name: `Journey ${i}`, steps } });
   }
+  const firstWordings = screens.map((screen_id) => ({ screen_id, version: 0 }));
   const me = await call("account/me");
   for (let i = 0; i < languageCount; i++) {
     const name = `Language ${i}`;
     const language_id = await call("languages/add", { details: { name } });
     await call("leads/appoint", { language_id, user_id: me.id });
     const language = { id: language_id, name, renames: 0 };
-    await call("readiness/set_ready", { language, screen_ids: screens, is_ready: true });
+    await call("readiness/set_ready", { language, screens: firstWordings, is_ready: true });
   }
 }
 
@@ -61,7 +62,7 @@ try {
   assert.deepEqual(board.languages.map((it) => it.ready.length), Array(languageCount).fill(screenCount));
 
   await call("setup/clear", { seen: board });
-  assert.deepEqual(await call("overview/get"), { screens: [], journeys: [], languages: [], waiting: [] });
+  assert.deepEqual(await call("overview/get"), { screens: [], journeys: [], languages: [], waiting: [], wordings: [] });
 } finally {
   server.kill();
   await once(server, "exit");

@@ -28,7 +28,21 @@ view ChangesPage() at "/changes" in Shell {
     <p class="empty">"No changes are waiting."</p>
   } else {
     <ol class="changes" aria-label="Waiting changes">
-      for change in @board.waiting { <ChangeCard board={@board} change={change} may_plan={@me.may_plan} is_picked={@picked_ids.has(change.id)} on.pick={if value { @picked_ids.push(change.id) } else { @picked_ids.retain(id => id != change.id) }}/> }
+      for change in @board.waiting {
+        <ChangeCard
+          board={@board}
+          change={change}
+          may_plan={@me.may_plan}
+          is_picked={@picked_ids.has(change.id)}
+          on.pick={
+            if value {
+              @picked_ids.push(change.id)
+            } else {
+              @picked_ids.retain(id => id != change.id)
+            }
+          }
+        />
+      }
     </ol>
     <ForecastPanel board={@board} picked={@picked} may_plan={@me.may_plan}/>
   }
@@ -68,7 +82,12 @@ view ChangeCard(board: Board, change: Change, may_plan: Bool, is_picked: Bool, o
     <header>
       <h2>
         <label>
-          <input type="checkbox" aria-label="Pick {@name}" checked={is_picked} on.change={on.pick(checked)}/>
+          <input
+            type="checkbox"
+            aria-label="Pick {@name}"
+            checked={is_picked}
+            on.change={on.pick(checked)}
+          />
           {@name}
         </label>
       </h2>

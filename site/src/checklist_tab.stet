@@ -9,7 +9,7 @@ import ./wording
 
 pub view ChecklistTab(board: Board, language: Language, may_lead: Bool) {
   live coverage = Coverage.of(board, language)
-  live seen = last_seen(language)
+  live seen = last_seen(board, language)
 
   <div class="stack">
     <p class="muted">
@@ -43,9 +43,17 @@ pub view ChecklistTab(board: Board, language: Language, may_lead: Bool) {
             </label>
             if board.waiting_change(screen.id) is some(change) {
               <label class="new-wording">
-                <PreparedBox language={language} screen={screen} change={change} seen={@seen} disabled={not may_lead}/>
+                <PreparedBox
+                  language={language}
+                  screen={screen}
+                  change={change}
+                  seen={@seen}
+                  disabled={not may_lead}
+                />
                 <span class="name">"New wording " <small class="muted">{change.note}</small></span>
-                if shipping.is_at_risk(language, change) { <span class="badge warning">"At risk"</span> }
+                if shipping.is_at_risk(language, change) {
+                  <span class="badge warning">"At risk"</span>
+                }
               </label>
             }
           }
@@ -58,14 +66,18 @@ pub view ChecklistTab(board: Board, language: Language, may_lead: Bool) {
 // The box shows what's being saved until the server replies. If that's refused, it goes back.
 view ReadyBox(language: Language, screen: Screen, seen: last_seen, ...input) {
   live saving = Server.readiness.set_ready.pending.last_where(call => {
-    call.args.language.id == language.id and call.args.screen_ids.has(screen.id)
+    call.args.language.id == language.id and call.args.screens.any(it => it.screen_id == screen.id)
   })
 
   <input
     type="checkbox"
     aria-label="{screen.name} is ready"
     checked={@saving?.args.is_ready else language.ready.has(screen.id)}
-    on.change={Server.readiness.set_ready(seen.take_language(), [screen.id], checked)}
+    on.change={Server.readiness.set_ready(
+      seen.take_language(),
+      seen.take_screens([screen.id]),
+      checked,
+    )}
     ...
   />
 }

@@ -8,7 +8,7 @@ import ./last_seen { last_seen }
 
 pub view FallbackTab(board: Board, language: Language, may_lead: Bool) {
   live decision = calls.deciding_on(language.fallback)
-  live seen = last_seen(language)
+  live seen = last_seen(board, language)
   live rows = fallbacks.compare(board, language)
   live columns = [
     data_table.column("name", "Fallback"),

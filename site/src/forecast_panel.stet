@@ -37,7 +37,8 @@ pub view ForecastPanel(board: Board, picked: List<Change>, may_plan: Bool) {
 
   fn ship() {
     described = wording.changes(picked.size)
-    detail = "Each screen will be ready in just the languages that have prepared it. This can't be undone."
+    detail =
+      "Each screen will be ready in just the languages that have prepared it. This can't be undone."
     if await dialog.confirm("Ship {described}?", detail: detail, accept: "Ship") {
       await Server.changes.ship(@decision.seen)
       toasts.show("Shipped {described}.", kind: :success)
@@ -57,7 +58,9 @@ pub view ForecastPanel(board: Board, picked: List<Change>, may_plan: Bool) {
         </p>
       </hgroup>
       if may_plan and not picked.is_empty() {
-        <button class="primary" on.click={await ship()}>"Ship {wording.changes(picked.size)}"</button>
+        <button class="primary" on.click={await ship()}>
+          "Ship {wording.changes(picked.size)}"
+        </button>
       }
     </header>
     if not picked.is_empty() {

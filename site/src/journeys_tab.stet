@@ -2,7 +2,7 @@
 // redraws the journeys and ranks the rest again, and saves nothing.
 import icons { Icon }
 import widgets/toasts
-import ../../share/board { Board, Journey, Language, NamedLanguage, ScreenId }
+import ../../share/board { Board, Journey, Language, NamedLanguage, ScreenId, ScreenVersion }
 import ../../share/coverage { Coverage }
 import ../../src/readiness
 import ./last_seen { last_seen }
@@ -15,13 +15,13 @@ pub view JourneysTab(board: Board, language: Language, may_lead: Bool) {
   live previewed = @picked.filter(id => board.screen(id) is not none and not language.ready.has(id))
   live actual = Coverage.of(board, language)
   live shown = @actual.with_all_ready(@previewed)
-  live seen = last_seen(language)
+  live seen = last_seen(board, language)
 
   fn mark_ready(screen_ids: List<ScreenId>, described: Text) {
-    named = @seen.take_language()
-    await Server.readiness.set_ready(named, screen_ids, true)
+    (named, screens) = (@seen.take_language(), @seen.take_screens(screen_ids))
+    await Server.readiness.set_ready(named, screens, true)
     @picked.retain(id => not screen_ids.has(id))
-    offer_undo(named, screen_ids, "Marked {described} ready in {language.name}.")
+    offer_undo(named, screens, "Marked {described} ready in {language.name}.")
   }
 
   if not @previewed.is_empty() {
@@ -70,11 +70,11 @@ pub view JourneysTab(board: Board, language: Language, may_lead: Bool) {
 }
 
 // A screen leaves the ranking once it's ready, so a slip is easiest to put right from here.
-action offer_undo(language: NamedLanguage, screen_ids: List<ScreenId>, message: Text) {
+action offer_undo(language: NamedLanguage, screens: List<ScreenVersion>, message: Text) {
   restart if running
 
   if await toasts.show_with_button(message, "Undo", kind: :success) {
-    Server.readiness.set_ready(language, screen_ids, false)
+    Server.readiness.set_ready(language, screens, false)
   }
 }
 
