@@ -43,8 +43,9 @@ pub data Language {
   launch: time.Date? = none,
   leads: List<Teammate> = [],
   ready: Set<ScreenId> = Set(),
-  prepared: Set<ScreenId> = Set(),  // the screens whose waiting wording is ready
-  fallback: LanguageId? = none,     // None means English.
+  prepared: Set<ScreenId> = Set(),     // the screens whose waiting wording is ready
+  out_of_date: Set<ScreenId> = Set(),  // those that shipping took away, until they're next ready
+  fallback: LanguageId? = none,        // None means English.
 }
 
 // A language as a lead saw it. The count tells when it has been renamed, and then renamed back.

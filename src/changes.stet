@@ -96,9 +96,14 @@ fn ship_in(edit db: State, edit tx: Tx, language_id: LanguageId, screen_ids: [Sc
   for id in prepared {
     db.prepared.remove((language_id, id))
     db.ready.put((language_id, id), ())
+    db.out_of_date.remove((language_id, id))
   }
 
-  for id in at_risk { db.ready.remove((language_id, id)) }
+  for id in at_risk {
+    db.ready.remove((language_id, id))
+    db.out_of_date.put((language_id, id), ())
+  }
+
   history.record(
     edit db,
     edit tx,

@@ -1,15 +1,15 @@
 // Each figure here was worked out by hand from src/sample.stet.
-import calls { ExportCall, Seen }
+import calls { Edit, ExportCall, Seen }
 import json
 import tasks
 import test_tabs { BrowserTab, css }
-import server/scenarios { TestClient, anonymous, becomes_true, stored_rows, wait }
-import ../share/board { Board, Change, Language }
+import server/scenarios { TestClient, anonymous, becomes_true, kill, start, stored_rows, wait }
+import ../share/board { Board, Change, Language, Name }
 import ./leads { new_lead }
 import ./main { play }
 import ./people { id_of, invited }
 import ./readiness { mark, marking }
-import ./screens { add_screen, screen_named }
+import ./screens { ScreenDetails, add_screen, screen_named }
 import ./setup { Team, board_of, language_named, open_language, team_with_sample }
 import ./history { history_of }
 import ./languages { add_language, delete_named, language_of, rename }
@@ -605,5 +605,97 @@ test "of a shipping, a tick of the old wording and a mark of the new that race, 
     (now, language) = (board_of(kiran), language_of(kiran, tamil))
     expect (statuses, language.ready.size, language.prepared.size)
       == if now.waiting.is_empty() { ([200, 400, 400], 0, 0) } else { ([400, 200, 200], 1, 1) }
+  })
+}
+
+// ## Out of date
+
+// The labels in each language's checklist.
+fn labels(person: TestClient) -> List<Text> {
+  tab = person.open_tab("/changes")
+  board_of(person).languages.map(it => {
+    tab.visit("/languages/{it.id}?tab=checklist")
+    tab.texts(css(".out-of-date")).join(", ")
+  })
+}
+
+test "a screen is out of date where shipping took it away, until it's next ready" with test_tabs {
+  set_time_limit(3m)
+  play(() => {
+    Team { priya, kiran, meena } = team()
+    announce_for(kiran, "Cart", note: "Adds a coupon box")
+    prepare(meena, "Tamil", "Cart")
+    prepare(priya, "Hindi", "Cart")
+    ship_now(kiran, ["Cart"])
+    (count, label) = ("1 out of date", "Out of date Adds a coupon box")
+    expect warnings(kiran) == ["", count, "", count, count, ""]
+    expect labels(kiran) == ["", label, "", label, label, ""]
+
+    // Taking away a mark that isn't there doesn't take the label.
+    mark(priya, language_named(priya, "Marathi"), [screen_named(priya, "Cart").id], false)
+    tab = open_language(priya, "Marathi")
+    expect tab.texts(css(".ranking h3, .out-of-date"))[..3] == ["Help chat", "Cart", label]
+    for target in ["Checklist", "Cart is ready"] { tab.click(target) }
+    expect tab.count(css(".out-of-date")) == 0 and tab.texts(css(".stats dd"))[1] == "10"
+    expect shown_in(kiran, "Konkani", "Cart") == "Marathi"
+    expect figures(kiran)[4] == "1 · 25 switches · 7 of 18 screens ready"
+
+    tab.click("Cart is ready")
+    expect not tab.is_checked("Cart is ready") and labels(kiran) == ["", "", "", label, label, ""]
+
+    reword(kiran, "Cart", note: "Shows the delivery fee")
+    latest = "Out of date Shows the delivery fee"
+    expect labels(kiran) == [latest, "", latest, latest, latest, ""]
+
+    announce_for(kiran, "Cart")
+    prepare(meena, "Tamil", "Cart")
+    expect labels(kiran)[2] == latest
+    ship_now(kiran, ["Cart"])
+    expect warnings(kiran) == [count, "", "", count, count, ""]
+  })
+}
+
+fn rename_screen(manager: TestClient, from: Str, to: Name) {
+  screen = screen_named(manager, from)
+  was = ScreenDetails { name: screen.name, area: screen.area }
+  _ = manager.send(Server.screens.update(screen.id, Edit.of(was, ScreenDetails {
+    ..was,
+    name: to,
+  })))
+}
+
+test "changes, marks, labels and entries outlast a crash, and a screen's new name" with test_tabs {
+  set_time_limit(2m)
+  play(() => {
+    Team { priya, kiran, .. } = three_changes()
+    ship_now(kiran, ["UPI payment", "Track order"])
+    prepare(priya, "Konkani", "Help chat")
+    before = board_of(kiran)
+    histories = before.languages.map(it => kiran.send(Server.history.page(it.id, "")))
+    kill()
+    start([])
+    expect board_of(kiran) == before
+    expect before.languages.map(it => kiran.send(Server.history.page(it.id, ""))) == histories
+
+    rename_screen(kiran, "Help chat", "Support")
+    rename_screen(kiran, "Track order", "Where's my order?")
+    expect Board { ..board_of(kiran), screens: before.screens } == before
+    expect kiran.open_tab("/changes").texts(css(".change h2")) == ["Support"]
+    expect warnings(kiran)
+      == ["1 at risk, 2 out of date", "1 out of date", "1 at risk, 1 out of date", "", "", ""]
+  })
+}
+
+test "a deleted screen, a deleted language and a cleared board leave no label behind" {
+  play(() => {
+    Team { priya, kiran, .. } = team()
+    mark(priya, language_named(priya, "Hindi"), [add_screen(kiran, "Wallet")], true)
+    for screen in ["Wallet", "Cart"] { reword(kiran, screen) }
+    expect ["wordings", "out_of_date"].map(it => stored_rows(it).size) == [2, 6]
+    kiran.send(Server.screens.delete(Seen.of(screen_named(kiran, "Wallet"))))
+    delete_named(priya, "Tamil")
+    expect ["wordings", "out_of_date"].map(it => stored_rows(it).size) == [1, 4]
+    priya.send(Server.setup.clear(Seen.of(board_of(priya))))
+    expect ["wordings", "out_of_date"].map(it => stored_rows(it).size) == [0, 0]
   })
 }

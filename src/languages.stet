@@ -56,6 +56,7 @@ export mutation delete(edit db: State, edit tx: Tx, seen: Seen<Language>) {
   _ = db.leads.remove_range(:under(id))
   _ = db.ready.remove_range(:under(id))
   _ = db.prepared.remove_range(:under(id))
+  _ = db.out_of_date.remove_range(:under(id))
   _ = db.history.remove_range(:under(id))
   db.fallbacks.remove(id)
   db.languages.remove(id)

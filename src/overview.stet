@@ -48,6 +48,9 @@ spec fn is_language_as_saved(db: State, language: Language, saved: state.Languag
     and (every screen: ScreenId {
       language.prepared.has(screen) == db.prepared.has((id, screen))
     })
+    and (every screen: ScreenId {
+      language.out_of_date.has(screen) == db.out_of_date.has((id, screen))
+    })
     and (every user_id: Text {
       db.leads.has((id, user_id)) == language.leads.any(lead => lead.id == user_id)
     })
@@ -100,6 +103,7 @@ pub fn shown_language(db: State, id: LanguageId, saved: state.Language) -> Langu
     leads: lead_ids.map(user_id => Teammate { id: user_id, name: account.name_of(db, user_id) }),
     ready: Set.of(db.ready.all().under(id).keys().map(key => key.1)),
     prepared: Set.of(db.prepared.all().under(id).keys().map(key => key.1)),
+    out_of_date: Set.of(db.out_of_date.all().under(id).keys().map(key => key.1)),
     fallback: db.fallbacks.get(id),
   }
 }

@@ -61,7 +61,13 @@ export mutation set_ready(
 
     key = (language.id, seen.screen_id)
     if db.ready.has(key) == is_ready { continue }
-    if is_ready { db.ready.put(key, ()) } else { db.ready.remove(key) }
+    if is_ready {
+      db.ready.put(key, ())
+      db.out_of_date.remove(key)
+    } else {
+      db.ready.remove(key)
+    }
+
     changed.push(screen.name)
   }
 

@@ -22,6 +22,7 @@ pub State is saved_state.Stored {
       ready,
       prepared,
       fallbacks,
+      out_of_date,
       history,
     } = after
 
@@ -111,6 +112,28 @@ pub State is saved_state.Stored {
     kept_wording =
       tx.keeps_rule("new wording is ready just where it was prepared", ships_as_prepared)
     proved require kept_wording
+
+    labels_are_true = out_of_date.all_changes(before.out_of_date, (key, _, label) => {
+      if label is none {
+        ready.has(key) or not (languages.has(key.0) and screens.has(key.1))
+      } else {
+        is_shipped(before, after, key.1) and before.ready.has(key) and not ready.has(key)
+      }
+    })
+
+    labels_follow_marks = ready.all_changes(before.ready, (key, _, mark) => {
+      if mark is none {
+        out_of_date.has(key) or not (is_shipped(before, after, key.1) and languages.has(key.0))
+      } else {
+        not out_of_date.has(key)
+      }
+    })
+
+    kept_labels = tx.keeps_rule(
+      "a screen is out of date from when shipping takes it away until it's next ready",
+      labels_are_true and labels_follow_marks,
+    )
+    proved require kept_labels
 
     leads_choose = fallbacks.all_changes(before.fallbacks, (language_id, _, fallback) => {
       leads_throughout(before, after, language_id, tx.user_id)

@@ -46,11 +46,13 @@ export mutation delete(edit db: State, edit tx: Tx, seen: Seen<Screen>) {
     invariant every key: (LanguageId, ScreenId) {
       key.1 == id
         or (db.ready.row(key) == (old db).ready.row(key)
-          and db.prepared.row(key) == (old db).prepared.row(key))
+          and db.prepared.row(key) == (old db).prepared.row(key)
+          and db.out_of_date.row(key) == (old db).out_of_date.row(key))
     }
 
     db.ready.remove((language_id, id))
     db.prepared.remove((language_id, id))
+    db.out_of_date.remove((language_id, id))
   }
 }
 

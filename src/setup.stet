@@ -123,5 +123,6 @@ export mutation clear(edit db: State, edit tx: Tx, seen: Seen<Board>) {
   _ = db.ready.remove_range(:all)
   _ = db.prepared.remove_range(:all)
   _ = db.fallbacks.remove_range(:all)
+  _ = db.out_of_date.remove_range(:all)
   _ = db.history.remove_range(:all)
 }

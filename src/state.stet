@@ -84,6 +84,9 @@ pub type State {
   pub prepared: store.Table<(LanguageId, ScreenId), ()> = store.Table(),  // for the waiting wording
   pub fallbacks: store.Table<LanguageId, LanguageId> = store.Table(),
 
+  // The screens that stopped being ready by shipping, and haven't been ready since.
+  pub out_of_date: store.Table<(LanguageId, ScreenId), ()> = store.Table(),
+
   pub history: store.Table<(LanguageId, Text), Event> = store.Table(),  // by language, oldest first
 }
 

@@ -525,6 +525,7 @@ fn ship_help(edit db: State) {
   db.wordings.put(help, Wording { version: 1, note: new_hours.note })
   db.prepared.remove((tamil, help))
   db.ready.remove((hindi, help))
+  db.out_of_date.put((hindi, help), ())
 }
 
 // Returns the rule that's broken by shipping Help with its true entries, and then this edit.
@@ -598,5 +599,39 @@ test "shipping needs an entry in each language that had a mark, which says just 
     db.ready.put((tamil, cart), ())
     note(edit db, tamil, "ann", :shipped(["Help"], []))
     note(edit db, hindi, "ann", :shipped([], ["Help"]))
+  }) == rule
+}
+
+test "a screen is out of date from when shipping takes it away until it's next ready" {
+  rule = "a screen is out of date from when shipping takes it away until it's next ready"
+  expect rule_broken_in_shipping(:admin, db => db.out_of_date.remove((hindi, help))) == rule
+  for id in [tamil, urdu] {
+    expect rule_broken_in_shipping(:admin, db => db.out_of_date.put((id, help), ())) == rule
+  }
+
+  var before = small_board()
+  before.wordings.put(cart, Wording { version: 1, note: coupon.note })
+  before.out_of_date.put((tamil, cart), ())
+  expect rule_broken_from(before, "meena", :admin, db => db.out_of_date.remove((tamil, cart)))
+    == rule
+  expect rule_broken_from(before, "meena", :member, db => mark_cart(edit db, tamil, "meena"))
+    == rule
+  expect rule_broken_from(before, "meena", :member, db => {
+    mark_cart(edit db, tamil, "meena")
+    db.out_of_date.remove((tamil, cart))
+  }) == ""
+}
+
+test "no label is left behind by a deleted screen or language" {
+  (rule, pay) = ("nothing is left behind by a deleted language or screen", ScreenId("pay"))
+  var before = busy_board()
+  before.wordings.put(pay, Wording { version: 1, note: coupon.note })
+  expect rule_broken_from(before, "ann", :admin, db => db.screens.remove(pay)) == rule
+
+  before.out_of_date.put((urdu, pay), ())
+  expect rule_broken_from(before, "ann", :admin, db => db.languages.remove(urdu)) == rule
+  expect rule_broken_from(before, "ann", :admin, db => {
+    db.screens.remove(pay)
+    db.wordings.remove(pay)
   }) == rule
 }

@@ -51,6 +51,9 @@ spec fn State.has_no_strays(self) -> Bool {
     and (every key: (LanguageId, ScreenId) {
       if @prepared.has(key) { @languages.has(key.0) and @waiting.has(key.1) }
     })
+    and (every key: (LanguageId, ScreenId) {
+      if @out_of_date.has(key) { @languages.has(key.0) and @wordings.has(key.1) }
+    })
     and every key: (LanguageId, ScreenId) {
       if @ready.has(key) { @languages.has(key.0) and @screens.has(key.1) }
     }
@@ -98,6 +101,9 @@ fn new_rows_belong(before: State, after: State) -> Bool {
     and prepared.all_changes(before.prepared, (key, _, row) => {
       row is none or (languages.has(key.0) and waiting.has(key.1))
     })
+    and after.out_of_date.all_changes(before.out_of_date, (key, _, row) => {
+      row is none or (languages.has(key.0) and after.wordings.has(key.1))
+    })
     and ready.all_changes(before.ready, (key, _, row) => {
       row is none or (languages.has(key.0) and screens.has(key.1))
     })
@@ -110,6 +116,7 @@ fn deletions_are_whole(before: State, after: State) -> Bool {
       or (leads.count_under(id) == 0
         and ready.count_under(id) == 0
         and after.prepared.count_under(id) == 0
+        and after.out_of_date.count_under(id) == 0
         and history.count_under(id) == 0
         and not fallbacks.has(id))
   })
@@ -117,6 +124,8 @@ fn deletions_are_whole(before: State, after: State) -> Bool {
       screens.has(id)
         or (not after.waiting.has(id)
           and not after.wordings.has(id)
-          and languages.all().keys().all(language_id => not ready.has((language_id, id))))
+          and languages.all().keys().all(language_id => {
+            not ready.has((language_id, id)) and not after.out_of_date.has((language_id, id))
+          }))
     })
 }

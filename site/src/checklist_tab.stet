@@ -5,6 +5,7 @@ import ../../share/coverage { Coverage }
 import ../../share/shipping
 import ../../src/readiness
 import ./last_seen { last_seen }
+import ./warnings { OutOfDateLabel }
 import ./wording
 
 pub view ChecklistTab(board: Board, language: Language, may_lead: Bool) {
@@ -41,6 +42,7 @@ pub view ChecklistTab(board: Board, language: Language, may_lead: Bool) {
                 </span>
               }
             </label>
+            <OutOfDateLabel board={board} language={language} screen_id={screen.id}/>
             if board.waiting_change(screen.id) is some(change) {
               <label class="new-wording">
                 <PreparedBox

@@ -51,6 +51,7 @@ pub view JourneysTab(board: Board, language: Language, may_lead: Bool) {
   <div class="beside">
     <RankingPanel
       board={board}
+      language={language}
       coverage={@shown}
       may_mark={may_lead and @previewed.is_empty()}
       on.preview={@picked.push(value)}

@@ -1,14 +1,16 @@
 // The untranslated screens, with the most useful first.
 import icons { Icon }
-import ../../share/board { Board, Screen, ScreenId }
+import ../../share/board { Board, Language, Screen, ScreenId }
 import ../../share/coverage { Coverage }
 import ../../share/ranking { Candidate }
+import ./warnings { OutOfDateLabel }
 import ./wording
 
 const short_list = 5
 
 pub view RankingPanel(
   board: Board,
+  language: Language,
   coverage: Coverage,
   may_mark: Bool,
   on.preview: ScreenId,
@@ -30,6 +32,7 @@ pub view RankingPanel(
           <span class="place">"{place + 1}"</span>
           <div>
             <h3>{screen.name}</h3>
+            <OutOfDateLabel board={board} language={language} screen_id={screen.id}/>
             <Effects board={board} coverage={coverage} candidate={candidate}/>
             <div class="row">
               <button
