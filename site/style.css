@@ -36,6 +36,9 @@ main :is(h1, h2, p, li) { overflow-wrap: anywhere }
   .stats dd { font-size: 1.375rem }
 }
 
+/* The bar has no room for this beside five links. */
+@media (max-width: 62rem) { .app-name { display: none } }
+
 .person { display: flex; align-items: center; gap: 0.5rem; color: inherit; text-decoration: none }
 
 .row-buttons { display: flex; justify-content: end }

@@ -508,6 +508,45 @@ test "nothing ships from a forecast that's behind" with test_tabs {
   })
 }
 
+test "nothing ships if a picked change is called off while the manager is being asked"
+    with test_tabs {
+  set_time_limit(2m)
+  play(() => {
+    Team { priya, kiran, .. } = team()
+    for screen in ["Home", "Cart"] { announce_for(kiran, screen) }
+    tab = open_forecast(kiran, ["Home", "Cart"])
+    tab.click("Ship 2 changes")
+    priya.send(calling_off(board_of(priya), "Cart"))
+    now = board_of(priya)
+    wait(15s)
+    tab.click("Ship")
+    expect tab.screen().contains("changed since you opened it") and board_of(kiran) == now
+
+    // If nothing that was picked is left, the question goes.
+    wait(2s)
+    tab.click("Ship 1 change")
+    priya.send(calling_off(now, "Home"))
+    expect becomes_true(15s, () => tab.is_visible("No changes are waiting."))
+    expect tab.is_visible("This page changed before you could answer “Ship 1 change?”")
+  })
+}
+
+test "a manager announces and ships with only a keyboard" with test_tabs {
+  set_time_limit(2m)
+  play(() => {
+    Team { kiran, .. } = team()
+    tab = kiran.open_tab("/changes")
+    tab.type("Screen", "Cart")
+    tab.type("What's changing", "Adds a coupon box")
+    tab.press("enter")
+    expect tab.is_focused("Screen")
+    for key in ["tab", "tab", "tab", "space", "tab", "tab", "enter"] { tab.press(key) }
+    tab.focus("Ship")
+    tab.press("enter")
+    expect tab.is_visible("Shipped 1 change.")
+  })
+}
+
 test "changes ship all or none, and once, even if the server crashes or its disk fails" {
   set_time_limit(3m)
   play(() => {

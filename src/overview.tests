@@ -1,8 +1,9 @@
 // What the pages show. Each figure here was worked out by hand from src/sample.stet.
 import test_tabs { css, role }
 import server/scenarios { TestClient, becomes_true, wait }
-import ../share/board { Area, Name, Steps }
+import ../share/board { Area, Name, Note, Steps }
 import ./account { signed_in }
+import ./changes { announce_for, prepare, ship_now }
 import ./journeys { add_journey }
 import ./languages { add_language }
 import ./leads { new_lead }
@@ -410,7 +411,7 @@ test "nothing is only in a tooltip that the keyboard can't reach" with test_tabs
 
 test "nothing spills out of a page or a drawing, even with the longest names" with test_tabs {
   set_time_limit(2m)
-  width = each(390, 1280)
+  width = each(390, 800, 1280)
   play(() => {
     admin = signed_in("admin")
     long = ["A", "B"].map(start => Name.of(start.pad_end(60, 'w')) else panic("60 fit"))
@@ -422,10 +423,18 @@ test "nothing spills out of a page or a drawing, even with the longest names" wi
     mark(admin, languages[0], screens, true)
     fall_back(admin, languages[1], languages[0])
 
+    // In the second language, one screen is out of date and the other is at risk.
+    mark(admin, languages[1], screens, true)
+    note = Note.of("w".repeat(200)) else panic("200 fit")
+    for name in long { announce_for(admin, name, note: note) }
+    prepare(admin, long[0], long[0])
+    ship_now(admin, [long[0]])
+
     tab = admin.open_tab("/")
     tab.resize(width, 800)
     for address in every_page(admin) {
       tab.visit(address)
+      if address == "/changes" { tab.click("Pick {long[1]}") }
       expect (address, tab.overflows_horizontally(css("html"))) == (address, false)
       if not tab.is_visible(css(".map")) { continue }
       map = tab.bounding_box(css(".route:first-child .map"))

@@ -37,7 +37,7 @@ pub view Shell(children: view()) in Layout {
     <header>
       <a class="brand" href="/" aria-label={app_name}>
         <Icon name={icons.languages}/>
-        <span class="wide-only">{app_name}</span>
+        <span class="app-name">{app_name}</span>
       </a>
       <nav>
         <a href="/" aria-current={current_if(["", "languages"])}>

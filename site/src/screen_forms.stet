@@ -66,7 +66,7 @@ pub view ScreenButtons(screen: Screen, on.edit) {
       class="ghost icon small"
       aria-label="Delete {screen.name}"
       on.click={
-        detail = "It's taken off every language's list, whether it's ready or not."
+        detail = "It's taken off every language's list, whether it's ready or not. Any change that's waiting for it goes too."
         if await dialog.confirm(
           "Delete “{screen.name}”?",
           detail: detail,
