@@ -5,6 +5,7 @@ import test_tabs { css }
 import server/scenarios { TestClient }
 import ../share/board { Name, Steps }
 import ./account { signed_in }
+import ./changes { announce_for, prepare }
 import ./journeys { add_journey }
 import ./languages { add_language }
 import ./leads
@@ -162,6 +163,34 @@ fn Plan.with_fallback(self, tongue: Tongue, fallback: Tongue) -> List<Text> {
   ]
 }
 
+fn Plan.shipped(self, picked: [Spot], prepared: Plan) -> Plan {
+  var plan = copy self
+  for at, launch in prepared.launches {
+    for spot in picked {
+      plan.launches[at].is_ready[Int(spot)] = launch.is_ready[Int(spot)]
+    }
+  }
+
+  plan
+}
+
+// A row of the forecast.
+fn Plan.outlook(self, then: Plan, tongue: Tongue) -> List<Text> {
+  var broken = List<Text>()
+  for number, trip in @trips {
+    if @to_go(tongue, trip) == 0 and then.to_go(tongue, trip) > 0 {
+      broken.push("Journey {number}")
+    }
+  }
+
+  [
+    tongue.title,
+    "{@complete(tongue)} → {then.complete(tongue)}",
+    "{@all_switches(tongue)} → {then.all_switches(tongue)}",
+    broken.join(", "),
+  ]
+}
+
 fn switches_text(count: Int) -> Text { count.with_noun("switch", "switches") }
 
 // ## The pages
@@ -233,6 +262,38 @@ test "the board, the screens and the fallbacks agree with the plain version" wit
       })
 
       [Text(spot.title), ""] + shown + ["{plan.visits(spot)}"]
+    })
+  })
+}
+
+test "the forecast agrees with the plain version, and so does the board once it's shipped"
+    with test_tabs {
+  set_time_limit(2m)
+  seed = each(0..6)
+
+  // The second plan says which languages have prepared each screen. Every screen has a change.
+  (plan, prepared) = (drawn_plan(seed), drawn_plan(seed + 100))
+  picked = Spot.all.filter(spot => (Int(spot) + seed) % 4 <= seed % 3)
+  then = plan.shipped(picked, prepared)
+  play(() => {
+    admin = plan.save()
+    for spot in Spot.all { announce_for(admin, spot.title) }
+    for tongue in Tongue.all {
+      for spot in prepared.ready(tongue) { prepare(admin, tongue.title, spot.title) }
+    }
+
+    tab = admin.open_tab("/changes")
+    for spot in picked { tab.click("Pick {spot.title}") }
+    expect tab.texts(css(".forecast td")) == Tongue.all.flat_map(it => plan.outlook(then, it))
+
+    for target in ["Ship {picked.size.with_noun("change")}", "Ship", "Board"] { tab.click(target) }
+    expect tab.texts(css(".score strong")) == Tongue.all.map(it => "{then.complete(it)}")
+    expect tab.texts(css(".counts")) == Tongue.all.map(it => then.counts(it))
+    expect tab.texts(css(".warning-counts .badge")) == Tongue.all.flat_map(tongue => {
+      unprepared = plan.ready(tongue).filter(spot => not prepared.ready(tongue).has(spot))
+      lost = unprepared.count(spot => picked.has(spot))
+      counts: List<Text> = ["{unprepared.size - lost} at risk", "{lost} out of date"]
+      counts.filter(it => not it.starts_with("0"))
     })
   })
 }

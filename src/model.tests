@@ -1,7 +1,11 @@
 // The server against a plain model of NOTES.md, on generated requests from people of each kind.
 import calls { Edit, Seen }
 import server/scenarios { Reply, TestClient, kill, start }
-import ../share/board { Board, Journey, JourneyId, Language, LanguageId, Screen, ScreenId, Steps }
+import ../share/board {
+  Board, Change, ChangeId, Journey, JourneyId, Language, LanguageId, Note, Screen, ScreenId, Steps,
+}
+import ../share/shipping { Marks }
+import ./changes
 import ./history { Happening }
 import ./journeys { JourneyDetails }
 import ./languages { LanguageDetails }
@@ -18,11 +22,16 @@ with scenarios
 type Person = priya | meena | ravi | asha  // Priya is a product manager, and Asha is an admin.
 type Spot = home | cart | pay
 type Tongue = hindi | tamil | odia | urdu
+type Memo = coupon | banner
 type Spots = [Spot; 2]
 
 type Request =
   | mark(Tongue, Spots, Bool)
   | fall_back(Tongue, Tongue?)
+  | prepare(Tongue, Spot, Bool)
+  | announce(Spot, Memo)
+  | call_off(Spot)
+  | ship(Spots)
   | appoint(Tongue, Person)
   | release(Tongue, Person)
   | add_screen(Spot)
@@ -44,6 +53,8 @@ data ModelLanguage {
   name: Text,
   leads: List<Text> = [],
   ready: List<Text> = [],
+  prepared: List<Text> = [],
+  out_of_date: List<Text> = [],
   fallback: Text? = none,
   history: List<(Text, Happening)> = [],  // oldest first
 }
@@ -53,6 +64,8 @@ data Model {
   screens: List<Text> = [],
   journey: List<Text> = [],
   languages: List<ModelLanguage> = [],
+  waiting: List<(Text, Text)> = [],  // each screen and its note, oldest first
+  shipped: List<(Text, Text)> = [],  // each screen and its latest note, by name
 }
 
 // Returns whether the request is accepted. Deleting what's already gone is.
@@ -60,6 +73,7 @@ fn Model.apply(edit self, by: Person, request: Request) -> Bool {
   match request {
     :mark(tongue, spots, is_ready) => @mark(by, tongue, spots.map(it => Text(it.name)), is_ready)
     :fall_back(tongue, other) => @fall_back(by, tongue, other.map(it => Text(it.name)))
+    :prepare(tongue, spot, is_ready) => @prepare(by, tongue, spot.name, is_ready)
     else => (by is :priya | :asha) and @plan(by, request)
   }
 }
@@ -79,6 +93,7 @@ fn Model.mark(edit self, by: Person, tongue: Tongue, names: [Text], is_ready: Bo
   if changed.is_empty() { return true }
   if is_ready {
     language.ready = (language.ready + changed).sorted()
+    language.out_of_date.retain(name => not changed.has(name))
     language.history.push((by.name, :marked_ready(changed)))
   } else {
     language.ready.retain(name => not changed.has(name))
@@ -101,8 +116,66 @@ fn Model.fall_back(edit self, by: Person, tongue: Tongue, other: Text?) -> Bool 
   true
 }
 
+fn Model.is_waiting(self, screen: Str) -> Bool { @waiting.any(it => it.0 == screen) }
+
+fn Model.prepare(edit self, by: Person, tongue: Tongue, screen: Str, is_ready: Bool) -> Bool {
+  if not @is_waiting(screen) { return false }
+  edit language = @languages[@find(tongue.name) else return false]
+  if not language.leads.has(by.name) { return false }
+  if language.prepared.has(screen) == is_ready { return true }
+  set_listed(edit language.prepared, screen, is_ready)
+  language.history.push((by.name, if is_ready { :prepared(screen) } else { :unprepared(screen) }))
+  true
+}
+
+fn Model.call_off(edit self, by: Person, screen: Str) -> Bool {
+  if not @is_waiting(screen) { return false }
+  @waiting.retain(it => it.0 != screen)
+  for edit language in @languages {
+    if language.prepared.has(screen) { language.history.push((by.name, :called_off(screen))) }
+    set_listed(edit language.prepared, screen, false)
+  }
+
+  true
+}
+
+fn Model.ship(edit self, by: Person, screens: [Text]) -> Bool {
+  if not screens.all(screen => @is_waiting(screen)) { return false }
+  picked = @waiting.filter(it => screens.has(it.0))
+  @shipped = (@shipped.filter(it => not screens.has(it.0)) + picked).sorted()
+  @waiting.retain(it => not screens.has(it.0))
+  for edit language in @languages {
+    var now_ready = List<Text>(), lost = List<Text>()
+    for screen in screens {
+      (was_ready, is_ready) = (language.ready.has(screen), language.prepared.has(screen))
+      if is_ready { now_ready.push(screen) } else if was_ready { lost.push(screen) }
+      if was_ready or is_ready { set_listed(edit language.out_of_date, screen, not is_ready) }
+      set_listed(edit language.ready, screen, is_ready)
+      set_listed(edit language.prepared, screen, false)
+    }
+
+    if now_ready.size + lost.size > 0 {
+      language.history.push((by.name, :shipped(now_ready, lost)))
+    }
+  }
+
+  true
+}
+
+fn set_listed(edit names: List<Text>, name: Str, is_listed: Bool) {
+  names.retain(other => other != name)
+  if is_listed { names.push(name) }
+  names.sort()
+}
+
 fn Model.plan(edit self, by: Person, request: Request) -> Bool {
   match request {
+    :announce(spot, memo) => {
+      if not @screens.has(spot.name) or @is_waiting(spot.name) { return false }
+      @waiting.push((spot.name, memo.name))
+    }
+    :call_off(spot) => return @call_off(by, spot.name)
+    :ship(spots) => return @ship(by, Set.of(spots.map(it => Text(it.name))).keys())
     :appoint(tongue, lead) => {
       edit language = @languages[@find(tongue.name) else return false]
       if language.leads.has(lead.name) { return true }
@@ -122,7 +195,13 @@ fn Model.plan(edit self, by: Person, request: Request) -> Bool {
     :delete_screen(spot) => {
       if @journey.has(spot.name) { return false }
       @screens.retain(name => name != spot.name)
-      for edit language in @languages { language.ready.retain(name => name != spot.name) }
+      @waiting.retain(it => it.0 != spot.name)
+      @shipped.retain(it => it.0 != spot.name)
+      for edit language in @languages {
+        set_listed(edit language.ready, spot.name, false)
+        set_listed(edit language.prepared, spot.name, false)
+        set_listed(edit language.out_of_date, spot.name, false)
+      }
     }
     :add_journey(spots) => {
       if not @journey.is_empty() or spots.any(it => not @screens.has(it.name)) { return false }
@@ -137,11 +216,12 @@ fn Model.plan(edit self, by: Person, request: Request) -> Bool {
     :delete_language(tongue) => {
       if @languages.any(it => it.fallback == tongue.name) { return false }
       at = @find(tongue.name) else return true
-      was_ever_ready = @languages[at].history.any(entry => entry.1 is :marked_ready(_))
+      was_ever_ready =
+        @languages[at].history.any(entry => entry.1 is :marked_ready(_) | :prepared(_))
       if was_ever_ready and by is not :asha { return false }
       @languages.remove(at)
     }
-    :mark(..) | :fall_back(..) => panic("that's a lead's request")
+    :mark(..) | :fall_back(..) | :prepare(..) => panic("that's a lead's request")
   }
 
   true
@@ -151,6 +231,7 @@ fn Model.rename(edit self, by: Person, from: Str, to: Str) -> Bool {
   at = @find(from) else return false
   if from == to { return true }
   is_free = @languages[at].ready.is_empty()
+    and @languages[at].prepared.is_empty()
     and @languages[at].fallback is none
     and @languages.all(it => it.fallback != from)
   if @find(to) is not none or not (is_free or @languages[at].leads.has(by.name)) { return false }
@@ -176,11 +257,15 @@ fn read_back(client: TestClient) -> Model {
       name: it.name,
       leads: it.leads.map(lead => lead.name).sorted(),
       ready: it.ready.keys().map(id => board.screen_name(id)).sorted(),
+      prepared: it.prepared.keys().map(id => board.screen_name(id)).sorted(),
+      out_of_date: it.out_of_date.keys().map(id => board.screen_name(id)).sorted(),
       fallback: it.fallback.map(id => board.language(id)?.name else "A deleted language"),
       history: client.send(Server.history.page(it.id, "")).entries
         .reversed()
         .map(entry => (entry.who, entry.what)),
     }),
+    waiting: board.waiting.map(it => (board.screen_name(it.screen_id), Text(it.note))),
+    shipped: board.wordings.map(it => (board.screen_name(it.screen_id), Text(it.note))).sorted(),
   }
 }
 
@@ -193,6 +278,11 @@ fn screen_for(board: Board, spot: Spot) -> Screen {
 fn language_for(board: Board, tongue: Tongue) -> Language {
   board.languages.first_where(it => it.name == tongue.name)
     else Language { id: LanguageId("gone"), name: "Gone" }
+}
+
+fn change_for(board: Board, spot: Spot) -> Change {
+  screen_id = screen_for(board, spot).id
+  board.waiting_change(screen_id) else Change { id: ChangeId("gone"), screen_id, note: "Gone" }
 }
 
 fn send(client: TestClient, user_ids: [Text], request: Request) -> Reply {
@@ -210,6 +300,22 @@ fn send(client: TestClient, user_ids: [Text], request: Request) -> Reply {
       client.post_call(
         Server.readiness.set_fallback(language.named(), Seen.of(language.fallback), to)
       )
+    }
+    :prepare(tongue, spot, is_ready) => {
+      (language, change) = (language_for(board, tongue).named(), change_for(board, spot))
+      client.post_call(
+        Server.readiness.set_prepared(language, change.screen_id, change.id, is_ready)
+      )
+    }
+    :announce(spot, memo) => {
+      note = Note.of(memo.name) else panic("it's short")
+      client.post_call(Server.changes.announce(screen_for(board, spot).id, note))
+    }
+    :call_off(spot) =>
+      client.post_call(Server.changes.call_off(Seen.of(Marks.of(board, change_for(board, spot)))))
+    :ship(spots) => {
+      seen = spots.map(spot => Marks.of(board, change_for(board, spot)))
+      client.post_call(Server.changes.ship(Seen.of(seen)))
     }
     :appoint(tongue, lead) =>
       client.post_call(Server.leads.appoint(language_for(board, tongue).id, user_ids[Int(lead)]))
@@ -253,6 +359,12 @@ const setting_up: List<(Person, Request)> = [
   (:ravi, :mark(:hindi, [:home, :pay], true)),
   (:meena, :fall_back(:odia, :hindi)),
   (:meena, :mark(:odia, [:cart, :cart], true)),
+  (:priya, :announce(:pay, :banner)),
+  (:priya, :ship([:pay, :pay])),
+  (:priya, :announce(:cart, :coupon)),
+  (:priya, :announce(:home, :coupon)),
+  (:meena, :prepare(:tamil, :cart, true)),
+  (:ravi, :prepare(:hindi, :home, true)),
 ]
 
 test "the server accepts, refuses, saves and records just what a plain model does" (turns: Turns) {
