@@ -1,6 +1,7 @@
 #!/usr/bin/env node
-// Fills the built server with a board far larger than a real one, reads it back, and clears it.
-// Clearing sends the whole board as it was seen, which makes it the app's largest request.
+// Fills the built server with a board far larger than a real one, reads it back, ships a change
+// to every screen at once, and clears it. Clearing sends the whole board as it was seen, which makes
+// it the app's largest request.
 import assert from "node:assert/strict";
 import { spawn } from "node:child_process";
 import { once } from "node:events";
@@ -49,6 +50,19 @@ async function fillBoard() {
   }
 }
 
+// Announces a change to every screen, with the longest note, and has these languages prepare it.
+async function reword(screens, languages) {
+  for (const { id } of screens) await call("changes/announce", { screen_id: id, note: "த".repeat(200) });
+  const { waiting } = await call("overview/get");
+  for (const { id, screen_id } of waiting) {
+    await Promise.all(languages.map((it) => {
+      const language = { id: it.id, name: it.name, renames: 0 };
+      return call("readiness/set_prepared", { language, screen_id, change_id: id, is_ready: true });
+    }));
+  }
+  return waiting;
+}
+
 const settings = { ADMIN_EMAIL: admin.email, ADMIN_PASSWORD: admin.password };
 const server = spawn(process.env.PROGRAM, { env: { ...process.env, ...settings }, stdio: "ignore" });
 try {
@@ -61,7 +75,19 @@ try {
   assert.equal(board.journeys.length, journeyCount);
   assert.deepEqual(board.languages.map((it) => it.ready.length), Array(languageCount).fill(screenCount));
 
-  await call("setup/clear", { seen: board });
+  // Every language but the last prepares every change.
+  const prepared = board.languages.slice(0, -1);
+  const [ready_in, prepared_in] = [board.languages, prepared].map((all) => all.map((it) => it.id));
+  const waiting = await reword(board.screens, prepared);
+  const seen = waiting.map(({ id, screen_id }) => ({ change_id: id, screen_id, ready_in, prepared_in }));
+  await call("changes/ship", { seen });
+  assert.deepEqual(
+    (await call("overview/get")).languages.map((it) => [it.ready.length, it.out_of_date.length]),
+    [...prepared.map(() => [screenCount, 0]), [0, screenCount]],
+  );
+
+  await reword(board.screens, board.languages);
+  await call("setup/clear", { seen: await call("overview/get") });
   assert.deepEqual(await call("overview/get"), { screens: [], journeys: [], languages: [], waiting: [], wordings: [] });
 } finally {
   server.kill();
