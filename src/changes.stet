@@ -7,7 +7,8 @@ import ./access
 import ./history
 import ./names
 import ./roles { Role }
-import ./state { State, Wording }
+import ./shipment
+import ./state { Event, State }
 
 export mutation announce(edit db: State, edit tx: Tx, screen_id: ScreenId, note: Note) {
   claim succeeds
@@ -59,7 +60,14 @@ export mutation call_off(edit db: State, edit tx: Tx, seen: Seen<Marks>) {
   check_as_seen(db, seen.value)
   screen_id = seen.value.screen_id
   name = access.screen(db, screen_id).name
-  for language_id in db.languages.all().keys() {
+  spec entry = Event { user_id: tx.user_id, at: tx.now, what: :called_off(name) }
+  language_ids = db.languages.all().keys()
+  for done, language_id in language_ids {
+    invariant every id in language_ids[..done] { not db.prepared.has((id, screen_id)) }
+    invariant discards_are_recorded(old db, db, screen_id, entry)
+    invariant db.prepared.has_same_origin((old db).prepared)
+      and db.history.has_same_origin((old db).history)
+
     if not db.prepared.has((language_id, screen_id)) { continue }
     db.prepared.remove((language_id, screen_id))
     history.record(edit db, edit tx, language_id, :called_off(name))
@@ -68,52 +76,48 @@ export mutation call_off(edit db: State, edit tx: Tx, seen: Seen<Marks>) {
   db.waiting.remove(screen_id)
 }
 
+// Whether the languages that have gained this entry are just those that have lost this mark.
+spec fn discards_are_recorded(was: State, now: State, screen_id: ScreenId, entry: Event) -> Bool {
+  (every key: (LanguageId, ScreenId) {
+    has_entry = any id: Text {
+      not was.history.has((key.0, id)) and now.history.row((key.0, id)) == entry
+    }
+
+    now.prepared.has(key) == was.prepared.has(key)
+      or (key.1 == screen_id and not now.prepared.has(key) and has_entry)
+  })
+    and every key: (LanguageId, Text) {
+      mark = (key.0, screen_id)
+      is_new_entry = not was.history.has(key) and now.history.row(key) == entry
+      identical(now.history.row(key), was.history.row(key))
+        or (is_new_entry
+          and was.languages.has(key.0)
+          and was.prepared.has(mark)
+          and not now.prepared.has(mark))
+    }
+}
+
 export mutation ship(edit db: State, edit tx: Tx, seen: Seen<List<Marks>>) {
+  claim if succeeds {
+    every marks in seen.value { is_as_seen(old db, marks) }
+  }
+
+  claim if succeeds {
+    shipment.has_shipped(old db, db, seen.value.map(marks => marks.screen_id))
+  }
+
   access.check_may_plan(tx)
   if seen.value.is_empty() { fail calls.invalid("Pick a change to ship.") }
-  for marks in seen.value { check_as_seen(db, marks) }
+  for done, marks in seen.value {
+    invariant every it in seen.value[..done] { db.screens.has(it.screen_id) and is_as_seen(db, it) }
+
+    check_as_seen(db, marks)
+  }
 
   screen_ids = Set.of(seen.value.map(marks => marks.screen_id)).keys()
-  for language_id in db.languages.all().keys() {
-    ship_in(edit db, edit tx, language_id, screen_ids)
-  }
-
-  for id in screen_ids {
-    change = db.waiting.get(id) else panic("each was seen to be waiting")
-    db.wordings.put(id, Wording { version: db.version_of(id) + 1, note: change.note })
-    db.waiting.remove(id)
-  }
-}
-
-// Puts one language's marks of the new wording in place of its marks of the old.
-fn ship_in(edit db: State, edit tx: Tx, language_id: LanguageId, screen_ids: [ScreenId]) {
-  prepared = screen_ids.filter(id => db.prepared.has((language_id, id)))
-  at_risk = screen_ids.filter(
-    id => db.ready.has((language_id, id)) and not db.prepared.has((language_id, id))
-  )
-  if prepared.is_empty() and at_risk.is_empty() { return }
-
-  for id in prepared {
-    db.prepared.remove((language_id, id))
-    db.ready.put((language_id, id), ())
-    db.out_of_date.remove((language_id, id))
-  }
-
-  for id in at_risk {
-    db.ready.remove((language_id, id))
-    db.out_of_date.put((language_id, id), ())
-  }
-
-  history.record(
-    edit db,
-    edit tx,
-    language_id,
-    :shipped(names_of(db, prepared), names_of(db, at_risk)),
-  )
-}
-
-fn names_of(db: State, screen_ids: [ScreenId]) -> List<Text> {
-  screen_ids.map(id => Text(access.screen(db, id).name))
+  shipment.record(edit db, edit tx, screen_ids)
+  shipment.carry_out(edit db, screen_ids)
+  proof shipment.entries_are_true(old db, db, old tx, screen_ids)
 }
 
 // ## What the manager saw

@@ -90,7 +90,7 @@ pub fn history_is_true(before: State, after: State, now: Moment) -> Bool {
 }
 
 // Whether this change really did all that an entry says.
-fn has_happened(before: State, after: State, id: LanguageId, what: Happening) -> Bool {
+pub fn has_happened(before: State, after: State, id: LanguageId, what: Happening) -> Bool {
   match what {
     :marked_ready(names) => were_marked(before, after, id, names, true)
     :marked_not_ready(names) => were_marked(before, after, id, names, false)
@@ -111,8 +111,8 @@ fn has_happened(before: State, after: State, id: LanguageId, what: Happening) ->
       not after.waiting.has(it) and not is_shipped(before, after, it)
     })
     :shipped(ready, out_of_date) => not (ready.is_empty() and out_of_date.is_empty())
-      and were_shipped(before, after, ready, it => before.prepared.has((id, it)))
-      and were_shipped(before, after, out_of_date, it => before.is_at_risk(id, it))
+      and were_shipped(before, after, id, ready, true)
+      and were_shipped(before, after, id, out_of_date, false)
   }
 }
 
@@ -129,21 +129,36 @@ fn lost_prepared(
   })
 }
 
-// Whether these are the names of just those screens that fit, among the ones that shipped.
-fn were_shipped(before: State, after: State, names: [Text], fits: fn(ScreenId) -> Bool) -> Bool {
-  are_true = names.all(name => {
-    (id, screen) = after.screens.find(it => it.name, unicode.name_key(name)) else return false
-    screen.name == name and is_shipped(before, after, id) and fits(id)
-  })
+// Whether these are the names of just the screens that shipped as ready, or else as out of date.
+fn were_shipped(
+  before: State,
+  after: State,
+  id: LanguageId,
+  names: [Text],
+  is_ready: Bool,
+) -> Bool {
+  claim result
+    == ((every name in names {
+      any it: ScreenId {
+        after.screens.row(it)?.name == name and ships_as(before, after, (id, it), is_ready)
+      }
+    })
+      and every it: ScreenId {
+        if after.screens.row(it) is some(screen) and ships_as(before, after, (id, it), is_ready) {
+          names.has(screen.name)
+        }
+      })
 
-  are_true and after.wordings.all_changes(before.wordings, (id, _, _) => {
-    screen = after.screens.get(id) else return true
-    not (is_shipped(before, after, id) and fits(id)) or names.has(screen.name)
-  })
+  shipped =
+    after.screens.all().to_list().filter(((it, _)) => ships_as(before, after, (id, it), is_ready))
+  names.all(name => shipped.any(((_, screen)) => screen.name == name))
+    and shipped.all(((_, screen)) => names.has(screen.name))
 }
 
-fn State.is_at_risk(self, language_id: LanguageId, screen_id: ScreenId) -> Bool {
-  @ready.has((language_id, screen_id)) and not @prepared.has((language_id, screen_id))
+fn ships_as(before: State, after: State, key: (LanguageId, ScreenId), is_ready: Bool) -> Bool {
+  is_shipped(before, after, key.1)
+    and before.prepared.has(key) == is_ready
+    and (is_ready or before.ready.has(key))
 }
 
 fn was_renamed(before: State, after: State, id: LanguageId, from: Str, to: Str) -> Bool {

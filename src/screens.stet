@@ -42,7 +42,12 @@ export mutation delete(edit db: State, edit tx: Tx, seen: Seen<Screen>) {
   db.screens.remove(id)
   db.waiting.remove(id)
   db.wordings.remove(id)
-  for language_id in db.languages.all().keys() {
+  language_ids = db.languages.all().keys()
+  for done, language_id in language_ids {
+    invariant every it in language_ids[..done] {
+      not (db.ready.has((it, id)) or db.prepared.has((it, id)) or db.out_of_date.has((it, id)))
+    }
+
     invariant every key: (LanguageId, ScreenId) {
       key.1 == id
         or (db.ready.row(key) == (old db).ready.row(key)

@@ -45,6 +45,7 @@ export mutation load_sample(edit db: State, edit tx: Tx) {
     invariant is_work_of(before, db, tx.user_id)
     invariant only_adds_entries_by(before, db, tx.user_id)
     invariant db.has_distinct_languages()
+    invariant if before.has_no_strays() { db.has_no_strays() }
     invariant every id: LanguageId {
       if db.languages.row(id) is some(it) { not names.is_english(it.name) }
     }
@@ -87,6 +88,7 @@ fn add_language(
 ) -> NamedLanguage {
   claim if succeeds { only_adds_entries_by(old db, db, (old tx).user_id) }
   claim if succeeds and (old db).has_distinct_languages() { db.has_distinct_languages() }
+  claim if succeeds and (old db).has_no_strays() { db.has_no_strays() }
 
   launch = if language.days_to_launch is some(days) {
     time.date(tx.now).plus_days(days)

@@ -38,7 +38,7 @@ pub spec fn State.has_distinct_languages(self) -> Bool {
 }
 
 // Nothing belongs to a language, a screen or a change that isn't there.
-spec fn State.has_no_strays(self) -> Bool {
+pub spec fn State.has_no_strays(self) -> Bool {
   (every id: LanguageId {
     if @fallbacks.has(id) { @languages.has(id) }
   })
