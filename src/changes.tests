@@ -581,11 +581,17 @@ test "marks are refused whole if one of their screens has been reworded since" {
       reword(kiran, "OTP check")
       for is_ready in [true, false] {
         expect meena.send(marking(page, tamil, screen_ids, is_ready)) fails e
-          and e.message == "“OTP check” has been reworded since you saw it. Nothing was saved."
+          and e.message
+            == "The wording of “OTP check” has changed since you saw it. Nothing was saved."
       }
 
       expect language_of(kiran, tamil).ready.size == 15
     }
+
+    behind = board_of(meena)
+    for screen in ["Refund status", "OTP check"] { reword(kiran, screen) }
+    expect meena.send(marking(behind, tamil, screen_ids, true)) fails e
+      and e.message.starts_with("The wording of “Refund status” and “OTP check” has changed")
 
     mark(meena, tamil, screen_ids, true)
     expect language_of(kiran, tamil).ready.size == 17
@@ -604,7 +610,10 @@ test "a lead whose page has just followed new wording is told of it, and can the
     reword(kiran, "OTP check")
     wait(15s)
     tab.click(button)
-    expect becomes_true(5s, () => tab.screen().contains("“OTP check” has been reworded since"))
+    expect becomes_true(
+      5s,
+      () => tab.screen().contains("The wording of “OTP check” has changed since"),
+    )
     expect language_of(kiran, tamil).ready.size == 15
 
     wait(2s)
@@ -623,7 +632,10 @@ test "an Undo doesn't take away a mark of newer wording" with test_tabs {
     ship_now(kiran, ["OTP check"])
     wait(1s)
     tab.click("Undo")
-    expect becomes_true(5s, () => tab.screen().contains("“OTP check” has been reworded since"))
+    expect becomes_true(
+      5s,
+      () => tab.screen().contains("The wording of “OTP check” has changed since"),
+    )
     expect language_of(kiran, language_named(kiran, "Tamil")).ready.size == 16
   })
 }

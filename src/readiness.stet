@@ -34,6 +34,7 @@ export mutation set_ready(
 
   access.check_may_lead(db, tx, language.id)
   check_still_named(db, language)
+  check_same_wording(db, screens)
   var changed = List<Text>()
   for seen in screens {
     // `changed` has the names of just those screens whose readiness has changed so far.
@@ -55,10 +56,6 @@ export mutation set_ready(
     }
 
     screen = access.screen(db, seen.screen_id)
-    if db.version_of(seen.screen_id) != seen.version {
-      fail calls.invalid("“{screen.name}” has been reworded since you saw it. Nothing was saved.")
-    }
-
     key = (language.id, seen.screen_id)
     if db.ready.has(key) == is_ready { continue }
     if is_ready {
@@ -162,4 +159,14 @@ fn check_still_named(db: State, seen: NamedLanguage) {
   fail calls.invalid(
     "{seen.name} has been renamed since you saw it, and is now called {saved.name}. Nothing was saved."
   )
+}
+
+// This names them all, since the lead's next try will go by what their page shows now.
+fn check_same_wording(db: State, seen: [ScreenVersion]) {
+  claim succeeds == every it in seen { db.version_of(it.screen_id) == it.version }
+
+  reworded = seen.filter(it => db.version_of(it.screen_id) != it.version)
+  if reworded.is_empty() { return }
+  names = reworded.map(it => "“{access.screen(db, it.screen_id).name}”").join(" and ")
+  fail calls.invalid("The wording of {names} has changed since you saw it. Nothing was saved.")
 }
