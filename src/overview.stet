@@ -1,6 +1,7 @@
 // The one query that the board's screens draw from. The page works out the journeys' languages and
 // the rankings itself, with the code in share/, so that it can also show what a change would do.
 import server/backend { User }
+import server/store
 import ../share/board {
   Board, Change, Journey, JourneyId, Language, LanguageId, Screen, ScreenId, Teammate, Wording,
 }
@@ -101,9 +102,15 @@ pub fn shown_language(db: State, id: LanguageId, saved: state.Language) -> Langu
     renames: saved.renames,
     launch: saved.launch,
     leads: lead_ids.map(user_id => Teammate { id: user_id, name: account.name_of(db, user_id) }),
-    ready: Set.of(db.ready.all().under(id).keys().map(key => key.1)),
-    prepared: Set.of(db.prepared.all().under(id).keys().map(key => key.1)),
-    out_of_date: Set.of(db.out_of_date.all().under(id).keys().map(key => key.1)),
+    ready: screens_under(db.ready, id),
+    prepared: screens_under(db.prepared, id),
+    out_of_date: screens_under(db.out_of_date, id),
     fallback: db.fallbacks.get(id),
   }
+}
+
+fn screens_under(marks: store.Table<(LanguageId, ScreenId), ()>, id: LanguageId) -> Set<ScreenId> {
+  claim every screen: ScreenId { result.has(screen) == marks.has((id, screen)) }
+
+  Set.of(marks.all().under(id).keys().map(key => key.1))
 }
