@@ -205,13 +205,13 @@ pub proof fn entries_are_true(was: State, now: State, tx: Tx, screen_ids: [Scree
   require has_shipped(was, now, screen_ids) and entries_tell_of(was, now, tx, screen_ids)
   claim every key: (LanguageId, Text) {
     if not was.history.has(key) and now.history.row(key) is some(event) {
-      state.has_happened(was, now, key.0, event.what)
+      if state.has_happened(was, now, key.0, event.what) returns is_true { is_true }
     }
   }
 
   prove every key: (LanguageId, Text) {
     if not was.history.has(key) and now.history.row(key) is some(event) {
-      state.has_happened(was, now, key.0, event.what)
+      if state.has_happened(was, now, key.0, event.what) returns is_true { is_true }
     }
   } by {
     if not was.history.has(key) and now.history.row(key) is some(event) {
@@ -228,7 +228,7 @@ proof fn entry_is_true(
   what: Happening,
 ) {
   require has_shipped(was, now, screen_ids) and tells_of(was, id, screen_ids, what)
-  claim state.has_happened(was, now, id, what)
+  claim if state.has_happened(was, now, id, what) returns is_true { is_true }
 }
 
 // ## What must never happen
