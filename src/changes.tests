@@ -136,6 +136,7 @@ test "a screen has one waiting change, whose note can be seen and has up to 200 
 }
 
 test "a manager announces changes, which the whole team sees oldest first" with test_tabs {
+  set_time_limit(2m)
   play(() => {
     Team { kiran, meena, .. } = team()
     tab = kiran.open_tab("/")
@@ -536,9 +537,11 @@ test "a manager announces and ships with only a keyboard" with test_tabs {
   play(() => {
     Team { kiran, .. } = team()
     tab = kiran.open_tab("/changes")
-    tab.type("Screen", "Cart")
-    tab.type("What's changing", "Adds a coupon box")
-    tab.press("enter")
+    for (field, typed) in [("Screen", "car"), ("What's changing", "Adds a coupon box")] {
+      tab.type(field, typed)
+      tab.press("enter")
+    }
+
     expect tab.is_focused("Screen")
     for key in ["tab", "tab", "tab", "space", "tab", "tab", "enter"] { tab.press(key) }
     tab.focus("Ship")

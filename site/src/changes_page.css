@@ -6,5 +6,7 @@
 .change h2 { flex: 1; margin: 0; font-size: 1.0625rem }
 .change label { display: flex; align-items: center; gap: 0.6rem; min-height: 2.5rem; margin: 0; font: inherit }
 .change p { margin: 0 }
-select { width: 100% }
 .prepared, .at-risk { font-size: 0.875rem }
+
+form :global(input) { width: 100% }
+@media (max-width: 40rem) { form.inline-form > :global(div) { flex-basis: 100% } }

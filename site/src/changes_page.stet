@@ -1,6 +1,8 @@
 // The new wording that's waiting to ship, from which anyone can pick some to see a forecast.
 import calls
 import locale
+import text_search
+import widgets/combobox { Option, SearchableSelect }
 import widgets/dialog
 import ../../share/board { Board, Change, ChangeId, Language }
 import ../../share/shipping { Marks }
@@ -48,8 +50,14 @@ view ChangesPage() at "/changes" in Shell {
   }
 }
 
-// It offers the screens that have a change too, so that nobody's choice vanishes as they type.
+// It offers the screens that have a change too, so that whoever looks for one is told why not.
 view AnnounceForm(board: Board) {
+  var search = ""
+  live offered = board.screens
+    .filter(screen => text_search.contains(screen.name, @search))
+    .map(screen => Option { value: Text(screen.id), label: screen.name })
+
+  // allow(unchecked-edit): This only adds a change, and the screens are just its choices.
   <form
     class="card inline-form"
     key={1}
@@ -62,10 +70,16 @@ view AnnounceForm(board: Board) {
     <div>
       <label>
         "Screen"
-        <select id="reworded-screen" name="screen_id" required>
-          <option value="">"Choose a screen"</option>
-          for screen in board.screens { <option value="{screen.id}">{screen.name}</option> }
-        </select>
+        <SearchableSelect
+          id="reworded-screen"
+          name="screen_id"
+          placeholder="Type a screen's name"
+          options={@offered}
+          mode={:auto_highlight}
+          no_options="No screen has that name."
+          on.search={@search = value}
+          required
+        />
       </label>
     </div>
     <Field label="What's changing" name="note" placeholder="Adds a coupon box" required/>
