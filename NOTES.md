@@ -69,6 +69,8 @@ Each of these is refused whole, with its reason.
 - A language's card and page count its screens at risk and out of date, leaving off a zero.
 - The checklist and the ranking label a screen that's out of date, with the note of its latest shipped change.
 - The Changes page lists the waiting changes, oldest first. A forecast gives each language's complete journeys and switches, now and afterwards, and names each journey that would stop being complete.
+- A page follows other people's changes, but they may not have been noticed. So if a language is renamed or a screen reworded while its tab is open, the lead's next mark of it there is refused with the reason, and the one after is accepted. A manager's next Ship or Call off is stopped once in the same way, if its marks have changed.
+- Marking a screen not ready doesn't take away its out-of-date label. A screen that's out of date doesn't count as ready in who may rename a language.
 - If two leads tick and untick the same screen, the later one stands, and the history has both.
 - A preview is only on the page of whoever makes it, and ends when they leave that language's Journeys tab. While it's on, the ranking treats its screens as ready.
 - Areas whose capitals differ are different areas.
