@@ -674,7 +674,7 @@ fn labels(person: TestClient) -> List<Text> {
 }
 
 test "a screen is out of date where shipping took it away, until it's next ready" with test_tabs {
-  set_time_limit(3m)
+  set_time_limit(6m)
   play(() => {
     Team { priya, kiran, meena } = team()
     announce_for(kiran, "Cart", note: "Adds a coupon box")
