@@ -1,7 +1,7 @@
 # Notes
 
 ## Open questions
-None.
+- **Should a change that a language has already prepared be movable?** The ticket for moving doesn't say what becomes of those marks, and each answer breaks a rule below. Taking them along would make a screen ready in wording that no lead marked. Discarding them would let a manager change what's prepared without shipping or calling off. So for now that move is refused, and the manager is told which languages have prepared it. If a move may discard the marks, as calling off does, that rule needs another exception, and the history an entry for it.
 
 ## Rules that always hold
 
@@ -11,19 +11,19 @@ None.
 | A visitor | Sign in, or ask for a new password. They see nothing of the board, and can't join uninvited |
 | A team member | See the whole board, try out what a translation would change, and see a forecast of what shipping would |
 | A language's lead | Also mark screens and their new wording ready or not ready in that language, and name its fallback |
-| A product manager | See the board, change its screens, journeys and languages, appoint leads, announce, ship or call off new wording, and invite or disable team members |
+| A product manager | See the board, change its screens, journeys and languages, appoint leads, announce, move, ship or call off new wording, and invite or disable team members |
 | An admin | Do all that a product manager does, give out roles, delete a language in which a screen has ever been ready or prepared, and clear the board |
 
 - Only those who have been invited see the board.
 - Only a language's leads can change what's ready or prepared in it, or its fallback, apart from what shipping or calling off a change does. No role gets round that, so a manager marks screens only as an appointed lead. They may appoint themselves, which the history shows, but nobody is appointed and acts as a lead in one change, except in loading the sample.
 - Only product managers and admins can change the screens, the journeys, the languages or who leads them.
-- Only product managers and admins announce, ship or call off a change.
+- Only product managers and admins announce, move, ship or call off a change.
 - Ready screens never come under another language's name unless one of that language's leads renames it, and its history says so. While a language has a screen ready or prepared, has a fallback other than English, or is another's fallback, only a manager or admin who already leads it may change its name. Any manager may rename the others, and change any launch date.
 - Only product managers and admins see people's email addresses.
 - Nobody is invited under a name that reads the same as someone else's, whether they're active, invited or disabled. Names are compared as for screens. An admin who is added at startup is never refused for their name.
 - An edit, a deletion or a new fallback is refused if someone else has changed the same thing since the person saw it.
 - The history has each change to a language's name, readiness, fallback and leads, apart from marks that went with a deleted screen. A mark of new wording is told apart from an ordinary one. A rename is there with both names, even if only its capitals changed. It has nothing that didn't happen.
-- Shipping adds one entry, by whoever shipped, to each language where one of its screens was ready or prepared. It says which of those are now ready and which out of date. Calling off adds one wherever that change was prepared, and announcing adds none.
+- Shipping adds one entry, by whoever shipped, to each language where one of its screens was ready or prepared. It says which of those are now ready and which out of date. Calling off adds one wherever that change was prepared, and announcing or moving adds none.
 - Nobody can rewrite a language's history, or add to it from someone else's account. It goes only when the language is deleted.
 - A history's entry always shows the author's name that it first showed, so someone's name can't be changed once they've written one.
 - Only an admin can delete a history that records a screen marked ready, in its current wording or a new one. So once that has ever happened in a language, only an admin may delete that language.
@@ -41,14 +41,17 @@ A *change* is new wording for one screen. It *waits* from when it's announced un
 - Nothing that shoppers see changes until new wording ships. If nothing else has changed, the board then shows exactly what was forecast.
 - A screen has one waiting change at most. Its note has up to 200 characters, and something that can be seen.
 - New wording is marked independently of the current wording. Calling a change off discards its marks, and one that's announced again is a different change.
+- Moving a change makes it another screen's waiting change, with the same note and place in the list. It alters nothing that shoppers see, and both screens keep their wording, marks and labels.
+- A change can only be moved to another screen on the board that has no change waiting, and only while no language has it prepared.
 - A screen is *at risk* in a language while it's ready there and its waiting wording isn't.
 - The picked changes ship together, all or none, even if some languages aren't prepared. Each screen is then ready in exactly the languages that prepared it.
 - Where a screen stops being ready by shipping, it's *out of date* until it's next ready there. That counts as not ready everywhere, for fallbacks and the ranking too.
 
 ### When a page is behind
 Each of these is refused whole, with its reason.
-- Marking a wording ready or not ready once it has been replaced or called off, or marking new wording that has since shipped.
-- Shipping or calling off a change that's no longer waiting, or whose screen's marks, for either wording, differ from what the manager saw.
+- Marking a wording ready or not ready once it has been replaced or called off, or marking new wording that has since shipped or is now for another screen.
+- Shipping or calling off a change that's no longer waiting or is now for another screen, or whose screen's marks, for either wording, differ from what the manager saw.
+- Moving a change that has been shipped, called off or moved since the manager saw it, even if it has been moved back.
 - A mark or a choice of fallback, if a language that it names has been renamed since the lead saw it, even if it has been renamed back.
 
 ### The board hangs together
@@ -68,8 +71,9 @@ Each of these is refused whole, with its reason.
 - A language's card leaves off its count of switches when that's zero and some journey is incomplete. Its page then shows a dash.
 - A language's card and page count its screens at risk and out of date, leaving off a zero.
 - The checklist and the ranking label a screen that's out of date, with the note of its latest shipped change.
-- The Changes page lists the waiting changes, oldest first. A forecast gives each language's complete journeys and switches, now and afterwards, and names each journey that would stop being complete.
-- A page follows other people's changes, but they may not have been noticed. So if a language is renamed or a screen reworded while its tab is open, the lead's next mark of it there is refused with the reason, and the one after is accepted. A manager's next Ship or Call off is stopped once in the same way, if its marks have changed.
+- The Changes page lists the waiting changes in the order that they were announced. A forecast gives each language's complete journeys and switches, now and afterwards, and names each journey that would stop being complete. A figure that would change is bold and boxed.
+- A page follows other people's changes, but they may not have been noticed. So if a language is renamed or a screen reworded while its tab is open, the lead's next mark of it there is refused with the reason, and the one after is accepted. A manager's next Ship or Call off is stopped once in the same way, if its marks or its screen have changed, and so is their next Move of a change that someone else has moved.
+- A change that's picked for a forecast stays picked when it's moved.
 - Marking a screen not ready doesn't take away its out-of-date label. A screen that's out of date doesn't count as ready in who may rename a language.
 - If two leads tick and untick the same screen, the later one stands, and the history has both.
 - A preview is only on the page of whoever makes it, and ends when they leave that language's Journeys tab. While it's on, the ranking treats its screens as ready.
