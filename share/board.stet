@@ -26,7 +26,14 @@ pub data Journey { key id: JourneyId, name: Name, steps: Steps }
 pub type Note = Text where it.char_count() <= 200, "Keep the note to 200 characters."
 
 // New wording for one screen.
-pub data Change { key id: ChangeId, screen_id: ScreenId, note: Note }
+pub data Change { key id: ChangeId, screen_id: ScreenId, note: Note, moves: Int = 0 }
+
+// A change as a manager saw it. The count tells when it has been moved, and then moved back.
+pub data PlacedChange { id: ChangeId, screen_id: ScreenId, moves: Int }
+
+pub fn Change.placed(self) -> PlacedChange {
+  PlacedChange { id: @id, screen_id: @screen_id, moves: @moves }
+}
 
 // A screen's current wording, once a change to it has shipped. The note is that change's.
 pub data Wording { screen_id: ScreenId, version: Int, note: Note }

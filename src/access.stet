@@ -83,7 +83,17 @@ pub fn language(db: State, id: LanguageId) -> Language {
 pub fn check_waiting(db: State, screen_id: ScreenId, change_id: ChangeId) {
   name = screen(db, screen_id).name
   if db.waiting.get(screen_id)?.id == change_id { return }
+  for row in db.waiting.all() {
+    if row.value().id == change_id { fail moved_to(screen(db, row.key())) }
+  }
+
   fail calls.invalid(
     "That change to “{name}” has since been shipped or called off. Nothing was saved."
+  )
+}
+
+pub fn moved_to(now_for: Screen) -> calls.CallError {
+  calls.invalid(
+    "That change has been moved since you saw it, and is now for “{now_for.name}”. Nothing was saved."
   )
 }

@@ -3,7 +3,7 @@ import server/access_test { Customer }
 import server/scenarios { anonymous }
 import server/two_worlds
 import ./account { joined, signed_in }
-import ./changes { announce_for, calling_off, prepare, shipping_of }
+import ./changes { announce_for, calling_off, moving, prepare, shipping_of }
 import ./journeys { JourneyDetails, add_journey }
 import ./languages { add_language }
 import ./leads
@@ -51,6 +51,7 @@ test "only a manager can tell what a member's email address is" with scenarios {
     journey = add_journey(admin, details.name, details.steps)
     _ = bo.post_call(Server.journeys.update(journey, Edit.of(details, details)))
     announce_for(admin, "Cart")
+    _ = bo.post_call(moving(board_of(bo), "Cart", "Cart"))
     _ = bo.post_call(calling_off(board_of(bo), "Cart"))
     _ = bo.post_call(shipping_of(board_of(bo), ["Cart"]))
   })
@@ -91,9 +92,14 @@ fn set_up_users(name: Str) -> Customer {
   prepare(user, "Language of {name}", "Screen of {name}")
   fall_back(user, language, add_language(admin, "Fallback of {name}"))
 
+  _ = add_screen(admin, "Wrong of {name}")
+  _ = add_screen(admin, "Right of {name}")
+  announce_for(admin, "Wrong of {name}")
+
   // These only work once, so they have to come last.
   announce_for(admin, "Spare of {name}")
   page = board_of(admin)
+  admin.send(moving(page, "Wrong of {name}", "Right of {name}"))
   admin.send(calling_off(page, "Spare of {name}"))
   admin.send(shipping_of(page, ["Screen of {name}"]))
 

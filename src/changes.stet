@@ -1,7 +1,7 @@
-// New wording for a screen, which a product manager announces, and later ships or calls off.
+// New wording for a screen, which a product manager announces, may move, and ships or calls off.
 import calls { Seen }
 import server/backend { Tx }
-import ../share/board { ChangeId, LanguageId, Note, ScreenId }
+import ../share/board { ChangeId, LanguageId, Note, PlacedChange, ScreenId }
 import ../share/shipping { Marks }
 import ./access
 import ./history
@@ -23,6 +23,71 @@ export mutation announce(edit db: State, edit tx: Tx, screen_id: ScreenId, note:
   claim identical(db, State { ..old db, waiting: db.waiting })
 
   access.check_may_plan(tx)
+  check_has_no_change(db, screen_id)
+  if names.reading(note) == "" {
+    fail calls.invalid("Enter a note that can be seen.", field: "note")
+  }
+
+  db.waiting.insert(screen_id, state.Change { id: ChangeId(tx.new_id()), note })
+}
+
+// Makes a waiting change the waiting change of `screen_id`.
+export mutation move(edit db: State, edit tx: Tx, seen: PlacedChange, screen_id: ScreenId) {
+  claim succeeds
+    == ((old tx).role >= Role.manager.rank()
+      and is_still_placed(old db, seen)
+      and (old db).screens.has(screen_id)
+      and not (old db).waiting.has(screen_id)
+      and every id: LanguageId {
+        not ((old db).languages.has(id) and (old db).prepared.has((id, seen.screen_id)))
+      })
+
+  // It keeps its note, and the id that gives it its place in the list.
+  claim if succeeds {
+    not db.waiting.has(seen.screen_id)
+      and db.waiting.row(screen_id) is some(moved)
+      and moved.id == seen.id
+      and (old db).waiting.row(seen.screen_id)?.note == moved.note
+      and moved.moves == seen.moves + 1
+  }
+
+  claim every id: ScreenId {
+    id == seen.screen_id or id == screen_id or db.waiting.row(id) == (old db).waiting.row(id)
+  }
+
+  // Nothing else changes, so shoppers see what they did, every label stays, and no history grows.
+  claim identical(db, State { ..old db, waiting: db.waiting })
+
+  // No other change is ever lost by it.
+  claim every id: ScreenId {
+    if (old db).waiting.row(id) is some(other) and other.id != seen.id {
+      db.waiting.row(id) == other
+    }
+  }
+
+  // No lead's mark is parted from the wording that it was for, or passes for a mark of another.
+  claim if (old db).has_no_strays() {
+    every key: (LanguageId, ScreenId) {
+      if db.prepared.has(key) { db.waiting.row(key.1) == (old db).waiting.row(key.1) }
+    }
+  }
+
+  access.check_may_plan(tx)
+  change = still_placed(db, seen)
+  if screen_id == seen.screen_id {
+    fail calls.invalid(
+      "That change is already for “{access.screen(db, screen_id).name}”. Pick another screen.",
+      field: "screen_id",
+    )
+  }
+
+  check_has_no_change(db, screen_id)
+  check_unprepared(db, seen.screen_id)
+  db.waiting.remove(seen.screen_id)
+  db.waiting.insert(screen_id, state.Change { ..change, moves: change.moves + 1 })
+}
+
+fn check_has_no_change(db: State, screen_id: ScreenId) {
   screen = access.screen(db, screen_id)
   if db.waiting.has(screen_id) {
     fail calls.invalid(
@@ -30,12 +95,16 @@ export mutation announce(edit db: State, edit tx: Tx, screen_id: ScreenId, note:
       field: "screen_id",
     )
   }
+}
 
-  if names.reading(note) == "" {
-    fail calls.invalid("Enter a note that can be seen.", field: "note")
-  }
-
-  db.waiting.insert(screen_id, state.Change { id: ChangeId(tx.new_id()), note })
+// A lead's mark is for this screen's wording, so a move can neither take it along nor discard it.
+fn check_unprepared(db: State, screen_id: ScreenId) {
+  prepared_in = db.languages.all().keys().filter(id => db.prepared.has((id, screen_id)))
+  if prepared_in.is_empty() { return }
+  listed = prepared_in.map(id => Text(access.language(db, id).name)).join(" and ")
+  fail calls.invalid(
+    "That change has been prepared for “{access.screen(db, screen_id).name}” in {listed}, so it can't be moved. Ask a lead to untick it there, or call it off and announce it again."
+  )
 }
 
 export mutation call_off(edit db: State, edit tx: Tx, seen: Seen<Marks>) {
@@ -121,6 +190,23 @@ export mutation ship(edit db: State, edit tx: Tx, seen: Seen<List<Marks>>) {
 }
 
 // ## What the manager saw
+
+spec fn is_still_placed(db: State, seen: PlacedChange) -> Bool {
+  db.screens.has(seen.screen_id)
+    and db.waiting.row(seen.screen_id) is some(saved)
+    and saved.id == seen.id
+    and saved.moves == seen.moves
+}
+
+fn still_placed(db: State, seen: PlacedChange) -> state.Change {
+  // The usual words would be taken to mean the screen that it's being moved to.
+  screen = db.screens.get(seen.screen_id)
+    else fail calls.not_found("The screen that you saw that change on has been deleted.")
+  access.check_waiting(db, seen.screen_id, seen.id)
+  change = db.waiting.get(seen.screen_id) else panic("it's waiting")
+  if change.moves != seen.moves { fail access.moved_to(screen) }
+  change
+}
 
 // Whether that very change is waiting, and each language has just the marks that were seen.
 spec fn is_as_seen(db: State, seen: Marks) -> Bool {

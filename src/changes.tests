@@ -46,6 +46,15 @@ pub fn prepare(lead: TestClient, language: Str, screen: Str, is_ready: Bool = tr
   lead.send(preparing(board_of(lead), language, screen, is_ready))
 }
 
+pub fn moving(page: Board, from: Str, to: Str) -> ExportCall<()> {
+  screen = page.screens.first_where(it => it.name == to) else panic("no screen has that name")
+  Server.changes.move(change_for(page, from).placed(), screen.id)
+}
+
+fn move_now(manager: TestClient, from: Str, to: Str) {
+  manager.send(moving(board_of(manager), from, to))
+}
+
 pub fn calling_off(page: Board, screen: Str) -> ExportCall<()> {
   Server.changes.call_off(Seen.of(Marks.of(page, change_for(page, screen))))
 }
@@ -751,5 +760,134 @@ test "a deleted screen, a deleted language and a cleared board leave no label be
     expect ["wordings", "out_of_date"].map(it => stored_rows(it).size) == [1, 4]
     priya.send(Server.setup.clear(Seen.of(board_of(priya))))
     expect ["wordings", "out_of_date"].map(it => stored_rows(it).size) == [0, 0]
+  })
+}
+
+// ## Moving
+
+// Each waiting change's screen and note, in order.
+fn waiting(person: TestClient) -> List<Text> {
+  page = board_of(person)
+  page.waiting.map(it => "{page.screen_name(it.screen_id)}: {it.note}")
+}
+
+fn moved_to(screen: Str) -> Text {
+  "That change has been moved since you saw it, and is now for “{screen}”. Nothing was saved."
+}
+
+test "a moved change keeps its note and its place, and frees the screen that it left" {
+  play(() => {
+    Team { kiran, .. } = team()
+    for (screen, note) in [("Search", Note("One")), ("Cart", "Two"), ("Home", "Three")] {
+      announce_for(kiran, screen, note: note)
+    }
+
+    move_now(kiran, "Search", "Search results")
+    expect waiting(kiran) == ["Search results: One", "Cart: Two", "Home: Three"]
+    move_now(kiran, "Search results", "Reviews")
+    announce_for(kiran, "Search", note: "Four")
+    expect waiting(kiran) == ["Reviews: One", "Cart: Two", "Home: Three", "Search: Four"]
+
+    before = board_of(kiran)
+    kill()
+    start([])
+    expect board_of(kiran) == before
+  })
+}
+
+test "only a manager moves a change, and only to another screen that's there and has none" {
+  play(() => {
+    Team { kiran, meena, .. } = team()
+    for screen in ["Cart", "Home"] { announce_for(kiran, screen) }
+    _ = add_screen(kiran, "Wallet")
+    page = board_of(kiran)
+    kiran.send(Server.screens.delete(Seen.of(screen_named(kiran, "Wallet"))))
+    for (to, reason) in [
+      ("Home", "“Home” already has a change waiting. Ship it or call it off first."),
+      ("Cart", "That change is already for “Cart”. Pick another screen."),
+      ("Wallet", "That screen has been deleted."),
+    ] {
+      expect kiran.send(moving(page, "Cart", to)) fails e and e.message == reason
+    }
+
+    request = moving(page, "Cart", "Reviews")
+    expect [meena, anonymous()].map(it => it.post_call(request).status()) == [403, 401]
+    expect board_of(kiran).waiting == page.waiting
+  })
+}
+
+type Meanwhile = moved | moved_back | called_off | announced_again | shipped | screen_deleted
+
+test "a change isn't moved if it has been moved, called off or shipped since the manager saw it" {
+  meanwhile = each(Meanwhile.all)
+  play(() => {
+    Team { priya, kiran, .. } = team()
+    from = if meanwhile is :screen_deleted { "Wallet" } else { "Search" }
+    _ = add_screen(kiran, "Wallet")
+    announce_for(kiran, from)
+    page = board_of(kiran)
+    match meanwhile {
+      :moved | :moved_back => move_now(priya, from, "Search results")
+      :called_off | :announced_again => priya.send(calling_off(page, from))
+      :shipped => ship_now(priya, [from])
+      :screen_deleted => priya.send(Server.screens.delete(Seen.of(screen_named(priya, from))))
+    }
+
+    if meanwhile is :moved_back { move_now(priya, "Search results", from) }
+    if meanwhile is :announced_again { announce_for(priya, from) }
+    now = board_of(kiran)
+    reason: Text = match meanwhile {
+      :moved => moved_to("Search results")
+      :moved_back => moved_to("Search")
+      :screen_deleted => "The screen that you saw that change on has been deleted."
+      else => "That change to “Search” has since been shipped or called off. Nothing was saved."
+    }
+
+    expect kiran.send(moving(page, from, "Home")) fails e and e.message == reason
+    expect board_of(kiran) == now
+  })
+}
+
+test "a change isn't marked, shipped or called off from the screen that it has left" {
+  play(() => {
+    Team { priya, kiran, meena } = team()
+    announce_for(kiran, "Search")
+    page = board_of(kiran)
+    move_now(priya, "Search", "Search results")
+    if each(false, true) { announce_for(priya, "Search") }
+    now = board_of(kiran)
+    for (person, request) in [
+      (copy meena, preparing(page, "Tamil", "Search", true)),
+      (copy kiran, calling_off(page, "Search")),
+      (copy kiran, shipping_of(page, ["Search"])),
+    ] {
+      expect person.send(request) fails e and e.message == moved_to("Search results")
+    }
+
+    expect board_of(kiran) == now
+  })
+}
+
+test "a change isn't moved while a language has it prepared, even by that language's lead" {
+  play(() => {
+    Team { priya, kiran, meena } = team()
+    for screen in ["Cart", "Home"] { announce_for(kiran, screen) }
+    prepare(meena, "Tamil", "Cart")
+    prepare(priya, "Hindi", "Cart")
+    (before, sizes) = (board_of(kiran), history_sizes(kiran))
+    for manager in [copy kiran, copy priya] {
+      expect move_now(manager, "Cart", "Reviews") fails e
+        and e.message.starts_with(
+          "That change has been prepared for “Cart” in Hindi and Tamil, so it can't be moved."
+        )
+    }
+
+    expect board_of(kiran) == before and history_sizes(kiran) == sizes
+
+    // Another change's marks are no hindrance, and nor are marks that have been taken back.
+    move_now(kiran, "Home", "Search")
+    for language in ["Hindi", "Tamil"] { prepare(priya, language, "Cart", is_ready: false) }
+    move_now(kiran, "Cart", "Reviews")
+    expect waiting(kiran) == ["Reviews: Reworded", "Search: Reworded"]
   })
 }

@@ -34,7 +34,7 @@ pub spec fn is_as_saved(db: State, board: Board) -> Bool {
 // Whether these are just the waiting changes, oldest first.
 spec fn lists_waiting(db: State, listed: [Change]) -> Bool {
   is_permutation(listed, db.waiting.entries()
-      .map(((screen_id, it)) => Change { id: it.id, screen_id, note: it.note }))
+      .map(((screen_id, it)) => Change { id: it.id, screen_id, note: it.note, moves: it.moves }))
     and every i in 1..listed.size { Text(listed[i - 1].id) <= Text(listed[i].id) }
 }
 
@@ -80,7 +80,7 @@ fn shown_changes(db: State) -> List<Change> {
 
   db.waiting.all()
     .to_list()
-    .map(((screen_id, it)) => Change { id: it.id, screen_id, note: it.note })
+    .map(((screen_id, it)) => Change { id: it.id, screen_id, note: it.note, moves: it.moves })
     .sorted_by(change => Text(change.id))
 }
 

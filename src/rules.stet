@@ -53,7 +53,7 @@ pub State is saved_state.Stored {
     same_changes = waiting.all_changes(before.waiting, (_, _, _) => false)
       and wordings.all_changes(before.wordings, (_, _, _) => false)
     kept_changes = tx.keeps_rule(
-      "only a manager can announce, ship or call off a change",
+      "only a manager can announce, move, ship or call off a change",
       is_manager or same_changes,
     )
     proved require kept_changes

@@ -43,8 +43,8 @@ pub LanguageIndexes is store.Indexes<LanguageId, Language> {
   }
 }
 
-// New wording for a screen. A later change has a later id.
-pub data Change { id: ChangeId, note: Note }
+// New wording for a screen. A later change has a later id, which it keeps when it's moved.
+pub data Change { id: ChangeId, note: Note, moves: Int = 0 }
 
 // A screen's current wording, once a change to it has shipped. Until then its version is 0.
 pub data Wording { version: Int, note: Note }

@@ -460,8 +460,8 @@ test "an entry can't leave out a screen, add one, or be given another time" {
 const coupon = Change { id: ChangeId("1"), note: "Adds a coupon box" }
 const new_hours = Change { id: ChangeId("2"), note: "Gives the new hours" }
 
-test "only a manager can announce, ship or call off a change" {
-  rule = "only a manager can announce, ship or call off a change"
+test "only a manager can announce, move, ship or call off a change" {
+  rule = "only a manager can announce, move, ship or call off a change"
   expect broken_rule("ann", :manager, db => db.waiting.put(cart, coupon)) == ""
   expect broken_rule("meena", :member, db => db.waiting.put(cart, coupon)) == rule
 
@@ -469,6 +469,25 @@ test "only a manager can announce, ship or call off a change" {
   before.waiting.put(cart, coupon)
   expect rule_broken_from(before, "ann", :manager, db => db.waiting.remove(cart)) == ""
   expect rule_broken_from(before, "meena", :member, db => db.waiting.remove(cart)) == rule
+  expect rule_broken_from(before, "ann", :manager, db => move_change(edit db, cart, help)) == ""
+  expect rule_broken_from(before, "meena", :member, db => move_change(edit db, cart, help)) == rule
+}
+
+fn move_change(edit db: State, from: ScreenId, to: ScreenId) {
+  change = db.waiting.get(from) else panic("it's waiting")
+  db.waiting.remove(from)
+  db.waiting.put(to, change)
+}
+
+test "a manager can't take a lead's mark along with a change, or leave it behind" {
+  pay = ScreenId("pay")
+  expect rule_broken_from(busy_board(), "ann", :admin, db => move_change(edit db, help, pay))
+    == "a change's marks go when it stops waiting"
+  expect rule_broken_from(busy_board(), "ann", :admin, db => {
+    move_change(edit db, help, pay)
+    db.prepared.remove((tamil, help))
+    db.prepared.put((tamil, pay), ())
+  }) == "only its leads can prepare wording in a language"
 }
 
 test "no change is left behind by a deleted screen" {
@@ -541,7 +560,7 @@ fn rule_broken_in_shipping(role: Role, make_edit: fn(edit State)) -> Text {
 test "a manager ships without leading, but only makes a screen ready where it was prepared" {
   expect rule_broken_in_shipping(:manager, _ => {}) == ""
   expect rule_broken_in_shipping(:member, _ => {})
-    == "only a manager can announce, ship or call off a change"
+    == "only a manager can announce, move, ship or call off a change"
 
   rule = "only its leads can change what's ready in a language"
   expect rule_broken_in_shipping(:admin, db => db.ready.put((urdu, help), ())) == rule
