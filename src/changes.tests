@@ -891,3 +891,59 @@ test "a change isn't moved while a language has it prepared, even by that langua
     expect waiting(kiran) == ["Reviews: Reworded", "Search: Reworded"]
   })
 }
+
+// Which of these requests, all sent at once, were accepted.
+fn race(requests: [(TestClient, ExportCall<()>)]) -> List<Bool> {
+  calls = requests.map(((person, request)) => person.new_call(request))
+  statuses = simulate(only: [], () => tasks.map_index(calls.size, i => calls[i].send().status()))
+  expect statuses.all(status => status is 200 | 400)
+  statuses.map(status => status == 200)
+}
+
+test "of two moves and an announcement that race for one screen, one wins and no change is lost" {
+  play(() => {
+    (kiran, priya) = (invited("Kiran", :manager).0, invited("Priya", :admin).0)
+    screen_ids = [Name("Cart"), "Home", "Search"].map(name => add_screen(kiran, name))
+    announce_for(kiran, "Cart", note: "One")
+    announce_for(kiran, "Home", note: "Two")
+    page = board_of(kiran)
+    accepted = race([
+      (copy kiran, moving(page, "Cart", "Search")),
+      (copy priya, moving(page, "Home", "Search")),
+      (copy priya, Server.changes.announce(screen_ids[2], "Three")),
+    ])
+    expected: List<Text> = match accepted {
+      [true, false, false] => ["Search: One", "Home: Two"]
+      [false, true, false] => ["Cart: One", "Search: Two"]
+      [false, false, true] => ["Cart: One", "Home: Two", "Search: Three"]
+      else => panic("just one should win")
+    }
+
+    expect waiting(kiran) == expected
+  })
+}
+
+test "of two moves and a mark that race for one change, one wins" {
+  play(() => {
+    (kiran, priya) = (invited("Kiran", :manager).0, invited("Priya", :admin).0)
+    for name in [Name("Cart"), "Home", "Search"] { _ = add_screen(kiran, name) }
+    tamil = add_language(kiran, "Tamil")
+    meena = new_lead("meena", tamil)
+    announce_for(kiran, "Cart")
+    page = board_of(kiran)
+    accepted = race([
+      (copy kiran, moving(page, "Cart", "Home")),
+      (copy priya, moving(page, "Cart", "Search")),
+      (copy meena, preparing(page, "Tamil", "Cart", true)),
+    ])
+    (screen, marks) = match accepted {
+      [true, false, false] => ("Home", 0)
+      [false, true, false] => ("Search", 0)
+      [false, false, true] => ("Cart", 1)
+      else => panic("just one should win")
+    }
+
+    expect waiting(kiran) == ["{screen}: Reworded"]
+    expect language_of(kiran, tamil).prepared.size == marks
+  })
+}

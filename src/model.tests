@@ -20,7 +20,7 @@ with scenarios
 
 // With so few of each, two requests often name the same one.
 type Person = priya | meena | ravi | asha  // Priya is a product manager, and Asha is an admin.
-type Spot = home | cart | pay
+type Spot = home | cart | pay | help
 type Tongue = hindi | tamil | odia | urdu
 type Memo = coupon | banner
 type Spots = [Spot; 2]
@@ -30,6 +30,7 @@ type Request =
   | fall_back(Tongue, Tongue?)
   | prepare(Tongue, Spot, Bool)
   | announce(Spot, Memo)
+  | move(Spot, Spot)
   | call_off(Spot)
   | ship(Spots)
   | appoint(Tongue, Person)
@@ -128,6 +129,14 @@ fn Model.prepare(edit self, by: Person, tongue: Tongue, screen: Str, is_ready: B
   true
 }
 
+fn Model.move(edit self, from: Str, to: Str) -> Bool {
+  at = @waiting.find_where(it => it.0 == from) else return false
+  if not @screens.has(to) or @is_waiting(to) { return false }
+  if @languages.any(it => it.prepared.has(from)) { return false }
+  @waiting[at].0 = to
+  true
+}
+
 fn Model.call_off(edit self, by: Person, screen: Str) -> Bool {
   if not @is_waiting(screen) { return false }
   @waiting.retain(it => it.0 != screen)
@@ -174,6 +183,7 @@ fn Model.plan(edit self, by: Person, request: Request) -> Bool {
       if not @screens.has(spot.name) or @is_waiting(spot.name) { return false }
       @waiting.push((spot.name, memo.name))
     }
+    :move(from, to) => return @move(from.name, to.name)
     :call_off(spot) => return @call_off(by, spot.name)
     :ship(spots) => return @ship(by, Set.of(spots.map(it => Text(it.name))).keys())
     :appoint(tongue, lead) => {
@@ -311,6 +321,9 @@ fn send(client: TestClient, user_ids: [Text], request: Request) -> Reply {
       note = Note.of(memo.name) else panic("it's short")
       client.post_call(Server.changes.announce(screen_for(board, spot).id, note))
     }
+    :move(from, to) => client.post_call(
+      Server.changes.move(change_for(board, from).placed(), screen_for(board, to).id)
+    )
     :call_off(spot) =>
       client.post_call(Server.changes.call_off(Seen.of(Marks.of(board, change_for(board, spot)))))
     :ship(spots) => {
@@ -349,6 +362,7 @@ const setting_up: List<(Person, Request)> = [
   (:priya, :add_screen(:home)),
   (:priya, :add_screen(:cart)),
   (:priya, :add_screen(:pay)),
+  (:priya, :add_screen(:help)),
   (:priya, :add_language(:hindi)),
   (:priya, :add_language(:tamil)),
   (:priya, :add_language(:odia)),
@@ -361,10 +375,12 @@ const setting_up: List<(Person, Request)> = [
   (:meena, :mark(:odia, [:cart, :cart], true)),
   (:priya, :announce(:pay, :banner)),
   (:priya, :ship([:pay, :pay])),
+  (:priya, :announce(:pay, :coupon)),
   (:priya, :announce(:cart, :coupon)),
   (:priya, :announce(:home, :coupon)),
   (:meena, :prepare(:tamil, :cart, true)),
   (:ravi, :prepare(:hindi, :home, true)),
+  (:priya, :move(:pay, :help)),
 ]
 
 test "the server accepts, refuses, saves and records just what a plain model does" (turns: Turns) {
