@@ -552,7 +552,7 @@ test "a manager announces and ships with only a keyboard" with test_tabs {
     }
 
     expect tab.is_focused("Screen")
-    for key in ["tab", "tab", "tab", "space", "tab", "tab", "enter"] { tab.press(key) }
+    for key in ["tab", "tab", "tab", "space", "tab", "tab", "tab", "enter"] { tab.press(key) }
     tab.focus("Ship")
     tab.press("enter")
     expect tab.is_visible("Shipped 1 change.")
@@ -945,5 +945,168 @@ test "of two moves and a mark that race for one change, one wins" {
 
     expect waiting(kiran) == ["{screen}: Reworded"]
     expect language_of(kiran, tamil).prepared.size == marks
+  })
+}
+
+// ## Moving, on the page
+
+fn move_on(tab: BrowserTab, from: Str, to: Str) {
+  tab.click("Move the change from {from}")
+  send_move(tab, to)
+}
+
+// The wait keeps the next press from being taken for a double one.
+fn send_move(tab: BrowserTab, to: Str) {
+  tab.type("Move it to", to)
+  tab.click("Move it")
+  wait(2s)
+}
+
+test "the warnings and the checklists follow a move, and shoppers see what they did"
+    with test_tabs {
+  set_time_limit(2m)
+  play(() => {
+    Team { kiran, meena, .. } = team()
+    (before, sizes, note) =
+      (board_of(kiran), history_sizes(kiran), Note("Says which bank apps are down"))
+    announce_for(kiran, "Payment options", note: note)
+    (tab, checklist) = (kiran.open_tab("/changes"), open_checklist(meena, "Tamil"))
+    expect tab.texts(css(".at-risk")) == ["At risk in Hindi, Tamil, and Bengali"]
+
+    move_on(tab, "Payment options", "UPI payment")
+    expect tab.is_visible("Moved the change to “UPI payment”.") and not tab.is_visible("Move it")
+    expect tab.texts(css(".change h2, .note, .at-risk"))
+      == ["UPI payment", note, "At risk in Hindi and Marathi"]
+    expect becomes_true(
+      15s,
+      () => checklist.is_visible("New wording of UPI payment is ready: {note}"),
+    )
+    expect checklist.count(css(".new-wording")) == 1
+    expect Board { ..board_of(kiran), waiting: [] } == before and history_sizes(kiran) == sizes
+    expect not meena.open_tab("/changes").is_visible("Move the change from UPI payment")
+  })
+}
+
+test "a manager moves a change twice with only a keyboard, on a phone" with test_tabs {
+  set_time_limit(2m)
+  play(() => {
+    Team { kiran, .. } = team()
+    for screen in ["Search", "Cart"] { announce_for(kiran, screen) }
+    tab = kiran.open_tab("/changes")
+    tab.resize(320, 640)
+    tab.focus("Pick Search")
+    tab.press("tab")
+    for (typed, screen) in [("resu", "Search results"), ("rev", "Reviews")] {
+      tab.press("enter")
+      expect tab.is_focused("Move it to") and not tab.overflows_horizontally(css("dialog[open]"))
+      tab.type("Move it to", typed)
+      for _ in 0..2 { tab.press("enter") }
+      wait(2s)
+      expect tab.texts(css(".change h2")) == [screen, "Cart"]
+      expect tab.is_focused("Move the change from {screen}")
+    }
+
+    for key in ["enter", "escape"] { tab.press(key) }
+    expect tab.is_focused("Move the change from Reviews")
+    expect not tab.overflows_horizontally(css("html"))
+  })
+}
+
+test "the page says why a screen can't have the change, and lets the manager pick another"
+    with test_tabs {
+  set_time_limit(2m)
+  play(() => {
+    Team { priya, kiran, .. } = team()
+    for screen in ["Cart", "Home"] { announce_for(kiran, screen) }
+    _ = add_screen(kiran, "Wallet")
+    tab = kiran.open_tab("/changes")
+    move_on(tab, "Cart", "Home")
+    expect tab.is_visible("“Home” already has a change waiting. Ship it or call it off first.")
+    send_move(tab, "Cart")
+    expect tab.is_visible("That change is already for “Cart”. Pick another screen.")
+
+    tab.type("Move it to", "Wall")
+    tab.press("enter")
+    priya.send(Server.screens.delete(Seen.of(screen_named(priya, "Wallet"))))
+    wait(15s)
+    tab.click("Move it")
+    expect tab.is_visible("That screen has been deleted.")
+    wait(2s)
+    send_move(tab, "Reviews")
+    expect tab.texts(css(".change h2")) == ["Reviews", "Home"]
+  })
+}
+
+test "a manager whose page has just followed a move is told of it, and can then go on"
+    with test_tabs {
+  set_time_limit(2m)
+  is_already_open = each(false, true)
+  play(() => {
+    Team { priya, kiran, .. } = team()
+    announce_for(kiran, "Search")
+    tab = kiran.open_tab("/changes")
+    if is_already_open { tab.click("Move the change from Search") }
+    move_now(priya, "Search", "Search results")
+    wait(15s)
+    if not is_already_open { tab.click("Move the change from Search results") }
+    send_move(tab, "Home")
+    expect tab.is_visible(moved_to("Search results"))
+      and waiting(kiran) == ["Search results: Reworded"]
+    tab.click("Move it")
+    expect waiting(kiran) == ["Home: Reworded"]
+  })
+}
+
+test "a manager is told if a change stops waiting while they're moving it" with test_tabs {
+  set_time_limit(2m)
+  play(() => {
+    Team { priya, kiran, .. } = team()
+    announce_for(kiran, "Search")
+    tab = kiran.open_tab("/changes")
+    tab.click("Move the change from Search")
+    page = board_of(priya)
+    priya.send(
+      if each(false, true) { shipping_of(page, ["Search"]) } else { calling_off(page, "Search") }
+    )
+    wait(15s)
+    send_move(tab, "Home")
+    expect tab.is_visible(
+      "That change to “Search” has since been shipped or called off. Nothing was saved."
+    )
+    expect waiting(kiran).is_empty()
+  })
+}
+
+test "a forecast follows someone else's move, and the next Ship is stopped once" with test_tabs {
+  set_time_limit(2m)
+  play(() => {
+    Team { priya, kiran, .. } = team()
+    announce_for(kiran, "Payment options")
+    tab = open_forecast(kiran, ["Payment options"])
+    move_now(priya, "Payment options", "UPI payment")
+    expect becomes_true(15s, () => forecast_rows(tab)[0].starts_with("Hindi | 8 → 6 |"))
+    for button in ["Ship 1 change", "Ship"] { tab.click(button) }
+    expect tab.screen().contains("changed since you opened it") and waiting(kiran).size == 1
+    wait(2s)
+    for button in ["Ship 1 change", "Ship"] { tab.click(button) }
+    expect waiting(kiran).is_empty()
+  })
+}
+
+test "a moved change outlasts the screen that it left, and leaves labels alone until it ships"
+    with test_tabs {
+  set_time_limit(3m)
+  play(() => {
+    Team { kiran, .. } = team()
+    reword(kiran, "Cart", note: "Adds a coupon box")
+    _ = add_screen(kiran, "Wallet")
+    announce_for(kiran, "Wallet", note: "Shows the delivery fee")
+    move_now(kiran, "Wallet", "Cart")
+    kiran.send(Server.screens.delete(Seen.of(screen_named(kiran, "Wallet"))))
+    expect kiran.open_tab("/changes").texts(css(".change h2, .at-risk"))
+      == ["Cart", "At risk in no language"]
+    expect labels(kiran) == List<Text>.filled(5, "Out of date Adds a coupon box") + [""]
+    ship_now(kiran, ["Cart"])
+    expect labels(kiran) == List<Text>.filled(5, "Out of date Shows the delivery fee") + [""]
   })
 }

@@ -8,5 +8,4 @@
 .change p { margin: 0 }
 .prepared, .at-risk { font-size: 0.875rem }
 
-form :global(input) { width: 100% }
 @media (max-width: 40rem) { form.inline-form > :global(div) { flex-basis: 100% } }

@@ -1,8 +1,6 @@
 // The new wording that's waiting to ship, from which anyone can pick some to see a forecast.
 import calls
 import locale
-import text_search
-import widgets/combobox { Option, SearchableSelect }
 import widgets/dialog
 import ../../share/board { Board, Change, ChangeId, Language }
 import ../../share/shipping { Marks }
@@ -11,12 +9,16 @@ import ../../src/changes
 import ../../src/overview
 import ./forecast_panel { ForecastPanel }
 import ./layout { Field, Shell }
+import ./move_dialog { MoveDialog }
+import ./screen_field { ScreenField }
 
 view ChangesPage() at "/changes" in Shell {
   live me = await Server.account.me()
   live board = await Server.overview.get()
   var picked_ids: List<ChangeId> = []
   live picked = @board.waiting.filter(change => @picked_ids.has(change.id))
+  var moving: Change? = none
+  var moves_seen = Map.of(@board.waiting, change => (change.id, change.moves))
 
   <title>"Changes"</title>
   <header>
@@ -43,20 +45,23 @@ view ChangesPage() at "/changes" in Shell {
               @picked_ids.retain(id => id != change.id)
             }
           }
+          on.move={@moving = change}
         />
       }
     </ol>
     <ForecastPanel board={@board} picked={@picked} may_plan={@me.may_plan}/>
   }
+  if @moving is some(change) {
+    <MoveDialog
+      board={@board}
+      opened={change}
+      moves_seen={edit @moves_seen}
+      on.close={@moving = none}
+    />
+  }
 }
 
-// It offers the screens that have a change too, so that whoever looks for one is told why not.
 view AnnounceForm(board: Board) {
-  var search = ""
-  live offered = board.screens
-    .filter(screen => text_search.contains(screen.name, @search))
-    .map(screen => Option { value: Text(screen.id), label: screen.name })
-
   // allow(unchecked-edit): This only adds a change, and the screens are just its choices.
   <form
     class="card inline-form"
@@ -67,27 +72,20 @@ view AnnounceForm(board: Board) {
       Window.focus("reworded-screen")
     }
   >
-    <div>
-      <label>
-        "Screen"
-        <SearchableSelect
-          id="reworded-screen"
-          name="screen_id"
-          placeholder="Type a screen's name"
-          options={@offered}
-          mode={:auto_highlight}
-          no_options="No screen has that name."
-          on.search={@search = value}
-          required
-        />
-      </label>
-    </div>
+    <ScreenField label="Screen" id="reworded-screen" board={board}/>
     <Field label="What's changing" name="note" placeholder="Adds a coupon box" required/>
     <button>"Announce"</button>
   </form>
 }
 
-view ChangeCard(board: Board, change: Change, may_plan: Bool, is_picked: Bool, on.pick: Bool) {
+view ChangeCard(
+  board: Board,
+  change: Change,
+  may_plan: Bool,
+  is_picked: Bool,
+  on.pick: Bool,
+  on.move,
+) {
   live name = board.screen_name(change.screen_id)
   live prepared = board.languages.filter(language => language.prepared.has(change.screen_id))
   live at_risk = board.languages.filter(language => shipping.is_at_risk(language, change))
@@ -105,7 +103,18 @@ view ChangeCard(board: Board, change: Change, may_plan: Bool, is_picked: Bool, o
           {@name}
         </label>
       </h2>
-      if may_plan { <CallOffButton board={board} change={change}/> }
+      if may_plan {
+        <div class="row-buttons">
+          <button
+            class="ghost small"
+            aria-label="Move the change from {@name}"
+            on.click={on.move()}
+          >
+            "Move"
+          </button>
+          <CallOffButton board={board} change={change}/>
+        </div>
+      }
     </header>
     <p class="note">{change.note}</p>
     <p class="prepared" class.muted={@prepared.is_empty()}>"Prepared in {listed(@prepared)}"</p>

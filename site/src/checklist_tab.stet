@@ -86,7 +86,9 @@ view ReadyBox(language: Language, screen: Screen, seen: last_seen, ...input) {
 
 view PreparedBox(language: Language, screen: Screen, change: Change, seen: last_seen, ...input) {
   live saving = Server.readiness.set_prepared.pending.last_where(call => {
-    call.args.language.id == language.id and call.args.change_id == change.id
+    call.args.language.id == language.id
+      and call.args.screen_id == screen.id
+      and call.args.change_id == change.id
   })
 
   <input

@@ -1,0 +1,1 @@
+label :global(input) { width: 100% }
