@@ -987,6 +987,40 @@ test "the warnings and the checklists follow a move, and shoppers see what they 
   })
 }
 
+test "a moved change is forecast, prepared and shipped for its new screen" with test_tabs {
+  set_time_limit(2m)
+  play(() => {
+    Team { kiran, meena, .. } = team()
+    announce_for(kiran, "Payment options", note: "Says which bank apps are down")
+    tab = open_forecast(kiran, ["Payment options"])
+    move_on(tab, "Payment options", "UPI payment")
+    expect forecast_rows(tab) == [
+      "Hindi | 8 → 6 | 0 → 4 | Search and pay by UPI, Use a festival offer",
+      "Marathi | 2 → 2 | 10 → 12 | ",
+      "Tamil | 4 → 4 | 7 → 7 | ",
+      "Bengali | 0 → 0 | 17 → 17 | ",
+      "Konkani | 1 → 1 | 23 → 21 | ",
+      "Odia | 0 → 0 | 0 → 0 | ",
+    ]
+    expect tab.texts(css(".forecast strong")) == ["8 → 6", "0 → 4", "10 → 12", "23 → 21"]
+
+    open_checklist(meena, "Tamil")
+      .click("New wording of UPI payment is ready: Says which bank apps are down")
+    fresh = open_forecast(kiran, ["UPI payment"])
+    for button in ["Ship 1 change", "Ship"] { fresh.click(button) }
+    expect figures(kiran)[2] == "6 · 3 switches · 16 of 18 screens ready"
+    (languages, upi, options) = (
+      board_of(kiran).languages,
+      screen_named(kiran, "UPI payment").id,
+      screen_named(kiran, "Payment options").id,
+    )
+    expect languages.filter(it => it.out_of_date.has(upi)).map(it => it.name)
+      == ["Hindi", "Marathi"]
+    expect languages.filter(it => it.ready.has(options)).map(it => it.name)
+      == ["Hindi", "Tamil", "Bengali"]
+  })
+}
+
 test "a manager moves a change twice with only a keyboard, on a phone" with test_tabs {
   set_time_limit(2m)
   play(() => {

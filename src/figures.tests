@@ -191,6 +191,13 @@ fn Plan.outlook(self, then: Plan, tongue: Tongue) -> List<Text> {
   ]
 }
 
+// The figures in that row that stand out.
+fn Plan.differences(self, then: Plan, tongue: Tongue) -> List<Text> {
+  [(@complete(tongue), then.complete(tongue)), (@all_switches(tongue), then.all_switches(tongue))]
+    .filter(((now, after)) => now != after)
+    .map(((now, after)) => "{now} → {after}")
+}
+
 fn switches_text(count: Int) -> Text { count.with_noun("switch", "switches") }
 
 // ## The pages
@@ -285,6 +292,8 @@ test "the forecast agrees with the plain version, and so does the board once it'
     tab = admin.open_tab("/changes")
     for spot in picked { tab.click("Pick {spot.title}") }
     expect tab.texts(css(".forecast td")) == Tongue.all.flat_map(it => plan.outlook(then, it))
+    expect tab.texts(css(".forecast strong"))
+      == Tongue.all.flat_map(it => plan.differences(then, it))
 
     for target in ["Ship {picked.size.with_noun("change")}", "Ship", "Board"] { tab.click(target) }
     expect tab.texts(css(".score strong")) == Tongue.all.map(it => "{then.complete(it)}")

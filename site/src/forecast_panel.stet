@@ -10,7 +10,15 @@ import ../../share/shipping { Marks }
 import ../../src/changes
 import ./wording
 
-data OutlookRow { id: Text, name: Text, complete: Text, switches: Text, broken: Text }
+data OutlookRow {
+  id: Text,
+  name: Text,
+  complete: Text,
+  switches: Text,
+  broken: Text,
+  complete_differs: Bool,
+  switches_differ: Bool,
+}
 
 OutlookRow is fields.Fields
 
@@ -21,6 +29,8 @@ fn row_for(outlook: Outlook) -> OutlookRow {
     complete: "{outlook.complete_now} → {outlook.complete_after}",
     switches: "{outlook.switches_now} → {outlook.switches_after}",
     broken: outlook.broken.map(journey => journey.name).join(", "),
+    complete_differs: outlook.complete_now != outlook.complete_after,
+    switches_differ: outlook.switches_now != outlook.switches_after,
   }
 }
 
@@ -64,7 +74,16 @@ pub view ForecastPanel(board: Board, picked: List<Change>, may_plan: Bool) {
       }
     </header>
     if not picked.is_empty() {
-      <data_table.Table table={@table} label="Forecast" empty="There are no languages yet."/>
+      <data_table.Table table={@table} label="Forecast" empty="There are no languages yet.">
+        view cell(row, field) {
+          text = @table.cell_text(row, field)
+          if (field == "complete" and row.complete_differs) or (field == "switches" and row.switches_differ) {
+            <strong class="differs">{text}</strong>
+          } else {
+            {text}
+          }
+        }
+      </data_table.Table>
     }
   </section>
 }
