@@ -1111,6 +1111,56 @@ test "a manager is told if a change stops waiting while they're moving it" with 
   })
 }
 
+test "a move is made once, and known as the manager's own, on a bad network" with test_tabs {
+  set_time_limit(2m)
+  closes_early = each(false, true)
+  play(() => {
+    Team { kiran, .. } = team()
+    announce_for(kiran, "Search")
+    tab = kiran.open_tab("/changes")
+    tab.set_network(each(:lost_reply(1), :late_request(5s)))
+    tab.click("Move the change from Search")
+    tab.type("Move it to", "Reviews")
+    tab.click("Move it")
+    if closes_early and tab.is_visible("Move it") { tab.press("escape") }
+    tab.set_network(:ok)
+    wait(30s)
+    expect board_of(kiran).waiting.map(it => it.moves) == [1] and not tab.is_visible("Move it")
+    move_on(tab, "Reviews", "Home")
+    expect waiting(kiran) == ["Home: Reworded"]
+  })
+}
+
+test "a lead whose mark is overtaken by a move is told where the change has gone" with test_tabs {
+  play(() => {
+    Team { kiran, meena, .. } = team()
+    announce_for(kiran, "Search")
+    (tab, box) = (open_checklist(meena, "Tamil"), "New wording of Reviews is ready: Reworded")
+    tab.set_network(:late_request(20s))
+    tab.click("New wording of Search is ready: Reworded")
+    tab.set_network(:ok)
+    move_now(kiran, "Search", "Reviews")
+    expect becomes_true(30s, () => tab.is_visible(box)) and not tab.is_checked(box)
+    expect becomes_true(30s, () => tab.screen().contains(moved_to("Reviews")))
+    wait(30s)
+    expect board_of(kiran).languages.all(it => it.prepared.is_empty())
+  })
+}
+
+test "a refusal that names the longest screen fits a phone" with test_tabs {
+  set_time_limit(2m)
+  play(() => {
+    (kiran, name) = (invited("Kiran", :manager).0, Name.of("W".repeat(60)) else panic("60 fit"))
+    _ = add_screen(kiran, name)
+    announce_for(kiran, name, note: Note.of("m".repeat(200)) else panic("200 fit"))
+    tab = kiran.open_tab("/changes")
+    tab.resize(320, 800)
+    move_on(tab, name, name)
+    expect tab.screen().contains("That change is already for")
+    for part in ["html", "dialog[open]"] { expect not tab.overflows_horizontally(css(part)) }
+  })
+}
+
 test "a forecast follows someone else's move, and the next Ship is stopped once" with test_tabs {
   set_time_limit(2m)
   play(() => {
