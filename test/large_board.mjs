@@ -1,7 +1,7 @@
 #!/usr/bin/env node
-// Fills the built server with a board far larger than a real one, reads it back, ships a change
-// to every screen at once, and clears it. Clearing sends the whole board as it was seen, which makes
-// it the app's largest request.
+// Fills the built server with a board far larger than a real one, reads it back, moves a change
+// from every screen, ships them all at once, and clears it. Clearing sends the whole board as it was
+// seen, which makes it the app's largest request.
 import assert from "node:assert/strict";
 import { spawn } from "node:child_process";
 import { once } from "node:events";
@@ -50,10 +50,24 @@ async function fillBoard() {
   }
 }
 
-// Announces a change to every screen, with the longest note, and has these languages prepare it.
-async function reword(screens, languages) {
-  for (const { id } of screens) await call("changes/announce", { screen_id: id, note: "த".repeat(200) });
+// Gives every screen a change with the longest note, by moving each along by one screen, and then
+// announcing another for the first.
+async function announceAndMove(screens) {
+  const announce = ({ id }) => call("changes/announce", { screen_id: id, note: "த".repeat(200) });
+  for (const screen of screens.slice(0, -1)) await announce(screen);
+  const { waiting: announced } = await call("overview/get");
+  for (const [i, { id, screen_id, moves }] of [...announced.entries()].reverse()) {
+    await call("changes/move", { seen: { id, screen_id, moves }, screen_id: screens[i + 1].id });
+  }
+  await announce(screens[0]);
   const { waiting } = await call("overview/get");
+  assert.deepEqual(waiting.slice(0, -1), announced.map((it, i) => ({ ...it, screen_id: screens[i + 1].id, moves: 1 })));
+  return waiting;
+}
+
+// Has these languages prepare a change to every screen.
+async function reword(screens, languages) {
+  const waiting = await announceAndMove(screens);
   for (const { id, screen_id } of waiting) {
     await Promise.all(languages.map((it) => {
       const language = { id: it.id, name: it.name, renames: 0 };
