@@ -77,7 +77,8 @@ pub view ForecastPanel(board: Board, picked: List<Change>, may_plan: Bool) {
       <data_table.Table table={@table} label="Forecast" empty="There are no languages yet.">
         view cell(row, field) {
           text = @table.cell_text(row, field)
-          if (field == "complete" and row.complete_differs) or (field == "switches" and row.switches_differ) {
+          if (field == "complete" and row.complete_differs)
+              or (field == "switches" and row.switches_differ) {
             <strong class="differs">{text}</strong>
           } else {
             {text}
