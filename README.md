@@ -29,7 +29,7 @@ No change may skip these proofs. Loading the sample tests its own work for three
 - A lead's marks are accepted unless the language has gone or been renamed, or one of the screens has gone or been reworded, since they saw it. They change just those screens, in that language. A mark of new wording is the same, and needs that very change to be waiting.
 - A new fallback is saved only for its own language, only in place of the one that the lead saw, and only if both languages have the names that they saw. Noticing that a language was renamed and then renamed back is only tested.
 - A manager's announcement is accepted unless the screen has gone or has a change waiting, or the note has nothing that can be seen. Announcing, preparing and calling off change nothing that shoppers see.
-- A move is accepted just when a manager or admin asks for it, the change is still waiting where they saw it and hasn't been moved since, no language has it prepared, and the other screen is on the board with no change waiting. The change leaves its screen, and keeps its note and the id that orders the list. Nothing else that's saved changes, so no other change is lost, no mark ends up on other wording, and shoppers see what they did. That no other request resets a change's count of moves is only tested.
+- A move is accepted just when a manager or admin asks for it, the change is still waiting where they saw it and hasn't been moved since, no language has it prepared, and the other screen is on the board with no change waiting. The change leaves its screen, and keeps its note and the id that orders the list. Nothing else that's saved changes, so no other change is lost, no mark ends up on other wording, and shoppers see what they did. Noticing that a change was moved and then moved back is only tested.
 - A change is only shipped or called off if it's still waiting, and its screen has just the marks that the manager saw. Shipping changes those screens' wording, marks and labels, and no other screen, journey or fallback.
 - Someone who is disabled, or whose invitation is withdrawn, is left leading nothing, and a request to appoint them is refused. Only an admin can clear the board, and the sample needs a manager and a board with no screens or languages.
 - Each entry that a page is sent is one of that language's, as it's saved, under its author's name.
