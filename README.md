@@ -11,29 +11,31 @@ Open http://127.0.0.1:8081, sign in, and press "Load a sample app". Invite other
 NOTES.md has the rules.
 
 ## What's proved
-**For every mutation,** including any that's added later (src/rules.stet):
-- Only someone who already led a language, and still does, can change what's ready or prepared in it, or its fallback, whatever their role. There are three exceptions. Those go when their language or screen is deleted. Shipping and calling off do what the next line says. And a change to a board with no languages may appoint its caller too, as the sample does. This goes by a screen itself and not by its name, which a manager can change.
-- A screen only gets new wording from its waiting change, and is then ready in exactly the languages that had prepared that. A screen's marks of new wording go when its change stops waiting there, so they never count for the next.
-- A screen becomes out of date just when shipping takes it away from a language, and stops just when it's next ready there, or is deleted with its screen or language.
-- While a language has a screen ready or prepared, has a fallback other than English or is another's fallback, only someone who already led it, and still does, can rename it.
+**For every request that changes the board,** including any that's added later (src/rules.stet):
+- Only a language's leads can change what's ready or prepared in it, or its fallback, whatever anyone's role. A manager may appoint themselves, but not in the same request. There are three exceptions: deleting the language or the screen, shipping or calling off a change, and filling a board that has no languages, as the sample does. A mark belongs to a screen and not to its name, which any manager can change.
+- A screen only gets new wording from its waiting change, and is then ready in exactly the languages that had prepared that. Marks of new wording go when their change stops waiting on that screen, so they never count for the next.
+- A screen becomes out of date just when shipping takes it away from a language. It stays so until it's next ready there, or the screen or the language is deleted.
+- Only a language's leads can rename it while it's in use, which is while it has a screen ready or prepared, has a fallback other than English or is another's fallback.
 - Only product managers and admins can change the screens, the journeys, the languages or who leads them, or announce, move, ship or call off a change.
-- Each change to a language's name, readiness, prepared wording, fallback or leads has an entry in its history that says so, unless it went with a deleted screen or language. Shipping has one wherever a screen was ready or prepared, which names just those screens. Each entry tells of something that its change really did, with that change's time and author. It's never edited, and only goes when its language does. Its author's name is never changed or removed. Today's code that sets a name keeps that rule by a check on every call.
-- Only an admin can delete a history that records a screen marked ready, in either wording, and so the language that it belongs to.
-- A screen, journey or language is never given a name that's blank or that reads the same as another's, and no language is given one that reads as English. Working out how a name reads (src/names.stet) is only tested.
+- A language's history has an entry whenever its name, marks, fallback or leads change, apart from marks that go with a deleted screen. Shipping has one in each language where a shipped screen was ready or prepared, which names just those screens.
+- Each entry tells of something that really happened, with its time and author. It's never edited, and only goes when its language does. Its author's name is never changed or removed, which is checked on every call that sets a name. It names a lead as they were called then, and inviting someone again can rename them with no entry.
+- Only an admin can delete a language whose history records a screen marked ready or prepared.
+- A screen, journey or language is never given a name that's blank or that reads the same as another's, and no language is given one that reads as English.
 - Nobody is given a name that reads the same as someone else's, unless theirs already did. The exception is an admin who has no name yet and names themselves, as one who is added at startup does. The history can't tell such namesakes apart.
 - The board hangs together. Every step is a screen, every fallback is another language on the board, no language is called English or has just the same name as another, and nothing is left behind by a deleted language or screen.
 
-No change may skip these proofs. Loading the sample tests its own work for three of them, so for it these are checked on every call: that its names can be read and told apart, that each change has an entry, and that each entry tells of what really happened, with its time. That its entries are its caller's, and that it edits no others, is proved. The proofs say nothing of rows that another release saved.
+No request may skip these proofs. For loading the sample, three rules are checked on every call instead: that its names can be read and told apart, that all it does is in the history, and that each entry is true and has the right time. The proofs say nothing of data that another release saved.
 
 **For particular requests:**
-- A lead's marks are accepted unless the language has gone or been renamed, or one of the screens has gone or been reworded, since they saw it. They change just those screens, in that language. A mark of new wording is the same, and needs that very change to be waiting.
-- A new fallback is saved only for its own language, only in place of the one that the lead saw, and only if both languages have the names that they saw. Noticing that a language was renamed and then renamed back is only tested.
-- A manager's announcement is accepted unless the screen has gone or has a change waiting, or the note has nothing that can be seen. Announcing, preparing and calling off change nothing that shoppers see.
-- A move is accepted just when a manager or admin asks for it, the change is still waiting where they saw it and hasn't been moved since, no language has it prepared, and the other screen is on the board with no change waiting. The change leaves its screen, and keeps its note and the id that orders the list. Nothing else that's saved changes, so no other change is lost, no mark ends up on other wording, and shoppers see what they did. Noticing that a change was moved and then moved back is only tested.
+- A lead's marks are accepted unless the language has gone or been renamed, or one of the screens has gone or been reworded, since they saw it. They change what's ready for just those screens, in that language.
+- A lead's mark of new wording is accepted just when the language has the name that they saw, and the change that they saw is waiting on that screen. It changes no other mark.
+- A new fallback is saved only for its own language, only in place of the one that the lead saw, and only if both languages have the names that they saw.
+- A manager's announcement is accepted unless the screen has gone or has a change waiting, or the note is too long or has nothing that can be seen. Announcing, preparing and calling off change nothing that shoppers see.
+- A move is accepted just when a manager or admin asks for it, the change is still waiting and hasn't been moved since they saw it, no language has it prepared, and the other screen is on the board with no change waiting. The change leaves its screen, and keeps its note and its place in the list. Nothing else that's saved changes, so no other change is lost, no mark ends up on other wording, and shoppers see what they did.
 - A change is only shipped or called off if it's still waiting, and its screen has just the marks that the manager saw. Shipping changes those screens' wording, marks and labels, and no other screen, journey or fallback.
 - Someone who is disabled, or whose invitation is withdrawn, is left leading nothing, and a request to appoint them is refused. Only an admin can clear the board, and the sample needs a manager and a board with no screens or languages.
 - Each entry that a page is sent is one of that language's, as it's saved, under its author's name.
-- The board that a page is sent has each saved screen, journey, language and change, and no other, with the waiting changes in the order of their ids, which Stet gives out oldest first. Each language has its own marks, labels, fallback and leads. If the saved rows hang together, so does that board.
+- The board that a page is sent has each saved screen, journey, language and change, and no other, with the waiting changes oldest first. Each language has its own marks, labels, fallback and leads. If the saved data hangs together, so does that board.
 
 **For any board** (share/):
 - A screen is in the shopper's language if it's ready, or else in the fallback if it's ready there, or else in English.
@@ -43,9 +45,13 @@ No change may skip these proofs. Loading the sample tests its own work for three
 - The ranking has the screens that aren't ready and no others. Making one ready would complete just as many more journeys as it says, and add or remove just as many switches. It's in as many journeys as it says. None ranks above one that would complete more, and ties go by journeys and then by name.
 - The comparison of fallbacks has English and each other language, and each one's figures are those that the board would have if it were chosen.
 - A forecast has the complete journeys and switches that the board shows now, and those that it shows once the same screens are shipped, if nothing else has changed. It names just the journeys that stop being complete, and each of those has a screen that's at risk.
-- A count of switches is left off exactly when it's zero and some journey is incomplete.
+- On a language's card and at the top of its page, the count of switches is left off exactly when it's zero and some journey is incomplete. A forecast, a preview and the comparison of fallbacks still show that zero.
 
-These proofs end at the values. They take Stet's word for its store, for who is signed in and for carrying a reply to the page, and they don't cover what a page does with the values.
+**Where these proofs stop:**
+- What someone "saw" is whatever their page tells the server. That it tells the truth is only tested, and REVIEWS.md has cases where it doesn't, as on a second try after an outage. Noticing that a language was renamed and renamed back, or a change moved and moved back, is only tested too.
+- Working out whether names read the same, and whether a name or a note can be seen, is only tested (src/names.stet).
+- They cover the figures and lists, but not how a page draws them.
+- They take Stet's word for its store, for the order in which things were added, for who is signed in and for carrying a reply to the page.
 
 ## What's checked as it runs
 Nothing is saved if one of these is false.
