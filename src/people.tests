@@ -1,14 +1,15 @@
 import tasks
 import test_tabs { css, open_tab }
-import server/scenarios { TestClient, anonymous, checkpoint, start, wait }
+import server/scenarios { TestClient, anonymous, checkpoint, kill, start, wait }
 import ./account { mailed_code, signed_in }
-import ./languages { add_language }
+import ./history { history_of }
+import ./languages { add_language, language_of }
 import ./leads { new_lead }
 import ./main { play }
 import ./people
 import ./reset
 import ./roles { Role }
-import ./setup { team_with_sample }
+import ./setup { language_named, team_with_sample }
 
 // Returns someone whom the admin has invited, and their account's id.
 pub fn invited(name: Str, role: Role = :member) -> (TestClient, Text) {
@@ -175,5 +176,67 @@ test "the list says which languages each person leads, and a team member can't o
     expect tab.texts(css("tbody td:nth-child(3)")) == ["Admin", "Team member"]
     expect tab.texts(css("tbody td:nth-child(4)")) == ["", "Tamil"]
     expect meena.open_tab("/people").texts(css("h1")) == ["You don't have permission to do that."]
+  })
+}
+
+// ## Invitations whose sender has lost the right to send them
+
+// Returns the code in the link.
+pub fn send_invitation(staff: TestClient, name: UserName, mailbox: Str, role: Role) -> Text {
+  since = checkpoint()
+  staff.send(Server.people.invite(name, address_of(mailbox), role))
+  mailed_code(mailbox, since)
+}
+
+pub fn link_works(code: Str) -> Bool {
+  anonymous().post_call(Server.reset.set_password(code, "a-password")).status() == 200
+}
+
+test "an admin who is disabled or demoted can't get back in by an invitation of theirs"
+    with scenarios, test_tabs {
+  set_time_limit(2m)
+  is_demoted = each(false, true)
+  play(() => {
+    (priya, (dev, dev_id)) = (team_with_sample().priya, invited("Dev", :admin))
+    odia = language_named(priya, "Odia")
+    ended = [
+      ("home", send_invitation(dev, "Dev at home", "home", :admin)),
+      ("asha", send_invitation(dev, "Asha", "asha", :member)),
+    ]
+    expect link_works(send_invitation(dev, "Ravi", "ravi", :member))
+    _ = send_invitation(dev, "Uma", "uma", :member)
+    priya.send(Server.leads.appoint(odia, id_of(priya, "asha")))
+    umas_link = send_invitation(priya, "Uma", "uma", :member)
+    kill()
+    start([])
+
+    tab = priya.open_tab("/people")
+    tab.click("Change dev@example.com")
+    if is_demoted {
+      tab.click("Make product manager")
+    } else {
+      for button in ["Disable", "Disable them"] { tab.click(button) }
+    }
+
+    for _ in 0..2 {
+      wait(11m)
+      since = checkpoint()
+      for (mailbox, code) in ended {
+        expect not link_works(code)
+        anonymous().send(Server.reset.send_link(address_of(mailbox)))
+      }
+
+      wait(1m)
+      expect since.outgoing_calls("MAIL").is_empty()
+      expect language_of(priya, odia).leads.is_empty()
+      expect signed_in("ravi").send(Server.account.me()).name == "Ravi"
+      _ = priya.send(Server.people.set_disabled(dev_id, false))
+      _ = priya.send(Server.people.set_role(dev_id, :admin))
+    }
+
+    expect tab.is_visible("Withdrew the invitations that Dev sent to Dev at home and Asha.")
+    expect link_works(umas_link)
+    expect history_of(priya, odia)
+      == ["Priya removed Asha as a lead", "Priya appointed Asha as a lead"]
   })
 }
