@@ -1,8 +1,5 @@
 # Notes
 
-## Open questions
-- **Should a change that a language has already prepared be movable?** The ticket for moving doesn't say what becomes of those marks, and each answer breaks a rule below. Taking them along would make a screen ready in wording that no lead marked. Discarding them would let a manager change what's prepared without shipping or calling off. So for now that move is refused, and the manager is told which languages have prepared it. If a move may discard the marks, as calling off does, that rule needs another exception, and the history an entry for it.
-
 ## Rules that always hold
 
 ### Who may do what
@@ -15,6 +12,7 @@
 | An admin | Do all that a product manager does, give out roles, delete a language in which a screen has ever been ready or prepared, and clear the board |
 
 - Only those who have been invited see the board.
+- An invitation never outlives its sender's right to send it, where the sender is known. When someone is disabled or given a lower role, every unaccepted invitation that they were the last to send is withdrawn, and whoever did that is told whose those were. Enabling or promoting them brings none back.
 - Only a language's leads can change what's ready or prepared in it, or its fallback, apart from what shipping or calling off a change does. No role gets round that, so a manager marks screens only as an appointed lead. They may appoint themselves, which the history shows, but nobody is appointed and acts as a lead in one change, except in loading the sample.
 - Only product managers and admins can change the screens, the journeys, the languages or who leads them.
 - Only product managers and admins announce, move, ship or call off a change.

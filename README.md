@@ -8,6 +8,8 @@ When a screen is to be reworded, a manager announces that at Changes, and leads 
 
 Open http://127.0.0.1:8081, sign in, and press "Load a sample app". Invite others at People, and appoint leads on each language's page. `stet run` prints each invitation in place of mailing it. The server starts with no settings too, but nobody can sign in until it's been given an admin. Admins can demote or disable each other.
 
+Disabling or demoting someone withdraws each unaccepted invitation that they were the last to send. That has two limits, so look through People afterwards. Accounts that were already accepted stay. So do invitations from before this app saved who sent them, until someone withdraws them or sends them again.
+
 NOTES.md has the rules.
 
 ## What's proved
@@ -57,12 +59,14 @@ No request may skip these proofs. For loading the sample, three rules are checke
 Nothing is saved if one of these is false.
 - The rules for every mutation are also checked on each change. Before it starts, a new release checks that the rows hang together, and that no language is called English in any capitals or with spaces around it.
 - Only a manager can set someone else's name.
+- No unaccepted invitation has a known sender who is disabled, or whose role is lower than when they sent it.
 
 ## What's only tested
 `stet test` needs Node 22.15 or later, and Chromium.
 - That the pages draw those values in the right places, and put them into words. Tests compare the pages with a plain version on generated boards (src/figures.tests), and with answers for the sample that were worked out by hand.
 - That the right people's other changes are accepted and do what was asked, that each refusal gives its reason, and that the history is sent whole and in order. src/model.tests compares the server with a plain model, on generated requests and crashes.
 - That a page sends the changes that it forecast, the moves that a manager knew of, and the names and wordings that a lead saw. That just the figures that would change stand out in a forecast. That the counts and lists of screens at risk are right, that a label has the latest note, and that shipping adds only one entry to a history.
+- That just the right invitations are withdrawn, and that their links then stop working. src/invitations.tests compares them with a plain model.
 - That visitors see nothing, and that only managers see email addresses.
 - That names read the same whatever their capitals, spacing and invisible characters. Letters that look alike in different scripts still count as different.
 - That an edit or a deletion from a page that's behind is refused, and that a change that's still being saved only shows in its own language.

@@ -28,7 +28,7 @@ test "the history says who changed what, and leaves out what changed nothing" wi
     mark(meena, tamil, [pay], false)
     fall_back(meena, tamil, hindi)
     for name in ["meena", "ravi"] {
-      admin.send(Server.people.set_disabled(id_of(admin, name), true))
+      _ = admin.send(Server.people.set_disabled(id_of(admin, name), true))
     }
 
     tab = open_language(admin, "Tamil")
@@ -50,7 +50,7 @@ test "an entry keeps its author's name, whatever a manager does to their account
     (tamil, meena_id) = (language_named(kiran, "Tamil"), id_of(kiran, "Meena"))
     kiran.send(Server.leads.appoint(tamil, meena_id))
     mark(meena, tamil, [screen_named(meena, "UPI payment").id], true)
-    kiran.send(Server.people.set_disabled(meena_id, each(false, true)))
+    _ = kiran.send(Server.people.set_disabled(meena_id, each(false, true)))
 
     renaming = Server.people.invite("Kavya", "meena@example.com", :member)
     expect kiran.post_call(renaming).status() == 409

@@ -41,7 +41,12 @@ test "someone who has left leads nothing, and can't be appointed" {
     admin.send(Server.people.invite("meena", "meena@example.com", :member))
     meena_id = id_of(admin, "meena")
     admin.send(Server.leads.appoint(tamil, meena_id))
-    admin.send(each(Server.people.set_disabled(meena_id, true), Server.people.withdraw(meena_id)))
+    if each(false, true) {
+      _ = admin.send(Server.people.set_disabled(meena_id, true))
+    } else {
+      admin.send(Server.people.withdraw(meena_id))
+    }
+
     expect lead_names(admin, tamil).is_empty()
     expect admin.send(Server.leads.appoint(tamil, meena_id)) fails e
       and e.message == "That person is no longer on the team."
@@ -68,7 +73,7 @@ test "a manager appoints and releases a lead on the page, whose own page follows
 test "someone who is disabled isn't offered as a lead" with test_tabs {
   play(() => {
     admin = signed_in("admin")
-    admin.send(Server.people.set_disabled(invited("meena").1, true))
+    _ = admin.send(Server.people.set_disabled(invited("meena").1, true))
     _ = invited("meera")
     tab = admin.open_tab("/languages/{add_language(admin, "Tamil")}?tab=settings")
     tab.type(role(:field, "Leads"), "mee")

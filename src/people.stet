@@ -17,7 +17,7 @@ import ./leads
 import ./names
 import ./roles
 import ./roles { Role }
-import ./state { database, State }
+import ./state { database, Sender, State }
 
 // If the role went to whoever joined first, a stranger could take over a new server. If no admin
 // can sign in, a new ADMIN_EMAIL adds another, who can then disable the old ones.
@@ -82,6 +82,7 @@ Invitation is backend.Change {
     members.set_role(edit tx, member.id, @role.rank(), members.as_staff(staff), database)
     account.check_name_is_free(db, member.id, @name)
     account.set_name(edit db, member.id, @name)
+    db.senders.put(member.id, Sender { user_id: tx.user_id, rank: tx.role })
   }
 }
 
@@ -92,11 +93,33 @@ export mutation withdraw(staff: Staff, edit db: State, edit tx: Tx, id: Text) {
   members.withdraw_invitation(edit tx, id, members.as_staff(staff), database)
   leads.release_from_all(edit db, edit tx, id)
   account.set_name(edit db, id, none)
+  db.senders.remove(id)
 }
 
-export mutation set_role(staff: Staff, edit _db: State, edit tx: Tx, id: Text, role: Role) {
+// Withdraws each unaccepted invitation that this person was the last to send, and returns the
+// names of those who were invited.
+fn withdraw_sent_by(staff: Staff, edit db: State, edit tx: Tx, sender_id: Str) -> List<Text> {
+  ids = db.senders.all().keys().filter(id => {
+    db.senders.get(id)?.user_id == sender_id and tx.members.get(id)?.invited == true
+  })
+
+  withdrawn = ids.map(id => account.name_of(db, id))
+  for id in ids { withdraw(staff, edit db, edit tx, id) }
+  withdrawn
+}
+
+// This and `set_disabled` return the names of those whose invitations were withdrawn.
+export mutation set_role(
+  staff: Staff,
+  edit db: State,
+  edit tx: Tx,
+  id: Text,
+  role: Role,
+) -> List<Text> {
   roles.check_at_least(staff.role, :admin)
+  is_demotion = tx.members.get(id) is some(member) and role.rank() < member.role
   members.set_role(edit tx, id, role.rank(), members.as_staff(staff), database)
+  if is_demotion { withdraw_sent_by(staff, edit db, edit tx, id) } else { [] }
 }
 
 // For someone who has left. They're signed out and can't sign in, and lead no language.
@@ -106,13 +129,15 @@ export mutation set_disabled(
   edit tx: Tx,
   id: Text,
   is_disabled: Bool,
-) {
+) -> List<Text> {
   claim if succeeds and is_disabled { leads.leads_nothing(db, id) }
 
-  if is_disabled {
-    members.disable(edit tx, id, members.as_staff(staff), database)
-    leads.release_from_all(edit db, edit tx, id)
-  } else {
+  if not is_disabled {
     members.enable(edit tx, id, members.as_staff(staff), database)
+    return []
   }
+
+  members.disable(edit tx, id, members.as_staff(staff), database)
+  leads.release_from_all(edit db, edit tx, id)
+  withdraw_sent_by(staff, edit db, edit tx, id)
 }

@@ -9,7 +9,7 @@ import ./main { play }
 import ./people
 import ./reset
 import ./roles { Role }
-import ./setup { language_named, team_with_sample }
+import ./setup { Team, language_named, team_with_sample }
 
 // Returns someone whom the admin has invited, and their account's id.
 pub fn invited(name: Str, role: Role = :member) -> (TestClient, Text) {
@@ -76,7 +76,7 @@ test "nobody is invited under the name of someone who is active or disabled" wit
   (name, is_disabled) = (each(UserName(" meena"), UserName("Meena\u{200B}")), each(false, true))
   play(() => {
     kiran = team_with_sample().kiran
-    kiran.send(Server.people.set_disabled(id_of(kiran, "Meena"), is_disabled))
+    _ = kiran.send(Server.people.set_disabled(id_of(kiran, "Meena"), is_disabled))
     (everyone, since) = (kiran.send(Server.people.list()), checkpoint())
     expect invite_as(kiran, name, "new") fails e
       and e.message
@@ -138,7 +138,7 @@ test "an admin who is added at startup may share a name, and both keep working" 
 test "an admin can disable another, even the first, but not themselves" with scenarios {
   play(() => {
     ((ann, ann_id), first) = (invited("ann", :admin), signed_in("admin"))
-    ann.send(Server.people.set_disabled(id_of(ann, "admin"), true))
+    _ = ann.send(Server.people.set_disabled(id_of(ann, "admin"), true))
     expect first.send(Server.people.list()) fails e and e.kind is :signed_out
     expect ann.send(Server.people.set_disabled(ann_id, true)) fails e and e.kind is :forbidden
   })
@@ -218,6 +218,10 @@ test "an admin who is disabled or demoted can't get back in by an invitation of 
       for button in ["Disable", "Disable them"] { tab.click(button) }
     }
 
+    expect tab.is_visible("Withdrew the invitations that Dev sent to Dev at home and Asha.")
+    tab.close()
+
+    // The second time, he's an admin again. A link can only be asked for every ten minutes.
     for _ in 0..2 {
       wait(11m)
       since = checkpoint()
@@ -234,9 +238,50 @@ test "an admin who is disabled or demoted can't get back in by an invitation of 
       _ = priya.send(Server.people.set_role(dev_id, :admin))
     }
 
-    expect tab.is_visible("Withdrew the invitations that Dev sent to Dev at home and Asha.")
     expect link_works(umas_link)
     expect history_of(priya, odia)
       == ["Priya removed Asha as a lead", "Priya appointed Asha as a lead"]
+  })
+}
+
+test "a manager's invitations outlast a promotion, and go with the next demotion" with scenarios {
+  play(() => {
+    Team { priya, kiran, .. } = team_with_sample()
+    (kiran_id, odia) = (id_of(priya, "Kiran"), language_named(priya, "Odia"))
+    for name in [UserName("Asha"), "Ravi", "Uma"] { invite_as(kiran, name, name) }
+    for name in ["Asha", "Ravi"] { priya.send(Server.leads.appoint(odia, id_of(priya, name))) }
+
+    // Otherwise she could be enabled, and then ask for a new link.
+    _ = priya.send(Server.people.set_disabled(id_of(priya, "Uma"), true))
+    for role in [Role.manager, :admin] {
+      expect priya.send(Server.people.set_role(kiran_id, role)).is_empty()
+    }
+
+    expect priya.send(Server.people.set_role(kiran_id, :manager)) == ["Asha", "Ravi", "Uma"]
+    expect priya.send(Server.history.page(odia, "")).entries[..2].map(it => it.what)
+      == [:released("Ravi"), :released("Asha")]
+    invite_as(priya, "Asha", "another")
+  })
+}
+
+test "no invitation is left by a sender who is disabled or demoted just as they send it"
+    with scenarios {
+  is_demotion = each(false, true)
+  play(() => {
+    (admin, (dev, dev_id)) = (signed_in("admin"), invited("dev", :admin))
+    requests = [
+      dev.new_call(Server.people.invite("Dev at home", "home@example.com", :admin)),
+      dev.new_call(Server.people.invite("Asha", "asha@example.com", :member)),
+      admin.new_call(
+        if is_demotion {
+          Server.people.set_role(dev_id, :member)
+        } else {
+          Server.people.set_disabled(dev_id, true)
+        }
+      ),
+    ]
+    statuses = simulate(only: [], () => tasks.map_index(3, i => requests[i].send().status()))
+    expect statuses[2] == 200 and statuses.all(status => status is 200 | 401 | 403)
+    expect admin.send(Server.people.list()).map(it => it.name) == ["Admin", "dev"]
   })
 }

@@ -13,6 +13,7 @@ pub State is saved_state.Stored {
     // A new table won't compile until it's listed here.
     State {
       names,
+      senders,
       screens,
       journeys,
       languages,
@@ -31,6 +32,14 @@ pub State is saved_state.Stored {
 
     only_own_name = names.all_changes(before.names, (user_id, _, _) => user_id == tx.user_id)
     tx.guard_rule("only a manager can set someone else's name", only_own_name or is_manager)
+
+    // This looks at every row, since a rule isn't told whose account has changed.
+    senders_may_send = senders.all().to_list().all(((id, sent_by)) => {
+      if tx.members.get(id)?.invited != true { return true }
+      tx.members.get(sent_by.user_id) is some(it) and not it.disabled and it.role >= sent_by.rank
+    })
+
+    tx.guard_rule("an invitation doesn't outlive its sender's right to send it", senders_may_send)
 
     // An admin who is added at startup names themselves, and may be the only way back in.
     no_new_namesake = names.all_changes(before.names, (user_id, old_name, new_name) => {

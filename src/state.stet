@@ -67,9 +67,17 @@ pub fn Happening.marks_ready(self) -> Bool { self is :marked_ready(_) | :prepare
 
 pub data Event { user_id: Text, at: Moment, what: Happening }
 
+// Whoever last sent an invitation, and their rank at the time.
+pub data Sender { user_id: Text, rank: Int }
+
 // Everyone who is signed in may see all of these rows. Email addresses aren't among them.
 pub type State {
   pub names: store.Table<Text, UserName> = store.Table(),  // by user id
+
+  // By the id of whoever was invited. A row stays once they've accepted, and an invitation that an
+  // earlier release sent has none.
+  pub senders: store.Table<Text, Sender> = store.Table(),
+
   pub screens: store.Table<ScreenId, Screen, store.InMemory, ScreenIndexes> = store.Table(),
   pub journeys: store.Table<JourneyId, Journey, store.InMemory, JourneyIndexes> = store.Table(),
   pub languages: store.Table<LanguageId, Language, store.InMemory, LanguageIndexes> = store.Table(),

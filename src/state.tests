@@ -71,6 +71,27 @@ test "only a manager can set someone else's name" {
     == "only a manager can set someone else's name"
 }
 
+test "an invitation doesn't outlive its sender's right to send it" {
+  (rank, is_disabled, is_kept) = each((5, false, true), (1, false, false), (5, true, false))
+  var db = small_board(), tx = saved_state.fake_tx("ann", Moment.epoch(), Role.admin.rank())
+  [dev, asha] = ["dev@example.com", "asha@example.com"].map(
+    email => members.add_account(edit tx, email, members.no_password(), database).id
+  ) else panic("there are two")
+  members.set_role(edit tx, dev, rank, members.allowed_by_app(), database)
+  if is_disabled {
+    members.disable(edit tx, dev, members.allowed_by_app(), database)
+  }
+
+  db.senders.put(asha, Sender { user_id: dev, rank: Role.admin.rank() })
+  saved_state.run_rules(db, db, edit tx)
+  expect tx.broken_rule.map(error => "{error.text()}")
+    == if is_kept {
+      none
+    } else {
+      "an invitation doesn't outlive its sender's right to send it"
+    }
+}
+
 test "nobody is given someone else's name, apart from an admin who is added at startup" {
   (rule, name) = ("nobody is given someone else's name", each(UserName("Meena"), " MEE\u{AD}NA"))
   expect broken_rule("ann", :admin, db => db.names.put("bo", name)) == rule

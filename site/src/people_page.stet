@@ -3,6 +3,7 @@
 import avatar { Avatar }
 import fields
 import icons { Icon }
+import locale
 import extra/data_table
 import widgets/dialog
 import widgets/menus { Menu, MenuItem }
@@ -123,7 +124,7 @@ action give_role(person: Person, role: Role) {
 
   detail = "An admin can clear the board, and can demote or disable any other admin, including you."
   if role != :admin or await dialog.confirm("Make {person.name} an admin?", detail: detail) {
-    await Server.people.set_role(person.id, role)
+    report_withdrawn(person, await Server.people.set_role(person.id, role))
   }
 }
 
@@ -137,6 +138,17 @@ action disable(person: Person) {
     accept: "Disable them",
     is_destructive: true,
   ) {
-    await Server.people.set_disabled(person.id, true)
+    report_withdrawn(person, await Server.people.set_disabled(person.id, true))
   }
+}
+
+// This stays until it's dismissed, since some of them may have to be invited again.
+fn report_withdrawn(sender: Person, names: [Text]) {
+  if names.is_empty() { return }
+  invitations = if names.size == 1 { "invitation" } else { "invitations" }
+  toasts.show(
+    "Withdrew the {invitations} that {sender.name} sent to {locale.list(names)}.",
+    kind: :warning,
+    duration: 0s,
+  )
 }
