@@ -51,7 +51,7 @@ pub fn moving(page: Board, from: Str, to: Str) -> ExportCall<()> {
   Server.changes.move(change_for(page, from).placed(), screen.id)
 }
 
-fn move_now(manager: TestClient, from: Str, to: Str) {
+pub fn move_now(manager: TestClient, from: Str, to: Str) {
   manager.send(moving(board_of(manager), from, to))
 }
 
@@ -91,7 +91,7 @@ fn shown_in(person: TestClient, language: Str, screen: Str) -> Text {
   stops.filter_map(stop => stop.strip_prefix("{screen} in ").map(it => Text(it))).first() else ""
 }
 
-fn open_checklist(person: TestClient, language: Str) -> BrowserTab {
+pub fn open_checklist(person: TestClient, language: Str) -> BrowserTab {
   person.open_tab("/languages/{language_named(person, language)}?tab=checklist")
 }
 
@@ -366,13 +366,13 @@ test "a change isn't called off if its screen's marks differ from what the manag
 
 // ## The forecast
 
-fn open_forecast(person: TestClient, screens: [Str]) -> BrowserTab {
+pub fn open_forecast(person: TestClient, screens: [Str]) -> BrowserTab {
   tab = person.open_tab("/changes")
   for screen in screens { tab.click("Pick {screen}") }
   tab
 }
 
-fn forecast_rows(tab: BrowserTab) -> List<Text> {
+pub fn forecast_rows(tab: BrowserTab) -> List<Text> {
   tab.texts(css(".forecast tbody td")).chunks(4).map(cells => cells.join(" | "))
 }
 
@@ -576,7 +576,7 @@ test "changes ship all or none, and once, even if the server crashes or its disk
 
 // ## Marks for a wording that has been replaced
 
-fn reword(manager: TestClient, screen: Str, note: Note = "Reworded") {
+pub fn reword(manager: TestClient, screen: Str, note: Note = "Reworded") {
   announce_for(manager, screen, note: note)
   ship_now(manager, [screen])
 }
@@ -718,7 +718,7 @@ test "a screen is out of date where shipping took it away, until it's next ready
   })
 }
 
-fn rename_screen(manager: TestClient, from: Str, to: Name) {
+pub fn rename_screen(manager: TestClient, from: Str, to: Name) {
   screen = screen_named(manager, from)
   was = ScreenDetails { name: screen.name, area: screen.area }
   _ = manager.send(Server.screens.update(screen.id, Edit.of(was, ScreenDetails {
@@ -766,12 +766,12 @@ test "a deleted screen, a deleted language and a cleared board leave no label be
 // ## Moving
 
 // Each waiting change's screen and note, in order.
-fn waiting(person: TestClient) -> List<Text> {
+pub fn waiting(person: TestClient) -> List<Text> {
   page = board_of(person)
   page.waiting.map(it => "{page.screen_name(it.screen_id)}: {it.note}")
 }
 
-fn moved_to(screen: Str) -> Text {
+pub fn moved_to(screen: Str) -> Text {
   "That change has been moved since you saw it, and is now for “{screen}”. Nothing was saved."
 }
 
@@ -950,13 +950,13 @@ test "of two moves and a mark that race for one change, one wins" {
 
 // ## Moving, on the page
 
-fn move_on(tab: BrowserTab, from: Str, to: Str) {
+pub fn move_on(tab: BrowserTab, from: Str, to: Str) {
   tab.click("Move the change from {from}")
   send_move(tab, to)
 }
 
 // The wait keeps the next press from being taken for a double one.
-fn send_move(tab: BrowserTab, to: Str) {
+pub fn send_move(tab: BrowserTab, to: Str) {
   tab.type("Move it to", to)
   tab.click("Move it")
   wait(2s)

@@ -1,0 +1,97 @@
+// The warnings that someone is owed when their page has followed another person's work. The
+// figures were worked out by hand from src/sample.stet.
+import test_tabs { BrowserTab, css }
+import server/scenarios { TestClient, wait }
+import ./changes {
+  announce_for, move_now, moved_to, open_checklist, reword, send_move, team, waiting,
+}
+import ./history
+import ./languages { language_of, rename }
+import ./main { play }
+import ./setup { Team, language_named }
+
+with scenarios, test_tabs
+
+// Presses these, and waits for the reply. Returns the refusals that are shown, and dismisses them.
+pub fn press(tab: BrowserTab, controls: [Str]) -> List<Text> {
+  for control in controls { tab.click(control) }
+  wait(3s)
+  var shown = List<Text>()
+  for text in tab.texts(css("#notices")) {
+    shown += text.split_text("Dismiss").list().map(it => Text(it.trim())).filter(it => it != "")
+  }
+
+  for _ in shown {
+    tab.click(css("#notices > :first-child button"))
+    wait(1s)
+  }
+
+  shown
+}
+
+// Presses these with no network, which is back once the page has given up.
+pub fn press_offline(tab: BrowserTab, controls: [Str]) {
+  tab.set_network(:offline)
+  for control in controls { tab.click(control) }
+  wait(40s)
+  expect tab.screen().contains("The server can't be reached")
+  tab.set_network(:ok)
+  wait(15s)
+}
+
+fn ready_count(person: TestClient, language: Str) -> Int {
+  language_of(person, language_named(person, language)).ready.size
+}
+
+// ## A warning only counts once it's been shown
+
+test "ticks that never reached the server don't use up the warning of new wording" {
+  set_time_limit(2m)
+  play(() => {
+    Team { kiran, meena, .. } = team()
+    (tab, box) = (open_checklist(meena, "Tamil"), "UPI payment is ready")
+    reword(kiran, "UPI payment")
+    wait(15s)
+    for _ in 0..2 { press_offline(tab, [box]) }
+    expect press(tab, [box])
+      == ["The wording of “UPI payment” has changed since you saw it. Nothing was saved."]
+    expect ready_count(kiran, "Tamil") == 15
+    expect press(tab, [box]).is_empty() and ready_count(kiran, "Tamil") == 16
+  })
+}
+
+test "a move that never reached the server doesn't use up the warning of someone else's" {
+  set_time_limit(2m)
+  play(() => {
+    Team { priya, kiran, .. } = team()
+    announce_for(kiran, "Search")
+    tab = kiran.open_tab("/changes")
+    tab.click("Move the change from Search")
+    tab.type("Move it to", "Home")
+    move_now(priya, "Search", "Search results")
+    wait(15s)
+    press_offline(tab, ["Move it"])
+    _ = press(tab, ["Move it"])
+    expect tab.is_visible(moved_to("Search results"))
+      and waiting(kiran) == ["Search results: Reworded"]
+    _ = press(tab, ["Move it"])
+    expect waiting(kiran) == ["Home: Reworded"]
+  })
+}
+
+test "ticks that are made while a rename's warning is on its way are refused too" {
+  set_time_limit(2m)
+  play(() => {
+    Team { priya, meena, .. } = team()
+    (tab, tamil) = (open_checklist(meena, "Tamil"), language_named(priya, "Tamil"))
+    boxes: [Str] = ["OTP check is ready", "UPI payment is ready", "Refund status is ready"]
+    rename(priya, tamil, "Telugu")
+    wait(15s)
+    tab.set_network(:late_reply(2s))
+    expect press(tab, boxes)
+      == ["Tamil has been renamed since you saw it, and is now called Telugu. Nothing was saved."]
+    expect ready_count(priya, "Telugu") == 15 and boxes.all(box => not tab.is_checked(box))
+    expect priya.send(Server.history.page(tamil, "")).entries[0].what == :renamed("Tamil", "Telugu")
+    expect press(tab, boxes).is_empty() and ready_count(priya, "Telugu") == 18
+  })
+}
