@@ -39,6 +39,19 @@ pub fn press_offline(tab: BrowserTab, controls: [Str]) {
   wait(15s)
 }
 
+pub type Network = ok | slow | offline
+
+// On a slow network, all of these are pressed before the first is answered.
+pub fn press_on(tab: BrowserTab, network: Network, controls: [Text]) -> List<Text> {
+  if network is :offline {
+    press_offline(tab, controls.map(it => it[..]))
+    return []
+  }
+
+  if network is :slow { tab.set_network(:late_reply(2s)) }
+  press(tab, controls.map(it => it[..]))
+}
+
 fn ready_count(person: TestClient, language: Str) -> Int {
   language_of(person, language_named(person, language)).ready.size
 }
