@@ -52,6 +52,18 @@ Each of these is refused whole, with its reason.
 - Moving a change that has been shipped, called off or moved since the manager saw it, even if it has been moved back.
 - A mark or a choice of fallback, if a language that it names has been renamed since the lead saw it, even if it has been renamed back.
 
+### Warnings
+A page follows other people's changes, but they may not have been noticed. So those below need a *warning*, which is a refusal that says what has changed.
+
+- No mark, fallback, move, shipping, calling off or deletion of a screen that needs a warning is saved before that warning has been shown. Every try that it concerns is refused until then, including those made while the refusal is on its way. A try that never reached the server counts for nothing.
+- Nobody is stopped for their own work on that page, or twice for the same thing once they've been told.
+
+| Since their page opened, someone else has | Their next |
+|-|-|
+| Renamed the language | Mark or fallback in it |
+| Shipped new wording for a screen | Mark of that screen |
+| Moved a change, even if it's been moved back | Move of it |
+
 ### The board hangs together
 - Every step of a journey is a screen on the board, so a screen can't be deleted while a journey visits it.
 - A fallback is another language on the board, so a language can't be deleted while another falls back on it.
@@ -70,7 +82,8 @@ Each of these is refused whole, with its reason.
 - A language's card and page count its screens at risk and out of date, leaving off a zero.
 - The checklist and the ranking label a screen that's out of date, with the note of its latest shipped change.
 - The Changes page lists the waiting changes in the order that they were announced. A forecast gives each language's complete journeys and switches, now and afterwards, and names each journey that would stop being complete. A figure that would change is bold and boxed.
-- A page follows other people's changes, but they may not have been noticed. So if a language is renamed or a screen reworded while its tab is open, the lead's next mark of it there is refused with the reason, and the one after is accepted. A manager's next Ship or Call off is stopped once in the same way, if its marks or its screen have changed, and so is their next Move of a change that someone else has moved.
+- A language's tabs count as one page, so a warning that's owed on one is owed on them all. Opening a page afresh owes none.
+- A manager's next Ship or Call off is stopped once if its marks or its screen have changed.
 - A change that's picked for a forecast stays picked when it's moved.
 - Marking a screen not ready doesn't take away its out-of-date label. A screen that's out of date doesn't count as ready in who may rename a language.
 - If two leads tick and untick the same screen, the later one stands, and the history has both.

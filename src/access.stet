@@ -2,9 +2,10 @@
 // ask here before they change it, and the page is sent the same answers.
 import calls
 import server/backend { Tx }
-import ../share/board { ChangeId, JourneyId, LanguageId, ScreenId }
+import ../share/board { ChangeId, JourneyId, LanguageId, PlacedChange, ScreenId }
+import ../share/news
 import ./roles { Role }
-import ./state { Journey, Language, Screen, State }
+import ./state { Change, Journey, Language, Screen, State }
 
 // Whether someone of this rank may change the plan, which is the screens, their wording, the
 // journeys, the languages and who leads them.
@@ -84,7 +85,7 @@ pub fn check_waiting(db: State, screen_id: ScreenId, change_id: ChangeId) {
   name = screen(db, screen_id).name
   if db.waiting.get(screen_id)?.id == change_id { return }
   for row in db.waiting.all() {
-    if row.value().id == change_id { fail moved_to(screen(db, row.key())) }
+    if row.value().id == change_id { fail moved_to(db, row.key(), row.value()) }
   }
 
   fail calls.invalid(
@@ -92,8 +93,9 @@ pub fn check_waiting(db: State, screen_id: ScreenId, change_id: ChangeId) {
   )
 }
 
-pub fn moved_to(now_for: Screen) -> calls.CallError {
-  calls.invalid(
-    "That change has been moved since you saw it, and is now for “{now_for.name}”. Nothing was saved."
+pub fn moved_to(db: State, screen_id: ScreenId, change: Change) -> calls.CallError {
+  news.refusal(
+    "That change has been moved since you saw it, and is now for “{screen(db, screen_id).name}”. Nothing was saved.",
+    [:moved(PlacedChange { id: change.id, screen_id, moves: change.moves })],
   )
 }

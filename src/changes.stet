@@ -200,11 +200,11 @@ spec fn is_still_placed(db: State, seen: PlacedChange) -> Bool {
 
 fn still_placed(db: State, seen: PlacedChange) -> state.Change {
   // The usual words would be taken to mean the screen that it's being moved to.
-  screen = db.screens.get(seen.screen_id)
+  _ = db.screens.get(seen.screen_id)
     else fail calls.not_found("The screen that you saw that change on has been deleted.")
   access.check_waiting(db, seen.screen_id, seen.id)
   change = db.waiting.get(seen.screen_id) else panic("it's waiting")
-  if change.moves != seen.moves { fail access.moved_to(screen) }
+  if change.moves != seen.moves { fail access.moved_to(db, seen.screen_id, change) }
   change
 }
 

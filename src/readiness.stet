@@ -3,6 +3,7 @@
 import calls { Seen }
 import server/backend { Tx }
 import ../share/board { ChangeId, LanguageId, NamedLanguage, ScreenId, ScreenVersion }
+import ../share/news { News }
 import ./access
 import ./history
 import ./state { Happening, State }
@@ -156,8 +157,9 @@ spec fn is_still_named(db: State, seen: NamedLanguage) -> Bool {
 fn check_still_named(db: State, seen: NamedLanguage) {
   saved = access.language(db, seen.id)
   if saved.name == seen.name and saved.renames == seen.renames { return }
-  fail calls.invalid(
-    "{seen.name} has been renamed since you saw it, and is now called {saved.name}. Nothing was saved."
+  fail news.refusal(
+    "{seen.name} has been renamed since you saw it, and is now called {saved.name}. Nothing was saved.",
+    [:renamed(NamedLanguage { id: seen.id, name: saved.name, renames: saved.renames })],
   )
 }
 
@@ -168,5 +170,8 @@ fn check_same_wording(db: State, seen: [ScreenVersion]) {
   reworded = seen.filter(it => db.version_of(it.screen_id) != it.version)
   if reworded.is_empty() { return }
   names = reworded.map(it => "“{access.screen(db, it.screen_id).name}”").join(" and ")
-  fail calls.invalid("The wording of {names} has changed since you saw it. Nothing was saved.")
+  fail news.refusal(
+    "The wording of {names} has changed since you saw it. Nothing was saved.",
+    reworded.map(it => News.reworded(ScreenVersion { ..it, version: db.version_of(it.screen_id) })),
+  )
 }

@@ -1,6 +1,6 @@
 // The warnings that someone is owed when their page has followed another person's work. The
 // figures were worked out by hand from src/sample.stet.
-import test_tabs { BrowserTab, css }
+import test_tabs { BrowserTab, css, role }
 import server/scenarios { TestClient, wait }
 import ./changes {
   announce_for, move_now, moved_to, open_checklist, reword, send_move, team, waiting,
@@ -56,6 +56,9 @@ fn ready_count(person: TestClient, language: Str) -> Int {
   language_of(person, language_named(person, language)).ready.size
 }
 
+const renamed_telugu =
+  "Tamil has been renamed since you saw it, and is now called Telugu. Nothing was saved."
+
 // ## A warning only counts once it's been shown
 
 test "ticks that never reached the server don't use up the warning of new wording" {
@@ -101,10 +104,67 @@ test "ticks that are made while a rename's warning is on its way are refused too
     rename(priya, tamil, "Telugu")
     wait(15s)
     tab.set_network(:late_reply(2s))
-    expect press(tab, boxes)
-      == ["Tamil has been renamed since you saw it, and is now called Telugu. Nothing was saved."]
+    expect press(tab, boxes) == boxes.map(box => "{box}: {renamed_telugu}")
     expect ready_count(priya, "Telugu") == 15 and boxes.all(box => not tab.is_checked(box))
     expect priya.send(Server.history.page(tamil, "")).entries[0].what == :renamed("Tamil", "Telugu")
     expect press(tab, boxes).is_empty() and ready_count(priya, "Telugu") == 18
+  })
+}
+
+test "a warning is owed once, whichever of a language's tabs the lead goes to" {
+  set_time_limit(2m)
+  play(() => {
+    Team { priya, meena, .. } = team()
+    tab = open_checklist(meena, "Tamil")
+    rename(priya, language_named(priya, "Tamil"), "Telugu")
+    wait(15s)
+    press_offline(tab, ["OTP check is ready"])
+    tab.click(role(:tab, "Journeys"))
+    expect press(tab, ["Mark ready: OTP check"]) == [renamed_telugu]
+    expect press(tab, ["Checklist", "OTP check is ready"]).is_empty()
+    expect ready_count(priya, "Telugu") == 16
+  })
+}
+
+test "what changes while a refusal is on its way gets a warning of its own" {
+  set_time_limit(2m)
+  play(() => {
+    Team { priya, meena, .. } = team()
+    (tab, tamil) = (open_checklist(meena, "Tamil"), language_named(priya, "Tamil"))
+    rename(priya, tamil, "Tamizh")
+    wait(15s)
+    tab.set_network(:late_reply(2s))
+    tab.click("OTP check is ready")
+    rename(priya, tamil, "Telugu")
+    expect press(tab, [])
+      == ["Tamil has been renamed since you saw it, and is now called Tamizh. Nothing was saved."]
+    expect press(tab, ["OTP check is ready"]) == [renamed_telugu.replace("Tamil", "Tamizh")]
+    expect press(tab, ["OTP check is ready"]).is_empty() and ready_count(priya, "Telugu") == 16
+  })
+}
+
+test "a lead isn't stopped by their own rename, even one that's still being saved" {
+  set_time_limit(2m)
+  play(() => {
+    priya = team().priya
+    tab = priya.open_tab("/languages/{language_named(priya, "Tamil")}?tab=settings")
+    tab.type("Name", "Telugu")
+    tab.set_network(each(:ok, :late_reply(2s)))
+    expect press(tab, ["Save", "Checklist", "OTP check is ready"]).is_empty()
+    expect ready_count(priya, "Telugu") == 16
+  })
+}
+
+test "saving a launch date doesn't count as being told of a rename" {
+  set_time_limit(2m)
+  play(() => {
+    priya = team().priya
+    tamil = language_named(priya, "Tamil")
+    tab = priya.open_tab("/languages/{tamil}?tab=settings")
+    rename(priya, tamil, "Telugu")
+    wait(15s)
+    tab.type("Launch date (optional)", "2027-08-15")
+    expect press(tab, ["Save"]).is_empty() and tab.is_visible("Saved.")
+    expect press(tab, ["Checklist", "OTP check is ready"]) == [renamed_telugu]
   })
 }

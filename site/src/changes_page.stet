@@ -8,6 +8,7 @@ import ../../src/account
 import ../../src/changes
 import ../../src/overview
 import ./forecast_panel { ForecastPanel }
+import ./last_seen
 import ./layout { Field, Shell }
 import ./move_dialog { MoveDialog }
 import ./screen_field { ScreenField }
@@ -18,7 +19,7 @@ view ChangesPage() at "/changes" in Shell {
   var picked_ids: List<ChangeId> = []
   live picked = @board.waiting.filter(change => @picked_ids.has(change.id))
   var moving: Change? = none
-  var moves_seen = Map.of(@board.waiting, change => (change.id, change.moves))
+  live seen = last_seen.last_seen(@board)
 
   <title>"Changes"</title>
   <header>
@@ -52,12 +53,7 @@ view ChangesPage() at "/changes" in Shell {
     <ForecastPanel board={@board} picked={@picked} may_plan={@me.may_plan}/>
   }
   if @moving is some(change) {
-    <MoveDialog
-      board={@board}
-      opened={change}
-      moves_seen={edit @moves_seen}
-      on.close={@moving = none}
-    />
+    <MoveDialog board={@board} opened={change} seen={@seen} on.close={@moving = none}/>
   }
 }
 

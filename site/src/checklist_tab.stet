@@ -8,9 +8,8 @@ import ./last_seen { last_seen }
 import ./warnings { OutOfDateLabel }
 import ./wording
 
-pub view ChecklistTab(board: Board, language: Language, may_lead: Bool) {
+pub view ChecklistTab(board: Board, language: Language, seen: last_seen, may_lead: Bool) {
   live coverage = Coverage.of(board, language)
-  live seen = last_seen(board, language)
 
   <div class="stack">
     <p class="muted">
@@ -34,7 +33,7 @@ pub view ChecklistTab(board: Board, language: Language, may_lead: Bool) {
           for screen in screens {
             source = @coverage.source(screen.id)
             <label>
-              <ReadyBox language={language} screen={screen} seen={@seen} disabled={not may_lead}/>
+              <ReadyBox language={language} screen={screen} seen={seen} disabled={not may_lead}/>
               <span class="name">{screen.name}</span>
               if source != :chosen {
                 <span class="source-tag from-{source.name}">
@@ -49,7 +48,7 @@ pub view ChecklistTab(board: Board, language: Language, may_lead: Bool) {
                   language={language}
                   screen={screen}
                   change={change}
-                  seen={@seen}
+                  seen={seen}
                   disabled={not may_lead}
                 />
                 <span class="name">"New wording " <small class="muted">{change.note}</small></span>
@@ -71,15 +70,23 @@ view ReadyBox(language: Language, screen: Screen, seen: last_seen, ...input) {
     call.args.language.id == language.id and call.args.screens.any(it => it.screen_id == screen.id)
   })
 
+  action mark(is_ready: Bool) {
+    overlap if running
+
+    await seen.send(known => {
+      await Server.readiness.set_ready(
+        known.language(language),
+        [known.screen_version(screen.id)],
+        is_ready,
+      )
+    })
+  }
+
   <input
     type="checkbox"
     aria-label="{screen.name} is ready"
     checked={@saving?.args.is_ready else language.ready.has(screen.id)}
-    on.change={Server.readiness.set_ready(
-      seen.take_language(),
-      seen.take_screens([screen.id]),
-      checked,
-    )}
+    on.change={mark(checked)}
     ...
   />
 }
@@ -91,11 +98,19 @@ view PreparedBox(language: Language, screen: Screen, change: Change, seen: last_
       and call.args.change_id == change.id
   })
 
+  action mark(is_ready: Bool) {
+    overlap if running
+
+    await seen.send(known => {
+      await Server.readiness.set_prepared(known.language(language), screen.id, change.id, is_ready)
+    })
+  }
+
   <input
     type="checkbox"
     aria-label="New wording of {screen.name} is ready: {change.note}"
     checked={@saving?.args.is_ready else language.prepared.has(screen.id)}
-    on.change={Server.readiness.set_prepared(seen.take_language(), screen.id, change.id, checked)}
+    on.change={mark(checked)}
     ...
   />
 }

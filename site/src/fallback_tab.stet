@@ -6,9 +6,8 @@ import ../../share/fallbacks
 import ../../src/readiness
 import ./last_seen { last_seen }
 
-pub view FallbackTab(board: Board, language: Language, may_lead: Bool) {
+pub view FallbackTab(board: Board, language: Language, seen: last_seen, may_lead: Bool) {
   live decision = calls.deciding_on(language.fallback)
-  live seen = last_seen(board, language)
   live rows = fallbacks.compare(board, language)
   live columns = [
     data_table.column("name", "Fallback"),
@@ -36,7 +35,13 @@ pub view FallbackTab(board: Board, language: Language, may_lead: Bool) {
             class="small"
             on.click={
               chosen = if fallback is some(id) { board.language(id)?.named() } else { none }
-              await Server.readiness.set_fallback(@seen.take_language(), @decision.seen, chosen)
+              await seen.send(
+                known => await Server.readiness.set_fallback(
+                  known.language(language),
+                  @decision.seen,
+                  chosen,
+                )
+              )
             }
           >
             "Use {row.name}"

@@ -2,7 +2,7 @@
 // redraws the journeys and ranks the rest again, and saves nothing.
 import icons { Icon }
 import widgets/toasts
-import ../../share/board { Board, Journey, Language, NamedLanguage, ScreenId, ScreenVersion }
+import ../../share/board { Board, Journey, Language, ScreenId, ScreenVersion }
 import ../../share/coverage { Coverage }
 import ../../src/readiness
 import ./last_seen { last_seen }
@@ -10,18 +10,21 @@ import ./ranking_panel { RankingPanel }
 import ./route_map { RouteMap }
 import ./wording
 
-pub view JourneysTab(board: Board, language: Language, may_lead: Bool) {
+pub view JourneysTab(board: Board, language: Language, seen: last_seen, may_lead: Bool) {
   var picked: List<ScreenId> = []
   live previewed = @picked.filter(id => board.screen(id) is not none and not language.ready.has(id))
   live actual = Coverage.of(board, language)
   live shown = @actual.with_all_ready(@previewed)
-  live seen = last_seen(board, language)
 
   fn mark_ready(screen_ids: List<ScreenId>, described: Text) {
-    (named, screens) = (@seen.take_language(), @seen.take_screens(screen_ids))
-    await Server.readiness.set_ready(named, screens, true)
+    var marked = List<ScreenVersion>()
+    await seen.send(known => {
+      marked = screen_ids.map(id => known.screen_version(id))
+      await Server.readiness.set_ready(known.language(language), marked, true)
+    })
+
     @picked.retain(id => not screen_ids.has(id))
-    offer_undo(named, screens, "Marked {described} ready in {language.name}.")
+    offer_undo(seen, language, marked, "Marked {described} ready in {language.name}.")
   }
 
   if not @previewed.is_empty() {
@@ -71,12 +74,26 @@ pub view JourneysTab(board: Board, language: Language, may_lead: Bool) {
 }
 
 // A screen leaves the ranking once it's ready, so a slip is easiest to put right from here.
-action offer_undo(language: NamedLanguage, screens: List<ScreenVersion>, message: Text) {
+action offer_undo(
+  seen: last_seen,
+  language: Language,
+  screens: List<ScreenVersion>,
+  message: Text,
+) {
   restart if running
 
   if await toasts.show_with_button(message, "Undo", kind: :success) {
-    Server.readiness.set_ready(language, screens, false)
+    undo(seen, language, screens)
   }
+}
+
+// This is apart from the offer, so that the next offer doesn't stop it.
+action undo(seen: last_seen, language: Language, screens: List<ScreenVersion>) {
+  overlap if running
+
+  await seen.send(
+    known => await Server.readiness.set_ready(known.language(language), screens, false)
+  )
 }
 
 view PreviewChips(board: Board, previewed: [ScreenId], on.drop: ScreenId) {

@@ -8,6 +8,7 @@ import ./checklist_tab { ChecklistTab }
 import ./fallback_tab { FallbackTab }
 import ./history_tab { HistoryTab }
 import ./journeys_tab { JourneysTab }
+import ./last_seen
 import ./launch { LaunchBadge }
 import ./layout { Missing, Shell }
 import ./settings_tab { SettingsTab }
@@ -38,6 +39,7 @@ view LanguageDetail(board: Board, language: Language, me: Me, edit tab: Tab) {
   live open_tab = if @offered.has(@tab) { @tab } else { Tab.journeys }
   live may_lead = me.leads.has(language.id)
   live coverage = Coverage.of(board, language)
+  live seen = last_seen.last_seen(board)
 
   <title>{language.name}</title>
   <header>
@@ -62,11 +64,26 @@ view LanguageDetail(board: Board, language: Language, me: Me, edit tab: Tab) {
   </tabs.Tabs>
   <tabs.Panel id="language">
     match @open_tab {
-      :journeys => <JourneysTab board={board} language={language} may_lead={@may_lead}/>
-      :checklist => <ChecklistTab board={board} language={language} may_lead={@may_lead}/>
-      :fallback => <FallbackTab board={board} language={language} may_lead={@may_lead}/>
+      :journeys => <JourneysTab
+        board={board}
+        language={language}
+        seen={@seen}
+        may_lead={@may_lead}
+      />
+      :checklist => <ChecklistTab
+        board={board}
+        language={language}
+        seen={@seen}
+        may_lead={@may_lead}
+      />
+      :fallback => <FallbackTab
+        board={board}
+        language={language}
+        seen={@seen}
+        may_lead={@may_lead}
+      />
       :history => <HistoryTab language_id={language.id}/>
-      :settings => <SettingsTab language={language}/>
+      :settings => <SettingsTab language={language} seen={@seen}/>
     }
   </tabs.Panel>
 }

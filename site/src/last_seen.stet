@@ -1,19 +1,44 @@
-// What a lead's request says that they saw.
-import ../../share/board { Board, Language, NamedLanguage, ScreenId, ScreenVersion }
+// Sends the requests that say what someone saw. Each goes by what they know, and not by what the
+// page has followed, so the server refuses it and says what has changed. Only that refusal moves
+// what they know on. `calls.deciding_on` couldn't say why, and forgets after ten minutes.
+import calls { CallError }
+import ../../share/board { Board }
+import ../../share/known { Known }
+import ../../share/news { News }
 
-// A tab follows other people's changes, but can't tell whether the lead has noticed one. So their
-// next request goes by what the tab had before, and the server refuses it and says what has
-// changed. The one after that goes by what's shown. `calls.deciding_on` would stop it too, but
-// couldn't say why, and a rename or new wording is easy to miss.
-pub helper last_seen(board: Board, language: Language) {
-  var named = language.named()
-  var versions = Map.of(board.wordings, it => (it.screen_id, it.version))
+// A page has one of these for all its tabs and dialogs.
+pub helper last_seen(board: Board) {
+  var known = Known.of(board)
 
-  pub fn take_language() -> NamedLanguage { replace(edit @named, language.named()) }
+  // How many of the person's own saves have begun, and what each that has ended changed.
+  var saves_begun = 0
+  var saves_ended: List<News?> = []
 
-  pub fn take_screens(ids: [ScreenId]) -> List<ScreenVersion> {
-    seen = ids.map(id => ScreenVersion { screen_id: id, version: @versions.get(id) else 0 })
-    for id in ids { @versions[id] = board.version_of(id).version }
-    seen
+  // A request goes by what they knew when they pressed, since a warning that's still on its way
+  // hasn't been shown. But it waits for their earlier saves, so that those don't stop it.
+  pub fn send(request: fn(Known) fails CallError) { await send_after(@saves_begun, request) }
+
+  // This is for a request that changes what they know, and returns how.
+  pub fn save(request: fn(Known) -> News? fails CallError) {
+    var changed: News? = none
+    @saves_begun += 1
+    await send_after(@saves_begun - 1, seen => { changed = await request(seen) }) catch e {
+      @saves_ended.push(none)
+      fail e
+    }
+
+    @saves_ended.push(changed)
+    if changed is some(own) { @known.learn(own) }
+  }
+
+  fn send_after(earlier_saves: Int, request: fn(Known) fails CallError) {
+    var seen = copy @known
+    already_known = @saves_ended.size
+    await until @saves_ended.size >= earlier_saves
+    for own in @saves_ended[already_known..].filter_map(it => it) { seen.learn(own) }
+    await request(seen) catch CallError(error) {
+      for told in news.told_by(error) { @known.learn(told) }
+      fail error
+    }
   }
 }

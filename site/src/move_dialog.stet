@@ -1,21 +1,22 @@
 // A manager's form for moving a change that was announced for the wrong screen.
 import widgets/dialog
 import widgets/toasts
-import ../../share/board { Board, Change, ChangeId, PlacedChange, ScreenId }
+import ../../share/board { Board, Change, PlacedChange, ScreenId }
 import ../../src/changes
+import ./last_seen { last_seen }
 import ./screen_field { ScreenField }
 
 // This stays open if the change stops waiting, so that the manager is told why it wasn't moved.
-// `moves_seen` has how many of each change's moves they know of. As in last_seen.stet, a move that
-// the page has only followed isn't counted until the server has told them of it.
-pub view MoveDialog(board: Board, opened: Change, edit moves_seen: Map<ChangeId, Int>, on.close) {
+pub view MoveDialog(board: Board, opened: Change, seen: last_seen, on.close) {
   live change = board.waiting.first_where(it => it.id == opened.id) else opened
 
   fn move_to(screen_id: ScreenId) {
-    seen = PlacedChange { ..@change.placed(), moves: @moves_seen.get(opened.id) else 0 }
-    @moves_seen[seen.id] = @change.moves
-    await Server.changes.move(seen, screen_id)
-    @moves_seen[seen.id] = seen.moves + 1
+    await seen.save(known => {
+      placed = known.placed(@change)
+      await Server.changes.move(placed, screen_id)
+      :moved(PlacedChange { ..placed, screen_id, moves: placed.moves + 1 })
+    })
+
     toasts.show("Moved the change to “{board.screen_name(screen_id)}”.", kind: :success)
   }
 

@@ -1,22 +1,23 @@
 // What a product manager decides about a language: its leads, its name and its launch date.
-import calls
+import calls { Edit }
 import editing { Draft }
 import router
 import text_search
 import widgets/combobox { MultiSelect, Option }
 import widgets/dialog
 import widgets/toasts
-import ../../share/board { Language }
+import ../../share/board { Language, NamedLanguage }
 import ../../src/languages { LanguageDetails }
 import ../../src/leads
 import ../../src/people
+import ./last_seen { last_seen }
 import ./layout { Field }
 import ./wording
 
-pub view SettingsTab(language: Language) {
+pub view SettingsTab(language: Language, seen: last_seen) {
   <div class="columns">
     <LeadPicker language={language}/>
-    <DetailsForm language={language}/>
+    <DetailsForm language={language} seen={seen}/>
   </div>
 }
 
@@ -68,15 +69,25 @@ view LeadPicker(language: Language) {
   </div>
 }
 
-view DetailsForm(language: Language) {
+view DetailsForm(language: Language, seen: last_seen) {
   var draft = Draft.of(LanguageDetails { name: language.name, launch: language.launch })
+
+  fn save(change: Edit<LanguageDetails>) {
+    typed = @draft.name.value()
+    await seen.save(_ => {
+      await Server.languages.update(language.id, change)
+      name = try typed
+      if name == language.name { return none }
+      :renamed(NamedLanguage { id: language.id, name, renames: language.renames + 1 })
+    })
+  }
 
   <form
     class="card"
     edits={edit @draft}
     key={language.id}
     on.submit={
-      await Server.languages.update(language.id, form)
+      await save(form)
       toasts.show("Saved.", kind: :success)
     }
   >

@@ -1,0 +1,19 @@
+// What a refusal tells someone whose page was behind. It carries these as its code, so that
+// the page knows just what they've been told, whatever else has happened by the time it arrives.
+import calls { CallError }
+import json { Json }
+import ./board { NamedLanguage, PlacedChange, ScreenVersion }
+
+pub type News = renamed(NamedLanguage) | reworded(ScreenVersion) | moved(PlacedChange)
+
+pub News is Json
+
+pub fn refusal(message: Str, news: List<News>) -> CallError {
+  calls.invalid(message).with_code(json.encode(news))
+}
+
+// This is empty for any other error, such as an outage.
+pub fn told_by(error: CallError) -> List<News> {
+  code = error.code else return []
+  json.try_decode<List<News>>(code) else []
+}
