@@ -30,26 +30,22 @@ export mutation release(edit db: State, edit tx: Tx, language_id: LanguageId, us
   history.record(edit db, edit tx, language_id, :released(account.name_of(db, user_id)))
 }
 
-// For someone who has left, so that the board doesn't show their languages as looked after.
-pub fn release_from_all(edit db: State, edit tx: Tx, user_id: Str) {
-  claim if succeeds { leads_nothing(db, user_id) }
-
-  spec entry = Event {
-    user_id: tx.user_id,
-    at: tx.now,
-    what: :released(db.names.row(user_id) else ""),
+// For people who have left, so that the board doesn't show their languages as looked after.
+pub fn release_from_all(edit db: State, edit tx: Tx, user_ids: [Text]) {
+  claim if succeeds {
+    every id in user_ids { leads_nothing(db, id) }
   }
 
-  language_ids = db.languages.all().keys()
-  for done, language_id in language_ids {
-    invariant every id in language_ids[..done] { not db.leads.has((id, Text(user_id))) }
-    invariant losses_are_recorded(old db, db, user_id, entry)
+  keys = db.leads.all().keys().filter(key => user_ids.has(key.1))
+  for done, key in keys {
+    invariant every it in keys[..done] { not db.leads.has(it) }
+    invariant losses_are_recorded(old db, db, old tx)
 
     // Without this, the rules' proofs can't tell which rows are this change's.
     invariant db.leads.has_same_origin((old db).leads)
       and db.history.has_same_origin((old db).history)
 
-    release(edit db, edit tx, language_id, user_id)
+    release(edit db, edit tx, key.0, key.1)
   }
 }
 
@@ -59,18 +55,27 @@ pub spec fn leads_nothing(db: State, user_id: Str) -> Bool {
   }
 }
 
-// Whether the languages that have gained this entry are just those that have lost this lead.
-spec fn losses_are_recorded(was: State, now: State, user_id: Str, entry: Event) -> Bool {
+// Whether each lead that has gone has a new entry, and each new entry is for a lead that has gone.
+spec fn losses_are_recorded(was: State, now: State, tx: Tx) -> Bool {
   every key: (LanguageId, Text) {
-    lead = (key.0, Text(user_id))
-    has_entry = any id: Text {
-      not was.history.has((key.0, id)) and now.history.row((key.0, id)) == entry
-    }
-
-    is_new_entry = not was.history.has(key) and now.history.row(key) == entry
     (now.leads.has(key) == was.leads.has(key)
-        or (key == lead and not now.leads.has(key) and has_entry))
+        or any id: Text { records_loss(was, now, tx, key.0, id, key.1) })
       and (identical(now.history.row(key), was.history.row(key))
-        or (is_new_entry and was.leads.has(lead) and not now.leads.has(lead)))
+        or any user_id: Text { records_loss(was, now, tx, key.0, key.1, user_id) })
   }
+}
+
+spec fn records_loss(
+  was: State,
+  now: State,
+  tx: Tx,
+  id: LanguageId,
+  entry_id: Text,
+  user_id: Text,
+) -> Bool {
+  entry = Event { user_id: tx.user_id, at: tx.now, what: :released(was.names.row(user_id) else "") }
+  was.leads.has((id, user_id))
+    and not now.leads.has((id, user_id))
+    and not was.history.has((id, entry_id))
+    and now.history.row((id, entry_id)) == entry
 }

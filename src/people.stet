@@ -90,22 +90,27 @@ Invitation is backend.Change {
 export mutation withdraw(staff: Staff, edit db: State, edit tx: Tx, id: Text) {
   claim if succeeds { leads.leads_nothing(db, id) }
 
-  members.withdraw_invitation(edit tx, id, members.as_staff(staff), database)
-  leads.release_from_all(edit db, edit tx, id)
-  account.set_name(edit db, id, none)
-  db.senders.remove(id)
+  _ = remove_invitees(staff, edit db, edit tx, [id])
 }
 
-// Withdraws each unaccepted invitation that this person was the last to send, and returns the
-// names of those who were invited.
-fn withdraw_sent_by(staff: Staff, edit db: State, edit tx: Tx, sender_id: Str) -> List<Text> {
-  ids = db.senders.all().keys().filter(id => {
+// Those who haven't accepted an invitation that this person was the last to send.
+fn invited_by(db: State, tx: Tx, sender_id: Str) -> List<Text> {
+  db.senders.all().keys().filter(id => {
     db.senders.get(id)?.user_id == sender_id and tx.members.get(id)?.invited == true
   })
+}
 
-  withdrawn = ids.map(id => account.name_of(db, id))
-  for id in ids { withdraw(staff, edit db, edit tx, id) }
-  withdrawn
+// Returns their names.
+fn remove_invitees(staff: Staff, edit db: State, edit tx: Tx, ids: [Text]) -> List<Text> {
+  removed = ids.map(id => account.name_of(db, id))
+  leads.release_from_all(edit db, edit tx, ids)
+  for id in ids {
+    members.withdraw_invitation(edit tx, id, members.as_staff(staff), database)
+    account.set_name(edit db, id, none)
+    db.senders.remove(id)
+  }
+
+  removed
 }
 
 // This and `set_disabled` return the names of those whose invitations were withdrawn.
@@ -119,7 +124,8 @@ export mutation set_role(
   roles.check_at_least(staff.role, :admin)
   is_demotion = tx.members.get(id) is some(member) and role.rank() < member.role
   members.set_role(edit tx, id, role.rank(), members.as_staff(staff), database)
-  if is_demotion { withdraw_sent_by(staff, edit db, edit tx, id) } else { [] }
+  if not is_demotion { return [] }
+  remove_invitees(staff, edit db, edit tx, invited_by(db, tx, id))
 }
 
 // For someone who has left. They're signed out and can't sign in, and lead no language.
@@ -138,6 +144,6 @@ export mutation set_disabled(
   }
 
   members.disable(edit tx, id, members.as_staff(staff), database)
-  leads.release_from_all(edit db, edit tx, id)
-  withdraw_sent_by(staff, edit db, edit tx, id)
+  leads.release_from_all(edit db, edit tx, [id])
+  remove_invitees(staff, edit db, edit tx, invited_by(db, tx, id))
 }
