@@ -3,12 +3,13 @@
 import test_tabs { BrowserTab, css, role }
 import server/scenarios { TestClient, wait }
 import ./changes {
-  announce_for, move_now, moved_to, open_checklist, reword, send_move, team, waiting,
+  announce_for, calling_off, move_now, moved_to, open_checklist, reword, send_move, team, waiting,
 }
 import ./history
 import ./languages { language_of, rename }
 import ./main { play }
-import ./setup { Team, language_named }
+import ./readiness { fall_back }
+import ./setup { Team, board_of, language_named }
 
 with scenarios, test_tabs
 
@@ -166,5 +167,65 @@ test "saving a launch date doesn't count as being told of a rename" {
     tab.type("Launch date (optional)", "2027-08-15")
     expect press(tab, ["Save"]).is_empty() and tab.is_visible("Saved.")
     expect press(tab, ["Checklist", "OTP check is ready"]) == [renamed_telugu]
+  })
+}
+
+// ## One refusal gives every reason
+
+test "a lead is told of a rename and of new wording at once" {
+  set_time_limit(2m)
+  play(() => {
+    Team { priya, kiran, meena } = team()
+    (tab, box) = (open_checklist(meena, "Tamil"), "UPI payment is ready")
+    reword(kiran, "UPI payment")
+    rename(priya, language_named(priya, "Tamil"), "Tamizh")
+    wait(15s)
+    expect press(tab, [box]) == [
+      "Tamil has been renamed since you saw it, and is now called Tamizh. The wording of “UPI payment” has changed since you saw it. Nothing was saved.",
+    ]
+    expect ready_count(kiran, "Tamizh") == 15
+    expect press(tab, [box]).is_empty() and ready_count(kiran, "Tamizh") == 16
+  })
+}
+
+test "a lead is told of a rename and of a new fallback at once" {
+  set_time_limit(2m)
+  play(() => {
+    Team { priya, meena, .. } = team()
+    [tamil, hindi, bengali] = ["Tamil", "Hindi", "Bengali"].map(it => language_named(priya, it))
+      else panic("there are three")
+    tab = meena.open_tab("/languages/{tamil}?tab=fallback")
+    fall_back(priya, tamil, hindi)
+    rename(priya, tamil, "Telugu")
+    wait(15s)
+    expect press(tab, ["Use Bengali"]) == [
+      "Tamil has been renamed since you saw it, and is now called Telugu. The fallback has changed since you saw it, and is now Hindi. Nothing was saved.",
+    ]
+    expect language_of(priya, tamil).fallback == hindi
+    expect press(tab, ["Use Bengali"]).is_empty() and language_of(priya, tamil).fallback == bengali
+  })
+}
+
+test "a lead is told of new wording that was called off and announced again" {
+  set_time_limit(2m)
+  refund_is_first = each(false, true)
+  play(() => {
+    Team { kiran, meena, .. } = team()
+    announce_for(kiran, "Cart", note: "Adds a coupon box")
+    (tab, tamil) = (open_checklist(meena, "Tamil"), language_named(kiran, "Tamil"))
+    kiran.send(calling_off(board_of(kiran), "Cart"))
+    wait(each(0s, 15s))
+    announce_for(kiran, "Cart", note: "Shows the delivery fee")
+    wait(15s)
+    if refund_is_first { expect press(tab, ["Refund status is ready"]).is_empty() }
+
+    box = "New wording of Cart is ready: Shows the delivery fee"
+    expect press(tab, [box]) == [
+      "That change to “Cart” has since been shipped or called off. The new wording for “Cart” is now “Shows the delivery fee”. Nothing was saved.",
+    ]
+    expect language_of(kiran, tamil).prepared.is_empty()
+    expect press(tab, [box]).is_empty() and language_of(kiran, tamil).prepared.size == 1
+    if not refund_is_first { expect press(tab, ["Refund status is ready"]).is_empty() }
+    expect ready_count(kiran, "Tamil") == 16
   })
 }
