@@ -34,7 +34,7 @@ pub fn press(tab: BrowserTab, controls: [Str]) -> List<Text> {
 pub fn press_offline(tab: BrowserTab, controls: [Str]) {
   tab.set_network(:offline)
   for control in controls { tab.click(control) }
-  wait(40s)
+  wait(35s * controls.size)
   expect tab.screen().contains("The server can't be reached")
   tab.set_network(:ok)
   wait(15s)
