@@ -56,12 +56,15 @@ Each of these is refused whole, with its reason.
 A page follows other people's changes, but they may not have been noticed. So those below need a *warning*, which is a refusal that says what has changed.
 
 - No mark, fallback, move, shipping, calling off or deletion of a screen that needs a warning is saved before that warning has been shown. Every try that it concerns is refused until then, including those made while the refusal is on its way. A try that never reached the server counts for nothing.
+- One refusal gives every reason that applies to that try, and the next try is then accepted.
 - Nobody is stopped for their own work on that page, or twice for the same thing once they've been told.
 
 | Since their page opened, someone else has | Their next |
 |-|-|
 | Renamed the language | Mark or fallback in it |
 | Shipped new wording for a screen | Mark of that screen |
+| Put other new wording in place of a screen's, as by calling it off and announcing again | Mark of that screen's new wording |
+| Changed the fallback, even if it's been changed back | Fallback |
 | Moved a change, even if it's been moved back | Move of it |
 
 ### The board hangs together
@@ -82,7 +85,7 @@ A page follows other people's changes, but they may not have been noticed. So th
 - A language's card and page count its screens at risk and out of date, leaving off a zero.
 - The checklist and the ranking label a screen that's out of date, with the note of its latest shipped change.
 - The Changes page lists the waiting changes in the order that they were announced. A forecast gives each language's complete journeys and switches, now and afterwards, and names each journey that would stop being complete. A figure that would change is bold and boxed.
-- A language's tabs count as one page, so a warning that's owed on one is owed on them all. Opening a page afresh owes none.
+- A language's tabs count as one page, so a warning that's owed on one is owed on them all. Opening a page afresh owes none, and nor does the first new wording that a page shows for a screen. A language that's chosen as a fallback goes by the name on its button.
 - A manager's next Ship or Call off is stopped once if its marks or its screen have changed.
 - A change that's picked for a forecast stays picked when it's moved.
 - Marking a screen not ready doesn't take away its out-of-date label. A screen that's out of date doesn't count as ready in who may rename a language.

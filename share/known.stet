@@ -7,24 +7,45 @@ import ./board {
 }
 import ./news { News }
 
+// For something that can be changed back. `is_untold` says that the page has shown another value.
+pub data Sighting<T> { value: T, is_untold: Bool = false }
+
 pub type Known {
   languages: Map<LanguageId, NamedLanguage>,
   versions: Map<ScreenId, Int>,
+  new_wording: Map<ScreenId, ChangeId> = Map(),
+  fallbacks: Map<LanguageId, Sighting<LanguageId?>> = Map(),
   moves: Map<ChangeId, Int>,
 }
 
 pub fn Known.of(board: Board) -> Known {
-  Known {
+  var known = Known {
     languages: Map.of(board.languages, it => (it.id, it.named())),
     versions: Map.of(board.wordings, it => (it.screen_id, it.version)),
     moves: Map.of(board.waiting, it => (it.id, it.moves)),
   }
+
+  known.follow(board)
+  known
+}
+
+// Takes in each board that the page shows. Only what's new to the page counts as known.
+pub fn Known.follow(edit self, board: Board) {
+  for language in board.languages {
+    edit seen = @fallbacks.get_or_insert(language.id, Sighting { value: language.fallback })
+    if seen.value != language.fallback { seen.is_untold = true }
+  }
+
+  for change in board.waiting { _ = @new_wording.get_or_insert(change.screen_id, change.id) }
 }
 
 pub fn Known.learn(edit self, news: News) {
   match news {
     :renamed(now) => @languages[now.id] = now
     :reworded(now) => @versions[now.screen_id] = now.version
+    :new_wording(screen_id, some(change_id)) => @new_wording[screen_id] = change_id
+    :new_wording(screen_id, none) => _ = @new_wording.swap_remove(screen_id)
+    :fallback(language_id, now) => @fallbacks[language_id] = Sighting { value: now }
     :moved(now) => @moves[now.id] = now.moves
   }
 }
@@ -37,6 +58,15 @@ pub fn Known.language(self, shown: Language) -> NamedLanguage {
 
 pub fn Known.screen_version(self, screen_id: ScreenId) -> ScreenVersion {
   ScreenVersion { screen_id, version: @versions.get(screen_id) else 0 }
+}
+
+// Whether this has taken the place of the new wording that they know of for its screen.
+pub fn Known.is_untold(self, shown: Change) -> Bool {
+  @new_wording.get(shown.screen_id) is some(id) and id != shown.id
+}
+
+pub fn Known.fallback(self, shown: Language) -> Sighting<LanguageId?> {
+  @fallbacks.get(shown.id) else Sighting { value: shown.fallback }
 }
 
 pub fn Known.placed(self, shown: Change) -> PlacedChange {

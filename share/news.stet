@@ -2,14 +2,19 @@
 // the page knows just what they've been told, whatever else has happened by the time it arrives.
 import calls { CallError }
 import json { Json }
-import ./board { NamedLanguage, PlacedChange, ScreenVersion }
+import ./board { ChangeId, LanguageId, NamedLanguage, PlacedChange, ScreenId, ScreenVersion }
 
-pub type News = renamed(NamedLanguage) | reworded(ScreenVersion) | moved(PlacedChange)
+pub type News =
+  | renamed(NamedLanguage)
+  | reworded(ScreenVersion)
+  | new_wording(screen_id: ScreenId, change_id: ChangeId?)
+  | fallback(language_id: LanguageId, fallback: LanguageId?)
+  | moved(PlacedChange)
 
 pub News is Json
 
-pub fn refusal(message: Str, news: List<News>) -> CallError {
-  calls.invalid(message).with_code(json.encode(news))
+pub fn attach(refusal: CallError, news: List<News>) -> CallError {
+  refusal.with_code(json.encode(news))
 }
 
 // This is empty for any other error, such as an outage.

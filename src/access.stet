@@ -2,10 +2,9 @@
 // ask here before they change it, and the page is sent the same answers.
 import calls
 import server/backend { Tx }
-import ../share/board { ChangeId, JourneyId, LanguageId, PlacedChange, ScreenId }
-import ../share/news
+import ../share/board { JourneyId, LanguageId, ScreenId }
 import ./roles { Role }
-import ./state { Change, Journey, Language, Screen, State }
+import ./state { Journey, Language, Screen, State }
 
 // Whether someone of this rank may change the plan, which is the screens, their wording, the
 // journeys, the languages and who leads them.
@@ -79,23 +78,4 @@ pub fn journey(db: State, id: JourneyId) -> Journey {
 
 pub fn language(db: State, id: LanguageId) -> Language {
   db.languages.get(id) else fail calls.not_found("That language has been deleted.")
-}
-
-pub fn check_waiting(db: State, screen_id: ScreenId, change_id: ChangeId) {
-  name = screen(db, screen_id).name
-  if db.waiting.get(screen_id)?.id == change_id { return }
-  for row in db.waiting.all() {
-    if row.value().id == change_id { fail moved_to(db, row.key(), row.value()) }
-  }
-
-  fail calls.invalid(
-    "That change to “{name}” has since been shipped or called off. Nothing was saved."
-  )
-}
-
-pub fn moved_to(db: State, screen_id: ScreenId, change: Change) -> calls.CallError {
-  news.refusal(
-    "That change has been moved since you saw it, and is now for “{screen(db, screen_id).name}”. Nothing was saved.",
-    [:moved(PlacedChange { id: change.id, screen_id, moves: change.moves })],
-  )
 }

@@ -6,6 +6,7 @@ import ../share/shipping { Marks }
 import ./access
 import ./history
 import ./names
+import ./reasons
 import ./roles { Role }
 import ./shipment
 import ./state { Event, State }
@@ -202,9 +203,12 @@ fn still_placed(db: State, seen: PlacedChange) -> state.Change {
   // The usual words would be taken to mean the screen that it's being moved to.
   _ = db.screens.get(seen.screen_id)
     else fail calls.not_found("The screen that you saw that change on has been deleted.")
-  access.check_waiting(db, seen.screen_id, seen.id)
+  reasons.check_none(reasons.departure(db, seen.screen_id, seen.id))
   change = db.waiting.get(seen.screen_id) else panic("it's waiting")
-  if change.moves != seen.moves { fail access.moved_to(db, seen.screen_id, change) }
+  if change.moves != seen.moves {
+    reasons.check_none([reasons.moved(db, PlacedChange { ..seen, moves: change.moves })])
+  }
+
   change
 }
 
@@ -220,7 +224,7 @@ spec fn is_as_seen(db: State, seen: Marks) -> Bool {
 fn check_as_seen(db: State, seen: Marks) {
   claim if succeeds { db.screens.has(seen.screen_id) and is_as_seen(db, seen) }
 
-  access.check_waiting(db, seen.screen_id, seen.change_id)
+  reasons.check_none(reasons.departure(db, seen.screen_id, seen.change_id))
   language_ids = db.languages.all().keys()
   ready_in = language_ids.filter(id => db.ready.has((id, seen.screen_id)))
   prepared_in = language_ids.filter(id => db.prepared.has((id, seen.screen_id)))

@@ -300,6 +300,10 @@ test "a deleted screen, a deleted language and a cleared board leave no change o
 
 // ## Calling off
 
+fn replaced(screen: Str) -> Text {
+  "The new wording for “{screen}” has changed since you saw it, and is now “Reworded”."
+}
+
 test "calling off discards a change's marks, and one that's announced again is another"
     with test_tabs {
   set_time_limit(2m)
@@ -323,15 +327,14 @@ test "calling off discards a change's marks, and one that's announced again is a
     expect warnings(kiran)[2] == "1 at risk"
     prepare(meena, "Tamil", "Cart")
     second = board_of(kiran)
-    for (person, request) in [
-      (copy meena, preparing(first, "Tamil", "Cart", true)),
-      (copy meena, preparing(first, "Tamil", "Cart", false)),
-      (copy kiran, calling_off(first, "Cart")),
-      (copy kiran, shipping_of(first, ["Cart"])),
-    ] {
-      expect person.send(request) fails e
-        and e.message
-          == "That change to “Cart” has since been shipped or called off. Nothing was saved."
+    gone = "That change to “Cart” has since been shipped or called off."
+    for is_ready in [true, false] {
+      expect meena.send(preparing(first, "Tamil", "Cart", is_ready)) fails e
+        and e.message == "{gone} {replaced("Cart")} Nothing was saved."
+    }
+
+    for request in [calling_off(first, "Cart"), shipping_of(first, ["Cart"])] {
+      expect kiran.send(request) fails e and e.message == "{gone} Nothing was saved."
     }
 
     expect board_of(kiran) == second
@@ -854,14 +857,16 @@ test "a change isn't marked, shipped or called off from the screen that it has l
     announce_for(kiran, "Search")
     page = board_of(kiran)
     move_now(priya, "Search", "Search results")
-    if each(false, true) { announce_for(priya, "Search") }
+    var for_lead = moved_to("Search results")
+    if each(false, true) {
+      announce_for(priya, "Search")
+      for_lead = for_lead.replace("Nothing", "{replaced("Search")} Nothing")
+    }
+
     now = board_of(kiran)
-    for (person, request) in [
-      (copy meena, preparing(page, "Tamil", "Search", true)),
-      (copy kiran, calling_off(page, "Search")),
-      (copy kiran, shipping_of(page, ["Search"])),
-    ] {
-      expect person.send(request) fails e and e.message == moved_to("Search results")
+    expect meena.send(preparing(page, "Tamil", "Search", true)) fails e and e.message == for_lead
+    for request in [calling_off(page, "Search"), shipping_of(page, ["Search"])] {
+      expect kiran.send(request) fails e and e.message == moved_to("Search results")
     }
 
     expect board_of(kiran) == now

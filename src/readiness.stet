@@ -6,6 +6,7 @@ import ../share/board { ChangeId, LanguageId, NamedLanguage, ScreenId, ScreenVer
 import ../share/news { News }
 import ./access
 import ./history
+import ./reasons { Reason }
 import ./state { Happening, State }
 
 // This takes the new value and doesn't toggle, so two leads who tick the same box agree.
@@ -34,8 +35,7 @@ export mutation set_ready(
   }
 
   access.check_may_lead(db, tx, language.id)
-  check_still_named(db, language)
-  check_same_wording(db, screens)
+  reasons.check_none(renaming(db, language) + rewording(db, screens))
   var changed = List<Text>()
   for seen in screens {
     // `changed` has the names of just those screens whose readiness has changed so far.
@@ -74,7 +74,8 @@ export mutation set_ready(
   history.record(edit db, edit tx, language.id, what)
 }
 
-// Marks a screen's waiting wording. `change_id` is the change that the lead saw.
+// Marks a screen's waiting wording. `change_id` is the change that the lead saw, and `is_untold`
+// says that it has taken another's place on their page, which they haven't been told.
 export mutation set_prepared(
   edit db: State,
   edit tx: Tx,
@@ -82,12 +83,14 @@ export mutation set_prepared(
   screen_id: ScreenId,
   change_id: ChangeId,
   is_ready: Bool,
+  is_untold: Bool = false,
 ) {
   claim succeeds
     == ((old db).leads.has((language.id, (old tx).user_id))
       and is_still_named(old db, language)
       and (old db).screens.has(screen_id)
-      and (old db).waiting.row(screen_id)?.id == change_id)
+      and (old db).waiting.row(screen_id)?.id == change_id
+      and not is_untold)
   claim if succeeds { db.prepared.has((language.id, screen_id)) == is_ready }
 
   // No other mark changes, and nor does anything that shoppers see.
@@ -95,9 +98,8 @@ export mutation set_prepared(
   claim identical(db, State { ..old db, prepared: db.prepared, history: db.history })
 
   access.check_may_lead(db, tx, language.id)
-  check_still_named(db, language)
+  reasons.check_none(renaming(db, language) + replacement(db, screen_id, change_id, is_untold))
   screen = access.screen(db, screen_id)
-  access.check_waiting(db, screen_id, change_id)
   key = (language.id, screen_id)
   if db.prepared.has(key) == is_ready { return }
 
@@ -110,13 +112,15 @@ export mutation set_prepared(
   }
 }
 
-// A fallback of none is English. `seen` is the one that the lead meant to replace.
+// A fallback of none is English. `seen` is the one that the lead meant to replace, and
+// `is_untold` says that their page has shown another since, which they haven't been told.
 export mutation set_fallback(
   edit db: State,
   edit tx: Tx,
   language: NamedLanguage,
   seen: Seen<LanguageId?>,
   fallback: NamedLanguage?,
+  is_untold: Bool = false,
 ) {
   claim if succeeds { db.fallbacks.row(language.id) == fallback?.id }
   claim every id: LanguageId {
@@ -124,16 +128,21 @@ export mutation set_fallback(
   }
 
   // Nobody replaces a fallback that they haven't seen.
-  claim if succeeds { seen.value == (old db).fallbacks.row(language.id) }
+  claim if succeeds {
+    seen.value == (old db).fallbacks.row(language.id) and not is_untold
+  }
 
   // Nor is one chosen for a language, or from a language, that's been renamed since they saw it.
   claim if succeeds { is_still_named(old db, language) }
   claim if succeeds and fallback is some(other) { is_still_named(old db, other) }
 
   access.check_may_lead(db, tx, language.id)
-  check_still_named(db, language)
-  if fallback is some(other) { check_still_named(db, other) }
-  seen.check_unchanged(db.fallbacks.get(language.id))
+  chosen_renaming = if fallback is some(other) { renaming(db, other) } else { [] }
+  reasons.check_none(
+    renaming(db, language)
+      + chosen_renaming
+      + other_fallback(db, language.id, seen.value, is_untold)
+  )
   if fallback?.id == language.id { fail calls.invalid("A language can't fall back on itself.") }
   if fallback?.id == db.fallbacks.get(language.id) { return }
 
@@ -154,24 +163,60 @@ spec fn is_still_named(db: State, seen: NamedLanguage) -> Bool {
     and saved.renames == seen.renames
 }
 
-fn check_still_named(db: State, seen: NamedLanguage) {
-  saved = access.language(db, seen.id)
-  if saved.name == seen.name and saved.renames == seen.renames { return }
-  fail news.refusal(
-    "{seen.name} has been renamed since you saw it, and is now called {saved.name}. Nothing was saved.",
-    [:renamed(NamedLanguage { id: seen.id, name: saved.name, renames: saved.renames })],
-  )
+fn renaming(db: State, seen: NamedLanguage) -> List<Reason> {
+  claim result.is_empty() == is_still_named(db, seen)
+
+  saved = db.languages.get(seen.id) else return [reasons.deleted("language")]
+  now = NamedLanguage { id: seen.id, name: saved.name, renames: saved.renames }
+  if now == seen { return [] }
+  sentence = "{seen.name} has been renamed since you saw it, and is now called {saved.name}."
+  [Reason { sentence, told: [:renamed(now)] }]
 }
 
-// This names them all, since the lead's next try will go by what their page shows now.
-fn check_same_wording(db: State, seen: [ScreenVersion]) {
-  claim succeeds == every it in seen { db.version_of(it.screen_id) == it.version }
+fn rewording(db: State, seen: [ScreenVersion]) -> List<Reason> {
+  claim result.is_empty() == every it in seen {
+    db.screens.has(it.screen_id) and db.version_of(it.screen_id) == it.version
+  }
 
-  reworded = seen.filter(it => db.version_of(it.screen_id) != it.version)
-  if reworded.is_empty() { return }
-  names = reworded.map(it => "“{access.screen(db, it.screen_id).name}”").join(" and ")
-  fail news.refusal(
-    "The wording of {names} has changed since you saw it. Nothing was saved.",
-    reworded.map(it => News.reworded(ScreenVersion { ..it, version: db.version_of(it.screen_id) })),
-  )
+  var found = List<Reason>()
+  reworded = seen
+    .filter(it => db.screens.has(it.screen_id) and db.version_of(it.screen_id) != it.version)
+    .map(it => ScreenVersion { ..it, version: db.version_of(it.screen_id) })
+  if not reworded.is_empty() {
+    names = reworded.map(it => reasons.quoted(db, it.screen_id)).join(" and ")
+    found.push(Reason {
+      sentence: "The wording of {names} has changed since you saw it.",
+      told: reworded.map(it => News.reworded(it)),
+    })
+  }
+
+  if seen.any(it => not db.screens.has(it.screen_id)) { found.push(reasons.deleted("screen")) }
+  found
+}
+
+fn replacement(db: State, screen_id: ScreenId, seen: ChangeId, is_untold: Bool) -> List<Reason> {
+  claim result.is_empty()
+    == (db.screens.has(screen_id) and db.waiting.row(screen_id)?.id == seen and not is_untold)
+
+  departure = reasons.departure(db, screen_id, seen)
+  if departure.is_empty() and not is_untold { return [] }
+  now = db.waiting.get(screen_id) else return departure.map(it => Reason {
+    ..it,
+    told: it.told + [:new_wording(screen_id, none)],
+  })
+
+  sentence = "The new wording for {reasons.quoted(db, screen_id)} has changed since you saw it, and is now “{now.note}”."
+  departure + [Reason { sentence, told: [:new_wording(screen_id, now.id)] }]
+}
+
+fn other_fallback(db: State, id: LanguageId, seen: LanguageId?, is_untold: Bool) -> List<Reason> {
+  claim if succeeds {
+    result.is_empty() == (db.fallbacks.row(id) == seen and not is_untold)
+  }
+
+  now = db.fallbacks.get(id)
+  if now == seen and not is_untold { return [] }
+  name: Text = if now is some(other) { access.language(db, other).name } else { "English" }
+  sentence = "The fallback has changed since you saw it, and is now {name}."
+  [Reason { sentence, told: [:fallback(id, now)] }]
 }

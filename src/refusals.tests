@@ -1,5 +1,6 @@
 // The warnings that someone is owed when their page has followed another person's work. The
 // figures were worked out by hand from src/sample.stet.
+import calls { Seen }
 import test_tabs { BrowserTab, css, role }
 import server/scenarios { TestClient, wait }
 import ./changes {
@@ -8,7 +9,8 @@ import ./changes {
 import ./history
 import ./languages { language_of, rename }
 import ./main { play }
-import ./readiness { fall_back }
+import ./readiness { fall_back, marking }
+import ./screens { add_screen, screen_named }
 import ./setup { Team, board_of, language_named }
 
 with scenarios, test_tabs
@@ -221,11 +223,51 @@ test "a lead is told of new wording that was called off and announced again" {
 
     box = "New wording of Cart is ready: Shows the delivery fee"
     expect press(tab, [box]) == [
-      "That change to “Cart” has since been shipped or called off. The new wording for “Cart” is now “Shows the delivery fee”. Nothing was saved.",
+      "The new wording for “Cart” has changed since you saw it, and is now “Shows the delivery fee”. Nothing was saved.",
     ]
     expect language_of(kiran, tamil).prepared.is_empty()
     expect press(tab, [box]).is_empty() and language_of(kiran, tamil).prepared.size == 1
     if not refund_is_first { expect press(tab, ["Refund status is ready"]).is_empty() }
     expect ready_count(kiran, "Tamil") == 16
+  })
+}
+
+test "a deleted screen is one more reason, and hides no other" {
+  play(() => {
+    Team { priya, kiran, meena } = team()
+    ids = [add_screen(kiran, "Wallet"), screen_named(kiran, "Cart").id]
+    (page, tamil) = (board_of(meena), language_named(kiran, "Tamil"))
+    kiran.send(Server.screens.delete(Seen.of(screen_named(kiran, "Wallet"))))
+    reword(kiran, "Cart")
+    rename(priya, tamil, "Telugu")
+    expect meena.send(marking(page, tamil, ids, true)) fails e
+      and e.message == renamed_telugu.replace(
+        "Nothing",
+        "The wording of “Cart” has changed since you saw it. That screen has been deleted. Nothing",
+      )
+  })
+}
+
+test "a screen's first new wording needs no warning, though it came while the page was open" {
+  play(() => {
+    Team { kiran, meena, .. } = team()
+    tab = open_checklist(meena, "Tamil")
+    announce_for(kiran, "Cart")
+    wait(15s)
+    expect press(tab, ["New wording of Cart is ready: Reworded"]).is_empty()
+    expect language_of(kiran, language_named(kiran, "Tamil")).prepared.size == 1
+  })
+}
+
+test "a lead who chooses three fallbacks before the first is saved isn't stopped" {
+  set_time_limit(2m)
+  play(() => {
+    meena = team().meena
+    tamil = language_named(meena, "Tamil")
+    tab = meena.open_tab("/languages/{tamil}?tab=fallback")
+    tab.set_network(:late_reply(2s))
+    expect press(tab, ["Use Hindi", "Use Odia", "Use Bengali"]).is_empty()
+    expect meena.send(Server.history.page(tamil, "")).entries[..3].map(it => it.what)
+      == [:chose_fallback("Bengali"), :chose_fallback("Odia"), :chose_fallback("Hindi")]
   })
 }

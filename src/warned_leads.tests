@@ -57,7 +57,8 @@ fn Model.words_for(self, topic: Topic) -> Text {
   match topic {
     :rename => "is now called {@name}."
     :reword(spot) => "The wording of “{spot.name}” has changed"
-    :replace(spot) => "The new wording for “{spot.name}” is now “{@note(spot)}”."
+    :replace(spot) =>
+      "The new wording for “{spot.name}” has changed since you saw it, and is now “{@note(spot)}”."
     :fall_back => "The fallback has changed since you saw it, and is now {@fallback}."
   }
 }

@@ -102,7 +102,13 @@ view PreparedBox(language: Language, screen: Screen, change: Change, seen: last_
     overlap if running
 
     await seen.send(known => {
-      await Server.readiness.set_prepared(known.language(language), screen.id, change.id, is_ready)
+      await Server.readiness.set_prepared(
+        known.language(language),
+        screen.id,
+        change.id,
+        is_ready,
+        known.is_untold(change),
+      )
     })
   }
 

@@ -1,13 +1,12 @@
 // Compares the fallbacks that a language could have, and lets its leads choose one.
-import calls
+import calls { Seen }
 import extra/data_table
-import ../../share/board { Board, Language }
+import ../../share/board { Board, Language, LanguageId }
 import ../../share/fallbacks
 import ../../src/readiness
 import ./last_seen { last_seen }
 
 pub view FallbackTab(board: Board, language: Language, seen: last_seen, may_lead: Bool) {
-  live decision = calls.deciding_on(language.fallback)
   live rows = fallbacks.compare(board, language)
   live columns = [
     data_table.column("name", "Fallback"),
@@ -17,6 +16,17 @@ pub view FallbackTab(board: Board, language: Language, seen: last_seen, may_lead
     data_table.actions_column("Choice", width: 160),
   ]
   live table = data_table.table(@rows, row => row.name, @columns, is_paged: false)
+
+  fn choose(fallback: LanguageId?) {
+    chosen = if fallback is some(id) { board.language(id)?.named() } else { none }
+    await seen.save(known => {
+      (named, was) = (known.language(language), known.fallback(language))
+
+      // allow(unchecked-edit): This is the fallback that they know of, and not a refreshed one.
+      await Server.readiness.set_fallback(named, Seen.of(was.value), chosen, was.is_untold)
+      :fallback(language.id, fallback)
+    })
+  }
 
   <div class="stack">
     <p class="muted">
@@ -31,21 +41,7 @@ pub view FallbackTab(board: Board, language: Language, seen: last_seen, may_lead
         } else if fallback == language.fallback {
           <span class="badge success">"Current fallback"</span>
         } else if may_lead {
-          <button
-            class="small"
-            on.click={
-              chosen = if fallback is some(id) { board.language(id)?.named() } else { none }
-              await seen.send(
-                known => await Server.readiness.set_fallback(
-                  known.language(language),
-                  @decision.seen,
-                  chosen,
-                )
-              )
-            }
-          >
-            "Use {row.name}"
-          </button>
+          <button class="small" on.click={await choose(fallback)}>"Use {row.name}"</button>
         }
       }
     </data_table.Table>

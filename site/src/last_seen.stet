@@ -14,6 +14,12 @@ pub helper last_seen(board: Board) {
   var saves_begun = 0
   var saves_ended: List<News?> = []
 
+  task follow {
+    restart on board
+
+    @known.follow(board)
+  }
+
   // A request goes by what they knew when they pressed, since a warning that's still on its way
   // hasn't been shown. But it waits for their earlier saves, so that those don't stop it.
   pub fn send(request: fn(Known) fails CallError) { await send_after(@saves_begun, request) }
