@@ -4,14 +4,15 @@ import calls { Seen }
 import test_tabs { BrowserTab, css, role }
 import server/scenarios { TestClient, wait }
 import ./changes {
-  announce_for, calling_off, move_now, moved_to, open_checklist, reword, send_move, team, waiting,
+  announce_for, calling_off, forecast_rows, move_now, moved_to, open_checklist, open_forecast,
+  prepare, reword, send_move, team, waiting,
 }
 import ./history
 import ./languages { language_of, rename }
 import ./main { play }
 import ./readiness { fall_back, marking }
 import ./screens { add_screen, screen_named }
-import ./setup { Team, board_of, language_named }
+import ./setup { Team, board_of, language_named, open_language }
 
 with scenarios, test_tabs
 
@@ -269,5 +270,75 @@ test "a lead who chooses three fallbacks before the first is saved isn't stopped
     expect press(tab, ["Use Hindi", "Use Odia", "Use Bengali"]).is_empty()
     expect meena.send(Server.history.page(tamil, "")).entries[..3].map(it => it.what)
       == [:chose_fallback("Bengali"), :chose_fallback("Odia"), :chose_fallback("Hindi")]
+  })
+}
+
+// ## Ship and Call off
+
+const shipping_one: [Str] = ["Ship 1 change", "Ship"]
+const calling_off_cart: [Str] = ["Call off the change to Cart", "Call it off"]
+
+const cart_marks_changed =
+  "The marks for “Cart” have changed since you saw them. Nothing was saved."
+
+fn two_changes() -> Team {
+  people = team()
+  for screen in ["Cart", "Home"] { announce_for(people.kiran, screen) }
+  people
+}
+
+// The page follows what has happened, and is then left for this long.
+fn call_off_home_after(tab: BrowserTab, pause: Duration) {
+  wait(15s)
+  tab.hide()
+  wait(pause)
+  tab.show()
+  wait(2s)
+  expect press(tab, ["Call off the change to Home", "Call it off"]).is_empty()
+}
+
+test "a manager is told of a move before they ship, however long ago it was" {
+  set_time_limit(2m)
+  pause = each(11m, 24h)
+  play(() => {
+    Team { priya, kiran, .. } = two_changes()
+    (tab, product) = (open_forecast(kiran, ["Cart"]), screen_named(kiran, "Product page").id)
+    five: List<Text> = ["Hindi", "Marathi", "Tamil", "Bengali", "Konkani"]
+    move_now(priya, "Cart", "Product page")
+    call_off_home_after(tab, pause)
+    expect press(tab, shipping_one) == [moved_to("Product page")]
+    expect board_of(kiran).languages.filter(it => it.ready.has(product)).map(it => it.name) == five
+    expect press(tab, shipping_one).is_empty()
+    expect board_of(kiran).languages.filter(it => it.out_of_date.has(product)).map(it => it.name)
+      == five
+  })
+}
+
+test "a manager is told that a mark has gone before they ship, however long ago it went" {
+  set_time_limit(2m)
+  play(() => {
+    Team { kiran, meena, .. } = two_changes()
+    prepare(meena, "Tamil", "Cart")
+    tab = open_forecast(kiran, ["Cart"])
+    expect forecast_rows(tab)[2].starts_with("Tamil | 4 → 4 |")
+    prepare(meena, "Tamil", "Cart", is_ready: false)
+    call_off_home_after(tab, 11m)
+    expect press(tab, shipping_one) == [cart_marks_changed]
+    expect open_language(meena, "Tamil").texts(css(".stats dd"))[0] == "4 of 8"
+    expect press(tab, shipping_one).is_empty()
+    expect open_language(meena, "Tamil").texts(css(".stats dd"))[0] == "2 of 8"
+  })
+}
+
+test "a manager is told of a new mark before they call its change off, however long ago it came" {
+  set_time_limit(2m)
+  play(() => {
+    Team { kiran, meena, .. } = two_changes()
+    tab = kiran.open_tab("/changes")
+    prepare(meena, "Tamil", "Cart")
+    call_off_home_after(tab, 11m)
+    expect press(tab, calling_off_cart) == [cart_marks_changed]
+    expect language_of(kiran, language_named(kiran, "Tamil")).prepared.size == 1
+    expect press(tab, calling_off_cart).is_empty() and waiting(kiran).is_empty()
   })
 }
