@@ -56,6 +56,14 @@ pub fn press_on(tab: BrowserTab, network: Network, controls: [Text]) -> List<Tex
   press(tab, controls.map(it => it[..]))
 }
 
+// A long wait is much quicker to simulate while the tab is hidden.
+pub fn leave_for(tab: BrowserTab, pause: Duration) {
+  tab.hide()
+  wait(pause)
+  tab.show()
+  wait(2s)
+}
+
 fn ready_count(person: TestClient, language: Str) -> Int {
   language_of(person, language_named(person, language)).ready.size
 }
@@ -290,10 +298,7 @@ fn two_changes() -> Team {
 // The page follows what has happened, and is then left for this long.
 fn call_off_home_after(tab: BrowserTab, pause: Duration) {
   wait(15s)
-  tab.hide()
-  wait(pause)
-  tab.show()
-  wait(2s)
+  leave_for(tab, pause)
   expect press(tab, ["Call off the change to Home", "Call it off"]).is_empty()
 }
 
