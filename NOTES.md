@@ -65,7 +65,9 @@ A page follows other people's changes, but they may not have been noticed. So th
 | Shipped new wording for a screen | Mark of that screen |
 | Put other new wording in place of a screen's, as by calling it off and announcing again | Mark of that screen's new wording |
 | Changed the fallback, even if it's been changed back | Fallback |
-| Moved a change, even if it's been moved back | Move of it |
+| Moved a change, even if it's been moved back | Move, Ship or Call off of it |
+| Changed the marks on a change's screen, for either wording, even if they've been changed back | Ship or Call off of it |
+| Shipped or called off a picked change | Ship of the others |
 
 ### The board hangs together
 - Every step of a journey is a screen on the board, so a screen can't be deleted while a journey visits it.
@@ -86,7 +88,8 @@ A page follows other people's changes, but they may not have been noticed. So th
 - The checklist and the ranking label a screen that's out of date, with the note of its latest shipped change.
 - The Changes page lists the waiting changes in the order that they were announced. A forecast gives each language's complete journeys and switches, now and afterwards, and names each journey that would stop being complete. A figure that would change is bold and boxed.
 - A language's tabs count as one page, so a warning that's owed on one is owed on them all. Opening a page afresh owes none, and nor does the first new wording that a page shows for a screen. A language that's chosen as a fallback goes by the name on its button.
-- A manager's next Ship or Call off is stopped once if its marks or its screen have changed.
+- Ship is only owed a warning for what has happened since each change was first picked. Unpicking it doesn't end that, unless the change has stopped waiting.
+- A refusal of several changes names each screen concerned, and says whether its change was moved, its marks differ, or it's no longer waiting.
 - A change that's picked for a forecast stays picked when it's moved.
 - Marking a screen not ready doesn't take away its out-of-date label. A screen that's out of date doesn't count as ready in who may rename a language.
 - If two leads tick and untick the same screen, the later one stands, and the history has both.

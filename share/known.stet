@@ -6,6 +6,7 @@ import ./board {
   ScreenVersion,
 }
 import ./news { News }
+import ./shipping { Marks }
 
 // For something that can be changed back. `is_untold` says that the page has shown another value.
 pub data Sighting<T> { value: T, is_untold: Bool = false }
@@ -15,14 +16,16 @@ pub type Known {
   versions: Map<ScreenId, Int>,
   new_wording: Map<ScreenId, ChangeId> = Map(),
   fallbacks: Map<LanguageId, Sighting<LanguageId?>> = Map(),
-  moves: Map<ChangeId, Int>,
+  changes: Map<ChangeId, KnownChange> = Map(),
+
+  // Ship goes by the forecast, so these are each as they were when they were first picked.
+  picked: Map<ChangeId, KnownChange> = Map(),
 }
 
 pub fn Known.of(board: Board) -> Known {
   var known = Known {
     languages: Map.of(board.languages, it => (it.id, it.named())),
     versions: Map.of(board.wordings, it => (it.screen_id, it.version)),
-    moves: Map.of(board.waiting, it => (it.id, it.moves)),
   }
 
   known.follow(board)
@@ -36,7 +39,16 @@ pub fn Known.follow(edit self, board: Board) {
     if seen.value != language.fallback { seen.is_untold = true }
   }
 
-  for change in board.waiting { _ = @new_wording.get_or_insert(change.screen_id, change.id) }
+  for change in board.waiting {
+    _ = @new_wording.get_or_insert(change.screen_id, change.id)
+    shown = KnownChange.of(board, change)
+    @changes.get_or_insert(change.id, shown).follow(shown.marks, change.moves)
+    if edit @picked.get(change.id) is some(it) { it.follow(shown.marks, change.moves) }
+  }
+}
+
+pub fn Known.pick(edit self, board: Board, change: Change) {
+  _ = @picked.get_or_insert(change.id, KnownChange.of(board, change))
 }
 
 pub fn Known.learn(edit self, news: News) {
@@ -46,7 +58,11 @@ pub fn Known.learn(edit self, news: News) {
     :new_wording(screen_id, some(change_id)) => @new_wording[screen_id] = change_id
     :new_wording(screen_id, none) => _ = @new_wording.swap_remove(screen_id)
     :fallback(language_id, now) => @fallbacks[language_id] = Sighting { value: now }
-    :moved(now) => @moves[now.id] = now.moves
+    :moved(now, _) | :marked(now) => {
+      if edit @changes.get(now.change_id) is some(it) { it.learn(news) }
+      if edit @picked.get(now.change_id) is some(it) { it.learn(news) }
+    }
+    :ended(change_id) => _ = @picked.swap_remove(change_id)
   }
 }
 
@@ -70,5 +86,40 @@ pub fn Known.fallback(self, shown: Language) -> Sighting<LanguageId?> {
 }
 
 pub fn Known.placed(self, shown: Change) -> PlacedChange {
-  PlacedChange { ..shown.placed(), moves: @moves.get(shown.id) else 0 }
+  @changes.get(shown.id)?.placed else shown.placed()
+}
+
+pub fn Known.marks(self, board: Board, shown: Change) -> Marks {
+  @changes.get(shown.id)?.marks else Marks.of(board, shown)
+}
+
+// These are oldest first. One that has stopped waiting is here until they've been told so.
+pub fn Known.picked_marks(self, ids: [ChangeId]) -> List<Marks> {
+  ids.sorted_by(id => Text(id)).filter_map(id => @picked.get(id)?.marks)
+}
+
+// ## A waiting change
+
+// `placed` is where they know it to be, and `marks` is what the page last showed.
+data KnownChange { placed: PlacedChange, marks: Marks }
+
+fn KnownChange.of(board: Board, change: Change) -> KnownChange {
+  KnownChange { placed: change.placed(), marks: Marks.of(board, change) }
+}
+
+fn KnownChange.follow(edit self, shown: Marks, moves: Int) {
+  @marks = Marks {
+    ..shown,
+    moved_from: if moves > @placed.moves { @placed.screen_id } else { none },
+    is_untold: @marks.is_untold or @marks.differ_from(shown),
+  }
+}
+
+fn KnownChange.learn(edit self, news: News) {
+  if news is :moved(now, moves) {
+    @placed = PlacedChange { id: now.change_id, screen_id: now.screen_id, moves }
+    @follow(now, moves)
+  } else if news is :marked(now) {
+    @marks = Marks { ..now, moved_from: @marks.moved_from }
+  }
 }

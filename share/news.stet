@@ -2,14 +2,17 @@
 // the page knows just what they've been told, whatever else has happened by the time it arrives.
 import calls { CallError }
 import json { Json }
-import ./board { ChangeId, LanguageId, NamedLanguage, PlacedChange, ScreenId, ScreenVersion }
+import ./board { ChangeId, LanguageId, NamedLanguage, ScreenId, ScreenVersion }
+import ./shipping { Marks }
 
 pub type News =
   | renamed(NamedLanguage)
   | reworded(ScreenVersion)
   | new_wording(screen_id: ScreenId, change_id: ChangeId?)
   | fallback(language_id: LanguageId, fallback: LanguageId?)
-  | moved(PlacedChange)
+  | moved(now: Marks, moves: Int)
+  | marked(Marks)
+  | ended(ChangeId)  // It's no longer waiting.
 
 pub News is Json
 

@@ -16,6 +16,16 @@ pub data Marks {
   screen_id: ScreenId,
   ready_in: List<LanguageId>,
   prepared_in: List<LanguageId>,
+
+  // These say what their page has followed, and they haven't been told.
+  moved_from: ScreenId? = none,
+  is_untold: Bool = false,  // whether the marks have changed, even if they've been changed back
+}
+
+// Two screens are ready in different languages anyway, so after a move only what's prepared counts.
+pub fn Marks.differ_from(self, other: Marks) -> Bool {
+  @prepared_in != other.prepared_in
+    or (@screen_id == other.screen_id and @ready_in != other.ready_in)
 }
 
 pub fn Marks.of(board: Board, change: Change) -> Marks {

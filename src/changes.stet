@@ -6,7 +6,7 @@ import ../share/shipping { Marks }
 import ./access
 import ./history
 import ./names
-import ./reasons
+import ./reasons { Reason }
 import ./roles { Role }
 import ./shipment
 import ./state { Event, State }
@@ -74,7 +74,8 @@ export mutation move(edit db: State, edit tx: Tx, seen: PlacedChange, screen_id:
   }
 
   access.check_may_plan(tx)
-  change = still_placed(db, seen)
+  reasons.check_none(displacement(db, seen))
+  change = db.waiting.get(seen.screen_id) else panic("it's still there")
   if screen_id == seen.screen_id {
     fail calls.invalid(
       "That change is already for “{access.screen(db, screen_id).name}”. Pick another screen.",
@@ -127,7 +128,7 @@ export mutation call_off(edit db: State, edit tx: Tx, seen: Seen<Marks>) {
   })
 
   access.check_may_plan(tx)
-  check_as_seen(db, seen.value)
+  reasons.check_none(differences(db, seen.value, is_only_one: true))
   screen_id = seen.value.screen_id
   name = access.screen(db, screen_id).name
   spec entry = Event { user_id: tx.user_id, at: tx.now, what: :called_off(name) }
@@ -178,12 +179,7 @@ export mutation ship(edit db: State, edit tx: Tx, seen: Seen<List<Marks>>) {
 
   access.check_may_plan(tx)
   if seen.value.is_empty() { fail calls.invalid("Pick a change to ship.") }
-  for done, marks in seen.value {
-    invariant every it in seen.value[..done] { db.screens.has(it.screen_id) and is_as_seen(db, it) }
-
-    check_as_seen(db, marks)
-  }
-
+  reasons.check_none(seen.value.flat_map(marks => differences(db, marks, seen.value.size == 1)))
   screen_ids = Set.of(seen.value.map(marks => marks.screen_id)).keys()
   shipment.record(edit db, edit tx, screen_ids)
   shipment.carry_out(edit db, screen_ids)
@@ -199,37 +195,50 @@ spec fn is_still_placed(db: State, seen: PlacedChange) -> Bool {
     and saved.moves == seen.moves
 }
 
-fn still_placed(db: State, seen: PlacedChange) -> state.Change {
-  // The usual words would be taken to mean the screen that it's being moved to.
-  _ = db.screens.get(seen.screen_id)
-    else fail calls.not_found("The screen that you saw that change on has been deleted.")
-  reasons.check_none(reasons.departure(db, seen.screen_id, seen.id))
-  change = db.waiting.get(seen.screen_id) else panic("it's waiting")
-  if change.moves != seen.moves {
-    reasons.check_none([reasons.moved(db, PlacedChange { ..seen, moves: change.moves })])
-  }
+fn displacement(db: State, seen: PlacedChange) -> List<Reason> {
+  claim result.is_empty() == is_still_placed(db, seen)
 
-  change
+  match reasons.find_change(db, seen.screen_id, seen.id) {
+    some(now) if now != seen => [reasons.moved(db, now)]
+    some(_) if db.screens.has(seen.screen_id) => []
+    else => [reasons.ended(db, seen.screen_id, seen.id)]
+  }
 }
 
-// Whether that very change is waiting, and each language has just the marks that were seen.
+// Whether that very change is waiting, each language has just the marks that were seen, and the
+// manager is owed no warning.
 spec fn is_as_seen(db: State, seen: Marks) -> Bool {
-  db.waiting.row(seen.screen_id)?.id == seen.change_id and every id: LanguageId {
-    seen.ready_in.has(id) == (db.languages.has(id) and db.ready.has((id, seen.screen_id)))
-      and seen.prepared_in.has(id)
-        == (db.languages.has(id) and db.prepared.has((id, seen.screen_id)))
-  }
+  db.waiting.row(seen.screen_id)?.id == seen.change_id
+    and seen.moved_from is none
+    and not seen.is_untold
+    and every id: LanguageId {
+      seen.ready_in.has(id) == (db.languages.has(id) and db.ready.has((id, seen.screen_id)))
+        and seen.prepared_in.has(id)
+          == (db.languages.has(id) and db.prepared.has((id, seen.screen_id)))
+    }
 }
 
-fn check_as_seen(db: State, seen: Marks) {
-  claim if succeeds { db.screens.has(seen.screen_id) and is_as_seen(db, seen) }
+fn differences(db: State, seen: Marks, is_only_one: Bool) -> List<Reason> {
+  claim if result.is_empty() { db.screens.has(seen.screen_id) and is_as_seen(db, seen) }
 
-  reasons.check_none(reasons.departure(db, seen.screen_id, seen.change_id))
-  language_ids = db.languages.all().keys()
-  ready_in = language_ids.filter(id => db.ready.has((id, seen.screen_id)))
-  prepared_in = language_ids.filter(id => db.prepared.has((id, seen.screen_id)))
-  if seen.ready_in == ready_in and seen.prepared_in == prepared_in { return }
-  fail calls.invalid(
-    "The marks for “{access.screen(db, seen.screen_id).name}” have changed since you saw them. Nothing was saved."
-  )
+  now = reasons.find_change(db, seen.screen_id, seen.change_id)
+    else return [reasons.ended(db, seen.screen_id, seen.change_id)]
+  screen = reasons.quoted(db, now.screen_id)
+  var found = List<Reason>()
+  if now.screen_id != seen.screen_id or seen.moved_from is not none {
+    subject: Text = match db.screens.get(seen.moved_from else seen.screen_id) {
+      some(was) if not is_only_one => "The change to “{was.name}”"
+      else => "That change"
+    }
+
+    found.push(reasons.moved(db, now, subject: subject))
+  }
+
+  marks = reasons.marks_of(db, now)
+  if seen.is_untold or seen.differ_from(marks) {
+    sentence = "The marks for {screen} have changed since you saw them."
+    found.push(Reason { sentence, told: [:marked(marks)] })
+  }
+
+  found
 }

@@ -362,7 +362,7 @@ test "a change isn't called off if its screen's marks differ from what the manag
     expect becomes_true(15s, () => not tab.texts(css(".at-risk"))[0].contains("Tamil"))
     tab.click("Call off the change to Cart")
     tab.click("Call it off")
-    expect tab.screen().contains("changed since you opened it")
+    expect tab.screen().contains("The marks for “Cart” have changed since you saw them.")
       and board_of(kiran).waiting.size == 1
   })
 }
@@ -511,7 +511,8 @@ test "nothing ships from a forecast that's behind" with test_tabs {
     // The page has followed that, but the manager may not have noticed.
     expect becomes_true(15s, () => not tab.screen().contains("Prepared in Tamil"))
     for button in ["Ship 2 changes", "Ship"] { tab.click(button) }
-    expect tab.screen().contains("changed since you opened it") and board_of(kiran) == now
+    expect tab.screen().contains("The marks for “Cart” have changed since you saw them.")
+      and board_of(kiran) == now
     wait(2s)
     for button in ["Ship 2 changes", "Ship"] { tab.click(button) }
     expect board_of(kiran).waiting.is_empty()
@@ -533,7 +534,8 @@ test "nothing ships if a picked change is called off while the manager is being 
     now = board_of(priya)
     wait(15s)
     tab.click("Ship")
-    expect tab.screen().contains("changed since you opened it") and board_of(kiran) == now
+    expect tab.screen().contains("That change to “Cart” has since been shipped or called off.")
+      and board_of(kiran) == now
 
     // If nothing that was picked is left, the question goes.
     wait(2s)
@@ -1175,7 +1177,7 @@ test "a forecast follows someone else's move, and the next Ship is stopped once"
     move_now(priya, "Payment options", "UPI payment")
     expect becomes_true(15s, () => forecast_rows(tab)[0].starts_with("Hindi | 8 → 6 |"))
     for button in ["Ship 1 change", "Ship"] { tab.click(button) }
-    expect tab.screen().contains("changed since you opened it") and waiting(kiran).size == 1
+    expect tab.screen().contains(moved_to("UPI payment")) and waiting(kiran).size == 1
     wait(2s)
     for button in ["Ship 1 change", "Ship"] { tab.click(button) }
     expect waiting(kiran).is_empty()

@@ -198,7 +198,13 @@ fn replacement(db: State, screen_id: ScreenId, seen: ChangeId, is_untold: Bool) 
   claim result.is_empty()
     == (db.screens.has(screen_id) and db.waiting.row(screen_id)?.id == seen and not is_untold)
 
-  departure = reasons.departure(db, screen_id, seen)
+  departure: List<Reason> = match reasons.find_change(db, screen_id, seen) {
+    some(it) if it.screen_id != screen_id => [reasons.moved(db, it)]
+    _ if not db.screens.has(screen_id) => [reasons.deleted("screen")]
+    some(_) => []
+    none => [reasons.ended(db, screen_id, seen)]
+  }
+
   if departure.is_empty() and not is_untold { return [] }
   now = db.waiting.get(screen_id) else return departure.map(it => Reason {
     ..it,

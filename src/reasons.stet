@@ -3,6 +3,7 @@
 import calls
 import ../share/board { ChangeId, PlacedChange, ScreenId }
 import ../share/news { News }
+import ../share/shipping { Marks }
 import ./state { State }
 
 pub data Reason { sentence: Text, told: List<News> = [], is_deletion: Bool = false }
@@ -25,25 +26,43 @@ pub fn deleted(what: Str) -> Reason {
   Reason { sentence: "That {what} has been deleted.", is_deletion: true }
 }
 
-// This is empty if the change is still waiting on that screen.
-pub fn departure(db: State, screen_id: ScreenId, change_id: ChangeId) -> List<Reason> {
-  claim result.is_empty()
-    == (db.screens.has(screen_id) and db.waiting.row(screen_id)?.id == change_id)
-
-  if db.screens.has(screen_id) and db.waiting.get(screen_id)?.id == change_id { return [] }
-  if db.waiting.all().to_list().first_where(((_, it)) => it.id == change_id)
-      is some((now_for, it)) {
-    return [moved(db, PlacedChange { id: change_id, screen_id: now_for, moves: it.moves })]
+// Where this change is waiting now, if it still is. It's likely to be where it was seen.
+pub fn find_change(db: State, seen_on: ScreenId, id: ChangeId) -> PlacedChange? {
+  if db.waiting.get(seen_on) is some(it) and it.id == id {
+    return PlacedChange { id, screen_id: seen_on, moves: it.moves }
   }
 
-  screen = db.screens.get(screen_id) else return [deleted("screen")]
-  [Reason { sentence: "That change to “{screen.name}” has since been shipped or called off." }]
+  (screen_id, change) = try db.waiting.all().to_list().first_where(((_, it)) => it.id == id)
+  PlacedChange { id, screen_id, moves: change.moves }
 }
 
-pub fn moved(db: State, now: PlacedChange) -> Reason {
+pub fn marks_of(db: State, change: PlacedChange) -> Marks {
+  language_ids = db.languages.all().keys()
+  Marks {
+    change_id: change.id,
+    screen_id: change.screen_id,
+    ready_in: language_ids.filter(id => db.ready.has((id, change.screen_id))),
+    prepared_in: language_ids.filter(id => db.prepared.has((id, change.screen_id))),
+  }
+}
+
+pub fn moved(db: State, now: PlacedChange, subject: Str = "That change") -> Reason {
   Reason {
-    sentence: "That change has been moved since you saw it, and is now for {quoted(db, now.screen_id)}.",
-    told: [:moved(now)],
+    sentence: "{subject} has been moved since you saw it, and is now for {quoted(db, now.screen_id)}.",
+    told: [:moved(marks_of(db, now), now.moves)],
+  }
+}
+
+pub fn ended(db: State, seen_on: ScreenId, id: ChangeId) -> Reason {
+  told: List<News> = [:ended(id)]
+  if not db.screens.has(seen_on) {
+    sentence = "The screen that you saw that change on has been deleted."
+    return Reason { sentence, told, is_deletion: true }
+  }
+
+  Reason {
+    sentence: "That change to {quoted(db, seen_on)} has since been shipped or called off.",
+    told,
   }
 }
 

@@ -167,6 +167,19 @@ test "a lead isn't stopped by their own rename, even one that's still being save
   })
 }
 
+test "a rename that isn't saved holds up no mark" {
+  set_time_limit(2m)
+  play(() => {
+    priya = team().priya
+    tab = priya.open_tab("/languages/{language_named(priya, "Tamil")}?tab=settings")
+    tab.type("Name", "Hindi")
+    _ = press(tab, ["Save"])
+    expect tab.is_visible("Hindi is already on the board.")
+    _ = press(tab, ["Checklist", "OTP check is ready"])
+    expect ready_count(priya, "Tamil") == 16
+  })
+}
+
 test "saving a launch date doesn't count as being told of a rename" {
   set_time_limit(2m)
   play(() => {
@@ -345,5 +358,51 @@ test "a manager is told of a new mark before they call its change off, however l
     expect press(tab, calling_off_cart) == [cart_marks_changed]
     expect language_of(kiran, language_named(kiran, "Tamil")).prepared.size == 1
     expect press(tab, calling_off_cart).is_empty() and waiting(kiran).is_empty()
+  })
+}
+
+test "one refusal names each picked change, and says what became of it" {
+  set_time_limit(2m)
+  play(() => {
+    Team { priya, kiran, meena } = two_changes()
+    for screen in ["Search", "Reviews"] { announce_for(kiran, screen) }
+    tab = open_forecast(kiran, ["Reviews", "Search", "Home", "Cart"])
+    move_now(priya, "Cart", "Product page")
+    for screen in ["Product page", "Home"] { prepare(meena, "Tamil", screen) }
+    priya.send(calling_off(board_of(priya), "Search"))
+    wait(15s)
+
+    // Picking one again doesn't count as being told.
+    for _ in 0..2 { tab.click("Pick Home") }
+    expect press(tab, ["Ship 3 changes", "Ship"]) == [
+      [
+        "The change to “Cart” has been moved since you saw it, and is now for “Product page”.",
+        "The marks for “Product page” have changed since you saw them.",
+        "The marks for “Home” have changed since you saw them.",
+        "That change to “Search” has since been shipped or called off.",
+        "Nothing was saved.",
+      ].join(" "),
+    ]
+    expect press(tab, ["Call off the change to Home", "Call it off"]).is_empty()
+    expect press(tab, ["Ship 2 changes", "Ship"]).is_empty() and waiting(kiran).is_empty()
+  })
+}
+
+test "a mark that came before its change was picked is in the forecast, and doesn't stop Ship" {
+  set_time_limit(2m)
+  is_then_unticked = each(false, true)
+  play(() => {
+    Team { kiran, meena, .. } = two_changes()
+    tab = kiran.open_tab("/changes")
+    prepare(meena, "Tamil", "Cart")
+    wait(15s)
+    tab.click("Pick Cart")
+    if is_then_unticked {
+      prepare(meena, "Tamil", "Cart", is_ready: false)
+      wait(15s)
+      expect press(tab, shipping_one) == [cart_marks_changed]
+    }
+
+    expect press(tab, shipping_one).is_empty() and waiting(kiran) == ["Home: Reworded"]
   })
 }

@@ -1,14 +1,14 @@
 // The new wording that's waiting to ship, from which anyone can pick some to see a forecast.
-import calls
+import calls { Seen }
 import locale
 import widgets/dialog
 import ../../share/board { Board, Change, ChangeId, Language }
-import ../../share/shipping { Marks }
+import ../../share/shipping
 import ../../src/account
 import ../../src/changes
 import ../../src/overview
 import ./forecast_panel { ForecastPanel }
-import ./last_seen
+import ./last_seen { last_seen }
 import ./layout { Field, Shell }
 import ./move_dialog { MoveDialog }
 import ./screen_field { ScreenField }
@@ -17,9 +17,15 @@ view ChangesPage() at "/changes" in Shell {
   live me = await Server.account.me()
   live board = await Server.overview.get()
   var picked_ids: List<ChangeId> = []
-  live picked = @board.waiting.filter(change => @picked_ids.has(change.id))
   var moving: Change? = none
-  live seen = last_seen.last_seen(@board)
+  live seen = last_seen(@board)
+
+  fn pick(change: Change) {
+    // Earlier picks that have all gone left an empty forecast, so they need no warning.
+    if not @board.waiting.any(it => @picked_ids.has(it.id)) { @picked_ids.clear() }
+    @picked_ids.push(change.id)
+    @seen.pick(change)
+  }
 
   <title>"Changes"</title>
   <header>
@@ -37,20 +43,15 @@ view ChangesPage() at "/changes" in Shell {
         <ChangeCard
           board={@board}
           change={change}
+          seen={@seen}
           may_plan={@me.may_plan}
           is_picked={@picked_ids.has(change.id)}
-          on.pick={
-            if value {
-              @picked_ids.push(change.id)
-            } else {
-              @picked_ids.retain(id => id != change.id)
-            }
-          }
+          on.pick={if value { pick(change) } else { @picked_ids.retain(id => id != change.id) }}
           on.move={@moving = change}
         />
       }
     </ol>
-    <ForecastPanel board={@board} picked={@picked} may_plan={@me.may_plan}/>
+    <ForecastPanel board={@board} picked_ids={@picked_ids} seen={@seen} may_plan={@me.may_plan}/>
   }
   if @moving is some(change) {
     <MoveDialog board={@board} opened={change} seen={@seen} on.close={@moving = none}/>
@@ -77,6 +78,7 @@ view AnnounceForm(board: Board) {
 view ChangeCard(
   board: Board,
   change: Change,
+  seen: last_seen,
   may_plan: Bool,
   is_picked: Bool,
   on.pick: Bool,
@@ -108,7 +110,7 @@ view ChangeCard(
           >
             "Move"
           </button>
-          <CallOffButton board={board} change={change}/>
+          <CallOffButton board={board} change={change} seen={seen}/>
         </div>
       }
     </header>
@@ -120,8 +122,7 @@ view ChangeCard(
   </li>
 }
 
-view CallOffButton(board: Board, change: Change) {
-  live decision = calls.deciding_on(Marks.of(board, change))
+view CallOffButton(board: Board, change: Change, seen: last_seen) {
   live name = board.screen_name(change.screen_id)
 
   <button
@@ -134,7 +135,11 @@ view CallOffButton(board: Board, change: Change) {
         accept: "Call it off",
         is_destructive: true,
       ) {
-        await Server.changes.call_off(@decision.seen)
+        await seen.save(known => {
+          // allow(unchecked-edit): These are the marks that they know of, and not refreshed ones.
+          await Server.changes.call_off(Seen.of(known.marks(board, change)))
+          [:ended(change.id)]
+        })
       }
     }
   >

@@ -24,7 +24,7 @@ pub view FallbackTab(board: Board, language: Language, seen: last_seen, may_lead
 
       // allow(unchecked-edit): This is the fallback that they know of, and not a refreshed one.
       await Server.readiness.set_fallback(named, Seen.of(was.value), chosen, was.is_untold)
-      :fallback(language.id, fallback)
+      [:fallback(language.id, fallback)]
     })
   }
 

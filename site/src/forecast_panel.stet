@@ -1,13 +1,14 @@
 // What shipping the picked changes would do to each language, and a manager's button to do it.
-import calls
+import calls { Seen }
 import fields
 import extra/data_table
 import widgets/dialog
 import widgets/toasts
-import ../../share/board { Board, Change }
+import ../../share/board { Board, ChangeId }
 import ../../share/forecast { Outlook }
-import ../../share/shipping { Marks }
+import ../../share/news { News }
 import ../../src/changes
+import ./last_seen { last_seen }
 import ./wording
 
 data OutlookRow {
@@ -34,9 +35,9 @@ fn row_for(outlook: Outlook) -> OutlookRow {
   }
 }
 
-pub view ForecastPanel(board: Board, picked: List<Change>, may_plan: Bool) {
-  live decision = calls.deciding_on(picked.map(change => Marks.of(board, change)))
-  live rows = forecast.forecast(board, picked.map(it => it.screen_id)).map(it => row_for(it))
+pub view ForecastPanel(board: Board, picked_ids: List<ChangeId>, seen: last_seen, may_plan: Bool) {
+  live picked = board.waiting.filter(change => picked_ids.has(change.id))
+  live rows = forecast.forecast(board, @picked.map(it => it.screen_id)).map(it => row_for(it))
   live columns = [
     data_table.column("name", "Language", sortable: false, width: 160, cell_class: "wrap"),
     data_table.column("complete", "Complete", sortable: false, width: 120),
@@ -46,13 +47,18 @@ pub view ForecastPanel(board: Board, picked: List<Change>, may_plan: Bool) {
   live table = data_table.table(@rows, row => row.id, @columns, is_paged: false)
 
   fn ship() {
-    described = wording.changes(picked.size)
+    described = wording.changes(@picked.size)
     detail =
       "Each screen will be ready in just the languages that have prepared it. This can't be undone."
-    if await dialog.confirm("Ship {described}?", detail: detail, accept: "Ship") {
-      await Server.changes.ship(@decision.seen)
-      toasts.show("Shipped {described}.", kind: :success)
-    }
+    if not await dialog.confirm("Ship {described}?", detail: detail, accept: "Ship") { return }
+    await seen.save(known => {
+      marks = known.picked_marks(picked_ids)
+
+      // allow(unchecked-edit): These are the marks that they know of, and not refreshed ones.
+      await Server.changes.ship(Seen.of(marks))
+      toasts.show("Shipped {wording.changes(marks.size)}.", kind: :success)
+      marks.map(it => News.ended(it.change_id))
+    })
   }
 
   <section class="forecast">
@@ -60,20 +66,20 @@ pub view ForecastPanel(board: Board, picked: List<Change>, may_plan: Bool) {
       <hgroup>
         <h2>"Forecast"</h2>
         <p role="status">
-          if picked.is_empty() {
+          if @picked.is_empty() {
             "Pick one or more changes to see what shipping them would do."
           } else {
-            "Now, and after shipping {wording.changes(picked.size)}."
+            "Now, and after shipping {wording.changes(@picked.size)}."
           }
         </p>
       </hgroup>
-      if may_plan and not picked.is_empty() {
+      if may_plan and not @picked.is_empty() {
         <button class="primary" on.click={await ship()}>
-          "Ship {wording.changes(picked.size)}"
+          "Ship {wording.changes(@picked.size)}"
         </button>
       }
     </header>
-    if not picked.is_empty() {
+    if not @picked.is_empty() {
       <data_table.Table table={@table} label="Forecast" empty="There are no languages yet.">
         view cell(row, field) {
           text = @table.cell_text(row, field)

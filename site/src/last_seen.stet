@@ -2,7 +2,7 @@
 // page has followed, so the server refuses it and says what has changed. Only that refusal moves
 // what they know on. `calls.deciding_on` couldn't say why, and forgets after ten minutes.
 import calls { CallError }
-import ../../share/board { Board }
+import ../../share/board { Board, Change }
 import ../../share/known { Known }
 import ../../share/news { News }
 
@@ -10,9 +10,10 @@ import ../../share/news { News }
 pub helper last_seen(board: Board) {
   var known = Known.of(board)
 
-  // How many of the person's own saves have begun, and what each that has ended changed.
+  // What the person's own saves have changed, and how many of those have begun and ended.
+  var own_work: List<News> = []
   var saves_begun = 0
-  var saves_ended: List<News?> = []
+  var saves_ended = 0
 
   task follow {
     restart on board
@@ -20,28 +21,32 @@ pub helper last_seen(board: Board) {
     @known.follow(board)
   }
 
+  pub fn pick(change: Change) { @known.pick(board, change) }
+
   // A request goes by what they knew when they pressed, since a warning that's still on its way
   // hasn't been shown. But it waits for their earlier saves, so that those don't stop it.
   pub fn send(request: fn(Known) fails CallError) { await send_after(@saves_begun, request) }
 
   // This is for a request that changes what they know, and returns how.
-  pub fn save(request: fn(Known) -> News? fails CallError) {
-    var changed: News? = none
+  pub fn save(request: fn(Known) -> List<News> fails CallError) {
+    place = @saves_begun
     @saves_begun += 1
-    await send_after(@saves_begun - 1, seen => { changed = await request(seen) }) catch e {
-      @saves_ended.push(none)
-      fail e
-    }
 
-    @saves_ended.push(changed)
-    if changed is some(own) { @known.learn(own) }
+    // However this ends, the requests behind it go on.
+    on_exit(() => @saves_ended += 1)
+    await send_after(place, seen => {
+      for own in await request(seen) {
+        @known.learn(own)
+        @own_work.push(own)
+      }
+    })
   }
 
   fn send_after(earlier_saves: Int, request: fn(Known) fails CallError) {
     var seen = copy @known
-    already_known = @saves_ended.size
-    await until @saves_ended.size >= earlier_saves
-    for own in @saves_ended[already_known..].filter_map(it => it) { seen.learn(own) }
+    already_known = @own_work.size
+    await until @saves_ended >= earlier_saves
+    for own in @own_work[already_known..] { seen.learn(own) }
     await request(seen) catch CallError(error) {
       for told in news.told_by(error) { @known.learn(told) }
       fail error

@@ -1,7 +1,8 @@
 // A manager's form for moving a change that was announced for the wrong screen.
 import widgets/dialog
 import widgets/toasts
-import ../../share/board { Board, Change, PlacedChange, ScreenId }
+import ../../share/board { Board, Change, ScreenId }
+import ../../share/shipping { Marks }
 import ../../src/changes
 import ./last_seen { last_seen }
 import ./screen_field { ScreenField }
@@ -14,7 +15,7 @@ pub view MoveDialog(board: Board, opened: Change, seen: last_seen, on.close) {
     await seen.save(known => {
       placed = known.placed(@change)
       await Server.changes.move(placed, screen_id)
-      :moved(PlacedChange { ..placed, screen_id, moves: placed.moves + 1 })
+      [:moved(Marks.of(board, Change { ..@change, screen_id }), placed.moves + 1)]
     })
 
     toasts.show("Moved the change to “{board.screen_name(screen_id)}”.", kind: :success)

@@ -76,9 +76,9 @@ view DetailsForm(language: Language, seen: last_seen) {
     typed = @draft.name.value()
     await seen.save(_ => {
       await Server.languages.update(language.id, change)
-      name = try typed
-      if name == language.name { return none }
-      :renamed(NamedLanguage { id: language.id, name, renames: language.renames + 1 })
+      name = typed else language.name
+      if name == language.name { return [] }
+      [:renamed(NamedLanguage { id: language.id, name, renames: language.renames + 1 })]
     })
   }
 
