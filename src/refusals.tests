@@ -406,3 +406,32 @@ test "a mark that came before its change was picked is in the forecast, and does
     expect press(tab, shipping_one).is_empty() and waiting(kiran) == ["Home: Reworded"]
   })
 }
+
+// ## Deleting a screen
+
+pub fn question(tab: BrowserTab) -> Text { tab.texts(css("dialog[open] p")).join(" ") }
+
+test "a screen isn't deleted with a change that came while the manager was being asked" {
+  set_time_limit(2m)
+  play(() => {
+    Team { priya, kiran, meena } = team()
+    _ = add_screen(kiran, "Wallet")
+    announce_for(kiran, "Cart", note: "Adds a coupon box")
+    (tab, tamil) = (kiran.open_tab("/screens"), language_named(kiran, "Tamil"))
+    tab.click("Delete Wallet")
+    move_now(priya, "Cart", "Wallet")
+    prepare(meena, "Tamil", "Wallet")
+    wait(15s)
+    before = board_of(kiran)
+    expect press(tab, ["Delete"]) == [
+      "“Wallet” now has a change waiting that you weren't asked about: “Adds a coupon box”, prepared in Tamil. Nothing was saved.",
+    ]
+    expect board_of(kiran) == before
+
+    tab.click("Delete Wallet")
+    expect question(tab)
+      .ends_with("Its waiting change goes too: “Adds a coupon box”, prepared in Tamil.")
+    expect press(tab, ["Delete"]).is_empty() and board_of(kiran).screens.size == 18
+    expect waiting(kiran).is_empty() and language_of(kiran, tamil).prepared.is_empty()
+  })
+}
