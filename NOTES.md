@@ -50,6 +50,7 @@ Each of these is refused whole, with its reason.
 - Marking a wording ready or not ready once it has been replaced or called off, or marking new wording that has since shipped or is now for another screen.
 - Shipping or calling off a change that's no longer waiting or is now for another screen, or whose screen's marks, for either wording, differ from what the manager saw.
 - Moving a change that has been shipped, called off or moved since the manager saw it, even if it has been moved back.
+- Deleting a screen whose waiting change, or the languages that have prepared it, differ from when the question opened. The question gives that change's note and those languages.
 - A mark or a choice of fallback, if a language that it names has been renamed since the lead saw it, even if it has been renamed back.
 
 ### Warnings
@@ -68,6 +69,7 @@ A page follows other people's changes, but they may not have been noticed. So th
 | Moved a change, even if it's been moved back | Move, Ship or Call off of it |
 | Changed the marks on a change's screen, for either wording, even if they've been changed back | Ship or Call off of it |
 | Shipped or called off a picked change | Ship of the others |
+| Edited a screen's name or area | Deletion of it |
 
 ### The board hangs together
 - Every step of a journey is a screen on the board, so a screen can't be deleted while a journey visits it.

@@ -15,6 +15,11 @@ pub type Name = Text
 // The part of the app that a screen is in, such as Checkout. It may be blank.
 pub type Area = Text where it.char_count() <= 30, "Keep the area to 30 characters."
 
+// An area is saved like this, so that a stray space doesn't make a second one.
+pub fn trimmed(area: Area) -> Area {
+  Area.of(unicode.trim(area)) else panic("trimming only makes it shorter")
+}
+
 pub data Screen { key id: ScreenId, name: Name, area: Area }
 
 // The screens that a shopper passes through, in order. One may come more than once.

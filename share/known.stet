@@ -2,7 +2,7 @@
 // one has been noticed. So this has each thing as the page first showed it, until a refusal tells
 // them of a change to it, or they change it themselves.
 import ./board {
-  Board, Change, ChangeId, Language, LanguageId, NamedLanguage, PlacedChange, ScreenId,
+  Board, Change, ChangeId, Language, LanguageId, NamedLanguage, PlacedChange, Screen, ScreenId,
   ScreenVersion,
 }
 import ./news { News }
@@ -11,11 +11,16 @@ import ./shipping { Marks }
 // For something that can be changed back. `is_untold` says that the page has shown another value.
 pub data Sighting<T> { value: T, is_untold: Bool = false }
 
+fn Sighting.follow<T: Equal>(edit self, shown: T) {
+  if shown != @value { @is_untold = true }
+}
+
 pub type Known {
   languages: Map<LanguageId, NamedLanguage>,
   versions: Map<ScreenId, Int>,
   new_wording: Map<ScreenId, ChangeId> = Map(),
   fallbacks: Map<LanguageId, Sighting<LanguageId?>> = Map(),
+  screens: Map<ScreenId, Sighting<Screen>> = Map(),
   changes: Map<ChangeId, KnownChange> = Map(),
 
   // Ship goes by the forecast, so these are each as they were when they were first picked.
@@ -35,8 +40,12 @@ pub fn Known.of(board: Board) -> Known {
 // Takes in each board that the page shows. Only what's new to the page counts as known.
 pub fn Known.follow(edit self, board: Board) {
   for language in board.languages {
-    edit seen = @fallbacks.get_or_insert(language.id, Sighting { value: language.fallback })
-    if seen.value != language.fallback { seen.is_untold = true }
+    @fallbacks.get_or_insert(language.id, Sighting { value: language.fallback })
+      .follow(language.fallback)
+  }
+
+  for screen in board.screens {
+    @screens.get_or_insert(screen.id, Sighting { value: screen }).follow(screen)
   }
 
   for change in board.waiting {
@@ -62,6 +71,7 @@ pub fn Known.learn(edit self, news: News) {
       if edit @changes.get(now.change_id) is some(it) { it.learn(news) }
       if edit @picked.get(now.change_id) is some(it) { it.learn(news) }
     }
+    :edited(now) => @screens[now.id] = Sighting { value: now }
     :ended(change_id) => _ = @picked.swap_remove(change_id)
   }
 }
@@ -83,6 +93,10 @@ pub fn Known.is_untold(self, shown: Change) -> Bool {
 
 pub fn Known.fallback(self, shown: Language) -> Sighting<LanguageId?> {
   @fallbacks.get(shown.id) else Sighting { value: shown.fallback }
+}
+
+pub fn Known.screen(self, shown: Screen) -> Sighting<Screen> {
+  @screens.get(shown.id) else Sighting { value: shown }
 }
 
 pub fn Known.placed(self, shown: Change) -> PlacedChange {

@@ -2,7 +2,7 @@
 // the page knows just what they've been told, whatever else has happened by the time it arrives.
 import calls { CallError }
 import json { Json }
-import ./board { ChangeId, LanguageId, NamedLanguage, ScreenId, ScreenVersion }
+import ./board { ChangeId, LanguageId, NamedLanguage, Screen, ScreenId, ScreenVersion }
 import ./shipping { Marks }
 
 pub type News =
@@ -12,6 +12,7 @@ pub type News =
   | fallback(language_id: LanguageId, fallback: LanguageId?)
   | moved(now: Marks, moves: Int)
   | marked(Marks)
+  | edited(Screen)
   | ended(ChangeId)  // It's no longer waiting.
 
 pub News is Json

@@ -36,3 +36,10 @@ pub fn Marks.of(board: Board, change: Change) -> Marks {
     prepared_in: board.languages.filter(it => it.prepared.has(change.screen_id)).map(it => it.id),
   }
 }
+
+// What would go with a screen that has a change waiting, if it were deleted.
+pub data WaitingWork { change_id: ChangeId, prepared_in: List<LanguageId> }
+
+pub fn WaitingWork.of(board: Board, change: Change) -> WaitingWork {
+  WaitingWork { change_id: change.id, prepared_in: Marks.of(board, change).prepared_in }
+}

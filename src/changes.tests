@@ -9,7 +9,7 @@ import ./leads { new_lead }
 import ./main { play }
 import ./people { id_of, invited }
 import ./readiness { mark, marking }
-import ./screens { ScreenDetails, add_screen, screen_named }
+import ./screens { ScreenDetails, add_screen, delete_screen, screen_named }
 import ./setup { Team, board_of, language_named, open_language, team_with_sample }
 import ./history { history_of }
 import ./languages { add_language, delete_named, language_of, rename }
@@ -282,7 +282,7 @@ test "a deleted screen, a deleted language and a cleared board leave no change o
     announce_for(kiran, "Wallet")
     prepare(meena, "Tamil", "Wallet")
     (page, sizes) = (board_of(meena), history_sizes(kiran))
-    kiran.send(Server.screens.delete(Seen.of(screen_named(kiran, "Wallet"))))
+    delete_screen(kiran, "Wallet")
     _ = add_screen(kiran, "Wallet")
     expect meena.send(preparing(page, "Tamil", "Wallet", true)) fails e
       and e.message == "That screen has been deleted."
@@ -760,7 +760,7 @@ test "a deleted screen, a deleted language and a cleared board leave no label be
     mark(priya, language_named(priya, "Hindi"), [add_screen(kiran, "Wallet")], true)
     for screen in ["Wallet", "Cart"] { reword(kiran, screen) }
     expect ["wordings", "out_of_date"].map(it => stored_rows(it).size) == [2, 6]
-    kiran.send(Server.screens.delete(Seen.of(screen_named(kiran, "Wallet"))))
+    delete_screen(kiran, "Wallet")
     delete_named(priya, "Tamil")
     expect ["wordings", "out_of_date"].map(it => stored_rows(it).size) == [1, 4]
     priya.send(Server.setup.clear(Seen.of(board_of(priya))))
@@ -806,7 +806,7 @@ test "only a manager moves a change, and only to another screen that's there and
     for screen in ["Cart", "Home"] { announce_for(kiran, screen) }
     _ = add_screen(kiran, "Wallet")
     page = board_of(kiran)
-    kiran.send(Server.screens.delete(Seen.of(screen_named(kiran, "Wallet"))))
+    delete_screen(kiran, "Wallet")
     for (to, reason) in [
       ("Home", "“Home” already has a change waiting. Ship it or call it off first."),
       ("Cart", "That change is already for “Cart”. Pick another screen."),
@@ -835,7 +835,7 @@ test "a change isn't moved if it has been moved, called off or shipped since the
       :moved | :moved_back => move_now(priya, from, "Search results")
       :called_off | :announced_again => priya.send(calling_off(page, from))
       :shipped => ship_now(priya, [from])
-      :screen_deleted => priya.send(Server.screens.delete(Seen.of(screen_named(priya, from))))
+      :screen_deleted => delete_screen(priya, from)
     }
 
     if meanwhile is :moved_back { move_now(priya, "Search results", from) }
@@ -1068,7 +1068,7 @@ test "the page says why a screen can't have the change, and lets the manager pic
 
     tab.type("Move it to", "Wall")
     tab.press("enter")
-    priya.send(Server.screens.delete(Seen.of(screen_named(priya, "Wallet"))))
+    delete_screen(priya, "Wallet")
     wait(15s)
     tab.click("Move it")
     expect tab.is_visible("That screen has been deleted.")
@@ -1193,7 +1193,7 @@ test "a moved change outlasts the screen that it left, and leaves labels alone u
     _ = add_screen(kiran, "Wallet")
     announce_for(kiran, "Wallet", note: "Shows the delivery fee")
     move_now(kiran, "Wallet", "Cart")
-    kiran.send(Server.screens.delete(Seen.of(screen_named(kiran, "Wallet"))))
+    delete_screen(kiran, "Wallet")
     expect kiran.open_tab("/changes").texts(css(".change h2, .at-risk"))
       == ["Cart", "At risk in no language"]
     expect labels(kiran) == List<Text>.filled(5, "Out of date Adds a coupon box") + [""]

@@ -4,7 +4,7 @@ import server/scenarios { Reply, TestClient, kill, start }
 import ../share/board {
   Board, Change, ChangeId, Journey, JourneyId, Language, LanguageId, Note, Screen, ScreenId, Steps,
 }
-import ../share/shipping { Marks }
+import ../share/shipping { Marks, WaitingWork }
 import ./changes
 import ./history { Happening }
 import ./journeys { JourneyDetails }
@@ -335,8 +335,11 @@ fn send(client: TestClient, user_ids: [Text], request: Request) -> Reply {
     :release(tongue, lead) =>
       client.post_call(Server.leads.release(language_for(board, tongue).id, user_ids[Int(lead)]))
     :add_screen(spot) => client.post_call(Server.screens.add(ScreenDetails { name: spot.name }))
-    :delete_screen(spot) =>
-      client.post_call(Server.screens.delete(Seen.of(screen_for(board, spot))))
+    :delete_screen(spot) => {
+      screen = screen_for(board, spot)
+      waiting = board.waiting_change(screen.id).map(it => WaitingWork.of(board, it))
+      client.post_call(Server.screens.delete(Seen.of(screen), waiting))
+    }
     :add_journey(spots) => {
       steps = Steps.of(spots.map(spot => screen_for(board, spot).id)) else panic("two steps fit")
       client.post_call(Server.journeys.add(JourneyDetails { name: "Buy", steps }))

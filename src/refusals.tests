@@ -1,6 +1,5 @@
 // The warnings that someone is owed when their page has followed another person's work. The
 // figures were worked out by hand from src/sample.stet.
-import calls { Seen }
 import test_tabs { BrowserTab, css, role }
 import server/scenarios { TestClient, wait }
 import ./changes {
@@ -11,7 +10,7 @@ import ./history
 import ./languages { language_of, rename }
 import ./main { play }
 import ./readiness { fall_back, marking }
-import ./screens { add_screen, screen_named }
+import ./screens { add_screen, delete_screen, screen_named }
 import ./setup { Team, board_of, language_named, open_language }
 
 with scenarios, test_tabs
@@ -259,7 +258,7 @@ test "a deleted screen is one more reason, and hides no other" {
     Team { priya, kiran, meena } = team()
     ids = [add_screen(kiran, "Wallet"), screen_named(kiran, "Cart").id]
     (page, tamil) = (board_of(meena), language_named(kiran, "Tamil"))
-    kiran.send(Server.screens.delete(Seen.of(screen_named(kiran, "Wallet"))))
+    delete_screen(kiran, "Wallet")
     reword(kiran, "Cart")
     rename(priya, tamil, "Telugu")
     expect meena.send(marking(page, tamil, ids, true)) fails e

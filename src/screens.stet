@@ -1,11 +1,12 @@
 // The shopping app's screens, which product managers list.
 import calls { Edit, Seen }
-import unicode
 import server/backend { Tx }
 import ../share/board { Area, LanguageId, Name, Screen, ScreenId }
+import ../share/shipping { WaitingWork }
 import ./access
 import ./names
 import ./overview
+import ./reasons { Reason }
 import ./state { State }
 
 pub data ScreenDetails { name: Name, area: Area = "" }
@@ -28,11 +29,25 @@ export mutation update(
   save(edit db, id, change.over(ScreenDetails { name: saved.name, area: saved.area }))
 }
 
-export mutation delete(edit db: State, edit tx: Tx, seen: Seen<Screen>) {
+// `waiting` is what the manager was told would go with it. `is_untold` says that their page has
+// followed an edit of the screen, which they haven't been told.
+export mutation delete(
+  edit db: State,
+  edit tx: Tx,
+  seen: Seen<Screen>,
+  waiting: WaitingWork? = none,
+  is_untold: Bool = false,
+) {
+  // No change or mark of new wording is lost that the manager wasn't asked about.
+  claim if succeeds and (old db).screens.has(seen.value.id) {
+    is_as_asked(old db, seen.value.id, waiting)
+  }
+
   access.check_may_plan(tx)
   id = seen.value.id
   saved = db.screens.get(id) else return
-  seen.check_unchanged(overview.shown_screen(id, saved))
+  now = overview.shown_screen(id, saved)
+  reasons.check_none(editing(now, seen.value, is_untold) + other_work(db, now, waiting))
   if db.journeys_through(id).first() is some(journey) {
     fail calls.invalid(
       "“{saved.name}” is a step of “{journey.name}”. Take it out of that journey first."
@@ -61,6 +76,48 @@ export mutation delete(edit db: State, edit tx: Tx, seen: Seen<Screen>) {
   }
 }
 
+spec fn is_as_asked(db: State, id: ScreenId, asked: WaitingWork?) -> Bool {
+  db.waiting.row(id)?.id == asked?.change_id
+    and if asked is some(work) {
+      every it: LanguageId {
+        work.prepared_in.has(it) == (db.languages.has(it) and db.prepared.has((it, id)))
+      }
+    }
+}
+
+fn editing(now: Screen, seen: Screen, is_untold: Bool) -> List<Reason> {
+  if now == seen and not is_untold { return [] }
+  area: Text = if now.area.is_empty() { "no area" } else { now.area }
+  sentence =
+    "“{seen.name}” has been edited since you saw it, and is now called “{now.name}”, in {area}."
+  [Reason { sentence, told: [:edited(now)] }]
+}
+
+fn other_work(db: State, screen: Screen, asked: WaitingWork?) -> List<Reason> {
+  claim if succeeds and result.is_empty() { is_as_asked(db, screen.id, asked) }
+
+  change = db.waiting.get(screen.id) else {
+    if asked is none { return [] }
+    return [
+      Reason {
+        sentence: "“{screen.name}” now has no change waiting, since the one that you were asked about has been moved, shipped or called off.",
+      },
+    ]
+  }
+
+  prepared_in = db.languages.all().keys().filter(id => db.prepared.has((id, screen.id)))
+  if asked == WaitingWork { change_id: change.id, prepared_in } { return [] }
+  names = prepared_in.map(id => Text(access.language(db, id).name))
+  languages: Text = if names.is_empty() { "no language" } else { names.join(" and ") }
+  difference: Text = if asked?.change_id == change.id {
+    "The marks on the change to “{screen.name}” have changed since you were asked"
+  } else {
+    "“{screen.name}” now has a change waiting that you weren't asked about"
+  }
+
+  [Reason { sentence: "{difference}: “{change.note}”, prepared in {languages}." }]
+}
+
 // Returns the details as they were saved.
 fn save(edit db: State, id: ScreenId, details: ScreenDetails) -> ScreenDetails {
   names.check_readable(details.name)
@@ -70,7 +127,7 @@ fn save(edit db: State, id: ScreenId, details: ScreenDetails) -> ScreenDetails {
     fail calls.invalid("There's already a screen called “{other.name}”.", field: "name")
   }
 
-  area = Area.of(unicode.trim(details.area)) else panic("trimming only makes it shorter")
+  area = board.trimmed(details.area)
   db.screens.put(id, state.Screen { name: details.name, area })
   ScreenDetails { ..details, area }
 }

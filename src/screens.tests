@@ -46,6 +46,13 @@ pub fn screen_named(person: TestClient, name: Str) -> Screen {
   listed.first_where(screen => screen.name == name) else panic("no screen has that name")
 }
 
+// This is from a fresh page.
+pub fn delete_screen(manager: TestClient, name: Str) {
+  (page, screen) = (manager.send(Server.overview.get()), screen_named(manager, name))
+  waiting = page.waiting_change(screen.id).map(it => WaitingWork.of(page, it))
+  manager.send(Server.screens.delete(Seen.of(screen), waiting))
+}
+
 test "a manager renames a screen, and deletes it once they've confirmed that" with test_tabs {
   play(() => {
     admin = signed_in("admin")
@@ -53,6 +60,7 @@ test "a manager renames a screen, and deletes it once they've confirmed that" wi
     tab = admin.open_tab("/screens")
     tab.click("Edit Cart")
     tab.type("Name", "Bag")
+    tab.type("Area", " Checkout ")
     tab.click("Save")
     tab.click("Delete Bag")
     tab.click("Cancel")
@@ -75,7 +83,9 @@ test "a screen isn't edited or deleted by a team member, or from a page that's b
     _ = admin.send(Server.screens.update(id, Edit.of(cart, bag)))
     late_edit = Server.screens.update(id, Edit.of(cart, ScreenDetails { name: "Basket" }))
     expect admin.send(late_edit) fails e and e.code == "changed_elsewhere"
-    expect admin.send(deleting) fails e and e.code == "changed_elsewhere"
+    expect admin.send(deleting) fails e
+      and e.message
+        == "“Cart” has been edited since you saw it, and is now called “Bag”, in no area. Nothing was saved."
 
     admin.send(Server.screens.delete(Seen.of(screen_named(admin, "Bag"))))
     expect admin.send(late_edit) fails e and e.message == "That screen has been deleted."

@@ -1,8 +1,7 @@
 // The new wording that's waiting to ship, from which anyone can pick some to see a forecast.
 import calls { Seen }
-import locale
 import widgets/dialog
-import ../../share/board { Board, Change, ChangeId, Language }
+import ../../share/board { Board, Change, ChangeId }
 import ../../share/shipping
 import ../../src/account
 import ../../src/changes
@@ -12,6 +11,7 @@ import ./last_seen { last_seen }
 import ./layout { Field, Shell }
 import ./move_dialog { MoveDialog }
 import ./screen_field { ScreenField }
+import ./wording
 
 view ChangesPage() at "/changes" in Shell {
   live me = await Server.account.me()
@@ -115,9 +115,11 @@ view ChangeCard(
       }
     </header>
     <p class="note">{change.note}</p>
-    <p class="prepared" class.muted={@prepared.is_empty()}>"Prepared in {listed(@prepared)}"</p>
+    <p class="prepared" class.muted={@prepared.is_empty()}>
+      "Prepared in {wording.languages(@prepared)}"
+    </p>
     <p class="at-risk" class.warning={not @at_risk.is_empty()} class.muted={@at_risk.is_empty()}>
-      "At risk in {listed(@at_risk)}"
+      "At risk in {wording.languages(@at_risk)}"
     </p>
   </li>
 }
@@ -145,8 +147,4 @@ view CallOffButton(board: Board, change: Change, seen: last_seen) {
   >
     "Call off"
   </button>
-}
-
-fn listed(languages: [Language]) -> Text {
-  if languages.is_empty() { "no language" } else { locale.list(languages.map(it => it.name)) }
 }

@@ -1,11 +1,14 @@
 // A product manager's forms for screens.
-import calls
+import calls { Edit, Seen }
 import editing { Draft }
 import icons { Icon }
 import widgets/dialog
-import ../../share/board { Board, Screen }
+import ../../share/board { Board, Screen, trimmed }
+import ../../share/shipping { WaitingWork }
 import ../../src/screens { ScreenDetails }
+import ./last_seen { last_seen }
 import ./layout { Field }
+import ./wording
 
 pub view NewScreenForm() {
   <form
@@ -32,15 +35,23 @@ pub view AreaSuggestions(board: Board) {
   </datalist>
 }
 
-pub view ScreenEditor(screen: Screen, on.close) {
+pub view ScreenEditor(screen: Screen, seen: last_seen, on.close) {
   var draft = Draft.of(ScreenDetails { name: screen.name, area: screen.area })
+
+  fn save(change: Edit<ScreenDetails>) {
+    typed = @draft.value() else panic("the form has just been read")
+    await seen.save(_ => {
+      await Server.screens.update(screen.id, change)
+      [:edited(Screen { ..screen, name: typed.name, area: trimmed(typed.area) })]
+    })
+  }
 
   <dialog.Dialog aria-label="Edit a screen" on.close={on.close()}>
     <form
       edits={edit @draft}
       key={screen.id}
       on.submit={
-        await Server.screens.update(screen.id, form)
+        await save(form)
         on.close()
       }
     >
@@ -55,28 +66,38 @@ pub view ScreenEditor(screen: Screen, on.close) {
   </dialog.Dialog>
 }
 
-pub view ScreenButtons(screen: Screen, on.edit) {
-  live decision = calls.deciding_on(screen)
+pub view ScreenButtons(board: Board, screen: Screen, seen: last_seen, on.edit) {
+  // `waiting` is worked out before the question opens, so it's just what that said.
+  fn delete() {
+    change = board.waiting_change(screen.id)
+    waiting = change.map(it => WaitingWork.of(board, it))
+    prepared = board.languages.filter(language => language.prepared.has(screen.id))
+    goes_too: Text = if change is some(it) {
+      "Its waiting change goes too: “{it.note}”, prepared in {wording.languages(prepared)}."
+    } else {
+      "It has no change waiting."
+    }
+
+    if await dialog.confirm(
+      "Delete “{screen.name}”?",
+      detail: "It's taken off every language's list, whether it's ready or not. {goes_too}",
+      accept: "Delete",
+      is_destructive: true,
+    ) {
+      await seen.send(known => {
+        was = known.screen(screen)
+
+        // allow(unchecked-edit): This is the screen that they know of, and not a refreshed one.
+        await Server.screens.delete(Seen.of(was.value), waiting, was.is_untold)
+      })
+    }
+  }
 
   <div class="row-buttons">
     <button class="ghost icon small" aria-label="Edit {screen.name}" on.click={on.edit()}>
       <Icon name={icons.pencil}/>
     </button>
-    <button
-      class="ghost icon small"
-      aria-label="Delete {screen.name}"
-      on.click={
-        detail = "It's taken off every language's list, whether it's ready or not. Any change that's waiting for it goes too."
-        if await dialog.confirm(
-          "Delete “{screen.name}”?",
-          detail: detail,
-          accept: "Delete",
-          is_destructive: true,
-        ) {
-          await Server.screens.delete(@decision.seen)
-        }
-      }
-    >
+    <button class="ghost icon small" aria-label="Delete {screen.name}" on.click={await delete()}>
       <Icon name={icons.trash_2}/>
     </button>
   </div>

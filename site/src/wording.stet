@@ -9,6 +9,10 @@ pub fn journeys(count: Int) -> Text { count.with_noun("journey", "journeys") }
 pub fn screens(count: Int) -> Text { count.with_noun("screen", "screens") }
 pub fn switches(count: Int) -> Text { count.with_noun("switch", "switches") }
 
+pub fn languages(listed: [Language]) -> Text {
+  if listed.is_empty() { "no language" } else { locale.list(listed.map(it => it.name)) }
+}
+
 pub fn leads(language: Language) -> Text {
   if language.leads.is_empty() { return "No lead yet" }
   "Led by {locale.list(language.leads.map(lead => lead.name))}"
