@@ -15,8 +15,11 @@
 .from-fallback { --source: var(--fallback) }
 .from-english { --source: var(--english) }
 
-/* A name may be 60 characters with no space in it. */
-main :is(h1, h2, p, li) { overflow-wrap: anywhere }
+/* A name or a note may have no space in it, and a question or a refusal may quote one. */
+main :is(h1, h2, p, li), dialog, #notices { overflow-wrap: anywhere }
+
+/* One refusal may name many screens. */
+#notices { max-height: 60dvh; overflow-y: auto }
 
 /* Names the language that a screen is shown in. */
 .source-tag {

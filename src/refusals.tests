@@ -2,6 +2,7 @@
 // figures were worked out by hand from src/sample.stet.
 import test_tabs { BrowserTab, css, role }
 import server/scenarios { TestClient, wait }
+import ../share/board { Note }
 import ./changes {
   announce_for, calling_off, forecast_rows, move_now, moved_to, open_checklist, open_forecast,
   prepare, reword, send_move, team, waiting,
@@ -432,5 +433,22 @@ test "a screen isn't deleted with a change that came while the manager was being
       .ends_with("Its waiting change goes too: “Adds a coupon box”, prepared in Tamil.")
     expect press(tab, ["Delete"]).is_empty() and board_of(kiran).screens.size == 18
     expect waiting(kiran).is_empty() and language_of(kiran, tamil).prepared.is_empty()
+  })
+}
+
+test "the longest note fits a phone, in the question and in its refusal" {
+  set_time_limit(2m)
+  play(() => {
+    Team { kiran, meena, .. } = team()
+    _ = add_screen(kiran, "Wallet")
+    announce_for(kiran, "Wallet", note: Note.of("W".repeat(200)) else panic("200 fit"))
+    tab = kiran.open_tab("/screens")
+    tab.resize(320, 640)
+    tab.click("Delete Wallet")
+    expect not tab.overflows_horizontally(css("dialog[open]"))
+    prepare(meena, "Tamil", "Wallet")
+    tab.click("Delete")
+    expect tab.screen().contains("The marks on the change to “Wallet” have changed")
+    expect not tab.overflows_horizontally(css("#notices"))
   })
 }

@@ -1,7 +1,7 @@
 #!/usr/bin/env node
 // Fills the built server with a board far larger than a real one, reads it back, moves a change
-// from every screen, ships them all at once, and clears it. Clearing sends the whole board as it was
-// seen, which makes it the app's largest request.
+// from every screen, ships them all at once, and clears it. On the way it gets the longest refusals.
+// Clearing sends the whole board as it was seen, which makes it the app's largest request.
 import assert from "node:assert/strict";
 import { spawn } from "node:child_process";
 import { once } from "node:events";
@@ -10,14 +10,14 @@ const [screenCount, journeyCount, languageCount, stepCount] = [500, 100, 22, 40]
 const admin = { email: "admin@example.com", password: "a-password" };
 let cookie = "";
 
-async function call(name, args = {}) {
+async function call(name, args = {}, status = 200) {
   const reply = await fetch(`${process.env.URL}/_calls/${name}`, {
     method: "POST",
     headers: { "content-type": "application/json", cookie },
     body: JSON.stringify(args),
   });
   const body = await reply.text();
-  assert.equal(reply.status, 200, `${name}: ${body}`);
+  assert.equal(reply.status, status, `${name}: ${body}`);
   cookie ||= reply.headers.getSetCookie().map((line) => line.split(";")[0]).join("; ");
   return JSON.parse(body);
 }
@@ -94,13 +94,25 @@ try {
   const [ready_in, prepared_in] = [board.languages, prepared].map((all) => all.map((it) => it.id));
   const waiting = await reword(board.screens, prepared);
   const seen = waiting.map(({ id, screen_id }) => ({ change_id: id, screen_id, ready_in, prepared_in }));
+  const behind = seen.map((it) => ({ ...it, moved_from: board.screens[0].id, prepared_in: [] }));
+  const refusal = await call("changes/ship", { seen: behind }, 400);
+  assert.equal(JSON.parse(refusal.code).length, 2 * screenCount);
+  assert.ok(board.screens.every(({ name }) => refusal.message.includes(`The marks for “${name}”`)));
   await call("changes/ship", { seen });
   assert.deepEqual(
     (await call("overview/get")).languages.map((it) => [it.ready.length, it.out_of_date.length]),
     [...prepared.map(() => [screenCount, 0]), [0, screenCount]],
   );
 
-  await reword(board.screens, board.languages);
+  const { id, name } = board.languages[0];
+  const screens = board.screens.map((it) => ({ screen_id: it.id, version: 0 }));
+  const marking = { language: { id, name, renames: 0 }, screens, is_ready: true };
+  assert.equal(JSON.parse((await call("readiness/set_ready", marking, 400)).code).length, screenCount);
+
+  const spare = board.screens.at(-1);
+  const change = (await reword(board.screens, board.languages)).find((it) => it.screen_id === spare.id);
+  await call("screens/delete", { seen: spare }, 400);
+  await call("screens/delete", { seen: spare, waiting: { change_id: change.id, prepared_in: ready_in } });
   await call("setup/clear", { seen: await call("overview/get") });
   assert.deepEqual(await call("overview/get"), { screens: [], journeys: [], languages: [], waiting: [], wordings: [] });
 } finally {

@@ -131,7 +131,7 @@ action give_role(person: Person, role: Role) {
 action disable(person: Person) {
   overlap if running
 
-  detail = "They'll be signed out, and will stop leading any language."
+  detail = "They'll be signed out, and will stop leading any language. Any invitations of theirs that haven't been accepted are withdrawn."
   if await dialog.confirm(
     "Disable {person.name}?",
     detail: detail,
