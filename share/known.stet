@@ -16,8 +16,8 @@ fn Sighting.follow<T: Equal>(edit self, shown: T) {
 }
 
 pub type Known {
-  languages: Map<LanguageId, NamedLanguage>,
-  versions: Map<ScreenId, Int>,
+  languages: Map<LanguageId, NamedLanguage> = Map(),
+  versions: Map<ScreenId, ScreenVersion> = Map(),
   new_wording: Map<ScreenId, ChangeId> = Map(),
   fallbacks: Map<LanguageId, Sighting<LanguageId?>> = Map(),
   screens: Map<ScreenId, Sighting<Screen>> = Map(),
@@ -28,11 +28,7 @@ pub type Known {
 }
 
 pub fn Known.of(board: Board) -> Known {
-  var known = Known {
-    languages: Map.of(board.languages, it => (it.id, it.named())),
-    versions: Map.of(board.wordings, it => (it.screen_id, it.version)),
-  }
-
+  var known = Known {}
   known.follow(board)
   known
 }
@@ -40,11 +36,13 @@ pub fn Known.of(board: Board) -> Known {
 // Takes in each board that the page shows. Only what's new to the page counts as known.
 pub fn Known.follow(edit self, board: Board) {
   for language in board.languages {
+    _ = @languages.get_or_insert(language.id, language.named())
     @fallbacks.get_or_insert(language.id, Sighting { value: language.fallback })
       .follow(language.fallback)
   }
 
   for screen in board.screens {
+    if not @versions.has(screen.id) { @versions[screen.id] = board.version_of(screen.id) }
     @screens.get_or_insert(screen.id, Sighting { value: screen }).follow(screen)
   }
 
@@ -63,7 +61,7 @@ pub fn Known.pick(edit self, board: Board, change: Change) {
 pub fn Known.learn(edit self, news: News) {
   match news {
     :renamed(now) => @languages[now.id] = now
-    :reworded(now) => @versions[now.screen_id] = now.version
+    :reworded(now) => @versions[now.screen_id] = now
     :new_wording(screen_id, some(change_id)) => @new_wording[screen_id] = change_id
     :new_wording(screen_id, none) => _ = @new_wording.swap_remove(screen_id)
     :fallback(language_id, now) => @fallbacks[language_id] = Sighting { value: now }
@@ -83,7 +81,7 @@ pub fn Known.language(self, shown: Language) -> NamedLanguage {
 }
 
 pub fn Known.screen_version(self, screen_id: ScreenId) -> ScreenVersion {
-  ScreenVersion { screen_id, version: @versions.get(screen_id) else 0 }
+  @versions.get(screen_id) else ScreenVersion { screen_id, version: 0 }
 }
 
 // Whether this has taken the place of the new wording that they know of for its screen.
