@@ -57,7 +57,7 @@ Each of these is refused whole, with its reason.
 A page follows other people's changes, but they may not have been noticed. So those below need a *warning*, which is a refusal that says what has changed.
 
 - No mark, fallback, move, shipping, calling off or deletion of a screen that needs a warning is saved before that warning has been shown. Every try that it concerns is refused until then, including those made while the refusal is on its way. A try that never reached the server counts for nothing.
-- One refusal gives every reason that applies to that try, and the next try is then accepted.
+- One refusal gives every warning that concerns that try. The next try is then accepted, unless another rule forbids it.
 - Nobody is stopped for their own work on that page, or twice for the same thing once they've been told.
 
 | Since their page opened, someone else has | Their next |

@@ -30,11 +30,12 @@ No request may skip these proofs. For loading the sample, three rules are checke
 
 **For particular requests:**
 - A lead's marks are accepted unless the language has gone or been renamed, or one of the screens has gone or been reworded, since they saw it. They change what's ready for just those screens, in that language.
-- A lead's mark of new wording is accepted just when the language has the name that they saw, and the change that they saw is waiting on that screen. It changes no other mark.
-- A new fallback is saved only for its own language, only in place of the one that the lead saw, and only if both languages have the names that they saw.
+- A lead's mark of new wording is accepted just when the language has the name that they saw, the change that they saw is waiting on that screen, and their page doesn't say that they're owed a warning. It changes no other mark.
+- A new fallback is saved only for its own language, only in place of the one that the lead saw, and only if both languages have the names that they saw and their page doesn't say that they're owed a warning.
 - A manager's announcement is accepted unless the screen has gone or has a change waiting, or the note is too long or has nothing that can be seen. Announcing, preparing and calling off change nothing that shoppers see.
 - A move is accepted just when a manager or admin asks for it, the change is still waiting and hasn't been moved since they saw it, no language has it prepared, and the other screen is on the board with no change waiting. The change leaves its screen, and keeps its note and its place in the list. Nothing else that's saved changes, so no other change is lost, no mark ends up on other wording, and shoppers see what they did.
-- A change is only shipped or called off if it's still waiting, and its screen has just the marks that the manager saw. Shipping changes those screens' wording, marks and labels, and no other screen, journey or fallback.
+- A change is only shipped or called off if it's still waiting on the screen where the manager saw it, that screen has just the marks that they saw, and their page doesn't say that they're owed a warning. Shipping changes those screens' wording, marks and labels, and no other screen, journey or fallback.
+- A screen is only deleted with just the waiting change that the manager was asked about, or with none if they were told of none. That change is then prepared in just the languages that they were told of.
 - Someone who is disabled, or whose invitation is withdrawn, is left leading nothing, and a request to appoint them is refused. Only an admin can clear the board, and the sample needs a manager and a board with no screens or languages.
 - Each entry that a page is sent is one of that language's, as it's saved, under its author's name.
 - The board that a page is sent has each saved screen, journey, language and change, and no other, with the waiting changes oldest first. Each language has its own marks, labels, fallback and leads. If the saved data hangs together, so does that board.
@@ -50,7 +51,7 @@ No request may skip these proofs. For loading the sample, three rules are checke
 - On a language's card and at the top of its page, the count of switches is left off exactly when it's zero and some journey is incomplete. A forecast, a preview and the comparison of fallbacks still show that zero.
 
 **Where these proofs stop:**
-- What someone "saw" is whatever their page tells the server. That it tells the truth is only tested, and REVIEWS.md has cases where it doesn't, as on a second try after an outage. Noticing that a language was renamed and renamed back, or a change moved and moved back, is only tested too.
+- What someone "saw" is whatever their page tells the server. That it tells the truth, and knows which warnings they're owed, is only tested. Noticing that a language was renamed and renamed back, or a change moved and moved back, is only tested too.
 - Working out whether names read the same, and whether a name or a note can be seen, is only tested (src/names.stet).
 - They cover the figures and lists, but not how a page draws them.
 - They take Stet's word for its store, for the order in which things were added, for who is signed in and for carrying a reply to the page.
@@ -65,7 +66,8 @@ Nothing is saved if one of these is false.
 `stet test` needs Node 22.15 or later, and Chromium.
 - That the pages draw those values in the right places, and put them into words. Tests compare the pages with a plain version on generated boards (src/figures.tests), and with answers for the sample that were worked out by hand.
 - That the right people's other changes are accepted and do what was asked, that each refusal gives its reason, and that the history is sent whole and in order. src/model.tests compares the server with a plain model, on generated requests and crashes.
-- That a page sends the changes that it forecast, the moves that a manager knew of, and the names and wordings that a lead saw. That just the figures that would change stand out in a forecast. That the counts and lists of screens at risk are right, that a label has the latest note, and that shipping adds only one entry to a history.
+- That a press is refused just while it's owed a warning, and that one refusal gives them all, on a slow or dead network and however long the page has been open. src/warned_leads.tests, src/warned_managers.tests and src/warned_deletions.tests compare the pages with plain models.
+- That a page sends the changes that it forecast, and that the question about deleting a screen gives the change that would go. That just the figures that would change stand out in a forecast. That the counts and lists of screens at risk are right, that a label has the latest note, and that shipping adds only one entry to a history.
 - That just the right invitations are withdrawn, and that their links then stop working. src/invitations.tests compares them with a plain model.
 - That visitors see nothing, and that only managers see email addresses.
 - That names read the same whatever their capitals, spacing and invisible characters. Letters that look alike in different scripts still count as different.
@@ -75,8 +77,8 @@ Nothing is saved if one of these is false.
 - A board of 500 screens, 100 journeys and 22 languages, with a change to every screen, on the built server (`stet test --scripts`). Each page fetches the whole board after every change, so it isn't meant for much more than that. Clearing it sends 1.6 MB, and a request may have 2 MB.
 
 ## The code
-- share/ has the board's types, and the rules for languages, switches, verdicts, fallbacks, the ranking and the forecast, which the page runs.
-- src/ is the server. Start with state.stet, rules.stet and access.stet. history_rules.stet and validity.stet have the longer rules, shipment.stet has what shipping does, and names.stet says when two names read the same. No table is private, since everyone who is invited may see the whole board. The tests of the pages are here too.
+- share/ has the board's types, and the rules for languages, switches, verdicts, fallbacks, the ranking and the forecast, which the page runs. known.stet keeps track of what someone has been told, and news.stet is what a refusal tells them.
+- src/ is the server. Start with state.stet, rules.stet and access.stet. history_rules.stet and validity.stet have the longer rules, shipment.stet has what shipping does, reasons.stet gathers the reasons for a refusal, and names.stet says when two names read the same. No table is private, since everyone who is invited may see the whole board. The tests of the pages are here too.
 - site/src/ has a file for each page, and route_map.stet draws a journey.
 
 The pages use Stet's tables, sortable lists, tabs, dialogs, menus, toasts, tooltips and comboboxes. They leave out extra/zoomable, since a journey's drawing wraps to fit its page, and extra/panes, since the ranking has no need to be resized. The waiting changes are cards and not a table, since they keep one order and each has a long note. An area or a language's name is suggested by the browser's own `<datalist>` and not a combobox, since those are plain text fields in which anything may be typed.

@@ -102,6 +102,10 @@ fn invited_by(db: State, tx: Tx, sender_id: Str) -> List<Text> {
 
 // Returns their names.
 fn remove_invitees(staff: Staff, edit db: State, edit tx: Tx, ids: [Text]) -> List<Text> {
+  claim if succeeds {
+    every id in ids { leads.leads_nothing(db, id) }
+  }
+
   removed = ids.map(id => account.name_of(db, id))
   leads.release_from_all(edit db, edit tx, ids)
   for id in ids {
