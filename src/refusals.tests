@@ -4,8 +4,8 @@ import test_tabs { BrowserTab, css, role }
 import server/scenarios { TestClient, wait }
 import ../share/board { Note }
 import ./changes {
-  announce_for, calling_off, forecast_rows, move_now, moved_to, open_checklist, open_forecast,
-  prepare, reword, send_move, team, waiting,
+  announce_for, calling_off, forecast_rows, move_now, move_on, moved_to, open_checklist,
+  open_forecast, prepare, reword, send_move, team, waiting,
 }
 import ./history
 import ./languages { language_of, rename }
@@ -404,6 +404,21 @@ test "a mark that came before its change was picked is in the forecast, and does
     }
 
     expect press(tab, shipping_one).is_empty() and waiting(kiran) == ["Home: Reworded"]
+  })
+}
+
+test "a manager who has been told of a move, and has moved it on, isn't stopped again" {
+  set_time_limit(2m)
+  last = each(shipping_one, ["Call off the change to Reviews", "Call it off"])
+  play(() => {
+    Team { priya, kiran, .. } = two_changes()
+    tab = open_forecast(kiran, ["Cart"])
+    move_now(priya, "Cart", "UPI payment")
+    wait(15s)
+    move_on(tab, "UPI payment", "Reviews")
+    expect tab.is_visible(moved_to("UPI payment"))
+    _ = press(tab, ["Move it"])
+    expect press(tab, last).is_empty() and waiting(kiran) == ["Home: Reworded"]
   })
 }
 

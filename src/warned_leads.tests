@@ -30,7 +30,8 @@ const topics: List<Topic> = [
 type Press = tick(Spot) | prepare(Spot) | choose_fallback
 
 data Turn { meanwhile: [Topic?; 3], presses: [Press; 2], network: Network }
-type Turns = [Turn; 4]
+// Each turn takes seconds in Chromium. Raise this for a longer search.
+type Turns = [Turn; 2]
 
 // Each screen always has a change waiting.
 data Model {

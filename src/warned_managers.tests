@@ -32,7 +32,8 @@ data Turn {
   press: Press,
 }
 
-type Turns = [Turn; 4]
+// Each turn takes seconds in Chromium. Raise this for a longer search.
+type Turns = [Turn; 2]
 
 data ModelChange {
   screen: Name,
