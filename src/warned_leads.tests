@@ -30,6 +30,7 @@ const topics: List<Topic> = [
 type Press = tick(Spot) | prepare(Spot) | choose_fallback
 
 data Turn { meanwhile: [Topic?; 3], presses: [Press; 2], network: Network }
+
 // Each turn takes seconds in Chromium. Raise this for a longer search.
 type Turns = [Turn; 2]
 
