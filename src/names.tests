@@ -1,12 +1,14 @@
-import calls { CallError }
+import calls { CallError, Edit }
 import server/scenarios { TestClient }
 import ../share/board { Name, ScreenId }
 import ./account { UserName, signed_in }
-import ./journeys { add_journey }
-import ./languages { add_language }
+import ./changes { rename_screen, team }
+import ./journeys { JourneyDetails, add_journey }
+import ./languages { add_language, rename }
 import ./main { play }
 import ./people
 import ./screens { add_screen }
+import ./setup { board_of, language_named }
 
 with scenarios
 
@@ -81,5 +83,40 @@ test "a name is saved as it's typed, and another that reads the same is refused"
     expect (kind is :person and UserName.of(blank) is none)
       or refusal_of(admin, kind, blank, step) == "Enter a name that can be seen."
     expect refusal_of(admin, :language, first.of("English"), step).contains("already in English")
+  })
+}
+
+fn rename_journey(manager: TestClient, from: Str, to: Name) {
+  journey = board_of(manager).journeys.first_where(it => it.name == from)
+    else panic("no journey has that name")
+  was = JourneyDetails { name: journey.name, steps: journey.steps }
+  renamed = JourneyDetails { ..was, name: to }
+  _ = manager.send(Server.journeys.update(journey.id, Edit.of(was, renamed)))
+}
+
+test "a new name may read as its own did, or as one of another kind, but not as a neighbor's" {
+  play(() => {
+    kiran = team().kiran
+    (before, odia) = (board_of(kiran), language_named(kiran, "Odia"))
+    expect rename_screen(kiran, "Cart", "home ") fails e
+      and (e.message, e.field) == ("There's already a screen called “Home”.", "name")
+    expect rename_journey(kiran, "Sign up", "TRACK AN ORDER") fails e
+      and (e.message, e.field) == ("There's already a journey called “Track an order”.", "name")
+    expect rename(kiran, odia, "tamil") fails e
+      and (e.message, e.field) == ("Tamil is already on the board.", "name")
+
+    unreadable = "Enter a name that can be seen."
+    expect rename_screen(kiran, "Cart", "\u{200B}") fails e and e.message == unreadable
+    expect rename_journey(kiran, "Sign up", "\u{200B}") fails e and e.message == unreadable
+    expect rename(kiran, odia, "\u{200B}") fails e and e.message == unreadable
+    expect board_of(kiran) == before
+
+    rename_screen(kiran, "Cart", "CART")
+    rename_journey(kiran, "Sign up", "SIGN UP")
+    rename(kiran, odia, "ODIA")
+    _ = add_screen(kiran, "Sign up")
+    now = board_of(kiran)
+    expect [now.screens[8].name, now.journeys[4].name, now.languages[5].name, now.screens[18].name]
+      == ["CART", "SIGN UP", "ODIA", "Sign up"]
   })
 }

@@ -3,7 +3,7 @@ import test_tabs { css, role }
 import server/scenarios { TestClient, becomes_true, wait }
 import ../share/board { Area, Name, Note, Steps }
 import ./account { signed_in }
-import ./changes { announce_for, prepare, ship_now }
+import ./changes { announce_for, prepare, ship_now, team }
 import ./journeys { add_journey }
 import ./languages { add_language }
 import ./leads { new_lead }
@@ -304,6 +304,18 @@ test "a team member previews screens, which saves nothing" with test_tabs {
     expect tab.texts(css(".preview dd")) == ["0 → 0", "17 → 13"]
     tab.click("End preview")
     expect tab.count(css(".link.switch")) == 17
+  })
+}
+
+test "a preview ends when its tab is left" with test_tabs {
+  play(() => {
+    tab = open_language(team().meena, "Tamil")
+    tab.click("Preview UPI payment")
+    expect tab.texts(css(".preview dd")) == ["4 → 6", "7 → 3"]
+    for name in ["Checklist", "Journeys"] { tab.click(role(:tab, name)) }
+    expect not tab.is_visible("End preview")
+    expect tab.texts(css(".ranking h3")) == ["UPI payment", "OTP check", "Refund status"]
+    expect tab.texts(css(".stats dd"))[0] == "4 of 8" and tab.count(css(".verdict .success")) == 4
   })
 }
 

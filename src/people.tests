@@ -2,6 +2,7 @@ import tasks
 import test_tabs { css, open_tab }
 import server/scenarios { TestClient, anonymous, checkpoint, kill, start, wait }
 import ./account { mailed_code, signed_in }
+import ./changes { team }
 import ./history { history_of }
 import ./languages { add_language, language_of }
 import ./leads { new_lead }
@@ -46,6 +47,31 @@ test "an admin invites someone as a manager, demotes them, and disables them"
     office.click("Disable")
     office.click("Disable them")
     expect ann.send(Server.people.list()) fails e and e.kind is :signed_out
+  })
+}
+
+test "an admin is asked before making another, withdraws an invitation, and enables someone"
+    with scenarios, test_tabs {
+  set_time_limit(2m)
+  play(() => {
+    priya = team().priya
+    (link, tab) = (send_invitation(priya, "Asha", "asha", :member), priya.open_tab("/people"))
+    for (answer, kirans_role) in [("Cancel", "Product manager"), ("OK", "Admin")] {
+      for target in ["Change kiran@example.com", "Make admin"] { tab.click(target) }
+      expect tab.is_visible("Make Kiran an admin?")
+      tab.click(answer)
+      expect tab.texts(css("tbody td:nth-child(3)"))[2] == kirans_role
+    }
+
+    expect tab.is_visible("asha@example.com")
+    for target in ["Change asha@example.com", "Withdraw invitation"] { tab.click(target) }
+    expect not tab.is_visible("asha@example.com") and not link_works(link)
+
+    for target in ["Change meena@example.com", "Disable", "Disable them"] { tab.click(target) }
+    expect tab.is_visible("Disabled")
+    for target in ["Change meena@example.com", "Enable"] { tab.click(target) }
+    expect signed_in("meena").send(Server.account.me()).leads.is_empty()
+    expect language_of(priya, language_named(priya, "Tamil")).ready.size == 15
   })
 }
 

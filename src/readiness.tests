@@ -4,6 +4,7 @@ import test_tabs { css }
 import server/scenarios { TestClient, anonymous, becomes_true, kill, start, wait }
 import ../share/board { Board, LanguageId, Name, ScreenId }
 import ./account { signed_in }
+import ./changes { open_checklist, team }
 import ./languages { add_language, language_of, rename }
 import ./leads { new_lead }
 import ./main { play }
@@ -234,6 +235,19 @@ test "a lead ticks screens in their own language, and only looks at another's" w
     expect other.is_disabled("Home is ready") and other.is_checked("Home is ready")
     expect other.texts(css(".source-tag"))[..5]
       == ["Marathi", "English", "Marathi", "Marathi", "English"]
+  })
+}
+
+test "the checklist has a card for each area, as it's spelled, and one for the rest"
+    with test_tabs {
+  play(() => {
+    Team { kiran, meena, .. } = team()
+    _ = add_screen(kiran, "Wallet", area: "checkout")
+    _ = add_screen(kiran, "Gift card")
+    expect open_checklist(meena, "Tamil").texts(css(".areas h2")) == [
+      "Sign-up 1 of 2", "Discovery 6 of 6", "Checkout 4 of 5", "After the sale 4 of 5",
+      "checkout 0 of 1", "Other screens 0 of 1",
+    ]
   })
 }
 

@@ -1,5 +1,6 @@
 // The warnings that someone is owed when their page has followed another person's work. The
 // figures were worked out by hand from src/sample.stet.
+import calls { Edit }
 import test_tabs { BrowserTab, css, role }
 import server/scenarios { TestClient, wait }
 import ../share/board { Note }
@@ -11,7 +12,7 @@ import ./history
 import ./languages { language_of, rename }
 import ./main { play }
 import ./readiness { fall_back, marking }
-import ./screens { add_screen, delete_screen, screen_named }
+import ./screens { ScreenDetails, add_screen, delete_screen, screen_named }
 import ./setup { Team, board_of, language_named, open_language }
 
 with scenarios, test_tabs
@@ -191,6 +192,24 @@ test "saving a launch date doesn't count as being told of a rename" {
     tab.type("Launch date (optional)", "2027-08-15")
     expect press(tab, ["Save"]).is_empty() and tab.is_visible("Saved.")
     expect press(tab, ["Checklist", "OTP check is ready"]) == [renamed_telugu]
+  })
+}
+
+test "a page that's opened afresh owes no warning, and nor does the name on a fallback's button" {
+  set_time_limit(2m)
+  play(() => {
+    Team { priya, meena, .. } = team()
+    (tab, tamil) = (open_checklist(meena, "Tamil"), language_named(priya, "Tamil"))
+    rename(priya, tamil, "Tamizh")
+    wait(15s)
+    expect press(tab, ["Board", "Tamizh", "Checklist", "UPI payment is ready"]).is_empty()
+    expect tab.texts(css(".stats dd")) == ["6 of 8", "3", "16 of 18"]
+
+    tab.click("Fallback")
+    rename(priya, language_named(priya, "Hindi"), "Urdu")
+    wait(15s)
+    expect press(tab, ["Use Urdu"]).is_empty()
+    expect history.history_of(priya, tamil)[0] == "Meena made Urdu the fallback"
   })
 }
 
@@ -388,6 +407,21 @@ test "one refusal names each picked change, and says what became of it" {
   })
 }
 
+test "a manager is told that a picked change's screen was deleted before they ship the rest" {
+  set_time_limit(2m)
+  play(() => {
+    Team { priya, kiran, .. } = team()
+    _ = add_screen(kiran, "Wallet")
+    for screen in ["Wallet", "Cart"] { announce_for(kiran, screen) }
+    tab = open_forecast(kiran, ["Wallet", "Cart"])
+    delete_screen(priya, "Wallet")
+    wait(15s)
+    expect press(tab, shipping_one) == ["The screen that you saw that change on has been deleted."]
+    expect waiting(kiran) == ["Cart: Reworded"]
+    expect press(tab, shipping_one).is_empty() and tab.is_visible("Shipped 1 change.")
+  })
+}
+
 test "a mark that came before its change was picked is in the forecast, and doesn't stop Ship" {
   set_time_limit(2m)
   is_then_unticked = each(false, true)
@@ -448,6 +482,23 @@ test "a screen isn't deleted with a change that came while the manager was being
       .ends_with("Its waiting change goes too: “Adds a coupon box”, prepared in Tamil.")
     expect press(tab, ["Delete"]).is_empty() and board_of(kiran).screens.size == 18
     expect waiting(kiran).is_empty() and language_of(kiran, tamil).prepared.is_empty()
+  })
+}
+
+test "a manager is told of a screen's new area before they delete it" {
+  set_time_limit(2m)
+  play(() => {
+    Team { priya, kiran, .. } = team()
+    wallet = add_screen(kiran, "Wallet")
+    (tab, was) = (kiran.open_tab("/screens"), ScreenDetails { name: "Wallet" })
+    edited = ScreenDetails { ..was, area: "Payments" }
+    _ = priya.send(Server.screens.update(wallet, Edit.of(was, edited)))
+    wait(15s)
+    expect press(tab, ["Delete Wallet", "Delete"]) == [
+      "“Wallet” has been edited since you saw it, and is now called “Wallet”, in Payments. Nothing was saved.",
+    ]
+    expect board_of(kiran).screens.size == 19
+    expect press(tab, ["Delete Wallet", "Delete"]).is_empty() and board_of(kiran).screens.size == 18
   })
 }
 
