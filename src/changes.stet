@@ -6,7 +6,7 @@ import ../share/shipping { Marks }
 import ./access
 import ./history
 import ./names
-import ./reasons { Reason }
+import ./reasons
 import ./roles { Role }
 import ./shipment
 import ./state { Event, State }
@@ -36,7 +36,7 @@ export mutation announce(edit db: State, edit tx: Tx, screen_id: ScreenId, note:
 export mutation move(edit db: State, edit tx: Tx, seen: PlacedChange, screen_id: ScreenId) {
   claim succeeds
     == ((old tx).role >= Role.manager.rank()
-      and is_still_placed(old db, seen)
+      and reasons.is_still_placed(old db, seen)
       and (old db).screens.has(screen_id)
       and not (old db).waiting.has(screen_id)
       and every id: LanguageId {
@@ -74,7 +74,7 @@ export mutation move(edit db: State, edit tx: Tx, seen: PlacedChange, screen_id:
   }
 
   access.check_may_plan(tx)
-  reasons.check_none(displacement(db, seen))
+  reasons.check_none(reasons.about_place(db, seen))
   change = db.waiting.get(seen.screen_id) else panic("it's still there")
   if screen_id == seen.screen_id {
     fail calls.invalid(
@@ -111,7 +111,7 @@ fn check_unprepared(db: State, screen_id: ScreenId) {
 
 export mutation call_off(edit db: State, edit tx: Tx, seen: Seen<Marks>) {
   claim if succeeds {
-    is_as_seen(old db, seen.value) and not db.waiting.has(seen.value.screen_id)
+    reasons.is_as_seen(old db, seen.value) and not db.waiting.has(seen.value.screen_id)
   }
 
   // Other changes keep their marks, and shoppers see what they did.
@@ -128,7 +128,7 @@ export mutation call_off(edit db: State, edit tx: Tx, seen: Seen<Marks>) {
   })
 
   access.check_may_plan(tx)
-  reasons.check_none(differences(db, seen.value, is_only_one: true))
+  reasons.check_none(reasons.about_change(db, seen.value, is_only_one: true))
   screen_id = seen.value.screen_id
   name = access.screen(db, screen_id).name
   spec entry = Event { user_id: tx.user_id, at: tx.now, what: :called_off(name) }
@@ -170,7 +170,7 @@ spec fn discards_are_recorded(was: State, now: State, screen_id: ScreenId, entry
 
 export mutation ship(edit db: State, edit tx: Tx, seen: Seen<List<Marks>>) {
   claim if succeeds {
-    every marks in seen.value { is_as_seen(old db, marks) }
+    every marks in seen.value { reasons.is_as_seen(old db, marks) }
   }
 
   claim if succeeds {
@@ -179,66 +179,11 @@ export mutation ship(edit db: State, edit tx: Tx, seen: Seen<List<Marks>>) {
 
   access.check_may_plan(tx)
   if seen.value.is_empty() { fail calls.invalid("Pick a change to ship.") }
-  reasons.check_none(seen.value.flat_map(marks => differences(db, marks, seen.value.size == 1)))
+  reasons.check_none(
+    seen.value.flat_map(marks => reasons.about_change(db, marks, seen.value.size == 1))
+  )
   screen_ids = Set.of(seen.value.map(marks => marks.screen_id)).keys()
   shipment.record(edit db, edit tx, screen_ids)
   shipment.carry_out(edit db, screen_ids)
   proof shipment.entries_are_true(old db, db, old tx, screen_ids)
-}
-
-// ## What the manager saw
-
-spec fn is_still_placed(db: State, seen: PlacedChange) -> Bool {
-  db.screens.has(seen.screen_id)
-    and db.waiting.row(seen.screen_id) is some(saved)
-    and saved.id == seen.id
-    and saved.moves == seen.moves
-}
-
-fn displacement(db: State, seen: PlacedChange) -> List<Reason> {
-  claim result.is_empty() == is_still_placed(db, seen)
-
-  match reasons.find_change(db, seen.screen_id, seen.id) {
-    some(now) if now != seen => [reasons.moved(db, now)]
-    some(_) if db.screens.has(seen.screen_id) => []
-    else => [reasons.ended(db, seen.screen_id, seen.id)]
-  }
-}
-
-// Whether that very change is waiting, each language has just the marks that were seen, and the
-// manager is owed no warning.
-spec fn is_as_seen(db: State, seen: Marks) -> Bool {
-  db.waiting.row(seen.screen_id)?.id == seen.change_id
-    and seen.moved_from is none
-    and not seen.is_untold
-    and every id: LanguageId {
-      seen.ready_in.has(id) == (db.languages.has(id) and db.ready.has((id, seen.screen_id)))
-        and seen.prepared_in.has(id)
-          == (db.languages.has(id) and db.prepared.has((id, seen.screen_id)))
-    }
-}
-
-fn differences(db: State, seen: Marks, is_only_one: Bool) -> List<Reason> {
-  claim if result.is_empty() { db.screens.has(seen.screen_id) and is_as_seen(db, seen) }
-
-  now = reasons.find_change(db, seen.screen_id, seen.change_id)
-    else return [reasons.ended(db, seen.screen_id, seen.change_id)]
-  screen = reasons.quoted(db, now.screen_id)
-  var found = List<Reason>()
-  if now.screen_id != seen.screen_id or seen.moved_from is not none {
-    subject: Text = match db.screens.get(seen.moved_from else seen.screen_id) {
-      some(was) if not is_only_one => "The change to “{was.name}”"
-      else => "That change"
-    }
-
-    found.push(reasons.moved(db, now, subject: subject))
-  }
-
-  marks = reasons.marks_of(db, now)
-  if seen.is_untold or seen.differ_from(marks) {
-    sentence = "The marks for {screen} have changed since you saw them."
-    found.push(Reason { sentence, told: [:marked(marks)] })
-  }
-
-  found
 }

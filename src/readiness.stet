@@ -3,10 +3,9 @@
 import calls { Seen }
 import server/backend { Tx }
 import ../share/board { ChangeId, LanguageId, NamedLanguage, ScreenId, ScreenVersion }
-import ../share/news { News }
 import ./access
 import ./history
-import ./reasons { Reason }
+import ./reasons
 import ./state { Happening, State }
 
 // This takes the new value and doesn't toggle, so two leads who tick the same box agree.
@@ -21,7 +20,7 @@ export mutation set_ready(
   // has gone or been reworded.
   claim succeeds
     == ((old db).leads.has((language.id, (old tx).user_id))
-      and is_still_named(old db, language)
+      and reasons.is_still_named(old db, language)
       and every it in screens {
         (old db).screens.has(it.screen_id) and (old db).version_of(it.screen_id) == it.version
       })
@@ -35,7 +34,7 @@ export mutation set_ready(
   }
 
   access.check_may_lead(db, tx, language.id)
-  reasons.check_none(renaming(db, language) + rewording(db, screens))
+  reasons.check_none(reasons.about_language(db, language) + reasons.about_wordings(db, screens))
   var changed = List<Text>()
   for seen in screens {
     // `changed` has the names of just those screens whose readiness has changed so far.
@@ -87,7 +86,7 @@ export mutation set_prepared(
 ) {
   claim succeeds
     == ((old db).leads.has((language.id, (old tx).user_id))
-      and is_still_named(old db, language)
+      and reasons.is_still_named(old db, language)
       and (old db).screens.has(screen_id)
       and (old db).waiting.row(screen_id)?.id == change_id
       and not is_untold)
@@ -98,7 +97,10 @@ export mutation set_prepared(
   claim identical(db, State { ..old db, prepared: db.prepared, history: db.history })
 
   access.check_may_lead(db, tx, language.id)
-  reasons.check_none(renaming(db, language) + replacement(db, screen_id, change_id, is_untold))
+  reasons.check_none(
+    reasons.about_language(db, language)
+      + reasons.about_new_wording(db, screen_id, change_id, is_untold)
+  )
   screen = access.screen(db, screen_id)
   key = (language.id, screen_id)
   if db.prepared.has(key) == is_ready { return }
@@ -133,15 +135,15 @@ export mutation set_fallback(
   }
 
   // Nor is one chosen for a language, or from a language, that's been renamed since they saw it.
-  claim if succeeds { is_still_named(old db, language) }
-  claim if succeeds and fallback is some(other) { is_still_named(old db, other) }
+  claim if succeeds { reasons.is_still_named(old db, language) }
+  claim if succeeds and fallback is some(other) { reasons.is_still_named(old db, other) }
 
   access.check_may_lead(db, tx, language.id)
-  chosen_renaming = if fallback is some(other) { renaming(db, other) } else { [] }
+  about_chosen = if fallback is some(other) { reasons.about_language(db, other) } else { [] }
   reasons.check_none(
-    renaming(db, language)
-      + chosen_renaming
-      + other_fallback(db, language.id, seen.value, is_untold)
+    reasons.about_language(db, language)
+      + about_chosen
+      + reasons.about_fallback(db, language.id, seen.value, is_untold)
   )
   if fallback?.id == language.id { fail calls.invalid("A language can't fall back on itself.") }
   if fallback?.id == db.fallbacks.get(language.id) { return }
@@ -153,76 +155,4 @@ export mutation set_fallback(
     db.fallbacks.remove(language.id)
     history.record(edit db, edit tx, language.id, :chose_fallback("English"))
   }
-}
-
-// ## What the lead saw
-
-spec fn is_still_named(db: State, seen: NamedLanguage) -> Bool {
-  db.languages.row(seen.id) is some(saved)
-    and saved.name == seen.name
-    and saved.renames == seen.renames
-}
-
-fn renaming(db: State, seen: NamedLanguage) -> List<Reason> {
-  claim result.is_empty() == is_still_named(db, seen)
-
-  saved = db.languages.get(seen.id) else return [reasons.deleted("language")]
-  now = NamedLanguage { id: seen.id, name: saved.name, renames: saved.renames }
-  if now == seen { return [] }
-  sentence = "{seen.name} has been renamed since you saw it, and is now called {saved.name}."
-  [Reason { sentence, told: [:renamed(now)] }]
-}
-
-fn rewording(db: State, seen: [ScreenVersion]) -> List<Reason> {
-  claim result.is_empty() == every it in seen {
-    db.screens.has(it.screen_id) and db.version_of(it.screen_id) == it.version
-  }
-
-  var found = List<Reason>()
-  reworded = seen
-    .filter(it => db.screens.has(it.screen_id) and db.version_of(it.screen_id) != it.version)
-    .map(it => ScreenVersion { ..it, version: db.version_of(it.screen_id) })
-  if not reworded.is_empty() {
-    names = reworded.map(it => reasons.quoted(db, it.screen_id)).join(" and ")
-    found.push(Reason {
-      sentence: "The wording of {names} has changed since you saw it.",
-      told: reworded.map(it => News.reworded(it)),
-    })
-  }
-
-  if seen.any(it => not db.screens.has(it.screen_id)) { found.push(reasons.deleted("screen")) }
-  found
-}
-
-fn replacement(db: State, screen_id: ScreenId, seen: ChangeId, is_untold: Bool) -> List<Reason> {
-  claim result.is_empty()
-    == (db.screens.has(screen_id) and db.waiting.row(screen_id)?.id == seen and not is_untold)
-
-  departure: List<Reason> = match reasons.find_change(db, screen_id, seen) {
-    some(it) if it.screen_id != screen_id => [reasons.moved(db, it)]
-    _ if not db.screens.has(screen_id) => [reasons.deleted("screen")]
-    some(_) => []
-    none => [reasons.ended(db, screen_id, seen)]
-  }
-
-  if departure.is_empty() and not is_untold { return [] }
-  now = db.waiting.get(screen_id) else return departure.map(it => Reason {
-    ..it,
-    told: it.told + [:new_wording(screen_id, none)],
-  })
-
-  sentence = "The new wording for {reasons.quoted(db, screen_id)} has changed since you saw it, and is now “{now.note}”."
-  departure + [Reason { sentence, told: [:new_wording(screen_id, now.id)] }]
-}
-
-fn other_fallback(db: State, id: LanguageId, seen: LanguageId?, is_untold: Bool) -> List<Reason> {
-  claim if succeeds {
-    result.is_empty() == (db.fallbacks.row(id) == seen and not is_untold)
-  }
-
-  now = db.fallbacks.get(id)
-  if now == seen and not is_untold { return [] }
-  name: Text = if now is some(other) { access.language(db, other).name } else { "English" }
-  sentence = "The fallback has changed since you saw it, and is now {name}."
-  [Reason { sentence, told: [:fallback(id, now)] }]
 }

@@ -6,7 +6,7 @@ import ../share/shipping { WaitingWork }
 import ./access
 import ./names
 import ./overview
-import ./reasons { Reason }
+import ./reasons
 import ./state { State }
 
 pub data ScreenDetails { name: Name, area: Area = "" }
@@ -40,14 +40,16 @@ export mutation delete(
 ) {
   // No change or mark of new wording is lost that the manager wasn't asked about.
   claim if succeeds and (old db).screens.has(seen.value.id) {
-    is_as_asked(old db, seen.value.id, waiting)
+    reasons.is_as_asked(old db, seen.value.id, waiting)
   }
 
   access.check_may_plan(tx)
   id = seen.value.id
   saved = db.screens.get(id) else return
   now = overview.shown_screen(id, saved)
-  reasons.check_none(editing(now, seen.value, is_untold) + other_work(db, now, waiting))
+  reasons.check_none(
+    reasons.about_screen(now, seen.value, is_untold) + reasons.about_waiting_work(db, now, waiting)
+  )
   if db.journeys_through(id).first() is some(journey) {
     fail calls.invalid(
       "“{saved.name}” is a step of “{journey.name}”. Take it out of that journey first."
@@ -74,48 +76,6 @@ export mutation delete(
     db.prepared.remove((language_id, id))
     db.out_of_date.remove((language_id, id))
   }
-}
-
-spec fn is_as_asked(db: State, id: ScreenId, asked: WaitingWork?) -> Bool {
-  db.waiting.row(id)?.id == asked?.change_id
-    and if asked is some(work) {
-      every it: LanguageId {
-        work.prepared_in.has(it) == (db.languages.has(it) and db.prepared.has((it, id)))
-      }
-    }
-}
-
-fn editing(now: Screen, seen: Screen, is_untold: Bool) -> List<Reason> {
-  if now == seen and not is_untold { return [] }
-  area: Text = if now.area.is_empty() { "no area" } else { now.area }
-  sentence =
-    "“{seen.name}” has been edited since you saw it, and is now called “{now.name}”, in {area}."
-  [Reason { sentence, told: [:edited(now)] }]
-}
-
-fn other_work(db: State, screen: Screen, asked: WaitingWork?) -> List<Reason> {
-  claim if succeeds and result.is_empty() { is_as_asked(db, screen.id, asked) }
-
-  change = db.waiting.get(screen.id) else {
-    if asked is none { return [] }
-    return [
-      Reason {
-        sentence: "“{screen.name}” now has no change waiting, since the one that you were asked about has been moved, shipped or called off.",
-      },
-    ]
-  }
-
-  prepared_in = db.languages.all().keys().filter(id => db.prepared.has((id, screen.id)))
-  if asked == WaitingWork { change_id: change.id, prepared_in } { return [] }
-  names = prepared_in.map(id => Text(access.language(db, id).name))
-  languages: Text = if names.is_empty() { "no language" } else { names.join(" and ") }
-  difference: Text = if asked?.change_id == change.id {
-    "The marks on the change to “{screen.name}” have changed since you were asked"
-  } else {
-    "“{screen.name}” now has a change waiting that you weren't asked about"
-  }
-
-  [Reason { sentence: "{difference}: “{change.note}”, prepared in {languages}." }]
 }
 
 // Returns the details as they were saved.
