@@ -7,18 +7,12 @@ import ./board {
 }
 import ./news { News }
 import ./shipping { Marks }
-
-// For something that can be changed back. `is_untold` says that the page has shown another value.
-pub data Sighting<T> { value: T, is_untold: Bool = false }
-
-fn Sighting.follow<T: Equal>(edit self, shown: T) {
-  if shown != @value { @is_untold = true }
-}
+import ./sighting { Sighting }
 
 pub type Known {
   languages: Map<LanguageId, NamedLanguage> = Map(),
   versions: Map<ScreenId, ScreenVersion> = Map(),
-  new_wording: Map<ScreenId, ChangeId> = Map(),
+  new_wordings: Map<ScreenId, ChangeId> = Map(),
   fallbacks: Map<LanguageId, Sighting<LanguageId?>> = Map(),
   screens: Map<ScreenId, Sighting<Screen>> = Map(),
   changes: Map<ChangeId, KnownChange> = Map(),
@@ -37,17 +31,16 @@ pub fn Known.of(board: Board) -> Known {
 pub fn Known.follow(edit self, board: Board) {
   for language in board.languages {
     _ = @languages.get_or_insert(language.id, language.named())
-    @fallbacks.get_or_insert(language.id, Sighting { value: language.fallback })
-      .follow(language.fallback)
+    @fallbacks.get_or_insert(language.id, Sighting.of(language.fallback)).follow(language.fallback)
   }
 
   for screen in board.screens {
     if not @versions.has(screen.id) { @versions[screen.id] = board.version_of(screen.id) }
-    @screens.get_or_insert(screen.id, Sighting { value: screen }).follow(screen)
+    @screens.get_or_insert(screen.id, Sighting.of(screen)).follow(screen)
   }
 
   for change in board.waiting {
-    _ = @new_wording.get_or_insert(change.screen_id, change.id)
+    _ = @new_wordings.get_or_insert(change.screen_id, change.id)
     shown = KnownChange.of(board, change)
     @changes.get_or_insert(change.id, shown).follow(shown.marks, change.moves)
     if edit @picked.get(change.id) is some(it) { it.follow(shown.marks, change.moves) }
@@ -62,14 +55,14 @@ pub fn Known.learn(edit self, news: News) {
   match news {
     :renamed(now) => @languages[now.id] = now
     :reworded(now) => @versions[now.screen_id] = now
-    :new_wording(screen_id, some(change_id)) => @new_wording[screen_id] = change_id
-    :new_wording(screen_id, none) => _ = @new_wording.swap_remove(screen_id)
-    :fallback(language_id, now) => @fallbacks[language_id] = Sighting { value: now }
+    :new_wording(screen_id, some(change_id)) => @new_wordings[screen_id] = change_id
+    :new_wording(screen_id, none) => _ = @new_wordings.swap_remove(screen_id)
+    :fallback(language_id, now) => @fallbacks[language_id] = Sighting.of(now)
     :moved(now, _) | :marked(now) => {
       if edit @changes.get(now.change_id) is some(it) { it.learn(news) }
       if edit @picked.get(now.change_id) is some(it) { it.learn(news) }
     }
-    :edited(now) => @screens[now.id] = Sighting { value: now }
+    :edited(now) => @screens[now.id] = Sighting.of(now)
     :ended(change_id) => _ = @picked.swap_remove(change_id)
   }
 }
@@ -84,17 +77,18 @@ pub fn Known.screen_version(self, screen_id: ScreenId) -> ScreenVersion {
   @versions.get(screen_id) else ScreenVersion { screen_id, version: 0 }
 }
 
-// Whether this has taken the place of the new wording that they know of for its screen.
-pub fn Known.is_untold(self, shown: Change) -> Bool {
-  @new_wording.get(shown.screen_id) is some(id) and id != shown.id
+// A mark is for the change beside its box, which may have replaced the one that they know of.
+pub fn Known.new_wording(self, shown: Change) -> Sighting<ChangeId> {
+  is_untold = @new_wordings.get(shown.screen_id) is some(id) and id != shown.id
+  Sighting { value: shown.id, is_untold }
 }
 
 pub fn Known.fallback(self, shown: Language) -> Sighting<LanguageId?> {
-  @fallbacks.get(shown.id) else Sighting { value: shown.fallback }
+  @fallbacks.get(shown.id) else Sighting.of(shown.fallback)
 }
 
 pub fn Known.screen(self, shown: Screen) -> Sighting<Screen> {
-  @screens.get(shown.id) else Sighting { value: shown }
+  @screens.get(shown.id) else Sighting.of(shown)
 }
 
 pub fn Known.placed(self, shown: Change) -> PlacedChange {

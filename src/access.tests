@@ -27,7 +27,7 @@ test "each route keeps users apart" with scenarios {
     // Every lead works on the same screens, and may fall back on any other language.
     :shared_input("POST /_calls/readiness/set_ready", "screen_id"),
     :shared_input("POST /_calls/readiness/set_prepared", "screen_id"),
-    :shared_input("POST /_calls/readiness/set_prepared", "change_id"),
+    :shared_input("POST /_calls/readiness/set_prepared", "seen"),
     :shared_input("POST /_calls/readiness/set_fallback", "fallback"),
   ])
 }

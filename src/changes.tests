@@ -5,6 +5,7 @@ import tasks
 import test_tabs { BrowserTab, css }
 import server/scenarios { TestClient, anonymous, becomes_true, kill, start, stored_rows, wait }
 import ../share/board { Board, Change, Language, Name }
+import ../share/sighting { Sighting }
 import ./leads { new_lead }
 import ./main { play }
 import ./people { id_of, invited }
@@ -39,7 +40,7 @@ fn language_on(page: Board, name: Str) -> Language {
 
 fn preparing(page: Board, language: Str, screen: Str, is_ready: Bool) -> ExportCall<()> {
   (named, change) = (language_on(page, language).named(), change_for(page, screen))
-  Server.readiness.set_prepared(named, change.screen_id, change.id, is_ready)
+  Server.readiness.set_prepared(named, change.screen_id, Sighting.of(change.id), is_ready)
 }
 
 pub fn prepare(lead: TestClient, language: Str, screen: Str, is_ready: Bool = true) {

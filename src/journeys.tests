@@ -2,6 +2,7 @@ import tasks
 import test_tabs { BrowserTab, css }
 import server/scenarios { TestClient, becomes_true, wait }
 import ../share/board { ScreenId }
+import ../share/sighting { Sighting }
 import ./account { signed_in }
 import ./main { play }
 import ./people { invited }
@@ -33,7 +34,7 @@ test "a screen can't be deleted until no journey visits it" {
   play(() => {
     admin = signed_in("admin")
     _ = add_journey(admin, "Buy", [add_screen(admin, "Cart")])
-    deleting = Server.screens.delete(Seen.of(screen_named(admin, "Cart")))
+    deleting = Server.screens.delete(Sighting.of(screen_named(admin, "Cart")))
     expect admin.send(deleting) fails e
       and e.message == "“Cart” is a step of “Buy”. Take it out of that journey first."
     admin.send(Server.journeys.delete(Seen.of(journeys_of(admin)[0])))
@@ -47,7 +48,7 @@ test "of deleting a screen and adding a journey through it at once, exactly one 
     simulate(only: [], () => {
       (admin, (priya, _)) = (signed_in("admin"), invited("priya", :manager))
       details = JourneyDetails { name: "Buy", steps: [add_screen(admin, "Cart")] }
-      deleting = Server.screens.delete(Seen.of(screen_named(admin, "Cart")))
+      deleting = Server.screens.delete(Sighting.of(screen_named(admin, "Cart")))
       replies = tasks.map_index(2, i => {
         if i == 0 {
           admin.post_call(deleting)

@@ -5,6 +5,7 @@ import ../share/board {
   Board, Change, ChangeId, Journey, JourneyId, Language, LanguageId, Note, Screen, ScreenId, Steps,
 }
 import ../share/shipping { Marks, WaitingWork }
+import ../share/sighting { Sighting }
 import ./changes
 import ./history { Happening }
 import ./journeys { JourneyDetails }
@@ -308,13 +309,13 @@ fn send(client: TestClient, user_ids: [Text], request: Request) -> Reply {
       (language, to) =
         (language_for(board, tongue), other.map(it => language_for(board, it).named()))
       client.post_call(
-        Server.readiness.set_fallback(language.named(), Seen.of(language.fallback), to)
+        Server.readiness.set_fallback(language.named(), Sighting.of(language.fallback), to)
       )
     }
     :prepare(tongue, spot, is_ready) => {
       (language, change) = (language_for(board, tongue).named(), change_for(board, spot))
       client.post_call(
-        Server.readiness.set_prepared(language, change.screen_id, change.id, is_ready)
+        Server.readiness.set_prepared(language, change.screen_id, Sighting.of(change.id), is_ready)
       )
     }
     :announce(spot, memo) => {
@@ -338,7 +339,7 @@ fn send(client: TestClient, user_ids: [Text], request: Request) -> Reply {
     :delete_screen(spot) => {
       screen = screen_for(board, spot)
       waiting = board.waiting_change(screen.id).map(it => WaitingWork.of(board, it))
-      client.post_call(Server.screens.delete(Seen.of(screen), waiting))
+      client.post_call(Server.screens.delete(Sighting.of(screen), waiting))
     }
     :add_journey(spots) => {
       steps = Steps.of(spots.map(spot => screen_for(board, spot).id)) else panic("two steps fit")

@@ -1,8 +1,9 @@
 // What a lead says about their own language: which screens are ready, which new wording is, and
 // what to show otherwise.
-import calls { Seen }
+import calls
 import server/backend { Tx }
 import ../share/board { ChangeId, LanguageId, NamedLanguage, ScreenId, ScreenVersion }
+import ../share/sighting { Sighting }
 import ./access
 import ./history
 import ./reasons
@@ -73,23 +74,21 @@ export mutation set_ready(
   history.record(edit db, edit tx, language.id, what)
 }
 
-// Marks a screen's waiting wording. `change_id` is the change that the lead saw, and `is_untold`
-// says that it has taken another's place on their page, which they haven't been told.
+// Marks a screen's waiting wording. `seen` is the change that the lead saw there.
 export mutation set_prepared(
   edit db: State,
   edit tx: Tx,
   language: NamedLanguage,
   screen_id: ScreenId,
-  change_id: ChangeId,
+  seen: Sighting<ChangeId>,
   is_ready: Bool,
-  is_untold: Bool = false,
 ) {
   claim succeeds
     == ((old db).leads.has((language.id, (old tx).user_id))
       and reasons.is_still_named(old db, language)
       and (old db).screens.has(screen_id)
-      and (old db).waiting.row(screen_id)?.id == change_id
-      and not is_untold)
+      and (old db).waiting.row(screen_id)?.id == seen.value
+      and not seen.is_untold)
   claim if succeeds { db.prepared.has((language.id, screen_id)) == is_ready }
 
   // No other mark changes, and nor does anything that shoppers see.
@@ -98,8 +97,7 @@ export mutation set_prepared(
 
   access.check_may_lead(db, tx, language.id)
   reasons.check_none(
-    reasons.about_language(db, language)
-      + reasons.about_new_wording(db, screen_id, change_id, is_untold)
+    reasons.about_language(db, language) + reasons.about_new_wording(db, screen_id, seen)
   )
   screen = access.screen(db, screen_id)
   key = (language.id, screen_id)
@@ -114,15 +112,13 @@ export mutation set_prepared(
   }
 }
 
-// A fallback of none is English. `seen` is the one that the lead meant to replace, and
-// `is_untold` says that their page has shown another since, which they haven't been told.
+// A fallback of none is English. `seen` is the one that the lead meant to replace.
 export mutation set_fallback(
   edit db: State,
   edit tx: Tx,
   language: NamedLanguage,
-  seen: Seen<LanguageId?>,
+  seen: Sighting<LanguageId?>,
   fallback: NamedLanguage?,
-  is_untold: Bool = false,
 ) {
   claim if succeeds { db.fallbacks.row(language.id) == fallback?.id }
   claim every id: LanguageId {
@@ -131,7 +127,7 @@ export mutation set_fallback(
 
   // Nobody replaces a fallback that they haven't seen.
   claim if succeeds {
-    seen.value == (old db).fallbacks.row(language.id) and not is_untold
+    seen.value == (old db).fallbacks.row(language.id) and not seen.is_untold
   }
 
   // Nor is one chosen for a language, or from a language, that's been renamed since they saw it.
@@ -143,7 +139,7 @@ export mutation set_fallback(
   reasons.check_none(
     reasons.about_language(db, language)
       + about_chosen
-      + reasons.about_fallback(db, language.id, seen.value, is_untold)
+      + reasons.about_fallback(db, language.id, seen)
   )
   if fallback?.id == language.id { fail calls.invalid("A language can't fall back on itself.") }
   if fallback?.id == db.fallbacks.get(language.id) { return }

@@ -1,4 +1,4 @@
-import calls { ExportCall }
+import calls { ExportCall, Seen }
 import tasks
 import test_tabs { css }
 import server/scenarios { TestClient, anonymous, becomes_true, kill, start, wait }
@@ -29,7 +29,11 @@ pub fn marking(
 }
 
 fn first_fallback(page: Board, id: LanguageId, fallback: LanguageId) -> ExportCall<()> {
-  Server.readiness.set_fallback(named(page, id), Seen<LanguageId?>.of(none), named(page, fallback))
+  Server.readiness.set_fallback(
+    named(page, id),
+    Sighting<LanguageId?>.of(none),
+    named(page, fallback),
+  )
 }
 
 // These two send them from a fresh page.
@@ -87,7 +91,7 @@ test "a fallback is another language, which then can't be deleted" {
     deleting = Server.languages.delete(Seen.of(language_of(admin, hindi)))
     expect admin.send(deleting) fails e and e.message.starts_with("Tamil falls back on Hindi.")
     meena.send(
-      Server.readiness.set_fallback(named(board_of(meena), tamil), Seen.of(some(hindi)), none)
+      Server.readiness.set_fallback(named(board_of(meena), tamil), Sighting.of(some(hindi)), none)
     )
     admin.send(deleting)
   })
@@ -116,7 +120,7 @@ test "readiness goes with its screen or its language, and a deleted screen can't
     (meena, cart, pay) =
       (new_lead("meena", tamil), add_screen(admin, "Cart"), add_screen(admin, "Pay"))
     mark(meena, tamil, [cart], true)
-    admin.send(Server.screens.delete(Seen.of(screen_named(admin, "Cart"))))
+    admin.send(Server.screens.delete(Sighting.of(screen_named(admin, "Cart"))))
     expect mark(meena, tamil, [pay, cart], true) fails e
       and e.message == "That screen has been deleted."
     expect language_of(admin, tamil).ready.is_empty()

@@ -7,6 +7,7 @@ import ../share/board {
 }
 import ../share/news { News }
 import ../share/shipping { Marks, WaitingWork }
+import ../share/sighting { Sighting }
 import ./access
 import ./state { State }
 
@@ -65,23 +66,20 @@ pub fn about_wordings(db: State, seen: [ScreenVersion]) -> List<Reason> {
   found
 }
 
-pub fn about_new_wording(
-  db: State,
-  screen_id: ScreenId,
-  seen: ChangeId,
-  is_untold: Bool,
-) -> List<Reason> {
+pub fn about_new_wording(db: State, screen_id: ScreenId, seen: Sighting<ChangeId>) -> List<Reason> {
   claim result.is_empty()
-    == (db.screens.has(screen_id) and db.waiting.row(screen_id)?.id == seen and not is_untold)
+    == (db.screens.has(screen_id)
+      and db.waiting.row(screen_id)?.id == seen.value
+      and not seen.is_untold)
 
-  departure: List<Reason> = match find_change(db, screen_id, seen) {
+  departure: List<Reason> = match find_change(db, screen_id, seen.value) {
     some(it) if it.screen_id != screen_id => [moved(db, it)]
     _ if not db.screens.has(screen_id) => [deleted("screen")]
     some(_) => []
-    none => [ended(db, screen_id, seen)]
+    none => [ended(db, screen_id, seen.value)]
   }
 
-  if departure.is_empty() and not is_untold { return [] }
+  if departure.is_empty() and not seen.is_untold { return [] }
   now = db.waiting.get(screen_id) else return departure.map(it => Reason {
     ..it,
     told: it.told + [:new_wording(screen_id, none)],
@@ -91,18 +89,13 @@ pub fn about_new_wording(
   departure + [Reason { sentence, told: [:new_wording(screen_id, now.id)] }]
 }
 
-pub fn about_fallback(
-  db: State,
-  id: LanguageId,
-  seen: LanguageId?,
-  is_untold: Bool,
-) -> List<Reason> {
+pub fn about_fallback(db: State, id: LanguageId, seen: Sighting<LanguageId?>) -> List<Reason> {
   claim if succeeds {
-    result.is_empty() == (db.fallbacks.row(id) == seen and not is_untold)
+    result.is_empty() == (db.fallbacks.row(id) == seen.value and not seen.is_untold)
   }
 
   now = db.fallbacks.get(id)
-  if now == seen and not is_untold { return [] }
+  if not seen.is_behind(now) { return [] }
   name: Text = if now is some(other) { access.language(db, other).name } else { "English" }
   sentence = "The fallback has changed since you saw it, and is now {name}."
   [Reason { sentence, told: [:fallback(id, now)] }]
@@ -176,11 +169,10 @@ pub spec fn is_as_asked(db: State, id: ScreenId, asked: WaitingWork?) -> Bool {
     }
 }
 
-pub fn about_screen(now: Screen, seen: Screen, is_untold: Bool) -> List<Reason> {
-  if now == seen and not is_untold { return [] }
+pub fn about_screen(now: Screen, seen: Sighting<Screen>) -> List<Reason> {
+  if not seen.is_behind(now) { return [] }
   area: Text = if now.area.is_empty() { "no area" } else { now.area }
-  sentence =
-    "“{seen.name}” has been edited since you saw it, and is now called “{now.name}”, in {area}."
+  sentence = "“{seen.value.name}” has been edited since you saw it, and is now called “{now.name}”, in {area}."
   [Reason { sentence, told: [:edited(now)] }]
 }
 

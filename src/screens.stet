@@ -1,8 +1,9 @@
 // The shopping app's screens, which product managers list.
-import calls { Edit, Seen }
+import calls { Edit }
 import server/backend { Tx }
 import ../share/board { Area, LanguageId, Name, Screen, ScreenId }
 import ../share/shipping { WaitingWork }
+import ../share/sighting { Sighting }
 import ./access
 import ./names
 import ./overview
@@ -29,14 +30,12 @@ export mutation update(
   save(edit db, id, change.over(ScreenDetails { name: saved.name, area: saved.area }))
 }
 
-// `waiting` is what the manager was told would go with it. `is_untold` says that their page has
-// followed an edit of the screen, which they haven't been told.
+// `waiting` is what the manager was told would go with it.
 export mutation delete(
   edit db: State,
   edit tx: Tx,
-  seen: Seen<Screen>,
+  seen: Sighting<Screen>,
   waiting: WaitingWork? = none,
-  is_untold: Bool = false,
 ) {
   // No change or mark of new wording is lost that the manager wasn't asked about.
   claim if succeeds and (old db).screens.has(seen.value.id) {
@@ -47,9 +46,7 @@ export mutation delete(
   id = seen.value.id
   saved = db.screens.get(id) else return
   now = overview.shown_screen(id, saved)
-  reasons.check_none(
-    reasons.about_screen(now, seen.value, is_untold) + reasons.about_waiting_work(db, now, waiting)
-  )
+  reasons.check_none(reasons.about_screen(now, seen) + reasons.about_waiting_work(db, now, waiting))
   if db.journeys_through(id).first() is some(journey) {
     fail calls.invalid(
       "“{saved.name}” is a step of “{journey.name}”. Take it out of that journey first."

@@ -50,7 +50,7 @@ pub fn screen_named(person: TestClient, name: Str) -> Screen {
 pub fn delete_screen(manager: TestClient, name: Str) {
   (page, screen) = (manager.send(Server.overview.get()), screen_named(manager, name))
   waiting = page.waiting_change(screen.id).map(it => WaitingWork.of(page, it))
-  manager.send(Server.screens.delete(Seen.of(screen), waiting))
+  manager.send(Server.screens.delete(Sighting.of(screen), waiting))
 }
 
 test "a manager renames a screen, and deletes it once they've confirmed that" with test_tabs {
@@ -75,7 +75,7 @@ test "a screen isn't edited or deleted by a team member, or from a page that's b
   play(() => {
     (admin, (bo, _)) = (signed_in("admin"), invited("bo"))
     id = add_screen(admin, "Cart")
-    deleting = Server.screens.delete(Seen.of(screen_named(admin, "Cart")))
+    deleting = Server.screens.delete(Sighting.of(screen_named(admin, "Cart")))
     (cart, bag) = (ScreenDetails { name: "Cart" }, ScreenDetails { name: "Bag" })
     expect bo.send(deleting) fails e and e.kind is :forbidden
     expect bo.send(Server.screens.update(id, Edit.of(cart, bag))) fails e and e.kind is :forbidden
@@ -87,7 +87,7 @@ test "a screen isn't edited or deleted by a team member, or from a page that's b
       and e.message
         == "“Cart” has been edited since you saw it, and is now called “Bag”, in no area. Nothing was saved."
 
-    admin.send(Server.screens.delete(Seen.of(screen_named(admin, "Bag"))))
+    admin.send(Server.screens.delete(Sighting.of(screen_named(admin, "Bag"))))
     expect admin.send(late_edit) fails e and e.message == "That screen has been deleted."
   })
 }

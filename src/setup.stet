@@ -3,6 +3,7 @@ import calls { Seen }
 import time
 import server/backend { Tx }
 import ../share/board { Board, LanguageId, NamedLanguage, ScreenId, ScreenVersion, Steps }
+import ../share/sighting { Sighting }
 import ./access
 import ./journeys { JourneyDetails }
 import ./languages { LanguageDetails }
@@ -105,7 +106,7 @@ fn add_language(
   ready =
     language.ready.map(screen => ScreenVersion { screen_id: screen_ids[Int(screen)], version: 0 })
   readiness.set_ready(edit db, edit tx, added, ready, true)
-  readiness.set_fallback(edit db, edit tx, added, Seen<LanguageId?>.of(none), fallback)
+  readiness.set_fallback(edit db, edit tx, added, Sighting<LanguageId?>.of(none), fallback)
   added
 }
 

@@ -4,6 +4,7 @@ import calls { Seen }
 import test_tabs { role }
 import server/scenarios { TestClient, wait }
 import ../share/board { LanguageId, Name, Note }
+import ../share/sighting { Sighting }
 import ./account { signed_in }
 import ./changes { announce_for, calling_off, ship_now }
 import ./history
@@ -88,7 +89,7 @@ fn happen(edit model: Model, admin: TestClient, tamil: LanguageId, topic: Topic)
       language = language_of(admin, tamil)
       chosen = board_of(admin).languages.first_where(it => it.name == model.fallback)?.named()
       admin.send(
-        Server.readiness.set_fallback(language.named(), Seen.of(language.fallback), chosen)
+        Server.readiness.set_fallback(language.named(), Sighting.of(language.fallback), chosen)
       )
     }
   }

@@ -8,6 +8,7 @@ import { once } from "node:events";
 
 const [screenCount, journeyCount, languageCount, stepCount] = [500, 100, 22, 40];
 const admin = { email: "admin@example.com", password: "a-password" };
+const sighting = (value, is_untold = false) => ({ value, is_untold });
 let cookie = "";
 
 async function call(name, args = {}, status = 200) {
@@ -71,7 +72,7 @@ async function reword(screens, languages) {
   for (const { id, screen_id } of waiting) {
     await Promise.all(languages.map((it) => {
       const language = { id: it.id, name: it.name, renames: 0 };
-      return call("readiness/set_prepared", { language, screen_id, change_id: id, is_ready: true });
+      return call("readiness/set_prepared", { language, screen_id, seen: sighting(id), is_ready: true });
     }));
   }
   return waiting;
@@ -111,8 +112,8 @@ try {
 
   const spare = board.screens.at(-1);
   const change = (await reword(board.screens, board.languages)).find((it) => it.screen_id === spare.id);
-  await call("screens/delete", { seen: spare }, 400);
-  await call("screens/delete", { seen: spare, waiting: { change_id: change.id, prepared_in: ready_in } });
+  await call("screens/delete", { seen: sighting(spare) }, 400);
+  await call("screens/delete", { seen: sighting(spare), waiting: { change_id: change.id, prepared_in: ready_in } });
   await call("setup/clear", { seen: await call("overview/get") });
   assert.deepEqual(await call("overview/get"), { screens: [], journeys: [], languages: [], waiting: [], wordings: [] });
 } finally {

@@ -95,7 +95,7 @@ view PreparedBox(language: Language, screen: Screen, change: Change, seen: last_
   live saving = Server.readiness.set_prepared.pending.last_where(call => {
     call.args.language.id == language.id
       and call.args.screen_id == screen.id
-      and call.args.change_id == change.id
+      and call.args.seen.value == change.id
   })
 
   action mark(is_ready: Bool) {
@@ -105,9 +105,8 @@ view PreparedBox(language: Language, screen: Screen, change: Change, seen: last_
       await Server.readiness.set_prepared(
         known.language(language),
         screen.id,
-        change.id,
+        known.new_wording(change),
         is_ready,
-        known.is_untold(change),
       )
     })
   }

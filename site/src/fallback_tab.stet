@@ -1,5 +1,4 @@
 // Compares the fallbacks that a language could have, and lets its leads choose one.
-import calls { Seen }
 import extra/data_table
 import ../../share/board { Board, Language, LanguageId }
 import ../../share/fallbacks
@@ -21,9 +20,7 @@ pub view FallbackTab(board: Board, language: Language, seen: last_seen, may_lead
     chosen = if fallback is some(id) { board.language(id)?.named() } else { none }
     await seen.save(known => {
       (named, was) = (known.language(language), known.fallback(language))
-
-      // allow(unchecked-edit): This is the fallback that they know of, and not a refreshed one.
-      await Server.readiness.set_fallback(named, Seen.of(was.value), chosen, was.is_untold)
+      await Server.readiness.set_fallback(named, was, chosen)
       [:fallback(language.id, fallback)]
     })
   }

@@ -1,5 +1,5 @@
 // A product manager's forms for screens.
-import calls { Edit, Seen }
+import calls { Edit }
 import editing { Draft }
 import icons { Icon }
 import widgets/dialog
@@ -84,12 +84,7 @@ pub view ScreenButtons(board: Board, screen: Screen, seen: last_seen, on.edit) {
       accept: "Delete",
       is_destructive: true,
     ) {
-      await seen.send(known => {
-        was = known.screen(screen)
-
-        // allow(unchecked-edit): This is the screen that they know of, and not a refreshed one.
-        await Server.screens.delete(Seen.of(was.value), waiting, was.is_untold)
-      })
+      await seen.send(known => await Server.screens.delete(known.screen(screen), waiting))
     }
   }
 
