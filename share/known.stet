@@ -7,11 +7,11 @@ import ./board {
 }
 import ./news { News }
 import ./shipping { Marks }
-import ./sighting { Sighting }
+import ./sighting { ChangeSighting, Sighting }
 
 pub type Known {
   languages: Map<LanguageId, NamedLanguage> = Map(),
-  versions: Map<ScreenId, ScreenVersion> = Map(),
+  wordings: Map<ScreenId, ScreenVersion> = Map(),
   new_wordings: Map<ScreenId, ChangeId> = Map(),
   fallbacks: Map<LanguageId, Sighting<LanguageId?>> = Map(),
   screens: Map<ScreenId, Sighting<Screen>> = Map(),
@@ -35,15 +35,15 @@ pub fn Known.follow(edit self, board: Board) {
   }
 
   for screen in board.screens {
-    if not @versions.has(screen.id) { @versions[screen.id] = board.version_of(screen.id) }
+    if not @wordings.has(screen.id) { @wordings[screen.id] = board.version_of(screen.id) }
     @screens.get_or_insert(screen.id, Sighting.of(screen)).follow(screen)
   }
 
   for change in board.waiting {
     _ = @new_wordings.get_or_insert(change.screen_id, change.id)
     shown = KnownChange.of(board, change)
-    @changes.get_or_insert(change.id, shown).follow(shown.marks, change.moves)
-    if edit @picked.get(change.id) is some(it) { it.follow(shown.marks, change.moves) }
+    @changes.get_or_insert(change.id, shown).follow(shown.marks.value, change.moves)
+    if edit @picked.get(change.id) is some(it) { it.follow(shown.marks.value, change.moves) }
   }
 }
 
@@ -54,7 +54,7 @@ pub fn Known.pick(edit self, board: Board, change: Change) {
 pub fn Known.learn(edit self, news: News) {
   match news {
     :renamed(now) => @languages[now.id] = now
-    :reworded(now) => @versions[now.screen_id] = now
+    :reworded(now) => @wordings[now.screen_id] = now
     :new_wording(screen_id, some(change_id)) => @new_wordings[screen_id] = change_id
     :new_wording(screen_id, none) => _ = @new_wordings.swap_remove(screen_id)
     :fallback(language_id, now) => @fallbacks[language_id] = Sighting.of(now)
@@ -73,8 +73,8 @@ pub fn Known.language(self, shown: Language) -> NamedLanguage {
   @languages.get(shown.id) else shown.named()
 }
 
-pub fn Known.screen_version(self, screen_id: ScreenId) -> ScreenVersion {
-  @versions.get(screen_id) else ScreenVersion { screen_id, version: 0 }
+pub fn Known.wording(self, screen_id: ScreenId) -> ScreenVersion {
+  @wordings.get(screen_id) else ScreenVersion { screen_id, version: 0 }
 }
 
 // A mark is for the change beside its box, which may have replaced the one that they know of.
@@ -91,34 +91,35 @@ pub fn Known.screen(self, shown: Screen) -> Sighting<Screen> {
   @screens.get(shown.id) else Sighting.of(shown)
 }
 
-pub fn Known.placed(self, shown: Change) -> PlacedChange {
+pub fn Known.place(self, shown: Change) -> PlacedChange {
   @changes.get(shown.id)?.placed else shown.placed()
 }
 
-pub fn Known.marks(self, board: Board, shown: Change) -> Marks {
-  @changes.get(shown.id)?.marks else Marks.of(board, shown)
+pub fn Known.change(self, board: Board, shown: Change) -> ChangeSighting {
+  @changes.get(shown.id)?.sighting() else ChangeSighting.of(board, shown)
 }
 
 // These are oldest first. One that has stopped waiting is here until they've been told so.
-pub fn Known.picked_marks(self, ids: [ChangeId]) -> List<Marks> {
-  ids.sorted_by(id => Text(id)).filter_map(id => @picked.get(id)?.marks)
+pub fn Known.picked_changes(self, ids: [ChangeId]) -> List<ChangeSighting> {
+  ids.sorted_by(id => Text(id)).filter_map(id => @picked.get(id)?.sighting())
 }
 
 // ## A waiting change
 
-// `placed` is where they know it to be, and `marks` is what the page last showed.
-data KnownChange { placed: PlacedChange, marks: Marks }
+data KnownChange {
+  placed: PlacedChange,    // where they know it to be
+  shown_moves: Int,        // how often the page has shown it to have been moved
+  marks: Sighting<Marks>,  // the last that the page showed
+}
 
 fn KnownChange.of(board: Board, change: Change) -> KnownChange {
-  KnownChange { placed: change.placed(), marks: Marks.of(board, change) }
+  marks = Sighting.of(Marks.of(board, change))
+  KnownChange { placed: change.placed(), shown_moves: change.moves, marks }
 }
 
 fn KnownChange.follow(edit self, shown: Marks, moves: Int) {
-  @marks = Marks {
-    ..shown,
-    moved_from: if moves > @placed.moves { @placed.screen_id } else { none },
-    is_untold: @marks.is_untold or @marks.differ_from(shown),
-  }
+  @shown_moves = moves
+  @marks = Sighting { value: shown, is_untold: @marks.is_untold or @marks.value.differ_from(shown) }
 }
 
 fn KnownChange.learn(edit self, news: News) {
@@ -126,6 +127,16 @@ fn KnownChange.learn(edit self, news: News) {
     @placed = PlacedChange { id: now.change_id, screen_id: now.screen_id, moves }
     @follow(now, moves)
   } else if news is :marked(now) {
-    @marks = Marks { ..now, moved_from: @marks.moved_from }
+    @marks = Sighting.of(now)
   }
+}
+
+fn KnownChange.sighting(self) -> ChangeSighting {
+  screen = if @shown_moves > @placed.moves {
+    Sighting { value: @placed.screen_id, is_untold: true }
+  } else {
+    Sighting.of(@marks.value.screen_id)
+  }
+
+  ChangeSighting { screen, marks: @marks }
 }

@@ -14,7 +14,7 @@ test "a refusal that comes before the page has caught up isn't owed again" {
   now = board_where(true)
   known.learn(:marked(Marks.of(now, change)))
   known.follow(now)
-  expect known.marks(now, change) == Marks.of(now, change)
+  expect known.change(now, change) == ChangeSighting.of(now, change)
 }
 
 test "a refusal that comes after a later change doesn't tell of that" {
@@ -22,7 +22,7 @@ test "a refusal that comes after a later change doesn't tell of that" {
   (told, now) = (board_where(true), board_where(false))
   for board in [told, now] { known.follow(board) }
   known.learn(:marked(Marks.of(told, change)))
-  expect known.marks(now, change).prepared_in == [tamil]
+  expect known.change(now, change).marks.value.prepared_in == [tamil]
   known.follow(now)
-  expect known.marks(now, change).is_untold
+  expect known.change(now, change).marks.is_untold
 }

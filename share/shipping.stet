@@ -10,16 +10,12 @@ pub fn at_risk_count(board: Board, language: Language) -> Int {
   board.waiting.count(change => is_at_risk(language, change))
 }
 
-// What a manager goes by in shipping a change or calling it off.
+// The languages in which a change's screen is ready, and those that have prepared the change.
 pub data Marks {
   change_id: ChangeId,
   screen_id: ScreenId,
   ready_in: List<LanguageId>,
   prepared_in: List<LanguageId>,
-
-  // These say what their page has followed, and they haven't been told.
-  moved_from: ScreenId? = none,
-  is_untold: Bool = false,  // whether the marks have changed, even if they've been changed back
 }
 
 // Two screens are ready in different languages anyway, so after a move only what's prepared counts.

@@ -1,4 +1,6 @@
 // How a request says that someone hasn't been told of a change that their page has shown.
+import ./board { Board, Change, ScreenId }
+import ./shipping { Marks }
 
 // `value` is what they go by. `is_untold` says that the page has followed a change to it, even one
 // that has since been changed back, and that they haven't been told.
@@ -13,3 +15,16 @@ pub fn Sighting.follow<T: Equal>(edit self, shown: T) {
 
 // Whether they're owed a warning.
 pub fn Sighting.is_behind<T: Equal>(self, saved: T) -> Bool { @is_untold or @value != saved }
+
+// What a manager goes by in shipping a change or calling it off. `marks` are the last that the page
+// showed. `screen` is where they're for, or if a move is untold, where the change was before that.
+pub data ChangeSighting { screen: Sighting<ScreenId>, marks: Sighting<Marks> }
+
+pub fn ChangeSighting.of(board: Board, change: Change) -> ChangeSighting {
+  ChangeSighting {
+    screen: Sighting.of(change.screen_id),
+    marks: Sighting.of(Marks.of(board, change)),
+  }
+}
+
+pub fn ChangeSighting.screen_id(self) -> ScreenId { @marks.value.screen_id }

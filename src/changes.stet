@@ -2,7 +2,7 @@
 import calls { Seen }
 import server/backend { Tx }
 import ../share/board { ChangeId, LanguageId, Note, PlacedChange, ScreenId }
-import ../share/shipping { Marks }
+import ../share/sighting { ChangeSighting }
 import ./access
 import ./history
 import ./names
@@ -109,15 +109,16 @@ fn check_unprepared(db: State, screen_id: ScreenId) {
   )
 }
 
-export mutation call_off(edit db: State, edit tx: Tx, seen: Seen<Marks>) {
+// This and `ship` take a `Seen`, or src/access.tests would spend minutes trying to make one up.
+export mutation call_off(edit db: State, edit tx: Tx, seen: Seen<ChangeSighting>) {
   claim if succeeds {
-    reasons.is_as_seen(old db, seen.value) and not db.waiting.has(seen.value.screen_id)
+    reasons.is_as_seen(old db, seen.value) and not db.waiting.has(seen.value.screen_id())
   }
 
   // Other changes keep their marks, and shoppers see what they did.
-  claim db.waiting.differs_only_at((old db).waiting, seen.value.screen_id)
+  claim db.waiting.differs_only_at((old db).waiting, seen.value.screen_id())
   claim every key: (LanguageId, ScreenId) {
-    key.1 == seen.value.screen_id or db.prepared.has(key) == (old db).prepared.has(key)
+    key.1 == seen.value.screen_id() or db.prepared.has(key) == (old db).prepared.has(key)
   }
 
   claim identical(db, State {
@@ -129,7 +130,7 @@ export mutation call_off(edit db: State, edit tx: Tx, seen: Seen<Marks>) {
 
   access.check_may_plan(tx)
   reasons.check_none(reasons.about_change(db, seen.value, is_only_one: true))
-  screen_id = seen.value.screen_id
+  screen_id = seen.value.screen_id()
   name = access.screen(db, screen_id).name
   spec entry = Event { user_id: tx.user_id, at: tx.now, what: :called_off(name) }
   language_ids = db.languages.all().keys()
@@ -168,21 +169,21 @@ spec fn discards_are_recorded(was: State, now: State, screen_id: ScreenId, entry
     }
 }
 
-export mutation ship(edit db: State, edit tx: Tx, seen: Seen<List<Marks>>) {
+export mutation ship(edit db: State, edit tx: Tx, seen: Seen<List<ChangeSighting>>) {
   claim if succeeds {
-    every marks in seen.value { reasons.is_as_seen(old db, marks) }
+    every it in seen.value { reasons.is_as_seen(old db, it) }
   }
 
   claim if succeeds {
-    shipment.has_shipped(old db, db, seen.value.map(marks => marks.screen_id))
+    shipment.has_shipped(old db, db, seen.value.map(it => it.screen_id()))
   }
 
   access.check_may_plan(tx)
   if seen.value.is_empty() { fail calls.invalid("Pick a change to ship.") }
   reasons.check_none(
-    seen.value.flat_map(marks => reasons.about_change(db, marks, seen.value.size == 1))
+    seen.value.flat_map(it => reasons.about_change(db, it, is_only_one: seen.value.size == 1))
   )
-  screen_ids = Set.of(seen.value.map(marks => marks.screen_id)).keys()
+  screen_ids = Set.of(seen.value.map(it => it.screen_id())).keys()
   shipment.record(edit db, edit tx, screen_ids)
   shipment.carry_out(edit db, screen_ids)
   proof shipment.entries_are_true(old db, db, old tx, screen_ids)

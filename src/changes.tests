@@ -57,11 +57,12 @@ pub fn move_now(manager: TestClient, from: Str, to: Str) {
 }
 
 pub fn calling_off(page: Board, screen: Str) -> ExportCall<()> {
-  Server.changes.call_off(Seen.of(Marks.of(page, change_for(page, screen))))
+  Server.changes.call_off(Seen.of(ChangeSighting.of(page, change_for(page, screen))))
 }
 
 pub fn shipping_of(page: Board, screens: [Str]) -> ExportCall<()> {
-  Server.changes.ship(Seen.of(screens.map(screen => Marks.of(page, change_for(page, screen)))))
+  seen = screens.map(screen => ChangeSighting.of(page, change_for(page, screen)))
+  Server.changes.ship(Seen.of(seen))
 }
 
 pub fn ship_now(manager: TestClient, screens: [Str]) {

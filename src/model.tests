@@ -4,8 +4,8 @@ import server/scenarios { Reply, TestClient, kill, start }
 import ../share/board {
   Board, Change, ChangeId, Journey, JourneyId, Language, LanguageId, Note, Screen, ScreenId, Steps,
 }
-import ../share/shipping { Marks, WaitingWork }
-import ../share/sighting { Sighting }
+import ../share/shipping { WaitingWork }
+import ../share/sighting { ChangeSighting, Sighting }
 import ./changes
 import ./history { Happening }
 import ./journeys { JourneyDetails }
@@ -325,10 +325,12 @@ fn send(client: TestClient, user_ids: [Text], request: Request) -> Reply {
     :move(from, to) => client.post_call(
       Server.changes.move(change_for(board, from).placed(), screen_for(board, to).id)
     )
-    :call_off(spot) =>
-      client.post_call(Server.changes.call_off(Seen.of(Marks.of(board, change_for(board, spot)))))
+    :call_off(spot) => {
+      seen = ChangeSighting.of(board, change_for(board, spot))
+      client.post_call(Server.changes.call_off(Seen.of(seen)))
+    }
     :ship(spots) => {
-      seen = spots.map(spot => Marks.of(board, change_for(board, spot)))
+      seen = spots.map(spot => ChangeSighting.of(board, change_for(board, spot)))
       client.post_call(Server.changes.ship(Seen.of(seen)))
     }
     :appoint(tongue, lead) =>

@@ -7,7 +7,7 @@ import ../share/board {
 }
 import ../share/news { News }
 import ../share/shipping { Marks, WaitingWork }
-import ../share/sighting { Sighting }
+import ../share/sighting { ChangeSighting, Sighting }
 import ./access
 import ./state { State }
 
@@ -122,26 +122,29 @@ pub fn about_place(db: State, seen: PlacedChange) -> List<Reason> {
 
 // Whether that very change is waiting, each language has just the marks that were seen, and the
 // manager is owed no warning.
-pub spec fn is_as_seen(db: State, seen: Marks) -> Bool {
-  db.waiting.row(seen.screen_id)?.id == seen.change_id
-    and seen.moved_from is none
-    and not seen.is_untold
+pub spec fn is_as_seen(db: State, seen: ChangeSighting) -> Bool {
+  marks = seen.marks.value
+  db.waiting.row(marks.screen_id)?.id == marks.change_id
+    and seen.screen.value == marks.screen_id
+    and not seen.screen.is_untold
+    and not seen.marks.is_untold
     and every id: LanguageId {
-      seen.ready_in.has(id) == (db.languages.has(id) and db.ready.has((id, seen.screen_id)))
-        and seen.prepared_in.has(id)
-          == (db.languages.has(id) and db.prepared.has((id, seen.screen_id)))
+      marks.ready_in.has(id) == (db.languages.has(id) and db.ready.has((id, marks.screen_id)))
+        and marks.prepared_in.has(id)
+          == (db.languages.has(id) and db.prepared.has((id, marks.screen_id)))
     }
 }
 
-pub fn about_change(db: State, seen: Marks, is_only_one: Bool) -> List<Reason> {
-  claim if result.is_empty() { db.screens.has(seen.screen_id) and is_as_seen(db, seen) }
+pub fn about_change(db: State, seen: ChangeSighting, is_only_one: Bool) -> List<Reason> {
+  claim if result.is_empty() { db.screens.has(seen.screen_id()) and is_as_seen(db, seen) }
 
-  now = find_change(db, seen.screen_id, seen.change_id)
-    else return [ended(db, seen.screen_id, seen.change_id)]
+  shown = seen.marks.value
+  now = find_change(db, shown.screen_id, shown.change_id)
+    else return [ended(db, shown.screen_id, shown.change_id)]
   screen = quoted(db, now.screen_id)
   var found = List<Reason>()
-  if now.screen_id != seen.screen_id or seen.moved_from is not none {
-    subject: Text = match db.screens.get(seen.moved_from else seen.screen_id) {
+  if seen.screen.is_behind(now.screen_id) or shown.screen_id != now.screen_id {
+    subject: Text = match db.screens.get(seen.screen.value) {
       some(was) if not is_only_one => "The change to “{was.name}”"
       else => "That change"
     }
@@ -150,7 +153,7 @@ pub fn about_change(db: State, seen: Marks, is_only_one: Bool) -> List<Reason> {
   }
 
   marks = marks_of(db, now)
-  if seen.is_untold or seen.differ_from(marks) {
+  if seen.marks.is_untold or shown.differ_from(marks) {
     sentence = "The marks for {screen} have changed since you saw them."
     found.push(Reason { sentence, told: [:marked(marks)] })
   }

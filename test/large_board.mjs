@@ -94,8 +94,12 @@ try {
   const prepared = board.languages.slice(0, -1);
   const [ready_in, prepared_in] = [board.languages, prepared].map((all) => all.map((it) => it.id));
   const waiting = await reword(board.screens, prepared);
-  const seen = waiting.map(({ id, screen_id }) => ({ change_id: id, screen_id, ready_in, prepared_in }));
-  const behind = seen.map((it) => ({ ...it, moved_from: board.screens[0].id, prepared_in: [] }));
+  const marks = waiting.map(({ id, screen_id }) => ({ change_id: id, screen_id, ready_in, prepared_in }));
+  const seen = marks.map((it) => ({ screen: sighting(it.screen_id), marks: sighting(it) }));
+  const behind = marks.map((it) => ({
+    screen: sighting(board.screens[0].id, true),
+    marks: sighting({ ...it, prepared_in: [] }),
+  }));
   const refusal = await call("changes/ship", { seen: behind }, 400);
   assert.equal(JSON.parse(refusal.code).length, 2 * screenCount);
   assert.ok(board.screens.every(({ name }) => refusal.message.includes(`The marks for “${name}”`)));

@@ -139,7 +139,7 @@ view CallOffButton(board: Board, change: Change, seen: last_seen) {
       ) {
         await seen.save(known => {
           // allow(unchecked-edit): These are the marks that they know of, and not refreshed ones.
-          await Server.changes.call_off(Seen.of(known.marks(board, change)))
+          await Server.changes.call_off(Seen.of(known.change(board, change)))
           [:ended(change.id)]
         })
       }

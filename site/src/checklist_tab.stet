@@ -76,7 +76,7 @@ view ReadyBox(language: Language, screen: Screen, seen: last_seen, ...input) {
     await seen.send(known => {
       await Server.readiness.set_ready(
         known.language(language),
-        [known.screen_version(screen.id)],
+        [known.wording(screen.id)],
         is_ready,
       )
     })

@@ -52,12 +52,12 @@ pub view ForecastPanel(board: Board, picked_ids: List<ChangeId>, seen: last_seen
       "Each screen will be ready in just the languages that have prepared it. This can't be undone."
     if not await dialog.confirm("Ship {described}?", detail: detail, accept: "Ship") { return }
     await seen.save(known => {
-      marks = known.picked_marks(picked_ids)
+      sent = known.picked_changes(picked_ids)
 
       // allow(unchecked-edit): These are the marks that they know of, and not refreshed ones.
-      await Server.changes.ship(Seen.of(marks))
-      toasts.show("Shipped {wording.changes(marks.size)}.", kind: :success)
-      marks.map(it => News.ended(it.change_id))
+      await Server.changes.ship(Seen.of(sent))
+      toasts.show("Shipped {wording.changes(sent.size)}.", kind: :success)
+      sent.map(it => News.ended(it.marks.value.change_id))
     })
   }
 

@@ -19,7 +19,7 @@ pub view JourneysTab(board: Board, language: Language, seen: last_seen, may_lead
   fn mark_ready(screen_ids: List<ScreenId>, described: Text) {
     var marked = List<ScreenVersion>()
     await seen.send(known => {
-      marked = screen_ids.map(id => known.screen_version(id))
+      marked = screen_ids.map(id => known.wording(id))
       await Server.readiness.set_ready(known.language(language), marked, true)
     })
 

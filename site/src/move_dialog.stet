@@ -13,7 +13,7 @@ pub view MoveDialog(board: Board, opened: Change, seen: last_seen, on.close) {
 
   fn move_to(screen_id: ScreenId) {
     await seen.save(known => {
-      placed = known.placed(@change)
+      placed = known.place(@change)
       await Server.changes.move(placed, screen_id)
       [:moved(Marks.of(board, Change { ..@change, screen_id }), placed.moves + 1)]
     })
