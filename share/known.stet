@@ -1,6 +1,22 @@
 // What someone knows of the board. A page follows other people's changes, but can't tell whether
 // one has been noticed. So this has each thing as the page first showed it, until a refusal tells
 // them of a change to it, or they change it themselves.
+//
+// Every warning makes the same round trip. site/src/sending.stet hands a request this, which says
+// what they saw. src/reasons.stet compares that with what's saved, and refuses with a sentence and
+// News. The page shows the sentence, and `learn` takes in the News, so the next try is accepted.
+//
+//   Method here   What's sent             Compared by         News
+//   language      NamedLanguage           about_language      renamed
+//   wording       ScreenVersion           about_wordings      reworded
+//   place         PlacedChange            about_place         moved, ended
+//   new_wording   Sighting<ChangeId>      about_new_wording   new_wording, moved, ended
+//   fallback      Sighting<LanguageId?>   about_fallback      fallback
+//   screen        Sighting<Screen>        about_screen        edited
+//   change        ChangeSighting          about_change        marked, moved, ended
+//
+// The server counts renames, wordings and moves, so the first three show by themselves that someone
+// is behind. For the rest only their page can tell, so it sends a Sighting.
 import ./board {
   Board, Change, ChangeId, Language, LanguageId, NamedLanguage, PlacedChange, Screen, ScreenId,
   ScreenVersion,

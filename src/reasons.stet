@@ -1,6 +1,7 @@
 // Why a request from a page that's behind is refused. A mutation gathers every reason that applies
 // before it refuses, so that the person's next try can be accepted. Each `about_` function compares
 // one thing that they saw with what's saved, and is empty if they're up to date on it.
+// share/known.stet has the page's half.
 import calls
 import ../share/board {
   ChangeId, LanguageId, NamedLanguage, PlacedChange, Screen, ScreenId, ScreenVersion,
@@ -179,6 +180,7 @@ pub fn about_screen(now: Screen, seen: Sighting<Screen>) -> List<Reason> {
   [Reason { sentence, told: [:edited(now)] }]
 }
 
+// The question about deleting is put afresh each time, so this has no News for the page to keep.
 pub fn about_waiting_work(db: State, screen: Screen, asked: WaitingWork?) -> List<Reason> {
   claim if succeeds and result.is_empty() { is_as_asked(db, screen.id, asked) }
 

@@ -7,10 +7,10 @@ import ../../src/account
 import ../../src/changes
 import ../../src/overview
 import ./forecast_panel { ForecastPanel }
-import ./last_seen { last_seen }
 import ./layout { Field, Shell }
 import ./move_dialog { MoveDialog }
 import ./screen_field { ScreenField }
+import ./sending { request_sender }
 import ./wording
 
 view ChangesPage() at "/changes" in Shell {
@@ -18,13 +18,13 @@ view ChangesPage() at "/changes" in Shell {
   live board = await Server.overview.get()
   var picked_ids: List<ChangeId> = []
   var moving: Change? = none
-  live seen = last_seen(@board)
+  live requests = request_sender(@board)
 
   fn pick(change: Change) {
     // Earlier picks that have all gone left an empty forecast, so they need no warning.
     if not @board.waiting.any(it => @picked_ids.has(it.id)) { @picked_ids.clear() }
     @picked_ids.push(change.id)
-    @seen.pick(change)
+    @requests.pick(change)
   }
 
   <title>"Changes"</title>
@@ -43,7 +43,7 @@ view ChangesPage() at "/changes" in Shell {
         <ChangeCard
           board={@board}
           change={change}
-          seen={@seen}
+          requests={@requests}
           may_plan={@me.may_plan}
           is_picked={@picked_ids.has(change.id)}
           on.pick={if value { pick(change) } else { @picked_ids.retain(id => id != change.id) }}
@@ -51,10 +51,15 @@ view ChangesPage() at "/changes" in Shell {
         />
       }
     </ol>
-    <ForecastPanel board={@board} picked_ids={@picked_ids} seen={@seen} may_plan={@me.may_plan}/>
+    <ForecastPanel
+      board={@board}
+      picked_ids={@picked_ids}
+      requests={@requests}
+      may_plan={@me.may_plan}
+    />
   }
   if @moving is some(change) {
-    <MoveDialog board={@board} opened={change} seen={@seen} on.close={@moving = none}/>
+    <MoveDialog board={@board} opened={change} requests={@requests} on.close={@moving = none}/>
   }
 }
 
@@ -78,7 +83,7 @@ view AnnounceForm(board: Board) {
 view ChangeCard(
   board: Board,
   change: Change,
-  seen: last_seen,
+  requests: request_sender,
   may_plan: Bool,
   is_picked: Bool,
   on.pick: Bool,
@@ -110,7 +115,7 @@ view ChangeCard(
           >
             "Move"
           </button>
-          <CallOffButton board={board} change={change} seen={seen}/>
+          <CallOffButton board={board} change={change} requests={requests}/>
         </div>
       }
     </header>
@@ -124,7 +129,7 @@ view ChangeCard(
   </li>
 }
 
-view CallOffButton(board: Board, change: Change, seen: last_seen) {
+view CallOffButton(board: Board, change: Change, requests: request_sender) {
   live name = board.screen_name(change.screen_id)
 
   <button
@@ -137,7 +142,7 @@ view CallOffButton(board: Board, change: Change, seen: last_seen) {
         accept: "Call it off",
         is_destructive: true,
       ) {
-        await seen.save(known => {
+        await requests.save(known => {
           // allow(unchecked-edit): These are the marks that they know of, and not refreshed ones.
           await Server.changes.call_off(Seen.of(known.change(board, change)))
           [:ended(change.id)]

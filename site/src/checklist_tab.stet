@@ -4,11 +4,11 @@ import ../../share/board { Board, Change, Language, Screen }
 import ../../share/coverage { Coverage }
 import ../../share/shipping
 import ../../src/readiness
-import ./last_seen { last_seen }
+import ./sending { request_sender }
 import ./warnings { OutOfDateLabel }
 import ./wording
 
-pub view ChecklistTab(board: Board, language: Language, seen: last_seen, may_lead: Bool) {
+pub view ChecklistTab(board: Board, language: Language, requests: request_sender, may_lead: Bool) {
   live coverage = Coverage.of(board, language)
 
   <div class="stack">
@@ -33,7 +33,12 @@ pub view ChecklistTab(board: Board, language: Language, seen: last_seen, may_lea
           for screen in screens {
             source = @coverage.source(screen.id)
             <label>
-              <ReadyBox language={language} screen={screen} seen={seen} disabled={not may_lead}/>
+              <ReadyBox
+                language={language}
+                screen={screen}
+                requests={requests}
+                disabled={not may_lead}
+              />
               <span class="name">{screen.name}</span>
               if source != :chosen {
                 <span class="source-tag from-{source.name}">
@@ -48,7 +53,7 @@ pub view ChecklistTab(board: Board, language: Language, seen: last_seen, may_lea
                   language={language}
                   screen={screen}
                   change={change}
-                  seen={seen}
+                  requests={requests}
                   disabled={not may_lead}
                 />
                 <span class="name">"New wording " <small class="muted">{change.note}</small></span>
@@ -65,7 +70,7 @@ pub view ChecklistTab(board: Board, language: Language, seen: last_seen, may_lea
 }
 
 // The box shows what's being saved until the server replies. If that's refused, it goes back.
-view ReadyBox(language: Language, screen: Screen, seen: last_seen, ...input) {
+view ReadyBox(language: Language, screen: Screen, requests: request_sender, ...input) {
   live saving = Server.readiness.set_ready.pending.last_where(call => {
     call.args.language.id == language.id and call.args.screens.any(it => it.screen_id == screen.id)
   })
@@ -73,7 +78,7 @@ view ReadyBox(language: Language, screen: Screen, seen: last_seen, ...input) {
   action mark(is_ready: Bool) {
     overlap if running
 
-    await seen.send(known => {
+    await requests.send(known => {
       await Server.readiness.set_ready(
         known.language(language),
         [known.wording(screen.id)],
@@ -91,7 +96,13 @@ view ReadyBox(language: Language, screen: Screen, seen: last_seen, ...input) {
   />
 }
 
-view PreparedBox(language: Language, screen: Screen, change: Change, seen: last_seen, ...input) {
+view PreparedBox(
+  language: Language,
+  screen: Screen,
+  change: Change,
+  requests: request_sender,
+  ...input,
+) {
   live saving = Server.readiness.set_prepared.pending.last_where(call => {
     call.args.language.id == language.id
       and call.args.screen_id == screen.id
@@ -101,7 +112,7 @@ view PreparedBox(language: Language, screen: Screen, change: Change, seen: last_
   action mark(is_ready: Bool) {
     overlap if running
 
-    await seen.send(known => {
+    await requests.send(known => {
       await Server.readiness.set_prepared(
         known.language(language),
         screen.id,

@@ -3,9 +3,9 @@ import extra/data_table
 import ../../share/board { Board, Language, LanguageId }
 import ../../share/fallbacks
 import ../../src/readiness
-import ./last_seen { last_seen }
+import ./sending { request_sender }
 
-pub view FallbackTab(board: Board, language: Language, seen: last_seen, may_lead: Bool) {
+pub view FallbackTab(board: Board, language: Language, requests: request_sender, may_lead: Bool) {
   live rows = fallbacks.compare(board, language)
   live columns = [
     data_table.column("name", "Fallback"),
@@ -18,7 +18,7 @@ pub view FallbackTab(board: Board, language: Language, seen: last_seen, may_lead
 
   fn choose(fallback: LanguageId?) {
     chosen = if fallback is some(id) { board.language(id)?.named() } else { none }
-    await seen.save(known => {
+    await requests.save(known => {
       (named, was) = (known.language(language), known.fallback(language))
       await Server.readiness.set_fallback(named, was, chosen)
       [:fallback(language.id, fallback)]

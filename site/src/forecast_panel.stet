@@ -8,7 +8,7 @@ import ../../share/board { Board, ChangeId }
 import ../../share/forecast { Outlook }
 import ../../share/news { News }
 import ../../src/changes
-import ./last_seen { last_seen }
+import ./sending { request_sender }
 import ./wording
 
 data OutlookRow {
@@ -35,7 +35,12 @@ fn row_for(outlook: Outlook) -> OutlookRow {
   }
 }
 
-pub view ForecastPanel(board: Board, picked_ids: List<ChangeId>, seen: last_seen, may_plan: Bool) {
+pub view ForecastPanel(
+  board: Board,
+  picked_ids: List<ChangeId>,
+  requests: request_sender,
+  may_plan: Bool,
+) {
   live picked = board.waiting.filter(change => picked_ids.has(change.id))
   live rows = forecast.forecast(board, @picked.map(it => it.screen_id)).map(it => row_for(it))
   live columns = [
@@ -51,7 +56,7 @@ pub view ForecastPanel(board: Board, picked_ids: List<ChangeId>, seen: last_seen
     detail =
       "Each screen will be ready in just the languages that have prepared it. This can't be undone."
     if not await dialog.confirm("Ship {described}?", detail: detail, accept: "Ship") { return }
-    await seen.save(known => {
+    await requests.save(known => {
       sent = known.picked_changes(picked_ids)
 
       // allow(unchecked-edit): These are the marks that they know of, and not refreshed ones.

@@ -5,12 +5,12 @@ import widgets/toasts
 import ../../share/board { Board, Journey, Language, ScreenId, ScreenVersion }
 import ../../share/coverage { Coverage }
 import ../../src/readiness
-import ./last_seen { last_seen }
 import ./ranking_panel { RankingPanel }
 import ./route_map { RouteMap }
+import ./sending { request_sender }
 import ./wording
 
-pub view JourneysTab(board: Board, language: Language, seen: last_seen, may_lead: Bool) {
+pub view JourneysTab(board: Board, language: Language, requests: request_sender, may_lead: Bool) {
   var picked: List<ScreenId> = []
   live previewed = @picked.filter(id => board.screen(id) is not none and not language.ready.has(id))
   live actual = Coverage.of(board, language)
@@ -18,13 +18,13 @@ pub view JourneysTab(board: Board, language: Language, seen: last_seen, may_lead
 
   fn mark_ready(screen_ids: List<ScreenId>, described: Text) {
     var marked = List<ScreenVersion>()
-    await seen.send(known => {
+    await requests.send(known => {
       marked = screen_ids.map(id => known.wording(id))
       await Server.readiness.set_ready(known.language(language), marked, true)
     })
 
     @picked.retain(id => not screen_ids.has(id))
-    offer_undo(seen, language, marked, "Marked {described} ready in {language.name}.")
+    offer_undo(requests, language, marked, "Marked {described} ready in {language.name}.")
   }
 
   if not @previewed.is_empty() {
@@ -75,7 +75,7 @@ pub view JourneysTab(board: Board, language: Language, seen: last_seen, may_lead
 
 // A screen leaves the ranking once it's ready, so a slip is easiest to put right from here.
 action offer_undo(
-  seen: last_seen,
+  requests: request_sender,
   language: Language,
   screens: List<ScreenVersion>,
   message: Text,
@@ -83,15 +83,15 @@ action offer_undo(
   restart if running
 
   if await toasts.show_with_button(message, "Undo", kind: :success) {
-    undo(seen, language, screens)
+    undo(requests, language, screens)
   }
 }
 
 // This is apart from the offer, so that the next offer doesn't stop it.
-action undo(seen: last_seen, language: Language, screens: List<ScreenVersion>) {
+action undo(requests: request_sender, language: Language, screens: List<ScreenVersion>) {
   overlap if running
 
-  await seen.send(
+  await requests.send(
     known => await Server.readiness.set_ready(known.language(language), screens, false)
   )
 }

@@ -8,9 +8,9 @@ import ./checklist_tab { ChecklistTab }
 import ./fallback_tab { FallbackTab }
 import ./history_tab { HistoryTab }
 import ./journeys_tab { JourneysTab }
-import ./last_seen
 import ./launch { LaunchBadge }
 import ./layout { Missing, Shell }
+import ./sending
 import ./settings_tab { SettingsTab }
 import ./warnings { WarningCounts }
 import ./wording
@@ -39,7 +39,7 @@ view LanguageDetail(board: Board, language: Language, me: Me, edit tab: Tab) {
   live open_tab = if @offered.has(@tab) { @tab } else { Tab.journeys }
   live may_lead = me.leads.has(language.id)
   live coverage = Coverage.of(board, language)
-  live seen = last_seen.last_seen(board)
+  live requests = sending.request_sender(board)
 
   <title>{language.name}</title>
   <header>
@@ -67,23 +67,23 @@ view LanguageDetail(board: Board, language: Language, me: Me, edit tab: Tab) {
       :journeys => <JourneysTab
         board={board}
         language={language}
-        seen={@seen}
+        requests={@requests}
         may_lead={@may_lead}
       />
       :checklist => <ChecklistTab
         board={board}
         language={language}
-        seen={@seen}
+        requests={@requests}
         may_lead={@may_lead}
       />
       :fallback => <FallbackTab
         board={board}
         language={language}
-        seen={@seen}
+        requests={@requests}
         may_lead={@may_lead}
       />
       :history => <HistoryTab language_id={language.id}/>
-      :settings => <SettingsTab language={language} seen={@seen}/>
+      :settings => <SettingsTab language={language} requests={@requests}/>
     }
   </tabs.Panel>
 }

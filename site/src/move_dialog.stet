@@ -4,15 +4,15 @@ import widgets/toasts
 import ../../share/board { Board, Change, ScreenId }
 import ../../share/shipping { Marks }
 import ../../src/changes
-import ./last_seen { last_seen }
 import ./screen_field { ScreenField }
+import ./sending { request_sender }
 
 // This stays open if the change stops waiting, so that the manager is told why it wasn't moved.
-pub view MoveDialog(board: Board, opened: Change, seen: last_seen, on.close) {
+pub view MoveDialog(board: Board, opened: Change, requests: request_sender, on.close) {
   live change = board.waiting.first_where(it => it.id == opened.id) else opened
 
   fn move_to(screen_id: ScreenId) {
-    await seen.save(known => {
+    await requests.save(known => {
       placed = known.place(@change)
       await Server.changes.move(placed, screen_id)
       [:moved(Marks.of(board, Change { ..@change, screen_id }), placed.moves + 1)]

@@ -6,8 +6,8 @@ import widgets/dialog
 import ../../share/board { Board, Screen, trimmed }
 import ../../share/shipping { WaitingWork }
 import ../../src/screens { ScreenDetails }
-import ./last_seen { last_seen }
 import ./layout { Field }
+import ./sending { request_sender }
 import ./wording
 
 pub view NewScreenForm() {
@@ -35,12 +35,12 @@ pub view AreaSuggestions(board: Board) {
   </datalist>
 }
 
-pub view ScreenEditor(screen: Screen, seen: last_seen, on.close) {
+pub view ScreenEditor(screen: Screen, requests: request_sender, on.close) {
   var draft = Draft.of(ScreenDetails { name: screen.name, area: screen.area })
 
   fn save(change: Edit<ScreenDetails>) {
     typed = @draft.value() else panic("the form has just been read")
-    await seen.save(_ => {
+    await requests.save(_ => {
       await Server.screens.update(screen.id, change)
       [:edited(Screen { ..screen, name: typed.name, area: trimmed(typed.area) })]
     })
@@ -66,7 +66,7 @@ pub view ScreenEditor(screen: Screen, seen: last_seen, on.close) {
   </dialog.Dialog>
 }
 
-pub view ScreenButtons(board: Board, screen: Screen, seen: last_seen, on.edit) {
+pub view ScreenButtons(board: Board, screen: Screen, requests: request_sender, on.edit) {
   // `waiting` is worked out before the question opens, so it's just what that said.
   fn delete() {
     change = board.waiting_change(screen.id)
@@ -84,7 +84,7 @@ pub view ScreenButtons(board: Board, screen: Screen, seen: last_seen, on.edit) {
       accept: "Delete",
       is_destructive: true,
     ) {
-      await seen.send(known => await Server.screens.delete(known.screen(screen), waiting))
+      await requests.send(known => await Server.screens.delete(known.screen(screen), waiting))
     }
   }
 

@@ -8,9 +8,9 @@ import ../../share/ranking
 import ../../src/account
 import ../../src/overview
 import ./journey_grid { language_columns }
-import ./last_seen
 import ./layout { Shell }
 import ./screen_forms { AreaSuggestions, NewScreenForm, ScreenButtons, ScreenEditor }
+import ./sending
 import ./wording
 
 data ScreenRow { id: Text, name: Text, area: Text, visits: Int }
@@ -39,7 +39,7 @@ view ScreensPage() at "/screens" in Shell {
   live rows = @board.screens.map(screen => row_for(@board, screen))
   live columns = columns_for(@board, @me.may_plan)
   live table = data_table.table(@rows, row => row.id, @columns, is_paged: false)
-  live seen = last_seen.last_seen(@board)
+  live requests = sending.request_sender(@board)
   var editing: ScreenId? = none
 
   <title>"Screens"</title>
@@ -62,7 +62,12 @@ view ScreensPage() at "/screens" in Shell {
       if @board.language(LanguageId(field)) is some(language) {
         <ShownIn board={@board} language={language} screen={screen}/>
       } else if field == "actions" {
-        <ScreenButtons board={@board} screen={screen} seen={@seen} on.edit={@editing = screen.id}/>
+        <ScreenButtons
+          board={@board}
+          screen={screen}
+          requests={@requests}
+          on.edit={@editing = screen.id}
+        />
       } else {
         "{@table.cell_text(row, field)}"
       }
@@ -70,7 +75,7 @@ view ScreensPage() at "/screens" in Shell {
   </data_table.DataTable>
   <AreaSuggestions board={@board}/>
   if @editing is some(id) and @board.screen(id) is some(screen) {
-    <ScreenEditor screen={screen} seen={@seen} on.close={@editing = none}/>
+    <ScreenEditor screen={screen} requests={@requests} on.close={@editing = none}/>
   }
 }
 

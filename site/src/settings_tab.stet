@@ -10,14 +10,14 @@ import ../../share/board { Language, NamedLanguage }
 import ../../src/languages { LanguageDetails }
 import ../../src/leads
 import ../../src/people
-import ./last_seen { last_seen }
 import ./layout { Field }
+import ./sending { request_sender }
 import ./wording
 
-pub view SettingsTab(language: Language, seen: last_seen) {
+pub view SettingsTab(language: Language, requests: request_sender) {
   <div class="columns">
     <LeadPicker language={language}/>
-    <DetailsForm language={language} seen={seen}/>
+    <DetailsForm language={language} requests={requests}/>
   </div>
 }
 
@@ -69,12 +69,12 @@ view LeadPicker(language: Language) {
   </div>
 }
 
-view DetailsForm(language: Language, seen: last_seen) {
+view DetailsForm(language: Language, requests: request_sender) {
   var draft = Draft.of(LanguageDetails { name: language.name, launch: language.launch })
 
   fn save(change: Edit<LanguageDetails>) {
     typed = @draft.name.value()
-    await seen.save(_ => {
+    await requests.save(_ => {
       await Server.languages.update(language.id, change)
       name = typed else language.name
       if name == language.name { return [] }

@@ -1,13 +1,12 @@
-// Sends the requests that say what someone saw. Each goes by what they know, and not by what the
-// page has followed, so the server refuses it and says what has changed. Only that refusal moves
-// what they know on. `calls.deciding_on` couldn't say why, and forgets after ten minutes.
+// Sends the requests that may need a warning, as share/known.stet describes. `calls.deciding_on`
+// couldn't say why one was refused, and forgets after ten minutes.
 import calls { CallError }
 import ../../share/board { Board, Change }
 import ../../share/known { Known }
 import ../../share/news { News }
 
 // A page has one of these for all its tabs and dialogs.
-pub helper last_seen(board: Board) {
+pub helper request_sender(board: Board) {
   var known = Known.of(board)
 
   // What the person's own saves have changed, and how many of those have begun and ended.
@@ -34,8 +33,8 @@ pub helper last_seen(board: Board) {
 
     // However this ends, the requests behind it go on.
     on_exit(() => @saves_ended += 1)
-    await send_after(place, seen => {
-      for own in await request(seen) {
+    await send_after(place, at_press => {
+      for own in await request(at_press) {
         @known.learn(own)
         @own_work.push(own)
       }
@@ -43,11 +42,11 @@ pub helper last_seen(board: Board) {
   }
 
   fn send_after(earlier_saves: Int, request: fn(Known) fails CallError) {
-    var seen = copy @known
+    var at_press = copy @known
     already_known = @own_work.size
     await until @saves_ended >= earlier_saves
-    for own in @own_work[already_known..] { seen.learn(own) }
-    await request(seen) catch CallError(error) {
+    for own in @own_work[already_known..] { at_press.learn(own) }
+    await request(at_press) catch CallError(error) {
       for told in news.told_by(error) { @known.learn(told) }
       fail error
     }
