@@ -2,16 +2,17 @@ import calls { Edit }
 import server/access_test { Customer }
 import server/scenarios { anonymous }
 import server/two_worlds
-import ./account { joined, signed_in }
-import ./changes { announce_for, calling_off, moving, prepare, shipping_of }
-import ./journeys { JourneyDetails, add_journey }
-import ./languages { add_language }
+import ./helpers/accounts { id_of, invited, signed_in }
+import ./helpers/lookups { board_of }
+import ./helpers/requests {
+  add_journey, add_language, add_screen, announce_for, calling_off, fall_back, mark, moving,
+  prepare, shipping_of,
+}
+import ./journeys { JourneyDetails }
 import ./leads
 import ./main { play }
-import ./people { id_of, invited }
-import ./readiness { fall_back, mark }
-import ./screens { add_screen }
-import ./setup { board_of }
+import ./people
+import ./setup
 
 // This fails if a user can see or change what's another's, or use what's only for staff. It finds
 // each export by itself. What everyone is meant to share is listed here.
@@ -71,7 +72,7 @@ const only_for_admins = """
 // This is called for each of two users, on one server. If the test can't make an export work, it
 // prints a line to add here, and a release waits for that.
 fn set_up_users(name: Str) -> Customer {
-  (user, signed_out, admin) = (joined(name), joined("old-{name}"), signed_in("admin"))
+  (user, signed_out, admin) = (invited(name).0, invited("old-{name}").0, signed_in("admin"))
   expect signed_out.post("/_calls/sign_out", "").status() == 204
   ((clerk, _), (leaver, leaver_id)) =
     (invited("clerk-{name}", :manager), invited("left-{name}", :manager))

@@ -1,111 +1,28 @@
 // Each figure here was worked out by hand from src/sample.stet.
-import calls { Edit, ExportCall, Seen }
 import json
 import tasks
-import test_tabs { BrowserTab, css }
-import server/scenarios { TestClient, anonymous, becomes_true, kill, start, stored_rows, wait }
-import ../share/board { Board, Change, Language, Name }
-import ../share/sighting { Sighting }
-import ./leads { new_lead }
+import test_tabs { css }
+import server/scenarios { anonymous, becomes_true, kill, start, stored_rows, wait }
+import ../share/board { Board, Language, Name }
+import ./helpers/accounts { id_of, invited, new_lead }
+import ./helpers/lookups {
+  board_of, entries_since, history_sizes, language_named, language_of, screen_named, waiting,
+}
+import ./helpers/pages {
+  figures, forecast_rows, history_of, labels, move_on, open_checklist, open_forecast, open_language,
+  send_move, shown_in, warnings,
+}
+import ./helpers/refusals { moved_to, replaced }
+import ./helpers/requests {
+  add_language, add_screen, announce_for, calling_off, delete_named, delete_screen, mark, marking,
+  move_now, moving, prepare, preparing, race, rename, rename_screen, reword, ship_now, shipping_of,
+}
+import ./helpers/teams { Team, team }
+import ./leads
 import ./main { play }
-import ./people { id_of, invited }
-import ./readiness { mark, marking }
-import ./screens { ScreenDetails, add_screen, delete_screen, screen_named }
-import ./setup { Team, board_of, language_named, open_language, team_with_sample }
-import ./history { history_of }
-import ./languages { add_language, delete_named, language_of, rename }
+import ./setup
 
 with scenarios
-
-// The team and the sample, with Meena appointed to Tamil.
-pub fn team() -> Team {
-  people = team_with_sample()
-  (tamil, meena) = (language_named(people.kiran, "Tamil"), id_of(people.kiran, "Meena"))
-  people.kiran.send(Server.leads.appoint(tamil, meena))
-  people
-}
-
-pub fn announce_for(manager: TestClient, screen: Str, note: Note = "Reworded") {
-  manager.send(Server.changes.announce(screen_named(manager, screen).id, note))
-}
-
-fn change_for(page: Board, screen: Str) -> Change {
-  page.waiting.first_where(it => page.screen_name(it.screen_id) == screen)
-    else panic("that screen has no change")
-}
-
-fn language_on(page: Board, name: Str) -> Language {
-  page.languages.first_where(it => it.name == name) else panic("no language has that name")
-}
-
-fn preparing(page: Board, language: Str, screen: Str, is_ready: Bool) -> ExportCall<()> {
-  (named, change) = (language_on(page, language).named(), change_for(page, screen))
-  Server.readiness.set_prepared(named, change.screen_id, Sighting.of(change.id), is_ready)
-}
-
-pub fn prepare(lead: TestClient, language: Str, screen: Str, is_ready: Bool = true) {
-  lead.send(preparing(board_of(lead), language, screen, is_ready))
-}
-
-pub fn moving(page: Board, from: Str, to: Str) -> ExportCall<()> {
-  screen = page.screens.first_where(it => it.name == to) else panic("no screen has that name")
-  Server.changes.move(change_for(page, from).placed(), screen.id)
-}
-
-pub fn move_now(manager: TestClient, from: Str, to: Str) {
-  manager.send(moving(board_of(manager), from, to))
-}
-
-pub fn calling_off(page: Board, screen: Str) -> ExportCall<()> {
-  Server.changes.call_off(Seen.of(ChangeSighting.of(page, change_for(page, screen))))
-}
-
-pub fn shipping_of(page: Board, screens: [Str]) -> ExportCall<()> {
-  seen = screens.map(screen => ChangeSighting.of(page, change_for(page, screen)))
-  Server.changes.ship(Seen.of(seen))
-}
-
-pub fn ship_now(manager: TestClient, screens: [Str]) {
-  manager.send(shipping_of(board_of(manager), screens))
-}
-
-// Each language's counts of screens at risk and out of date, which its card and its page both have.
-fn warnings(person: TestClient) -> List<Text> {
-  tab = person.open_tab("/")
-  languages = board_of(person).languages
-  on_cards = languages.map(it => {
-    tab.texts(css(".language-card:has([href='/languages/{it.id}']) .warning-counts .badge"))
-      .join(", ")
-  })
-
-  expect on_cards == languages.map(it => {
-    tab.visit("/languages/{it.id}")
-    tab.texts(css(".warning-counts .badge")).join(", ")
-  })
-
-  tab.close()
-  on_cards
-}
-
-// The language that the drawing of a journey has this screen in.
-fn shown_in(person: TestClient, language: Str, screen: Str) -> Text {
-  stops = open_language(person, language).texts(css(".stop"))
-  stops.filter_map(stop => stop.strip_prefix("{screen} in ").map(it => Text(it))).first() else ""
-}
-
-pub fn open_checklist(person: TestClient, language: Str) -> BrowserTab {
-  person.open_tab("/languages/{language_named(person, language)}?tab=checklist")
-}
-
-// The size of each language's history.
-fn history_sizes(person: TestClient) -> List<Int> {
-  board_of(person).languages.map(it => person.send(Server.history.page(it.id, "")).entries.size)
-}
-
-fn entries_since(person: TestClient, sizes: [Int]) -> List<Int> {
-  now = history_sizes(person)
-  List.filled_by(now.size, i => now[i] - sizes[i])
-}
 
 // ## Announcing
 
@@ -302,10 +219,6 @@ test "a deleted screen, a deleted language and a cleared board leave no change o
 
 // ## Calling off
 
-fn replaced(screen: Str) -> Text {
-  "The new wording for “{screen}” has changed since you saw it, and is now “Reworded”."
-}
-
 test "calling off discards a change's marks, and one that's announced again is another"
     with test_tabs {
   set_time_limit(2m)
@@ -371,16 +284,6 @@ test "a change isn't called off if its screen's marks differ from what the manag
 
 // ## The forecast
 
-pub fn open_forecast(person: TestClient, screens: [Str]) -> BrowserTab {
-  tab = person.open_tab("/changes")
-  for screen in screens { tab.click("Pick {screen}") }
-  tab
-}
-
-pub fn forecast_rows(tab: BrowserTab) -> List<Text> {
-  tab.texts(css(".forecast tbody td")).chunks(4).map(cells => cells.join(" | "))
-}
-
 // The changes and marks that the ticket's fourth case begins with.
 fn three_changes() -> Team {
   people = team()
@@ -423,13 +326,6 @@ test "the forecast is for the picked changes together, and no other" with test_t
 }
 
 // ## Shipping
-
-// The complete journeys, and then the other figures, on each language's card.
-fn figures(person: TestClient) -> List<Text> {
-  tab = person.open_tab("/")
-  (complete, counts) = (tab.texts(css(".score strong")), tab.texts(css(".counts")))
-  List.filled_by(counts.size, i => "{complete[i]} · {counts[i]}")
-}
 
 test "a manager ships a change that some have prepared, and the board is as it was forecast"
     with test_tabs {
@@ -583,11 +479,6 @@ test "changes ship all or none, and once, even if the server crashes or its disk
 
 // ## Marks for a wording that has been replaced
 
-pub fn reword(manager: TestClient, screen: Str, note: Note = "Reworded") {
-  announce_for(manager, screen, note: note)
-  ship_now(manager, [screen])
-}
-
 test "marks are refused whole if one of their screens has been reworded since" {
   play(() => {
     Team { kiran, meena, .. } = team()
@@ -680,15 +571,6 @@ test "of a shipping, a tick of the old wording and a mark of the new that race, 
 
 // ## Out of date
 
-// The labels in each language's checklist.
-fn labels(person: TestClient) -> List<Text> {
-  tab = person.open_tab("/changes")
-  board_of(person).languages.map(it => {
-    tab.visit("/languages/{it.id}?tab=checklist")
-    tab.texts(css(".out-of-date")).join(", ")
-  })
-}
-
 test "a screen is out of date where shipping took it away, until it's next ready" with test_tabs {
   set_time_limit(6m)
   play(() => {
@@ -723,15 +605,6 @@ test "a screen is out of date where shipping took it away, until it's next ready
     ship_now(kiran, ["Cart"])
     expect warnings(kiran) == [count, "", "", count, count, ""]
   })
-}
-
-pub fn rename_screen(manager: TestClient, from: Str, to: Name) {
-  screen = screen_named(manager, from)
-  was = ScreenDetails { name: screen.name, area: screen.area }
-  _ = manager.send(Server.screens.update(screen.id, Edit.of(was, ScreenDetails {
-    ..was,
-    name: to,
-  })))
 }
 
 test "changes, marks, labels and entries outlast a crash, and a screen's new name" with test_tabs {
@@ -771,16 +644,6 @@ test "a deleted screen, a deleted language and a cleared board leave no label be
 }
 
 // ## Moving
-
-// Each waiting change's screen and note, in order.
-pub fn waiting(person: TestClient) -> List<Text> {
-  page = board_of(person)
-  page.waiting.map(it => "{page.screen_name(it.screen_id)}: {it.note}")
-}
-
-pub fn moved_to(screen: Str) -> Text {
-  "That change has been moved since you saw it, and is now for “{screen}”. Nothing was saved."
-}
 
 test "a moved change keeps its note and its place, and frees the screen that it left" {
   play(() => {
@@ -901,14 +764,6 @@ test "a change isn't moved while a language has it prepared, even by that langua
   })
 }
 
-// Which of these requests, all sent at once, were accepted.
-fn race(requests: [(TestClient, ExportCall<()>)]) -> List<Bool> {
-  calls = requests.map(((person, request)) => person.new_call(request))
-  statuses = simulate(only: [], () => tasks.map_index(calls.size, i => calls[i].send().status()))
-  expect statuses.all(status => status is 200 | 400)
-  statuses.map(status => status == 200)
-}
-
 test "of two moves and an announcement that race for one screen, one wins and no change is lost" {
   play(() => {
     (kiran, priya) = (invited("Kiran", :manager).0, invited("Priya", :admin).0)
@@ -958,18 +813,6 @@ test "of two moves and a mark that race for one change, one wins" {
 }
 
 // ## Moving, on the page
-
-pub fn move_on(tab: BrowserTab, from: Str, to: Str) {
-  tab.click("Move the change from {from}")
-  send_move(tab, to)
-}
-
-// The wait keeps the next press from being taken for a double one.
-pub fn send_move(tab: BrowserTab, to: Str) {
-  tab.type("Move it to", to)
-  tab.click("Move it")
-  wait(2s)
-}
 
 test "the warnings and the checklists follow a move, and shoppers see what they did"
     with test_tabs {

@@ -3,17 +3,14 @@
 import random
 import test_tabs { css }
 import server/scenarios { TestClient }
-import ../share/board { Name, Steps }
-import ./account { signed_in }
-import ./changes { announce_for, prepare }
-import ./journeys { add_journey }
-import ./languages { add_language }
+import ../share/board { Board, Journey, Name, Steps }
+import ./helpers/accounts { id_of, signed_in }
+import ./helpers/pages { open_language }
+import ./helpers/requests {
+  add_journey, add_language, add_screen, announce_for, fall_back, mark, prepare,
+}
 import ./leads
 import ./main { play }
-import ./people { id_of }
-import ./readiness { fall_back, mark }
-import ./screens { add_screen }
-import ./setup { open_language }
 
 with scenarios
 

@@ -1,20 +1,15 @@
 import test_tabs { css }
-import server/scenarios { TestClient, anonymous, wait }
-import ./account { signed_in }
-import ./languages { add_language }
-import ./leads { new_lead }
+import server/scenarios { anonymous, wait }
+import ./helpers/accounts { id_of, new_lead, signed_in }
+import ./helpers/lookups { language_named, screen_named }
+import ./helpers/pages { history_of, open_language }
+import ./helpers/requests { add_language, add_screen, fall_back, mark }
+import ./helpers/teams { Team, team_with_sample }
+import ./leads
 import ./main { play }
-import ./people { id_of }
-import ./readiness { fall_back, mark }
-import ./screens { add_screen, screen_named }
-import ./setup { Team, language_named, open_language, team_with_sample }
+import ./people
 
 with scenarios
-
-// The newest entries, as their page puts them.
-pub fn history_of(person: TestClient, id: LanguageId) -> List<Text> {
-  person.open_tab("/languages/{id}?tab=history").texts(css(".history p"))
-}
 
 test "the history says who changed what, and leaves out what changed nothing" with test_tabs {
   play(() => {

@@ -1,8 +1,8 @@
 // Invitations against a plain model of NOTES.md, on generated changes to people's accounts.
 import server/scenarios { TestClient, checkpoint, kill, start }
-import ./account { mailed_code, signed_in }
+import ./helpers/accounts { link_works, mailed_code, signed_in }
 import ./main { play }
-import ./people { link_works }
+import ./people
 import ./roles { Role }
 
 with scenarios

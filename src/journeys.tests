@@ -1,19 +1,17 @@
 import tasks
-import test_tabs { BrowserTab, css }
+import test_tabs { css }
 import server/scenarios { TestClient, becomes_true, wait }
 import ../share/board { ScreenId }
 import ../share/sighting { Sighting }
-import ./account { signed_in }
+import ./helpers/accounts { invited, signed_in }
+import ./helpers/lookups { screen_named }
+import ./helpers/pages { add_step }
+import ./helpers/requests { add_journey, add_screen }
+import ./helpers/teams { with_sample }
 import ./main { play }
-import ./people { invited }
-import ./screens { add_screen, screen_named }
-import ./setup { with_sample }
+import ./screens
 
 with scenarios
-
-pub fn add_journey(manager: TestClient, name: Name, steps: Steps) -> JourneyId {
-  manager.send(Server.journeys.add(JourneyDetails { name, steps }))
-}
 
 fn journeys_of(person: TestClient) -> List<Journey> { person.send(Server.overview.get()).journeys }
 
@@ -84,11 +82,6 @@ test "a journey isn't changed by a team member, or from a page that's behind" {
 }
 
 // ## Through the page
-
-pub fn add_step(tab: BrowserTab, typed: Str) {
-  tab.type("Add a step", typed)
-  tab.press("enter")
-}
 
 test "a manager builds a journey step by step, reorders it and deletes it" with test_tabs {
   play(() => {

@@ -1,26 +1,19 @@
 import tasks
 import test_tabs { css }
 import server/saved_state
-import server/scenarios { TestClient }
-import ./account { signed_in }
-import ./history { history_of }
-import ./leads { new_lead }
+import server/scenarios
+import ./helpers/accounts { id_of, invited, new_lead, signed_in }
+import ./helpers/lookups { board_of, language_named, language_of }
+import ./helpers/pages { history_of, open_language }
+import ./helpers/requests {
+  add_language, add_screen, change_details, delete_named, fall_back, mark, marking, rename,
+}
+import ./helpers/teams { Team, team_with_sample }
+import ./leads
 import ./main { play }
-import ./people { id_of, invited }
-import ./readiness { fall_back, mark, marking }
 import ./roles { Role }
-import ./screens { add_screen }
-import ./setup { Team, board_of, language_named, open_language, team_with_sample }
 
 with scenarios
-
-pub fn add_language(manager: TestClient, name: Name) -> LanguageId {
-  manager.send(Server.languages.add(LanguageDetails { name }))
-}
-
-pub fn language_of(person: TestClient, id: LanguageId) -> Language {
-  person.send(Server.overview.get()).language(id) else panic("that language isn't on the board")
-}
 
 test "a language is listed once, and English never" {
   play(() => {
@@ -81,16 +74,6 @@ test "a manager moves a launch date, and then deletes the language" with test_ta
 }
 
 // ## Renaming
-
-fn change_details(person: TestClient, id: LanguageId, name: Name, launch: time.Date?) {
-  saved = language_of(person, id)
-  was = LanguageDetails { name: saved.name, launch: saved.launch }
-  _ = person.send(Server.languages.update(id, Edit.of(was, LanguageDetails { name, launch })))
-}
-
-pub fn rename(person: TestClient, id: LanguageId, name: Name) {
-  change_details(person, id, name, language_of(person, id).launch)
-}
 
 test "a manager who doesn't lead Hindi can move its launch, but can't rename it" with test_tabs {
   play(() => {
@@ -203,10 +186,6 @@ test "a launch date can be changed under a name that only an earlier release wou
 }
 
 // ## Deleting
-
-pub fn delete_named(person: TestClient, name: Str) {
-  person.send(Server.languages.delete(Seen.of(language_of(person, language_named(person, name)))))
-}
 
 test "only an admin deletes a language in which a screen has ever been ready" {
   play(() => {

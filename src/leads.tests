@@ -1,18 +1,12 @@
 import test_tabs { css, role }
 import server/scenarios { TestClient, becomes_true }
-import ./account { signed_in }
-import ./languages { add_language, language_of }
+import ./helpers/accounts { id_of, invited, new_lead, signed_in }
+import ./helpers/lookups { language_of }
+import ./helpers/requests { add_language }
 import ./main { play }
-import ./people { id_of, invited }
+import ./people
 
 with scenarios
-
-// Invites someone to lead a language.
-pub fn new_lead(name: Str, language_id: LanguageId) -> TestClient {
-  (lead, user_id) = invited(name)
-  signed_in("admin").send(Server.leads.appoint(language_id, user_id))
-  lead
-}
 
 fn lead_names(person: TestClient, id: LanguageId) -> List<Text> {
   language_of(person, id).leads.map(lead => lead.name)

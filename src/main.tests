@@ -1,10 +1,11 @@
 // Scenes run the real main on a simulated network, disk and clock.
 import test_tabs { BrowserTab, css }
 import server/scenarios { TestClient, wait }
-import ./account { joined }  // so that stet eval has it
-import ./journeys { add_step }
+import ./account
+import ./helpers/accounts { signed_in }
+import ./helpers/pages { add_step }
+import ./helpers/teams { with_sample }
 import ./overview
-import ./setup { with_sample }
 
 // Starts the server and runs a scene. Put any settings that the server needs here, as in "LIMIT=5".
 pub fn play(scene: fn()) {
@@ -26,7 +27,7 @@ test "the first admin has the name that the settings give" with scenarios {
     "ADMIN_PASSWORD=a-password",
   ]
   scenarios.run(main, settings: settings, () => {
-    expect account.signed_in("priya").send(Server.account.me()).name == "Priya Nair"
+    expect signed_in("priya").send(Server.account.me()).name == "Priya Nair"
   })
 }
 

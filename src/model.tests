@@ -7,15 +7,15 @@ import ../share/board {
 import ../share/shipping { WaitingWork }
 import ../share/sighting { ChangeSighting, Sighting }
 import ./changes
+import ./helpers/accounts { invited }
 import ./history { Happening }
 import ./journeys { JourneyDetails }
 import ./languages { LanguageDetails }
+import ./leads
 import ./main { play }
-import ./people { invited }
-import ./screens { ScreenDetails }
 import ./overview
 import ./readiness
-import ./leads
+import ./screens { ScreenDetails }
 
 with scenarios
 

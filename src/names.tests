@@ -1,14 +1,14 @@
 import calls { CallError, Edit }
 import server/scenarios { TestClient }
 import ../share/board { Name, ScreenId }
-import ./account { UserName, signed_in }
-import ./changes { rename_screen, team }
-import ./journeys { JourneyDetails, add_journey }
-import ./languages { add_language, rename }
+import ./account { UserName }
+import ./helpers/accounts { signed_in }
+import ./helpers/lookups { board_of, language_named }
+import ./helpers/requests { add_journey, add_language, add_screen, rename, rename_screen }
+import ./helpers/teams { team }
+import ./journeys { JourneyDetails }
 import ./main { play }
 import ./people
-import ./screens { add_screen }
-import ./setup { board_of, language_named }
 
 with scenarios
 

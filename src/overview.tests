@@ -2,16 +2,15 @@
 import test_tabs { css, role }
 import server/scenarios { TestClient, becomes_true, wait }
 import ../share/board { Area, Name, Note, Steps }
-import ./account { signed_in }
-import ./changes { announce_for, prepare, ship_now, team }
-import ./journeys { add_journey }
-import ./languages { add_language }
-import ./leads { new_lead }
+import ./helpers/accounts { id_of, invited, new_lead, signed_in }
+import ./helpers/lookups { language_named, screen_named }
+import ./helpers/pages { open_language }
+import ./helpers/requests {
+  add_journey, add_language, add_screen, announce_for, fall_back, mark, prepare, ship_now,
+}
+import ./helpers/teams { team, with_sample }
+import ./leads
 import ./main { play }
-import ./people { id_of, invited }
-import ./readiness { fall_back, mark }
-import ./screens { add_screen, screen_named }
-import ./setup { language_named, open_language, with_sample }
 
 with scenarios
 

@@ -1,31 +1,17 @@
 import tasks
-import test_tabs { css, open_tab }
-import server/scenarios { TestClient, anonymous, checkpoint, kill, start, wait }
-import ./account { mailed_code, signed_in }
-import ./changes { team }
-import ./history { history_of }
-import ./languages { add_language, language_of }
-import ./leads { new_lead }
+import test_tabs { css }
+import server/scenarios { anonymous, checkpoint, kill, start, wait }
+import ./helpers/accounts {
+  address_of, id_of, invite_as, invited, link_works, mailed_code, new_lead, send_invitation,
+  signed_in,
+}
+import ./helpers/lookups { language_named, language_of }
+import ./helpers/pages { history_of }
+import ./helpers/requests { add_language }
+import ./helpers/teams { Team, team, team_with_sample }
+import ./history
 import ./main { play }
-import ./people
 import ./reset
-import ./roles { Role }
-import ./setup { Team, language_named, team_with_sample }
-
-// Returns someone whom the admin has invited, and their account's id.
-pub fn invited(name: Str, role: Role = :member) -> (TestClient, Text) {
-  (admin, since) = (signed_in("admin"), checkpoint())
-  admin.send(Server.people.invite(name, address_of(name), role))
-  anonymous().send(Server.reset.set_password(mailed_code(name, since), "a-password"))
-  (signed_in(name), id_of(admin, name))
-}
-
-fn address_of(name: Str) -> Text { "{name.lower_ascii()}@example.com" }
-
-pub fn id_of(staff: TestClient, name: Str) -> Text {
-  everyone = staff.send(Server.people.list())
-  copy (everyone.first_where(it => it.email == address_of(name)) else panic("not listed")).id
-}
 
 test "an admin invites someone as a manager, demotes them, and disables them"
     with scenarios, test_tabs {
@@ -92,10 +78,6 @@ test "nobody is invited under a name that can't be seen" with scenarios {
     expect signed_in("admin").send(inviting) fails e
       and e.message == "Enter a name that can be seen."
   })
-}
-
-fn invite_as(staff: TestClient, name: UserName, mailbox: Str) {
-  staff.send(Server.people.invite(name, address_of(mailbox), :member))
 }
 
 test "nobody is invited under the name of someone who is active or disabled" with scenarios {
@@ -206,17 +188,6 @@ test "the list says which languages each person leads, and a team member can't o
 }
 
 // ## Invitations whose sender has lost the right to send them
-
-// Returns the code in the link.
-pub fn send_invitation(staff: TestClient, name: UserName, mailbox: Str, role: Role) -> Text {
-  since = checkpoint()
-  staff.send(Server.people.invite(name, address_of(mailbox), role))
-  mailed_code(mailbox, since)
-}
-
-pub fn link_works(code: Str) -> Bool {
-  anonymous().post_call(Server.reset.set_password(code, "a-password")).status() == 200
-}
 
 test "an admin who is disabled or demoted can't get back in by an invitation of theirs"
     with scenarios, test_tabs {

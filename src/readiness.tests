@@ -1,49 +1,22 @@
-import calls { ExportCall, Seen }
+import calls { Seen }
 import tasks
 import test_tabs { css }
-import server/scenarios { TestClient, anonymous, becomes_true, kill, start, wait }
-import ../share/board { Board, LanguageId, Name, ScreenId }
-import ./account { signed_in }
-import ./changes { open_checklist, team }
-import ./languages { add_language, language_of, rename }
-import ./leads { new_lead }
+import server/scenarios { anonymous, becomes_true, kill, start, wait }
+import ../share/board { Name }
+import ./account
+import ./helpers/accounts { id_of, invited, new_lead, signed_in }
+import ./helpers/lookups { board_of, language_named, language_of, screen_named }
+import ./helpers/pages { open_checklist, open_language }
+import ./helpers/requests {
+  add_language, add_screen, fall_back, first_fallback, mark, marking, rename,
+}
+import ./helpers/teams { Team, team, team_with_sample, with_sample }
+import ./languages
+import ./leads
 import ./main { play }
-import ./people { id_of, invited }
-import ./screens { add_screen, screen_named }
-import ./setup { Team, board_of, language_named, open_language, team_with_sample, with_sample }
+import ./screens
 
 with scenarios
-
-pub fn named(page: Board, id: LanguageId) -> NamedLanguage {
-  page.language(id)?.named() else NamedLanguage { id, name: "Gone", renames: 0 }
-}
-
-// These two are requests from a page that has this board.
-pub fn marking(
-  page: Board,
-  id: LanguageId,
-  screen_ids: [ScreenId],
-  is_ready: Bool,
-) -> ExportCall<()> {
-  Server.readiness.set_ready(named(page, id), screen_ids.map(it => page.version_of(it)), is_ready)
-}
-
-fn first_fallback(page: Board, id: LanguageId, fallback: LanguageId) -> ExportCall<()> {
-  Server.readiness.set_fallback(
-    named(page, id),
-    Sighting<LanguageId?>.of(none),
-    named(page, fallback),
-  )
-}
-
-// These two send them from a fresh page.
-pub fn mark(lead: TestClient, id: LanguageId, screen_ids: [ScreenId], is_ready: Bool) {
-  lead.send(marking(board_of(lead), id, screen_ids, is_ready))
-}
-
-pub fn fall_back(lead: TestClient, id: LanguageId, fallback: LanguageId) {
-  lead.send(first_fallback(board_of(lead), id, fallback))
-}
 
 test "nobody but a language's lead changes its readiness or its fallback" {
   play(() => {
@@ -91,7 +64,11 @@ test "a fallback is another language, which then can't be deleted" {
     deleting = Server.languages.delete(Seen.of(language_of(admin, hindi)))
     expect admin.send(deleting) fails e and e.message.starts_with("Tamil falls back on Hindi.")
     meena.send(
-      Server.readiness.set_fallback(named(board_of(meena), tamil), Sighting.of(some(hindi)), none)
+      Server.readiness.set_fallback(
+        language_of(meena, tamil).named(),
+        Sighting.of(some(hindi)),
+        none,
+      )
     )
     admin.send(deleting)
   })

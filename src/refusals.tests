@@ -4,66 +4,21 @@ import calls { Edit }
 import test_tabs { BrowserTab, css, role }
 import server/scenarios { TestClient, wait }
 import ../share/board { Note }
-import ./changes {
-  announce_for, calling_off, forecast_rows, move_now, move_on, moved_to, open_checklist,
-  open_forecast, prepare, reword, send_move, team, waiting,
+import ./helpers/lookups { board_of, language_named, language_of, screen_named, waiting }
+import ./helpers/pages {
+  forecast_rows, history_of, move_on, open_checklist, open_forecast, open_language,
 }
+import ./helpers/refusals { leave_for, moved_to, press, press_offline, question }
+import ./helpers/requests {
+  add_screen, announce_for, calling_off, delete_screen, fall_back, marking, move_now, prepare,
+  rename, reword,
+}
+import ./helpers/teams { Team, team }
 import ./history
-import ./languages { language_of, rename }
 import ./main { play }
-import ./readiness { fall_back, marking }
-import ./screens { ScreenDetails, add_screen, delete_screen, screen_named }
-import ./setup { Team, board_of, language_named, open_language }
+import ./screens { ScreenDetails }
 
 with scenarios, test_tabs
-
-// Presses these, and waits for the reply. Returns the refusals that are shown, and dismisses them.
-pub fn press(tab: BrowserTab, controls: [Str]) -> List<Text> {
-  for control in controls { tab.click(control) }
-  wait(3s)
-  var shown = List<Text>()
-  for text in tab.texts(css("#notices")) {
-    shown += text.split_text("Dismiss").list().map(it => Text(it.trim())).filter(it => it != "")
-  }
-
-  for _ in shown {
-    tab.click(css("#notices > :first-child button"))
-    wait(1s)
-  }
-
-  shown
-}
-
-// Presses these with no network, which is back once the page has given up.
-pub fn press_offline(tab: BrowserTab, controls: [Str]) {
-  tab.set_network(:offline)
-  for control in controls { tab.click(control) }
-  wait(35s * controls.size)
-  expect tab.screen().contains("The server can't be reached")
-  tab.set_network(:ok)
-  wait(15s)
-}
-
-pub type Network = ok | slow | offline
-
-// On a slow network, all of these are pressed before the first is answered.
-pub fn press_on(tab: BrowserTab, network: Network, controls: [Text]) -> List<Text> {
-  if network is :offline {
-    press_offline(tab, controls.map(it => it[..]))
-    return []
-  }
-
-  if network is :slow { tab.set_network(:late_reply(2s)) }
-  press(tab, controls.map(it => it[..]))
-}
-
-// A long wait is much quicker to simulate while the tab is hidden.
-pub fn leave_for(tab: BrowserTab, pause: Duration) {
-  tab.hide()
-  wait(pause)
-  tab.show()
-  wait(2s)
-}
 
 fn ready_count(person: TestClient, language: Str) -> Int {
   language_of(person, language_named(person, language)).ready.size
@@ -209,7 +164,7 @@ test "a page that's opened afresh owes no warning, and nor does the name on a fa
     rename(priya, language_named(priya, "Hindi"), "Urdu")
     wait(15s)
     expect press(tab, ["Use Urdu"]).is_empty()
-    expect history.history_of(priya, tamil)[0] == "Meena made Urdu the fallback"
+    expect history_of(priya, tamil)[0] == "Meena made Urdu the fallback"
   })
 }
 
@@ -457,8 +412,6 @@ test "a manager who has been told of a move, and has moved it on, isn't stopped 
 }
 
 // ## Deleting a screen
-
-pub fn question(tab: BrowserTab) -> Text { tab.texts(css("dialog[open] p")).join(" ") }
 
 test "a screen isn't deleted with a change that came while the manager was being asked" {
   set_time_limit(2m)

@@ -1,15 +1,11 @@
 import test_tabs { css }
-import server/scenarios { TestClient, anonymous }
-import ./account { signed_in }
+import server/scenarios { anonymous }
+import ./helpers/accounts { invited, signed_in }
+import ./helpers/lookups { screen_named }
+import ./helpers/requests { add_screen }
 import ./main { play }
-import ./overview
-import ./people { invited }
 
 with scenarios
-
-pub fn add_screen(manager: TestClient, name: Name, area: Area = "") -> ScreenId {
-  manager.send(Server.screens.add(ScreenDetails { name, area }))
-}
 
 test "a manager lists screens, but not two with the same name" with test_tabs {
   play(() => {
@@ -39,18 +35,6 @@ test "a team member sees the screens but can't add one, and a visitor sees nothi
     expect add_screen(bo, "Pay") fails e and e.message == "Only a product manager can change that."
     expect anonymous().send(Server.overview.get()) fails e and e.kind is :signed_out
   })
-}
-
-pub fn screen_named(person: TestClient, name: Str) -> Screen {
-  listed = person.send(Server.overview.get()).screens
-  listed.first_where(screen => screen.name == name) else panic("no screen has that name")
-}
-
-// This is from a fresh page.
-pub fn delete_screen(manager: TestClient, name: Str) {
-  (page, screen) = (manager.send(Server.overview.get()), screen_named(manager, name))
-  waiting = page.waiting_change(screen.id).map(it => WaitingWork.of(page, it))
-  manager.send(Server.screens.delete(Sighting.of(screen), waiting))
 }
 
 test "a manager renames a screen, and deletes it once they've confirmed that" with test_tabs {

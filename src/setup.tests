@@ -1,40 +1,11 @@
-import test_tabs { BrowserTab }
-import server/scenarios { TestClient }
-import ./account { signed_in }
+import test_tabs
+import server/scenarios
+import ./helpers/accounts { invited }
+import ./helpers/requests { mark }
+import ./helpers/teams { with_sample }
 import ./main { play }
-import ./people { invited }
-import ./readiness { mark }
 
 with scenarios
-
-// Loads the sample, and returns the admin, who then leads every language but Odia.
-pub fn with_sample() -> TestClient {
-  admin = signed_in("admin")
-  admin.send(Server.setup.load_sample())
-  admin
-}
-
-// Priya is an admin, and has loaded the sample. Kiran is a manager, and Meena is a team member.
-// Neither of them leads anything.
-pub data Team { priya: TestClient, kiran: TestClient, meena: TestClient }
-
-pub fn team_with_sample() -> Team {
-  (priya, _) = invited("Priya", :admin)
-  priya.send(Server.setup.load_sample())
-  Team { priya, kiran: invited("Kiran", :manager).0, meena: invited("Meena").0 }
-}
-
-// What a page that this person loads now would have.
-pub fn board_of(person: TestClient) -> Board { person.send(Server.overview.get()) }
-
-pub fn language_named(person: TestClient, name: Str) -> LanguageId {
-  listed = person.send(Server.overview.get()).languages
-  listed.first_where(language => language.name == name)?.id else panic("no language has that name")
-}
-
-pub fn open_language(person: TestClient, name: Str) -> BrowserTab {
-  person.open_tab("/languages/{language_named(person, name)}")
-}
 
 test "a manager loads the sample, once, and leads the languages that it has work for" {
   play(() => {

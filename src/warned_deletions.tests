@@ -3,15 +3,14 @@
 import test_tabs
 import server/scenarios { TestClient, wait }
 import ../share/board { Name, Note }
-import ./account { signed_in }
-import ./changes { announce_for, calling_off, move_now, prepare, rename_screen, ship_now }
-import ./languages { add_language }
+import ./helpers/accounts { id_of, invited, signed_in }
+import ./helpers/lookups { board_of }
+import ./helpers/refusals { leave_for, press, question }
+import ./helpers/requests {
+  add_language, add_screen, announce_for, calling_off, move_now, prepare, rename_screen, ship_now,
+}
 import ./leads
 import ./main { play }
-import ./people { id_of, invited }
-import ./refusals { leave_for, press, question }
-import ./screens { add_screen }
-import ./setup { board_of }
 
 with scenarios, test_tabs
 

@@ -1,21 +1,19 @@
 // A language's page against a plain model of the warnings that its lead is owed, on generated work
 // by other people and presses on good and bad networks.
-import calls { Seen }
 import test_tabs { role }
 import server/scenarios { TestClient, wait }
 import ../share/board { LanguageId, Name, Note }
 import ../share/sighting { Sighting }
-import ./account { signed_in }
-import ./changes { announce_for, calling_off, ship_now }
+import ./helpers/accounts { id_of, new_lead, signed_in }
+import ./helpers/lookups { board_of, language_of }
+import ./helpers/refusals { Network, press_on }
+import ./helpers/requests {
+  add_language, add_screen, announce_for, calling_off, prepare, rename, reword, ship_now,
+}
 import ./history
-import ./languages { add_language, language_of, rename }
-import ./leads { new_lead }
+import ./leads
 import ./main { play }
-import ./people { id_of }
 import ./readiness
-import ./refusals { Network, press_on }
-import ./screens { add_screen }
-import ./setup { board_of, language_named }
 
 with scenarios, test_tabs
 

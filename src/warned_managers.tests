@@ -1,18 +1,14 @@
 // The Changes page against a plain model of the warnings that a manager is owed, on generated work
 // by other people, pauses and outages.
 import test_tabs { BrowserTab }
-import server/scenarios { TestClient, wait }
+import server/scenarios { Call, TestClient, wait }
 import ../share/board { LanguageId, Name }
-import ./account { signed_in }
-import ./changes { announce_for, move_now, prepare }
-import ./languages { add_language, language_of }
+import ./helpers/accounts { id_of, invited, signed_in }
+import ./helpers/lookups { board_of, language_of, screen_named }
+import ./helpers/refusals { leave_for, press, press_offline }
+import ./helpers/requests { add_language, add_screen, announce_for, mark, move_now, prepare }
 import ./leads
 import ./main { play }
-import ./people { id_of, invited }
-import ./readiness { mark }
-import ./refusals { leave_for, press, press_offline }
-import ./screens { add_screen, screen_named }
-import ./setup { board_of }
 
 with scenarios, test_tabs
 

@@ -1,0 +1,42 @@
+// What the server has, read with no page.
+import server/scenarios { TestClient }
+import ../../share/board { Board, Language, LanguageId, Screen }
+import ../history
+import ../overview
+
+// What a page that this person loads now would have.
+pub fn board_of(person: TestClient) -> Board { person.send(Server.overview.get()) }
+
+pub fn language_named(person: TestClient, name: Str) -> LanguageId {
+  listed = person.send(Server.overview.get()).languages
+  listed.first_where(language => language.name == name)?.id else panic("no language has that name")
+}
+
+pub fn language_of(person: TestClient, id: LanguageId) -> Language {
+  person.send(Server.overview.get()).language(id) else panic("that language isn't on the board")
+}
+
+pub fn language_on(page: Board, name: Str) -> Language {
+  page.languages.first_where(it => it.name == name) else panic("no language has that name")
+}
+
+pub fn screen_named(person: TestClient, name: Str) -> Screen {
+  listed = person.send(Server.overview.get()).screens
+  listed.first_where(screen => screen.name == name) else panic("no screen has that name")
+}
+
+// Each waiting change's screen and note, in order.
+pub fn waiting(person: TestClient) -> List<Text> {
+  page = board_of(person)
+  page.waiting.map(it => "{page.screen_name(it.screen_id)}: {it.note}")
+}
+
+// The size of each language's history.
+pub fn history_sizes(person: TestClient) -> List<Int> {
+  board_of(person).languages.map(it => person.send(Server.history.page(it.id, "")).entries.size)
+}
+
+pub fn entries_since(person: TestClient, sizes: [Int]) -> List<Int> {
+  now = history_sizes(person)
+  List.filled_by(now.size, i => now[i] - sizes[i])
+}
