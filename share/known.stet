@@ -148,11 +148,6 @@ fn KnownChange.learn(edit self, news: News) {
 }
 
 fn KnownChange.sighting(self) -> ChangeSighting {
-  screen = if @shown_moves > @placed.moves {
-    Sighting { value: @placed.screen_id, is_untold: true }
-  } else {
-    Sighting.of(@marks.value.screen_id)
-  }
-
-  ChangeSighting { screen, marks: @marks }
+  moved_from = if @shown_moves > @placed.moves { @placed.screen_id } else { none }
+  ChangeSighting { marks: @marks, moved_from }
 }

@@ -1,4 +1,5 @@
 // Each figure here was worked out by hand from src/sample.stet.
+import calls { Seen }
 import json
 import tasks
 import test_tabs { css }

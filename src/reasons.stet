@@ -126,8 +126,7 @@ pub fn about_place(db: State, seen: PlacedChange) -> List<Reason> {
 pub spec fn is_as_seen(db: State, seen: ChangeSighting) -> Bool {
   marks = seen.marks.value
   db.waiting.row(marks.screen_id)?.id == marks.change_id
-    and seen.screen.value == marks.screen_id
-    and not seen.screen.is_untold
+    and seen.moved_from is none
     and not seen.marks.is_untold
     and every id: LanguageId {
       marks.ready_in.has(id) == (db.languages.has(id) and db.ready.has((id, marks.screen_id)))
@@ -144,8 +143,8 @@ pub fn about_change(db: State, seen: ChangeSighting, is_only_one: Bool) -> List<
     else return [ended(db, shown.screen_id, shown.change_id)]
   screen = quoted(db, now.screen_id)
   var found = List<Reason>()
-  if seen.screen.is_behind(now.screen_id) or shown.screen_id != now.screen_id {
-    subject: Text = match db.screens.get(seen.screen.value) {
+  if seen.moved_from is not none or shown.screen_id != now.screen_id {
+    subject: Text = match db.screens.get(seen.moved_from else shown.screen_id) {
       some(was) if not is_only_one => "The change to “{was.name}”"
       else => "That change"
     }

@@ -8,7 +8,6 @@ import { once } from "node:events";
 
 const [screenCount, journeyCount, languageCount, stepCount] = [500, 100, 22, 40];
 const admin = { email: "admin@example.com", password: "a-password" };
-const sighting = (value, is_untold = false) => ({ value, is_untold });
 let cookie = "";
 
 async function call(name, args = {}, status = 200) {
@@ -72,7 +71,7 @@ async function reword(screens, languages) {
   for (const { id, screen_id } of waiting) {
     await Promise.all(languages.map((it) => {
       const language = { id: it.id, name: it.name, renames: 0 };
-      return call("readiness/set_prepared", { language, screen_id, seen: sighting(id), is_ready: true });
+      return call("readiness/set_prepared", { language, screen_id, seen: { value: id }, is_ready: true });
     }));
   }
   return waiting;
@@ -95,11 +94,8 @@ try {
   const [ready_in, prepared_in] = [board.languages, prepared].map((all) => all.map((it) => it.id));
   const waiting = await reword(board.screens, prepared);
   const marks = waiting.map(({ id, screen_id }) => ({ change_id: id, screen_id, ready_in, prepared_in }));
-  const seen = marks.map((it) => ({ screen: sighting(it.screen_id), marks: sighting(it) }));
-  const behind = marks.map((it) => ({
-    screen: sighting(board.screens[0].id, true),
-    marks: sighting({ ...it, prepared_in: [] }),
-  }));
+  const seen = marks.map((it) => ({ marks: { value: it } }));
+  const behind = marks.map((it) => ({ marks: { value: { ...it, prepared_in: [] } }, moved_from: board.screens[0].id }));
   const refusal = await call("changes/ship", { seen: behind }, 400);
   assert.equal(JSON.parse(refusal.code).length, 2 * screenCount);
   assert.ok(board.screens.every(({ name }) => refusal.message.includes(`The marks for “${name}”`)));
@@ -116,8 +112,8 @@ try {
 
   const spare = board.screens.at(-1);
   const change = (await reword(board.screens, board.languages)).find((it) => it.screen_id === spare.id);
-  await call("screens/delete", { seen: sighting(spare) }, 400);
-  await call("screens/delete", { seen: sighting(spare), waiting: { change_id: change.id, prepared_in: ready_in } });
+  await call("screens/delete", { seen: { value: spare } }, 400);
+  await call("screens/delete", { seen: { value: spare }, waiting: { change_id: change.id, prepared_in: ready_in } });
   await call("setup/clear", { seen: await call("overview/get") });
   assert.deepEqual(await call("overview/get"), { screens: [], journeys: [], languages: [], waiting: [], wordings: [] });
 } finally {
