@@ -2,7 +2,7 @@ import calls { Edit }
 import server/access_test { Customer }
 import server/scenarios { anonymous }
 import server/two_worlds
-import ./helpers/accounts { id_of, invited, signed_in }
+import ./helpers/accounts { id_of, new_member, signed_in }
 import ./helpers/lookups { board_of }
 import ./helpers/requests {
   add_journey, add_language, add_screen, announce_for, calling_off, fall_back, mark, moving,
@@ -38,7 +38,7 @@ test "each route keeps users apart" with scenarios {
 test "only a manager can tell what a member's email address is" with scenarios {
   set_time_limit(5m)
   two_worlds.run(play, worlds => {
-    (admin, (bo, _)) = (signed_in("admin"), invited("bo"))
+    (admin, bo) = (signed_in("admin"), new_member("bo"))
     _ = worlds.secretly_either(
       owner: admin,
       outsiders: [bo, anonymous()],
@@ -72,10 +72,10 @@ const only_for_admins = """
 // This is called for each of two users, on one server. If the test can't make an export work, it
 // prints a line to add here, and a release waits for that.
 fn set_up_users(name: Str) -> Customer {
-  (user, signed_out, admin) = (invited(name).0, invited("old-{name}").0, signed_in("admin"))
+  (user, signed_out, admin) = (new_member(name), new_member("old-{name}"), signed_in("admin"))
   expect signed_out.post("/_calls/sign_out", "").status() == 204
-  ((clerk, _), (leaver, leaver_id)) =
-    (invited("clerk-{name}", :manager), invited("left-{name}", :manager))
+  (clerk, leaver) = (new_member("clerk-{name}", :manager), new_member("left-{name}", :manager))
+  leaver_id = id_of(admin, "left-{name}")
 
   // The test needs a screen that's in no journey, to try deleting.
   _ = add_screen(admin, "Spare of {name}")

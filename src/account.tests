@@ -1,6 +1,6 @@
 import test_tabs { css, open_tab }
 import server/scenarios { Reply, anonymous, checkpoint, wait }
-import ./helpers/accounts { invited, mailed_code, sign_in_by_form, signed_in }
+import ./helpers/accounts { mailed_code, new_member, sign_in_by_form, signed_in }
 import ./main { play }
 import ./people
 
@@ -10,7 +10,7 @@ fn post_join(name: Str, code: Text?) -> Reply {
 
 test "signing in takes the right password, which its owner can change" with scenarios, test_tabs {
   play(() => {
-    (_, tab) = (invited("ann").0, open_tab("/"))
+    (_, tab) = (new_member("ann"), open_tab("/"))
     sign_in_by_form(tab, "ann", "a-wrong-one")
     expect tab.is_visible("Those details don't match an account.")
     sign_in_by_form(tab, "ann", "a-password")

@@ -1,11 +1,10 @@
 // Each figure here was worked out by hand from src/sample.stet.
-import calls { Seen }
 import json
 import tasks
 import test_tabs { css }
 import server/scenarios { anonymous, becomes_true, kill, start, stored_rows, wait }
 import ../share/board { Board, Language, Name }
-import ./helpers/accounts { id_of, invited, new_lead }
+import ./helpers/accounts { appoint, new_lead, new_member }
 import ./helpers/lookups {
   board_of, entries_since, history_sizes, language_named, language_of, screen_named, waiting,
 }
@@ -18,8 +17,7 @@ import ./helpers/requests {
   add_language, add_screen, announce_for, calling_off, delete_named, delete_screen, mark, marking,
   move_now, moving, prepare, preparing, race, rename, rename_screen, reword, ship_now, shipping_of,
 }
-import ./helpers/teams { Team, team }
-import ./leads
+import ./helpers/teams { Team, sample_team }
 import ./main { play }
 import ./setup
 
@@ -29,7 +27,7 @@ with scenarios
 
 test "announcing changes nothing for shoppers, and adds to no history" {
   play(() => {
-    Team { kiran, .. } = team()
+    Team { kiran, .. } = sample_team(meena_leads: "Tamil")
     (before, sizes) = (board_of(kiran), history_sizes(kiran))
     announce_for(kiran, "Cart", note: "Adds a coupon box")
     after = board_of(kiran)
@@ -41,7 +39,7 @@ test "announcing changes nothing for shoppers, and adds to no history" {
 
 test "a screen has one waiting change, whose note can be seen and has up to 200 characters" {
   play(() => {
-    Team { kiran, meena, .. } = team()
+    Team { kiran, meena, .. } = sample_team(meena_leads: "Tamil")
     announce_for(kiran, "Cart")
     expect announce_for(kiran, "Cart") fails e
       and e.message == "“Cart” already has a change waiting. Ship it or call it off first."
@@ -67,7 +65,7 @@ test "a screen has one waiting change, whose note can be seen and has up to 200 
 test "a manager announces changes, which the whole team sees oldest first" with test_tabs {
   set_time_limit(2m)
   play(() => {
-    Team { kiran, meena, .. } = team()
+    Team { kiran, meena, .. } = sample_team(meena_leads: "Tamil")
     tab = kiran.open_tab("/")
     tab.click("Changes")
     expect tab.is_visible("No changes are waiting.")
@@ -98,7 +96,7 @@ test "a manager announces changes, which the whole team sees oldest first" with 
 test "only a language's leads prepare wording there, apart from its current wording"
     with test_tabs {
   play(() => {
-    Team { priya, kiran, meena } = team()
+    Team { priya, kiran, meena } = sample_team(meena_leads: "Tamil")
     announce_for(kiran, "Cart")
     (before, tamil) = (board_of(kiran), language_named(kiran, "Tamil"))
     for (person, language) in before.languages.map(it => (copy kiran, it.name))
@@ -128,7 +126,7 @@ test "only a language's leads prepare wording there, apart from its current word
 test "a screen is at risk while it's ready and its waiting wording isn't" with test_tabs {
   set_time_limit(2m)
   play(() => {
-    Team { priya, kiran, meena } = team()
+    Team { priya, kiran, meena } = sample_team(meena_leads: "Tamil")
     announce_for(kiran, "Cart")
     expect warnings(kiran) == List<Text>.filled(5, "1 at risk") + [""]
 
@@ -147,7 +145,7 @@ test "a screen is at risk while it's ready and its waiting wording isn't" with t
 
 test "the checklist offers a lead both marks, with the note" with test_tabs {
   play(() => {
-    Team { kiran, meena, .. } = team()
+    Team { kiran, meena, .. } = sample_team(meena_leads: "Tamil")
     announce_for(kiran, "Cart", note: "Adds a coupon box")
     announce_for(kiran, "UPI payment")
     (tab, box) = (open_checklist(meena, "Tamil"), "New wording of Cart is ready: Adds a coupon box")
@@ -172,9 +170,9 @@ test "the checklist offers a lead both marks, with the note" with test_tabs {
 test "prepared wording counts as a ready screen, in who may rename or delete a language"
     with test_tabs {
   play(() => {
-    Team { priya, kiran, meena } = team()
+    Team { priya, kiran, meena } = sample_team(meena_leads: "Tamil")
     odia = language_named(kiran, "Odia")
-    kiran.send(Server.leads.appoint(odia, id_of(kiran, "Meena")))
+    appoint(kiran, odia, "Meena")
     announce_for(kiran, "Home")
     page = board_of(meena)
     rename(kiran, odia, "Oriya")
@@ -196,7 +194,7 @@ test "prepared wording counts as a ready screen, in who may rename or delete a l
 
 test "a deleted screen, a deleted language and a cleared board leave no change or mark behind" {
   play(() => {
-    Team { priya, kiran, meena } = team()
+    Team { priya, kiran, meena } = sample_team(meena_leads: "Tamil")
     before = board_of(kiran)
     _ = add_screen(kiran, "Wallet")
     announce_for(kiran, "Wallet")
@@ -224,7 +222,7 @@ test "calling off discards a change's marks, and one that's announced again is a
     with test_tabs {
   set_time_limit(2m)
   play(() => {
-    Team { kiran, meena, .. } = team()
+    Team { kiran, meena, .. } = sample_team(meena_leads: "Tamil")
     (before, tamil) = (board_of(meena), language_named(kiran, "Tamil"))
     announce_for(kiran, "Cart")
     prepare(meena, "Tamil", "Cart")
@@ -262,7 +260,7 @@ test "calling off discards a change's marks, and one that's announced again is a
 test "a change isn't called off if its screen's marks differ from what the manager saw"
     with test_tabs {
   play(() => {
-    Team { kiran, meena, .. } = team()
+    Team { kiran, meena, .. } = sample_team(meena_leads: "Tamil")
     announce_for(kiran, "Cart")
     (page, tab) = (board_of(kiran), kiran.open_tab("/changes"))
     if each(false, true) {
@@ -287,7 +285,7 @@ test "a change isn't called off if its screen's marks differ from what the manag
 
 // The changes and marks that the ticket's fourth case begins with.
 fn three_changes() -> Team {
-  people = team()
+  people = sample_team(meena_leads: "Tamil")
   for screen in ["UPI payment", "Track order", "Help chat"] { announce_for(people.kiran, screen) }
   prepare(people.meena, "Tamil", "UPI payment")
   prepare(people.priya, "Marathi", "Track order")
@@ -296,7 +294,7 @@ fn three_changes() -> Team {
 
 test "a team member picks a change with the keyboard, and sees its forecast" with test_tabs {
   play(() => {
-    Team { kiran, meena, .. } = team()
+    Team { kiran, meena, .. } = sample_team(meena_leads: "Tamil")
     for screen in ["Home", "Cart"] { announce_for(kiran, screen) }
     tab = meena.open_tab("/changes")
     expect tab.is_visible("Pick one or more changes to see what shipping them would do.")
@@ -332,7 +330,7 @@ test "a manager ships a change that some have prepared, and the board is as it w
     with test_tabs {
   set_time_limit(2m)
   play(() => {
-    Team { priya, kiran, meena } = team()
+    Team { priya, kiran, meena } = sample_team(meena_leads: "Tamil")
     announce_for(kiran, "Cart", note: "Adds a coupon box")
     prepare(meena, "Tamil", "Cart")
     prepare(priya, "Hindi", "Cart")
@@ -397,7 +395,7 @@ test "changes ship together, with one entry wherever one was ready or prepared" 
 test "nothing ships from a forecast that's behind" with test_tabs {
   set_time_limit(2m)
   play(() => {
-    Team { kiran, meena, .. } = team()
+    Team { kiran, meena, .. } = sample_team(meena_leads: "Tamil")
     for screen in ["Home", "Cart"] { announce_for(kiran, screen) }
     prepare(meena, "Tamil", "Cart")
     (page, tab) = (board_of(kiran), open_forecast(kiran, ["Home", "Cart"]))
@@ -425,7 +423,7 @@ test "nothing ships if a picked change is called off while the manager is being 
     with test_tabs {
   set_time_limit(2m)
   play(() => {
-    Team { priya, kiran, .. } = team()
+    Team { priya, kiran, .. } = sample_team(meena_leads: "Tamil")
     for screen in ["Home", "Cart"] { announce_for(kiran, screen) }
     tab = open_forecast(kiran, ["Home", "Cart"])
     tab.click("Ship 2 changes")
@@ -448,7 +446,7 @@ test "nothing ships if a picked change is called off while the manager is being 
 test "a manager announces and ships with only a keyboard" with test_tabs {
   set_time_limit(2m)
   play(() => {
-    Team { kiran, .. } = team()
+    Team { kiran, .. } = sample_team(meena_leads: "Tamil")
     tab = kiran.open_tab("/changes")
     for (field, typed) in [("Screen", "car"), ("What's changing", "Adds a coupon box")] {
       tab.type(field, typed)
@@ -482,7 +480,7 @@ test "changes ship all or none, and once, even if the server crashes or its disk
 
 test "marks are refused whole if one of their screens has been reworded since" {
   play(() => {
-    Team { kiran, meena, .. } = team()
+    Team { kiran, meena, .. } = sample_team(meena_leads: "Tamil")
     tamil = language_named(kiran, "Tamil")
     screen_ids = ["Refund status", "OTP check"].map(name => screen_named(kiran, name).id)
 
@@ -514,7 +512,7 @@ test "a lead whose page has just followed new wording is told of it, and can the
   set_time_limit(2m)
   (button, marked) = each(("OTP check is ready", 1), ("Mark 2 screens ready", 2))
   play(() => {
-    Team { kiran, meena, .. } = team()
+    Team { kiran, meena, .. } = sample_team(meena_leads: "Tamil")
     (tab, tamil) = (open_language(meena, "Tamil"), language_named(kiran, "Tamil"))
     for screen in ["OTP check", "Refund status"] { tab.click("Preview {screen}") }
     if marked == 1 { tab.click("Checklist") }
@@ -535,7 +533,7 @@ test "a lead whose page has just followed new wording is told of it, and can the
 
 test "an Undo doesn't take away a mark of newer wording" with test_tabs {
   play(() => {
-    Team { kiran, meena, .. } = team()
+    Team { kiran, meena, .. } = sample_team(meena_leads: "Tamil")
     announce_for(kiran, "OTP check")
     prepare(meena, "Tamil", "OTP check")
     tab = open_language(meena, "Tamil")
@@ -553,7 +551,7 @@ test "an Undo doesn't take away a mark of newer wording" with test_tabs {
 
 test "of a shipping, a tick of the old wording and a mark of the new that race, no mark is misread" {
   play(() => {
-    (kiran, _) = invited("Kiran", :manager)
+    kiran = new_member("Kiran", :manager)
     (tamil, cart) = (add_language(kiran, "Tamil"), add_screen(kiran, "Cart"))
     (meena, arun) = (new_lead("meena", tamil), new_lead("arun", tamil))
     announce_for(kiran, "Cart")
@@ -575,7 +573,7 @@ test "of a shipping, a tick of the old wording and a mark of the new that race, 
 test "a screen is out of date where shipping took it away, until it's next ready" with test_tabs {
   set_time_limit(6m)
   play(() => {
-    Team { priya, kiran, meena } = team()
+    Team { priya, kiran, meena } = sample_team(meena_leads: "Tamil")
     announce_for(kiran, "Cart", note: "Adds a coupon box")
     prepare(meena, "Tamil", "Cart")
     prepare(priya, "Hindi", "Cart")
@@ -632,7 +630,7 @@ test "changes, marks, labels and entries outlast a crash, and a screen's new nam
 
 test "a deleted screen, a deleted language and a cleared board leave no label behind" {
   play(() => {
-    Team { priya, kiran, .. } = team()
+    Team { priya, kiran, .. } = sample_team(meena_leads: "Tamil")
     mark(priya, language_named(priya, "Hindi"), [add_screen(kiran, "Wallet")], true)
     for screen in ["Wallet", "Cart"] { reword(kiran, screen) }
     expect ["wordings", "out_of_date"].map(it => stored_rows(it).size) == [2, 6]
@@ -648,7 +646,7 @@ test "a deleted screen, a deleted language and a cleared board leave no label be
 
 test "a moved change keeps its note and its place, and frees the screen that it left" {
   play(() => {
-    Team { kiran, .. } = team()
+    Team { kiran, .. } = sample_team(meena_leads: "Tamil")
     for (screen, note) in [("Search", Note("One")), ("Cart", "Two"), ("Home", "Three")] {
       announce_for(kiran, screen, note: note)
     }
@@ -668,7 +666,7 @@ test "a moved change keeps its note and its place, and frees the screen that it 
 
 test "only a manager moves a change, and only to another screen that's there and has none" {
   play(() => {
-    Team { kiran, meena, .. } = team()
+    Team { kiran, meena, .. } = sample_team(meena_leads: "Tamil")
     for screen in ["Cart", "Home"] { announce_for(kiran, screen) }
     _ = add_screen(kiran, "Wallet")
     page = board_of(kiran)
@@ -692,7 +690,7 @@ type Meanwhile = moved | moved_back | called_off | announced_again | shipped | s
 test "a change isn't moved if it has been moved, called off or shipped since the manager saw it" {
   meanwhile = each(Meanwhile.all)
   play(() => {
-    Team { priya, kiran, .. } = team()
+    Team { priya, kiran, .. } = sample_team(meena_leads: "Tamil")
     from = if meanwhile is :screen_deleted { "Wallet" } else { "Search" }
     _ = add_screen(kiran, "Wallet")
     announce_for(kiran, from)
@@ -721,7 +719,7 @@ test "a change isn't moved if it has been moved, called off or shipped since the
 
 test "a change isn't marked, shipped or called off from the screen that it has left" {
   play(() => {
-    Team { priya, kiran, meena } = team()
+    Team { priya, kiran, meena } = sample_team(meena_leads: "Tamil")
     announce_for(kiran, "Search")
     page = board_of(kiran)
     move_now(priya, "Search", "Search results")
@@ -743,7 +741,7 @@ test "a change isn't marked, shipped or called off from the screen that it has l
 
 test "a change isn't moved while a language has it prepared, even by that language's lead" {
   play(() => {
-    Team { priya, kiran, meena } = team()
+    Team { priya, kiran, meena } = sample_team(meena_leads: "Tamil")
     for screen in ["Cart", "Home"] { announce_for(kiran, screen) }
     prepare(meena, "Tamil", "Cart")
     prepare(priya, "Hindi", "Cart")
@@ -767,7 +765,7 @@ test "a change isn't moved while a language has it prepared, even by that langua
 
 test "of two moves and an announcement that race for one screen, one wins and no change is lost" {
   play(() => {
-    (kiran, priya) = (invited("Kiran", :manager).0, invited("Priya", :admin).0)
+    (kiran, priya) = (new_member("Kiran", :manager), new_member("Priya", :admin))
     screen_ids = [Name("Cart"), "Home", "Search"].map(name => add_screen(kiran, name))
     announce_for(kiran, "Cart", note: "One")
     announce_for(kiran, "Home", note: "Two")
@@ -790,7 +788,7 @@ test "of two moves and an announcement that race for one screen, one wins and no
 
 test "of two moves and a mark that race for one change, one wins" {
   play(() => {
-    (kiran, priya) = (invited("Kiran", :manager).0, invited("Priya", :admin).0)
+    (kiran, priya) = (new_member("Kiran", :manager), new_member("Priya", :admin))
     for name in [Name("Cart"), "Home", "Search"] { _ = add_screen(kiran, name) }
     tamil = add_language(kiran, "Tamil")
     meena = new_lead("meena", tamil)
@@ -819,7 +817,7 @@ test "the warnings and the checklists follow a move, and shoppers see what they 
     with test_tabs {
   set_time_limit(2m)
   play(() => {
-    Team { kiran, meena, .. } = team()
+    Team { kiran, meena, .. } = sample_team(meena_leads: "Tamil")
     (before, sizes, note) =
       (board_of(kiran), history_sizes(kiran), Note("Says which bank apps are down"))
     announce_for(kiran, "Payment options", note: note)
@@ -843,7 +841,7 @@ test "the warnings and the checklists follow a move, and shoppers see what they 
 test "a moved change is forecast, prepared and shipped for its new screen" with test_tabs {
   set_time_limit(2m)
   play(() => {
-    Team { kiran, meena, .. } = team()
+    Team { kiran, meena, .. } = sample_team(meena_leads: "Tamil")
     announce_for(kiran, "Payment options", note: "Says which bank apps are down")
     tab = open_forecast(kiran, ["Payment options"])
     move_on(tab, "Payment options", "UPI payment")
@@ -877,7 +875,7 @@ test "a moved change is forecast, prepared and shipped for its new screen" with 
 test "a manager moves a change twice with only a keyboard, on a phone" with test_tabs {
   set_time_limit(2m)
   play(() => {
-    Team { kiran, .. } = team()
+    Team { kiran, .. } = sample_team(meena_leads: "Tamil")
     for screen in ["Search", "Cart"] { announce_for(kiran, screen) }
     tab = kiran.open_tab("/changes")
     tab.resize(320, 640)
@@ -903,7 +901,7 @@ test "the page says why a screen can't have the change, and lets the manager pic
     with test_tabs {
   set_time_limit(2m)
   play(() => {
-    Team { priya, kiran, .. } = team()
+    Team { priya, kiran, .. } = sample_team(meena_leads: "Tamil")
     for screen in ["Cart", "Home"] { announce_for(kiran, screen) }
     _ = add_screen(kiran, "Wallet")
     tab = kiran.open_tab("/changes")
@@ -929,7 +927,7 @@ test "a manager whose page has just followed a move is told of it, and can then 
   set_time_limit(2m)
   is_already_open = each(false, true)
   play(() => {
-    Team { priya, kiran, .. } = team()
+    Team { priya, kiran, .. } = sample_team(meena_leads: "Tamil")
     announce_for(kiran, "Search")
     tab = kiran.open_tab("/changes")
     if is_already_open { tab.click("Move the change from Search") }
@@ -947,7 +945,7 @@ test "a manager whose page has just followed a move is told of it, and can then 
 test "a manager is told if a change stops waiting while they're moving it" with test_tabs {
   set_time_limit(2m)
   play(() => {
-    Team { priya, kiran, .. } = team()
+    Team { priya, kiran, .. } = sample_team(meena_leads: "Tamil")
     announce_for(kiran, "Search")
     tab = kiran.open_tab("/changes")
     tab.click("Move the change from Search")
@@ -968,7 +966,7 @@ test "a move is made once, and known as the manager's own, on a bad network" wit
   set_time_limit(2m)
   closes_early = each(false, true)
   play(() => {
-    Team { kiran, .. } = team()
+    Team { kiran, .. } = sample_team(meena_leads: "Tamil")
     announce_for(kiran, "Search")
     tab = kiran.open_tab("/changes")
     tab.set_network(each(:lost_reply(1), :late_request(5s)))
@@ -986,7 +984,7 @@ test "a move is made once, and known as the manager's own, on a bad network" wit
 
 test "a lead whose mark is overtaken by a move is told where the change has gone" with test_tabs {
   play(() => {
-    Team { kiran, meena, .. } = team()
+    Team { kiran, meena, .. } = sample_team(meena_leads: "Tamil")
     announce_for(kiran, "Search")
     (tab, box) = (open_checklist(meena, "Tamil"), "New wording of Reviews is ready: Reworded")
     tab.set_network(:late_request(20s))
@@ -1003,7 +1001,7 @@ test "a lead whose mark is overtaken by a move is told where the change has gone
 test "a refusal that names the longest screen fits a phone" with test_tabs {
   set_time_limit(2m)
   play(() => {
-    (kiran, name) = (invited("Kiran", :manager).0, Name.of("W".repeat(60)) else panic("60 fit"))
+    (kiran, name) = (new_member("Kiran", :manager), Name.of("W".repeat(60)) else panic("60 fit"))
     _ = add_screen(kiran, name)
     announce_for(kiran, name, note: Note.of("m".repeat(200)) else panic("200 fit"))
     tab = kiran.open_tab("/changes")
@@ -1017,7 +1015,7 @@ test "a refusal that names the longest screen fits a phone" with test_tabs {
 test "a forecast follows someone else's move, and the next Ship is stopped once" with test_tabs {
   set_time_limit(2m)
   play(() => {
-    Team { priya, kiran, .. } = team()
+    Team { priya, kiran, .. } = sample_team(meena_leads: "Tamil")
     announce_for(kiran, "Payment options")
     tab = open_forecast(kiran, ["Payment options"])
     move_now(priya, "Payment options", "UPI payment")
@@ -1034,7 +1032,7 @@ test "a moved change outlasts the screen that it left, and leaves labels alone u
     with test_tabs {
   set_time_limit(3m)
   play(() => {
-    Team { kiran, .. } = team()
+    Team { kiran, .. } = sample_team(meena_leads: "Tamil")
     reword(kiran, "Cart", note: "Adds a coupon box")
     _ = add_screen(kiran, "Wallet")
     announce_for(kiran, "Wallet", note: "Shows the delivery fee")

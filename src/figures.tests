@@ -4,12 +4,11 @@ import random
 import test_tabs { css }
 import server/scenarios { TestClient }
 import ../share/board { Board, Journey, Name, Steps }
-import ./helpers/accounts { id_of, signed_in }
+import ./helpers/accounts { appoint, signed_in }
 import ./helpers/pages { open_language }
 import ./helpers/requests {
   add_journey, add_language, add_screen, announce_for, fall_back, mark, prepare,
 }
-import ./leads
 import ./main { play }
 
 with scenarios
@@ -67,7 +66,7 @@ fn Plan.save(self) -> TestClient {
 
   for at, id in language_ids {
     (launch, ready) = (@launches[at], @ready(Tongue.all[at]).map(spot => screen_ids[Int(spot)]))
-    admin.send(Server.leads.appoint(id, id_of(admin, "admin")))
+    appoint(admin, id, "admin")
     mark(admin, id, ready, true)
     if Int(launch.fallback) != at { fall_back(admin, id, language_ids[Int(launch.fallback)]) }
   }

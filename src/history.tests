@@ -1,11 +1,10 @@
 import test_tabs { css }
 import server/scenarios { anonymous, wait }
-import ./helpers/accounts { id_of, new_lead, signed_in }
+import ./helpers/accounts { appoint, id_of, new_lead, signed_in }
 import ./helpers/lookups { language_named, screen_named }
 import ./helpers/pages { history_of, open_language }
 import ./helpers/requests { add_language, add_screen, fall_back, mark }
-import ./helpers/teams { Team, team_with_sample }
-import ./leads
+import ./helpers/teams { Team, sample_team }
 import ./main { play }
 import ./people
 
@@ -17,7 +16,7 @@ test "the history says who changed what, and leaves out what changed nothing" wi
     (tamil, hindi) = (add_language(admin, "Tamil"), add_language(admin, "Hindi"))
     (cart, pay) = (add_screen(admin, "Cart"), add_screen(admin, "Pay"))
     (meena, _) = (new_lead("meena", tamil), new_lead("ravi", hindi))
-    admin.send(Server.leads.appoint(tamil, id_of(admin, "meena")))
+    appoint(admin, tamil, "meena")
     for _ in 0..2 { mark(meena, tamil, [cart, pay, cart], true) }
 
     mark(meena, tamil, [pay], false)
@@ -41,9 +40,8 @@ test "the history says who changed what, and leaves out what changed nothing" wi
 
 test "an entry keeps its author's name, whatever a manager does to their account" with test_tabs {
   play(() => {
-    Team { kiran, meena, .. } = team_with_sample()
+    Team { kiran, meena, .. } = sample_team(meena_leads: "Tamil")
     (tamil, meena_id) = (language_named(kiran, "Tamil"), id_of(kiran, "Meena"))
-    kiran.send(Server.leads.appoint(tamil, meena_id))
     mark(meena, tamil, [screen_named(meena, "UPI payment").id], true)
     _ = kiran.send(Server.people.set_disabled(meena_id, each(false, true)))
 

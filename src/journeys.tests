@@ -3,7 +3,7 @@ import test_tabs { css }
 import server/scenarios { TestClient, becomes_true, wait }
 import ../share/board { ScreenId }
 import ../share/sighting { Sighting }
-import ./helpers/accounts { invited, signed_in }
+import ./helpers/accounts { new_member, signed_in }
 import ./helpers/lookups { screen_named }
 import ./helpers/pages { add_step }
 import ./helpers/requests { add_journey, add_screen }
@@ -44,7 +44,7 @@ test "a screen can't be deleted until no journey visits it" {
 test "of deleting a screen and adding a journey through it at once, exactly one works" {
   play(() => {
     simulate(only: [], () => {
-      (admin, (priya, _)) = (signed_in("admin"), invited("priya", :manager))
+      (admin, priya) = (signed_in("admin"), new_member("priya", :manager))
       details = JourneyDetails { name: "Buy", steps: [add_screen(admin, "Cart")] }
       deleting = Server.screens.delete(Sighting.of(screen_named(admin, "Cart")))
       replies = tasks.map_index(2, i => {
@@ -64,7 +64,7 @@ test "of deleting a screen and adding a journey through it at once, exactly one 
 
 test "a journey isn't changed by a team member, or from a page that's behind" {
   play(() => {
-    (admin, (bo, _)) = (signed_in("admin"), invited("bo"))
+    (admin, bo) = (signed_in("admin"), new_member("bo"))
     (cart, pay) = (add_screen(admin, "Cart"), add_screen(admin, "Pay"))
     id = add_journey(admin, "Buy", [cart])
     was = JourneyDetails { name: "Buy", steps: [cart] }
@@ -170,7 +170,7 @@ test "a journey is drawn in each language before it's saved, and a team member g
     for typed in ["cart", "payment options", "upi"] { add_step(tab, typed) }
     expect tab.texts(css(".miniature"))
       == ["Complete", "2 switches", "1 switch", "1 switch", "2 switches", "All in English"]
-    expect invited("bo").0.open_tab("/new-journey").texts(css("h1"))
+    expect new_member("bo").open_tab("/new-journey").texts(css("h1"))
       == ["Only a product manager can change that."]
   })
 }
@@ -178,7 +178,7 @@ test "a journey is drawn in each language before it's saved, and a team member g
 test "of two managers who edit the same steps, the second sees the first's and chooses"
     with test_tabs {
   play(() => {
-    (admin, (priya, _)) = (signed_in("admin"), invited("priya", :manager))
+    (admin, priya) = (signed_in("admin"), new_member("priya", :manager))
     id = add_journey(admin, "Buy", ["Search", "Cart", "Pay"].map(name => add_screen(admin, name)))
     (first, second) = (admin.open_tab("/journeys/{id}/edit"), priya.open_tab("/journeys/{id}/edit"))
     first.click("Remove step 1")

@@ -2,13 +2,13 @@ import tasks
 import test_tabs { css }
 import server/saved_state
 import server/scenarios
-import ./helpers/accounts { id_of, invited, new_lead, signed_in }
+import ./helpers/accounts { appoint, id_of, new_lead, new_member, signed_in }
 import ./helpers/lookups { board_of, language_named, language_of }
 import ./helpers/pages { history_of, open_language }
 import ./helpers/requests {
   add_language, add_screen, change_details, delete_named, fall_back, mark, marking, rename,
 }
-import ./helpers/teams { Team, team_with_sample }
+import ./helpers/teams { Team, sample_team }
 import ./leads
 import ./main { play }
 import ./roles { Role }
@@ -39,7 +39,7 @@ test "a character that can't be seen doesn't make a new language" {
 
 test "a language isn't changed by a team member, or from a page that's behind" {
   play(() => {
-    (admin, (bo, _)) = (signed_in("admin"), invited("bo"))
+    (admin, bo) = (signed_in("admin"), new_member("bo"))
     id = add_language(admin, "Tamil")
     was = LanguageDetails { name: "Tamil" }
     editing = Server.languages.update(id, Edit.of(was, LanguageDetails { name: "Telugu" }))
@@ -77,7 +77,7 @@ test "a manager moves a launch date, and then deletes the language" with test_ta
 
 test "a manager who doesn't lead Hindi can move its launch, but can't rename it" with test_tabs {
   play(() => {
-    Team { priya, kiran, .. } = team_with_sample()
+    Team { priya, kiran, .. } = sample_team()
     (hindi, day) = (language_named(priya, "Hindi"), time.Date.of(2027, 8, 15))
     (saved, entries) = (language_of(priya, hindi), history_of(priya, hindi))
     expect change_details(kiran, hindi, "Telugu", day) fails e and e.kind is :forbidden
@@ -95,7 +95,7 @@ test "a manager who doesn't lead Hindi can move its launch, but can't rename it"
 
 test "any manager renames a language until another falls back on it" with test_tabs {
   play(() => {
-    Team { priya, kiran, .. } = team_with_sample()
+    Team { priya, kiran, .. } = sample_team()
     odia = language_named(priya, "Odia")
     rename(kiran, odia, "Oriya")
     expect history_of(priya, odia) == ["Kiran renamed Odia to Oriya"]
@@ -103,7 +103,7 @@ test "any manager renames a language until another falls back on it" with test_t
     fall_back(priya, language_named(priya, "Bengali"), odia)
     expect rename(kiran, odia, "Odia") fails e
       and e.message.starts_with("Bengali falls back on Oriya, so only")
-    kiran.send(Server.leads.appoint(odia, id_of(kiran, "Kiran")))
+    appoint(kiran, odia, "Kiran")
     rename(kiran, odia, "Odia")
     expect history_of(priya, odia) == [
       "Kiran renamed Oriya to Odia",
@@ -115,9 +115,9 @@ test "any manager renames a language until another falls back on it" with test_t
 
 test "a lead has to be a manager to rename their language, which keeps its work" with test_tabs {
   play(() => {
-    Team { priya, meena, .. } = team_with_sample()
+    Team { priya, meena, .. } = sample_team()
     bengali = language_named(priya, "Bengali")
-    priya.send(Server.leads.appoint(bengali, id_of(priya, "Meena")))
+    appoint(priya, bengali, "Meena")
     expect rename(meena, bengali, "Bangla") fails e and e.kind is :forbidden
 
     earlier = history_of(priya, bengali)
@@ -131,9 +131,9 @@ test "a lead has to be a manager to rename their language, which keeps its work"
 
 test "a manager whose rename is refused is told why, and what to do" with test_tabs {
   play(() => {
-    Team { priya, kiran, meena } = team_with_sample()
+    Team { priya, kiran, meena } = sample_team()
     odia = language_named(priya, "Odia")
-    priya.send(Server.leads.appoint(odia, id_of(priya, "Meena")))
+    appoint(priya, odia, "Meena")
     fall_back(meena, odia, language_named(priya, "Hindi"))
 
     (name, why) = each(("Tamil", "Tamil has screens ready"), ("Odia", "Odia falls back on Hindi"))
@@ -150,7 +150,7 @@ test "a manager whose rename is refused is told why, and what to do" with test_t
 
 test "of a rename and a lead's first mark that race, the second is refused" {
   play(() => {
-    (kiran, _) = invited("kiran", :manager)
+    kiran = new_member("kiran", :manager)
     (odia, cart) = (add_language(kiran, "Odia"), add_screen(kiran, "Cart"))
     meena = new_lead("meena", odia)
     change = Edit.of(LanguageDetails { name: "Odia" }, LanguageDetails { name: "Telugu" })
@@ -189,13 +189,13 @@ test "a launch date can be changed under a name that only an earlier release wou
 
 test "only an admin deletes a language in which a screen has ever been ready" {
   play(() => {
-    Team { priya, kiran, .. } = team_with_sample()
-    kiran.send(Server.leads.appoint(language_named(kiran, "Odia"), id_of(kiran, "Meena")))
+    Team { priya, kiran, .. } = sample_team()
+    appoint(kiran, language_named(kiran, "Odia"), "Meena")
     delete_named(kiran, "Odia")
     expect delete_named(kiran, "Tamil") fails e and e.kind is :forbidden
 
     tamil = language_named(kiran, "Tamil")
-    kiran.send(Server.leads.appoint(tamil, id_of(kiran, "Kiran")))
+    appoint(kiran, tamil, "Kiran")
     mark(kiran, tamil, language_of(kiran, tamil).ready.keys(), false)
     expect language_of(kiran, tamil).ready.is_empty()
     expect delete_named(kiran, "Tamil") fails e and e.kind is :forbidden
@@ -210,7 +210,7 @@ test "only an admin deletes a language in which a screen has ever been ready" {
 
 test "a manager whose deletion is refused is told why, and what to do" with test_tabs {
   play(() => {
-    tab = open_language(team_with_sample().kiran, "Tamil")
+    tab = open_language(sample_team().kiran, "Tamil")
     tab.click("Leads and launch")
     tab.click("Delete language")
     tab.click("Delete")

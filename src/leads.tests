@@ -1,6 +1,6 @@
 import test_tabs { css, role }
 import server/scenarios { TestClient, becomes_true }
-import ./helpers/accounts { id_of, invited, new_lead, signed_in }
+import ./helpers/accounts { id_of, new_lead, new_member, signed_in }
 import ./helpers/lookups { language_of }
 import ./helpers/requests { add_language }
 import ./main { play }
@@ -51,7 +51,7 @@ test "a manager appoints and releases a lead on the page, whose own page follows
   play(() => {
     admin = signed_in("admin")
     address: Text = "/languages/{add_language(admin, "Tamil")}?tab=settings"
-    (desk, office) = (invited("meena").0.open_tab(address), admin.open_tab(address))
+    (desk, office) = (new_member("meena").open_tab(address), admin.open_tab(address))
     expect not desk.is_visible("Leads and launch") and not desk.is_visible("Delete language")
     desk.click("Board")
 
@@ -67,8 +67,8 @@ test "a manager appoints and releases a lead on the page, whose own page follows
 test "someone who is disabled isn't offered as a lead" with test_tabs {
   play(() => {
     admin = signed_in("admin")
-    _ = admin.send(Server.people.set_disabled(invited("meena").1, true))
-    _ = invited("meera")
+    for name in ["meena", "meera"] { _ = new_member(name) }
+    _ = admin.send(Server.people.set_disabled(id_of(admin, "meena"), true))
     tab = admin.open_tab("/languages/{add_language(admin, "Tamil")}?tab=settings")
     tab.type(role(:field, "Leads"), "mee")
     expect tab.texts(role(:option)) == ["meera meera@example.com"]

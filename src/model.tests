@@ -7,7 +7,7 @@ import ../share/board {
 import ../share/shipping { WaitingWork }
 import ../share/sighting { ChangeSighting, Sighting }
 import ./changes
-import ./helpers/accounts { invited }
+import ./helpers/accounts { appoint, id_of, new_member }
 import ./history { Happening }
 import ./journeys { JourneyDetails }
 import ./languages { LanguageDetails }
@@ -392,11 +392,14 @@ const setting_up: List<(Person, Request)> = [
 test "the server accepts, refuses, saves and records just what a plain model does" (turns: Turns) {
   set_time_limit(2m)
   play(() => {
-    team = [invited("priya", :manager), invited("meena"), invited("ravi"), invited("asha", :admin)]
-    user_ids = team.map(it => it.1)
+    team = [
+      new_member("priya", :manager), new_member("meena"), new_member("ravi"),
+      new_member("asha", :admin),
+    ]
+    user_ids = Person.all.map(it => id_of(team[0], it.name))
     var model = Model {}
     for (by, request) in setting_up {
-      expect model.apply(by, request) and send(team[Int(by)].0, user_ids, request).status() == 200
+      expect model.apply(by, request) and send(team[Int(by)], user_ids, request).status() == 200
     }
 
     for turn in turns {
@@ -404,16 +407,16 @@ test "the server accepts, refuses, saves and records just what a plain model doe
       // may.
       for offset in 0..4 {
         by = Person.all[(Int(turn.by) + offset) % 4]
-        status = send(team[Int(by)].0, user_ids, turn.request).status()
+        status = send(team[Int(by)], user_ids, turn.request).status()
         is_accepted = model.apply(by, turn.request)
         expect if is_accepted { status == 200 } else { 400 <= status < 500 }
-        expect read_back(team[0].0) == model
+        expect read_back(team[0]) == model
       }
 
       if turn.then_crashes {
         kill()
         start([])
-        expect read_back(team[1].0) == model
+        expect read_back(team[1]) == model
       }
     }
   })

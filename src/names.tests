@@ -5,7 +5,7 @@ import ./account { UserName }
 import ./helpers/accounts { signed_in }
 import ./helpers/lookups { board_of, language_named }
 import ./helpers/requests { add_journey, add_language, add_screen, rename, rename_screen }
-import ./helpers/teams { team }
+import ./helpers/teams { sample_team }
 import ./journeys { JourneyDetails }
 import ./main { play }
 import ./people
@@ -96,7 +96,7 @@ fn rename_journey(manager: TestClient, from: Str, to: Name) {
 
 test "a new name may read as its own did, or as one of another kind, but not as a neighbor's" {
   play(() => {
-    kiran = team().kiran
+    kiran = sample_team(meena_leads: "Tamil").kiran
     (before, odia) = (board_of(kiran), language_named(kiran, "Odia"))
     expect rename_screen(kiran, "Cart", "home ") fails e
       and (e.message, e.field) == ("There's already a screen called “Home”.", "name")

@@ -2,14 +2,13 @@
 import test_tabs { css, role }
 import server/scenarios { TestClient, becomes_true, wait }
 import ../share/board { Area, Name, Note, Steps }
-import ./helpers/accounts { id_of, invited, new_lead, signed_in }
+import ./helpers/accounts { appoint, new_lead, new_member, signed_in }
 import ./helpers/lookups { language_named, screen_named }
 import ./helpers/pages { open_language }
 import ./helpers/requests {
   add_journey, add_language, add_screen, announce_for, fall_back, mark, prepare, ship_now,
 }
-import ./helpers/teams { team, with_sample }
-import ./leads
+import ./helpers/teams { sample_team, with_sample }
 import ./main { play }
 
 with scenarios
@@ -53,7 +52,7 @@ test "each language's card has its figures, and the screen to translate next" wi
 
 test "a team member's board follows a lead's work, and has no buttons for planning" with test_tabs {
   play(() => {
-    tab = invited("bo").0.open_tab("/")
+    tab = new_member("bo").open_tab("/")
     expect not tab.is_visible("Load a sample app") and not tab.is_visible("Add a language")
     admin = with_sample()
     payment = screen_named(admin, "Payment options").id
@@ -286,7 +285,7 @@ test "the ranking lists each untranslated screen, and what it would do" with tes
 test "a team member previews screens, which saves nothing" with test_tabs {
   play(() => {
     _ = with_sample()
-    tab = open_language(invited("bo").0, "Bengali")
+    tab = open_language(new_member("bo"), "Bengali")
     expect tab.count(css(".ranking li")) == 5
     tab.click("Show all 8")
     expect tab.count(css(".ranking li")) == 8
@@ -308,7 +307,7 @@ test "a team member previews screens, which saves nothing" with test_tabs {
 
 test "a preview ends when its tab is left" with test_tabs {
   play(() => {
-    tab = open_language(team().meena, "Tamil")
+    tab = open_language(sample_team(meena_leads: "Tamil").meena, "Tamil")
     tab.click("Preview UPI payment")
     expect tab.texts(css(".preview dd")) == ["4 → 6", "7 → 3"]
     for name in ["Checklist", "Journeys"] { tab.click(role(:tab, name)) }
@@ -357,7 +356,7 @@ test "the board has every journey in every language" with test_tabs {
 test "a journey's page draws it in each language, and only a manager can edit it" with test_tabs {
   play(() => {
     _ = with_sample()
-    tab = invited("bo").0.open_tab("/journeys")
+    tab = new_member("bo").open_tab("/journeys")
     expect tab.texts(css(".complete-in"))[3..6] == [
       "Complete in Hindi and Tamil",
       "Complete in Hindi, Marathi, and Konkani",
@@ -381,7 +380,7 @@ test "the list of screens counts each one's journeys, and says what each languag
     with test_tabs {
   play(() => {
     _ = with_sample()
-    tab = invited("bo").0.open_tab("/screens")
+    tab = new_member("bo").open_tab("/screens")
     tab.type(css("input[type=search]"), "reviews")
     wait(1s)
     expect tab.texts(css("tbody td"))
@@ -430,7 +429,7 @@ test "nothing spills out of a page or a drawing, even with the longest names" wi
     screens =
       long.map(name => add_screen(admin, name, area: Area.of(name[..30]) else panic("30 fit")))
     _ = add_journey(admin, long[0], [screens[0], screens[1]])
-    for id in languages { admin.send(Server.leads.appoint(id, id_of(admin, "admin"))) }
+    for id in languages { appoint(admin, id, "admin") }
     mark(admin, languages[0], screens, true)
     fall_back(admin, languages[1], languages[0])
 

@@ -2,13 +2,13 @@ import tasks
 import test_tabs { css }
 import server/scenarios { anonymous, checkpoint, kill, start, wait }
 import ./helpers/accounts {
-  address_of, id_of, invite_as, invited, link_works, mailed_code, new_lead, send_invitation,
+  address_of, appoint, id_of, link_works, mailed_code, new_lead, new_member, send_invitation,
   signed_in,
 }
 import ./helpers/lookups { language_named, language_of }
 import ./helpers/pages { history_of }
 import ./helpers/requests { add_language }
-import ./helpers/teams { Team, team, team_with_sample }
+import ./helpers/teams { Team, sample_team }
 import ./history
 import ./main { play }
 import ./reset
@@ -40,8 +40,8 @@ test "an admin is asked before making another, withdraws an invitation, and enab
     with scenarios, test_tabs {
   set_time_limit(2m)
   play(() => {
-    priya = team().priya
-    (link, tab) = (send_invitation(priya, "Asha", "asha", :member), priya.open_tab("/people"))
+    priya = sample_team(meena_leads: "Tamil").priya
+    (link, tab) = (send_invitation(priya, "Asha", "asha"), priya.open_tab("/people"))
     for (answer, kirans_role) in [("Cancel", "Product manager"), ("OK", "Admin")] {
       for target in ["Change kiran@example.com", "Make admin"] { tab.click(target) }
       expect tab.is_visible("Make Kiran an admin?")
@@ -63,7 +63,7 @@ test "an admin is asked before making another, withdraws an invitation, and enab
 
 test "a manager can't give a role, or change their equals or an admin" with scenarios {
   play(() => {
-    ((ann, _), _) = (invited("ann", :manager), invited("bo", :manager))
+    (ann, _) = (new_member("ann", :manager), new_member("bo", :manager))
     inviting = Server.people.invite("cy", "cy@example.com", :manager)
     expect ann.send(inviting) fails e and e.kind is :forbidden
     for person in ann.send(Server.people.list()) {
@@ -83,10 +83,10 @@ test "nobody is invited under a name that can't be seen" with scenarios {
 test "nobody is invited under the name of someone who is active or disabled" with scenarios {
   (name, is_disabled) = (each(UserName(" meena"), UserName("Meena\u{200B}")), each(false, true))
   play(() => {
-    kiran = team_with_sample().kiran
+    kiran = sample_team().kiran
     _ = kiran.send(Server.people.set_disabled(id_of(kiran, "Meena"), is_disabled))
     (everyone, since) = (kiran.send(Server.people.list()), checkpoint())
-    expect invite_as(kiran, name, "new") fails e
+    expect send_invitation(kiran, name, "new") fails e
       and e.message
         == "Someone is already called “Meena”. Add a surname or an initial to tell them apart."
     wait(1m)
@@ -96,17 +96,15 @@ test "nobody is invited under the name of someone who is active or disabled" wit
 
 test "an invitation holds its name until it's withdrawn" with scenarios {
   play(() => {
-    kiran = team_with_sample().kiran
-    invite_as(kiran, "Meena R", "first")
-    expect invite_as(kiran, "Meena R", "second") fails e and e.message.contains("“Meena R”")
+    kiran = sample_team().kiran
+    _ = send_invitation(kiran, "Meena R", "first")
+    expect send_invitation(kiran, "Meena R", "second") fails e and e.message.contains("“Meena R”")
 
-    since = checkpoint()
-    invite_as(kiran, "Meena R", "first")
-    _ = mailed_code("first", since)
-    expect invite_as(kiran, "Priya", "first") fails e and e.message.contains("“Priya”")
+    _ = send_invitation(kiran, "Meena R", "first")
+    expect send_invitation(kiran, "Priya", "first") fails e and e.message.contains("“Priya”")
 
     kiran.send(Server.people.withdraw(id_of(kiran, "first")))
-    invite_as(kiran, "Meena R", "second")
+    _ = send_invitation(kiran, "Meena R", "second")
     expect kiran.send(Server.people.list()).map(it => it.name)
       == ["Admin", "Priya", "Kiran", "Meena", "Meena R"]
   })
@@ -114,7 +112,7 @@ test "an invitation holds its name until it's withdrawn" with scenarios {
 
 test "of two managers who invite the same name at once, the second is told" with scenarios {
   play(() => {
-    managers = [signed_in("admin"), invited("kiran", :manager).0]
+    managers = [signed_in("admin"), new_member("kiran", :manager)]
     replies = simulate(only: [], () => tasks.map_index(2, i => {
       managers[i].post_call(Server.people.invite("Meena", "meena{i}@example.com", :member))
     }))
@@ -127,25 +125,24 @@ test "of two managers who invite the same name at once, the second is told" with
 
 test "an admin who is added at startup may share a name, and both keep working" with scenarios {
   play(() => {
-    invite_as(signed_in("admin"), "Meena", "meena")
+    _ = send_invitation(signed_in("admin"), "Meena", "meena")
     start(["ADMIN_NAME=Meena", "ADMIN_EMAIL=boss@example.com"])
     boss = signed_in("boss")
     expect boss.send(Server.people.list()).map(it => it.name) == ["Admin", "Meena", "Meena"]
-    expect invite_as(boss, "Meena", "third") fails e and e.message.contains("“Meena”")
+    expect send_invitation(boss, "Meena", "third") fails e and e.message.contains("“Meena”")
 
     // She may have lost her link.
-    since = checkpoint()
-    invite_as(boss, "Meena", "meena")
-    anonymous().send(Server.reset.set_password(mailed_code("meena", since), "a-password"))
+    expect link_works(send_invitation(boss, "Meena", "meena"))
     tamil = add_language(boss, "Tamil")
-    boss.send(Server.leads.appoint(tamil, id_of(boss, "meena")))
+    appoint(boss, tamil, "meena")
     expect signed_in("meena").send(Server.account.me()).leads == [tamil]
   })
 }
 
 test "an admin can disable another, even the first, but not themselves" with scenarios {
   play(() => {
-    ((ann, ann_id), first) = (invited("ann", :admin), signed_in("admin"))
+    (ann, first) = (new_member("ann", :admin), signed_in("admin"))
+    ann_id = id_of(ann, "ann")
     _ = ann.send(Server.people.set_disabled(id_of(ann, "admin"), true))
     expect first.send(Server.people.list()) fails e and e.kind is :signed_out
     expect ann.send(Server.people.set_disabled(ann_id, true)) fails e and e.kind is :forbidden
@@ -154,12 +151,12 @@ test "an admin can disable another, even the first, but not themselves" with sce
 
 test "of two admins who demote or disable each other at once, one is left" with scenarios {
   play(() => {
-    first = signed_in("admin")
-    admins = [(copy first, id_of(first, "admin")), invited("ann", :admin)]
+    admins = [signed_in("admin"), new_member("ann", :admin)]
+    ids = ["admin", "ann"].map(name => id_of(admins[0], name))
     is_demotion = each(true, false)
     replies = simulate(only: [], () => tasks.map_index(2, i => {
-      other_id = admins[1 - i].1
-      admins[i].0.post_call(
+      other_id = ids[1 - i]
+      admins[i].post_call(
         if is_demotion {
           Server.people.set_role(other_id, :manager)
         } else {
@@ -170,7 +167,7 @@ test "of two admins who demote or disable each other at once, one is left" with 
 
     expect replies.count(reply => reply.status() == 200) == 1
     winner = replies.find_where(reply => reply.status() == 200) else panic("neither was saved")
-    expect admins[winner].0.send(Server.account.me()).is_admin
+    expect admins[winner].send(Server.account.me()).is_admin
   })
 }
 
@@ -194,16 +191,16 @@ test "an admin who is disabled or demoted can't get back in by an invitation of 
   set_time_limit(2m)
   is_demoted = each(false, true)
   play(() => {
-    (priya, (dev, dev_id)) = (team_with_sample().priya, invited("Dev", :admin))
-    odia = language_named(priya, "Odia")
+    (priya, dev) = (sample_team().priya, new_member("Dev", :admin))
+    (dev_id, odia) = (id_of(priya, "Dev"), language_named(priya, "Odia"))
     ended = [
       ("home", send_invitation(dev, "Dev at home", "home", :admin)),
-      ("asha", send_invitation(dev, "Asha", "asha", :member)),
+      ("asha", send_invitation(dev, "Asha", "asha")),
     ]
-    expect link_works(send_invitation(dev, "Ravi", "ravi", :member))
-    _ = send_invitation(dev, "Uma", "uma", :member)
-    priya.send(Server.leads.appoint(odia, id_of(priya, "asha")))
-    umas_link = send_invitation(priya, "Uma", "uma", :member)
+    expect link_works(send_invitation(dev, "Ravi", "ravi"))
+    _ = send_invitation(dev, "Uma", "uma")
+    appoint(priya, odia, "asha")
+    umas_link = send_invitation(priya, "Uma", "uma")
     kill()
     start([])
 
@@ -243,10 +240,10 @@ test "an admin who is disabled or demoted can't get back in by an invitation of 
 
 test "a manager's invitations outlast a promotion, and go with the next demotion" with scenarios {
   play(() => {
-    Team { priya, kiran, .. } = team_with_sample()
+    Team { priya, kiran, .. } = sample_team()
     (kiran_id, odia) = (id_of(priya, "Kiran"), language_named(priya, "Odia"))
-    for name in [UserName("Asha"), "Ravi", "Uma"] { invite_as(kiran, name, name) }
-    for name in ["Asha", "Ravi"] { priya.send(Server.leads.appoint(odia, id_of(priya, name))) }
+    for name in [UserName("Asha"), "Ravi", "Uma"] { _ = send_invitation(kiran, name, name) }
+    for name in ["Asha", "Ravi"] { appoint(priya, odia, name) }
 
     // Otherwise she could be enabled, and then ask for a new link.
     _ = priya.send(Server.people.set_disabled(id_of(priya, "Uma"), true))
@@ -257,7 +254,7 @@ test "a manager's invitations outlast a promotion, and go with the next demotion
     expect priya.send(Server.people.set_role(kiran_id, :manager)) == ["Asha", "Ravi", "Uma"]
     expect priya.send(Server.history.page(odia, "")).entries[..2].map(it => it.what)
       == [:released("Ravi"), :released("Asha")]
-    invite_as(priya, "Asha", "another")
+    _ = send_invitation(priya, "Asha", "another")
   })
 }
 
@@ -265,7 +262,8 @@ test "no invitation is left by a sender who is disabled or demoted just as they 
     with scenarios {
   is_demotion = each(false, true)
   play(() => {
-    (admin, (dev, dev_id)) = (signed_in("admin"), invited("dev", :admin))
+    (admin, dev) = (signed_in("admin"), new_member("dev", :admin))
+    dev_id = id_of(admin, "dev")
     requests = [
       dev.new_call(Server.people.invite("Dev at home", "home@example.com", :admin)),
       dev.new_call(Server.people.invite("Asha", "asha@example.com", :member)),

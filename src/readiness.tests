@@ -4,13 +4,13 @@ import test_tabs { css }
 import server/scenarios { anonymous, becomes_true, kill, start, wait }
 import ../share/board { Name }
 import ./account
-import ./helpers/accounts { id_of, invited, new_lead, signed_in }
+import ./helpers/accounts { appoint, id_of, new_lead, new_member, signed_in }
 import ./helpers/lookups { board_of, language_named, language_of, screen_named }
 import ./helpers/pages { open_checklist, open_language }
 import ./helpers/requests {
   add_language, add_screen, fall_back, first_fallback, mark, marking, rename,
 }
-import ./helpers/teams { Team, team, team_with_sample, with_sample }
+import ./helpers/teams { Team, sample_team, with_sample }
 import ./languages
 import ./leads
 import ./main { play }
@@ -27,8 +27,8 @@ test "nobody but a language's lead changes its readiness or its fallback" {
     changes = [marking(page, tamil, [cart], true), first_fallback(page, tamil, hindi)]
     for other in [
       new_lead("ravi", hindi),
-      invited("bo").0,
-      invited("priya", :manager).0,
+      new_member("bo"),
+      new_member("priya", :manager),
       copy admin,
     ] {
       for change in changes {
@@ -143,9 +143,9 @@ test "two screens are marked together and once, even if the server crashes or it
 
 test "a mark or a fallback is refused if a language that it names has been renamed since" {
   play(() => {
-    Team { kiran, meena, .. } = team_with_sample()
+    Team { kiran, meena, .. } = sample_team()
     (tamil, odia) = (language_named(kiran, "Tamil"), language_named(kiran, "Odia"))
-    for id in [tamil, odia] { kiran.send(Server.leads.appoint(id, id_of(kiran, "Meena"))) }
+    for id in [tamil, odia] { appoint(kiran, id, "Meena") }
     (page, home) = (board_of(meena), screen_named(meena, "Home").id)
     rename(kiran, odia, "Oriya")
     name = each(Name("Oriya"), Name("Odia"))
@@ -222,7 +222,7 @@ test "a lead ticks screens in their own language, and only looks at another's" w
 test "the checklist has a card for each area, as it's spelled, and one for the rest"
     with test_tabs {
   play(() => {
-    Team { kiran, meena, .. } = team()
+    Team { kiran, meena, .. } = sample_team(meena_leads: "Tamil")
     _ = add_screen(kiran, "Wallet", area: "checkout")
     _ = add_screen(kiran, "Gift card")
     expect open_checklist(meena, "Tamil").texts(css(".areas h2")) == [
@@ -276,7 +276,7 @@ test "a lead compares fallbacks and picks one, and a team member only compares" 
     tab.click("Use English")
     expect tab.is_visible("Led by Admin · Falls back on English")
 
-    onlooker = open_language(invited("bo").0, "Konkani")
+    onlooker = open_language(new_member("bo"), "Konkani")
     onlooker.click("Fallback")
     expect onlooker.is_visible("Current fallback") and not onlooker.is_visible("Use Hindi")
   })

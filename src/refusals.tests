@@ -13,7 +13,7 @@ import ./helpers/requests {
   add_screen, announce_for, calling_off, delete_screen, fall_back, marking, move_now, prepare,
   rename, reword,
 }
-import ./helpers/teams { Team, team }
+import ./helpers/teams { Team, sample_team }
 import ./history
 import ./main { play }
 import ./screens { ScreenDetails }
@@ -32,7 +32,7 @@ const renamed_telugu =
 test "ticks that never reached the server don't use up the warning of new wording" {
   set_time_limit(2m)
   play(() => {
-    Team { kiran, meena, .. } = team()
+    Team { kiran, meena, .. } = sample_team(meena_leads: "Tamil")
     (tab, box) = (open_checklist(meena, "Tamil"), "UPI payment is ready")
     reword(kiran, "UPI payment")
     wait(15s)
@@ -47,7 +47,7 @@ test "ticks that never reached the server don't use up the warning of new wordin
 test "a move that never reached the server doesn't use up the warning of someone else's" {
   set_time_limit(2m)
   play(() => {
-    Team { priya, kiran, .. } = team()
+    Team { priya, kiran, .. } = sample_team(meena_leads: "Tamil")
     announce_for(kiran, "Search")
     tab = kiran.open_tab("/changes")
     tab.click("Move the change from Search")
@@ -66,7 +66,7 @@ test "a move that never reached the server doesn't use up the warning of someone
 test "ticks that are made while a rename's warning is on its way are refused too" {
   set_time_limit(2m)
   play(() => {
-    Team { priya, meena, .. } = team()
+    Team { priya, meena, .. } = sample_team(meena_leads: "Tamil")
     (tab, tamil) = (open_checklist(meena, "Tamil"), language_named(priya, "Tamil"))
     boxes: [Str] = ["OTP check is ready", "UPI payment is ready", "Refund status is ready"]
     rename(priya, tamil, "Telugu")
@@ -82,7 +82,7 @@ test "ticks that are made while a rename's warning is on its way are refused too
 test "a warning is owed once, whichever of a language's tabs the lead goes to" {
   set_time_limit(2m)
   play(() => {
-    Team { priya, meena, .. } = team()
+    Team { priya, meena, .. } = sample_team(meena_leads: "Tamil")
     tab = open_checklist(meena, "Tamil")
     rename(priya, language_named(priya, "Tamil"), "Telugu")
     wait(15s)
@@ -97,7 +97,7 @@ test "a warning is owed once, whichever of a language's tabs the lead goes to" {
 test "what changes while a refusal is on its way gets a warning of its own" {
   set_time_limit(2m)
   play(() => {
-    Team { priya, meena, .. } = team()
+    Team { priya, meena, .. } = sample_team(meena_leads: "Tamil")
     (tab, tamil) = (open_checklist(meena, "Tamil"), language_named(priya, "Tamil"))
     rename(priya, tamil, "Tamizh")
     wait(15s)
@@ -114,7 +114,7 @@ test "what changes while a refusal is on its way gets a warning of its own" {
 test "a lead isn't stopped by their own rename, even one that's still being saved" {
   set_time_limit(2m)
   play(() => {
-    priya = team().priya
+    priya = sample_team(meena_leads: "Tamil").priya
     tab = priya.open_tab("/languages/{language_named(priya, "Tamil")}?tab=settings")
     tab.type("Name", "Telugu")
     tab.set_network(each(:ok, :late_reply(2s)))
@@ -126,7 +126,7 @@ test "a lead isn't stopped by their own rename, even one that's still being save
 test "a rename that isn't saved holds up no mark" {
   set_time_limit(2m)
   play(() => {
-    priya = team().priya
+    priya = sample_team(meena_leads: "Tamil").priya
     tab = priya.open_tab("/languages/{language_named(priya, "Tamil")}?tab=settings")
     tab.type("Name", "Hindi")
     _ = press(tab, ["Save"])
@@ -139,7 +139,7 @@ test "a rename that isn't saved holds up no mark" {
 test "saving a launch date doesn't count as being told of a rename" {
   set_time_limit(2m)
   play(() => {
-    priya = team().priya
+    priya = sample_team(meena_leads: "Tamil").priya
     tamil = language_named(priya, "Tamil")
     tab = priya.open_tab("/languages/{tamil}?tab=settings")
     rename(priya, tamil, "Telugu")
@@ -153,7 +153,7 @@ test "saving a launch date doesn't count as being told of a rename" {
 test "a page that's opened afresh owes no warning, and nor does the name on a fallback's button" {
   set_time_limit(2m)
   play(() => {
-    Team { priya, meena, .. } = team()
+    Team { priya, meena, .. } = sample_team(meena_leads: "Tamil")
     (tab, tamil) = (open_checklist(meena, "Tamil"), language_named(priya, "Tamil"))
     rename(priya, tamil, "Tamizh")
     wait(15s)
@@ -173,7 +173,7 @@ test "a page that's opened afresh owes no warning, and nor does the name on a fa
 test "a lead is told of a rename and of new wording at once" {
   set_time_limit(2m)
   play(() => {
-    Team { priya, kiran, meena } = team()
+    Team { priya, kiran, meena } = sample_team(meena_leads: "Tamil")
     (tab, box) = (open_checklist(meena, "Tamil"), "UPI payment is ready")
     reword(kiran, "UPI payment")
     rename(priya, language_named(priya, "Tamil"), "Tamizh")
@@ -189,7 +189,7 @@ test "a lead is told of a rename and of new wording at once" {
 test "a lead is told of a rename and of a new fallback at once" {
   set_time_limit(2m)
   play(() => {
-    Team { priya, meena, .. } = team()
+    Team { priya, meena, .. } = sample_team(meena_leads: "Tamil")
     [tamil, hindi, bengali] = ["Tamil", "Hindi", "Bengali"].map(it => language_named(priya, it))
       else panic("there are three")
     tab = meena.open_tab("/languages/{tamil}?tab=fallback")
@@ -208,7 +208,7 @@ test "a lead is told of new wording that was called off and announced again" {
   set_time_limit(2m)
   refund_is_first = each(false, true)
   play(() => {
-    Team { kiran, meena, .. } = team()
+    Team { kiran, meena, .. } = sample_team(meena_leads: "Tamil")
     announce_for(kiran, "Cart", note: "Adds a coupon box")
     (tab, tamil) = (open_checklist(meena, "Tamil"), language_named(kiran, "Tamil"))
     kiran.send(calling_off(board_of(kiran), "Cart"))
@@ -230,7 +230,7 @@ test "a lead is told of new wording that was called off and announced again" {
 
 test "a deleted screen is one more reason, and hides no other" {
   play(() => {
-    Team { priya, kiran, meena } = team()
+    Team { priya, kiran, meena } = sample_team(meena_leads: "Tamil")
     ids = [add_screen(kiran, "Wallet"), screen_named(kiran, "Cart").id]
     (page, tamil) = (board_of(meena), language_named(kiran, "Tamil"))
     delete_screen(kiran, "Wallet")
@@ -246,7 +246,7 @@ test "a deleted screen is one more reason, and hides no other" {
 
 test "a screen's first new wording needs no warning, though it came while the page was open" {
   play(() => {
-    Team { kiran, meena, .. } = team()
+    Team { kiran, meena, .. } = sample_team(meena_leads: "Tamil")
     tab = open_checklist(meena, "Tamil")
     announce_for(kiran, "Cart")
     wait(15s)
@@ -258,7 +258,7 @@ test "a screen's first new wording needs no warning, though it came while the pa
 test "a lead who chooses three fallbacks before the first is saved isn't stopped" {
   set_time_limit(2m)
   play(() => {
-    meena = team().meena
+    meena = sample_team(meena_leads: "Tamil").meena
     tamil = language_named(meena, "Tamil")
     tab = meena.open_tab("/languages/{tamil}?tab=fallback")
     tab.set_network(:late_reply(2s))
@@ -277,7 +277,7 @@ const cart_marks_changed =
   "The marks for “Cart” have changed since you saw them. Nothing was saved."
 
 fn two_changes() -> Team {
-  people = team()
+  people = sample_team(meena_leads: "Tamil")
   for screen in ["Cart", "Home"] { announce_for(people.kiran, screen) }
   people
 }
@@ -365,7 +365,7 @@ test "one refusal names each picked change, and says what became of it" {
 test "a manager is told that a picked change's screen was deleted before they ship the rest" {
   set_time_limit(2m)
   play(() => {
-    Team { priya, kiran, .. } = team()
+    Team { priya, kiran, .. } = sample_team(meena_leads: "Tamil")
     _ = add_screen(kiran, "Wallet")
     for screen in ["Wallet", "Cart"] { announce_for(kiran, screen) }
     tab = open_forecast(kiran, ["Wallet", "Cart"])
@@ -416,7 +416,7 @@ test "a manager who has been told of a move, and has moved it on, isn't stopped 
 test "a screen isn't deleted with a change that came while the manager was being asked" {
   set_time_limit(2m)
   play(() => {
-    Team { priya, kiran, meena } = team()
+    Team { priya, kiran, meena } = sample_team(meena_leads: "Tamil")
     _ = add_screen(kiran, "Wallet")
     announce_for(kiran, "Cart", note: "Adds a coupon box")
     (tab, tamil) = (kiran.open_tab("/screens"), language_named(kiran, "Tamil"))
@@ -441,7 +441,7 @@ test "a screen isn't deleted with a change that came while the manager was being
 test "a manager is told of a screen's new area before they delete it" {
   set_time_limit(2m)
   play(() => {
-    Team { priya, kiran, .. } = team()
+    Team { priya, kiran, .. } = sample_team(meena_leads: "Tamil")
     wallet = add_screen(kiran, "Wallet")
     (tab, was) = (kiran.open_tab("/screens"), ScreenDetails { name: "Wallet" })
     edited = ScreenDetails { ..was, area: "Payments" }
@@ -458,7 +458,7 @@ test "a manager is told of a screen's new area before they delete it" {
 test "the longest note fits a phone, in the question and in its refusal" {
   set_time_limit(2m)
   play(() => {
-    Team { kiran, meena, .. } = team()
+    Team { kiran, meena, .. } = sample_team(meena_leads: "Tamil")
     _ = add_screen(kiran, "Wallet")
     announce_for(kiran, "Wallet", note: Note.of("W".repeat(200)) else panic("200 fit"))
     tab = kiran.open_tab("/screens")

@@ -1,6 +1,6 @@
 import test_tabs { css }
 import server/scenarios { anonymous }
-import ./helpers/accounts { invited, signed_in }
+import ./helpers/accounts { new_member, signed_in }
 import ./helpers/lookups { screen_named }
 import ./helpers/requests { add_screen }
 import ./main { play }
@@ -9,7 +9,7 @@ with scenarios
 
 test "a manager lists screens, but not two with the same name" with test_tabs {
   play(() => {
-    tab = invited("priya", :manager).0.open_tab("/screens")
+    tab = new_member("priya", :manager).open_tab("/screens")
     expect tab.is_visible("No screens have been listed yet.")
     tab.type("New screen", "Cart")
     tab.type("Its area (optional)", "Checkout")
@@ -29,7 +29,7 @@ test "a manager lists screens, but not two with the same name" with test_tabs {
 test "a team member sees the screens but can't add one, and a visitor sees nothing" with test_tabs {
   play(() => {
     _ = add_screen(signed_in("admin"), "Cart")
-    (bo, _) = invited("bo")
+    bo = new_member("bo")
     tab = bo.open_tab("/screens")
     expect tab.is_visible("Cart") and not tab.is_visible("Add screen")
     expect add_screen(bo, "Pay") fails e and e.message == "Only a product manager can change that."
@@ -57,7 +57,7 @@ test "a manager renames a screen, and deletes it once they've confirmed that" wi
 
 test "a screen isn't edited or deleted by a team member, or from a page that's behind" {
   play(() => {
-    (admin, (bo, _)) = (signed_in("admin"), invited("bo"))
+    (admin, bo) = (signed_in("admin"), new_member("bo"))
     id = add_screen(admin, "Cart")
     deleting = Server.screens.delete(Sighting.of(screen_named(admin, "Cart")))
     (cart, bag) = (ScreenDetails { name: "Cart" }, ScreenDetails { name: "Bag" })

@@ -1,6 +1,6 @@
 import test_tabs
 import server/scenarios
-import ./helpers/accounts { invited }
+import ./helpers/accounts { new_member }
 import ./helpers/requests { mark }
 import ./helpers/teams { with_sample }
 import ./main { play }
@@ -9,7 +9,7 @@ with scenarios
 
 test "a manager loads the sample, once, and leads the languages that it has work for" {
   play(() => {
-    ((priya, _), (bo, _)) = (invited("priya", :manager), invited("bo"))
+    (priya, bo) = (new_member("priya", :manager), new_member("bo"))
     expect bo.send(Server.setup.load_sample()) fails e and e.kind is :forbidden
     priya.send(Server.setup.load_sample())
     loaded = bo.send(Server.overview.get())
@@ -25,7 +25,7 @@ test "an admin is asked before the board is cleared, and a manager isn't offered
     with test_tabs {
   play(() => {
     tab = with_sample().open_tab("/")
-    expect not invited("priya", :manager).0.open_tab("/").is_visible("Clear the board")
+    expect not new_member("priya", :manager).open_tab("/").is_visible("Clear the board")
     tab.click("Clear the board")
     expect tab.screen().contains("This deletes 18 screens, 8 journeys and every language")
     tab.click("Clear it")
@@ -35,7 +35,7 @@ test "an admin is asked before the board is cleared, and a manager isn't offered
 
 test "only an admin clears the board, and only as they saw it" {
   play(() => {
-    (admin, (priya, _)) = (with_sample(), invited("priya", :manager))
+    (admin, priya) = (with_sample(), new_member("priya", :manager))
     seen = admin.send(Server.overview.get())
     clearing = Server.setup.clear(Seen.of(seen))
     expect priya.send(clearing) fails e and e.message == "Only an admin can clear the board."

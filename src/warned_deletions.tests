@@ -3,13 +3,12 @@
 import test_tabs
 import server/scenarios { TestClient, wait }
 import ../share/board { Name, Note }
-import ./helpers/accounts { id_of, invited, signed_in }
+import ./helpers/accounts { appoint, new_member, signed_in }
 import ./helpers/lookups { board_of }
 import ./helpers/refusals { leave_for, press, question }
 import ./helpers/requests {
   add_language, add_screen, announce_for, calling_off, move_now, prepare, rename_screen, ship_now,
 }
-import ./leads
 import ./main { play }
 
 with scenarios, test_tabs
@@ -88,12 +87,10 @@ test "a screen is deleted with just the change and marks that its question gave"
   set_time_limit(2m)
   play(() => {
     admin = signed_in("admin")
-    for tongue in Tongue.all {
-      admin.send(Server.leads.appoint(add_language(admin, tongue.name), id_of(admin, "admin")))
-    }
+    for tongue in Tongue.all { appoint(admin, add_language(admin, tongue.name), "admin") }
 
     for name in [Name("Wallet"), "Cart", "Spare"] { _ = add_screen(admin, name) }
-    tab = invited("kiran", :manager).0.open_tab("/screens")
+    tab = new_member("kiran", :manager).open_tab("/screens")
     var model = Model {}
     for work in earlier { happen(edit model, admin, work) }
 

@@ -4,14 +4,13 @@ import test_tabs { role }
 import server/scenarios { TestClient, wait }
 import ../share/board { LanguageId, Name, Note }
 import ../share/sighting { Sighting }
-import ./helpers/accounts { id_of, new_lead, signed_in }
+import ./helpers/accounts { appoint, new_lead, signed_in }
 import ./helpers/lookups { board_of, language_of }
 import ./helpers/refusals { Network, press_on }
 import ./helpers/requests {
   add_language, add_screen, announce_for, calling_off, prepare, rename, reword, ship_now,
 }
 import ./history
-import ./leads
 import ./main { play }
 import ./readiness
 
@@ -122,7 +121,7 @@ test "a lead's press is refused with every warning that it's owed, or else saved
   play(() => {
     admin = signed_in("admin")
     tamil = add_language(admin, "Tamil")
-    admin.send(Server.leads.appoint(tamil, id_of(admin, "admin")))
+    appoint(admin, tamil, "admin")
     for name in [Name("Hindi"), "Odia", "Urdu"] { _ = add_language(admin, name) }
     var model = Model {}, saved = 0
     for spot in Spot.all {

@@ -3,11 +3,10 @@
 import test_tabs { BrowserTab }
 import server/scenarios { Call, TestClient, wait }
 import ../share/board { LanguageId, Name }
-import ./helpers/accounts { id_of, invited, signed_in }
+import ./helpers/accounts { appoint, new_member, signed_in }
 import ./helpers/lookups { board_of, language_of, screen_named }
 import ./helpers/refusals { leave_for, press, press_offline }
 import ./helpers/requests { add_language, add_screen, announce_for, mark, move_now, prepare }
-import ./leads
 import ./main { play }
 
 with scenarios, test_tabs
@@ -102,9 +101,9 @@ test "a manager's press is refused with every warning that it's owed, or else sa
   play(() => {
     admin = signed_in("admin")
     tamil = add_language(admin, "Tamil")
-    admin.send(Server.leads.appoint(tamil, id_of(admin, "admin")))
+    appoint(admin, tamil, "admin")
     for name in Slot.all.flat_map(slot => slot.screens) { _ = add_screen(admin, name) }
-    tab = invited("kiran", :manager).0.open_tab("/changes")
+    tab = new_member("kiran", :manager).open_tab("/changes")
     var model = Slot.all.map(slot => announce_and_pick(admin, tab, slot))
     for turn in turns {
       for (slot, work) in turn.meanwhile.filter_map(it => it) {

@@ -38,32 +38,35 @@ pub fn id_of(staff: TestClient, name: Str) -> Text {
   copy (everyone.first_where(it => it.email == address_of(name)) else panic("not listed")).id
 }
 
-pub fn invite_as(staff: TestClient, name: UserName, mailbox: Str) {
-  staff.send(Server.people.invite(name, address_of(mailbox), :member))
-}
-
-// Returns the code in the link.
-pub fn send_invitation(staff: TestClient, name: UserName, mailbox: Str, role: Role) -> Text {
+// Returns the code in the link that they're mailed. `mailbox` is what comes before the @.
+pub fn send_invitation(
+  staff: TestClient,
+  name: UserName,
+  mailbox: Str,
+  role: Role = :member,
+) -> Text {
   since = checkpoint()
   staff.send(Server.people.invite(name, address_of(mailbox), role))
   mailed_code(mailbox, since)
 }
 
+// Accepts the invitation, if it still can be.
 pub fn link_works(code: Str) -> Bool {
   anonymous().post_call(Server.reset.set_password(code, "a-password")).status() == 200
 }
 
-// Returns someone whom the admin has invited, and their account's id.
-pub fn invited(name: Str, role: Role = :member) -> (TestClient, Text) {
-  (admin, since) = (signed_in("admin"), checkpoint())
-  admin.send(Server.people.invite(name, address_of(name), role))
-  anonymous().send(Server.reset.set_password(mailed_code(name, since), "a-password"))
-  (signed_in(name), id_of(admin, name))
+// Someone whom the admin has invited, and who has accepted and signed in.
+pub fn new_member(name: UserName, role: Role = :member) -> TestClient {
+  expect link_works(send_invitation(signed_in("admin"), name, name, role))
+  signed_in(name)
 }
 
-// Invites someone to lead a language.
-pub fn new_lead(name: Str, language_id: LanguageId) -> TestClient {
-  (lead, user_id) = invited(name)
-  signed_in("admin").send(Server.leads.appoint(language_id, user_id))
+pub fn new_lead(name: UserName, language_id: LanguageId) -> TestClient {
+  lead = new_member(name)
+  appoint(signed_in("admin"), language_id, name)
   lead
+}
+
+pub fn appoint(manager: TestClient, language_id: LanguageId, name: Str) {
+  manager.send(Server.leads.appoint(language_id, id_of(manager, name)))
 }
