@@ -1,6 +1,5 @@
 // Each figure here was worked out by hand from src/sample.stet.
 import json
-import tasks
 import test_tabs { css }
 import server/scenarios { anonymous, becomes_true, kill, start, stored_rows, wait }
 import ../share/board { Board, Language, Name }
@@ -16,6 +15,7 @@ import ./helpers/refusals { moved_to, replaced }
 import ./helpers/requests {
   add_language, add_screen, announce_for, calling_off, delete_named, delete_screen, mark, marking,
   move_now, moving, prepare, preparing, race, rename, rename_screen, reword, ship_now, shipping_of,
+  statuses,
 }
 import ./helpers/teams { Team, sample_team }
 import ./main { play }
@@ -556,14 +556,13 @@ test "of a shipping, a tick of the old wording and a mark of the new that race, 
     (meena, arun) = (new_lead("meena", tamil), new_lead("arun", tamil))
     announce_for(kiran, "Cart")
     page = board_of(kiran)
-    requests = [
+    replies = race([
       kiran.new_call(shipping_of(page, ["Cart"])),
       meena.new_call(marking(page, tamil, [cart], true)),
       arun.new_call(preparing(page, "Tamil", "Cart", true)),
-    ]
-    statuses = simulate(only: [], () => tasks.map_index(3, i => requests[i].send().status()))
+    ])
     (now, language) = (board_of(kiran), language_of(kiran, tamil))
-    expect (statuses, language.ready.size, language.prepared.size)
+    expect (statuses(replies), language.ready.size, language.prepared.size)
       == if now.waiting.is_empty() { ([200, 400, 400], 0, 0) } else { ([400, 200, 200], 1, 1) }
   })
 }
@@ -770,15 +769,15 @@ test "of two moves and an announcement that race for one screen, one wins and no
     announce_for(kiran, "Cart", note: "One")
     announce_for(kiran, "Home", note: "Two")
     page = board_of(kiran)
-    accepted = race([
-      (copy kiran, moving(page, "Cart", "Search")),
-      (copy priya, moving(page, "Home", "Search")),
-      (copy priya, Server.changes.announce(screen_ids[2], "Three")),
+    replies = race([
+      kiran.new_call(moving(page, "Cart", "Search")),
+      priya.new_call(moving(page, "Home", "Search")),
+      priya.new_call(Server.changes.announce(screen_ids[2], "Three")),
     ])
-    expected: List<Text> = match accepted {
-      [true, false, false] => ["Search: One", "Home: Two"]
-      [false, true, false] => ["Cart: One", "Search: Two"]
-      [false, false, true] => ["Cart: One", "Home: Two", "Search: Three"]
+    expected: List<Text> = match statuses(replies) {
+      [200, 400, 400] => ["Search: One", "Home: Two"]
+      [400, 200, 400] => ["Cart: One", "Search: Two"]
+      [400, 400, 200] => ["Cart: One", "Home: Two", "Search: Three"]
       else => panic("just one should win")
     }
 
@@ -794,15 +793,15 @@ test "of two moves and a mark that race for one change, one wins" {
     meena = new_lead("meena", tamil)
     announce_for(kiran, "Cart")
     page = board_of(kiran)
-    accepted = race([
-      (copy kiran, moving(page, "Cart", "Home")),
-      (copy priya, moving(page, "Cart", "Search")),
-      (copy meena, preparing(page, "Tamil", "Cart", true)),
+    replies = race([
+      kiran.new_call(moving(page, "Cart", "Home")),
+      priya.new_call(moving(page, "Cart", "Search")),
+      meena.new_call(preparing(page, "Tamil", "Cart", true)),
     ])
-    (screen, marks) = match accepted {
-      [true, false, false] => ("Home", 0)
-      [false, true, false] => ("Search", 0)
-      [false, false, true] => ("Cart", 1)
+    (screen, marks) = match statuses(replies) {
+      [200, 400, 400] => ("Home", 0)
+      [400, 200, 400] => ("Search", 0)
+      [400, 400, 200] => ("Cart", 1)
       else => panic("just one should win")
     }
 

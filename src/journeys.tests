@@ -1,26 +1,23 @@
-import tasks
 import test_tabs { css }
-import server/scenarios { TestClient, becomes_true, wait }
+import server/scenarios { becomes_true, wait }
 import ../share/board { ScreenId }
 import ../share/sighting { Sighting }
 import ./helpers/accounts { new_member, signed_in }
-import ./helpers/lookups { screen_named }
+import ./helpers/lookups { board_of, screen_named }
 import ./helpers/pages { add_step }
-import ./helpers/requests { add_journey, add_screen }
+import ./helpers/requests { add_journey, add_screen, race, winner_of }
 import ./helpers/teams { with_sample }
 import ./main { play }
 import ./screens
 
 with scenarios
 
-fn journeys_of(person: TestClient) -> List<Journey> { person.send(Server.overview.get()).journeys }
-
 test "a journey keeps its steps in order, and needs a name of its own and real screens" {
   play(() => {
     admin = signed_in("admin")
     (cart, pay) = (add_screen(admin, "Cart"), add_screen(admin, "Pay"))
     _ = add_journey(admin, "Buy", [pay, cart, pay])
-    expect journeys_of(admin)[0].steps == [pay, cart, pay]
+    expect board_of(admin).journeys[0].steps == [pay, cart, pay]
     expect add_journey(admin, "buy", [cart]) fails e
       and e.message == "There's already a journey called “Buy”."
     expect add_journey(admin, "Stray", [cart, ScreenId("nowhere")]) fails e
@@ -35,30 +32,20 @@ test "a screen can't be deleted until no journey visits it" {
     deleting = Server.screens.delete(Sighting.of(screen_named(admin, "Cart")))
     expect admin.send(deleting) fails e
       and e.message == "“Cart” is a step of “Buy”. Take it out of that journey first."
-    admin.send(Server.journeys.delete(Seen.of(journeys_of(admin)[0])))
+    admin.send(Server.journeys.delete(Seen.of(board_of(admin).journeys[0])))
     admin.send(deleting)
-    expect admin.send(Server.overview.get()).screens.is_empty()
+    expect board_of(admin).screens.is_empty()
   })
 }
 
 test "of deleting a screen and adding a journey through it at once, exactly one works" {
   play(() => {
-    simulate(only: [], () => {
-      (admin, priya) = (signed_in("admin"), new_member("priya", :manager))
-      details = JourneyDetails { name: "Buy", steps: [add_screen(admin, "Cart")] }
-      deleting = Server.screens.delete(Sighting.of(screen_named(admin, "Cart")))
-      replies = tasks.map_index(2, i => {
-        if i == 0 {
-          admin.post_call(deleting)
-        } else {
-          priya.post_call(Server.journeys.add(details))
-        }
-      })
-
-      expect replies.count(reply => reply.status() == 200) == 1
-      after = admin.send(Server.overview.get())
-      expect after.screens.size == after.journeys.size
-    })
+    (admin, priya) = (signed_in("admin"), new_member("priya", :manager))
+    details = JourneyDetails { name: "Buy", steps: [add_screen(admin, "Cart")] }
+    deleting = Server.screens.delete(Sighting.of(screen_named(admin, "Cart")))
+    _ = winner_of(race([admin.new_call(deleting), priya.new_call(Server.journeys.add(details))]))
+    after = board_of(admin)
+    expect after.screens.size == after.journeys.size
   })
 }
 
@@ -69,7 +56,7 @@ test "a journey isn't changed by a team member, or from a page that's behind" {
     id = add_journey(admin, "Buy", [cart])
     was = JourneyDetails { name: "Buy", steps: [cart] }
     editing = Server.journeys.update(id, Edit.of(was, JourneyDetails { ..was, steps: [cart, pay] }))
-    deleting = Server.journeys.delete(Seen.of(journeys_of(admin)[0]))
+    deleting = Server.journeys.delete(Seen.of(board_of(admin).journeys[0]))
     expect add_journey(bo, "Mine", [cart]) fails e and e.kind is :forbidden
     expect bo.send(editing) fails e and e.kind is :forbidden
     expect bo.send(deleting) fails e and e.kind is :forbidden
@@ -77,7 +64,7 @@ test "a journey isn't changed by a team member, or from a page that's behind" {
     _ = admin.send(Server.journeys.update(id, Edit.of(was, JourneyDetails { ..was, steps: [pay] })))
     expect admin.send(editing) fails e and e.code == "changed_elsewhere"
     expect admin.send(deleting) fails e and e.code == "changed_elsewhere"
-    expect journeys_of(bo)[0].steps == [pay]
+    expect board_of(bo).journeys[0].steps == [pay]
   })
 }
 
@@ -157,7 +144,7 @@ test "a manager can still read what they typed for a journey that's just been de
     id = add_journey(admin, "Buy", [add_screen(admin, "Cart")])
     tab = admin.open_tab("/journeys/{id}/edit")
     tab.type("Name", "Buy it again")
-    admin.send(Server.journeys.delete(Seen.of(journeys_of(admin)[0])))
+    admin.send(Server.journeys.delete(Seen.of(board_of(admin).journeys[0])))
     expect becomes_true(15s, () => tab.is_visible("That journey isn't on the board"))
     expect becomes_true(5s, () => tab.screen().contains("Buy it again"))
   })

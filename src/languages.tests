@@ -1,4 +1,3 @@
-import tasks
 import test_tabs { css }
 import server/saved_state
 import server/scenarios
@@ -6,7 +5,8 @@ import ./helpers/accounts { appoint, id_of, new_lead, new_member, signed_in }
 import ./helpers/lookups { board_of, language_named, language_of }
 import ./helpers/pages { history_of, open_language }
 import ./helpers/requests {
-  add_language, add_screen, change_details, delete_named, fall_back, mark, marking, rename,
+  add_language, add_screen, change_details, delete_named, fall_back, mark, marking, race, rename,
+  statuses,
 }
 import ./helpers/teams { Team, sample_team }
 import ./leads
@@ -154,15 +154,13 @@ test "of a rename and a lead's first mark that race, the second is refused" {
     (odia, cart) = (add_language(kiran, "Odia"), add_screen(kiran, "Cart"))
     meena = new_lead("meena", odia)
     change = Edit.of(LanguageDetails { name: "Odia" }, LanguageDetails { name: "Telugu" })
-    first_mark = marking(board_of(meena), odia, [cart], true)
-    statuses = simulate(only: [], () => tasks.map_index(2, i => if i == 0 {
-      kiran.post_call(Server.languages.update(odia, change)).status()
-    } else {
-      meena.post_call(first_mark).status()
-    }))
+    replies = race([
+      kiran.new_call(Server.languages.update(odia, change)),
+      meena.new_call(marking(board_of(meena), odia, [cart], true)),
+    ])
 
     newest_first = kiran.send(Server.history.page(odia, "")).entries.map(it => it.what)
-    expect (statuses, newest_first)
+    expect (statuses(replies), newest_first)
       == if language_of(kiran, odia).name == "Odia" {
         ([403, 200], [:marked_ready(["Cart"]), :appointed("meena")])
       } else {
@@ -203,7 +201,7 @@ test "only an admin deletes a language in which a screen has ever been ready" {
     delete_named(priya, "Tamil")
     expect delete_named(priya, "Hindi") fails e
       and e.message.starts_with("Marathi falls back on Hindi.")
-    expect priya.send(Server.overview.get()).languages.map(it => it.name)
+    expect board_of(priya).languages.map(it => it.name)
       == ["Hindi", "Marathi", "Bengali", "Konkani"]
   })
 }

@@ -3,9 +3,9 @@ import test_tabs { BrowserTab, css }
 import server/scenarios { TestClient, wait }
 import ./account
 import ./helpers/accounts { signed_in }
+import ./helpers/lookups { board_of }
 import ./helpers/pages { add_step }
 import ./helpers/teams { with_sample }
-import ./overview
 
 // Starts the server and runs a scene. Put any settings that the server needs here, as in "LIMIT=5".
 pub fn play(scene: fn()) {
@@ -39,7 +39,7 @@ type Detour = reload | link_and_back | link_and_address | closed_tab
 
 // Opens the form, and enters something in each of its parts.
 fn begin(manager: TestClient, form: Form) -> BrowserTab {
-  board = manager.send(Server.overview.get())
+  board = board_of(manager)
   tab = manager.open_tab(match form {
     :new_screen => "/screens"
     :new_journey => "/new-journey"

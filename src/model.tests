@@ -8,12 +8,12 @@ import ../share/shipping { WaitingWork }
 import ../share/sighting { ChangeSighting, Sighting }
 import ./changes
 import ./helpers/accounts { appoint, id_of, new_member }
+import ./helpers/lookups { board_of }
 import ./history { Happening }
 import ./journeys { JourneyDetails }
 import ./languages { LanguageDetails }
 import ./leads
 import ./main { play }
-import ./overview
 import ./readiness
 import ./screens { ScreenDetails }
 
@@ -260,7 +260,7 @@ fn Model.rename(edit self, by: Person, from: Str, to: Str) -> Bool {
 
 // What the server has, in the model's terms.
 fn read_back(client: TestClient) -> Model {
-  board = client.send(Server.overview.get())
+  board = board_of(client)
   Model {
     screens: board.screens.map(it => it.name),
     journey: board.journeys.flat_map(it => it.steps.map(step => board.screen_name(step))),
@@ -297,7 +297,7 @@ fn change_for(board: Board, spot: Spot) -> Change {
 }
 
 fn send(client: TestClient, user_ids: [Text], request: Request) -> Reply {
-  board = client.send(Server.overview.get())
+  board = board_of(client)
   match request {
     :mark(tongue, spots, is_ready) => {
       seen = spots.map(spot => board.version_of(screen_for(board, spot).id))

@@ -3,7 +3,7 @@ import test_tabs { css, role }
 import server/scenarios { TestClient, becomes_true, wait }
 import ../share/board { Area, Name, Note, Steps }
 import ./helpers/accounts { appoint, new_lead, new_member, signed_in }
-import ./helpers/lookups { language_named, screen_named }
+import ./helpers/lookups { board_of, language_named, screen_named }
 import ./helpers/pages { open_language }
 import ./helpers/requests {
   add_journey, add_language, add_screen, announce_for, fall_back, mark, prepare, ship_now,
@@ -397,7 +397,7 @@ test "the list of screens counts each one's journeys, and says what each languag
 
 // The address of each page that draws the board, for its second language and its first journey.
 fn every_page(person: TestClient) -> List<Text> {
-  board = person.send(Server.overview.get())
+  board = board_of(person)
   (language, journey) = (board.languages[1].id, board.journeys[0].id)
   tabs = ["journeys", "checklist", "fallback", "history", "settings"]
   tabs.map(tab => "/languages/{language}?tab={tab}")

@@ -1,4 +1,4 @@
-import tasks
+import calls { ExportCall }
 import test_tabs { css }
 import server/scenarios { anonymous, checkpoint, kill, start, wait }
 import ./helpers/accounts {
@@ -7,7 +7,7 @@ import ./helpers/accounts {
 }
 import ./helpers/lookups { language_named, language_of }
 import ./helpers/pages { history_of }
-import ./helpers/requests { add_language }
+import ./helpers/requests { add_language, race, winner_of }
 import ./helpers/teams { Team, sample_team }
 import ./history
 import ./main { play }
@@ -112,14 +112,13 @@ test "an invitation holds its name until it's withdrawn" with scenarios {
 
 test "of two managers who invite the same name at once, the second is told" with scenarios {
   play(() => {
-    managers = [signed_in("admin"), new_member("kiran", :manager)]
-    replies = simulate(only: [], () => tasks.map_index(2, i => {
-      managers[i].post_call(Server.people.invite("Meena", "meena{i}@example.com", :member))
-    }))
-
-    winner = replies.find_where(reply => reply.status() == 200) else panic("neither was saved")
-    expect replies[1 - winner].contains("Someone is already called")
-    expect managers[0].send(Server.people.list()).count(it => it.name == "Meena") == 1
+    (admin, kiran) = (signed_in("admin"), new_member("kiran", :manager))
+    replies = race([
+      admin.new_call(Server.people.invite("Meena", "meena0@example.com", :member)),
+      kiran.new_call(Server.people.invite("Meena", "meena1@example.com", :member)),
+    ])
+    expect replies[1 - winner_of(replies)].contains("Someone is already called")
+    expect admin.send(Server.people.list()).count(it => it.name == "Meena") == 1
   })
 }
 
@@ -149,25 +148,19 @@ test "an admin can disable another, even the first, but not themselves" with sce
   })
 }
 
+fn demoting_or_disabling(id: Text, is_demotion: Bool, to: Role) -> ExportCall<List<Text>> {
+  if is_demotion { Server.people.set_role(id, to) } else { Server.people.set_disabled(id, true) }
+}
+
 test "of two admins who demote or disable each other at once, one is left" with scenarios {
   play(() => {
     admins = [signed_in("admin"), new_member("ann", :admin)]
-    ids = ["admin", "ann"].map(name => id_of(admins[0], name))
     is_demotion = each(true, false)
-    replies = simulate(only: [], () => tasks.map_index(2, i => {
-      other_id = ids[1 - i]
-      admins[i].post_call(
-        if is_demotion {
-          Server.people.set_role(other_id, :manager)
-        } else {
-          Server.people.set_disabled(other_id, true)
-        }
-      )
-    }))
-
-    expect replies.count(reply => reply.status() == 200) == 1
-    winner = replies.find_where(reply => reply.status() == 200) else panic("neither was saved")
-    expect admins[winner].send(Server.account.me()).is_admin
+    replies = race([
+      admins[0].new_call(demoting_or_disabling(id_of(admins[0], "ann"), is_demotion, :manager)),
+      admins[1].new_call(demoting_or_disabling(id_of(admins[1], "admin"), is_demotion, :manager)),
+    ])
+    expect admins[winner_of(replies)].send(Server.account.me()).is_admin
   })
 }
 
@@ -263,20 +256,12 @@ test "no invitation is left by a sender who is disabled or demoted just as they 
   is_demotion = each(false, true)
   play(() => {
     (admin, dev) = (signed_in("admin"), new_member("dev", :admin))
-    dev_id = id_of(admin, "dev")
-    requests = [
+    replies = race([
       dev.new_call(Server.people.invite("Dev at home", "home@example.com", :admin)),
       dev.new_call(Server.people.invite("Asha", "asha@example.com", :member)),
-      admin.new_call(
-        if is_demotion {
-          Server.people.set_role(dev_id, :member)
-        } else {
-          Server.people.set_disabled(dev_id, true)
-        }
-      ),
-    ]
-    statuses = simulate(only: [], () => tasks.map_index(3, i => requests[i].send().status()))
-    expect statuses[2] == 200 and statuses.all(status => status is 200 | 401 | 403)
+      admin.new_call(demoting_or_disabling(id_of(admin, "dev"), is_demotion, :member)),
+    ])
+    expect replies[2].status() == 200 and replies.all(reply => reply.status() is 200 | 401 | 403)
     expect admin.send(Server.people.list()).map(it => it.name) == ["Admin", "dev"]
   })
 }

@@ -1,5 +1,4 @@
 import calls { Seen }
-import tasks
 import test_tabs { css }
 import server/scenarios { anonymous, becomes_true, kill, start, wait }
 import ../share/board { Name }
@@ -8,7 +7,7 @@ import ./helpers/accounts { appoint, id_of, new_lead, new_member, signed_in }
 import ./helpers/lookups { board_of, language_named, language_of, screen_named }
 import ./helpers/pages { open_checklist, open_language }
 import ./helpers/requests {
-  add_language, add_screen, fall_back, first_fallback, mark, marking, rename,
+  add_language, add_screen, fall_back, first_fallback, mark, marking, race, rename, winner_of,
 }
 import ./helpers/teams { Team, sample_team, with_sample }
 import ./languages
@@ -76,17 +75,17 @@ test "a fallback is another language, which then can't be deleted" {
 
 test "of two leads who name different fallbacks at once, the second is told" {
   play(() => {
-    simulate(only: [], () => {
-      admin = signed_in("admin")
-      tamil = add_language(admin, "Tamil")
-      choices = [add_language(admin, "Hindi"), add_language(admin, "Telugu")]
-      leads = [new_lead("meena", tamil), new_lead("arun", tamil)]
-      page = board_of(admin)
-      replies = tasks.map_index(2, i => leads[i].post_call(first_fallback(page, tamil, choices[i])))
-      winner = replies.find_where(reply => reply.status() == 200) else panic("neither was saved")
-      expect replies[1 - winner].contains("changed since you saw it")
-      expect language_of(admin, tamil).fallback == choices[winner]
-    })
+    admin = signed_in("admin")
+    tamil = add_language(admin, "Tamil")
+    choices = [add_language(admin, "Hindi"), add_language(admin, "Telugu")]
+    (meena, arun, page) = (new_lead("meena", tamil), new_lead("arun", tamil), board_of(admin))
+    replies = race([
+      meena.new_call(first_fallback(page, tamil, choices[0])),
+      arun.new_call(first_fallback(page, tamil, choices[1])),
+    ])
+    winner = winner_of(replies)
+    expect replies[1 - winner].contains("changed since you saw it")
+    expect language_of(admin, tamil).fallback == choices[winner]
   })
 }
 

@@ -1,7 +1,7 @@
 import test_tabs { css }
 import server/scenarios { anonymous }
 import ./helpers/accounts { new_member, signed_in }
-import ./helpers/lookups { screen_named }
+import ./helpers/lookups { board_of, screen_named }
 import ./helpers/requests { add_screen }
 import ./main { play }
 
@@ -33,7 +33,7 @@ test "a team member sees the screens but can't add one, and a visitor sees nothi
     tab = bo.open_tab("/screens")
     expect tab.is_visible("Cart") and not tab.is_visible("Add screen")
     expect add_screen(bo, "Pay") fails e and e.message == "Only a product manager can change that."
-    expect anonymous().send(Server.overview.get()) fails e and e.kind is :signed_out
+    expect board_of(anonymous()) fails e and e.kind is :signed_out
   })
 }
 
@@ -81,6 +81,6 @@ test "a stray space doesn't make a second area" {
     admin = signed_in("admin")
     _ = add_screen(admin, "Cart", area: "Checkout")
     _ = add_screen(admin, "Pay", area: " Checkout ")
-    expect admin.send(Server.overview.get()).areas().size == 1
+    expect board_of(admin).areas().size == 1
   })
 }

@@ -8,12 +8,12 @@ import ../overview
 pub fn board_of(person: TestClient) -> Board { person.send(Server.overview.get()) }
 
 pub fn language_named(person: TestClient, name: Str) -> LanguageId {
-  listed = person.send(Server.overview.get()).languages
+  listed = board_of(person).languages
   listed.first_where(language => language.name == name)?.id else panic("no language has that name")
 }
 
 pub fn language_of(person: TestClient, id: LanguageId) -> Language {
-  person.send(Server.overview.get()).language(id) else panic("that language isn't on the board")
+  board_of(person).language(id) else panic("that language isn't on the board")
 }
 
 pub fn language_on(page: Board, name: Str) -> Language {
@@ -21,7 +21,7 @@ pub fn language_on(page: Board, name: Str) -> Language {
 }
 
 pub fn screen_named(person: TestClient, name: Str) -> Screen {
-  listed = person.send(Server.overview.get()).screens
+  listed = board_of(person).screens
   listed.first_where(screen => screen.name == name) else panic("no screen has that name")
 }
 

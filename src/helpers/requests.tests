@@ -7,7 +7,7 @@
 import calls { Edit, ExportCall, Seen }
 import tasks
 import time
-import server/scenarios { TestClient }
+import server/scenarios { Call, Reply, TestClient }
 import ../../share/board {
   Area, Board, Change, JourneyId, LanguageId, Name, NamedLanguage, Note, ScreenId, Steps,
 }
@@ -16,7 +16,6 @@ import ../../share/sighting { ChangeSighting, Sighting }
 import ../changes
 import ../journeys { JourneyDetails }
 import ../languages { LanguageDetails }
-import ../overview
 import ../readiness
 import ../screens { ScreenDetails }
 import ./lookups { board_of, language_named, language_of, language_on, screen_named }
@@ -37,7 +36,7 @@ pub fn rename_screen(manager: TestClient, from: Str, to: Name) {
 }
 
 pub fn delete_screen(manager: TestClient, name: Str) {
-  (page, screen) = (manager.send(Server.overview.get()), screen_named(manager, name))
+  (page, screen) = (board_of(manager), screen_named(manager, name))
   waiting = page.waiting_change(screen.id).map(it => WaitingWork.of(page, it))
   manager.send(Server.screens.delete(Sighting.of(screen), waiting))
 }
@@ -144,10 +143,15 @@ pub fn reword(manager: TestClient, screen: Str, note: Note = "Reworded") {
 
 // ## Several at once
 
-// Which of these requests, all sent at once, were accepted.
-pub fn race(requests: [(TestClient, ExportCall<()>)]) -> List<Bool> {
-  calls = requests.map(((person, request)) => person.new_call(request))
-  statuses = simulate(only: [], () => tasks.map_index(calls.size, i => calls[i].send().status()))
-  expect statuses.all(status => status is 200 | 400)
-  statuses.map(status => status == 200)
+// Sends these at once. The test is run again for other orders in which the server could take them.
+pub fn race(requests: [Call]) -> List<Reply> {
+  simulate(only: [], () => tasks.map_index(requests.size, i => requests[i].send()))
+}
+
+pub fn statuses(replies: [Reply]) -> List<Int> { replies.map(reply => Int(reply.status())) }
+
+// The position of the one request that was accepted.
+pub fn winner_of(replies: [Reply]) -> Int {
+  expect statuses(replies).count(status => status == 200) == 1
+  statuses(replies).find(200) else panic("one was accepted")
 }
