@@ -5,7 +5,7 @@ import server/scenarios { anonymous, becomes_true, kill, start, stored_rows, wai
 import ../share/board { Board, Language, Name }
 import ./helpers/accounts { appoint, new_lead, new_member }
 import ./helpers/lookups {
-  board_of, entries_since, history_sizes, language_named, language_of, screen_named, waiting,
+  board_of, entries_since, history_sizes, language_named, screen_named, waiting,
 }
 import ./helpers/pages {
   figures, forecast_rows, history_of, labels, move_on, open_checklist, open_forecast, open_language,
@@ -13,9 +13,9 @@ import ./helpers/pages {
 }
 import ./helpers/refusals { moved_to, replaced }
 import ./helpers/requests {
-  add_language, add_screen, announce_for, calling_off, delete_named, delete_screen, mark, marking,
-  move_now, moving, prepare, preparing, race, rename, rename_screen, reword, ship_now, shipping_of,
-  statuses,
+  add_language, add_screen, announce_for, calling_off, delete_language, delete_screen, mark,
+  marking, move_now, moving, prepare, preparing, race, rename_language, rename_screen, reword,
+  ship_now, shipping_of, statuses,
 }
 import ./helpers/teams { Team, sample_team }
 import ./main { play }
@@ -98,7 +98,7 @@ test "only a language's leads prepare wording there, apart from its current word
   play(() => {
     Team { priya, kiran, meena } = sample_team(meena_leads: "Tamil")
     announce_for(kiran, "Cart")
-    (before, tamil) = (board_of(kiran), language_named(kiran, "Tamil"))
+    (before, tamil) = (board_of(kiran), language_named(kiran, "Tamil").id)
     for (person, language) in before.languages.map(it => (copy kiran, it.name))
         + [(copy meena, "Hindi")] {
       expect prepare(person, language, "Cart") fails e
@@ -112,7 +112,7 @@ test "only a language's leads prepare wording there, apart from its current word
     expect after.languages.map(it => Language { ..it, prepared: Set() }) == before.languages
 
     mark(meena, tamil, [screen_named(meena, "Cart").id], false)
-    expect language_of(kiran, tamil).prepared.size == 1
+    expect language_named(kiran, "Tamil").prepared.size == 1
     prepare(meena, "Tamil", "Cart", is_ready: false)
     expect history_of(kiran, tamil)[..4] == [
       "Meena marked the new wording of Cart not ready",
@@ -171,24 +171,24 @@ test "prepared wording counts as a ready screen, in who may rename or delete a l
     with test_tabs {
   play(() => {
     Team { priya, kiran, meena } = sample_team(meena_leads: "Tamil")
-    odia = language_named(kiran, "Odia")
+    odia = language_named(kiran, "Odia").id
     appoint(kiran, odia, "Meena")
     announce_for(kiran, "Home")
     page = board_of(meena)
-    rename(kiran, odia, "Oriya")
+    rename_language(kiran, "Odia", "Oriya")
     expect meena.send(preparing(page, "Odia", "Home", true)) fails e
       and e.message.starts_with("Odia has been renamed since you saw it")
 
     prepare(meena, "Oriya", "Home")
     expect meena.open_tab("/languages/{odia}").texts(css(".stats dd")) == ["0 of 8", "—", "0 of 18"]
-    expect rename(kiran, odia, "Odia") fails e
+    expect rename_language(kiran, "Oriya", "Odia") fails e
       and e.message.starts_with("Oriya has new wording prepared, so only")
-    expect delete_named(kiran, "Oriya") fails e and e.kind is :forbidden
+    expect delete_language(kiran, "Oriya") fails e and e.kind is :forbidden
 
     prepare(meena, "Oriya", "Home", is_ready: false)
-    rename(kiran, odia, "Odia")
-    expect delete_named(kiran, "Odia") fails e and e.kind is :forbidden
-    delete_named(priya, "Odia")
+    rename_language(kiran, "Oriya", "Odia")
+    expect delete_language(kiran, "Odia") fails e and e.kind is :forbidden
+    delete_language(priya, "Odia")
   })
 }
 
@@ -209,7 +209,7 @@ test "a deleted screen, a deleted language and a cleared board leave no change o
 
     announce_for(kiran, "Wallet")
     for language in ["Hindi", "Tamil"] { prepare(priya, language, "Wallet") }
-    delete_named(priya, "Tamil")
+    delete_language(priya, "Tamil")
     expect stored_rows("prepared").size == 1
     priya.send(Server.setup.clear(Seen.of(board_of(priya))))
     expect stored_rows("prepared").is_empty() and stored_rows("waiting").is_empty()
@@ -223,7 +223,7 @@ test "calling off discards a change's marks, and one that's announced again is a
   set_time_limit(2m)
   play(() => {
     Team { kiran, meena, .. } = sample_team(meena_leads: "Tamil")
-    (before, tamil) = (board_of(meena), language_named(kiran, "Tamil"))
+    (before, tamil) = (board_of(meena), language_named(kiran, "Tamil").id)
     announce_for(kiran, "Cart")
     prepare(meena, "Tamil", "Cart")
     (first, sizes) = (board_of(meena), history_sizes(kiran))
@@ -253,7 +253,7 @@ test "calling off discards a change's marks, and one that's announced again is a
 
     expect board_of(kiran) == second
     meena.send(marking(before, tamil, [screen_named(meena, "Cart").id], false))
-    expect language_of(kiran, tamil).ready.size == 14
+    expect language_named(kiran, "Tamil").ready.size == 14
   })
 }
 
@@ -266,7 +266,7 @@ test "a change isn't called off if its screen's marks differ from what the manag
     if each(false, true) {
       prepare(meena, "Tamil", "Cart")
     } else {
-      mark(meena, language_named(meena, "Tamil"), [screen_named(meena, "Cart").id], false)
+      mark(meena, language_named(meena, "Tamil").id, [screen_named(meena, "Cart").id], false)
     }
 
     expect kiran.send(calling_off(page, "Cart")) fails e
@@ -359,7 +359,7 @@ test "a manager ships a change that some have prepared, and the board is as it w
     ]
     expect ["Marathi", "Konkani"].map(it => shown_in(kiran, it, "Cart")) == ["Hindi", "English"]
     expect entries_since(kiran, sizes) == [1, 1, 1, 1, 1, 0]
-    expect ["Hindi", "Marathi"].map(it => history_of(kiran, language_named(kiran, it))[0]) == [
+    expect ["Hindi", "Marathi"].map(it => history_of(kiran, language_named(kiran, it).id)[0]) == [
       "Kiran shipped new wording. Cart is now ready",
       "Kiran shipped new wording. Cart is out of date",
     ]
@@ -383,7 +383,7 @@ test "changes ship together, with one entry wherever one was ready or prepared" 
       "0 · 0 of 18 screens ready",
     ]
     expect entries_since(kiran, sizes) == [1, 1, 1, 0, 0, 0]
-    expect ["Hindi", "Tamil"].map(it => history_of(kiran, language_named(kiran, it))[0]) == [
+    expect ["Hindi", "Tamil"].map(it => history_of(kiran, language_named(kiran, it).id)[0]) == [
       "Kiran shipped new wording. UPI payment and Track order are out of date",
       "Kiran shipped new wording. UPI payment is now ready. Track order is out of date",
     ]
@@ -481,7 +481,7 @@ test "changes ship all or none, and once, even if the server crashes or its disk
 test "marks are refused whole if one of their screens has been reworded since" {
   play(() => {
     Team { kiran, meena, .. } = sample_team(meena_leads: "Tamil")
-    tamil = language_named(kiran, "Tamil")
+    tamil = language_named(kiran, "Tamil").id
     screen_ids = ["Refund status", "OTP check"].map(name => screen_named(kiran, name).id)
 
     // The second time, the wording that she saw isn't the first.
@@ -494,7 +494,7 @@ test "marks are refused whole if one of their screens has been reworded since" {
             == "The wording of “OTP check” has changed since you saw it. Nothing was saved."
       }
 
-      expect language_of(kiran, tamil).ready.size == 15
+      expect language_named(kiran, "Tamil").ready.size == 15
     }
 
     behind = board_of(meena)
@@ -503,7 +503,7 @@ test "marks are refused whole if one of their screens has been reworded since" {
       and e.message.starts_with("The wording of “Refund status” and “OTP check” has changed")
 
     mark(meena, tamil, screen_ids, true)
-    expect language_of(kiran, tamil).ready.size == 17
+    expect language_named(kiran, "Tamil").ready.size == 17
   })
 }
 
@@ -513,7 +513,7 @@ test "a lead whose page has just followed new wording is told of it, and can the
   (button, marked) = each(("OTP check is ready", 1), ("Mark 2 screens ready", 2))
   play(() => {
     Team { kiran, meena, .. } = sample_team(meena_leads: "Tamil")
-    (tab, tamil) = (open_language(meena, "Tamil"), language_named(kiran, "Tamil"))
+    tab = open_language(meena, "Tamil")
     for screen in ["OTP check", "Refund status"] { tab.click("Preview {screen}") }
     if marked == 1 { tab.click("Checklist") }
     reword(kiran, "OTP check")
@@ -523,11 +523,11 @@ test "a lead whose page has just followed new wording is told of it, and can the
       5s,
       () => tab.screen().contains("The wording of “OTP check” has changed since"),
     )
-    expect language_of(kiran, tamil).ready.size == 15
+    expect language_named(kiran, "Tamil").ready.size == 15
 
     wait(2s)
     tab.click(button)
-    expect becomes_true(5s, () => language_of(kiran, tamil).ready.size == 15 + marked)
+    expect becomes_true(5s, () => language_named(kiran, "Tamil").ready.size == 15 + marked)
   })
 }
 
@@ -545,7 +545,7 @@ test "an Undo doesn't take away a mark of newer wording" with test_tabs {
       5s,
       () => tab.screen().contains("The wording of “OTP check” has changed since"),
     )
-    expect language_of(kiran, language_named(kiran, "Tamil")).ready.size == 16
+    expect language_named(kiran, "Tamil").ready.size == 16
   })
 }
 
@@ -561,7 +561,7 @@ test "of a shipping, a tick of the old wording and a mark of the new that race, 
       meena.new_call(marking(page, tamil, [cart], true)),
       arun.new_call(preparing(page, "Tamil", "Cart", true)),
     ])
-    (now, language) = (board_of(kiran), language_of(kiran, tamil))
+    (now, language) = (board_of(kiran), language_named(kiran, "Tamil"))
     expect (statuses(replies), language.ready.size, language.prepared.size)
       == if now.waiting.is_empty() { ([200, 400, 400], 0, 0) } else { ([400, 200, 200], 1, 1) }
   })
@@ -582,7 +582,7 @@ test "a screen is out of date where shipping took it away, until it's next ready
     expect labels(kiran) == ["", label, "", label, label, ""]
 
     // Taking away a mark that isn't there doesn't take the label.
-    mark(priya, language_named(priya, "Marathi"), [screen_named(priya, "Cart").id], false)
+    mark(priya, language_named(priya, "Marathi").id, [screen_named(priya, "Cart").id], false)
     tab = open_language(priya, "Marathi")
     expect tab.texts(css(".ranking h3, .out-of-date"))[..3] == ["Help chat", "Cart", label]
     for target in ["Checklist", "Cart is ready"] { tab.click(target) }
@@ -630,11 +630,11 @@ test "changes, marks, labels and entries outlast a crash, and a screen's new nam
 test "a deleted screen, a deleted language and a cleared board leave no label behind" {
   play(() => {
     Team { priya, kiran, .. } = sample_team(meena_leads: "Tamil")
-    mark(priya, language_named(priya, "Hindi"), [add_screen(kiran, "Wallet")], true)
+    mark(priya, language_named(priya, "Hindi").id, [add_screen(kiran, "Wallet")], true)
     for screen in ["Wallet", "Cart"] { reword(kiran, screen) }
     expect ["wordings", "out_of_date"].map(it => stored_rows(it).size) == [2, 6]
     delete_screen(kiran, "Wallet")
-    delete_named(priya, "Tamil")
+    delete_language(priya, "Tamil")
     expect ["wordings", "out_of_date"].map(it => stored_rows(it).size) == [1, 4]
     priya.send(Server.setup.clear(Seen.of(board_of(priya))))
     expect ["wordings", "out_of_date"].map(it => stored_rows(it).size) == [0, 0]
@@ -806,7 +806,7 @@ test "of two moves and a mark that race for one change, one wins" {
     }
 
     expect waiting(kiran) == ["{screen}: Reworded"]
-    expect language_of(kiran, tamil).prepared.size == marks
+    expect language_named(kiran, "Tamil").prepared.size == marks
   })
 }
 

@@ -41,7 +41,7 @@ test "the history says who changed what, and leaves out what changed nothing" wi
 test "an entry keeps its author's name, whatever a manager does to their account" with test_tabs {
   play(() => {
     Team { kiran, meena, .. } = sample_team(meena_leads: "Tamil")
-    (tamil, meena_id) = (language_named(kiran, "Tamil"), id_of(kiran, "Meena"))
+    (tamil, meena_id) = (language_named(kiran, "Tamil").id, id_of(kiran, "Meena"))
     mark(meena, tamil, [screen_named(meena, "UPI payment").id], true)
     _ = kiran.send(Server.people.set_disabled(meena_id, each(false, true)))
 

@@ -2,11 +2,11 @@ import test_tabs { css }
 import server/saved_state
 import server/scenarios
 import ./helpers/accounts { appoint, id_of, new_lead, new_member, signed_in }
-import ./helpers/lookups { board_of, language_named, language_of }
+import ./helpers/lookups { board_of, language_named }
 import ./helpers/pages { history_of, open_language }
 import ./helpers/requests {
-  add_language, add_screen, change_details, delete_named, fall_back, mark, marking, race, rename,
-  statuses,
+  add_language, add_screen, delete_language, edit_language, fall_back, mark, marking, race,
+  rename_language, statuses,
 }
 import ./helpers/teams { Team, sample_team }
 import ./leads
@@ -43,7 +43,7 @@ test "a language isn't changed by a team member, or from a page that's behind" {
     id = add_language(admin, "Tamil")
     was = LanguageDetails { name: "Tamil" }
     editing = Server.languages.update(id, Edit.of(was, LanguageDetails { name: "Telugu" }))
-    deleting = Server.languages.delete(Seen.of(language_of(admin, id)))
+    deleting = Server.languages.delete(Seen.of(language_named(admin, "Tamil")))
     expect add_language(bo, "Odia") fails e and e.kind is :forbidden
     expect bo.send(editing) fails e and e.kind is :forbidden
     expect bo.send(deleting) fails e and e.kind is :forbidden
@@ -52,9 +52,9 @@ test "a language isn't changed by a team member, or from a page that's behind" {
     _ = admin.send(Server.languages.update(id, Edit.of(was, launched)))
     expect admin.send(editing) fails e and e.code == "changed_elsewhere"
     expect admin.send(deleting) fails e and e.code == "changed_elsewhere"
-    expect language_of(bo, id).launch == time.Date.of(2026, 1, 14)
+    expect language_named(bo, "Tamil").launch == time.Date.of(2026, 1, 14)
 
-    admin.send(Server.languages.delete(Seen.of(language_of(admin, id))))
+    admin.send(Server.languages.delete(Seen.of(language_named(admin, "Tamil"))))
     expect admin.send(editing) fails e and e.message == "That language has been deleted."
   })
 }
@@ -78,33 +78,33 @@ test "a manager moves a launch date, and then deletes the language" with test_ta
 test "a manager who doesn't lead Hindi can move its launch, but can't rename it" with test_tabs {
   play(() => {
     Team { priya, kiran, .. } = sample_team()
-    (hindi, day) = (language_named(priya, "Hindi"), time.Date.of(2027, 8, 15))
-    (saved, entries) = (language_of(priya, hindi), history_of(priya, hindi))
-    expect change_details(kiran, hindi, "Telugu", day) fails e and e.kind is :forbidden
-    expect rename(kiran, hindi, "HINDI") fails e and e.kind is :forbidden
-    expect language_of(priya, hindi) == saved
+    (hindi, day) = (language_named(priya, "Hindi").id, time.Date.of(2027, 8, 15))
+    (saved, entries) = (language_named(priya, "Hindi"), history_of(priya, hindi))
+    expect edit_language(kiran, "Hindi", "Telugu", day) fails e and e.kind is :forbidden
+    expect rename_language(kiran, "Hindi", "HINDI") fails e and e.kind is :forbidden
+    expect language_named(priya, "Hindi") == saved
 
-    change_details(kiran, hindi, "Hindi", day)
-    expect language_of(priya, hindi) == Language { ..saved, launch: day }
+    edit_language(kiran, "Hindi", "Hindi", day)
+    expect language_named(priya, "Hindi") == Language { ..saved, launch: day }
     expect history_of(priya, hindi) == entries
 
     kiran.send(Server.leads.release(hindi, id_of(kiran, "Priya")))
-    expect rename(priya, hindi, "Telugu") fails e and e.kind is :forbidden
+    expect rename_language(priya, "Hindi", "Telugu") fails e and e.kind is :forbidden
   })
 }
 
 test "any manager renames a language until another falls back on it" with test_tabs {
   play(() => {
     Team { priya, kiran, .. } = sample_team()
-    odia = language_named(priya, "Odia")
-    rename(kiran, odia, "Oriya")
+    odia = language_named(priya, "Odia").id
+    rename_language(kiran, "Odia", "Oriya")
     expect history_of(priya, odia) == ["Kiran renamed Odia to Oriya"]
 
-    fall_back(priya, language_named(priya, "Bengali"), odia)
-    expect rename(kiran, odia, "Odia") fails e
+    fall_back(priya, language_named(priya, "Bengali").id, odia)
+    expect rename_language(kiran, "Oriya", "Odia") fails e
       and e.message.starts_with("Bengali falls back on Oriya, so only")
     appoint(kiran, odia, "Kiran")
-    rename(kiran, odia, "Odia")
+    rename_language(kiran, "Oriya", "Odia")
     expect history_of(priya, odia) == [
       "Kiran renamed Oriya to Odia",
       "Kiran appointed Kiran as a lead",
@@ -116,14 +116,14 @@ test "any manager renames a language until another falls back on it" with test_t
 test "a lead has to be a manager to rename their language, which keeps its work" with test_tabs {
   play(() => {
     Team { priya, meena, .. } = sample_team()
-    bengali = language_named(priya, "Bengali")
+    bengali = language_named(priya, "Bengali").id
     appoint(priya, bengali, "Meena")
-    expect rename(meena, bengali, "Bangla") fails e and e.kind is :forbidden
+    expect rename_language(meena, "Bengali", "Bangla") fails e and e.kind is :forbidden
 
     earlier = history_of(priya, bengali)
-    rename(priya, bengali, "Bangla")
+    rename_language(priya, "Bengali", "Bangla")
     expect open_language(meena, "Bangla").texts(css(".stats dd")) == ["0 of 8", "17", "10 of 18"]
-    rename(priya, bengali, "BANGLA")
+    rename_language(priya, "Bangla", "BANGLA")
     expect history_of(priya, bengali)
       == ["Priya renamed Bangla to BANGLA", "Priya renamed Bengali to Bangla"] + earlier
   })
@@ -132,9 +132,9 @@ test "a lead has to be a manager to rename their language, which keeps its work"
 test "a manager whose rename is refused is told why, and what to do" with test_tabs {
   play(() => {
     Team { priya, kiran, meena } = sample_team()
-    odia = language_named(priya, "Odia")
+    odia = language_named(priya, "Odia").id
     appoint(priya, odia, "Meena")
-    fall_back(meena, odia, language_named(priya, "Hindi"))
+    fall_back(meena, odia, language_named(priya, "Hindi").id)
 
     (name, why) = each(("Tamil", "Tamil has screens ready"), ("Odia", "Odia falls back on Hindi"))
     tab = open_language(kiran, name)
@@ -161,7 +161,7 @@ test "of a rename and a lead's first mark that race, the second is refused" {
 
     newest_first = kiran.send(Server.history.page(odia, "")).entries.map(it => it.what)
     expect (statuses(replies), newest_first)
-      == if language_of(kiran, odia).name == "Odia" {
+      == if board_of(kiran).languages[0].name == "Odia" {
         ([403, 200], [:marked_ready(["Cart"]), :appointed("meena")])
       } else {
         ([200, 400], [:renamed("Odia", "Telugu"), :appointed("meena")])
@@ -188,18 +188,18 @@ test "a launch date can be changed under a name that only an earlier release wou
 test "only an admin deletes a language in which a screen has ever been ready" {
   play(() => {
     Team { priya, kiran, .. } = sample_team()
-    appoint(kiran, language_named(kiran, "Odia"), "Meena")
-    delete_named(kiran, "Odia")
-    expect delete_named(kiran, "Tamil") fails e and e.kind is :forbidden
+    appoint(kiran, language_named(kiran, "Odia").id, "Meena")
+    delete_language(kiran, "Odia")
+    expect delete_language(kiran, "Tamil") fails e and e.kind is :forbidden
 
-    tamil = language_named(kiran, "Tamil")
+    tamil = language_named(kiran, "Tamil").id
     appoint(kiran, tamil, "Kiran")
-    mark(kiran, tamil, language_of(kiran, tamil).ready.keys(), false)
-    expect language_of(kiran, tamil).ready.is_empty()
-    expect delete_named(kiran, "Tamil") fails e and e.kind is :forbidden
+    mark(kiran, tamil, language_named(kiran, "Tamil").ready.keys(), false)
+    expect language_named(kiran, "Tamil").ready.is_empty()
+    expect delete_language(kiran, "Tamil") fails e and e.kind is :forbidden
 
-    delete_named(priya, "Tamil")
-    expect delete_named(priya, "Hindi") fails e
+    delete_language(priya, "Tamil")
+    expect delete_language(priya, "Hindi") fails e
       and e.message.starts_with("Marathi falls back on Hindi.")
     expect board_of(priya).languages.map(it => it.name)
       == ["Hindi", "Marathi", "Bengali", "Konkani"]

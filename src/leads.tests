@@ -1,15 +1,15 @@
 import test_tabs { css, role }
 import server/scenarios { TestClient, becomes_true }
 import ./helpers/accounts { id_of, new_lead, new_member, signed_in }
-import ./helpers/lookups { language_of }
+import ./helpers/lookups { language_named }
 import ./helpers/requests { add_language }
 import ./main { play }
 import ./people
 
 with scenarios
 
-fn lead_names(person: TestClient, id: LanguageId) -> List<Text> {
-  language_of(person, id).leads.map(lead => lead.name)
+fn lead_names(person: TestClient, language: Str) -> List<Text> {
+  language_named(person, language).leads.map(lead => lead.name)
 }
 
 test "only a manager appoints and releases leads" {
@@ -17,14 +17,14 @@ test "only a manager appoints and releases leads" {
     admin = signed_in("admin")
     (tamil, hindi) = (add_language(admin, "Tamil"), add_language(admin, "Hindi"))
     (meena, _) = (new_lead("meena", tamil), new_lead("arun", tamil))
-    expect lead_names(admin, tamil) == ["meena", "arun"] and lead_names(admin, hindi).is_empty()
+    expect lead_names(admin, "Tamil") == ["meena", "arun"] and lead_names(admin, "Hindi").is_empty()
 
     expect meena.send(Server.leads.appoint(hindi, id_of(admin, "meena"))) fails e
       and e.kind is :forbidden
     releasing = Server.leads.release(tamil, id_of(admin, "arun"))
     expect meena.send(releasing) fails e and e.kind is :forbidden
     admin.send(releasing)
-    expect lead_names(admin, tamil) == ["meena"]
+    expect lead_names(admin, "Tamil") == ["meena"]
   })
 }
 
@@ -41,7 +41,7 @@ test "someone who has left leads nothing, and can't be appointed" {
       admin.send(Server.people.withdraw(meena_id))
     }
 
-    expect lead_names(admin, tamil).is_empty()
+    expect lead_names(admin, "Tamil").is_empty()
     expect admin.send(Server.leads.appoint(tamil, meena_id)) fails e
       and e.message == "That person is no longer on the team."
   })

@@ -7,7 +7,7 @@ import ../share/board {
 import ../share/shipping { WaitingWork }
 import ../share/sighting { ChangeSighting, Sighting }
 import ./changes
-import ./helpers/accounts { appoint, id_of, new_member }
+import ./helpers/accounts { id_of, new_member }
 import ./helpers/lookups { board_of }
 import ./history { Happening }
 import ./journeys { JourneyDetails }

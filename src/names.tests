@@ -3,8 +3,8 @@ import server/scenarios { TestClient }
 import ../share/board { Name, ScreenId }
 import ./account { UserName }
 import ./helpers/accounts { signed_in }
-import ./helpers/lookups { board_of, language_named }
-import ./helpers/requests { add_journey, add_language, add_screen, rename, rename_screen }
+import ./helpers/lookups { board_of }
+import ./helpers/requests { add_journey, add_language, add_screen, rename_language, rename_screen }
 import ./helpers/teams { sample_team }
 import ./journeys { JourneyDetails }
 import ./main { play }
@@ -97,23 +97,23 @@ fn rename_journey(manager: TestClient, from: Str, to: Name) {
 test "a new name may read as its own did, or as one of another kind, but not as a neighbor's" {
   play(() => {
     kiran = sample_team(meena_leads: "Tamil").kiran
-    (before, odia) = (board_of(kiran), language_named(kiran, "Odia"))
+    before = board_of(kiran)
     expect rename_screen(kiran, "Cart", "home ") fails e
       and (e.message, e.field) == ("There's already a screen called “Home”.", "name")
     expect rename_journey(kiran, "Sign up", "TRACK AN ORDER") fails e
       and (e.message, e.field) == ("There's already a journey called “Track an order”.", "name")
-    expect rename(kiran, odia, "tamil") fails e
+    expect rename_language(kiran, "Odia", "tamil") fails e
       and (e.message, e.field) == ("Tamil is already on the board.", "name")
 
     unreadable = "Enter a name that can be seen."
     expect rename_screen(kiran, "Cart", "\u{200B}") fails e and e.message == unreadable
     expect rename_journey(kiran, "Sign up", "\u{200B}") fails e and e.message == unreadable
-    expect rename(kiran, odia, "\u{200B}") fails e and e.message == unreadable
+    expect rename_language(kiran, "Odia", "\u{200B}") fails e and e.message == unreadable
     expect board_of(kiran) == before
 
     rename_screen(kiran, "Cart", "CART")
     rename_journey(kiran, "Sign up", "SIGN UP")
-    rename(kiran, odia, "ODIA")
+    rename_language(kiran, "Odia", "ODIA")
     _ = add_screen(kiran, "Sign up")
     now = board_of(kiran)
     expect [now.screens[8].name, now.journeys[4].name, now.languages[5].name, now.screens[18].name]

@@ -56,7 +56,7 @@ test "a team member's board follows a lead's work, and has no buttons for planni
     expect not tab.is_visible("Load a sample app") and not tab.is_visible("Add a language")
     admin = with_sample()
     payment = screen_named(admin, "Payment options").id
-    mark(admin, language_named(admin, "Marathi"), [payment], true)
+    mark(admin, language_named(admin, "Marathi").id, [payment], true)
     expect becomes_true(15s, () => tab.is_visible("5 of 8 journeys complete"))
     expect not tab.is_visible("Yours")
   })
@@ -64,7 +64,7 @@ test "a team member's board follows a lead's work, and has no buttons for planni
 
 test "a lead's own language comes first" with test_tabs {
   play(() => {
-    tab = new_lead("meena", language_named(with_sample(), "Tamil")).open_tab("/")
+    tab = new_lead("meena", language_named(with_sample(), "Tamil").id).open_tab("/")
     expect tab.texts(css(".language-card h2"))[..3] == ["Tamil", "Hindi", "Marathi"]
     expect tab.texts(css(".language-card footer .badge")) == ["Yours"]
   })
@@ -95,7 +95,7 @@ test "a language's launch is counted down to, and flagged once it has passed" wi
 
 test "a lead finds out the launch date with only a keyboard" with test_tabs {
   play(() => {
-    tab = open_language(new_lead("meena", language_named(with_sample(), "Tamil")), "Tamil")
+    tab = open_language(new_lead("meena", language_named(with_sample(), "Tamil").id), "Tamil")
     tab.focus("Sign out")
     tab.press("tab")
     wait(1s)
@@ -177,7 +177,7 @@ test "a long journey's switches can be seen without scrolling sideways" with tes
     admin = with_sample()
     ids = ["Home", "Search", "UPI payment"].map(name => screen_named(admin, name).id)
     steps = Steps.of(List.filled_by(38, i => ids[i % 2]) + [ids[2], ids[0]]) else panic("40 fit")
-    (journey, bengali) = (add_journey(admin, "Browse", steps), language_named(admin, "Bengali"))
+    (journey, bengali) = (add_journey(admin, "Browse", steps), language_named(admin, "Bengali").id)
     tab = admin.open_tab("/")
     tab.resize(width, 800)
     for address in ["/languages/{bengali}", "/journeys/{journey}"] {
@@ -244,8 +244,8 @@ test "every stop and switch is in sight and in its lane, at any length and width
 test "a journey that's wholly in the fallback says so, and isn't complete" with test_tabs {
   play(() => {
     admin = with_sample()
-    odia = language_named(admin, "Odia")
-    fall_back(new_lead("bijay", odia), odia, language_named(admin, "Hindi"))
+    odia = language_named(admin, "Odia").id
+    fall_back(new_lead("bijay", odia), odia, language_named(admin, "Hindi").id)
     tab = open_language(admin, "Odia")
     expect tab.texts(css(".verdict .badge")) == List<Text>.filled(8, "All in Hindi")
     expect tab.texts(css(".stats dd")) == ["0 of 8", "—", "0 of 18"]

@@ -5,7 +5,7 @@ import ./helpers/accounts {
   address_of, appoint, id_of, link_works, mailed_code, new_lead, new_member, send_invitation,
   signed_in,
 }
-import ./helpers/lookups { language_named, language_of }
+import ./helpers/lookups { language_named }
 import ./helpers/pages { history_of }
 import ./helpers/requests { add_language, race, winner_of }
 import ./helpers/teams { Team, sample_team }
@@ -57,7 +57,7 @@ test "an admin is asked before making another, withdraws an invitation, and enab
     expect tab.is_visible("Disabled")
     for target in ["Change meena@example.com", "Enable"] { tab.click(target) }
     expect signed_in("meena").send(Server.account.me()).leads.is_empty()
-    expect language_of(priya, language_named(priya, "Tamil")).ready.size == 15
+    expect language_named(priya, "Tamil").ready.size == 15
   })
 }
 
@@ -185,7 +185,7 @@ test "an admin who is disabled or demoted can't get back in by an invitation of 
   is_demoted = each(false, true)
   play(() => {
     (priya, dev) = (sample_team().priya, new_member("Dev", :admin))
-    (dev_id, odia) = (id_of(priya, "Dev"), language_named(priya, "Odia"))
+    (dev_id, odia) = (id_of(priya, "Dev"), language_named(priya, "Odia").id)
     ended = [
       ("home", send_invitation(dev, "Dev at home", "home", :admin)),
       ("asha", send_invitation(dev, "Asha", "asha")),
@@ -219,7 +219,7 @@ test "an admin who is disabled or demoted can't get back in by an invitation of 
 
       wait(1m)
       expect since.outgoing_calls("MAIL").is_empty()
-      expect language_of(priya, odia).leads.is_empty()
+      expect language_named(priya, "Odia").leads.is_empty()
       expect signed_in("ravi").send(Server.account.me()).name == "Ravi"
       _ = priya.send(Server.people.set_disabled(dev_id, false))
       _ = priya.send(Server.people.set_role(dev_id, :admin))
@@ -234,7 +234,7 @@ test "an admin who is disabled or demoted can't get back in by an invitation of 
 test "a manager's invitations outlast a promotion, and go with the next demotion" with scenarios {
   play(() => {
     Team { priya, kiran, .. } = sample_team()
-    (kiran_id, odia) = (id_of(priya, "Kiran"), language_named(priya, "Odia"))
+    (kiran_id, odia) = (id_of(priya, "Kiran"), language_named(priya, "Odia").id)
     for name in [UserName("Asha"), "Ravi", "Uma"] { _ = send_invitation(kiran, name, name) }
     for name in ["Asha", "Ravi"] { appoint(priya, odia, name) }
 

@@ -4,10 +4,11 @@ import server/scenarios { anonymous, becomes_true, kill, start, wait }
 import ../share/board { Name }
 import ./account
 import ./helpers/accounts { appoint, id_of, new_lead, new_member, signed_in }
-import ./helpers/lookups { board_of, language_named, language_of, screen_named }
+import ./helpers/lookups { board_of, language_named, screen_named }
 import ./helpers/pages { open_checklist, open_language }
 import ./helpers/requests {
-  add_language, add_screen, fall_back, first_fallback, mark, marking, race, rename, winner_of,
+  add_language, add_screen, fall_back, first_fallback, mark, marking, race, rename_language,
+  winner_of,
 }
 import ./helpers/teams { Team, sample_team, with_sample }
 import ./languages
@@ -40,12 +41,13 @@ test "nobody but a language's lead changes its readiness or its fallback" {
       meena.send(change)
     }
 
-    expect language_of(admin, tamil).ready.has(cart) and language_of(admin, tamil).fallback == hindi
-    expect language_of(admin, hindi).ready.is_empty()
+    expect language_named(admin, "Tamil").ready.has(cart)
+      and language_named(admin, "Tamil").fallback == hindi
+    expect language_named(admin, "Hindi").ready.is_empty()
 
     admin.send(Server.leads.release(tamil, id_of(admin, "meena")))
     expect mark(meena, tamil, [cart], false) fails e and e.kind is :forbidden
-    expect language_of(admin, tamil).ready.has(cart)
+    expect language_named(admin, "Tamil").ready.has(cart)
   })
 }
 
@@ -60,11 +62,11 @@ test "a fallback is another language, which then can't be deleted" {
       and e.message == "That language has been deleted."
 
     fall_back(meena, tamil, hindi)
-    deleting = Server.languages.delete(Seen.of(language_of(admin, hindi)))
+    deleting = Server.languages.delete(Seen.of(language_named(admin, "Hindi")))
     expect admin.send(deleting) fails e and e.message.starts_with("Tamil falls back on Hindi.")
     meena.send(
       Server.readiness.set_fallback(
-        language_of(meena, tamil).named(),
+        language_named(meena, "Tamil").named(),
         Sighting.of(some(hindi)),
         none,
       )
@@ -85,7 +87,7 @@ test "of two leads who name different fallbacks at once, the second is told" {
     ])
     winner = winner_of(replies)
     expect replies[1 - winner].contains("changed since you saw it")
-    expect language_of(admin, tamil).fallback == choices[winner]
+    expect language_named(admin, "Tamil").fallback == choices[winner]
   })
 }
 
@@ -99,11 +101,11 @@ test "readiness goes with its screen or its language, and a deleted screen can't
     admin.send(Server.screens.delete(Sighting.of(screen_named(admin, "Cart"))))
     expect mark(meena, tamil, [pay, cart], true) fails e
       and e.message == "That screen has been deleted."
-    expect language_of(admin, tamil).ready.is_empty()
+    expect language_named(admin, "Tamil").ready.is_empty()
 
     mark(meena, tamil, [pay], true)
     fall_back(meena, tamil, hindi)
-    admin.send(Server.languages.delete(Seen.of(language_of(admin, tamil))))
+    admin.send(Server.languages.delete(Seen.of(language_named(admin, "Tamil"))))
     expect meena.send(Server.account.me()).leads.is_empty()
   })
 }
@@ -118,10 +120,10 @@ test "a mark outlasts a crash, and sending it again doesn't undo a later change"
     same_call.send(request)
     kill()
     start([])
-    expect language_of(admin, tamil).ready.has(cart)
+    expect language_named(admin, "Tamil").ready.has(cart)
     mark(meena, tamil, [cart], false)
     same_call.send(request)
-    expect language_of(admin, tamil).ready.is_empty()
+    expect language_named(admin, "Tamil").ready.is_empty()
   })
 }
 
@@ -133,7 +135,7 @@ test "two screens are marked together and once, even if the server crashes or it
     request = marking(board_of(admin), tamil, screen_ids, true)
     same_call = new_lead("meena", tamil).with_header("idempotency-key", "k1")
     _ = simulate(() => same_call.post_call(request))
-    expect language_of(admin, tamil).ready.size is 0 | 2
+    expect language_named(admin, "Tamil").ready.size is 0 | 2
     same_call.send(request)
     expect admin.send(Server.history.page(tamil, "")).entries.map(it => it.what)
       == [:marked_ready(["Cart", "Pay"]), :appointed("meena")]
@@ -143,12 +145,12 @@ test "two screens are marked together and once, even if the server crashes or it
 test "a mark or a fallback is refused if a language that it names has been renamed since" {
   play(() => {
     Team { kiran, meena, .. } = sample_team()
-    (tamil, odia) = (language_named(kiran, "Tamil"), language_named(kiran, "Odia"))
+    (tamil, odia) = (language_named(kiran, "Tamil").id, language_named(kiran, "Odia").id)
     for id in [tamil, odia] { appoint(kiran, id, "Meena") }
     (page, home) = (board_of(meena), screen_named(meena, "Home").id)
-    rename(kiran, odia, "Oriya")
+    rename_language(kiran, "Odia", "Oriya")
     name = each(Name("Oriya"), Name("Odia"))
-    rename(kiran, odia, name)
+    rename_language(kiran, "Oriya", name)
 
     renamed = board_of(meena)
     for request in [
@@ -166,7 +168,7 @@ test "a mark or a fallback is refused if a language that it names has been renam
 
     // These don't name Odia.
     meena.send(marking(page, tamil, [home], false))
-    meena.send(first_fallback(page, tamil, language_named(kiran, "Hindi")))
+    meena.send(first_fallback(page, tamil, language_named(kiran, "Hindi").id))
     mark(meena, odia, [home], true)
   })
 }
@@ -183,9 +185,9 @@ test "a lead whose page has just followed a rename is told of it, and can then g
   )
   play(() => {
     admin = with_sample()
-    odia = language_named(admin, "Odia")
+    odia = language_named(admin, "Odia").id
     tab = new_lead("meena", odia).open_tab("/languages/{odia}?tab={tab_name}")
-    rename(admin, odia, "Oriya")
+    rename_language(admin, "Odia", "Oriya")
     expect becomes_true(15s, () => tab.texts(css("h1")) == ["Oriya"])
     tab.click(control)
     expect becomes_true(5s, () => tab.screen().contains("Odia has been renamed since you saw it"))
@@ -200,7 +202,7 @@ test "a lead whose page has just followed a rename is told of it, and can then g
 
 test "a lead ticks screens in their own language, and only looks at another's" with test_tabs {
   play(() => {
-    meena = new_lead("meena", language_named(with_sample(), "Tamil"))
+    meena = new_lead("meena", language_named(with_sample(), "Tamil").id)
     tab = open_language(meena, "Tamil")
     tab.click("Checklist")
     expect tab.texts(css(".areas h2 small")) == ["1 of 2", "6 of 6", "4 of 5", "4 of 5"]
@@ -248,7 +250,7 @@ test "a lead who is released while their tick is on its way is told why it's ref
     with test_tabs {
   play(() => {
     admin = with_sample()
-    tamil = language_named(admin, "Tamil")
+    tamil = language_named(admin, "Tamil").id
     tab = open_language(new_lead("meena", tamil), "Tamil")
     tab.click("Checklist")
     tab.set_network(:late_request(2s))
@@ -304,7 +306,6 @@ test "a change that's still being saved doesn't show in another language's check
     with test_tabs {
   play(() => {
     admin = with_sample()
-    marathi = language_named(admin, "Marathi")
     payment = screen_named(admin, "Payment options").id
     tab = open_language(admin, "Marathi")
     tab.click("Mark ready: Payment options")
@@ -314,11 +315,11 @@ test "a change that's still being saved doesn't show in another language's check
 
     tab.set_network(:late_request(10s))
     tab.click("Undo")
-    expect language_of(admin, marathi).ready.has(payment)
+    expect language_named(admin, "Marathi").ready.has(payment)
     expect tab.is_checked("Payment options is ready") == (opened == "Hindi")
 
     wait(15s)
-    expect not language_of(admin, marathi).ready.has(payment)
+    expect not language_named(admin, "Marathi").ready.has(payment)
     expect tab.is_checked("Payment options is ready") == (opened == "Hindi")
   })
 }

@@ -4,14 +4,14 @@ import calls { Edit }
 import test_tabs { BrowserTab, css, role }
 import server/scenarios { TestClient, wait }
 import ../share/board { Note }
-import ./helpers/lookups { board_of, language_named, language_of, screen_named, waiting }
+import ./helpers/lookups { board_of, language_named, screen_named, waiting }
 import ./helpers/pages {
   forecast_rows, history_of, move_on, open_checklist, open_forecast, open_language,
 }
 import ./helpers/refusals { leave_for, moved_to, press, press_offline, question }
 import ./helpers/requests {
   add_screen, announce_for, calling_off, delete_screen, fall_back, marking, move_now, prepare,
-  rename, reword,
+  rename_language, reword,
 }
 import ./helpers/teams { Team, sample_team }
 import ./history
@@ -21,7 +21,7 @@ import ./screens { ScreenDetails }
 with scenarios, test_tabs
 
 fn ready_count(person: TestClient, language: Str) -> Int {
-  language_of(person, language_named(person, language)).ready.size
+  language_named(person, language).ready.size
 }
 
 const renamed_telugu =
@@ -67,9 +67,9 @@ test "ticks that are made while a rename's warning is on its way are refused too
   set_time_limit(2m)
   play(() => {
     Team { priya, meena, .. } = sample_team(meena_leads: "Tamil")
-    (tab, tamil) = (open_checklist(meena, "Tamil"), language_named(priya, "Tamil"))
+    (tab, tamil) = (open_checklist(meena, "Tamil"), language_named(priya, "Tamil").id)
     boxes: [Str] = ["OTP check is ready", "UPI payment is ready", "Refund status is ready"]
-    rename(priya, tamil, "Telugu")
+    rename_language(priya, "Tamil", "Telugu")
     wait(15s)
     tab.set_network(:late_reply(2s))
     expect press(tab, boxes) == boxes.map(box => "{box}: {renamed_telugu}")
@@ -84,7 +84,7 @@ test "a warning is owed once, whichever of a language's tabs the lead goes to" {
   play(() => {
     Team { priya, meena, .. } = sample_team(meena_leads: "Tamil")
     tab = open_checklist(meena, "Tamil")
-    rename(priya, language_named(priya, "Tamil"), "Telugu")
+    rename_language(priya, "Tamil", "Telugu")
     wait(15s)
     press_offline(tab, ["OTP check is ready"])
     tab.click(role(:tab, "Journeys"))
@@ -98,12 +98,12 @@ test "what changes while a refusal is on its way gets a warning of its own" {
   set_time_limit(2m)
   play(() => {
     Team { priya, meena, .. } = sample_team(meena_leads: "Tamil")
-    (tab, tamil) = (open_checklist(meena, "Tamil"), language_named(priya, "Tamil"))
-    rename(priya, tamil, "Tamizh")
+    tab = open_checklist(meena, "Tamil")
+    rename_language(priya, "Tamil", "Tamizh")
     wait(15s)
     tab.set_network(:late_reply(2s))
     tab.click("OTP check is ready")
-    rename(priya, tamil, "Telugu")
+    rename_language(priya, "Tamizh", "Telugu")
     expect press(tab, [])
       == ["Tamil has been renamed since you saw it, and is now called Tamizh. Nothing was saved."]
     expect press(tab, ["OTP check is ready"]) == [renamed_telugu.replace("Tamil", "Tamizh")]
@@ -115,7 +115,7 @@ test "a lead isn't stopped by their own rename, even one that's still being save
   set_time_limit(2m)
   play(() => {
     priya = sample_team(meena_leads: "Tamil").priya
-    tab = priya.open_tab("/languages/{language_named(priya, "Tamil")}?tab=settings")
+    tab = priya.open_tab("/languages/{language_named(priya, "Tamil").id}?tab=settings")
     tab.type("Name", "Telugu")
     tab.set_network(each(:ok, :late_reply(2s)))
     expect press(tab, ["Save", "Checklist", "OTP check is ready"]).is_empty()
@@ -127,7 +127,7 @@ test "a rename that isn't saved holds up no mark" {
   set_time_limit(2m)
   play(() => {
     priya = sample_team(meena_leads: "Tamil").priya
-    tab = priya.open_tab("/languages/{language_named(priya, "Tamil")}?tab=settings")
+    tab = priya.open_tab("/languages/{language_named(priya, "Tamil").id}?tab=settings")
     tab.type("Name", "Hindi")
     _ = press(tab, ["Save"])
     expect tab.is_visible("Hindi is already on the board.")
@@ -140,9 +140,9 @@ test "saving a launch date doesn't count as being told of a rename" {
   set_time_limit(2m)
   play(() => {
     priya = sample_team(meena_leads: "Tamil").priya
-    tamil = language_named(priya, "Tamil")
+    tamil = language_named(priya, "Tamil").id
     tab = priya.open_tab("/languages/{tamil}?tab=settings")
-    rename(priya, tamil, "Telugu")
+    rename_language(priya, "Tamil", "Telugu")
     wait(15s)
     tab.type("Launch date (optional)", "2027-08-15")
     expect press(tab, ["Save"]).is_empty() and tab.is_visible("Saved.")
@@ -154,14 +154,14 @@ test "a page that's opened afresh owes no warning, and nor does the name on a fa
   set_time_limit(2m)
   play(() => {
     Team { priya, meena, .. } = sample_team(meena_leads: "Tamil")
-    (tab, tamil) = (open_checklist(meena, "Tamil"), language_named(priya, "Tamil"))
-    rename(priya, tamil, "Tamizh")
+    (tab, tamil) = (open_checklist(meena, "Tamil"), language_named(priya, "Tamil").id)
+    rename_language(priya, "Tamil", "Tamizh")
     wait(15s)
     expect press(tab, ["Board", "Tamizh", "Checklist", "UPI payment is ready"]).is_empty()
     expect tab.texts(css(".stats dd")) == ["6 of 8", "3", "16 of 18"]
 
     tab.click("Fallback")
-    rename(priya, language_named(priya, "Hindi"), "Urdu")
+    rename_language(priya, "Hindi", "Urdu")
     wait(15s)
     expect press(tab, ["Use Urdu"]).is_empty()
     expect history_of(priya, tamil)[0] == "Meena made Urdu the fallback"
@@ -176,7 +176,7 @@ test "a lead is told of a rename and of new wording at once" {
     Team { priya, kiran, meena } = sample_team(meena_leads: "Tamil")
     (tab, box) = (open_checklist(meena, "Tamil"), "UPI payment is ready")
     reword(kiran, "UPI payment")
-    rename(priya, language_named(priya, "Tamil"), "Tamizh")
+    rename_language(priya, "Tamil", "Tamizh")
     wait(15s)
     expect press(tab, [box]) == [
       "Tamil has been renamed since you saw it, and is now called Tamizh. The wording of “UPI payment” has changed since you saw it. Nothing was saved.",
@@ -190,17 +190,18 @@ test "a lead is told of a rename and of a new fallback at once" {
   set_time_limit(2m)
   play(() => {
     Team { priya, meena, .. } = sample_team(meena_leads: "Tamil")
-    [tamil, hindi, bengali] = ["Tamil", "Hindi", "Bengali"].map(it => language_named(priya, it))
+    [tamil, hindi, bengali] = ["Tamil", "Hindi", "Bengali"].map(it => language_named(priya, it).id)
       else panic("there are three")
     tab = meena.open_tab("/languages/{tamil}?tab=fallback")
     fall_back(priya, tamil, hindi)
-    rename(priya, tamil, "Telugu")
+    rename_language(priya, "Tamil", "Telugu")
     wait(15s)
     expect press(tab, ["Use Bengali"]) == [
       "Tamil has been renamed since you saw it, and is now called Telugu. The fallback has changed since you saw it, and is now Hindi. Nothing was saved.",
     ]
-    expect language_of(priya, tamil).fallback == hindi
-    expect press(tab, ["Use Bengali"]).is_empty() and language_of(priya, tamil).fallback == bengali
+    expect language_named(priya, "Telugu").fallback == hindi
+    expect press(tab, ["Use Bengali"]).is_empty()
+      and language_named(priya, "Telugu").fallback == bengali
   })
 }
 
@@ -210,7 +211,7 @@ test "a lead is told of new wording that was called off and announced again" {
   play(() => {
     Team { kiran, meena, .. } = sample_team(meena_leads: "Tamil")
     announce_for(kiran, "Cart", note: "Adds a coupon box")
-    (tab, tamil) = (open_checklist(meena, "Tamil"), language_named(kiran, "Tamil"))
+    tab = open_checklist(meena, "Tamil")
     kiran.send(calling_off(board_of(kiran), "Cart"))
     wait(each(0s, 15s))
     announce_for(kiran, "Cart", note: "Shows the delivery fee")
@@ -221,8 +222,8 @@ test "a lead is told of new wording that was called off and announced again" {
     expect press(tab, [box]) == [
       "The new wording for “Cart” has changed since you saw it, and is now “Shows the delivery fee”. Nothing was saved.",
     ]
-    expect language_of(kiran, tamil).prepared.is_empty()
-    expect press(tab, [box]).is_empty() and language_of(kiran, tamil).prepared.size == 1
+    expect language_named(kiran, "Tamil").prepared.is_empty()
+    expect press(tab, [box]).is_empty() and language_named(kiran, "Tamil").prepared.size == 1
     if not refund_is_first { expect press(tab, ["Refund status is ready"]).is_empty() }
     expect ready_count(kiran, "Tamil") == 16
   })
@@ -232,10 +233,10 @@ test "a deleted screen is one more reason, and hides no other" {
   play(() => {
     Team { priya, kiran, meena } = sample_team(meena_leads: "Tamil")
     ids = [add_screen(kiran, "Wallet"), screen_named(kiran, "Cart").id]
-    (page, tamil) = (board_of(meena), language_named(kiran, "Tamil"))
+    (page, tamil) = (board_of(meena), language_named(kiran, "Tamil").id)
     delete_screen(kiran, "Wallet")
     reword(kiran, "Cart")
-    rename(priya, tamil, "Telugu")
+    rename_language(priya, "Tamil", "Telugu")
     expect meena.send(marking(page, tamil, ids, true)) fails e
       and e.message == renamed_telugu.replace(
         "Nothing",
@@ -251,7 +252,7 @@ test "a screen's first new wording needs no warning, though it came while the pa
     announce_for(kiran, "Cart")
     wait(15s)
     expect press(tab, ["New wording of Cart is ready: Reworded"]).is_empty()
-    expect language_of(kiran, language_named(kiran, "Tamil")).prepared.size == 1
+    expect language_named(kiran, "Tamil").prepared.size == 1
   })
 }
 
@@ -259,7 +260,7 @@ test "a lead who chooses three fallbacks before the first is saved isn't stopped
   set_time_limit(2m)
   play(() => {
     meena = sample_team(meena_leads: "Tamil").meena
-    tamil = language_named(meena, "Tamil")
+    tamil = language_named(meena, "Tamil").id
     tab = meena.open_tab("/languages/{tamil}?tab=fallback")
     tab.set_network(:late_reply(2s))
     expect press(tab, ["Use Hindi", "Use Odia", "Use Bengali"]).is_empty()
@@ -330,7 +331,7 @@ test "a manager is told of a new mark before they call its change off, however l
     prepare(meena, "Tamil", "Cart")
     call_off_home_after(tab, 11m)
     expect press(tab, calling_off_cart) == [cart_marks_changed]
-    expect language_of(kiran, language_named(kiran, "Tamil")).prepared.size == 1
+    expect language_named(kiran, "Tamil").prepared.size == 1
     expect press(tab, calling_off_cart).is_empty() and waiting(kiran).is_empty()
   })
 }
@@ -419,7 +420,7 @@ test "a screen isn't deleted with a change that came while the manager was being
     Team { priya, kiran, meena } = sample_team(meena_leads: "Tamil")
     _ = add_screen(kiran, "Wallet")
     announce_for(kiran, "Cart", note: "Adds a coupon box")
-    (tab, tamil) = (kiran.open_tab("/screens"), language_named(kiran, "Tamil"))
+    tab = kiran.open_tab("/screens")
     tab.click("Delete Wallet")
     move_now(priya, "Cart", "Wallet")
     prepare(meena, "Tamil", "Wallet")
@@ -434,7 +435,7 @@ test "a screen isn't deleted with a change that came while the manager was being
     expect question(tab)
       .ends_with("Its waiting change goes too: “Adds a coupon box”, prepared in Tamil.")
     expect press(tab, ["Delete"]).is_empty() and board_of(kiran).screens.size == 18
-    expect waiting(kiran).is_empty() and language_of(kiran, tamil).prepared.is_empty()
+    expect waiting(kiran).is_empty() and language_named(kiran, "Tamil").prepared.is_empty()
   })
 }
 

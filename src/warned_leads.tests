@@ -5,10 +5,10 @@ import server/scenarios { TestClient, wait }
 import ../share/board { LanguageId, Name, Note }
 import ../share/sighting { Sighting }
 import ./helpers/accounts { appoint, new_lead, signed_in }
-import ./helpers/lookups { board_of, language_of }
+import ./helpers/lookups { board_of, language_named }
 import ./helpers/refusals { Network, press_on }
 import ./helpers/requests {
-  add_language, add_screen, announce_for, calling_off, prepare, rename, reword, ship_now,
+  add_language, add_screen, announce_for, calling_off, rename_language, ship_now,
 }
 import ./history
 import ./main { play }
@@ -64,11 +64,11 @@ fn Model.words_for(self, topic: Topic) -> Text {
 }
 
 // The name and the fallback may be changed back to what they were.
-fn happen(edit model: Model, admin: TestClient, tamil: LanguageId, topic: Topic) {
+fn happen(edit model: Model, admin: TestClient, topic: Topic) {
   match topic {
     :rename => {
-      model.name = if model.name == "Tamil" { "Tamizh" } else { "Tamil" }
-      rename(admin, tamil, model.name)
+      was = replace(edit model.name, if model.name == "Tamil" { "Tamizh" } else { "Tamil" })
+      rename_language(admin, was, model.name)
     }
     :reword(spot) | :replace(spot) => {
       if topic is :reword(_) {
@@ -83,7 +83,7 @@ fn happen(edit model: Model, admin: TestClient, tamil: LanguageId, topic: Topic)
     }
     :fall_back => {
       model.fallback = if model.fallback == "English" { "Hindi" } else { "English" }
-      language = language_of(admin, tamil)
+      language = language_named(admin, model.name)
       chosen = board_of(admin).languages.first_where(it => it.name == model.fallback)?.named()
       admin.send(
         Server.readiness.set_fallback(language.named(), Sighting.of(language.fallback), chosen)
@@ -131,7 +131,7 @@ test "a lead's press is refused with every warning that it's owed, or else saved
 
     tab = new_lead("meena", tamil).open_tab("/languages/{tamil}?tab=checklist")
     for turn in turns {
-      for topic in turn.meanwhile.filter_map(it => it) { happen(edit model, admin, tamil, topic) }
+      for topic in turn.meanwhile.filter_map(it => it) { happen(edit model, admin, topic) }
 
       // On a good network each press is answered before the next is made.
       for presses in turn.presses.chunks(if turn.network is :ok { 1 } else { 2 }) {

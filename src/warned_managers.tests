@@ -2,9 +2,9 @@
 // by other people, pauses and outages.
 import test_tabs { BrowserTab }
 import server/scenarios { Call, TestClient, wait }
-import ../share/board { LanguageId, Name }
+import ../share/board { Name }
 import ./helpers/accounts { appoint, new_member, signed_in }
-import ./helpers/lookups { board_of, language_of, screen_named }
+import ./helpers/lookups { board_of, language_named, screen_named }
 import ./helpers/refusals { leave_for, press, press_offline }
 import ./helpers/requests { add_language, add_screen, announce_for, mark, move_now, prepare }
 import ./main { play }
@@ -41,7 +41,7 @@ fn other_screen(slot: Slot, screen: Str) -> Name {
   if slot.screens[0] == screen { slot.screens[1] } else { slot.screens[0] }
 }
 
-fn happen(edit change: ModelChange, admin: TestClient, tamil: LanguageId, slot: Slot, work: Work) {
+fn happen(edit change: ModelChange, admin: TestClient, slot: Slot, work: Work) {
   match work {
     :move => {
       if change.is_prepared { return }
@@ -51,7 +51,8 @@ fn happen(edit change: ModelChange, admin: TestClient, tamil: LanguageId, slot: 
     }
     :tick => {
       id = screen_named(admin, change.screen).id
-      mark(admin, tamil, [id], not language_of(admin, tamil).ready.has(id))
+      tamil = language_named(admin, "Tamil")
+      mark(admin, tamil.id, [id], not tamil.ready.has(id))
       change.owes_marks = true
     }
     :prepare => {
@@ -107,7 +108,7 @@ test "a manager's press is refused with every warning that it's owed, or else sa
     var model = Slot.all.map(slot => announce_and_pick(admin, tab, slot))
     for turn in turns {
       for (slot, work) in turn.meanwhile.filter_map(it => it) {
-        happen(edit model[Int(slot)], admin, tamil, slot, work)
+        happen(edit model[Int(slot)], admin, slot, work)
       }
 
       if turn.press is :move(slot) and model[Int(slot)].is_prepared { continue }

@@ -1,28 +1,19 @@
 // What the server has, read with no page.
 import server/scenarios { TestClient }
-import ../../share/board { Board, Language, LanguageId, Screen }
+import ../../share/board { Board, Language, Screen }
 import ../history
 import ../overview
 
 // What a page that this person loads now would have.
 pub fn board_of(person: TestClient) -> Board { person.send(Server.overview.get()) }
 
-pub fn language_named(person: TestClient, name: Str) -> LanguageId {
-  listed = board_of(person).languages
-  listed.first_where(language => language.name == name)?.id else panic("no language has that name")
-}
-
-pub fn language_of(person: TestClient, id: LanguageId) -> Language {
-  board_of(person).language(id) else panic("that language isn't on the board")
-}
-
-pub fn language_on(page: Board, name: Str) -> Language {
-  page.languages.first_where(it => it.name == name) else panic("no language has that name")
+pub fn language_named(person: TestClient, name: Str) -> Language {
+  board_of(person).languages.first_where(it => it.name == name)
+    else panic("no language has that name")
 }
 
 pub fn screen_named(person: TestClient, name: Str) -> Screen {
-  listed = board_of(person).screens
-  listed.first_where(screen => screen.name == name) else panic("no screen has that name")
+  board_of(person).screens.first_where(it => it.name == name) else panic("no screen has that name")
 }
 
 // Each waiting change's screen and note, in order.

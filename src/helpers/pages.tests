@@ -7,11 +7,11 @@ import ./lookups { board_of, language_named }
 // ## A language
 
 pub fn open_language(person: TestClient, name: Str) -> BrowserTab {
-  person.open_tab("/languages/{language_named(person, name)}")
+  person.open_tab("/languages/{language_named(person, name).id}")
 }
 
 pub fn open_checklist(person: TestClient, language: Str) -> BrowserTab {
-  person.open_tab("/languages/{language_named(person, language)}?tab=checklist")
+  person.open_tab("/languages/{language_named(person, language).id}?tab=checklist")
 }
 
 // The language that the drawing of a journey has this screen in.

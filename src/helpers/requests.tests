@@ -18,7 +18,7 @@ import ../journeys { JourneyDetails }
 import ../languages { LanguageDetails }
 import ../readiness
 import ../screens { ScreenDetails }
-import ./lookups { board_of, language_named, language_of, language_on, screen_named }
+import ./lookups { board_of, language_named, screen_named }
 
 // ## The plan
 
@@ -49,18 +49,19 @@ pub fn add_language(manager: TestClient, name: Name) -> LanguageId {
   manager.send(Server.languages.add(LanguageDetails { name }))
 }
 
-pub fn change_details(person: TestClient, id: LanguageId, name: Name, launch: time.Date?) {
-  saved = language_of(person, id)
+pub fn edit_language(person: TestClient, from: Str, to: Name, launch: time.Date?) {
+  saved = language_named(person, from)
   was = LanguageDetails { name: saved.name, launch: saved.launch }
-  _ = person.send(Server.languages.update(id, Edit.of(was, LanguageDetails { name, launch })))
+  edited = LanguageDetails { name: to, launch }
+  _ = person.send(Server.languages.update(saved.id, Edit.of(was, edited)))
 }
 
-pub fn rename(person: TestClient, id: LanguageId, name: Name) {
-  change_details(person, id, name, language_of(person, id).launch)
+pub fn rename_language(person: TestClient, from: Str, to: Name) {
+  edit_language(person, from, to, language_named(person, from).launch)
 }
 
-pub fn delete_named(person: TestClient, name: Str) {
-  person.send(Server.languages.delete(Seen.of(language_of(person, language_named(person, name)))))
+pub fn delete_language(person: TestClient, name: Str) {
+  person.send(Server.languages.delete(Seen.of(language_named(person, name))))
 }
 
 // ## A lead's work
@@ -95,8 +96,10 @@ pub fn fall_back(lead: TestClient, id: LanguageId, fallback: LanguageId) {
 }
 
 pub fn preparing(page: Board, language: Str, screen: Str, is_ready: Bool) -> ExportCall<()> {
-  (named, change) = (language_on(page, language).named(), change_for(page, screen))
-  Server.readiness.set_prepared(named, change.screen_id, Sighting.of(change.id), is_ready)
+  found =
+    page.languages.first_where(it => it.name == language) else panic("no language has that name")
+  change = change_for(page, screen)
+  Server.readiness.set_prepared(found.named(), change.screen_id, Sighting.of(change.id), is_ready)
 }
 
 pub fn prepare(lead: TestClient, language: Str, screen: Str, is_ready: Bool = true) {

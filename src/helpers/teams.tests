@@ -20,7 +20,7 @@ pub fn sample_team(meena_leads: Str? = none) -> Team {
   priya.send(Server.setup.load_sample())
   team = Team { priya, kiran: new_member("Kiran", :manager), meena: new_member("Meena") }
   if meena_leads is some(language) {
-    appoint(team.kiran, language_named(team.kiran, language), "Meena")
+    appoint(team.kiran, language_named(team.kiran, language).id, "Meena")
   }
 
   team
