@@ -11,7 +11,7 @@ import ./helpers/pages {
   figures, forecast_rows, history_of, labels, move_on, open_checklist, open_forecast, open_language,
   send_move, shown_in, warnings,
 }
-import ./helpers/refusals { moved_to, replaced }
+import ./helpers/refusals { replaced }
 import ./helpers/requests {
   add_language, add_screen, announce_for, calling_off, delete_language, delete_screen, mark,
   marking, move_now, moving, prepare, preparing, race, rename_language, rename_screen, reword,
@@ -257,30 +257,6 @@ test "calling off discards a change's marks, and one that's announced again is a
   })
 }
 
-test "a change isn't called off if its screen's marks differ from what the manager saw"
-    with test_tabs {
-  play(() => {
-    Team { kiran, meena, .. } = sample_team(meena_leads: "Tamil")
-    announce_for(kiran, "Cart")
-    (page, tab) = (board_of(kiran), kiran.open_tab("/changes"))
-    if each(false, true) {
-      prepare(meena, "Tamil", "Cart")
-    } else {
-      mark(meena, language_named(meena, "Tamil").id, [screen_named(meena, "Cart").id], false)
-    }
-
-    expect kiran.send(calling_off(page, "Cart")) fails e
-      and e.message == "The marks for “Cart” have changed since you saw them. Nothing was saved."
-
-    // The page has followed that, but the manager may not have noticed.
-    expect becomes_true(15s, () => not tab.texts(css(".at-risk"))[0].contains("Tamil"))
-    tab.click("Call off the change to Cart")
-    tab.click("Call it off")
-    expect tab.screen().contains("The marks for “Cart” have changed since you saw them.")
-      and board_of(kiran).waiting.size == 1
-  })
-}
-
 // ## The forecast
 
 // The changes and marks that the ticket's fourth case begins with.
@@ -392,57 +368,6 @@ test "changes ship together, with one entry wherever one was ready or prepared" 
   })
 }
 
-test "nothing ships from a forecast that's behind" with test_tabs {
-  set_time_limit(2m)
-  play(() => {
-    Team { kiran, meena, .. } = sample_team(meena_leads: "Tamil")
-    for screen in ["Home", "Cart"] { announce_for(kiran, screen) }
-    prepare(meena, "Tamil", "Cart")
-    (page, tab) = (board_of(kiran), open_forecast(kiran, ["Home", "Cart"]))
-    prepare(meena, "Tamil", "Cart", is_ready: false)
-    now = board_of(kiran)
-    expect kiran.send(shipping_of(page, ["Home", "Cart"])) fails e
-      and e.message == "The marks for “Cart” have changed since you saw them. Nothing was saved."
-    expect kiran.send(shipping_of(page, [])) fails e and e.message == "Pick a change to ship."
-
-    // The page has followed that, but the manager may not have noticed.
-    expect becomes_true(15s, () => not tab.screen().contains("Prepared in Tamil"))
-    for button in ["Ship 2 changes", "Ship"] { tab.click(button) }
-    expect tab.screen().contains("The marks for “Cart” have changed since you saw them.")
-      and board_of(kiran) == now
-    wait(2s)
-    for button in ["Ship 2 changes", "Ship"] { tab.click(button) }
-    expect board_of(kiran).waiting.is_empty()
-    expect meena.send(preparing(page, "Tamil", "Cart", true)) fails e
-      and e.message
-        == "That change to “Cart” has since been shipped or called off. Nothing was saved."
-  })
-}
-
-test "nothing ships if a picked change is called off while the manager is being asked"
-    with test_tabs {
-  set_time_limit(2m)
-  play(() => {
-    Team { priya, kiran, .. } = sample_team(meena_leads: "Tamil")
-    for screen in ["Home", "Cart"] { announce_for(kiran, screen) }
-    tab = open_forecast(kiran, ["Home", "Cart"])
-    tab.click("Ship 2 changes")
-    priya.send(calling_off(board_of(priya), "Cart"))
-    now = board_of(priya)
-    wait(15s)
-    tab.click("Ship")
-    expect tab.screen().contains("That change to “Cart” has since been shipped or called off.")
-      and board_of(kiran) == now
-
-    // If nothing that was picked is left, the question goes.
-    wait(2s)
-    tab.click("Ship 1 change")
-    priya.send(calling_off(now, "Home"))
-    expect becomes_true(15s, () => tab.is_visible("No changes are waiting."))
-    expect tab.is_visible("This page changed before you could answer “Ship 1 change?”")
-  })
-}
-
 test "a manager announces and ships with only a keyboard" with test_tabs {
   set_time_limit(2m)
   play(() => {
@@ -473,79 +398,6 @@ test "changes ship all or none, and once, even if the server crashes or its disk
     same_call.send(request)
     expect meanwhile == before or meanwhile == board_of(kiran)
     expect board_of(kiran).waiting.size == 1 and entries_since(kiran, sizes) == [1, 1, 1, 0, 0, 0]
-  })
-}
-
-// ## Marks for a wording that has been replaced
-
-test "marks are refused whole if one of their screens has been reworded since" {
-  play(() => {
-    Team { kiran, meena, .. } = sample_team(meena_leads: "Tamil")
-    tamil = language_named(kiran, "Tamil").id
-    screen_ids = ["Refund status", "OTP check"].map(name => screen_named(kiran, name).id)
-
-    // The second time, the wording that she saw isn't the first.
-    for _ in 0..2 {
-      page = board_of(meena)
-      reword(kiran, "OTP check")
-      for is_ready in [true, false] {
-        expect meena.send(marking(page, tamil, screen_ids, is_ready)) fails e
-          and e.message
-            == "The wording of “OTP check” has changed since you saw it. Nothing was saved."
-      }
-
-      expect language_named(kiran, "Tamil").ready.size == 15
-    }
-
-    behind = board_of(meena)
-    for screen in ["Refund status", "OTP check"] { reword(kiran, screen) }
-    expect meena.send(marking(behind, tamil, screen_ids, true)) fails e
-      and e.message.starts_with("The wording of “Refund status” and “OTP check” has changed")
-
-    mark(meena, tamil, screen_ids, true)
-    expect language_named(kiran, "Tamil").ready.size == 17
-  })
-}
-
-test "a lead whose page has just followed new wording is told of it, and can then go on"
-    with test_tabs {
-  set_time_limit(2m)
-  (button, marked) = each(("OTP check is ready", 1), ("Mark 2 screens ready", 2))
-  play(() => {
-    Team { kiran, meena, .. } = sample_team(meena_leads: "Tamil")
-    tab = open_language(meena, "Tamil")
-    for screen in ["OTP check", "Refund status"] { tab.click("Preview {screen}") }
-    if marked == 1 { tab.click("Checklist") }
-    reword(kiran, "OTP check")
-    wait(15s)
-    tab.click(button)
-    expect becomes_true(
-      5s,
-      () => tab.screen().contains("The wording of “OTP check” has changed since"),
-    )
-    expect language_named(kiran, "Tamil").ready.size == 15
-
-    wait(2s)
-    tab.click(button)
-    expect becomes_true(5s, () => language_named(kiran, "Tamil").ready.size == 15 + marked)
-  })
-}
-
-test "an Undo doesn't take away a mark of newer wording" with test_tabs {
-  play(() => {
-    Team { kiran, meena, .. } = sample_team(meena_leads: "Tamil")
-    announce_for(kiran, "OTP check")
-    prepare(meena, "Tamil", "OTP check")
-    tab = open_language(meena, "Tamil")
-    tab.click("Mark ready: OTP check")
-    ship_now(kiran, ["OTP check"])
-    wait(1s)
-    tab.click("Undo")
-    expect becomes_true(
-      5s,
-      () => tab.screen().contains("The wording of “OTP check” has changed since"),
-    )
-    expect language_named(kiran, "Tamil").ready.size == 16
   })
 }
 
@@ -681,60 +533,6 @@ test "only a manager moves a change, and only to another screen that's there and
     request = moving(page, "Cart", "Reviews")
     expect [meena, anonymous()].map(it => it.post_call(request).status()) == [403, 401]
     expect board_of(kiran).waiting == page.waiting
-  })
-}
-
-type Meanwhile = moved | moved_back | called_off | announced_again | shipped | screen_deleted
-
-test "a change isn't moved if it has been moved, called off or shipped since the manager saw it" {
-  meanwhile = each(Meanwhile.all)
-  play(() => {
-    Team { priya, kiran, .. } = sample_team(meena_leads: "Tamil")
-    from = if meanwhile is :screen_deleted { "Wallet" } else { "Search" }
-    _ = add_screen(kiran, "Wallet")
-    announce_for(kiran, from)
-    page = board_of(kiran)
-    match meanwhile {
-      :moved | :moved_back => move_now(priya, from, "Search results")
-      :called_off | :announced_again => priya.send(calling_off(page, from))
-      :shipped => ship_now(priya, [from])
-      :screen_deleted => delete_screen(priya, from)
-    }
-
-    if meanwhile is :moved_back { move_now(priya, "Search results", from) }
-    if meanwhile is :announced_again { announce_for(priya, from) }
-    now = board_of(kiran)
-    reason: Text = match meanwhile {
-      :moved => moved_to("Search results")
-      :moved_back => moved_to("Search")
-      :screen_deleted => "The screen that you saw that change on has been deleted."
-      else => "That change to “Search” has since been shipped or called off. Nothing was saved."
-    }
-
-    expect kiran.send(moving(page, from, "Home")) fails e and e.message == reason
-    expect board_of(kiran) == now
-  })
-}
-
-test "a change isn't marked, shipped or called off from the screen that it has left" {
-  play(() => {
-    Team { priya, kiran, meena } = sample_team(meena_leads: "Tamil")
-    announce_for(kiran, "Search")
-    page = board_of(kiran)
-    move_now(priya, "Search", "Search results")
-    var for_lead = moved_to("Search results")
-    if each(false, true) {
-      announce_for(priya, "Search")
-      for_lead = for_lead.replace("Nothing", "{replaced("Search")} Nothing")
-    }
-
-    now = board_of(kiran)
-    expect meena.send(preparing(page, "Tamil", "Search", true)) fails e and e.message == for_lead
-    for request in [calling_off(page, "Search"), shipping_of(page, ["Search"])] {
-      expect kiran.send(request) fails e and e.message == moved_to("Search results")
-    }
-
-    expect board_of(kiran) == now
   })
 }
 
@@ -921,82 +719,6 @@ test "the page says why a screen can't have the change, and lets the manager pic
   })
 }
 
-test "a manager whose page has just followed a move is told of it, and can then go on"
-    with test_tabs {
-  set_time_limit(2m)
-  is_already_open = each(false, true)
-  play(() => {
-    Team { priya, kiran, .. } = sample_team(meena_leads: "Tamil")
-    announce_for(kiran, "Search")
-    tab = kiran.open_tab("/changes")
-    if is_already_open { tab.click("Move the change from Search") }
-    move_now(priya, "Search", "Search results")
-    wait(15s)
-    if not is_already_open { tab.click("Move the change from Search results") }
-    send_move(tab, "Home")
-    expect tab.is_visible(moved_to("Search results"))
-      and waiting(kiran) == ["Search results: Reworded"]
-    tab.click("Move it")
-    expect waiting(kiran) == ["Home: Reworded"]
-  })
-}
-
-test "a manager is told if a change stops waiting while they're moving it" with test_tabs {
-  set_time_limit(2m)
-  play(() => {
-    Team { priya, kiran, .. } = sample_team(meena_leads: "Tamil")
-    announce_for(kiran, "Search")
-    tab = kiran.open_tab("/changes")
-    tab.click("Move the change from Search")
-    page = board_of(priya)
-    priya.send(
-      if each(false, true) { shipping_of(page, ["Search"]) } else { calling_off(page, "Search") }
-    )
-    wait(15s)
-    send_move(tab, "Home")
-    expect tab.is_visible(
-      "That change to “Search” has since been shipped or called off. Nothing was saved."
-    )
-    expect waiting(kiran).is_empty()
-  })
-}
-
-test "a move is made once, and known as the manager's own, on a bad network" with test_tabs {
-  set_time_limit(2m)
-  closes_early = each(false, true)
-  play(() => {
-    Team { kiran, .. } = sample_team(meena_leads: "Tamil")
-    announce_for(kiran, "Search")
-    tab = kiran.open_tab("/changes")
-    tab.set_network(each(:lost_reply(1), :late_request(5s)))
-    tab.click("Move the change from Search")
-    tab.type("Move it to", "Reviews")
-    tab.click("Move it")
-    if closes_early and tab.is_visible("Move it") { tab.press("escape") }
-    tab.set_network(:ok)
-    wait(30s)
-    expect board_of(kiran).waiting.map(it => it.moves) == [1] and not tab.is_visible("Move it")
-    move_on(tab, "Reviews", "Home")
-    expect waiting(kiran) == ["Home: Reworded"]
-  })
-}
-
-test "a lead whose mark is overtaken by a move is told where the change has gone" with test_tabs {
-  play(() => {
-    Team { kiran, meena, .. } = sample_team(meena_leads: "Tamil")
-    announce_for(kiran, "Search")
-    (tab, box) = (open_checklist(meena, "Tamil"), "New wording of Reviews is ready: Reworded")
-    tab.set_network(:late_request(20s))
-    tab.click("New wording of Search is ready: Reworded")
-    tab.set_network(:ok)
-    move_now(kiran, "Search", "Reviews")
-    expect becomes_true(30s, () => tab.is_visible(box)) and not tab.is_checked(box)
-    expect becomes_true(30s, () => tab.screen().contains(moved_to("Reviews")))
-    wait(30s)
-    expect board_of(kiran).languages.all(it => it.prepared.is_empty())
-  })
-}
-
 test "a refusal that names the longest screen fits a phone" with test_tabs {
   set_time_limit(2m)
   play(() => {
@@ -1008,22 +730,6 @@ test "a refusal that names the longest screen fits a phone" with test_tabs {
     move_on(tab, name, name)
     expect tab.screen().contains("That change is already for")
     for part in ["html", "dialog[open]"] { expect not tab.overflows_horizontally(css(part)) }
-  })
-}
-
-test "a forecast follows someone else's move, and the next Ship is stopped once" with test_tabs {
-  set_time_limit(2m)
-  play(() => {
-    Team { priya, kiran, .. } = sample_team(meena_leads: "Tamil")
-    announce_for(kiran, "Payment options")
-    tab = open_forecast(kiran, ["Payment options"])
-    move_now(priya, "Payment options", "UPI payment")
-    expect becomes_true(15s, () => forecast_rows(tab)[0].starts_with("Hindi | 8 → 6 |"))
-    for button in ["Ship 1 change", "Ship"] { tab.click(button) }
-    expect tab.screen().contains(moved_to("UPI payment")) and waiting(kiran).size == 1
-    wait(2s)
-    for button in ["Ship 1 change", "Ship"] { tab.click(button) }
-    expect waiting(kiran).is_empty()
   })
 }
 

@@ -1,15 +1,11 @@
 import calls { Seen }
 import test_tabs { css }
 import server/scenarios { anonymous, becomes_true, kill, start, wait }
-import ../share/board { Name }
 import ./account
-import ./helpers/accounts { appoint, id_of, new_lead, new_member, signed_in }
+import ./helpers/accounts { id_of, new_lead, new_member, signed_in }
 import ./helpers/lookups { board_of, language_named, screen_named }
 import ./helpers/pages { open_checklist, open_language }
-import ./helpers/requests {
-  add_language, add_screen, fall_back, first_fallback, mark, marking, race, rename_language,
-  winner_of,
-}
+import ./helpers/requests { add_language, add_screen, fall_back, first_fallback, mark, marking }
 import ./helpers/teams { Team, sample_team, with_sample }
 import ./languages
 import ./leads
@@ -75,22 +71,6 @@ test "a fallback is another language, which then can't be deleted" {
   })
 }
 
-test "of two leads who name different fallbacks at once, the second is told" {
-  play(() => {
-    admin = signed_in("admin")
-    tamil = add_language(admin, "Tamil")
-    choices = [add_language(admin, "Hindi"), add_language(admin, "Telugu")]
-    (meena, arun, page) = (new_lead("meena", tamil), new_lead("arun", tamil), board_of(admin))
-    replies = race([
-      meena.new_call(first_fallback(page, tamil, choices[0])),
-      arun.new_call(first_fallback(page, tamil, choices[1])),
-    ])
-    winner = winner_of(replies)
-    expect replies[1 - winner].contains("changed since you saw it")
-    expect language_named(admin, "Tamil").fallback == choices[winner]
-  })
-}
-
 test "readiness goes with its screen or its language, and a deleted screen can't be marked" {
   play(() => {
     admin = signed_in("admin")
@@ -142,63 +122,7 @@ test "two screens are marked together and once, even if the server crashes or it
   })
 }
 
-test "a mark or a fallback is refused if a language that it names has been renamed since" {
-  play(() => {
-    Team { kiran, meena, .. } = sample_team()
-    (tamil, odia) = (language_named(kiran, "Tamil").id, language_named(kiran, "Odia").id)
-    for id in [tamil, odia] { appoint(kiran, id, "Meena") }
-    (page, home) = (board_of(meena), screen_named(meena, "Home").id)
-    rename_language(kiran, "Odia", "Oriya")
-    name = each(Name("Oriya"), Name("Odia"))
-    rename_language(kiran, "Oriya", name)
-
-    renamed = board_of(meena)
-    for request in [
-      marking(page, odia, [home], true),
-      marking(page, odia, [home], false),
-      first_fallback(page, tamil, odia),
-      first_fallback(page, odia, tamil),
-    ] {
-      expect meena.send(request) fails e
-        and e.message
-          == "Odia has been renamed since you saw it, and is now called {name}. Nothing was saved."
-    }
-
-    expect board_of(meena) == renamed
-
-    // These don't name Odia.
-    meena.send(marking(page, tamil, [home], false))
-    meena.send(first_fallback(page, tamil, language_named(kiran, "Hindi").id))
-    mark(meena, odia, [home], true)
-  })
-}
-
 // ## Through the page
-
-test "a lead whose page has just followed a rename is told of it, and can then go on"
-    with test_tabs {
-  set_time_limit(2m)
-  (tab_name, control, entry) = each(
-    ("checklist", "Home is ready", Happening.marked_ready(["Home"])),
-    ("journeys", "Mark ready: Home", Happening.marked_ready(["Home"])),
-    ("fallback", "Use Hindi", Happening.chose_fallback("Hindi")),
-  )
-  play(() => {
-    admin = with_sample()
-    odia = language_named(admin, "Odia").id
-    tab = new_lead("meena", odia).open_tab("/languages/{odia}?tab={tab_name}")
-    rename_language(admin, "Odia", "Oriya")
-    expect becomes_true(15s, () => tab.texts(css("h1")) == ["Oriya"])
-    tab.click(control)
-    expect becomes_true(5s, () => tab.screen().contains("Odia has been renamed since you saw it"))
-    expect admin.send(Server.history.page(odia, "")).entries[0].what == :renamed("Odia", "Oriya")
-
-    wait(2s)
-    tab.click(control)
-    wait(2s)
-    expect admin.send(Server.history.page(odia, "")).entries[0].what == entry
-  })
-}
 
 test "a lead ticks screens in their own language, and only looks at another's" with test_tabs {
   play(() => {

@@ -2,17 +2,17 @@
 // by other people and presses on good and bad networks.
 import test_tabs { role }
 import server/scenarios { TestClient, wait }
-import ../share/board { LanguageId, Name, Note }
-import ../share/sighting { Sighting }
-import ./helpers/accounts { appoint, new_lead, signed_in }
-import ./helpers/lookups { board_of, language_named }
-import ./helpers/refusals { Network, press_on }
-import ./helpers/requests {
+import ../../share/board { LanguageId, Name, Note }
+import ../../share/sighting { Sighting }
+import ../helpers/accounts { appoint, new_lead, signed_in }
+import ../helpers/lookups { board_of, language_named }
+import ../helpers/refusals { Network, press_on }
+import ../helpers/requests {
   add_language, add_screen, announce_for, calling_off, rename_language, ship_now,
 }
-import ./history
-import ./main { play }
-import ./readiness
+import ../history
+import ../main { play }
+import ../readiness
 
 with scenarios, test_tabs
 

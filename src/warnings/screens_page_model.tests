@@ -2,14 +2,14 @@
 // opens and while it's open.
 import test_tabs
 import server/scenarios { TestClient, wait }
-import ../share/board { Name, Note }
-import ./helpers/accounts { appoint, new_member, signed_in }
-import ./helpers/lookups { board_of }
-import ./helpers/refusals { leave_for, press, question }
-import ./helpers/requests {
+import ../../share/board { Name, Note }
+import ../helpers/accounts { appoint, new_member, signed_in }
+import ../helpers/lookups { board_of }
+import ../helpers/refusals { leave_for, press, question }
+import ../helpers/requests {
   add_language, add_screen, announce_for, calling_off, move_now, prepare, rename_screen, ship_now,
 }
-import ./main { play }
+import ../main { play }
 
 with scenarios, test_tabs
 

@@ -2,12 +2,12 @@
 // by other people, pauses and outages.
 import test_tabs { BrowserTab }
 import server/scenarios { Call, TestClient, wait }
-import ../share/board { Name }
-import ./helpers/accounts { appoint, new_member, signed_in }
-import ./helpers/lookups { board_of, language_named, screen_named }
-import ./helpers/refusals { leave_for, press, press_offline }
-import ./helpers/requests { add_language, add_screen, announce_for, mark, move_now, prepare }
-import ./main { play }
+import ../../share/board { Name }
+import ../helpers/accounts { appoint, new_member, signed_in }
+import ../helpers/lookups { board_of, language_named, screen_named }
+import ../helpers/refusals { leave_for, press, press_offline }
+import ../helpers/requests { add_language, add_screen, announce_for, mark, move_now, prepare }
+import ../main { play }
 
 with scenarios, test_tabs
 
