@@ -1,5 +1,34 @@
-// The tests behind the rules that a language's history tells the whole truth, and nothing else.
+// The rules that a language's history tells the whole truth, and nothing else.
 part of state
+
+fn keep_history_rules(before: State, after: State, edit tx: saved_state.Tx) {
+  State { names, history, .. } = after
+  is_admin = tx.role >= Role.admin.rank()
+
+  is_honest = history_is_honest(before, after, tx.user_id)
+  kept_history =
+    tx.keeps_rule("nobody can rewrite history, or add to it as someone else", is_honest)
+  proved require kept_history
+
+  // An entry only has its author's id, and is shown under the name that's saved for that.
+  spares_authors = names.all_changes(before.names, (id, _, _) => not before.has_entries_by(id))
+  kept_authors = tx.keeps_rule("an entry's author keeps their name", spares_authors)
+  proved require kept_authors
+
+  spares_marks = history.all_old_rows(before.history, event => not event.what.marks_ready())
+  kept_record = tx.keeps_rule(
+    "only an admin can delete the record of a screen marked ready",
+    is_admin or spares_marks,
+  )
+  proved require kept_record
+
+  kept_complete = tx.keeps_rule("the history has every change", history_is_complete(before, after))
+  proved require kept_complete
+
+  is_true = history_is_true(before, after, tx.now)
+  kept_true = tx.keeps_rule("the history only has what happened", is_true)
+  proved require kept_true
+}
 
 // Whether each entry is left as it was until its language goes, and each new one is this user's.
 pub fn history_is_honest(before: State, after: State, user_id: Str) -> Bool {

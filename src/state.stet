@@ -1,7 +1,9 @@
 // What the server saves. Rows are held in memory, and each change is synced to a log on disk before
 // the reply is sent. rules.stet has the rules that every change follows.
 part history_rules
+part name_rules
 part rules
+part shipping_rules
 part validity
 
 import time
