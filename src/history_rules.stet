@@ -67,13 +67,12 @@ pub fn history_is_complete(before: State, after: State) -> Bool {
 
   // One entry covers all that shipped. `history_is_true` sees that it leaves no screen out.
   has_shipping = languages.all().keys().all(id => {
-    has_no_marks = after.wordings.all_changes(before.wordings, (screen_id, _, _) => {
+    had_marks = any_change(before.wordings, after.wordings, (screen_id, _) => {
       key = (id, screen_id)
-      not (is_shipped(before, after, screen_id)
-        and (before.ready.has(key) or before.prepared.has(key)))
+      is_shipped(before, after, screen_id) and (before.ready.has(key) or before.prepared.has(key))
     })
 
-    has_no_marks or adds_entry(before, after, id, what => what is :shipped(..))
+    not had_marks or adds_entry(before, after, id, what => what is :shipped(..))
   })
 
   has_fallbacks = fallbacks.all_changes(before.fallbacks, (id, _, _) => {
@@ -103,11 +102,20 @@ pub fn history_is_complete(before: State, after: State) -> Bool {
   has_marks and has_prepared and has_shipping and has_fallbacks and has_leads and has_renames
 }
 
-// `all_changes` is the only way to reach a change's new rows, so "one fits" is "not all fail to".
 fn adds_entry(before: State, after: State, id: LanguageId, fits: fn(Happening) -> Bool) -> Bool {
-  not after.history.all_changes(before.history, (key, _, event) => {
-    not (key.0 == id and event is some(it) and fits(it.what))
+  any_change(before.history, after.history, (key, event) => {
+    key.0 == id and event is some(it) and fits(it.what)
   })
+}
+
+// Whether some row that was added, edited or removed fits. It's passed as it is now, which is none
+// if it was removed. A table only has `all_changes`, so "one fits" is "not all fail to".
+fn any_change<K: store.SavedKey + Equal, V: Equal + Copy + Owned>(
+  before: store.Table<K, V>,
+  after: store.Table<K, V>,
+  fits: fn(K, V?) -> Bool,
+) -> Bool {
+  not after.all_changes(before, (key, _, row) => not fits(key, row))
 }
 
 // Whether each new entry has this change's time, and tells of something that it did.
@@ -125,15 +133,15 @@ pub fn has_happened(before: State, after: State, id: LanguageId, what: Happening
     :marked_not_ready(names) => were_marked(before, after, id, names, false)
     :chose_fallback(name) =>
       after.falls_back_on(id, name) and after.fallbacks.get(id) != before.fallbacks.get(id)
-    :appointed(name) => not after.leads.all_changes(before.leads, (key, _, lead) => {
-      not (key.0 == id and lead is not none and after.is_called(key.1, name))
+    :appointed(name) => any_change(before.leads, after.leads, (key, lead) => {
+      key.0 == id and lead is not none and after.is_called(key.1, name)
     })
-    :released(name) => not after.leads.all_changes(before.leads, (key, _, lead) => {
-      not (key.0 == id and lead is none and before.is_called(key.1, name))
+    :released(name) => any_change(before.leads, after.leads, (key, lead) => {
+      key.0 == id and lead is none and before.is_called(key.1, name)
     })
     :renamed(from, to) => was_renamed(before, after, id, from, to)
-    :prepared(name) => not after.prepared.all_changes(before.prepared, (key, _, mark) => {
-      not (key.0 == id and mark is not none and after.screens.get(key.1)?.name == name)
+    :prepared(name) => any_change(before.prepared, after.prepared, (key, mark) => {
+      key.0 == id and mark is not none and after.screens.get(key.1)?.name == name
     })
     :unprepared(name) => lost_prepared(before, after, id, name, it => after.waiting.has(it))
     :called_off(name) => lost_prepared(before, after, id, name, it => {
@@ -153,8 +161,8 @@ fn lost_prepared(
   name: Str,
   fits: fn(ScreenId) -> Bool,
 ) -> Bool {
-  not after.prepared.all_changes(before.prepared, (key, _, mark) => {
-    not (key.0 == id and mark is none and after.screens.get(key.1)?.name == name and fits(key.1))
+  any_change(before.prepared, after.prepared, (key, mark) => {
+    key.0 == id and mark is none and after.screens.get(key.1)?.name == name and fits(key.1)
   })
 }
 
