@@ -78,7 +78,7 @@ Nothing is saved if one of these is false.
 
 ## The code
 - share/ has the board's types, and the rules for languages, switches, verdicts, fallbacks, the ranking and the forecast, which the page runs. known.stet keeps track of what someone has been told, and news.stet is what a refusal tells them.
-- src/ is the server. Start with state.stet, rules.stet and access.stet. history_rules.stet and validity.stet have the longer rules, shipment.stet has what shipping does, reasons.stet gathers the reasons for a refusal, and names.stet says when two names read the same. No table is private, since everyone who is invited may see the whole board. The tests of the pages are here too.
+- src/ is the server. Start with state.stet, rules.stet and access.stet. history_rules.stet and validity.stet have the longer rules, shipping.stet has what shipping does, reasons.stet gathers the reasons for a refusal, and names.stet says when two names read the same. No table is private, since everyone who is invited may see the whole board. The tests of the pages are here too.
 - site/src/ has a file for each page, and route_map.stet draws a journey.
 
 The pages use Stet's tables, sortable lists, tabs, dialogs, menus, toasts, tooltips and comboboxes. They leave out extra/zoomable, since a journey's drawing wraps to fit its page, and extra/panes, since the ranking has no need to be resized. The waiting changes are cards and not a table, since they keep one order and each has a long note. An area or a language's name is suggested by the browser's own `<datalist>` and not a combobox, since those are plain text fields in which anything may be typed.

@@ -1,7 +1,7 @@
 // What the board would show if some of the waiting changes were shipped.
 import ./board { Board, Change, Journey, Language, LanguageId, ScreenId }
 import ./coverage { Coverage, switches_on }
-import ./shipping
+import ./marks
 
 // One language's figures, now and afterwards.
 pub data Outlook {
@@ -139,8 +139,8 @@ fn outlook(board: Board, then: Board, position: Int) -> Outlook {
 
 // ## What must never happen
 
-// Shipping never breaks a journey without warning: one of its screens was shown as at risk.
-pub proof fn breaks_are_warned_of(
+// Shipping never breaks a journey unless one of its screens was shown as at risk.
+pub proof fn only_screens_at_risk_break(
   was: Language,
   now: Language,
   picked: [Change],
@@ -151,7 +151,7 @@ pub proof fn breaks_are_warned_of(
   claim if Coverage { ready: was.ready }.completes(journey)
       and not Coverage { ready: now.ready }.completes(journey) {
     any change in picked {
-      journey.steps.has(change.screen_id) and shipping.is_at_risk(was, change)
+      journey.steps.has(change.screen_id) and marks.is_at_risk(was, change)
     }
   }
 }

@@ -21,8 +21,8 @@ import ./board {
   Board, Change, ChangeId, Language, LanguageId, NamedLanguage, PlacedChange, Screen, ScreenId,
   ScreenVersion,
 }
+import ./marks as shipping { Marks }
 import ./news { News }
-import ./shipping { Marks }
 import ./sighting { ChangeSighting, Sighting }
 
 pub type Known {

@@ -1,4 +1,4 @@
-// Orders of events that a scene can hardly bring about. src/refusals.tests has the rest.
+// Orders of events that a scene can hardly bring about. src/warnings/ has the rest.
 
 const cart = ScreenId("cart")
 const tamil = LanguageId("tamil")

@@ -3,7 +3,7 @@
 import calls { CallError }
 import json { Json }
 import ./board { ChangeId, LanguageId, NamedLanguage, Screen, ScreenId, ScreenVersion }
-import ./shipping { Marks }
+import ./marks { Marks }
 
 pub type News =
   | renamed(NamedLanguage)

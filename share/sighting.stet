@@ -1,6 +1,6 @@
 // How a request says that someone hasn't been told of a change that their page has shown.
 import ./board { Board, Change, ScreenId }
-import ./shipping { Marks }
+import ./marks { Marks }
 
 // `value` is what they go by. `is_untold` says that the page has followed a change to it, even one
 // that has since been changed back, and that they haven't been told.

@@ -8,7 +8,7 @@ import ./history
 import ./names
 import ./reasons
 import ./roles { Role }
-import ./shipment
+import ./shipping
 import ./state { Event, State }
 
 export mutation announce(edit db: State, edit tx: Tx, screen_id: ScreenId, note: Note) {
@@ -175,7 +175,7 @@ export mutation ship(edit db: State, edit tx: Tx, seen: Seen<List<ChangeSighting
   }
 
   claim if succeeds {
-    shipment.has_shipped(old db, db, seen.value.map(it => it.screen_id()))
+    shipping.has_shipped(old db, db, seen.value.map(it => it.screen_id()))
   }
 
   access.check_may_plan(tx)
@@ -184,7 +184,7 @@ export mutation ship(edit db: State, edit tx: Tx, seen: Seen<List<ChangeSighting
     seen.value.flat_map(it => reasons.about_change(db, it, is_only_one: seen.value.size == 1))
   )
   screen_ids = Set.of(seen.value.map(it => it.screen_id())).keys()
-  shipment.record(edit db, edit tx, screen_ids)
-  shipment.carry_out(edit db, screen_ids)
-  proof shipment.entries_are_true(old db, db, old tx, screen_ids)
+  shipping.record(edit db, edit tx, screen_ids)
+  shipping.carry_out(edit db, screen_ids)
+  proof shipping.entries_are_true(old db, db, old tx, screen_ids)
 }

@@ -6,7 +6,7 @@ import server/scenarios { anonymous, stored_rows, wait }
 import ../share/board { Board, Language }
 import ./helpers/accounts { appoint }
 import ./helpers/lookups { board_of, entries_since, history_sizes, language_named, screen_named }
-import ./helpers/pages { history_of, open_checklist, warnings }
+import ./helpers/pages { history_of, open_checklist, wording_counts }
 import ./helpers/refusals { replaced }
 import ./helpers/requests {
   add_screen, announce_for, calling_off, delete_language, delete_screen, mark, marking, prepare,
@@ -123,13 +123,13 @@ test "a screen is at risk while it's ready and its waiting wording isn't" with t
   play(() => {
     Team { priya, kiran, meena } = sample_team(meena_leads: "Tamil")
     announce_for(kiran, "Cart")
-    expect warnings(kiran) == List<Text>.filled(5, "1 at risk") + [""]
+    expect wording_counts(kiran) == List<Text>.filled(5, "1 at risk") + [""]
 
     // UPI payment is only ready in Hindi and Marathi.
     announce_for(kiran, "UPI payment")
     prepare(meena, "Tamil", "Cart")
     for screen in ["Cart", "UPI payment"] { prepare(priya, "Bengali", screen) }
-    expect warnings(meena) == ["2 at risk", "2 at risk", "", "", "1 at risk", ""]
+    expect wording_counts(meena) == ["2 at risk", "2 at risk", "", "", "1 at risk", ""]
 
     tab = meena.open_tab("/changes")
     expect tab.texts(css(".prepared")) == ["Prepared in Tamil and Bengali", "Prepared in Bengali"]
@@ -233,7 +233,7 @@ test "calling off discards a change's marks, and one that's announced again is a
     expect history_of(kiran, tamil)[0] == "Kiran called off the new wording of Cart"
 
     announce_for(kiran, "Cart")
-    expect warnings(kiran)[2] == "1 at risk"
+    expect wording_counts(kiran)[2] == "1 at risk"
     prepare(meena, "Tamil", "Cart")
     second = board_of(kiran)
     gone = "That change to “Cart” has since been shipped or called off."

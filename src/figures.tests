@@ -294,7 +294,7 @@ test "the forecast agrees with the plain version, and so does the board once it'
     for target in ["Ship {picked.size.with_noun("change")}", "Ship", "Board"] { tab.click(target) }
     expect tab.texts(css(".score strong")) == Tongue.all.map(it => "{then.complete(it)}")
     expect tab.texts(css(".counts")) == Tongue.all.map(it => then.counts(it))
-    expect tab.texts(css(".warning-counts .badge")) == Tongue.all.flat_map(tongue => {
+    expect tab.texts(css(".wording-counts .badge")) == Tongue.all.flat_map(tongue => {
       unprepared = plan.ready(tongue).filter(spot => not prepared.ready(tongue).has(spot))
       lost = unprepared.count(spot => picked.has(spot))
       counts: List<Text> = ["{unprepared.size - lost} at risk", "{lost} out of date"]

@@ -1,4 +1,5 @@
-// Who changed a language's name, readiness, fallback or leads, and when.
+// Who changed a language's name, readiness, fallback or leads, who prepared, shipped or called off
+// new wording there, and when.
 import server/backend { Tx, User }
 import ../share/board { LanguageId }
 import ./account

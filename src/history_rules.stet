@@ -40,8 +40,9 @@ pub fn history_is_honest(before: State, after: State, user_id: Str) -> Bool {
   })
 }
 
-// Whether each change to a language's name, readiness, fallback or leads comes with an entry that
-// says so. What goes with a deleted language or screen needs none.
+// Whether each change to a language's name, readiness, prepared wording, fallback or leads comes
+// with an entry that says so, including those made by shipping or calling off new wording. What
+// goes with a deleted language or screen needs none.
 pub fn history_is_complete(before: State, after: State) -> Bool {
   State { screens, languages, leads, ready, prepared, fallbacks, .. } = after
   has_marks = ready.all_changes(before.ready, (key, _, mark) => {

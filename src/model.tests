@@ -4,7 +4,7 @@ import server/scenarios { Reply, TestClient, kill, start }
 import ../share/board {
   Board, Change, ChangeId, Journey, JourneyId, Language, LanguageId, Note, Screen, ScreenId, Steps,
 }
-import ../share/shipping { WaitingWork }
+import ../share/marks { WaitingWork }
 import ../share/sighting { ChangeSighting, Sighting }
 import ./changes
 import ./helpers/accounts { id_of, new_member }

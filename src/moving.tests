@@ -132,7 +132,7 @@ test "of two moves and a mark that race for one change, one wins" {
 
 // ## Through the page
 
-test "the warnings and the checklists follow a move, and shoppers see what they did"
+test "the languages at risk and the checklists follow a move, and shoppers see what they did"
     with test_tabs {
   set_time_limit(2m)
   play(() => {

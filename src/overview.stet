@@ -1,4 +1,4 @@
-// The one query that the board's screens draw from. The page works out the journeys' languages and
+// The one query that the board's pages draw from. A page works out the journeys' languages and
 // the rankings itself, with the code in share/, so that it can also show what a change would do.
 import server/backend { User }
 import server/store

@@ -6,8 +6,8 @@ import calls
 import ../share/board {
   ChangeId, LanguageId, NamedLanguage, PlacedChange, Screen, ScreenId, ScreenVersion,
 }
+import ../share/marks as shipping { Marks, WaitingWork }
 import ../share/news { News }
-import ../share/shipping { Marks, WaitingWork }
 import ../share/sighting { ChangeSighting, Sighting }
 import ./access
 import ./state { State }

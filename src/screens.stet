@@ -2,7 +2,7 @@
 import calls { Edit }
 import server/backend { Tx }
 import ../share/board { Area, LanguageId, Name, Screen, ScreenId }
-import ../share/shipping { WaitingWork }
+import ../share/marks { WaitingWork }
 import ../share/sighting { Sighting }
 import ./access
 import ./names

@@ -10,7 +10,7 @@ import ./journey_grid { JourneyGrid }
 import ./language_card { LanguageCard }
 import ./language_forms { NewLanguageDialog }
 import ./layout { Shell }
-import ./wording
+import ./phrases
 
 view BoardPage() at "/" in Shell {
   live me = await Server.account.me()
@@ -93,7 +93,7 @@ view ClearButton(board: Board) {
     <button
       class="ghost small end muted"
       on.click={
-        detail = "This deletes {wording.screens(board.screens.size)}, {wording.journeys(board.journeys.size)} and every language, and can't be undone. People keep their accounts."
+        detail = "This deletes {phrases.screens(board.screens.size)}, {phrases.journeys(board.journeys.size)} and every language, and can't be undone. People keep their accounts."
         if await dialog.confirm(
           "Clear the whole board?",
           detail: detail,

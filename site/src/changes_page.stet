@@ -2,16 +2,16 @@
 import calls { Seen }
 import widgets/dialog
 import ../../share/board { Board, Change, ChangeId }
-import ../../share/shipping
+import ../../share/marks
 import ../../src/account
 import ../../src/changes
 import ../../src/overview
 import ./forecast_panel { ForecastPanel }
 import ./layout { Field, Shell }
 import ./move_dialog { MoveDialog }
+import ./phrases
 import ./screen_field { ScreenField }
 import ./sending { request_sender }
-import ./wording
 
 view ChangesPage() at "/changes" in Shell {
   live me = await Server.account.me()
@@ -91,7 +91,7 @@ view ChangeCard(
 ) {
   live name = board.screen_name(change.screen_id)
   live prepared = board.languages.filter(language => language.prepared.has(change.screen_id))
-  live at_risk = board.languages.filter(language => shipping.is_at_risk(language, change))
+  live at_risk = board.languages.filter(language => marks.is_at_risk(language, change))
 
   <li class="card change" class.picked={is_picked}>
     <header>
@@ -121,10 +121,10 @@ view ChangeCard(
     </header>
     <p class="note">{change.note}</p>
     <p class="prepared" class.muted={@prepared.is_empty()}>
-      "Prepared in {wording.languages(@prepared)}"
+      "Prepared in {phrases.languages(@prepared)}"
     </p>
     <p class="at-risk" class.warning={not @at_risk.is_empty()} class.muted={@at_risk.is_empty()}>
-      "At risk in {wording.languages(@at_risk)}"
+      "At risk in {phrases.languages(@at_risk)}"
     </p>
   </li>
 }

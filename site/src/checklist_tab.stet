@@ -2,11 +2,11 @@
 // any new wording that's waiting.
 import ../../share/board { Board, Change, Language, Screen }
 import ../../share/coverage { Coverage }
-import ../../share/shipping
+import ../../share/marks
 import ../../src/readiness
+import ./phrases
 import ./sending { request_sender }
-import ./warnings { OutOfDateLabel }
-import ./wording
+import ./wording_badges { OutOfDateLabel }
 
 pub view ChecklistTab(board: Board, language: Language, requests: request_sender, may_lead: Bool) {
   live coverage = Coverage.of(board, language)
@@ -57,7 +57,7 @@ pub view ChecklistTab(board: Board, language: Language, requests: request_sender
                   disabled={not may_lead}
                 />
                 <span class="name">"New wording " <small class="muted">{change.note}</small></span>
-                if shipping.is_at_risk(language, change) {
+                if marks.is_at_risk(language, change) {
                   <span class="badge warning">"At risk"</span>
                 }
               </label>

@@ -8,8 +8,8 @@ import ../../share/board { Board, ChangeId }
 import ../../share/forecast { Outlook }
 import ../../share/news { News }
 import ../../src/changes
+import ./phrases
 import ./sending { request_sender }
-import ./wording
 
 data OutlookRow {
   id: Text,
@@ -52,7 +52,7 @@ pub view ForecastPanel(
   live table = data_table.table(@rows, row => row.id, @columns, is_paged: false)
 
   fn ship() {
-    described = wording.changes(@picked.size)
+    described = phrases.changes(@picked.size)
     detail =
       "Each screen will be ready in just the languages that have prepared it. This can't be undone."
     if not await dialog.confirm("Ship {described}?", detail: detail, accept: "Ship") { return }
@@ -61,7 +61,7 @@ pub view ForecastPanel(
 
       // allow(unchecked-edit): These are the marks that they know of, and not refreshed ones.
       await Server.changes.ship(Seen.of(sent))
-      toasts.show("Shipped {wording.changes(sent.size)}.", kind: :success)
+      toasts.show("Shipped {phrases.changes(sent.size)}.", kind: :success)
       sent.map(it => News.ended(it.marks.value.change_id))
     })
   }
@@ -74,13 +74,13 @@ pub view ForecastPanel(
           if @picked.is_empty() {
             "Pick one or more changes to see what shipping them would do."
           } else {
-            "Now, and after shipping {wording.changes(@picked.size)}."
+            "Now, and after shipping {phrases.changes(@picked.size)}."
           }
         </p>
       </hgroup>
       if may_plan and not @picked.is_empty() {
         <button class="primary" on.click={await ship()}>
-          "Ship {wording.changes(@picked.size)}"
+          "Ship {phrases.changes(@picked.size)}"
         </button>
       }
     </header>

@@ -1,5 +1,5 @@
 form { max-width: none }
-.outlook { align-self: start }
-.outlook h2, .outlook p { margin: 0 }
-.outlook ul { display: grid; grid-template-columns: repeat(auto-fill, minmax(8rem, 1fr)); gap: 1rem; margin: 0; padding: 0; list-style: none }
-.outlook li { display: grid; gap: 0.3rem; margin: 0 }
+.draft-miniatures { align-self: start }
+.draft-miniatures h2, .draft-miniatures p { margin: 0 }
+.draft-miniatures ul { display: grid; grid-template-columns: repeat(auto-fill, minmax(8rem, 1fr)); gap: 1rem; margin: 0; padding: 0; list-style: none }
+.draft-miniatures li { display: grid; gap: 0.3rem; margin: 0 }

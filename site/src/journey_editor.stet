@@ -9,8 +9,8 @@ import ../../src/journeys { JourneyDetails }
 import ../../src/overview
 import ./layout { Field, Missing, PlannersOnly }
 import ./miniature { Legend, Miniature }
+import ./phrases
 import ./step_picker { StepPicker }
-import ./wording
 
 view NewJourneyPage() at "/new-journey" in PlannersOnly {
   live board = await Server.overview.get()
@@ -73,7 +73,7 @@ view JourneyEditor(board: Board, journey: Journey) {
 
     // If another manager saves first, the form asks whose steps to keep, and this shows theirs.
     if @draft.steps.value() != journey.steps {
-      <p class="muted">"Saved now: {wording.steps(board, journey)}"</p>
+      <p class="muted">"Saved now: {phrases.steps(board, journey)}"</p>
     }
     <drafts.Autosave name="journey"/>
     <footer>
@@ -97,13 +97,13 @@ view JourneyFields(board: Board, edit draft: Draft<JourneyDetails>) {
       <Field label="Name" value={edit @draft.name} placeholder="Search and pay by UPI" required/>
       <StepPicker board={board} steps={edit @draft.steps}/>
     </div>
-    <Outlook board={board} steps={@draft.steps.value()}/>
+    <DraftMiniatures board={board} steps={@draft.steps.value()}/>
   </div>
 }
 
 // How the journey would go in each language, as it stands in the form.
-view Outlook(board: Board, steps: Steps?) {
-  <aside class="card stack outlook">
+view DraftMiniatures(board: Board, steps: Steps?) {
+  <aside class="card stack draft-miniatures">
     <h2>"What shoppers would see"</h2>
     if steps is some(chosen) and not board.languages.is_empty() {
       journey = Journey { id: JourneyId("unsaved"), name: "Unsaved", steps: chosen }

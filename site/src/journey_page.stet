@@ -5,8 +5,8 @@ import ../../share/coverage { Coverage }
 import ../../src/account
 import ../../src/overview
 import ./layout { Missing, Shell }
+import ./phrases
 import ./route_map { RouteMap }
-import ./wording
 
 view JourneyPage(id: Text) at "/journeys/{id}" in Shell {
   live me = await Server.account.me()
@@ -17,7 +17,7 @@ view JourneyPage(id: Text) at "/journeys/{id}" in Shell {
     <header>
       <hgroup>
         <h1>{journey.name}</h1>
-        <p>{wording.complete_in(@board, journey)}</p>
+        <p>{phrases.complete_in(@board, journey)}</p>
       </hgroup>
       if @me.may_plan {
         <a class="button" href="/journeys/{id}/edit"><Icon name={icons.pencil}/>"Edit journey"</a>
@@ -25,7 +25,7 @@ view JourneyPage(id: Text) at "/journeys/{id}" in Shell {
     </header>
     <div class="routes">
       if @board.languages.is_empty() {
-        <p>{wording.steps(@board, journey)}</p>
+        <p>{phrases.steps(@board, journey)}</p>
         <p class="empty">"It will be drawn here in each language that's added to the board."</p>
       }
       for language in @board.languages {

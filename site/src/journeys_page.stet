@@ -4,7 +4,7 @@ import ../../share/board { Board, Journey }
 import ../../src/account
 import ../../src/overview
 import ./layout { Shell }
-import ./wording
+import ./phrases
 
 view JourneysPage() at "/journeys" in Shell {
   live me = await Server.account.me()
@@ -30,7 +30,7 @@ view JourneyRow(board: Board, journey: Journey) {
   <article class="card journey">
     <header>
       <h2><a href="/journeys/{journey.id}">{journey.name}</a></h2>
-      <p class="complete-in muted">{wording.complete_in(board, journey)}</p>
+      <p class="complete-in muted">{phrases.complete_in(board, journey)}</p>
     </header>
     <ol>
       for position, step in journey.steps key position {

@@ -5,10 +5,10 @@ import widgets/toasts
 import ../../share/board { Board, Journey, Language, ScreenId, ScreenVersion }
 import ../../share/coverage { Coverage }
 import ../../src/readiness
+import ./phrases
 import ./ranking_panel { RankingPanel }
 import ./route_map { RouteMap }
 import ./sending { request_sender }
-import ./wording
 
 pub view JourneysTab(board: Board, language: Language, requests: request_sender, may_lead: Bool) {
   var picked: List<ScreenId> = []
@@ -37,14 +37,14 @@ pub view JourneysTab(board: Board, language: Language, requests: request_sender,
           on.drop={@picked.retain(id => id != value)}
         />
       </div>
-      <Changes journeys={board.journeys} from={@actual} to={@shown}/>
+      <PreviewFigures journeys={board.journeys} from={@actual} to={@shown}/>
       <div class="row">
         if may_lead {
           <button
             class="primary"
-            on.click={await mark_ready(@previewed, wording.screens(@previewed.size))}
+            on.click={await mark_ready(@previewed, phrases.screens(@previewed.size))}
           >
-            "Mark {wording.screens(@previewed.size)} ready"
+            "Mark {phrases.screens(@previewed.size)} ready"
           </button>
         }
         <button on.click={@picked = []}>"End preview"</button>
@@ -108,7 +108,7 @@ view PreviewChips(board: Board, previewed: [ScreenId], on.drop: ScreenId) {
   </div>
 }
 
-view Changes(journeys: [Journey], from: Coverage, to: Coverage) {
+view PreviewFigures(journeys: [Journey], from: Coverage, to: Coverage) {
   <dl>
     <dt>"Complete"</dt><dd>"{from.complete_count(journeys)} → {to.complete_count(journeys)}"</dd>
   </dl>

@@ -10,10 +10,10 @@ import ./history_tab { HistoryTab }
 import ./journeys_tab { JourneysTab }
 import ./launch { LaunchBadge }
 import ./layout { Missing, Shell }
+import ./phrases
 import ./sending
 import ./settings_tab { SettingsTab }
-import ./warnings { WarningCounts }
-import ./wording
+import ./wording_badges { WordingCounts }
 
 table Tab   | label: Str {
   journeys  | "Journeys"
@@ -48,9 +48,9 @@ view LanguageDetail(board: Board, language: Language, me: Me, edit tab: Tab) {
         <h1>{language.name}</h1>
         <LaunchBadge launch={language.launch} is_ready={@coverage.completes_all(board.journeys)}/>
       </div>
-      <p>"{wording.leads(language)} · {wording.fallback(board, language)}"</p>
+      <p>"{phrases.leads(language)} · {phrases.fallback(board, language)}"</p>
     </hgroup>
-    <WarningCounts board={board} language={language}/>
+    <WordingCounts board={board} language={language}/>
   </header>
   <Figures board={board} coverage={@coverage}/>
   <tabs.Tabs

@@ -2,7 +2,7 @@
 // well as its own color, so it can be read without color.
 import ../../share/board { Board, Journey, Language }
 import ../../share/coverage { Coverage, Source }
-import ./wording
+import ./phrases
 
 pub view Miniature(board: Board, language: Language, journey: Journey) {
   coverage = Coverage.of(board, language)
@@ -14,7 +14,7 @@ pub view Miniature(board: Board, language: Language, journey: Journey) {
       for step, source in path key step { <span class="from-{source.name}"></span> }
     </div>
     <small class={if coverage.completes(journey) { "success" } else { "muted" }}>
-      {wording.verdict(board, language, coverage, journey)}
+      {phrases.verdict(board, language, coverage, journey)}
     </small>
   </div>
 }

@@ -2,7 +2,7 @@
 import widgets/dialog
 import widgets/toasts
 import ../../share/board { Board, Change, ScreenId }
-import ../../share/shipping { Marks }
+import ../../share/marks { Marks }
 import ../../src/changes
 import ./screen_field { ScreenField }
 import ./sending { request_sender }

@@ -3,8 +3,8 @@ import icons { Icon }
 import ../../share/board { Board, Language, Screen, ScreenId }
 import ../../share/coverage { Coverage }
 import ../../share/ranking { Candidate }
-import ./warnings { OutOfDateLabel }
-import ./wording
+import ./phrases
+import ./wording_badges { OutOfDateLabel }
 
 const short_list = 5
 
@@ -71,16 +71,16 @@ view Effects(board: Board, coverage: Coverage, candidate: Candidate) {
 
   <p class="gain" class.success={candidate.completes > 0} class.muted={candidate.completes == 0}>
     if candidate.completes > 0 {
-      "Completes {wording.journeys(candidate.completes)}"
+      "Completes {phrases.journeys(candidate.completes)}"
     } else {
       "Completes none by itself"
     }
   </p>
   <p class="reach muted">
-    "In {wording.journeys(candidate.visits)}"
-    if change < 0 { " · removes {wording.switches(-change)}" }
+    "In {phrases.journeys(candidate.visits)}"
+    if change < 0 { " · removes {phrases.switches(-change)}" }
     if change > 0 {
-      " · " <span class="warning">"adds {wording.switches(change)}"</span>
+      " · " <span class="warning">"adds {phrases.switches(change)}"</span>
     }
   </p>
 }

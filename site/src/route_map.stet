@@ -5,7 +5,7 @@ import icons { Icon }
 import ../../share/board { Board, Journey, Language }
 import ../../share/coverage { Coverage, Source, switches_at }
 import ../../share/verdict { screens_to_go }
-import ./wording
+import ./phrases
 
 // `heading` says what the drawing is of, which is the journey or the language.
 pub view RouteMap(
@@ -25,7 +25,7 @@ pub view RouteMap(
       <Verdict
         coverage={coverage}
         journey={journey}
-        words={wording.verdict(board, language, coverage, journey)}
+        words={phrases.verdict(board, language, coverage, journey)}
       />
     </header>
     <div
@@ -107,7 +107,7 @@ view Verdict(coverage: Coverage, journey: Journey, words: Str) {
     if coverage.completes(journey) {
       <span class="badge success"><Icon name={icons.check}/>{words}</span>
     } else {
-      <small class="muted">"{wording.screens(missing)} to go "</small>
+      <small class="muted">"{phrases.screens(missing)} to go "</small>
       <span class="badge danger">{words}</span>
     }
   </p>

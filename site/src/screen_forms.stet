@@ -4,11 +4,11 @@ import editing { Draft }
 import icons { Icon }
 import widgets/dialog
 import ../../share/board { Board, Screen, trimmed }
-import ../../share/shipping { WaitingWork }
+import ../../share/marks { WaitingWork }
 import ../../src/screens { ScreenDetails }
 import ./layout { Field }
+import ./phrases
 import ./sending { request_sender }
-import ./wording
 
 pub view NewScreenForm() {
   <form
@@ -73,7 +73,7 @@ pub view ScreenButtons(board: Board, screen: Screen, requests: request_sender, o
     waiting = change.map(it => WaitingWork.of(board, it))
     prepared = board.languages.filter(language => language.prepared.has(screen.id))
     goes_too: Text = if change is some(it) {
-      "Its waiting change goes too: “{it.note}”, prepared in {wording.languages(prepared)}."
+      "Its waiting change goes too: “{it.note}”, prepared in {phrases.languages(prepared)}."
     } else {
       "It has no change waiting."
     }

@@ -9,9 +9,9 @@ import ../../src/account
 import ../../src/overview
 import ./journey_grid { language_columns }
 import ./layout { Shell }
+import ./phrases
 import ./screen_forms { AreaSuggestions, NewScreenForm, ScreenButtons, ScreenEditor }
 import ./sending
-import ./wording
 
 data ScreenRow { id: Text, name: Text, area: Text, visits: Int }
 

@@ -11,8 +11,8 @@ import ../../src/languages { LanguageDetails }
 import ../../src/leads
 import ../../src/people
 import ./layout { Field }
+import ./phrases
 import ./sending { request_sender }
-import ./wording
 
 pub view SettingsTab(language: Language, requests: request_sender) {
   <div class="columns">
@@ -108,7 +108,7 @@ view DeleteButton(language: Language) {
     type="button"
     class="ghost danger"
     on.click={
-      detail = "It has {wording.screens(language.ready.size)} marked ready. This can't be undone."
+      detail = "It has {phrases.screens(language.ready.size)} marked ready. This can't be undone."
       if await dialog.confirm(
         "Delete {language.name}?",
         detail: detail,

@@ -22,9 +22,9 @@ pub view SignInForm() {
   </div>
 }
 
-// For a session that ends while a screen is open. The same member signs in with no reload.
+// For a session that ends while a page is open. The same member signs in with no reload.
 pub view SignInAgain() {
-  // Escape does nothing, since there's no screen to go back to.
+  // Escape does nothing, since there's no page to go back to.
   <dialog aria-label="Sign in again" class="sign-in-again" on.cancel={}>
     <SignInForm/>
 

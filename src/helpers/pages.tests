@@ -35,17 +35,17 @@ pub fn figures(person: TestClient) -> List<Text> {
 }
 
 // Each language's counts of screens at risk and out of date, which its card and its page both have.
-pub fn warnings(person: TestClient) -> List<Text> {
+pub fn wording_counts(person: TestClient) -> List<Text> {
   tab = person.open_tab("/")
   languages = board_of(person).languages
   on_cards = languages.map(it => {
-    tab.texts(css(".language-card:has([href='/languages/{it.id}']) .warning-counts .badge"))
+    tab.texts(css(".language-card:has([href='/languages/{it.id}']) .wording-counts .badge"))
       .join(", ")
   })
 
   expect on_cards == languages.map(it => {
     tab.visit("/languages/{it.id}")
-    tab.texts(css(".warning-counts .badge")).join(", ")
+    tab.texts(css(".wording-counts .badge")).join(", ")
   })
 
   tab.close()

@@ -11,7 +11,7 @@ import server/scenarios { Call, Reply, TestClient }
 import ../../share/board {
   Area, Board, Change, JourneyId, LanguageId, Name, NamedLanguage, Note, ScreenId, Steps,
 }
-import ../../share/shipping { WaitingWork }
+import ../../share/marks { WaitingWork }
 import ../../share/sighting { ChangeSighting, Sighting }
 import ../changes
 import ../journeys { JourneyDetails }

@@ -1,4 +1,4 @@
-// Where each language stands with new wording that's waiting to ship.
+// What each language has marked on a screen that has a change waiting.
 import ./board { Board, Change, ChangeId, Language, LanguageId, ScreenId }
 
 // Whether shipping this change would take a ready screen away from this language.

@@ -1,14 +1,14 @@
-// How a language is warned of new wording.
+// The badges for screens that new wording has put at risk, or out of date.
 import ../../share/board { Board, Language, ScreenId }
-import ../../share/shipping
+import ../../share/marks
 
 // For a language's card and its page. A zero is left off.
-pub view WarningCounts(board: Board, language: Language) {
-  live at_risk = shipping.at_risk_count(board, language)
+pub view WordingCounts(board: Board, language: Language) {
+  live at_risk = marks.at_risk_count(board, language)
   live out_of_date = language.out_of_date.size
 
   if @at_risk > 0 or @out_of_date > 0 {
-    <p class="row warning-counts">
+    <p class="row wording-counts">
       if @at_risk > 0 { <span class="badge warning">"{@at_risk} at risk"</span> }
       if @out_of_date > 0 {
         <span class="badge danger">"{@out_of_date} out of date"</span>

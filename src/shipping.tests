@@ -6,7 +6,8 @@ import server/scenarios { kill, start, stored_rows }
 import ./helpers/accounts { new_lead, new_member }
 import ./helpers/lookups { board_of, entries_since, history_sizes, language_named, screen_named }
 import ./helpers/pages {
-  figures, forecast_rows, history_of, labels, open_forecast, open_language, shown_in, warnings,
+  figures, forecast_rows, history_of, labels, open_forecast, open_language, shown_in,
+  wording_counts,
 }
 import ./helpers/requests {
   add_language, add_screen, announce_for, delete_language, delete_screen, mark, marking, prepare,
@@ -49,7 +50,7 @@ test "the forecast is for the picked changes together, and no other" with test_t
   play(() => {
     Team { meena, .. } = three_changes()
     expect shown_in(meena, "Tamil", "UPI payment") == "English"
-    expect warnings(meena)[..3] == ["3 at risk", "1 at risk", "2 at risk"]
+    expect wording_counts(meena)[..3] == ["3 at risk", "1 at risk", "2 at risk"]
     expect forecast_rows(open_forecast(meena, ["UPI payment", "Track order"])) == [
       "Hindi | 8 → 4 | 0 → 7 | Search and pay by UPI, Use a festival offer, Track an order, Ask about a late order",
       "Marathi | 2 → 2 | 10 → 12 | ",
@@ -191,7 +192,7 @@ test "a screen is out of date where shipping took it away, until it's next ready
     prepare(priya, "Hindi", "Cart")
     ship_now(kiran, ["Cart"])
     (count, label) = ("1 out of date", "Out of date Adds a coupon box")
-    expect warnings(kiran) == ["", count, "", count, count, ""]
+    expect wording_counts(kiran) == ["", count, "", count, count, ""]
     expect labels(kiran) == ["", label, "", label, label, ""]
 
     // Taking away a mark that isn't there doesn't take the label.
@@ -214,7 +215,7 @@ test "a screen is out of date where shipping took it away, until it's next ready
     prepare(meena, "Tamil", "Cart")
     expect labels(kiran)[2] == latest
     ship_now(kiran, ["Cart"])
-    expect warnings(kiran) == [count, "", "", count, count, ""]
+    expect wording_counts(kiran) == [count, "", "", count, count, ""]
   })
 }
 
@@ -235,7 +236,7 @@ test "changes, marks, labels and entries outlast a crash, and a screen's new nam
     rename_screen(kiran, "Track order", "Where's my order?")
     expect Board { ..board_of(kiran), screens: before.screens } == before
     expect kiran.open_tab("/changes").texts(css(".change h2")) == ["Support"]
-    expect warnings(kiran)
+    expect wording_counts(kiran)
       == ["1 at risk, 2 out of date", "1 out of date", "1 at risk, 1 out of date", "", "", ""]
   })
 }

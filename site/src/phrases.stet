@@ -1,4 +1,4 @@
-// Phrases that several pages use.
+// Our own phrases, which several pages use.
 import locale
 import ../../share/board { Board, Journey, Language }
 import ../../share/coverage { Coverage }
