@@ -39,10 +39,8 @@ export mutation delete(edit db: State, edit tx: Tx, seen: Seen<Journey>) {
 
 fn save(edit db: State, id: JourneyId, details: JourneyDetails) {
   names.check_readable(details.name)
-  read_as = names.reading(details.name)
-  others = db.journeys.all().to_list().filter(((other_id, _)) => other_id != id)
-  if others.first_where(((_, it)) => names.reading(it.name) == read_as) is some((_, other)) {
-    fail calls.invalid("There's already a journey called “{other.name}”.", field: "name")
+  if names.namesake(db.journeys, id, details.name, it => it.name) is some(taken) {
+    fail calls.invalid("There's already a journey called “{taken}”.", field: "name")
   }
 
   if not details.steps.all(step => db.screens.has(step)) {

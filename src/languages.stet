@@ -68,9 +68,7 @@ fn check_name(db: State, id: LanguageId, name: Str) {
   }
 
   names.check_readable(name)
-  read_as = names.reading(name)
-  others = db.languages.all().to_list().filter(((other_id, _)) => other_id != id)
-  if others.first_where(((_, it)) => names.reading(it.name) == read_as) is some((_, other)) {
-    fail calls.invalid("{other.name} is already on the board.", field: "name")
+  if names.namesake(db.languages, id, name, it => it.name) is some(taken) {
+    fail calls.invalid("{taken} is already on the board.", field: "name")
   }
 }

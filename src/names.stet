@@ -2,6 +2,7 @@
 // seen by themselves do shape the letters in scripts such as Devanagari and Malayalam.
 import calls
 import unicode
+import server/store
 
 // What a reader makes of a name, whatever its capitals, its spacing and the characters in it that
 // can't be seen. It's empty if there's nothing to read.
@@ -18,6 +19,20 @@ pub fn check_readable(name: Str) {
   if reading(name) == "" {
     fail calls.invalid("Enter a name that can be seen.", field: "name")
   }
+}
+
+// The name of a row, other than the one with this id, that reads the same as `name`.
+pub fn namesake<K: store.SavedKey + Equal, V: Equal + Copy + Owned, By: store.Indexes<K, V>>(
+  rows: store.Table<K, V, store.InMemory, By>,
+  id: K,
+  name: Str,
+  name_of: fn(V) -> Text,
+) -> Text? {
+  read_as = reading(name)
+  (_, other) = try rows.all()
+    .to_list()
+    .first_where(((other_id, it)) => other_id != id and reading(name_of(it)) == read_as)
+  name_of(other)
 }
 
 // The second test covers the first, but a proof can't tell that.

@@ -78,10 +78,8 @@ export mutation delete(
 // Returns the details as they were saved.
 fn save(edit db: State, id: ScreenId, details: ScreenDetails) -> ScreenDetails {
   names.check_readable(details.name)
-  read_as = names.reading(details.name)
-  others = db.screens.all().to_list().filter(((other_id, _)) => other_id != id)
-  if others.first_where(((_, it)) => names.reading(it.name) == read_as) is some((_, other)) {
-    fail calls.invalid("There's already a screen called “{other.name}”.", field: "name")
+  if names.namesake(db.screens, id, details.name, it => it.name) is some(taken) {
+    fail calls.invalid("There's already a screen called “{taken}”.", field: "name")
   }
 
   area = board.trimmed(details.area)
