@@ -117,6 +117,10 @@ pub fn Board.waiting_change(self, id: ScreenId) -> Change? {
   @waiting.first_where(change => change.screen_id == id)
 }
 
+pub fn Board.languages_that_prepared(self, id: ScreenId) -> List<Language> {
+  @languages.filter(language => language.prepared.has(id))
+}
+
 pub fn Board.wording(self, id: ScreenId) -> Wording? {
   @wordings.first_where(wording => wording.screen_id == id)
 }

@@ -29,7 +29,7 @@ pub fn Marks.of(board: Board, change: Change) -> Marks {
     change_id: change.id,
     screen_id: change.screen_id,
     ready_in: board.languages.filter(it => it.ready.has(change.screen_id)).map(it => it.id),
-    prepared_in: board.languages.filter(it => it.prepared.has(change.screen_id)).map(it => it.id),
+    prepared_in: board.languages_that_prepared(change.screen_id).map(it => it.id),
   }
 }
 

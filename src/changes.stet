@@ -101,7 +101,7 @@ fn check_has_no_change(db: State, screen_id: ScreenId) {
 
 // A lead's mark is for this screen's wording, so a move can neither take it along nor discard it.
 fn check_unprepared(db: State, screen_id: ScreenId) {
-  prepared_in = db.languages.all().keys().filter(id => db.prepared.has((id, screen_id)))
+  prepared_in = db.languages_that_prepared(screen_id)
   if prepared_in.is_empty() { return }
   listed = prepared_in.map(id => Text(access.language(db, id).name)).join(" and ")
   fail calls.invalid(

@@ -192,7 +192,7 @@ pub fn about_waiting_work(db: State, screen: Screen, asked: WaitingWork?) -> Lis
     ]
   }
 
-  prepared_in = db.languages.all().keys().filter(id => db.prepared.has((id, screen.id)))
+  prepared_in = db.languages_that_prepared(screen.id)
   if asked == WaitingWork { change_id: change.id, prepared_in } { return [] }
   names = prepared_in.map(id => Text(access.language(db, id).name))
   languages: Text = if names.is_empty() { "no language" } else { names.join(" and ") }
@@ -222,12 +222,11 @@ fn find_change(db: State, seen_on: ScreenId, id: ChangeId) -> PlacedChange? {
 }
 
 fn marks_of(db: State, change: PlacedChange) -> Marks {
-  language_ids = db.languages.all().keys()
   Marks {
     change_id: change.id,
     screen_id: change.screen_id,
-    ready_in: language_ids.filter(id => db.ready.has((id, change.screen_id))),
-    prepared_in: language_ids.filter(id => db.prepared.has((id, change.screen_id))),
+    ready_in: db.languages.all().keys().filter(id => db.ready.has((id, change.screen_id))),
+    prepared_in: db.languages_that_prepared(change.screen_id),
   }
 }
 

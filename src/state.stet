@@ -138,3 +138,11 @@ pub fn State.languages_falling_back_on(self, id: LanguageId) -> List<LanguageId>
 
   @fallbacks.all().keys().filter(other => @fallbacks.get(other) == id)
 }
+
+pub fn State.languages_that_prepared(self, screen_id: ScreenId) -> List<LanguageId> {
+  claim every id: LanguageId {
+    result.has(id) == (@languages.has(id) and @prepared.has((id, screen_id)))
+  }
+
+  @languages.all().keys().filter(id => @prepared.has((id, screen_id)))
+}

@@ -90,7 +90,7 @@ view ChangeCard(
   on.move,
 ) {
   live name = board.screen_name(change.screen_id)
-  live prepared = board.languages.filter(language => language.prepared.has(change.screen_id))
+  live prepared = board.languages_that_prepared(change.screen_id)
   live at_risk = board.languages.filter(language => marks.is_at_risk(language, change))
 
   <li class="card change" class.picked={is_picked}>

@@ -71,7 +71,7 @@ pub view ScreenButtons(board: Board, screen: Screen, requests: request_sender, o
   fn delete() {
     change = board.waiting_change(screen.id)
     waiting = change.map(it => WaitingWork.of(board, it))
-    prepared = board.languages.filter(language => language.prepared.has(screen.id))
+    prepared = board.languages_that_prepared(screen.id)
     goes_too: Text = if change is some(it) {
       "Its waiting change goes too: “{it.note}”, prepared in {phrases.languages(prepared)}."
     } else {
