@@ -12,6 +12,8 @@ import ./state { State }
 pub data LanguageDetails { name: Name, launch: time.Date? = none }
 
 export mutation add(edit db: State, edit tx: Tx, details: LanguageDetails) -> LanguageId {
+  claim if succeeds and (old db).has_distinct_languages() { db.has_distinct_languages() }
+
   access.check_may_plan(tx)
   id = LanguageId(tx.new_id())
   check_name(db, id, details.name)
