@@ -1,8 +1,8 @@
 // Scenes run the real main on a simulated network, disk and clock.
-import test_tabs { BrowserTab, css }
-import server/scenarios { TestClient, wait }
+import test_tabs { BrowserTab, css, open_tab, role }
+import server/scenarios { TestClient, checkpoint, wait }
 import ./account
-import ./helpers/accounts { signed_in }
+import ./helpers/accounts { mailed_code, sign_in_by_form, signed_in }
 import ./helpers/lookups { board_of }
 import ./helpers/pages { add_step }
 import ./helpers/teams { with_sample }
@@ -28,6 +28,47 @@ test "the first admin has the name that the settings give" with scenarios {
   ]
   scenarios.run(main, settings: settings, () => {
     expect signed_in("priya").send(Server.account.me()).name == "Priya Nair"
+  })
+}
+
+test "the steps in README.md lead from an empty board to complete journeys"
+    with scenarios, test_tabs {
+  set_time_limit(2m)
+  settings: [Str] = [
+    "ADMIN_NAME=Priya",
+    "ADMIN_EMAIL=priya@example.com",
+    "ADMIN_PASSWORD=just-for-trying",
+    "SMTP={scenarios.mail_relay_address("smtp")}",
+    "MAIL_FROM=app@example.com",
+    "SITE_URL=https://app.example",
+  ]
+  scenarios.run(main, settings: settings, () => {
+    (office, since) = (open_tab("/"), checkpoint())
+    tamil = css(".language-card h2 a", text: "Tamil")
+    sign_in_by_form(office, "priya", "just-for-trying")
+    office.click("Load a sample app")
+    expect office.texts(css(".score"))[2] == "4 of 8 journeys complete"
+    office.click("People")
+    office.type("Their name", "Meena")
+    office.type("Their email", "meena@example.com")
+    for target in ["Invite", "Board", tamil, "Leads and launch"] { office.click(target) }
+    office.type(role(:field, "Leads"), "Meena")
+    office.click(role(:option))
+
+    desk = open_tab("/reset#{mailed_code("meena", since)}", browser: "private")
+    desk.type("Password", "just-for-trying")
+    for button in ["Set password", "Sign in with it"] { desk.click(button) }
+    sign_in_by_form(desk, "meena", "just-for-trying")
+    desk.click(tamil)
+    expect desk.texts(css(".stats dd")) == ["4 of 8", "7", "15 of 18"]
+    expect desk.texts(css(".ranking h3, .gain"))[..2] == ["UPI payment", "Completes 2 journeys"]
+
+    incomplete = css(".route:has(.verdict .danger) h2")
+    others: List<Text> = ["Sign up", "Return for a refund"]
+    expect desk.texts(incomplete) == ["Search and pay by UPI", "Use a festival offer"] + others
+    desk.click("Mark ready: UPI payment")
+    expect desk.texts(incomplete) == others
+    expect desk.texts(css(".stats dd")) == ["6 of 8", "3", "16 of 18"]
   })
 }
 

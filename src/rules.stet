@@ -1,6 +1,7 @@
 // The rules about saved data. They run after every change, and nothing is saved if one is broken.
 // Each `proved require` also has `stet prove` show that no mutation breaks that rule, including any
-// that's added later.
+// that's added later. Those about who may change what are here, and the rest are in
+// name_rules.stet, shipping_rules.stet and history_rules.stet.
 part of state
 
 pub State is saved_state.Stored {
