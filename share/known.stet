@@ -21,7 +21,7 @@ import ./board {
   Board, Change, ChangeId, Language, LanguageId, NamedLanguage, PlacedChange, Screen, ScreenId,
   ScreenVersion,
 }
-import ./marks as shipping { Marks }
+import ./marks { Marks }
 import ./news { News }
 import ./sighting { ChangeSighting, Sighting }
 

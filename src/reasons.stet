@@ -6,7 +6,7 @@ import calls
 import ../share/board {
   ChangeId, LanguageId, NamedLanguage, PlacedChange, Screen, ScreenId, ScreenVersion,
 }
-import ../share/marks as shipping { Marks, WaitingWork }
+import ../share/marks { Marks, WaitingWork }
 import ../share/news { News }
 import ../share/sighting { ChangeSighting, Sighting }
 import ./access
